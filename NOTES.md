@@ -1,0 +1,59 @@
+# Notes
+
+## Open questions
+1. **Who pays for a run that goes badly?** The brief splits the cost by what each project received,
+   so a read costs the run's cost divided by all the reads that it gave. If a run gives a tenth of
+   what was expected, each read then costs ten times as much. The technician is warned of that, and
+   can have the lab pay for the reads that never came. Should the lab always pay for them?
+2. **May a shortfall ever be passed over?** A library can run out, and its request can't be reduced,
+   so it would take room in every run for ever. A technician can therefore put a project on hold,
+   with a reason that its researcher sees. That's the one exception to "older shortfalls come first".
+3. **Does a raise inherit a shortfall's first claim?** We say no, or anyone who was one read short
+   could take the whole next run.
+4. **Is a request free to be reduced again if its run is taken back?** We say yes, if it has been in
+   no other run, since taking a run back undoes the placing.
+
+## Rules that always hold
+**Money**
+- No project pays for reads that it didn't request, or for reads that it didn't receive.
+- Everyone in a run pays the same price for a read. The lab pays the rest, so the bills and the
+  lab's part add up to the run's cost, to the cent.
+- A run is never billed twice, and its bills only change by a correction that says why.
+
+**Reads**
+- What's outstanding for a project is exactly its request minus its deliveries, and never below zero.
+- Shortfalls come before new requests, and older shortfalls before newer ones.
+- A run is never planned for more reads than it holds, nor a project for more than is outstanding.
+- Nobody can reduce or withdraw a request once a technician has placed it in a run.
+
+**People**
+- A visitor sees nothing until they sign in.
+- A *researcher* requests reads for their own projects, and nobody else can change those requests.
+  They see their own projects and bills, the queue, and each run's cost and yield. Of anyone else's
+  project they see only its code and its reads in the queue and in runs: never its name, its
+  researcher, its grant, its notes, its bills or why it's on hold.
+- A *technician* also sees every project and bill. Only they can place a run, take it back, record
+  or correct its results, or put a project on hold. They can invite researchers and disable them.
+- An *admin* is a technician who also gives out roles.
+
+## Other rules that a user would notice
+- A project has one request, which its researcher can raise at any time. Its code, such as P7, is
+  never given to another project.
+- One run is on the machine at a time, so its shortfalls are known before the next one is placed.
+- A shortfall is the reads that a run planned for a project and didn't deliver. It keeps the age of
+  that run, however often it falls short again. Within one run, the older project goes first.
+- Other reads wait in the order that they were asked for. A raise joins the back of the queue, and
+  the reads that were asked for before keep their place.
+- The draft fills a run from the front of the queue. The last project may get only part of what it's
+  waiting for, and the rest keeps its place.
+- The draft assumes a run as large as the last one, or 400 million reads at first. A technician can
+  change that before placing it.
+- A project is billed against its request as it stands when the results are first recorded.
+- Reads beyond the request are free, and stay free if it's raised later. They count as delivered.
+- Each bill is rounded down to the cent. Amounts are in euros.
+- Reads that belong to no project, such as controls, count toward the yield. The lab pays for them.
+- A run can be taken back until its results are recorded. After that it can only be corrected.
+- A run's cost can be corrected at any time. A project's count can be corrected until that project
+  is placed in a later run, since the later one is planned and billed from it.
+- A project on hold is left out of drafts, and has its old place again when it's released.
+- A number of reads is at most a million million, and a run costs at most 10 million euros.
