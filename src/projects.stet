@@ -1,0 +1,33 @@
+// Projects, and what their researchers do to them.
+import server/backend { Tx, User }
+import server/private_rows { Private }
+import ./access
+import ./account
+import ./state { Description, Grant, Note, ProjectName, State }
+
+// The part of a project that its researcher types.
+pub data Details { name: ProjectName, grant: Grant = "", note: Note = "" }
+
+fn Details.to_save(self) -> Description { Description { name: @name, grant: @grant, note: @note } }
+
+pub data Summary { key number: Int, name: Text, grant: Text, researcher: Text }
+
+fn summarize(db: State, project: access.Project) -> Summary {
+  Summary {
+    number: project.number,
+    name: project.description.name,
+    grant: project.description.grant,
+    researcher: account.name_of(db, project.owner_id),
+  }
+}
+
+export query list(user: User, db: State) -> List<Summary> {
+  access.projects(db, user).map(project => summarize(db, project))
+}
+
+// Returns the new project's number.
+export mutation add(edit db: State, edit tx: Tx, details: Details) -> Int {
+  db.last_project += 1
+  db.projects.insert(db.last_project, Private(tx.user_id, details.to_save()))
+  db.last_project
+}
