@@ -1,8 +1,10 @@
 // Projects, and what their researchers do to them.
 import server/backend { Tx, User }
 import server/private_rows { Private }
+import ../share/reads { SomeReads }
 import ./access
 import ./account
+import ./request { Request }
 import ./state { Description, Grant, Note, ProjectName, State }
 
 // The part of a project that its researcher types.
@@ -26,8 +28,9 @@ export query list(user: User, db: State) -> List<Summary> {
 }
 
 // Returns the new project's number.
-export mutation add(edit db: State, edit tx: Tx, details: Details) -> Int {
+export mutation add(edit db: State, edit tx: Tx, details: Details, reads: SomeReads) -> Int {
   db.last_project += 1
   db.projects.insert(db.last_project, Private(tx.user_id, details.to_save()))
+  db.requests.insert(db.last_project, Request { reads, asked_at: tx.now })
   db.last_project
 }

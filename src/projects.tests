@@ -6,8 +6,8 @@ import ./main { play }
 test "a researcher lists their own projects, and a technician everyone's" with scenarios {
   play(() => {
     (ann, bo) = (joined("ann"), joined("bo"))
-    _ = ann.send(Server.projects.add(Details { name: "Cave bear" }))
-    _ = bo.send(Server.projects.add(Details { name: "Mammoth" }))
+    _ = ann.send(Server.projects.add(Details { name: "Cave bear" }, 50))
+    _ = bo.send(Server.projects.add(Details { name: "Mammoth" }, 80))
     expect ann.send(Server.projects.list()).map(it => copy it.name) == ["Cave bear"]
     everyone = signed_in("admin").send(Server.projects.list())
     expect everyone.map(it => "{it.name} by {it.researcher}")

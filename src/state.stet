@@ -4,6 +4,7 @@ import server/members
 import server/private_rows { Private }
 import server/saved_state
 import server/store
+import ./request { Ask, Request }
 import ./roles { Role }
 
 // A form shows the message that follows each `where`.
@@ -25,6 +26,7 @@ pub type State {
 
   // By project number. A row's owner is the project's researcher.
   pub projects: store.Table<Int, Private<Description>> = store.Table(),
+  pub requests: store.Table<Int, Request> = store.Table(),  // by project number
   pub last_project: Int = 0,
 }
 
@@ -52,7 +54,7 @@ pub State is saved_state.Stored {
   // nothing is saved. state.tests breaks each one on purpose.
   fn rules(before: State, after: State, edit tx: saved_state.Tx) {
     // A new table won't compile until it's listed here.
-    State { names, projects, last_project: _ } = after
+    State { names, projects, requests, last_project: _ } = after
     is_technician = tx.role >= Role.technician.rank()
 
     only_own_name = names.all_changes(before.names, (member_id, _, _) => member_id == tx.user_id)
@@ -63,5 +65,49 @@ pub State is saved_state.Stored {
     kept_own_projects =
       tx.keeps_rule("only its researcher can add, edit or remove a project", only_own_projects)
     proved require kept_own_projects
+
+    only_own_requests = requests.all_changes(before.requests, (number, old_row, new_row) => {
+      asked_for(old_row) == asked_for(new_row)
+        or before.is_owner(tx.user_id, number)
+        or after.is_owner(tx.user_id, number)
+    })
+
+    kept_own_requests =
+      tx.keeps_rule("only its researcher can change what a project asks for", only_own_requests)
+    proved require kept_own_requests
+
+    never_reduced = requests.all_changes(before.requests, (_, old_row, new_row) => {
+      previous = old_row else return true
+      is_placed = previous.placement is not none or previous.deliveries.size > 0
+      not is_placed or (new_row is some(current) and current.reads >= previous.reads)
+    })
+
+    kept_never_reduced =
+      tx.keeps_rule("a request that has been placed isn't reduced or withdrawn", never_reduced)
+    proved require kept_never_reduced
   }
+
+  // These are also tested on the saved rows when a new release starts.
+  fn invariants(before: State, after: State, edit checks: saved_state.Checks) {
+    State { projects, requests, .. } = after
+    come_in_pairs = projects.all_changes(before.projects, (number, _, _) => after.is_paired(number))
+      and requests.all_changes(before.requests, (number, _, _) => after.is_paired(number))
+    checks.guard_rule("every project has one request", come_in_pairs)
+  }
+}
+
+fn State.is_owner(self, user_id: Str, number: Int) -> Bool {
+  @projects.get(number) is some(project) and project.owner == user_id
+}
+
+fn State.is_paired(self, number: Int) -> Bool { @projects.has(number) == @requests.has(number) }
+
+// The part of a request that's the researcher's to change.
+fn asked_for(row: Request?) -> (Int, Moment, List<Ask>)? {
+  found = try row
+  (found.reads, found.asked_at, found.earlier)
+}
+
+pub fn State.request_of(self, number: Int) -> Request {
+  @requests.get(number) else panic("every project has one request")
 }

@@ -1,15 +1,27 @@
 // These tests break each rule in `State.rules` on purpose. The mutations never do, so nothing else
 // would notice if a rule were weakened or removed.
+import ./request { after_run, asking }
 
 fn project_of(owner_id: Str, name: ProjectName = "Cave bear") -> Private<Description> {
   Private(owner_id, Description { name })
 }
 
-// Ann has project 1.
+// Ann has both projects. The first is waiting, and the second got 70 of its 100 reads in run 1.
 fn sample_state() -> State {
   var sample = State {}
-  sample.projects.insert(1, project_of("ann"))
+  for number in 1..=2 { sample.projects.insert(number, project_of("ann")) }
+  sample.requests.insert(1, asking(50))
+  sample.requests.insert(2, after_run(asking(100), 1, 100, 70))
   sample
+}
+
+fn force_reads(edit db: State, number: Int, reads: Int) {
+  db.requests.put(number, Request { ..db.request_of(number), reads })
+}
+
+fn force_withdrawal(edit db: State, number: Int) {
+  db.projects.remove(number)
+  db.requests.remove(number)
 }
 
 // Returns the name of the rule that stops this edit, or "" if it's allowed. Tess is a technician.
@@ -32,6 +44,25 @@ test "only its researcher can add, edit or remove a project" {
   (other, rule) = (each("bo", "tess"), "only its researcher can add")
   expect broken_rule(other, db => db.projects.put(1, project_of("ann", "Wolf"))).contains(rule)
   expect broken_rule(other, db => db.projects.put(1, project_of(other))).contains(rule)
-  expect broken_rule(other, db => db.projects.put(2, project_of("ann"))).contains(rule)
+  expect broken_rule(other, db => db.projects.put(3, project_of("ann"))).contains(rule)
   expect broken_rule(other, db => db.projects.remove(1)).contains(rule)
+}
+
+test "only its researcher can change what a project asks for" {
+  expect broken_rule("ann", db => force_reads(edit db, 1, each(40, 60))) == ""
+  (other, rule) = (each("bo", "tess"), "only its researcher can change")
+  expect broken_rule(other, db => force_reads(edit db, 1, 60)).contains(rule)
+  expect broken_rule(other, db => db.requests.put(1, asking(50, on_day: 9))).contains(rule)
+}
+
+test "a request that has been placed isn't reduced or withdrawn" {
+  expect broken_rule("ann", db => force_withdrawal(edit db, 1)) == ""
+  expect broken_rule("ann", db => force_reads(edit db, 2, 101)) == ""
+  expect broken_rule("ann", db => force_reads(edit db, 2, 99)).contains("isn't reduced")
+  expect broken_rule("ann", db => force_withdrawal(edit db, 2)).contains("isn't reduced")
+}
+
+test "every project has one request" {
+  expect broken_rule("ann", db => db.requests.remove(1)).contains("has one request")
+  expect broken_rule("ann", db => db.projects.remove(1)).contains("has one request")
 }

@@ -1,0 +1,80 @@
+// One project's account of reads: what it asked for, where those reads are, and what it was given.
+// It has only numbers, since the queue that everyone sees is made from it.
+import ../share/reads { Reads, SomeReads }
+
+// What a request came to, and when that was asked for.
+pub data Ask { total: SomeReads, at: Moment }
+
+// The room that a project has in the run that's on the machine.
+pub data Placement { run: Int, planned: SomeReads }
+
+// What a recorded run gave a project. `owed` is what was outstanding just before it.
+pub data Delivery { run: Int, planned: SomeReads, owed: Reads, received: Reads }
+
+pub fn Delivery.billed(self) -> Reads { min(@received, @owed) }
+
+pub data Request {
+  reads: SomeReads,
+  asked_at: Moment,
+
+  // What it was before each raise, oldest first. Those reads keep their place in the queue.
+  earlier: List<Ask> = [],
+  placement: Placement? = none,
+  deliveries: List<Delivery> = [],  // oldest first
+}
+  // No project pays for reads that it didn't request.
+  where deliveries.sum(delivery => delivery.billed()) <= reads
+
+pub fn Request.delivered(self) -> Int { @deliveries.sum(delivery => delivery.received) }
+
+pub fn Request.billed(self) -> Int {
+  claim result <= @reads and result <= @delivered()
+
+  @deliveries.sum(delivery => delivery.billed())
+}
+
+pub fn Request.outstanding(self) -> Reads {
+  claim result == max(0, @reads - @deliveries.sum(delivery => delivery.received))
+
+  if @delivered() >= @reads { 0 } else { @reads - @delivered() }
+}
+
+pub fn Request.was_placed(self) -> Bool { @placement is not none or not @deliveries.is_empty() }
+
+// Returns none if that would reduce a request that has been placed.
+pub fn Request.resized(self, total: SomeReads, now: Moment) -> Request? {
+  claim (result is none) == (total < @reads and @was_placed())
+  claim if result is some(changed) {
+    changed.reads == total
+      and identical(changed.placement, @placement)
+      and identical(changed.deliveries, @deliveries)
+  }
+
+  if total == @reads { return self }
+  if total > @reads {
+    earlier = @earlier + [Ask { total: @reads, at: @asked_at }]
+    return Request { ..self, reads: total, asked_at: now, earlier }
+  }
+
+  if @was_placed() { return none }
+
+  // The newest reads are the ones given up, so raising it again doesn't bring their place back.
+  asked_at = @earlier.first_where(ask => ask.total >= total)?.at else @asked_at
+  Request { ..self, reads: total, asked_at, earlier: @earlier.filter(ask => ask.total < total) }
+}
+
+// The request once the run that it's in has given it `received` reads.
+pub fn Request.with_delivery(self, placement: Placement, received: Reads) -> Request {
+  claim result.reads == @reads and result.placement is none
+  claim result.deliveries.sum(delivery => delivery.received) == @delivered() + received
+  claim result.billed() == @billed() + min(received, @outstanding())
+
+  Placement { run, planned } = placement
+  delivery = Delivery { run, planned, owed: @outstanding(), received }
+  Request { ..self, placement: none, deliveries: @deliveries + [delivery] }
+}
+
+// The `where` above is a backstop: no delivery, however large, can run into it.
+pub proof fn a_delivery_is_billed_within_the_request(request: Request, received: Reads) {
+  claim request.billed() + min(received, request.outstanding()) <= request.reads
+}
