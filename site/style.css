@@ -8,6 +8,48 @@
 .account { display: flex; align-items: center; gap: 0.5rem; color: inherit; text-decoration: none }
 .short-form { max-width: 28rem }
 
+/* A project's code, such as P7. */
+.code {
+  padding: 0.1em 0.4em;
+  border-radius: 0.3em;
+  background: var(--muted);
+  color: var(--muted-foreground);
+  font: 600 0.8em ui-monospace, Menlo, Consolas, monospace;
+  vertical-align: 0.08em;
+}
+
+/* Each kind of read has one color, in every bar and legend. */
+:root {
+  --delivered: light-dark(#1d6470, #5fb4c0);
+  --planned: light-dark(#8cc3ca, #2f6f79);
+  --short: light-dark(#d98a26, #e5a24a);
+  --waiting: light-dark(#d6d0c6, #57524b);
+  --lab: light-dark(#8d7ba8, #a594c2);
+}
+.tone-delivered { background: var(--delivered) }
+.tone-planned { background: var(--planned) }
+.tone-short { background: var(--short) }
+.tone-waiting { background: var(--waiting) }
+.tone-lab { background: var(--lab) }
+
+.bar { display: flex; gap: 2px; height: 0.625rem; min-width: 8rem; border-radius: 3px; overflow: hidden }
+.bar > span { min-width: 2px }
+.bar, .legend i { print-color-adjust: exact }
+.legend { display: flex; flex-wrap: wrap; gap: 0.25rem 1rem; padding: 0; list-style: none; color: var(--muted-foreground); font-size: 0.875em }
+.legend li { margin: 0 }
+.legend i { display: inline-block; width: 0.7em; height: 0.7em; margin-inline-end: 0.4em; border-radius: 2px }
+.legend .number { color: var(--foreground); font-weight: 600 }
+
+/* A researcher's projects. The whole card is its title's link. */
+.cards { display: grid; grid-template-columns: repeat(auto-fill, minmax(min(24rem, 100%), 1fr)); gap: 1rem }
+.project { position: relative; --gap: 0.75rem; align-content: start }
+.project:hover { border-color: var(--primary) }
+.project > header { display: flex; align-items: baseline; justify-content: space-between; gap: 1rem }
+.project h2 { min-width: 0; font-size: 1.15rem; overflow-wrap: anywhere }
+.project h2 a { color: inherit; text-decoration: none }
+.project h2 a::after { content: ""; position: absolute; inset: 0 }
+.project strong { font-size: 1.5rem }
+
 /* Signing in */
 .welcome {
   display: grid;

@@ -1,4 +1,5 @@
 // Scenes run the real main on a simulated network, disk and clock.
+import test_tabs { BrowserTab, css }
 import server/scenarios
 import ./account { joined }  // so that stet eval has it
 
@@ -13,4 +14,11 @@ pub fn play(scene: fn()) {
   ]
 
   scenarios.run(main, settings: settings, scene)
+}
+
+// Reads back the table that has this label, with a " | " between the cells of each row.
+pub fn rows(tab: BrowserTab, label: Str) -> List<Text> {
+  grid = "table[aria-label=\"{label}\"]"
+  cells = tab.texts(css("{grid} tbody tr > *"))
+  cells.chunks(tab.count(css("{grid} thead th"))).map(row => row.join(" | "))
 }

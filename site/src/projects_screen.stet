@@ -1,16 +1,89 @@
-// The first screen, which lists the projects that the user may see.
-import ../../src/projects
+// The first screen. A researcher gets a card for each of their projects, and a technician a table
+// of everyone's.
+import icons { Icon }
+import extra/data_table { DataTable, FilterOption, column }
+import ../../share/reads
+import ../../src/account
+import ../../src/progress { Status }
+import ../../src/projects { Summary }
+import ./figures { Count, ProjectName }
 import ./layout { Shell }
+import ./progress_bar { ProgressBar, ProgressLegend, StatusBadge, status_label }
+import ./project_forms { NewProjectDialog }
 
 view ProjectsScreen() at "/" in Shell {
   live summaries = await Server.projects.list()
+  live is_technician = await Server.account.is_technician()
+  var is_adding = false
 
   <title>"Projects"</title>
-  <h1>"Projects"</h1>
+  <header>
+    <h1>
+      if @is_technician { "All projects" } else { "Your projects" }
+    </h1>
+    <button class.primary={not @is_technician} on.click={@is_adding = true}>
+      <Icon name={icons.plus}/>"Request reads"
+    </button>
+  </header>
+  if @is_adding { <NewProjectDialog on.close={@is_adding = false}/> }
   if @summaries.is_empty() {
-    <p class="empty">"No projects yet."</p>
+    <p class="empty">"No projects yet. Request some reads, and they'll be drafted into a run."</p>
+  } else if @is_technician {
+    <ProjectTable summaries={@summaries}/>
+  } else {
+    <div class="cards">
+      for project in @summaries { <ProjectCard project={project}/> }
+    </div>
   }
-  <ul class="list">
-    for project in @summaries { <li>{project.name}</li> }
-  </ul>
+}
+
+view ProjectCard(project: Summary) {
+  live progress = project.progress
+
+  <article class="card stack project">
+    <header>
+      <h2>
+        <a href="/projects/{project.number}">
+          <ProjectName code={project.code} name={project.name}/>
+        </a>
+      </h2>
+      <StatusBadge status={project.status}/>
+    </header>
+    <p>
+      <strong><Count of={@progress.outstanding}/></strong>
+      <span class="muted">" outstanding of {reads.short(@progress.requested)} requested"</span>
+    </p>
+    <ProgressBar progress={@progress}/>
+    <ProgressLegend progress={@progress}/>
+  </article>
+}
+
+view ProjectTable(summaries: List<Summary>) {
+  live statuses = Status.all.map(it => FilterOption { value: it.name, label: status_label(it) })
+  live columns = [
+    column("name", "Project", cell_class: "wrap", also_shows: ["code", "grant"]),
+    column("researcher", "Researcher", filter: true),
+    column("status", "Status", options: @statuses),
+    column("bar", "Progress", cell_class: "wide-only", has_data: false),
+    column("progress.requested", "Requested"),
+    column("progress.delivered", "Delivered"),
+    column("progress.outstanding", "Outstanding"),
+  ]
+  live table = data_table.table(summaries, project => project.code, @columns)
+
+  <DataTable table={@table} label="Projects">
+    view cell(project, field) {
+      match field {
+        "name" => <a class="row-link" href="/projects/{project.number}">
+          <ProjectName code={project.code} name={project.name}/>
+        </a>
+        "status" => <StatusBadge status={project.status}/>
+        "bar" => <ProgressBar progress={project.progress}/>
+        "progress.requested" => <Count of={project.progress.requested}/>
+        "progress.delivered" => <Count of={project.progress.delivered}/>
+        "progress.outstanding" => <Count of={project.progress.outstanding}/>
+        else => "{project.researcher}"
+      }
+    }
+  </DataTable>
 }

@@ -1,0 +1,28 @@
+// A field for a number of reads, which may be typed as 25M or in full.
+import calls
+import ../../share/reads
+import ../../share/reads { SomeReads }
+
+const hint = "Enter a number of reads, such as 25M or 12,500,000."
+
+// It spells out what was typed, so that nobody asks for 25 reads when they mean 25 million.
+pub view ReadsField(label: Str, edit text: Text, ...input) {
+  <div>
+    <label>
+      {label}
+      <input name="reads" value={edit @text} autocomplete="off" aria-label={label} .../>
+      <small>
+        if reads.parse(@text) is some(count) {
+          "{count.with_commas()} {if count == 1 { "read" } else { "reads" }}"
+        } else {
+          "Write M for million."
+        }
+      </small>
+    </label>
+  </div>
+}
+
+// Reads a ReadsField's text, or else fails with a message for that field.
+pub fn entered(text: Str) -> SomeReads {
+  SomeReads.of(reads.parse(text) else 0) else fail calls.invalid(hint, field: "reads")
+}
