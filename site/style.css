@@ -6,6 +6,8 @@
 :root { --font-heading: "Iowan Old Style", Charter, "Bitstream Charter", Georgia, serif }
 
 .account { display: flex; align-items: center; gap: 0.5rem; color: inherit; text-decoration: none }
+.note { white-space: pre-line; overflow-wrap: anywhere }
+hgroup { min-width: 0; overflow-wrap: anywhere }
 .short-form { max-width: 28rem }
 
 /* A project's code, such as P7. */
@@ -33,6 +35,7 @@
 .tone-lab { background: var(--lab) }
 
 .bar { display: flex; gap: 2px; height: 0.625rem; min-width: 8rem; border-radius: 3px; overflow: hidden }
+.bar.large, .large > .bar { height: 1.25rem; border-radius: 5px }
 .bar > span { min-width: 2px }
 .bar, .legend i { print-color-adjust: exact }
 .legend { display: flex; flex-wrap: wrap; gap: 0.25rem 1rem; padding: 0; list-style: none; color: var(--muted-foreground); font-size: 0.875em }

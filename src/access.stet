@@ -1,5 +1,6 @@
 // Who may see and do what. Queries and mutations get their rows from these functions, and don't
 // test the user themselves. What only a technician may do is an export that takes `Staff`.
+import calls
 import server/backend { User }
 import server/private_rows { Private }
 import ./roles { Role }
@@ -31,4 +32,23 @@ pub fn find_project(db: State, user: User, number: Int) -> Project? {
 // A researcher's own projects, or all of them for a technician. The newest comes first.
 pub fn projects(db: State, user: User) -> List<Project> {
   db.projects.all().reversed().keys().filter_map(number => find_project(db, user, number))
+}
+
+// Someone else's project gets the same answer as one that doesn't exist.
+pub fn project(db: State, user: User, number: Int) -> Project {
+  find_project(db, user, number)
+    else fail calls.not_found("That project has been withdrawn, or isn't one of yours.")
+}
+
+pub fn may_change(user: User, found: Project) -> Bool { found.owner_id == user.id }
+
+pub fn own_project(db: State, user: User, number: Int) -> Project {
+  claim if succeeds { db.projects.row(number)?.owner == user.id }
+
+  found = project(db, user, number)
+  if not may_change(user, found) {
+    fail calls.forbidden("Only this project's researcher can change it.")
+  }
+
+  found
 }

@@ -22,3 +22,8 @@ pub fn rows(tab: BrowserTab, label: Str) -> List<Text> {
   cells = tab.texts(css("{grid} tbody tr > *"))
   cells.chunks(tab.count(css("{grid} thead th"))).map(row => row.join(" | "))
 }
+
+// Reads back the screen's headline figures, as in "Requested 20M".
+pub fn stats(tab: BrowserTab) -> List<Text> {
+  tab.texts(css(".stats dt, .stats dt + dd")).chunks(2).map(pair => pair.join(" "))
+}

@@ -1,8 +1,10 @@
 // Projects, and what their researchers do to them.
+import calls { Edit, Seen }
 import fields
 import server/backend { Tx, User }
 import server/private_rows { Private }
 import ../share/project_code { code }
+import ../share/reads
 import ../share/reads { SomeReads }
 import ./access
 import ./account
@@ -12,6 +14,10 @@ import ./state { Description, Grant, Note, ProjectName, State }
 
 // The part of a project that its researcher types.
 pub data Details { name: ProjectName, grant: Grant = "", note: Note = "" }
+
+fn Details.new(saved: Description) -> Details {
+  Details { name: saved.name, grant: saved.grant, note: saved.note }
+}
 
 fn Details.to_save(self) -> Description { Description { name: @name, grant: @grant, note: @note } }
 
@@ -44,10 +50,77 @@ export query list(user: User, db: State) -> List<Summary> {
   access.projects(db, user).map(project => summarize(db, project))
 }
 
+// A request as its researcher saw it when they chose to change or withdraw it.
+pub data Wanted { number: Int, reads: SomeReads }
+
+pub data Overview {
+  summary: Summary,
+  details: Details,
+  wanted: Wanted,
+  may_change: Bool,
+  was_placed: Bool,
+}
+
+export query one(user: User, db: State, number: Int) -> Overview {
+  project = access.project(db, user, number)
+  request = db.request_of(number)
+  Overview {
+    summary: summarize(db, project),
+    details: Details(project.description),
+    wanted: Wanted { number, reads: request.reads },
+    may_change: access.may_change(user, project),
+    was_placed: request.was_placed(),
+  }
+}
+
 // Returns the new project's number.
-export mutation add(edit db: State, edit tx: Tx, reads: SomeReads, details: Details) -> Int {
+export mutation add(edit db: State, edit tx: Tx, total: SomeReads, details: Details) -> Int {
   db.last_project += 1
   db.projects.insert(db.last_project, Private(tx.user_id, details.to_save()))
-  db.requests.insert(db.last_project, Request { reads, asked_at: tx.now })
+  db.requests.insert(db.last_project, Request { reads: total, asked_at: tx.now })
   db.last_project
+}
+
+export mutation describe(
+  user: User,
+  edit db: State,
+  number: Int,
+  change: Edit<Details>,
+) -> Details {
+  project = access.own_project(db, user, number)
+  details = change.over(Details(project.description))
+  db.projects.put(number, Private(user.id, details.to_save()))
+  details
+}
+
+export mutation resize(
+  user: User,
+  edit db: State,
+  edit tx: Tx,
+  seen: Seen<Wanted>,
+  total: SomeReads,
+) {
+  request = own_request(db, user, seen)
+  resized = request.resized(total, tx.now) else fail calls.invalid(
+    "This request has been placed in a run, so it can't go below {reads.to_edit(request.reads)}.",
+    field: "reads",
+  )
+  db.requests.put(seen.value.number, resized)
+}
+
+export mutation withdraw(user: User, edit db: State, seen: Seen<Wanted>) {
+  if own_request(db, user, seen).was_placed() {
+    fail calls.invalid("This request has been placed in a run, so it can't be withdrawn.")
+  }
+
+  db.projects.remove(seen.value.number)
+  db.requests.remove(seen.value.number)
+}
+
+fn own_request(db: State, user: User, seen: Seen<Wanted>) -> Request {
+  number = seen.value.number
+  _ = access.own_project(db, user, number)
+  request = db.request_of(number)
+  seen.check_unchanged(Wanted { number, reads: request.reads })
+  request
 }

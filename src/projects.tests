@@ -1,7 +1,8 @@
+import calls { Edit, Seen }
 import test_tabs { css, open_tab }
 import server/scenarios { TestClient }
 import ./account { join_by_form, joined, signed_in }
-import ./main { play, rows }
+import ./main { play, rows, stats }
 
 test "a researcher lists their own projects, and a technician everyone's" with scenarios {
   play(() => {
@@ -54,5 +55,70 @@ test "a technician's table has every project" with scenarios, test_tabs {
       "P2 Mammoth | bo | Waiting |  | 8M | 0 | 8M",
       "P1 Cave bear | ann | Waiting |  | 50M | 0 | 50M",
     ]
+  })
+}
+
+// What the researcher's screen has for this request.
+pub fn seen_request(researcher: TestClient, number: Int) -> Seen<Wanted> {
+  Seen.of(researcher.send(Server.projects.one(number)).wanted)
+}
+
+pub fn resize_to(researcher: TestClient, number: Int, total: SomeReads) {
+  researcher.send(Server.projects.resize(seen_request(researcher, number), total))
+}
+
+test "a researcher reduces a request, edits its details and withdraws it"
+    with scenarios, test_tabs {
+  play(() => {
+    ann = joined("ann")
+    tab = ann.open_tab("/projects/{add_project(ann, "Cave bear", 50_000_000)}")
+    tab.click("Change request")
+    expect tab.value("New total") == "50M"
+    tab.type("New total", "20M")
+    tab.click("Save")
+    expect stats(tab)[..3] == ["Requested 20M", "Delivered 0", "Outstanding 20M"]
+
+    tab.click("Edit details")
+    tab.type("Grant to bill (optional)", "ERC 101")
+    tab.click("Save")
+    expect tab.is_visible("ann · Grant: ERC 101")
+
+    tab.click("Withdraw")
+    tab.click("Withdraw it")
+    expect tab.address() == "/" and tab.has_text(css(".empty"), "No projects yet")
+    expect add_project(ann, "Wolf", 1) == 2
+  })
+}
+
+test "nobody but its researcher can change a project, not even a technician"
+    with scenarios, test_tabs {
+  play(() => {
+    (ann, bo, admin) = (joined("ann"), joined("bo"), signed_in("admin"))
+    bear = add_project(ann, "Cave bear", 50)
+    seen = seen_request(ann, bear)
+    renaming = Edit.of(Details { name: "Cave bear" }, Details { name: "Mine" })
+    for (other, kind) in [
+      (copy bo, calls.CallErrorKind.not_found),
+      (copy admin, calls.CallErrorKind.forbidden),
+    ] {
+      expect other.send(Server.projects.resize(seen, 60)) fails e and e.kind == kind
+      expect other.send(Server.projects.withdraw(seen)) fails e and e.kind == kind
+      expect other.send(Server.projects.describe(bear, renaming)) fails e and e.kind == kind
+    }
+
+    expect admin.open_tab("/projects/{bear}").count(css("main header button")) == 0
+    expect bo.open_tab("/projects/{bear}")
+      .is_visible("That project has been withdrawn, or isn't one of yours.")
+  })
+}
+
+test "a change from a screen that's out of date is refused" with scenarios {
+  play(() => {
+    ann = joined("ann")
+    bear = add_project(ann, "Cave bear", 50)
+    stale = seen_request(ann, bear)
+    resize_to(ann, bear, 80)
+    expect ann.send(Server.projects.resize(stale, 60)) fails e and e.code == "changed_elsewhere"
+    expect ann.send(Server.projects.withdraw(stale)) fails e and e.code == "changed_elsewhere"
   })
 }

@@ -4,6 +4,7 @@ import calls { CallError }
 import site
 import ./layout { Layout }
 import ./account_screen
+import ./project_screen
 import ./projects_screen
 import ./people_screen
 import ./reset_screens

@@ -1,0 +1,84 @@
+// One project: where its reads are, and what its researcher can do about them.
+import calls
+import router
+import widgets/dialog
+import ../../src/projects { Overview }
+import ./figures { ProjectName, ReadsStat }
+import ./layout { Shell }
+import ./progress_bar { ProgressBar, ProgressLegend, StatusBadge }
+import ./project_forms { DetailsDialog, ResizeDialog }
+
+view ProjectScreen(number: Int) at "/projects/{number}" in Shell {
+  live project = await Server.projects.one(number)
+  live summary = @project.summary
+  live progress = @summary.progress
+
+  <title>{@summary.name}</title>
+  <header>
+    <hgroup>
+      <h1><ProjectName code={@summary.code} name={@summary.name}/></h1>
+      <p>
+        {@summary.researcher}
+        if not @summary.grant.is_blank() { " · Grant: {@summary.grant}" }
+      </p>
+    </hgroup>
+    if @project.may_change { <OwnerButtons project={@project}/> }
+  </header>
+  <dl class="stats">
+    <ReadsStat label="Requested" count={@progress.requested}/>
+    <ReadsStat label="Delivered" count={@progress.delivered}/>
+    <ReadsStat label="Outstanding" count={@progress.outstanding}/>
+  </dl>
+  <section class="large">
+    <header><h2>"Where the reads are"</h2><StatusBadge status={@summary.status}/></header>
+    <ProgressBar progress={@progress}/>
+    <ProgressLegend progress={@progress}/>
+  </section>
+  if not @project.details.note.is_blank() {
+    <section>
+      <h2>"Notes for the technician"</h2>
+      <p class="note">{@project.details.note}</p>
+    </section>
+  }
+}
+
+view OwnerButtons(project: Overview) {
+  live decision = calls.deciding_on(project.wanted)
+  var is_resizing = false
+  var is_describing = false
+
+  <div class="row">
+    if not project.was_placed {
+      <button
+        class="ghost"
+        on.click={
+          if await dialog.confirm(
+            "Withdraw {project.summary.name}?",
+            detail: "The project is deleted, and loses its place in the queue.",
+            accept: "Withdraw it",
+            is_destructive: true,
+          ) {
+            await Server.projects.withdraw(@decision.seen)
+            router.push("/")
+          }
+        }
+      >
+        "Withdraw"
+      </button>
+    }
+    <button class="ghost" on.click={@is_describing = true}>"Edit details"</button>
+    <button class="primary" on.click={@is_resizing = true}>
+      if project.was_placed { "Ask for more" } else { "Change request" }
+    </button>
+  </div>
+  if @is_resizing {
+    <ResizeDialog project={project} on.close={@is_resizing = false}/>
+  }
+  if @is_describing {
+    <DetailsDialog
+      number={project.summary.number}
+      details={project.details}
+      on.close={@is_describing = false}
+    />
+  }
+}
