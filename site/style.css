@@ -53,6 +53,36 @@ hgroup { min-width: 0; overflow-wrap: anywhere }
 .project h2 a::after { content: ""; position: absolute; inset: 0 }
 .project strong { font-size: 1.5rem }
 
+/* The draft of a run. A share that's too narrow for its words shows only its color. */
+.flow-cell {
+  display: flex;
+  height: 4.5rem;
+  border-radius: var(--radius);
+  overflow: hidden;
+  background: repeating-linear-gradient(135deg, var(--waiting) 0 2px, var(--muted) 2px 8px);
+  print-color-adjust: exact;
+}
+.flow-cell > span {
+  container-type: inline-size;
+  display: flex;
+  flex-direction: column;
+  justify-content: center;
+  min-width: 3px;
+  box-shadow: inset -2px 0 var(--background);
+  text-align: center;
+  line-height: 1.3;
+}
+.flow-cell > .tone-short { color: #2b1a04 }
+.flow-cell > .mine { border-bottom: 5px solid var(--foreground) }
+.flow-cell small { color: inherit }
+@container (width < 3.25rem) { .flow-cell small { display: none } }
+@container (width < 1.9rem) { .flow-cell b { display: none } }
+figure.stack { margin-inline: 0; --gap: 0.75rem }
+.position { display: inline-block; min-width: 1.75em; color: var(--muted-foreground); font-variant-numeric: tabular-nums }
+tr:has(.left-out) { --row-background: color-mix(in srgb, var(--muted) 60%, var(--background)) }
+.project-link { color: inherit; font-weight: 500; text-decoration: none }
+.project-link:hover { text-decoration: underline }
+
 /* Signing in */
 .welcome {
   display: grid;

@@ -1,8 +1,11 @@
 // Who may see and do what. Queries and mutations get their rows from these functions, and don't
 // test the user themselves. What only a technician may do is an export that takes `Staff`.
 import calls
+import fields
 import server/backend { User }
 import server/private_rows { Private }
+import ../share/project_code { code }
+import ./account
 import ./roles { Role }
 import ./state { Description, State }
 
@@ -51,4 +54,21 @@ pub fn own_project(db: State, user: User, number: Int) -> Project {
   }
 
   found
+}
+
+// What someone is told about a project that they come across in the queue or in a run. The name and
+// the researcher are none unless they may see that project.
+pub data Label { number: Int, code: Text, name: Text?, researcher: Text?, is_mine: Bool }
+
+pub Label is fields.Fields
+
+pub fn label(db: State, user: User, number: Int) -> Label {
+  found = find_project(db, user, number)
+  Label {
+    number,
+    code: code(number),
+    name: found?.description.name,
+    researcher: found.map(it => account.name_of(db, it.owner_id)),
+    is_mine: found?.owner_id == user.id,
+  }
 }

@@ -1,10 +1,11 @@
+import calls { Edit }
 import server/access_test { Customer }
 import server/scenarios { anonymous }
 import server/two_worlds
 import ./account { joined, signed_in }
 import ./main { play }
 import ./people { invited }
-import ./projects { add_project }
+import ./projects { Details, add_project }
 
 // This fails if a user can see or change what's another's, or use what's only for staff. It finds
 // each export by itself, and the list has what's meant to be shared.
@@ -13,6 +14,7 @@ test "each route keeps users apart" with scenarios {
   access_test.run(play, set_up_users, [
     :shared("/_calls/account/join"),
     :shared("/_calls/reset/*"),
+    :shared_reply("/_calls/next_run/draft"),
   ])
 }
 
@@ -31,6 +33,23 @@ test "only staff can tell what a member's email address is" with scenarios {
   })
 }
 
+test "a researcher can't tell what another's project is called, or its grant or its notes"
+    with scenarios {
+  set_time_limit(5m)
+  two_worlds.run(play, worlds => {
+    (ann, bo) = (joined("ann"), joined("bo"))
+    _ = add_project(bo, "Mammoth", 80)
+    bear = Details { name: "Cave bear", grant: "ERC 101", note: "From the lower layer" }
+    wolf = Details { name: "Dire wolf", grant: "DFG 202", note: "From the tar pit" }
+    _ = worlds.secretly_either(
+      owner: ann,
+      outsiders: [copy bo, anonymous()],
+      () => ann.post_call(Server.projects.add(50, bear)),
+      () => ann.post_call(Server.projects.add(50, wolf)),
+    )
+  })
+}
+
 // List what a lower role may use after `except`, so that a route that's added later is refused too.
 const only_for_admins = """
   /_calls/people/* except /_calls/people/list /_calls/people/invite /_calls/people/withdraw
@@ -44,7 +63,9 @@ fn set_up_users(name: Str) -> Customer {
   expect signed_out.post("/_calls/sign_out", "").status() == 204
   ((clerk, _), (leaver, leaver_id)) =
     (invited("clerk-{name}", :technician), invited("left-{name}", :technician))
-  _ = add_project(user, "Project of {name}", 50)
+  project = add_project(user, "Project of {name}", 50)
+  renaming = Edit.of(Details { name: "Project of {name}" }, Details { name: "Bones of {name}" })
+  _ = user.send(Server.projects.describe(project, renaming))
   Customer {
     people: [user],
     staff: [copy admin, copy clerk],  // They may see every user's data.

@@ -27,3 +27,15 @@ pub fn rows(tab: BrowserTab, label: Str) -> List<Text> {
 pub fn stats(tab: BrowserTab) -> List<Text> {
   tab.texts(css(".stats dt, .stats dt + dd")).chunks(2).map(pair => pair.join(" "))
 }
+
+// Reads back the parts of a drawing, as whole percentages of its width.
+pub fn widths(tab: BrowserTab, selector: Str) -> List<Int> {
+  var found = List<Int>()
+  for position in 1..=tab.count(css(selector)) {
+    style = tab.attribute(css("{selector}:nth-child({position})"), "style") else ""
+    number = style.cut('%').0.cut(':').1?.trim().to_float() else panic("it has no width: {style}")
+    found.push(number.round().to_int_clamped(0, 1_000))
+  }
+
+  found
+}

@@ -4,6 +4,8 @@ import server/members
 import server/private_rows { Private }
 import server/saved_state
 import server/store
+import ../share/reads { SomeReads }
+import ./queue
 import ./request { Ask, Request }
 import ./roles { Role }
 
@@ -111,3 +113,10 @@ fn asked_for(row: Request?) -> (Int, Moment, List<Ask>)? {
 pub fn State.request_of(self, number: Int) -> Request {
   @requests.get(number) else panic("every project has one request")
 }
+
+// Everything that's waiting for a run, with the oldest project's entries first.
+pub fn State.waiting(self) -> List<queue.Entry> {
+  @requests.all().to_list().flat_map(((number, request)) => queue.entries_of(number, request))
+}
+
+pub fn State.usual_capacity(self) -> SomeReads { 400_000_000 }

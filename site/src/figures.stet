@@ -1,5 +1,6 @@
 // Small things that several screens draw.
 import ../../share/reads
+import ../../src/access { Label }
 
 // A short count, which shows in full when it's pointed at.
 pub view Count(of: Int) {
@@ -17,6 +18,23 @@ pub view ReadsStat(label: Str, count: Int) {
 
 pub view ProjectName(code: Str, name: Str) {
   <span class="code">{code}</span>" {name}"
+}
+
+// A project in the queue or in a run. It's a link if the user may see that project.
+pub view ProjectLabel(label: Label) {
+  if label.name is some(name) {
+    <a class="project-link" href="/projects/{label.number}">
+      <ProjectName code={label.code} name={name}/>
+    </a>
+    " "
+    if label.is_mine {
+      <span class="badge primary">"Yours"</span>
+    } else {
+      <small class="muted">{label.researcher else ""}</small>
+    }
+  } else {
+    <span class="muted"><ProjectName code={label.code} name="Another project"/></span>
+  }
 }
 
 pub fn percent(part: Int, whole: Int) -> F64 {

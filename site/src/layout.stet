@@ -37,6 +37,9 @@ pub view Shell(children: view()) in Layout {
         <a href="/" aria-current={if @section == "projects" { "page" }}>
           <Icon name={icons.bone}/>"Projects"
         </a>
+        <a href="/next-run" aria-current={if @section == "next-run" { "page" }}>
+          <Icon name={icons.list_ordered}/>"Next run"
+        </a>
         if @is_technician {
           <a href="/people" aria-current={if @section == "people" { "page" }}>
             <Icon name={icons.users}/>"People"

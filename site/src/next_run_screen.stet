@@ -1,0 +1,87 @@
+// The queue, and how much of it fits in the next run.
+import locale
+import extra/data_table { column }
+import ../../share/reads
+import ../../share/reads { SomeReads }
+import ../../src/account
+import ../../src/next_run { Line }
+import ../../src/queue { Place }
+import ./figures { Count, ProjectLabel, ReadsStat }
+import ./flow_cell { FlowCell }
+import ./layout { Shell }
+import ./list_table { ListTable }
+import ./reads_field { ReadsField }
+
+// `size` is what a technician has typed for the run's capacity.
+view NextRunScreen(edit size: Text = "") at "/next-run" in Shell {
+  live draft = await Server.next_run.draft(SomeReads.of(reads.parse(@size) else 0))
+  live is_technician = await Server.account.is_technician()
+  live planned = @draft.lines.sum(line => line.planned)
+  live left_over = @draft.lines.sum(line => line.reads) - @planned
+
+  <title>"Next run"</title>
+  <header>
+    <hgroup>
+      <h1>"Next run"</h1>
+      <p>"Shortfalls go first, oldest first. Then requests, in the order that they were made."</p>
+    </hgroup>
+  </header>
+  <dl class="stats">
+    <ReadsStat label="Capacity" count={@draft.capacity}/>
+    <ReadsStat label="Drafted" count={@planned}/>
+    <ReadsStat label="Left for later" count={@left_over}/>
+  </dl>
+  if @is_technician {
+    <div class="short-form">
+      <ReadsField
+        label="Reads that this run should give"
+        text={edit @size}
+        placeholder={reads.to_edit(@draft.capacity)}
+      />
+    </div>
+  }
+  if @draft.lines.is_empty() {
+    <p class="empty">"Nobody is waiting for reads."</p>
+  } else {
+    <FlowCell lines={@draft.lines} capacity={@draft.capacity}/>
+    <QueueTable lines={@draft.lines}/>
+  }
+}
+
+// It can't be sorted, since its order is the point.
+view QueueTable(lines: List<Line>) {
+  live columns = [
+    column("project.code", "Project", sortable: false, cell_class: "wrap"),
+    column("why", "Place in the queue", has_data: false),
+    column("reads", "Waiting for", sortable: false),
+    column("planned", "In this run", sortable: false),
+  ]
+
+  <ListTable rows={lines} id_of={line => "{line.position}"} columns={@columns} label="Queue">
+    view cell(line, field) {
+      match field {
+        "project.code" => <ProjectLabel label={line.project}/>
+        "why" => <PlaceInQueue position={line.position} place={line.place}/>
+        "reads" => <Count of={line.reads}/>
+        else => <Fit line={line}/>
+      }
+    }
+  </ListTable>
+}
+
+view PlaceInQueue(position: Int, place: Place) {
+  <span class="position">"{position}."</span>" "
+  match place {
+    :shortfall(run) => <span class="badge warning">"Shortfall from run {run}"</span>
+    :requested(at) => "Requested {locale.moment_date(at)}"
+  }
+}
+
+view Fit(line: Line) {
+  if line.planned == 0 {
+    <span class="muted left-out">"Doesn't fit"</span>
+  } else {
+    if line.planned < line.reads { <span class="muted">"Only "</span> }
+    <strong><Count of={line.planned}/></strong>
+  }
+}
