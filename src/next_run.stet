@@ -1,11 +1,14 @@
-// The draft of the next run, which everyone may look at.
+// The draft of the next run, which everyone may look at and a technician places.
+import calls { Seen }
 import fields
-import server/backend { User }
+import server/backend { Staff, Tx, User }
 import ../share/reads { SomeReads }
 import ./access
 import ./access { Label }
 import ./queue
 import ./queue { Place, Slot }
+import ./request { Placement, Request }
+import ./run { Run, RunName }
 import ./state { State }
 
 // One entry in the queue. `planned` is how many of its reads fit in the run.
@@ -13,12 +16,28 @@ pub data Line { key position: Int, project: Label, place: Place, reads: Int, pla
 
 pub Line is fields.Fields
 
-pub data NextRun { capacity: SomeReads, lines: List<Line> }
+pub data Planned { key project: Int, reads: SomeReads }
+
+// All that a technician decides on when they place a run.
+pub data Plan { number: Int, capacity: SomeReads, shares: List<Planned> }
+
+// `on_machine` is the run that has to be recorded before this one can be placed.
+pub data NextRun { plan: Plan, lines: List<Line>, on_machine: Int? }
 
 // With no capacity, the run is of the usual size.
 export query draft(user: User, db: State, capacity: SomeReads?) -> NextRun {
   size = capacity else db.usual_capacity()
-  NextRun { capacity: size, lines: lines_of(db, user, queue.draft(db.waiting(), size)) }
+  NextRun {
+    plan: plan_for(db, size),
+    lines: lines_of(db, user, queue.draft(db.waiting(), size)),
+    on_machine: db.on_machine(),
+  }
+}
+
+fn plan_for(db: State, capacity: SomeReads) -> Plan {
+  drafted = queue.by_project(queue.draft(db.waiting(), capacity))
+  shares = drafted.map((project, reads) => Planned { project, reads })
+  Plan { number: db.next_run_number(), capacity, shares }
 }
 
 fn lines_of(db: State, user: User, slots: [Slot]) -> List<Line> {
@@ -34,4 +53,36 @@ fn lines_of(db: State, user: User, slots: [Slot]) -> List<Line> {
   }
 
   lines
+}
+
+// The technician chooses only the capacity. Who is in the run comes from the queue.
+export mutation place(
+  _: Staff,
+  edit db: State,
+  edit tx: Tx,
+  seen: Seen<Plan>,
+  name: RunName,
+) -> Int {
+  if db.on_machine() is some(number) {
+    fail calls.invalid("Run {number} is on the machine. Record its results before placing another.")
+  }
+
+  plan = plan_for(db, seen.value.capacity)
+  seen.check_unchanged(plan, "The queue has changed. Check the new draft, and place it again.")
+  if plan.shares.is_empty() { fail calls.invalid("Nobody is waiting for reads.") }
+
+  for share in plan.shares {
+    placement = Placement { run: plan.number, planned: share.reads }
+    db.requests.put(share.project, Request { ..db.request_of(share.project), placement })
+  }
+
+  db.runs.insert(plan.number, Run {
+    name,
+    capacity: plan.capacity,
+    projects: plan.shares.map(share => share.project),
+    placed_at: tx.now,
+    placed_by: tx.user_id,
+  })
+
+  plan.number
 }

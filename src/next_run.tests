@@ -1,10 +1,11 @@
+import calls { Seen }
 import test_tabs { css }
-import server/scenarios { wait }
+import server/scenarios { TestClient, wait }
 import ./account { joined, signed_in }
 import ./main { play, rows, stats, widths }
-import ./projects { add_project, resize_to }
+import ./projects { add_project, resize_to, seen_request }
 
-const million = 1_000_000
+pub const million = 1_000_000
 
 test "the draft fills the run in order, and a researcher can't see whose the others are"
     with scenarios, test_tabs {
@@ -37,5 +38,57 @@ test "a technician tries another size of run" with scenarios, test_tabs {
     expect stats(tab) == ["Capacity 1B", "Drafted 100M", "Left for later 0"]
     expect rows(tab, "Queue") == ["P1 Cave bear ann | 1. Requested Mar 1, 2027 | 100M | 100M"]
     expect tab.texts(css(".legend li")) == ["Shortfalls 0", "Requests 100M", "Spare 900M"]
+  })
+}
+
+pub fn seen_plan(technician: TestClient, capacity: SomeReads) -> Seen<Plan> {
+  Seen.of(technician.send(Server.next_run.draft(capacity)).plan)
+}
+
+// Returns the run's number.
+pub fn place_run(technician: TestClient, capacity: SomeReads) -> Int {
+  technician.send(Server.next_run.place(seen_plan(technician, capacity), ""))
+}
+
+test "a request is locked once it's placed, and those that didn't fit aren't"
+    with scenarios, test_tabs {
+  play(() => {
+    ann = joined("ann")
+    (bear, wolf) = (add_project(ann, "Cave bear", 90 * million), add_project(ann, "Wolf", 9))
+    editor = ann.open_tab("/projects/{bear}")
+    editor.click("Change request")
+    editor.type("New total", "60M")
+
+    office = signed_in("admin").open_tab("/next-run")
+    office.type("Reads that this run should give", "50M")
+    office.click("Place this run")
+    expect office.has_text(css("dialog"), "1 project will get 50,000,000 of the run's 50,000,000")
+    office.click("Place run 1")
+
+    editor.click("Save")
+    expect editor.is_visible("This request has been placed in a run, so it can't go below 90M.")
+    expect not editor.is_visible("Withdraw")
+    expect editor.texts(css(".legend li")) == ["On the machine 50M", "Waiting 40M"]
+    expect ann.send(Server.projects.withdraw(seen_request(ann, bear))) fails e
+      and e.message.contains("can't be withdrawn")
+    resize_to(ann, bear, 91 * million)
+    resize_to(ann, wolf, 8)
+  })
+}
+
+test "a run isn't placed by a researcher, for nobody, from an old draft, or beside another"
+    with scenarios {
+  play(() => {
+    (ann, admin) = (joined("ann"), signed_in("admin"))
+    expect place_run(admin, 100) fails e and e.message == "Nobody is waiting for reads."
+    bear = add_project(ann, "Cave bear", 500)
+    expect place_run(ann, 100) fails e and e.kind is :forbidden
+
+    stale = seen_plan(admin, 100)
+    resize_to(ann, bear, 60)
+    expect admin.send(Server.next_run.place(stale, "")) fails e
+      and e.message.contains("The queue has changed")
+    expect place_run(admin, 50) == 1
+    expect place_run(admin, 50) fails e and e.message.contains("Run 1 is on the machine")
   })
 }

@@ -6,8 +6,10 @@ import server/saved_state
 import server/store
 import ../share/reads { SomeReads }
 import ./queue
-import ./request { Ask, Request }
+import ./request { Request }
 import ./roles { Role }
+import ./rules
+import ./run { Run }
 
 // A form shows the message that follows each `where`.
 pub type UserName = Text
@@ -30,6 +32,7 @@ pub type State {
   pub projects: store.Table<Int, Private<Description>> = store.Table(),
   pub requests: store.Table<Int, Request> = store.Table(),  // by project number
   pub last_project: Int = 0,
+  pub runs: store.Table<Int, Run> = store.Table(),  // by run number, from 1
 }
 
 pub State is store.Tables
@@ -56,58 +59,45 @@ pub State is saved_state.Stored {
   // nothing is saved. state.tests breaks each one on purpose.
   fn rules(before: State, after: State, edit tx: saved_state.Tx) {
     // A new table won't compile until it's listed here.
-    State { names, projects, requests, last_project: _ } = after
+    State { names, projects: _, requests: _, runs: _, last_project: _ } = after
     is_technician = tx.role >= Role.technician.rank()
 
     only_own_name = names.all_changes(before.names, (member_id, _, _) => member_id == tx.user_id)
     tx.guard_rule("only a technician can set someone else's name", only_own_name or is_technician)
 
-    only_own_projects = projects.all_old_rows(before.projects, row => row.owner == tx.user_id)
-      and projects.all_new_values(before.projects, row => row.owner, id => id == tx.user_id)
-    kept_own_projects =
-      tx.keeps_rule("only its researcher can add, edit or remove a project", only_own_projects)
+    kept_own_projects = tx.keeps_rule(
+      "only its researcher can add, edit or remove a project",
+      rules.only_own_projects(before, after, tx.user_id),
+    )
     proved require kept_own_projects
 
-    only_own_requests = requests.all_changes(before.requests, (number, old_row, new_row) => {
-      asked_for(old_row) == asked_for(new_row)
-        or before.is_owner(tx.user_id, number)
-        or after.is_owner(tx.user_id, number)
-    })
-
-    kept_own_requests =
-      tx.keeps_rule("only its researcher can change what a project asks for", only_own_requests)
+    kept_own_requests = tx.keeps_rule(
+      "only its researcher can change what a project asks for",
+      rules.only_own_requests(before, after, tx.user_id),
+    )
     proved require kept_own_requests
 
-    never_reduced = requests.all_changes(before.requests, (_, old_row, new_row) => {
-      previous = old_row else return true
-      is_placed = previous.placement is not none or previous.deliveries.size > 0
-      not is_placed or (new_row is some(current) and current.reads >= previous.reads)
-    })
-
-    kept_never_reduced =
-      tx.keeps_rule("a request that has been placed isn't reduced or withdrawn", never_reduced)
+    kept_never_reduced = tx.keeps_rule(
+      "a request that has been placed isn't reduced or withdrawn",
+      rules.never_reduced(before, after),
+    )
     proved require kept_never_reduced
+
+    kept_for_technicians = tx.keeps_rule(
+      "only a technician can change a run or a project's part in it",
+      is_technician or rules.leaves_runs_alone(before, after),
+    )
+    proved require kept_for_technicians
+
+    tx.guard_rule("one run is on the machine at a time", rules.one_run_at_a_time(before, after))
+    tx.guard_rule("a run is filled in the queue's order", rules.follows_the_queue(before, after))
   }
 
   // These are also tested on the saved rows when a new release starts.
   fn invariants(before: State, after: State, edit checks: saved_state.Checks) {
-    State { projects, requests, .. } = after
-    come_in_pairs = projects.all_changes(before.projects, (number, _, _) => after.is_paired(number))
-      and requests.all_changes(before.requests, (number, _, _) => after.is_paired(number))
-    checks.guard_rule("every project has one request", come_in_pairs)
+    checks.guard_rule("every project has one request", rules.projects_have_requests(before, after))
+    checks.guard_rule("runs and requests agree", rules.runs_match_requests(before, after))
   }
-}
-
-fn State.is_owner(self, user_id: Str, number: Int) -> Bool {
-  @projects.get(number) is some(project) and project.owner == user_id
-}
-
-fn State.is_paired(self, number: Int) -> Bool { @projects.has(number) == @requests.has(number) }
-
-// The part of a request that's the researcher's to change.
-fn asked_for(row: Request?) -> (Int, Moment, List<Ask>)? {
-  found = try row
-  (found.reads, found.asked_at, found.earlier)
 }
 
 pub fn State.request_of(self, number: Int) -> Request {
@@ -119,4 +109,15 @@ pub fn State.waiting(self) -> List<queue.Entry> {
   @requests.all().to_list().flat_map(((number, request)) => queue.entries_of(number, request))
 }
 
-pub fn State.usual_capacity(self) -> SomeReads { 400_000_000 }
+pub fn State.next_run_number(self) -> Int { @runs.size() + 1 }
+
+// The number of the run whose results aren't in yet, which can only be the latest.
+pub fn State.on_machine(self) -> Int? {
+  latest = @runs.size()
+  if (try @runs.get(latest)).is_on_machine() { latest } else { none }
+}
+
+// The next run is taken to be as large as the last. The first is an Illumina NextSeq's.
+pub fn State.usual_capacity(self) -> SomeReads {
+  @runs.get(@runs.size())?.capacity else 400_000_000
+}

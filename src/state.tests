@@ -1,18 +1,45 @@
 // These tests break each rule in `State.rules` on purpose. The mutations never do, so nothing else
 // would notice if a rule were weakened or removed.
-import ./request { after_run, asking }
+import ./request { Placement, asking, day }
 
 fn project_of(owner_id: Str, name: ProjectName = "Cave bear") -> Private<Description> {
   Private(owner_id, Description { name })
 }
 
-// Ann has both projects. The first is waiting, and the second got 70 of its 100 reads in run 1.
+// Ann has both projects. The first is waiting for 50 reads, and the second for 100.
 fn sample_state() -> State {
   var sample = State {}
   for number in 1..=2 { sample.projects.insert(number, project_of("ann")) }
   sample.requests.insert(1, asking(50))
-  sample.requests.insert(2, after_run(asking(100), 1, 100, 70))
+  sample.requests.insert(2, asking(100, on_day: 1))
   sample
+}
+
+// The same, with both projects in run 1, which is on the machine.
+fn sequencing() -> State {
+  var sample = sample_state()
+  force_run(edit sample, 1, [(1, 50), (2, 30)])
+  sample
+}
+
+// Saves a run of 80 reads, whatever the queue says.
+fn force_run(edit db: State, number: Int, shares: [(Int, Int)]) {
+  for (project, planned) in shares { force_placement(edit db, project, number, planned) }
+  projects = shares.map(share => share.0)
+  db.runs.put(number, Run {
+    name: "",
+    capacity: 80,
+    projects,
+    placed_at: day(2),
+    placed_by: "tess",
+  })
+}
+
+fn force_placement(edit db: State, project: Int, run: Int, planned: Int) {
+  db.requests.put(project, Request {
+    ..db.request_of(project),
+    placement: Placement { run, planned },
+  })
 }
 
 fn force_reads(edit db: State, number: Int, reads: Int) {
@@ -26,7 +53,10 @@ fn force_withdrawal(edit db: State, number: Int) {
 
 // Returns the name of the rule that stops this edit, or "" if it's allowed. Tess is a technician.
 fn broken_rule(user_id: Str, make_edit: fn(edit State)) -> Text {
-  before = sample_state()
+  broken_from(sample_state(), user_id, make_edit)
+}
+
+fn broken_from(before: State, user_id: Str, make_edit: fn(edit State)) -> Text {
   role = if user_id == "tess" { Role.technician } else { Role.researcher }
   var after = copy before, tx = saved_state.fake_tx(user_id, Moment.epoch(), role.rank())
   make_edit(edit after)
@@ -57,12 +87,44 @@ test "only its researcher can change what a project asks for" {
 
 test "a request that has been placed isn't reduced or withdrawn" {
   expect broken_rule("ann", db => force_withdrawal(edit db, 1)) == ""
-  expect broken_rule("ann", db => force_reads(edit db, 2, 101)) == ""
-  expect broken_rule("ann", db => force_reads(edit db, 2, 99)).contains("isn't reduced")
-  expect broken_rule("ann", db => force_withdrawal(edit db, 2)).contains("isn't reduced")
+  expect broken_from(sequencing(), "ann", db => force_reads(edit db, 2, 101)) == ""
+  expect broken_from(sequencing(), "ann", db => force_reads(edit db, 2, 99))
+    .contains("isn't reduced")
+  expect broken_from(sequencing(), "ann", db => force_withdrawal(edit db, 2))
+    .contains("isn't reduced")
 }
 
 test "every project has one request" {
   expect broken_rule("ann", db => db.requests.remove(1)).contains("has one request")
   expect broken_rule("ann", db => db.projects.remove(1)).contains("has one request")
+}
+
+test "only a technician can change a run or a project's part in it" {
+  rule = "only a technician can change a run"
+  expect broken_rule("tess", db => force_run(edit db, 1, [(1, 50), (2, 30)])) == ""
+  expect broken_rule("ann", db => force_run(edit db, 1, [(1, 50), (2, 30)])).contains(rule)
+  expect broken_from(sequencing(), "ann", db => force_placement(edit db, 2, 1, 31)).contains(rule)
+  expect broken_from(sequencing(), "ann", db => db.runs.remove(1)).contains(rule)
+}
+
+test "one run is on the machine at a time" {
+  expect broken_from(sequencing(), "tess", db => force_run(edit db, 2, [(2, 70)]))
+    .contains("at a time")
+  expect broken_rule("tess", db => force_run(edit db, 2, [(1, 50), (2, 30)])).contains("at a time")
+}
+
+test "a run is filled in the queue's order" {
+  wrong: List<List<(Int, Int)>> = [[(2, 80)], [(1, 49), (2, 31)], [(1, 50), (2, 31)], [(1, 50)]]
+  for shares in wrong {
+    expect broken_rule("tess", db => force_run(edit db, 1, shares)).contains("queue's order")
+  }
+
+  expect broken_from(sequencing(), "tess", db => force_placement(edit db, 2, 1, 31))
+    .contains("queue's order")
+}
+
+test "runs and requests agree" {
+  expect broken_from(sequencing(), "tess", db => db.runs.remove(1)).contains("agree")
+  expect broken_from(sequencing(), "tess", db => db.requests.put(1, asking(50))).contains("agree")
+  expect broken_rule("tess", db => force_placement(edit db, 1, 7, 50)).contains("agree")
 }

@@ -10,6 +10,7 @@ import ./figures { Count, ProjectLabel, ReadsStat }
 import ./flow_cell { FlowCell }
 import ./layout { Shell }
 import ./list_table { ListTable }
+import ./place_dialog { PlaceDialog }
 import ./reads_field { ReadsField }
 
 // `size` is what a technician has typed for the run's capacity.
@@ -18,16 +19,31 @@ view NextRunScreen(edit size: Text = "") at "/next-run" in Shell {
   live is_technician = await Server.account.is_technician()
   live planned = @draft.lines.sum(line => line.planned)
   live left_over = @draft.lines.sum(line => line.reads) - @planned
+  var is_placing = false
 
   <title>"Next run"</title>
   <header>
     <hgroup>
-      <h1>"Next run"</h1>
+      <h1>"Draft of run {@draft.plan.number}"</h1>
       <p>"Shortfalls go first, oldest first. Then requests, in the order that they were made."</p>
     </hgroup>
+    if @is_technician and @draft.on_machine is none and @planned > 0 {
+      <button class="primary" on.click={@is_placing = true}>"Place this run"</button>
+    }
   </header>
+  if @is_placing {
+    <PlaceDialog plan={@draft.plan} on.close={@is_placing = false}/>
+  }
+  if @draft.on_machine is some(number) {
+    <p class="alert">
+      <span>
+        <a href="/runs/{number}">"Run {number}"</a>
+        " is on the machine. Any shortfalls from it will join this draft, ahead of the requests."
+      </span>
+    </p>
+  }
   <dl class="stats">
-    <ReadsStat label="Capacity" count={@draft.capacity}/>
+    <ReadsStat label="Capacity" count={@draft.plan.capacity}/>
     <ReadsStat label="Drafted" count={@planned}/>
     <ReadsStat label="Left for later" count={@left_over}/>
   </dl>
@@ -36,14 +52,14 @@ view NextRunScreen(edit size: Text = "") at "/next-run" in Shell {
       <ReadsField
         label="Reads that this run should give"
         text={edit @size}
-        placeholder={reads.to_edit(@draft.capacity)}
+        placeholder={reads.to_edit(@draft.plan.capacity)}
       />
     </div>
   }
   if @draft.lines.is_empty() {
     <p class="empty">"Nobody is waiting for reads."</p>
   } else {
-    <FlowCell lines={@draft.lines} capacity={@draft.capacity}/>
+    <FlowCell lines={@draft.lines} capacity={@draft.plan.capacity}/>
     <QueueTable lines={@draft.lines}/>
   }
 }

@@ -1,0 +1,30 @@
+// The last look at a draft before it becomes a run.
+import calls
+import router
+import widgets/dialog
+import ../../src/next_run { Plan }
+import ./layout { Field }
+
+pub view PlaceDialog(plan: Plan, on.close) {
+  live decision = calls.deciding_on(plan)
+  live planned = plan.shares.sum(share => share.reads)
+
+  <dialog.AlertDialog aria-label="Place this run" on.close={on.close()}>
+    <form
+      on.submit={
+        number = await Server.next_run.place(@decision.seen, form)
+        router.push("/runs/{number}")
+      }
+    >
+      <h2>"Place run {plan.number}?"</h2>
+      <p>
+        "{plan.shares.size.with_noun("project", "projects")} will get {@planned.with_commas()} of the run's {plan.capacity.with_commas()} reads. From then on, those requests can't be reduced."
+      </p>
+      <Field label="Flow cell or name (optional)" name="name" autocomplete="off" autofocus/>
+      <footer>
+        <button type="button" on.click={on.close()}>"Cancel"</button>
+        <button class="primary">"Place run {plan.number}"</button>
+      </footer>
+    </form>
+  </dialog.AlertDialog>
+}

@@ -1,0 +1,127 @@
+// The tests behind `State.rules` and `State.invariants`, which name them. Each compares the saved
+// data before a change with the data after it.
+import ./queue
+import ./request { Ask, Request }
+import ./run { Run }
+import ./state { State }
+
+// ## Who may change what
+
+pub fn only_own_projects(before: State, after: State, user_id: Str) -> Bool {
+  after.projects.all_old_rows(before.projects, row => row.owner == user_id)
+    and after.projects.all_new_values(before.projects, row => row.owner, id => id == user_id)
+}
+
+pub fn only_own_requests(before: State, after: State, user_id: Str) -> Bool {
+  after.requests.all_changes(before.requests, (number, old_row, new_row) => {
+    asked_for(old_row) == asked_for(new_row)
+      or is_owner(before, user_id, number)
+      or is_owner(after, user_id, number)
+  })
+}
+
+fn is_owner(db: State, user_id: Str, number: Int) -> Bool {
+  db.projects.get(number) is some(project) and project.owner == user_id
+}
+
+// The part of a request that's the researcher's to change.
+fn asked_for(row: Request?) -> (Int, Moment, List<Ask>)? {
+  found = try row
+  (found.reads, found.asked_at, found.earlier)
+}
+
+pub fn leaves_runs_alone(before: State, after: State) -> Bool {
+  after.runs.all_changes(before.runs, (_, _, _) => false)
+    and after.requests.all_changes(before.requests, (_, old_row, new_row) => {
+      match (old_row, new_row) {
+        (some(was), some(now)) =>
+          was.placement == now.placement and was.deliveries == now.deliveries
+        (none, some(now)) => not now.was_placed()
+        (some(was), none) => not was.was_placed()
+        (none, none) => true
+      }
+    })
+}
+
+// ## Requests and the queue
+
+pub fn never_reduced(before: State, after: State) -> Bool {
+  after.requests.all_changes(before.requests, (_, old_row, new_row) => {
+    previous = old_row else return true
+    is_placed = previous.placement is not none or previous.deliveries.size > 0
+    not is_placed or (new_row is some(current) and current.reads >= previous.reads)
+  })
+}
+
+pub fn one_run_at_a_time(before: State, after: State) -> Bool {
+  after.runs.all_changes(before.runs, (number, old_run, _) => {
+    old_run is not none or (number == before.next_run_number() and before.on_machine() is none)
+  })
+}
+
+// A new run has just what the queue gave, and nobody is given room in one afterward.
+pub fn follows_the_queue(before: State, after: State) -> Bool {
+  after.runs.all_changes(before.runs, (_, old_run, new_run) => {
+    run = new_run else return true
+    if old_run is some(was) {
+      return was.capacity == run.capacity and was.projects == run.projects
+    }
+
+    is_as_drafted(before, after, run)
+  })
+    and after.requests.all_changes(before.requests, (_, old_row, new_row) => {
+      placement = new_row?.placement else return true
+      old_row?.placement == placement or not before.runs.has(placement.run)
+    })
+}
+
+fn is_as_drafted(before: State, after: State, run: Run) -> Bool {
+  drafted = queue.by_project(queue.draft(before.waiting(), run.capacity))
+  run.projects == drafted.keys()
+    and drafted.all(
+      (project, planned) => after.requests.get(project)?.placement?.planned == planned
+    )
+}
+
+// ## How the tables agree
+
+pub fn projects_have_requests(before: State, after: State) -> Bool {
+  after.projects.all_changes(before.projects, (number, _, _) => is_paired(after, number))
+    and after.requests.all_changes(before.requests, (number, _, _) => is_paired(after, number))
+}
+
+fn is_paired(db: State, number: Int) -> Bool { db.projects.has(number) == db.requests.has(number) }
+
+// Either side can break a link, so this tests every link that a changed row has or had.
+pub fn runs_match_requests(before: State, after: State) -> Bool {
+  after.runs.all_changes(before.runs, (number, old_run, new_run) => {
+    projects = (old_run?.projects else []) + (new_run?.projects else [])
+    projects.all(project => agree(after, number, project))
+  })
+    and after.requests.all_changes(before.requests, (project, old_row, new_row) => {
+      (runs_of(old_row) + runs_of(new_row)).all(number => agree(after, number, project))
+    })
+}
+
+fn runs_of(row: Request?) -> List<Int> {
+  request = row else return []
+  var numbers = request.deliveries.map(delivery => delivery.run)
+  if request.placement is some(placement) { numbers.push(placement.run) }
+  numbers
+}
+
+// A project that's in a run has a placement while that's on the machine, and then one delivery.
+fn agree(db: State, number: Int, project: Int) -> Bool {
+  request = db.requests.get(project)
+  is_placed = request?.placement?.run == number
+  deliveries = request?.deliveries.count(delivery => delivery.run == number) else 0
+  if db.runs.get(number) is some(run) and run.projects.has(project) {
+    if run.is_on_machine() {
+      is_placed and deliveries == 0
+    } else {
+      not is_placed and deliveries == 1
+    }
+  } else {
+    not is_placed and deliveries == 0
+  }
+}
