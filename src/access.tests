@@ -14,7 +14,8 @@ test "each route keeps users apart" with scenarios {
   access_test.run(play, set_up_users, [
     :shared("/_calls/account/join"),
     :shared("/_calls/reset/*"),
-    :shared_reply("/_calls/next_run/draft"),
+    :shared_reply("/_calls/next_run/draft /_calls/runs/list"),
+    :shared("/_calls/runs/one"),
   ])
 }
 
@@ -69,7 +70,7 @@ fn set_up_users(name: Str) -> Customer {
   Customer {
     people: [user],
     staff: [copy admin, copy clerk],  // They may see every user's data.
-    staff_only: ["/_calls/people/*", "/_calls/next_run/place"],
+    staff_only: ["/_calls/people/*", "/_calls/next_run/place", "/_calls/runs/take_back"],
     refused: [(signed_out, "/_calls/account/my_name"), (clerk, only_for_admins)],
     leavers: [(leaver, admin.new_call(Server.people.set_disabled(leaver_id, true)))],
   }

@@ -41,6 +41,16 @@ pub fn Request.outstanding(self) -> Reads {
 
 pub fn Request.was_placed(self) -> Bool { @placement is not none or not @deliveries.is_empty() }
 
+pub fn Request.delivery_in(self, run: Int) -> Delivery? {
+  @deliveries.first_where(delivery => delivery.run == run)
+}
+
+// How many reads a run had room for, which is 0 if this request wasn't in it.
+pub fn Request.planned_in(self, run: Int) -> Int {
+  if @placement is some(placement) and placement.run == run { return placement.planned }
+  @delivery_in(run)?.planned else 0
+}
+
 // Returns none if that would reduce a request that has been placed.
 pub fn Request.resized(self, total: SomeReads, now: Moment) -> Request? {
   claim (result is none) == (total < @reads and @was_placed())

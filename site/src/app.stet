@@ -9,6 +9,8 @@ import ./projects_screen
 import ./next_run_screen
 import ./people_screen
 import ./reset_screens
+import ./run_screen
+import ./runs_screen
 import ./sign_in { Welcome }
 
 // The page's settings, which an ordinary app leaves as they are.

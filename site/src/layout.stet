@@ -40,6 +40,9 @@ pub view Shell(children: view()) in Layout {
         <a href="/next-run" aria-current={if @section == "next-run" { "page" }}>
           <Icon name={icons.list_ordered}/>"Next run"
         </a>
+        <a href="/runs" aria-current={if @section == "runs" { "page" }}>
+          <Icon name={icons.microscope}/>"Runs"
+        </a>
         if @is_technician {
           <a href="/people" aria-current={if @section == "people" { "page" }}>
             <Icon name={icons.users}/>"People"

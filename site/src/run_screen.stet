@@ -1,0 +1,79 @@
+// One run: who is in it, and what each was planned to get.
+import calls
+import locale
+import router
+import extra/data_table { column }
+import widgets/dialog
+import ../../src/account
+import ../../src/runs { RunReport }
+import ./figures { Count, ProjectLabel, ReadsStat, percent }
+import ./layout { Shell }
+import ./list_table { ListTable }
+
+view RunScreen(number: Int) at "/runs/{number}" in Shell {
+  live report = await Server.runs.one(number)
+  live is_technician = await Server.account.is_technician()
+  live summary = @report.summary
+
+  <title>"Run {number}"</title>
+  <header>
+    <hgroup>
+      <h1>"Run {number}"</h1>
+      <p>
+        if not @summary.name.is_blank() { "{@summary.name} · " }
+        "Placed by {@report.placed_by} on {locale.moment_date(@summary.placed_at)}"
+      </p>
+    </hgroup>
+    if @is_technician {
+      <div class="row"><TakeBackButton report={@report}/></div>
+    }
+  </header>
+  <OnMachine report={@report}/>
+}
+
+view OnMachine(report: RunReport) {
+  live planned = report.summary.planned
+  live columns = [
+    column("project.number", "Project", cell_class: "wrap"),
+    column("planned", "Planned"),
+    column("pool", "Share of the pool", numeric: true, has_data: false),
+  ]
+
+  <p class="alert">
+    "This run is on the machine. Nobody is billed until its results are recorded."
+  </p>
+  <dl class="stats">
+    <ReadsStat label="Capacity" count={report.summary.capacity}/>
+    <ReadsStat label="Planned" count={@planned}/>
+  </dl>
+  <ListTable rows={report.shares} id_of={it => it.project.code} columns={@columns} label="Shares">
+    view cell(share, field) {
+      match field {
+        "project.number" => <ProjectLabel label={share.project}/>
+        "planned" => <Count of={share.planned}/>
+        else => "{percent(share.planned, @planned).to_fixed(1)}%"
+      }
+    }
+  </ListTable>
+}
+
+view TakeBackButton(report: RunReport) {
+  live decision = calls.deciding_on(report.id)
+
+  <button
+    class="ghost"
+    on.click={
+      if await dialog.confirm(
+        "Take back run {report.id.number}?",
+        detail: "Do this only if it was never sequenced. Every project gets its place in the queue back.",
+        accept: "Take it back",
+        is_destructive: true,
+      ) {
+        await Server.runs.take_back(@decision.seen)
+        router.push("/next-run")
+      }
+    }
+  >
+    "Take back"
+  </button>
+}
