@@ -15,6 +15,13 @@ pub fn is_technician(user: User) -> Bool {
   user.role >= Role.technician.rank()
 }
 
+// A run's results sheet says what's outstanding for every project in it.
+pub fn check_may_record(user: User) {
+  if not is_technician(user) {
+    fail calls.forbidden("Only a technician can record a run's results.")
+  }
+}
+
 // Returns what's in a private row, or none if the user may not see it.
 pub fn open<T>(user: User, stored: Private<T>) -> read T? {
   from stored

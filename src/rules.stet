@@ -83,6 +83,26 @@ fn is_as_drafted(before: State, after: State, run: Run) -> Bool {
     )
 }
 
+// ## Results
+
+pub fn bills_only_what_is_owed(before: State, after: State) -> Bool {
+  after.requests.all_changes(before.requests, (_, old_row, new_row) => {
+    current = new_row else return true
+    previous = old_row else return current.deliveries.is_empty()
+    if current.deliveries.size <= previous.deliveries.size { return true }
+    current.deliveries.size == previous.deliveries.size + 1
+      and current.deliveries.last()?.owed == previous.outstanding()
+  })
+}
+
+pub fn results_stay(before: State, after: State) -> Bool {
+  after.runs.all_old_rows(before.runs, run => run.is_on_machine())
+    and after.requests.all_changes(before.requests, (_, old_row, new_row) => {
+      (had, has) = (old_row?.deliveries else [], new_row?.deliveries else [])
+      has.size >= had.size and has[..had.size] == had
+    })
+}
+
 // ## How the tables agree
 
 pub fn projects_have_requests(before: State, after: State) -> Bool {

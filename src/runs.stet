@@ -69,6 +69,10 @@ export mutation take_back(_: Staff, edit db: State, seen: Seen<RunId>) {
   number = seen.value.number
   run = find(db, number)
   seen.check_unchanged(RunId { number, placed_at: run.placed_at })
+  if not run.is_on_machine() {
+    fail calls.invalid("Run {number} has been recorded, so it can't be taken back.")
+  }
+
   for project in run.projects {
     db.requests.put(project, Request { ..db.request_of(project), placement: none })
   }

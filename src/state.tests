@@ -1,6 +1,8 @@
 // These tests break each rule in `State.rules` on purpose. The mutations never do, so nothing else
 // would notice if a rule were weakened or removed.
-import ./request { Placement, asking, day }
+import ../share/billing { Terms }
+import ./run { Results }
+import ./request { Delivery, Placement, asking, day }
 
 fn project_of(owner_id: Str, name: ProjectName = "Cave bear") -> Private<Description> {
   Private(owner_id, Description { name })
@@ -40,6 +42,22 @@ fn force_placement(edit db: State, project: Int, run: Int, planned: Int) {
     ..db.request_of(project),
     placement: Placement { run, planned },
   })
+}
+
+// Records run 1, in which each project gets 20 reads. The first is said to be owed `owed`.
+fn force_results(edit db: State, owed: Int = 50) {
+  first = Delivery { run: 1, planned: 50, owed, received: 20 }
+  second = Delivery { run: 1, planned: 30, owed: 100, received: 20 }
+  db.requests.put(1, Request { ..asking(50), deliveries: [first] })
+  db.requests.put(2, Request { ..asking(100, on_day: 1), deliveries: [second] })
+  results = Results { terms: Terms { cost: 100 }, recorded_at: day(3), recorded_by: "tess" }
+  _ = db.runs.update(1, run => { run.results = results })
+}
+
+fn recorded() -> State {
+  var sample = sequencing()
+  force_results(edit sample)
+  sample
 }
 
 fn force_reads(edit db: State, number: Int, reads: Int) {
@@ -127,4 +145,16 @@ test "runs and requests agree" {
   expect broken_from(sequencing(), "tess", db => db.runs.remove(1)).contains("agree")
   expect broken_from(sequencing(), "tess", db => db.requests.put(1, asking(50))).contains("agree")
   expect broken_rule("tess", db => force_placement(edit db, 1, 7, 50)).contains("agree")
+}
+
+test "a delivery is billed against what was outstanding" {
+  expect broken_from(sequencing(), "tess", db => force_results(edit db)) == ""
+  expect broken_from(sequencing(), "tess", db => force_results(edit db, owed: each(49, 51)))
+    .contains("what was outstanding")
+}
+
+test "a recorded run isn't changed" {
+  rule = "a recorded run"
+  expect broken_from(recorded(), "tess", db => db.runs.remove(1)).contains(rule)
+  expect broken_from(recorded(), "tess", db => db.requests.put(1, asking(50))).contains(rule)
 }
