@@ -83,6 +83,13 @@ tr:has(.left-out) { --row-background: color-mix(in srgb, var(--muted) 60%, var(-
 .project-link { color: inherit; font-weight: 500; text-decoration: none }
 .project-link:hover { text-decoration: underline }
 
+/* Results */
+.badge.extra { background: color-mix(in srgb, var(--lab) 22%, transparent); color: var(--foreground) }
+form.results { max-width: none }
+form.results > .columns { max-width: 40rem; --column-width: 14rem }
+.count-field { display: grid; justify-items: end }
+.count-field input { width: 10rem; text-align: end; font-variant-numeric: tabular-nums }
+
 /* Signing in */
 .welcome {
   display: grid;

@@ -1,8 +1,9 @@
 import calls { Seen }
+import test_tabs { css }
 import server/scenarios { TestClient }
 import ./account { joined, signed_in }
-import ./main { play }
-import ./next_run { place_run }
+import ./main { play, rows, stats }
+import ./next_run { million, place_run }
 import ./projects { add_project, resize_to }
 
 pub fn seen_basis(technician: TestClient, run: Int) -> Seen<Basis> {
@@ -63,5 +64,66 @@ test "results aren't saved against a raise that the technician hasn't seen" with
     resize_to(ann, bear, 70)
     expect admin.send(Server.results.record(stale, Figures { cost: 100, received: [50] })) fails e
       and e.message.contains("A request has changed")
+  })
+}
+
+// Run 1 holds 100M reads: 30M and 20M for Ann's two projects, and 50M of the 80M that Bo wants.
+// Returns Ann, Bo and the admin.
+pub fn lab_with_a_run() -> (TestClient, TestClient, TestClient) {
+  (ann, bo, admin) = (joined("ann"), joined("bo"), signed_in("admin"))
+  _ = (add_project(ann, "Cave bear", 30 * million), add_project(ann, "Wolf", 20 * million))
+  _ = add_project(bo, "Mammoth", 80 * million)
+  _ = place_run(admin, 100 * million)
+  (ann, bo, admin)
+}
+
+test "a technician sees the bills as they type, and a blank count is caught"
+    with scenarios, test_tabs {
+  play(() => {
+    (ann, _, admin) = lab_with_a_run()
+    tab = admin.open_tab("/runs/1")
+    tab.click("Record results")
+    tab.type("Cost of the run (EUR)", "1,500")
+    tab.type("Unassigned and control reads", "13M")
+    tab.type("Reads for P1", "36,000,000")
+    tab.type("Reads for P3", "59M")
+    tab.click("Record and bill")
+    expect tab.is_visible("Enter a count, such as 12,483,221 or 0.") and stats(tab) == []
+
+    tab.type("Reads for P2", "12M")
+    expect rows(tab, "Counts") == [
+      "P1 Cave bear ann | 30M |  | 6M free extra | €375.00",
+      "P2 Wolf ann | 20M |  | 8M short | €150.00",
+      "P3 Mammoth bo | 50M |  | In full | €737.50",
+    ]
+    expect stats(tab) == [
+      "Yield 120M",
+      "Per million reads €12.50",
+      "Projects pay €1,262.50",
+      "The lab pays €237.50",
+    ]
+    tab.click("Record and bill")
+    expect tab.address() == "/runs/1"
+    expect drafted(ann, 100 * million) == ["P2 8000000", "P3 21000000"]
+    expect ann.open_tab("/runs/1/results")
+      .is_visible("Only a technician can record a run's results.")
+  })
+}
+
+test "a technician is warned of a poor yield, and has the lab pay for it"
+    with scenarios, test_tabs {
+  play(() => {
+    tab = lab_with_a_run().2.open_tab("/runs/1/results")
+    tab.type("Cost of the run (EUR)", "1000")
+    for (code, count) in [("P1", "4M"), ("P2", "0"), ("P3", "6M")] {
+      tab.type("Reads for {code}", count)
+    }
+
+    expect tab.has_text(css(".alert.warning"), "This run gave 10% of the 100M reads")
+    expect stats(tab)[1..]
+      == ["Per million reads €100.00", "Projects pay €1,000.00", "The lab pays €0.00"]
+    tab.click("The lab pays for the missing reads")
+    expect stats(tab)[1..]
+      == ["Per million reads €10.00", "Projects pay €100.00", "The lab pays €900.00"]
   })
 }

@@ -9,6 +9,7 @@ import ./projects_screen
 import ./next_run_screen
 import ./people_screen
 import ./reset_screens
+import ./results_screen
 import ./run_screen
 import ./runs_screen
 import ./sign_in { Welcome }

@@ -1,4 +1,6 @@
 // Small things that several screens draw.
+import locale
+import ../../share/money { Money, currency }
 import ../../share/reads
 import ../../src/access { Label }
 
@@ -14,6 +16,24 @@ pub view ReadsStat(label: Str, count: Int) {
     <dd>{reads.short(count)}</dd>
     <dd>"{count.with_commas()} reads"</dd>
   </div>
+}
+
+pub view Amount(of: Money) { <span class="number">{locale.money(of, currency)}</span> }
+
+pub view AmountStat(label: Str, amount: Money) {
+  <div><dt>{label}</dt><dd><Amount of={amount}/></dd></div>
+}
+
+// How a project came out of a run. `owed` is all that it was waiting for, of which `planned`
+// fitted.
+pub view Outcome(planned: Int, owed: Int, received: Int) {
+  if received < planned {
+    <span class="badge warning"><Count of={planned - received}/>" short"</span>
+  } else if received > owed {
+    <span class="badge extra"><Count of={received - owed}/>" free extra"</span>
+  } else {
+    <span class="badge success">"In full"</span>
+  }
 }
 
 pub view ProjectName(code: Str, name: Str) {

@@ -25,7 +25,10 @@ view RunScreen(number: Int) at "/runs/{number}" in Shell {
       </p>
     </hgroup>
     if @is_technician {
-      <div class="row"><TakeBackButton report={@report}/></div>
+      <div class="row">
+        <TakeBackButton report={@report}/>
+        <a class="button primary" href="/runs/{number}/results">"Record results"</a>
+      </div>
     }
   </header>
   <OnMachine report={@report}/>

@@ -1,0 +1,133 @@
+// Where a technician enters a run's results, and sees the bills before anyone gets them.
+import calls
+import router
+import extra/data_table { column }
+import widgets/toasts
+import ../../share/billing
+import ../../share/billing { Split }
+import ../../share/money
+import ../../share/reads
+import ../../src/results { Sheet }
+import ./figures { Amount, AmountStat, Count, Outcome, ProjectLabel, ReadsStat }
+import ./layout { Field, Shell }
+import ./list_table { ListTable }
+import ./typed_results { Typed }
+
+view ResultsScreen(number: Int) at "/runs/{number}/results" in Shell {
+  live sheet = await Server.results.sheet(number)
+
+  <title>"Results of run {number}"</title>
+  <hgroup>
+    <h1>"Results of run {number}"</h1>
+    <p>"Enter each project's count from the demultiplexing report."</p>
+  </hgroup>
+  <ResultsForm sheet={@sheet} key={@sheet.basis.run.placed_at.ms()}/>
+}
+
+view ResultsForm(sheet: Sheet) {
+  var typed = Typed(sheet)
+  live number = sheet.basis.run.number
+  live decision = calls.deciding_on(sheet.basis)
+  live bills = @typed.preview(sheet)
+
+  <form
+    class="results"
+    on.submit={
+      await Server.results.record(@decision.seen, @typed.figures())
+      toasts.show("Run {@number} is recorded, and its bills are out.", kind: :success)
+      router.push("/runs/{@number}")
+    }
+  >
+    <div class="columns">
+      <Field
+        label="Cost of the run ({money.currency})"
+        name="cost"
+        value={edit @typed.cost}
+        inputmode="decimal"
+        autocomplete="off"
+      />
+      <Field
+        label="Unassigned and control reads"
+        name="unassigned"
+        value={edit @typed.unassigned}
+        placeholder="0"
+        autocomplete="off"
+      />
+    </div>
+    <CountsTable sheet={sheet} bills={@bills} received={edit @typed.received}/>
+    if @bills is some(split) {
+      if split.total_reads < sheet.capacity {
+        <LowYield
+          total_reads={split.total_reads}
+          capacity={sheet.capacity}
+          lab_pays={edit @typed.lab_pays_missing}
+        />
+      }
+      <Totals split={split}/>
+    } else {
+      <p class="muted">"The bills will show here once the cost and every count are in."</p>
+    }
+    <footer>
+      <button type="button" on.click={router.push("/runs/{@number}")}>"Cancel"</button>
+      <button class="primary">"Record and bill"</button>
+    </footer>
+  </form>
+}
+
+view CountsTable(sheet: Sheet, bills: Split?, edit received: List<Text>) {
+  live columns = [
+    column("project.code", "Project", sortable: false, cell_class: "wrap"),
+    column("planned", "Planned", sortable: false),
+    column("received", "Received", numeric: true, has_data: false),
+    column("outcome", "Outcome", has_data: false),
+    column("charge", "Bill", numeric: true, has_data: false),
+  ]
+
+  <ListTable rows={sheet.lines} id_of={line => line.project.code} columns={@columns} label="Counts">
+    view cell(line, field) {
+      match field {
+        "project.code" => <ProjectLabel label={line.project}/>
+        "planned" => <Count of={line.planned}/>
+        "received" => <div class="count-field">
+          <input
+            name="received-{line.index}"
+            aria-label="Reads for {line.project.code}"
+            value={edit @received[line.index]}
+            autocomplete="off"
+          />
+        </div>
+        "outcome" => if reads.parse(@received[line.index]) is some(count) {
+          <Outcome planned={line.planned} owed={sheet.basis.owed[line.index]} received={count}/>
+        }
+        else => if bills is some(split) { <Amount of={split.charges[line.index]}/> }
+      }
+    }
+  </ListTable>
+}
+
+view LowYield(total_reads: Int, capacity: Int, edit lab_pays: Bool) {
+  live percentage = total_reads * 100 / capacity
+
+  <div class="alert stack" class.warning={@percentage < 80 and not @lab_pays}>
+    <p>
+      "This run gave {@percentage}% of the {reads.short(capacity)} reads that it should have. The fewer it gave, the more each one costs."
+    </p>
+    <label>
+      <input type="checkbox" checked={edit @lab_pays}/>"The lab pays for the missing reads"
+    </label>
+  </div>
+}
+
+view Totals(split: Split) {
+  live billed = split.charges.sum()
+
+  <dl class="stats">
+    <ReadsStat label="Yield" count={split.total_reads}/>
+    <AmountStat
+      label="Per million reads"
+      amount={billing.price_per_million(@billed + split.lab, split.priced_reads)}
+    />
+    <AmountStat label="Projects pay" amount={@billed}/>
+    <AmountStat label="The lab pays" amount={split.lab}/>
+  </dl>
+}

@@ -1,0 +1,41 @@
+// What a technician has typed for a run's results, and what the bills would be.
+import calls
+import ../../share/billing
+import ../../share/billing { Split, Tally, Terms }
+import ../../share/money
+import ../../share/reads
+import ../../share/reads { Reads }
+import ../../src/results { Figures, Sheet }
+
+pub data Typed { cost: Text, received: List<Text>, unassigned: Text, lab_pays_missing: Bool }
+
+pub fn Typed.new(sheet: Sheet) -> Typed {
+  Typed { cost: "", received: sheet.lines.map(_ => ""), unassigned: "", lab_pays_missing: false }
+}
+
+// Fails with a message for the first field that's wrong. A blank count isn't taken for 0, since
+// it's likelier to have been overlooked.
+pub fn Typed.figures(self) -> Figures {
+  cost = money.parse_cost(@cost)
+    else fail calls.invalid("Enter the cost, such as 1850 or 1,850.50.", field: "cost")
+  var received = List<Reads>()
+  for index, text in @received { received.push(count_in(text, "received-{index}")) }
+  unassigned = if @unassigned.is_blank() { 0 } else { count_in(@unassigned, "unassigned") }
+  Figures { cost, received, unassigned, lab_pays_missing: @lab_pays_missing }
+}
+
+fn count_in(text: Str, field: Str) -> Reads {
+  reads.parse(text) else fail calls.invalid("Enter a count, such as 12,483,221 or 0.", field: field)
+}
+
+// There are no bills to show until every field is right, since each one changes the price.
+pub fn Typed.preview(self, sheet: Sheet) -> Split? {
+  figures = @figures() catch _ { return none }
+  var tallies = List<Tally>()
+  for index, owed in sheet.basis.owed {
+    tallies.push(Tally { owed, received: try figures.received.get(index) })
+  }
+
+  guaranteed = if figures.lab_pays_missing { sheet.capacity } else { 0 }
+  billing.split(Terms { cost: figures.cost, unassigned: figures.unassigned, guaranteed }, tallies)
+}
