@@ -85,6 +85,11 @@ tr:has(.left-out) { --row-background: color-mix(in srgb, var(--muted) 60%, var(-
 
 /* Results */
 .badge.extra { background: color-mix(in srgb, var(--lab) 22%, transparent); color: var(--foreground) }
+.tone-unassigned { background: color-mix(in srgb, var(--lab) 45%, var(--background)) }
+.against-plan { position: relative; min-width: 11rem; padding-block: 0.25rem }
+.against-plan .bar { gap: 0 }
+.against-plan .bar > span { min-width: 0 }
+.against-plan > b { position: absolute; inset-block: 0; width: 2px; margin-left: -1px; background: var(--foreground) }
 form.results { max-width: none }
 form.results > .columns { max-width: 40rem; --column-width: 14rem }
 .count-field { display: grid; justify-items: end }

@@ -50,6 +50,10 @@ pub fn project(db: State, user: User, number: Int) -> Project {
     else fail calls.not_found("That project has been withdrawn, or isn't one of yours.")
 }
 
+pub fn may_see_bills(db: State, user: User, number: Int) -> Bool {
+  find_project(db, user, number) is not none
+}
+
 pub fn may_change(user: User, found: Project) -> Bool { found.owner_id == user.id }
 
 pub fn own_project(db: State, user: User, number: Int) -> Project {

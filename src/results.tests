@@ -77,6 +77,19 @@ pub fn lab_with_a_run() -> (TestClient, TestClient, TestClient) {
   (ann, bo, admin)
 }
 
+pub const first_figures = Figures {
+  cost: 1_500,
+  received: [36 * million, 12 * million, 59 * million],
+  unassigned: 13 * million,
+}
+
+// The same once that run has given 120M reads, at €12.50 a million.
+pub fn recorded_lab() -> (TestClient, TestClient, TestClient) {
+  (ann, bo, admin) = lab_with_a_run()
+  admin.send(Server.results.record(seen_basis(admin, 1), first_figures))
+  (ann, bo, admin)
+}
+
 test "a technician sees the bills as they type, and a blank count is caught"
     with scenarios, test_tabs {
   play(() => {

@@ -2,12 +2,28 @@
 import calls { Seen }
 import fields
 import server/backend { Staff, User }
+import ../share/billing
+import ../share/money { Money }
 import ./access
 import ./access { Label }
 import ./account
 import ./request { Request }
 import ./run { Run }
 import ./state { State }
+
+// What a recorded run came to. `missing` is the reads that the lab paid for and the run never gave.
+pub data Totals {
+  total_reads: Int,
+  unassigned: Int,
+  missing: Int,
+  billed_reads: Int,
+  cost: Money,
+  per_million: Money,
+  projects_pay: Money,
+  lab_pays: Money,
+}
+
+pub Totals is fields.Fields
 
 pub data RunSummary {
   key number: Int,
@@ -16,12 +32,18 @@ pub data RunSummary {
   project_count: Int,
   capacity: Int,
   planned: Int,
+  totals: Totals?,
 }
 
 pub RunSummary is fields.Fields
 
-// One project's part in a run.
-pub data Share { project: Label, planned: Int }
+// One project's part in a run. It has no `received` until the run is recorded, and no `bill` for
+// someone who may not see the project.
+pub data Share { project: Label, planned: Int, received: Int? = none, bill: Charge? = none }
+
+pub data Charge { owed: Int, reads: Int, amount: Money }
+
+pub Charge is fields.Fields
 
 pub Share is fields.Fields
 
@@ -43,7 +65,49 @@ fn summarize(db: State, number: Int, run: Run) -> RunSummary {
     project_count: run.projects.size,
     capacity: run.capacity,
     planned: run.projects.sum(project => db.request_of(project).planned_in(number)),
+    totals: totals_of(db, number, run),
   }
+}
+
+fn totals_of(db: State, number: Int, run: Run) -> Totals? {
+  (terms, split) = (try run.results?.terms, try db.bills_for(number, run))
+  Totals {
+    total_reads: split.total_reads,
+    unassigned: terms.unassigned,
+    missing: max(0, terms.guaranteed - split.total_reads),
+    billed_reads: db.deliveries_in(number, run).sum(delivery => delivery.billed()),
+    cost: terms.cost,
+    per_million: billing.price_per_million(terms.cost, split.priced_reads),
+    projects_pay: split.charges.sum(),
+    lab_pays: split.lab,
+  }
+}
+
+pub fn shares_of(db: State, user: User, number: Int, run: Run) -> List<Share> {
+  split = db.bills_for(number, run)
+  var shares = List<Share>()
+  for index, project in run.projects {
+    request = db.request_of(project)
+    var share = Share {
+      project: access.label(db, user, project),
+      planned: request.planned_in(number),
+    }
+
+    if request.delivery_in(number) is some(delivery) and split is some(bills) {
+      share.received = delivery.received
+      if access.may_see_bills(db, user, project) {
+        share.bill = Charge {
+          owed: delivery.owed,
+          reads: delivery.billed(),
+          amount: bills.charges[index],
+        }
+      }
+    }
+
+    shares.push(share)
+  }
+
+  shares
 }
 
 // The newest comes first.
@@ -57,10 +121,7 @@ export query one(user: User, db: State, number: Int) -> RunReport {
     id: RunId { number, placed_at: run.placed_at },
     summary: summarize(db, number, run),
     placed_by: account.name_of(db, run.placed_by),
-    shares: run.projects.map(project => Share {
-      project: access.label(db, user, project),
-      planned: db.request_of(project).planned_in(number),
-    }),
+    shares: shares_of(db, user, number, run),
   }
 }
 

@@ -1,10 +1,11 @@
 import calls { Seen }
-import test_tabs
+import test_tabs { css }
 import server/scenarios { wait }
 import ./account { joined, signed_in }
-import ./main { play, rows, stats }
+import ./main { play, rows, stats, widths }
 import ./next_run { million, place_run }
 import ./projects { add_project, resize_to }
+import ./results { lab_with_a_run, record_run, recorded_lab }
 
 test "a run shows each project's share of the pool, and can be taken back"
     with scenarios, test_tabs {
@@ -17,7 +18,7 @@ test "a run shows each project's share of the pool, and can be taken back"
     _ = place_run(admin, 100 * million)
 
     visitor.reload()
-    expect rows(visitor, "Runs") == ["Run 1 | Mar 1, 2027 | 2 | 90M"]
+    expect rows(visitor, "Runs") == ["Run 1 | Mar 1, 2027 | 2 | 90M | Sequencing |  |  | "]
     visitor.click("Run 1")
     expect stats(visitor) == ["Capacity 100M", "Planned 90M"]
       and not visitor.is_visible("Take back")
@@ -48,5 +49,45 @@ test "a run isn't taken back by a researcher, or in place of an earlier one with
     wait(1m)
     expect place_run(admin, 20) == 1
     expect admin.send(taking_back) fails e and e.code == "changed_elsewhere"
+  })
+}
+
+test "a recorded run shows who pays what, and a researcher only their own bills"
+    with scenarios, test_tabs {
+  play(() => {
+    (ann, _, admin) = recorded_lab()
+    tab = ann.open_tab("/runs")
+    expect rows(tab, "Runs")
+      == ["Run 1 | Mar 1, 2027 | 3 | 100M | 120M | €1,500.00 | €12.50 | €237.50"]
+    tab.click("Run 1")
+    expect stats(tab)
+      == ["Yield 120M", "Cost €1,500.00", "Projects pay €1,262.50", "The lab pays €237.50"]
+    expect tab.texts(css(".who-pays .legend li"))
+      == ["Billed to projects 101M", "Beyond requests 6M", "Unassigned 13M"]
+    expect widths(tab, ".who-pays .bar > span") == [84, 5, 11]
+    expect rows(tab, "Shares") == [
+      "P1 Cave bear Yours | 30M | 36M | 6M free extra |  | 30M | €375.00",
+      "P2 Wolf Yours | 20M | 12M | 8M short |  | 12M | €150.00",
+      "P3 Another project | 50M | 59M | In full |  |  | ",
+    ]
+
+    // The bars share a scale, on which Mammoth's 59M is the whole width.
+    expect widths(tab, "tr:nth-child(1) .against-plan span") == [51, 10, 0]
+    expect widths(tab, "tr:nth-child(2) .against-plan span") == [20, 0, 14]
+    expect not tab.received_text().contains("737.5")
+    expect rows(admin.open_tab("/runs/1"), "Shares")[2]
+      == "P3 Mammoth bo | 50M | 59M | In full |  | 59M | €737.50"
+  })
+}
+
+test "a run that gave nothing is all the lab's to pay for" with scenarios, test_tabs {
+  play(() => {
+    (ann, _, admin) = lab_with_a_run()
+    record_run(admin, 1, 900, [0, 0, 0])
+    tab = ann.open_tab("/runs/1")
+    expect stats(tab) == ["Yield 0", "Cost €900.00", "Projects pay €0.00", "The lab pays €900.00"]
+    expect tab.is_visible("This run gave no reads, so the lab pays for all of it.")
+    tab.visit("/runs")
+    expect rows(tab, "Runs") == ["Run 1 | Mar 1, 2027 | 3 | 100M | 0 | €900.00 |  | €900.00"]
   })
 }

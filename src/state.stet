@@ -4,9 +4,11 @@ import server/members
 import server/private_rows { Private }
 import server/saved_state
 import server/store
+import ../share/billing
+import ../share/billing { Split, Tally }
 import ../share/reads { SomeReads }
 import ./queue
-import ./request { Request }
+import ./request { Delivery, Request }
 import ./roles { Role }
 import ./rules
 import ./run { Run }
@@ -107,6 +109,21 @@ pub State is saved_state.Stored {
 
 pub fn State.request_of(self, number: Int) -> Request {
   @requests.get(number) else panic("every project has one request")
+}
+
+// What a recorded run gave each of its projects, in its order.
+pub fn State.deliveries_in(self, number: Int, run: Run) -> List<Delivery> {
+  run.projects.map(project => {
+    @request_of(project).delivery_in(number) else panic("runs and requests agree")
+  })
+}
+
+// Bills aren't saved. They're worked out from the figures that were recorded, so they can't
+// disagree with those. This is none while the run is on the machine.
+pub fn State.bills_for(self, number: Int, run: Run) -> Split? {
+  terms = try run.results?.terms
+  tallies = @deliveries_in(number, run).map(it => Tally { owed: it.owed, received: it.received })
+  billing.split(terms, tallies)
 }
 
 // Everything that's waiting for a run, with the oldest project's entries first.

@@ -1,4 +1,4 @@
-// One run: who is in it, and what each was planned to get.
+// One run: who is in it, and once it's recorded, what each got and pays.
 import calls
 import locale
 import router
@@ -9,6 +9,7 @@ import ../../src/runs { RunReport }
 import ./figures { Count, ProjectLabel, ReadsStat, percent }
 import ./layout { Shell }
 import ./list_table { ListTable }
+import ./run_report { Recorded }
 
 view RunScreen(number: Int) at "/runs/{number}" in Shell {
   live report = await Server.runs.one(number)
@@ -24,14 +25,18 @@ view RunScreen(number: Int) at "/runs/{number}" in Shell {
         "Placed by {@report.placed_by} on {locale.moment_date(@summary.placed_at)}"
       </p>
     </hgroup>
-    if @is_technician {
+    if @is_technician and @summary.totals is none {
       <div class="row">
         <TakeBackButton report={@report}/>
         <a class="button primary" href="/runs/{number}/results">"Record results"</a>
       </div>
     }
   </header>
-  <OnMachine report={@report}/>
+  if @summary.totals is some(totals) {
+    <Recorded report={@report} totals={totals}/>
+  } else {
+    <OnMachine report={@report}/>
+  }
 }
 
 view OnMachine(report: RunReport) {

@@ -1,8 +1,8 @@
 // Every run, newest first.
 import locale
 import extra/data_table { column }
-import ../../src/runs { RunSummary }
-import ./figures { Count }
+import ../../src/runs { RunSummary, Totals }
+import ./figures { Amount, Count }
 import ./layout { Shell }
 import ./list_table { ListTable }
 
@@ -13,6 +13,10 @@ view RunsScreen() at "/runs" in Shell {
     column("placed_at", "Placed"),
     column("project_count", "Projects"),
     column("planned", "Planned"),
+    column("totals.total_reads", "Yield"),
+    column("totals.cost", "Cost"),
+    column("totals.per_million", "Per million"),
+    column("totals.lab_pays", "The lab pays"),
   ]
 
   <title>"Runs"</title>
@@ -34,6 +38,20 @@ view RunCell(run: RunSummary, field: Str) {
     }
     "placed_at" => "{locale.moment_date(run.placed_at)}"
     "project_count" => "{run.project_count}"
-    else => <Count of={run.planned}/>
+    "planned" => <Count of={run.planned}/>
+    else => if run.totals is some(totals) {
+      <TotalsCell totals={totals} field={field}/>
+    } else if field == "totals.total_reads" {
+      <span class="badge primary">"Sequencing"</span>
+    }
+  }
+}
+
+view TotalsCell(totals: Totals, field: Str) {
+  match field {
+    "totals.total_reads" => <Count of={totals.total_reads}/>
+    "totals.cost" => <Amount of={totals.cost}/>
+    "totals.per_million" => if totals.total_reads > 0 { <Amount of={totals.per_million}/> }
+    else => <Amount of={totals.lab_pays}/>
   }
 }

@@ -1,0 +1,109 @@
+// What a recorded run gave each project, and who pays for it.
+import locale
+import extra/data_table { column }
+import ../../share/money { currency }
+import ../../src/runs { RunReport, Share, Totals }
+import ./figures { Amount, AmountStat, Count, Outcome, ProjectLabel, ReadsStat, percent }
+import ./list_table { ListTable }
+
+pub view Recorded(report: RunReport, totals: Totals) {
+  <dl class="stats">
+    <ReadsStat label="Yield" count={totals.total_reads}/>
+    <AmountStat label="Cost" amount={totals.cost}/>
+    <AmountStat label="Projects pay" amount={totals.projects_pay}/>
+    <AmountStat label="The lab pays" amount={totals.lab_pays}/>
+  </dl>
+  <WhoPays totals={totals}/>
+  <section>
+    <h2>"What each project got"</h2>
+    <SharesTable shares={report.shares}/>
+  </section>
+}
+
+data Part { key label: Text, tone: Literal, count: Int }
+
+// The reads that the cost is divided by. The lab pays for all but the first part.
+fn priced_parts(totals: Totals) -> List<Part> {
+  surplus = totals.total_reads - totals.unassigned - totals.billed_reads
+  all = [
+    Part { label: "Billed to projects", tone: "delivered", count: totals.billed_reads },
+    Part { label: "Beyond requests", tone: "lab", count: surplus },
+    Part { label: "Unassigned", tone: "unassigned", count: totals.unassigned },
+    Part { label: "Never produced", tone: "waiting", count: totals.missing },
+  ]
+
+  all.filter(part => part.count > 0)
+}
+
+view WhoPays(totals: Totals) {
+  live priced = totals.total_reads + totals.missing
+
+  <section class="who-pays large">
+    <h2>"Who pays"</h2>
+    if totals.total_reads == 0 {
+      <p>"This run gave no reads, so the lab pays for all of it."</p>
+    } else {
+      <p class="muted">
+        "The cost is spread over {@priced.with_commas()} reads, at {locale.money(totals.per_million, currency)} a million. Each project pays for those that it requested and received, and the lab pays for the rest."
+      </p>
+      <div class="bar" role="img" aria-label="How the run's cost is split">
+        for part in priced_parts(totals) {
+          <span class="tone-{part.tone}" style.width="{percent(part.count, @priced)}%"></span>
+        }
+      </div>
+      <ul class="legend">
+        for part in priced_parts(totals) {
+          <li><i class="tone-{part.tone}"></i>"{part.label} "<Count of={part.count}/></li>
+        }
+      </ul>
+    }
+  </section>
+}
+
+view SharesTable(shares: List<Share>) {
+  live scale = shares.map(share => max(share.planned, share.received else 0)).max() else 1
+  live columns = [
+    column("project.number", "Project", cell_class: "wrap"),
+    column("planned", "Planned"),
+    column("received", "Received"),
+    column("outcome", "Outcome", has_data: false),
+    column("chart", "Against the plan", cell_class: "wide-only", has_data: false),
+    column("bill.reads", "Billed for"),
+    column("bill.amount", "Bill"),
+  ]
+
+  <ListTable rows={shares} id_of={share => share.project.code} columns={@columns} label="Shares">
+    view cell(share, field) {
+      received = share.received else 0
+
+      // Someone who can't see a project's bill isn't told how much of this was beyond its request.
+      owed = share.bill?.owed else max(share.planned, received)
+      match field {
+        "project.number" => <ProjectLabel label={share.project}/>
+        "planned" => <Count of={share.planned}/>
+        "received" => <Count of={received}/>
+        "outcome" => <Outcome planned={share.planned} owed={owed} received={received}/>
+        "chart" => <AgainstPlan
+          planned={share.planned}
+          owed={owed}
+          received={received}
+          scale={@scale}
+        />
+        "bill.reads" => if share.bill is some(bill) { <Count of={bill.reads}/> }
+        else => if share.bill is some(bill) { <Amount of={bill.amount}/> }
+      }
+    }
+  </ListTable>
+}
+
+// A bar of what was received, with a mark at what was planned. It only repeats the row's figures.
+view AgainstPlan(planned: Int, owed: Int, received: Int, scale: Int) {
+  <div class="against-plan" aria-hidden="true">
+    <div class="bar">
+      <span class="tone-delivered" style.width="{percent(min(received, owed), scale)}%"></span>
+      <span class="tone-lab" style.width="{percent(max(0, received - owed), scale)}%"></span>
+      <span class="tone-short" style.width="{percent(max(0, planned - received), scale)}%"></span>
+    </div>
+    <b style.left="{percent(planned, scale)}%"></b>
+  </div>
+}
