@@ -4,8 +4,10 @@ import server/scenarios { anonymous }
 import server/two_worlds
 import ./account { joined, signed_in }
 import ./main { play }
+import ./next_run { place_run }
 import ./people { invited }
 import ./projects { Details, add_project }
+import ./results { record_run }
 
 // This fails if a user can see or change what's another's, or use what's only for staff. It finds
 // each export by itself, and the list has what's meant to be shared.
@@ -48,6 +50,10 @@ test "a researcher can't tell what another's project is called, or its grant or 
       () => ann.post_call(Server.projects.add(50, bear)),
       () => ann.post_call(Server.projects.add(50, wolf)),
     )
+
+    // Both projects then have a bill, and are still in the queue.
+    admin = signed_in("admin")
+    record_run(admin, place_run(admin, 200), 100, [60, 40])
   })
 }
 
@@ -58,7 +64,9 @@ const only_for_admins = """
   """
 
 // This is called for each of two users, on one server. If the test can't make an export work, it
-// prints a line to add here, and a release waits for that.
+// prints a line to add here, and a release waits for that. It places no run, since one would take
+// in the other user's requests too, and the test would see their deliveries as a leak. The test
+// above covers what's shown after a run.
 fn set_up_users(name: Str) -> Customer {
   (user, signed_out, admin) = (joined(name), joined("old-{name}"), signed_in("admin"))
   expect signed_out.post("/_calls/sign_out", "").status() == 204

@@ -4,6 +4,7 @@ import server/http
 import ./account
 import ./account_mail
 import ./projects
+import ./bills
 import ./next_run
 import ./people
 import ./reset
@@ -22,6 +23,7 @@ pub fn config() -> http.Config {
 pub fn add(edit router: backend.Router) {
   account.add_routes(edit router)
   projects.add_routes(edit router)
+  bills.add_routes(edit router)
   next_run.add_routes(edit router)
   people.add_routes(edit router)
   reset.add_routes(edit router)

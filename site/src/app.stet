@@ -6,6 +6,7 @@ import ./layout { Layout }
 import ./account_screen
 import ./project_screen
 import ./projects_screen
+import ./bills_screen
 import ./next_run_screen
 import ./people_screen
 import ./reset_screens

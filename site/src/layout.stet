@@ -43,6 +43,9 @@ pub view Shell(children: view()) in Layout {
         <a href="/runs" aria-current={if @section == "runs" { "page" }}>
           <Icon name={icons.microscope}/>"Runs"
         </a>
+        <a href="/bills" aria-current={if @section == "bills" { "page" }}>
+          <Icon name={icons.receipt}/>"Bills"
+        </a>
         if @is_technician {
           <a href="/people" aria-current={if @section == "people" { "page" }}>
             <Icon name={icons.users}/>"People"

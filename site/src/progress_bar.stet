@@ -60,7 +60,7 @@ pub view ProgressLegend(progress: Progress) {
       <li><i class="tone-{part.tone}"></i>"{part.label} "<Count of={part.count}/></li>
     }
     if @extra > 0 {
-      <li><i class="tone-lab"></i>"Free extra "<Count of={@extra}/></li>
+      <li><i class="tone-lab"></i>"Beyond the request "<Count of={@extra}/></li>
     }
   </ul>
 }

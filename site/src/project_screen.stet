@@ -2,14 +2,17 @@
 import calls
 import router
 import widgets/dialog
+import ../../src/bills
 import ../../src/projects { Overview }
-import ./figures { ProjectName, ReadsStat }
+import ./figures { AmountStat, ProjectName, ReadsStat }
 import ./layout { Shell }
 import ./progress_bar { ProgressBar, ProgressLegend, StatusBadge }
 import ./project_forms { DetailsDialog, ResizeDialog }
+import ./project_runs { ProjectRuns }
 
 view ProjectScreen(number: Int) at "/projects/{number}" in Shell {
   live project = await Server.projects.one(number)
+  live history = await Server.bills.of_project(number)
   live summary = @project.summary
   live progress = @summary.progress
 
@@ -28,12 +31,16 @@ view ProjectScreen(number: Int) at "/projects/{number}" in Shell {
     <ReadsStat label="Requested" count={@progress.requested}/>
     <ReadsStat label="Delivered" count={@progress.delivered}/>
     <ReadsStat label="Outstanding" count={@progress.outstanding}/>
+    <AmountStat label="Billed" amount={@history.sum(bill => bill.amount)}/>
   </dl>
   <section class="large">
     <header><h2>"Where the reads are"</h2><StatusBadge status={@summary.status}/></header>
     <ProgressBar progress={@progress}/>
     <ProgressLegend progress={@progress}/>
   </section>
+  if not @history.is_empty() {
+    <section><h2>"Runs so far"</h2><ProjectRuns bills={@history}/></section>
+  }
   if not @project.details.note.is_blank() {
     <section>
       <h2>"Notes for the technician"</h2>

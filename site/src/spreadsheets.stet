@@ -1,0 +1,33 @@
+// The files that the page offers for download.
+import browser
+import csv
+import locale
+import ../../share/money { currency }
+import ../../src/bills { Bill }
+
+pub fn download_bills(bills: [Bill]) {
+  var sheet = csv.Writer.for_people(',', [:general, :general, :words, :words, :words, :words])
+  sheet.write_row([
+    "Run",
+    "Recorded",
+    "Code",
+    "Project",
+    "Researcher",
+    "Grant",
+    "Reads received",
+    "Reads billed",
+    "Amount ({currency})",
+  ])
+  for bill in bills {
+    day = locale.local_date(bill.recorded_at) else panic("a page knows its time zone")
+    sheet.write_row([
+      "{bill.run}", "{day}", bill.code, bill.name, bill.researcher, bill.grant, "{bill.received}",
+      "{bill.billed}", "{bill.amount}",
+    ])
+  }
+
+  download("bills.csv", sheet.take_text())
+}
+
+// Without the byte-order mark, Excel would garble names that have accents.
+fn download(name: Str, text: Str) { Files.download(File(["\u{feff}{text}"], name)) }
