@@ -35,7 +35,7 @@ hgroup { min-width: 0; overflow-wrap: anywhere }
 .tone-lab { background: var(--lab) }
 
 .bar { display: flex; gap: 2px; height: 0.625rem; min-width: 8rem; border-radius: 3px; overflow: hidden }
-.bar.large, .large > .bar { height: 1.25rem; border-radius: 5px }
+.large > .bar { height: 1.25rem; border-radius: 5px }
 .bar > span { min-width: 2px }
 .bar, .legend i { print-color-adjust: exact }
 .legend { display: flex; flex-wrap: wrap; gap: 0.25rem 1rem; padding: 0; list-style: none; color: var(--muted-foreground); font-size: 0.875em }
@@ -47,6 +47,7 @@ hgroup { min-width: 0; overflow-wrap: anywhere }
 .cards { display: grid; grid-template-columns: repeat(auto-fill, minmax(min(24rem, 100%), 1fr)); gap: 1rem }
 .project { position: relative; --gap: 0.75rem; align-content: start }
 .project:hover { border-color: var(--primary) }
+.project > * { margin-block: 0 }
 .project > header { display: flex; align-items: baseline; justify-content: space-between; gap: 1rem }
 .project h2 { min-width: 0; font-size: 1.15rem; overflow-wrap: anywhere }
 .project h2 a { color: inherit; text-decoration: none }
@@ -75,9 +76,12 @@ hgroup { min-width: 0; overflow-wrap: anywhere }
 .flow-cell > .tone-short { color: #2b1a04 }
 .flow-cell > .mine { border-bottom: 5px solid var(--foreground) }
 .flow-cell small { color: inherit }
-@container (width < 3.25rem) { .flow-cell small { display: none } }
-@container (width < 1.9rem) { .flow-cell b { display: none } }
+@container (width < 3.25rem) { .flow-cell small { display: none } .flow-cell b { font-size: 0.75rem } }
+@container (width < 1.4rem) { .flow-cell b { display: none } }
 figure.stack { margin-inline: 0; --gap: 0.75rem }
+/* A table aligns numbers to the right, but a first column is a name, even if it sorts by one. */
+table :is(th, td):first-child { text-align: start }
+table th:first-child button { flex-direction: row }
 .position { display: inline-block; min-width: 1.75em; color: var(--muted-foreground); font-variant-numeric: tabular-nums }
 tr:has(.left-out) { --row-background: color-mix(in srgb, var(--muted) 60%, var(--background)) }
 .project-link { color: inherit; font-weight: 500; text-decoration: none }

@@ -1,0 +1,80 @@
+// A lab with realistic work in it. To look at the screens, call `busy_lab` in `stet eval`.
+import test_tabs { css }
+import server/scenarios { TestClient, anonymous, checkpoint, wait }
+import ../share/money { Cost }
+import ../share/reads { Reads }
+import ./account { mailed_code, signed_in }
+import ./main { play }
+import ./next_run { million, seen_plan }
+import ./people
+import ./projects { Details, resize_to }
+import ./reset
+import ./results { Figures, seen_basis }
+import ./roles { Role }
+
+fn hired(name: Str, login: Str, role: Role = :researcher) -> TestClient {
+  since = checkpoint()
+  signed_in("admin").send(Server.people.invite(name, "{login}@example.com", role))
+  anonymous().send(Server.reset.set_password(mailed_code(login, since), "a-password"))
+  signed_in(login)
+}
+
+fn ask(researcher: TestClient, name: Str, grant: Str, millions: Int, note: Str = "") {
+  _ = researcher.send(Server.projects.add(millions * million, Details { name, grant, note }))
+  wait(7h)
+}
+
+// Each project gets the next of `thousandths` of what was planned for it.
+fn sequence(technician: TestClient, flow_cell: Str, cost: Cost, thousandths: [Int]) {
+  plan = seen_plan(technician, 400 * million)
+  run = technician.send(Server.next_run.place(plan, flow_cell))
+  wait(30h)
+  var received = List<Reads>()
+  for i, share in plan.value.shares {
+    received.push(share.reads / 1_000 * thousandths[i] + 137 * i)
+  }
+
+  figures = Figures { cost, received, unassigned: 14_208_551 }
+  technician.send(Server.results.record(seen_basis(technician, run), figures))
+}
+
+// Returns Ines, who is a researcher, and Tomás, who is the technician.
+pub fn busy_lab() -> (TestClient, TestClient) {
+  (ines, kofi) = (hired("Ines Varga", "ines"), hired("Kofi Mensah", "kofi"))
+  (mei, tomas) = (hired("Mei-Ling Sørensen", "mei"), hired("Tomás Ribeiro", "tomas", :technician))
+  ask(
+    ines,
+    "Vindija cave bear petrous",
+    "ERC 101054",
+    120,
+    "Double-stranded, half-UDG.\nIndexes 41 to 48.",
+  )
+  ask(kofi, "Bronze Age dental calculus", "DFG 4471", 80)
+  ask(mei, "Yamal mammoth hair", "Wellcome 2209", 150)
+  ask(ines, "Denisova sediment screening", "ERC 101054", 25)
+  ask(kofi, "Justinianic plague capture", "DFG 4471", 90)
+  sequence(tomas, "HVK7TBGXN", 1_840, [781, 1_124, 862, 1_310, 905])
+  ask(mei, "Neolithic barley from the lake dwellings of the Alpine foreland", "Wellcome 2209", 140)
+  ask(ines, "Late Pleistocene wolves", "Leakey 88", 110)
+  sequence(tomas, "H3M2YBGXT", 1_840, [644, 1_092, 1_011, 932, 1_060])
+  resize_to(ines, 4, 200 * million)
+  ask(kofi, "Viking Age cod", "", 160)
+  ask(ines, "Iberian lynx museum skins", "Leakey 88", 60)
+  ask(mei, "Andean potato starch", "Wellcome 2209", 45)
+  (ines, tomas)
+}
+
+test "no screen is wider than a phone" with scenarios, test_tabs {
+  set_time_limit(2m)
+  play(() => {
+    (ines, tomas) = busy_lab()
+    for person in [ines, tomas] {
+      tab = person.open_tab("/")
+      tab.resize(375, 800)
+      for address in ["/", "/projects/1", "/next-run", "/runs", "/runs/2", "/bills"] {
+        tab.visit(address)
+        expect not tab.overflows_horizontally(css("html"))
+      }
+    }
+  })
+}
