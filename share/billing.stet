@@ -15,6 +15,19 @@ pub fn Tally.billed(self) -> Reads {
 // pays for the difference as well.
 pub data Terms { cost: Cost, unassigned: Reads = 0, guaranteed: Reads = 0 }
 
+// What a technician enters for a run. `received` has a count for each of its projects, in order.
+pub data Figures {
+  cost: Cost,
+  received: List<Reads>,
+  unassigned: Reads = 0,
+  lab_pays_missing: Bool = false,
+}
+
+pub fn Figures.terms(self, capacity: Reads) -> Terms {
+  guaranteed = if @lab_pays_missing { capacity } else { 0 }
+  Terms { cost: @cost, unassigned: @unassigned, guaranteed }
+}
+
 // `priced_reads` is what the cost is divided by, and `charges` has an amount for each tally.
 pub data Split { total_reads: Int, priced_reads: Int, charges: List<Money>, lab: Money }
 

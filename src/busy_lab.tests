@@ -1,6 +1,7 @@
 // A lab with realistic work in it. To look at the screens, call `busy_lab` in `stet eval`.
 import test_tabs { css }
 import server/scenarios { TestClient, anonymous, checkpoint, wait }
+import ../share/billing { Figures }
 import ../share/money { Cost }
 import ../share/reads { Reads }
 import ./account { mailed_code, signed_in }
@@ -9,7 +10,7 @@ import ./next_run { million, seen_plan }
 import ./people
 import ./projects { Details, resize_to }
 import ./reset
-import ./results { Figures, seen_basis }
+import ./results { seen_basis }
 import ./roles { Role }
 
 fn hired(name: Str, login: Str, role: Role = :researcher) -> TestClient {

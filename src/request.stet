@@ -84,6 +84,20 @@ pub fn Request.with_delivery(self, placement: Placement, received: Reads) -> Req
   Request { ..self, placement: none, deliveries: @deliveries + [delivery] }
 }
 
+// A count can be corrected until the project is placed in a later run, which is planned from it.
+pub fn Request.may_correct(self, run: Int) -> Bool {
+  @placement is none and @deliveries.last()?.run == run
+}
+
+// The request with another count for its latest delivery.
+pub fn Request.with_correction(self, received: Reads) -> Request {
+  require not @deliveries.is_empty()
+
+  latest = @deliveries.size - 1
+  deliveries = @deliveries[..latest] + [Delivery { ..@deliveries[latest], received }]
+  Request { ..self, deliveries }
+}
+
 // The `where` above is a backstop: no delivery, however large, can run into it.
 pub proof fn a_delivery_is_billed_within_the_request(request: Request, received: Reads) {
   claim request.billed() + min(received, request.outstanding()) <= request.reads

@@ -1,30 +1,22 @@
-// Recording what a run cost and what each project got.
+// Recording what a run cost and what each project got, and correcting that later.
 import calls { Seen }
 import fields
 import server/backend { Staff, Tx, User }
-import ../share/billing { Terms }
-import ../share/money { Cost }
+import ../share/billing { Figures }
+import ../share/project_code { code }
 import ../share/reads { Reads }
 import ./access
 import ./access { Label }
-import ./run { Results, Run }
+import ./run { Change, Correction, Reason, Results, Run }
 import ./runs
 import ./runs { RunId }
 import ./state { State }
 
-// What a technician enters. `received` has a count for each of the run's projects, in its order.
-pub data Figures {
-  cost: Cost,
-  received: List<Reads>,
-  unassigned: Reads = 0,
-  lab_pays_missing: Bool = false,
-}
+// What the technician's figures and their preview of the bills began from. `saved` is none until
+// the run is recorded, and until then a researcher who raises a request changes what's `owed`.
+pub data Basis { run: RunId, owed: List<Reads>, saved: Figures? }
 
-// What the technician's preview of the bills was worked out from. A researcher who raises a request
-// changes what's `owed`.
-pub data Basis { run: RunId, owed: List<Reads> }
-
-pub data SheetLine { index: Size, project: Label, planned: Int }
+pub data SheetLine { index: Size, project: Label, planned: Int, is_locked: Bool }
 
 pub SheetLine is fields.Fields
 
@@ -35,18 +27,34 @@ export query sheet(user: User, db: State, number: Int) -> Sheet {
   run = runs.find(db, number)
   var lines = List<SheetLine>()
   for index, project in run.projects {
-    planned = db.request_of(project).planned_in(number)
-    lines.push(SheetLine { index, project: access.label(db, user, project), planned })
+    request = db.request_of(project)
+    lines.push(SheetLine {
+      index,
+      project: access.label(db, user, project),
+      planned: request.planned_in(number),
+      is_locked: not run.is_on_machine() and not request.may_correct(number),
+    })
   }
 
   Sheet { basis: basis_of(db, number, run), capacity: run.capacity, lines }
 }
 
 fn basis_of(db: State, number: Int, run: Run) -> Basis {
-  Basis {
-    run: RunId { number, placed_at: run.placed_at },
-    owed: run.projects.map(project => db.request_of(project).outstanding()),
+  id = RunId { number, placed_at: run.placed_at }
+  terms = run.results?.terms else {
+    owed = run.projects.map(project => db.request_of(project).outstanding())
+    return Basis { run: id, owed, saved: none }
   }
+
+  deliveries = db.deliveries_in(number, run)
+  saved = Figures {
+    cost: terms.cost,
+    received: deliveries.map(delivery => delivery.received),
+    unassigned: terms.unassigned,
+    lab_pays_missing: terms.guaranteed > 0,
+  }
+
+  Basis { run: id, owed: deliveries.map(delivery => delivery.owed), saved }
 }
 
 export mutation record(_: Staff, edit db: State, edit tx: Tx, seen: Seen<Basis>, figures: Figures) {
@@ -68,17 +76,70 @@ export mutation record(_: Staff, edit db: State, edit tx: Tx, seen: Seen<Basis>,
     db.requests.put(project, request.with_delivery(placement, figures.received[index]))
   }
 
-  results = Results { terms: terms_of(run, figures), recorded_at: tx.now, recorded_by: tx.user_id }
+  terms = figures.terms(run.capacity)
+  results = Results { terms, recorded_at: tx.now, recorded_by: tx.user_id }
   db.runs.put(number, Run { ..run, results })
+}
+
+export mutation correct(
+  _: Staff,
+  edit db: State,
+  edit tx: Tx,
+  seen: Seen<Basis>,
+  figures: Figures,
+  reason: Reason,
+) {
+  number = seen.value.run.number
+  run = runs.find(db, number)
+  basis = basis_of(db, number, run)
+  (some(results), some(saved)) = (run.results, basis.saved)
+    else fail calls.invalid("Run {number} has no results to correct yet.")
+  seen.check_unchanged(basis, "Someone else has just corrected this run.")
+  check_counts(run, figures)
+
+  changes = changes_between(saved, figures, run.projects)
+  if changes.is_empty() {
+    fail calls.invalid("These are the figures that are already saved.")
+  }
+
+  for change in changes {
+    if change is :count(project, _, now) { correct_count(edit db, number, project, now) }
+  }
+
+  corrections = results.corrections + [Correction { at: tx.now, by: tx.user_id, reason, changes }]
+  terms = figures.terms(run.capacity)
+  db.runs.put(number, Run { ..run, results: Results { ..results, terms, corrections } })
+}
+
+fn correct_count(edit db: State, number: Int, project: Int, received: Reads) {
+  request = db.request_of(project)
+  if not request.may_correct(number) {
+    fail calls.invalid(
+      "{code(project)} has been placed in a later run, so its count here can't change."
+    )
+  }
+
+  db.requests.put(project, request.with_correction(received))
+}
+
+fn changes_between(was: Figures, now: Figures, projects: [Int]) -> List<Change> {
+  var changes = List<Change>()
+  if was.cost != now.cost { changes.push(:cost(was.cost, now.cost)) }
+  for index, project in projects {
+    (old_count, new_count) = (was.received[index], now.received[index])
+    if old_count != new_count { changes.push(:count(project, old_count, new_count)) }
+  }
+
+  if was.unassigned != now.unassigned { changes.push(:unassigned(was.unassigned, now.unassigned)) }
+  if was.lab_pays_missing != now.lab_pays_missing {
+    changes.push(:lab_pays_missing(now.lab_pays_missing))
+  }
+
+  changes
 }
 
 fn check_counts(run: Run, figures: Figures) {
   if figures.received.size != run.projects.size {
     fail calls.invalid("Enter one count for each project in the run.")
   }
-}
-
-fn terms_of(run: Run, figures: Figures) -> Terms {
-  guaranteed = if figures.lab_pays_missing { run.capacity } else { 0 }
-  Terms { cost: figures.cost, unassigned: figures.unassigned, guaranteed }
 }

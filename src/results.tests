@@ -1,10 +1,12 @@
 import calls { Seen }
 import test_tabs { css }
 import server/scenarios { TestClient }
+import ../share/money { Cost }
 import ./account { joined, signed_in }
 import ./main { play, rows, stats }
 import ./next_run { million, place_run }
 import ./projects { add_project, resize_to }
+import ./bills
 
 pub fn seen_basis(technician: TestClient, run: Int) -> Seen<Basis> {
   Seen.of(technician.send(Server.results.sheet(run)).basis)
@@ -138,5 +140,53 @@ test "a technician is warned of a poor yield, and has the lab pay for it"
     tab.click("The lab pays for the missing reads")
     expect stats(tab)[1..]
       == ["Per million reads €10.00", "Projects pay €100.00", "The lab pays €900.00"]
+  })
+}
+
+fn correct_run(technician: TestClient, run: Int, figures: Figures) {
+  technician.send(Server.results.correct(seen_basis(technician, run), figures, "A typo"))
+}
+
+fn amounts(viewer: TestClient) -> List<Text> {
+  viewer.send(Server.bills.list()).map(bill => "{bill.code} {bill.amount}")
+}
+
+test "a correction changes the bills and the shortfalls, and a surplus stays free" with scenarios {
+  play(() => {
+    (ann, _, admin) = recorded_lab()
+    resize_to(ann, 1, 100 * million)
+    received: List<Reads> = [66 * million, 21 * million, 50 * million]
+    correct_run(admin, 1, Figures { ..first_figures, received })
+    expect amounts(admin) == ["P1 300.00", "P2 200.00", "P3 500.00"]
+    expect drafted(ann, 100 * million) == ["P3 30000000", "P1 34000000"]
+  })
+}
+
+test "once a project is in a later run its count is fixed, but the cost isn't" with scenarios {
+  play(() => {
+    (_, _, admin) = recorded_lab()
+    _ = place_run(admin, 8 * million)
+    var figures = first_figures
+    figures.received[1] = 20 * million
+    expect correct_run(admin, 1, figures) fails e and e.message.contains("P2 has been placed")
+    record_run(admin, 2, 80, [8 * million])
+    expect correct_run(admin, 1, figures) fails e and e.message.contains("P2 has been placed")
+    correct_run(admin, 1, Figures { ..first_figures, cost: 1_200 })
+    expect amounts(admin) == ["P2 80.00", "P1 300.00", "P2 120.00", "P3 590.00"]
+  })
+}
+
+test "a correction needs a technician, a recorded run, a change and the latest figures"
+    with scenarios {
+  play(() => {
+    (ann, _, admin) = lab_with_a_run()
+    expect correct_run(admin, 1, first_figures) fails e and e.message.contains("no results")
+    admin.send(Server.results.record(seen_basis(admin, 1), first_figures))
+    expect correct_run(admin, 1, first_figures) fails e and e.message.contains("already saved")
+
+    free = Server.results.correct(seen_basis(admin, 1), Figures { ..first_figures, cost: 0 }, "No")
+    expect ann.send(free) fails e and e.kind is :forbidden
+    correct_run(admin, 1, Figures { ..first_figures, cost: 1_200 })
+    expect admin.send(free) fails e and e.message.contains("has just corrected")
   })
 }

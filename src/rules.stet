@@ -1,7 +1,7 @@
 // The tests behind `State.rules` and `State.invariants`, which name them. Each compares the saved
 // data before a change with the data after it.
 import ./queue
-import ./request { Ask, Request }
+import ./request { Ask, Delivery, Request }
 import ./run { Run }
 import ./state { State }
 
@@ -95,12 +95,27 @@ pub fn bills_only_what_is_owed(before: State, after: State) -> Bool {
   })
 }
 
-pub fn results_stay(before: State, after: State) -> Bool {
-  after.runs.all_old_rows(before.runs, run => run.is_on_machine())
+pub fn only_corrected(before: State, after: State) -> Bool {
+  after.runs.all_changes(before.runs, (number, old_run, _) => {
+    old_run?.results is none or gains_a_correction(before, after, number)
+  })
     and after.requests.all_changes(before.requests, (_, old_row, new_row) => {
-      (had, has) = (old_row?.deliveries else [], new_row?.deliveries else [])
-      has.size >= had.size and has[..had.size] == had
+      previous = old_row else return true
+      (had, has) = (previous.deliveries, new_row?.deliveries else [])
+      latest = had.last() else return true
+      if has.size < had.size or has[..had.size - 1] != had[..had.size - 1] { return false }
+      current = has[had.size - 1]
+      current == latest
+        or (Delivery { ..current, received: latest.received } == latest
+          and previous.placement is none
+          and gains_a_correction(before, after, latest.run))
     })
+}
+
+fn gains_a_correction(before: State, after: State, number: Int) -> Bool {
+  had = before.runs.get(number)?.results?.corrections else return false
+  has = after.runs.get(number)?.results?.corrections else return false
+  has.size == had.size + 1 and has[..had.size] == had
 }
 
 // ## How the tables agree

@@ -1,10 +1,31 @@
 // A run of the sequencer, as it's saved. Each project's part in it is saved in its request.
+import json { Json }
 import ../share/billing { Terms }
-import ../share/reads { SomeReads }
+import ../share/money { Cost }
+import ../share/reads { Reads, SomeReads }
 
 pub type RunName = Text where it.char_count() <= 80, "Keep the name to 80 characters."
 
-pub data Results { terms: Terms, recorded_at: Moment, recorded_by: Text }
+pub type Reason = Text
+  where not it.is_blank() and it.char_count() <= 300, "Say why, in up to 300 characters."
+
+// One figure that a correction changed. Everyone may read these.
+pub type Change =
+  | cost(was: Cost, now: Cost)
+  | count(project: Int, was: Reads, now: Reads)
+  | unassigned(was: Reads, now: Reads)
+  | lab_pays_missing(now: Bool)
+
+pub Change is Json
+
+pub data Correction { at: Moment, by: Text, reason: Reason, changes: List<Change> }
+
+pub data Results {
+  terms: Terms,
+  recorded_at: Moment,
+  recorded_by: Text,
+  corrections: List<Correction> = [],
+}
 
 pub data Run {
   name: RunName,  // such as the flow cell's id, or ""

@@ -93,7 +93,10 @@ pub State is saved_state.Stored {
 
     tx.guard_rule("one run is on the machine at a time", rules.one_run_at_a_time(before, after))
     tx.guard_rule("a run is filled in the queue's order", rules.follows_the_queue(before, after))
-    tx.guard_rule("a recorded run isn't changed", rules.results_stay(before, after))
+    tx.guard_rule(
+      "a recorded run changes only by a correction",
+      rules.only_corrected(before, after),
+    )
     tx.guard_rule(
       "a delivery is billed against what was outstanding",
       rules.bills_only_what_is_owed(before, after),

@@ -1,7 +1,7 @@
 // These tests break each rule in `State.rules` on purpose. The mutations never do, so nothing else
 // would notice if a rule were weakened or removed.
 import ../share/billing { Terms }
-import ./run { Results }
+import ./run { Correction, Results }
 import ./request { Delivery, Placement, asking, day }
 
 fn project_of(owner_id: Str, name: ProjectName = "Cave bear") -> Private<Description> {
@@ -153,8 +153,36 @@ test "a delivery is billed against what was outstanding" {
     .contains("what was outstanding")
 }
 
-test "a recorded run isn't changed" {
-  rule = "a recorded run"
+fn force_count(edit db: State, project: Int, received: Int) {
+  db.requests.put(project, db.request_of(project).with_correction(received))
+}
+
+// Halves run 1's cost, and may say why.
+fn force_cost(edit db: State, says_why: Bool) {
+  var run = db.runs.get(1) else panic("run 1 is placed")
+  if edit run.results is some(results) {
+    results.terms.cost = 50
+    correction = Correction { at: day(4), by: "tess", reason: "A refund", changes: [] }
+    if says_why { results.corrections.push(correction) }
+  }
+
+  db.runs.put(1, run)
+}
+
+fn force_correction(edit db: State) {
+  force_cost(edit db, says_why: true)
+  force_count(edit db, 1, 25)
+}
+
+test "a recorded run changes only by a correction" {
+  rule = "only by a correction"
+  expect broken_from(recorded(), "tess", db => force_correction(edit db)) == ""
+  expect broken_from(recorded(), "tess", db => force_cost(edit db, says_why: false)).contains(rule)
+  expect broken_from(recorded(), "tess", db => force_count(edit db, 1, 25)).contains(rule)
   expect broken_from(recorded(), "tess", db => db.runs.remove(1)).contains(rule)
   expect broken_from(recorded(), "tess", db => db.requests.put(1, asking(50))).contains(rule)
+
+  var placed_again = recorded()
+  force_run(edit placed_again, 2, [(1, 30), (2, 50)])
+  expect broken_from(placed_again, "tess", db => force_correction(edit db)).contains(rule)
 }

@@ -1,11 +1,11 @@
 // What a technician has typed for a run's results, and what the bills would be.
 import calls
 import ../../share/billing
-import ../../share/billing { Split, Tally, Terms }
+import ../../share/billing { Figures, Split, Tally }
 import ../../share/money
 import ../../share/reads
 import ../../share/reads { Reads }
-import ../../src/results { Figures, Sheet }
+import ../../src/results { Sheet }
 
 pub data Typed { cost: Text, received: List<Text>, unassigned: Text, lab_pays_missing: Bool }
 
@@ -36,6 +36,5 @@ pub fn Typed.preview(self, sheet: Sheet) -> Split? {
     tallies.push(Tally { owed, received: try figures.received.get(index) })
   }
 
-  guaranteed = if figures.lab_pays_missing { sheet.capacity } else { 0 }
-  billing.split(Terms { cost: figures.cost, unassigned: figures.unassigned, guaranteed }, tallies)
+  billing.split(figures.terms(sheet.capacity), tallies)
 }
