@@ -1,6 +1,6 @@
 import calls { Seen }
 import test_tabs { css }
-import server/scenarios { TestClient }
+import server/scenarios { TestClient, wait }
 import ../share/money { Cost }
 import ./account { joined, signed_in }
 import ./main { play, rows, stats }
@@ -188,5 +188,50 @@ test "a correction needs a technician, a recorded run, a change and the latest f
     expect ann.send(free) fails e and e.kind is :forbidden
     correct_run(admin, 1, Figures { ..first_figures, cost: 1_200 })
     expect admin.send(free) fails e and e.message.contains("has just corrected")
+  })
+}
+
+test "a technician corrects a run, and its researchers see what changed and why"
+    with scenarios, test_tabs {
+  play(() => {
+    (ann, _, admin) = recorded_lab()
+    _ = place_run(admin, 8 * million)
+    office = admin.open_tab("/runs/1")
+    office.click("Correct results")
+    expect office.value("Reads for P1") == "36,000,000" and stats(office)[0] == "Yield 120M"
+    expect office.count(css("input[readonly]")) == 1
+    expect rows(office, "Counts")[1].contains("Fixed by a later run")
+    office.type("Cost of the run (EUR)", "1200")
+    office.type("Reads for P1", "26M")
+    office.type("Unassigned and control reads", "23M")
+    office.type("What was wrong?", "An index was swapped")
+    office.click("Save the correction")
+
+    tab = ann.open_tab("/runs/1")
+    expect tab.texts(css(".corrections :is(strong, p)")) == [
+      "An index was swapped",
+      "Cost: €1,500.00 → €1,200.00",
+      "P1: 36,000,000 → 26,000,000 reads",
+      "Unassigned: 13,000,000 → 23,000,000 reads",
+    ]
+    expect rows(tab, "Shares")[0] == "P1 Cave bear Yours | 30M | 26M | 4M short |  | 26M | €260.00"
+    expect not tab.is_visible("Correct results")
+  })
+}
+
+test "a technician who is still typing can't undo what another has just saved"
+    with scenarios, test_tabs {
+  play(() => {
+    (_, _, admin) = lab_with_a_run()
+    tab = admin.open_tab("/runs/1/results")
+    tab.type("Cost of the run (EUR)", "999")
+    admin.send(Server.results.record(seen_basis(admin, 1), first_figures))
+    wait(2s)
+    expect tab.is_visible("Someone else has saved figures for this run since you began.")
+    expect tab.value("Cost of the run (EUR)") == "999"
+    expect tab.is_disabled("Record and bill")
+
+    tab.click("Start from theirs")
+    expect tab.value("Cost of the run (EUR)") == "1500.00" and tab.is_visible("Save the correction")
   })
 }

@@ -8,7 +8,7 @@ import ./access
 import ./access { Label }
 import ./account
 import ./request { Request }
-import ./run { Run }
+import ./run { Change, Run }
 import ./state { State }
 
 // What a recorded run came to. `missing` is the reads that the lab paid for and the run never gave.
@@ -50,7 +50,16 @@ pub Share is fields.Fields
 // Tells a run from a later one that has its number because it was taken back.
 pub data RunId { number: Int, placed_at: Moment }
 
-pub data RunReport { id: RunId, summary: RunSummary, placed_by: Text, shares: List<Share> }
+// A correction, with the name of the technician who made it.
+pub data Amendment { at: Moment, by: Text, reason: Text, changes: List<Change> }
+
+pub data RunReport {
+  id: RunId,
+  summary: RunSummary,
+  placed_by: Text,
+  shares: List<Share>,
+  corrections: List<Amendment>,
+}
 
 pub fn find(db: State, number: Int) -> Run {
   db.runs.get(number)
@@ -122,6 +131,14 @@ export query one(user: User, db: State, number: Int) -> RunReport {
     summary: summarize(db, number, run),
     placed_by: account.name_of(db, run.placed_by),
     shares: shares_of(db, user, number, run),
+    corrections: (run.results?.corrections else []).map(it => {
+      Amendment {
+        at: it.at,
+        by: account.name_of(db, it.by),
+        reason: it.reason,
+        changes: it.changes,
+      }
+    }),
   }
 }
 

@@ -1,4 +1,5 @@
-// Where a technician enters a run's results, and sees the bills before anyone gets them.
+// Where a technician enters or corrects a run's results, and sees the bills before anyone gets
+// them.
 import calls
 import router
 import extra/data_table { column }
@@ -15,26 +16,48 @@ import ./typed_results { Typed }
 
 view ResultsScreen(number: Int) at "/runs/{number}/results" in Shell {
   live sheet = await Server.results.sheet(number)
+  var restarts = 0
 
   <title>"Results of run {number}"</title>
-  <hgroup>
-    <h1>"Results of run {number}"</h1>
-    <p>"Enter each project's count from the demultiplexing report."</p>
-  </hgroup>
-  <ResultsForm sheet={@sheet} key={@sheet.basis.run.placed_at.ms()}/>
+  <ResultsForm
+    sheet={@sheet}
+    key="{@sheet.basis.run.placed_at.ms()} {@restarts}"
+    on.restart={@restarts += 1}
+  />
 }
 
-view ResultsForm(sheet: Sheet) {
+view ResultsForm(sheet: Sheet, on.restart) {
   var typed = Typed(sheet)
+  var began_from = sheet.basis.saved
   live number = sheet.basis.run.number
   live decision = calls.deciding_on(sheet.basis)
   live bills = @typed.preview(sheet)
+  live is_correction = @began_from is not none
 
+  // Saving now would undo what another technician has saved.
+  live is_overtaken =
+    sheet.basis.saved != @began_from and sheet.basis.saved != @typed.figures_if_right()
+
+  <hgroup>
+    <h1>"Results of run {@number}"</h1>
+    <p>
+      if @is_correction {
+        "Correct any figure that's wrong. Every bill for this run is then worked out again."
+      } else {
+        "Enter each project's count from the demultiplexing report."
+      }
+    </p>
+  </hgroup>
   <form
     class="results"
     on.submit={
-      await Server.results.record(@decision.seen, @typed.figures())
-      toasts.show("Run {@number} is recorded, and its bills are out.", kind: :success)
+      if @is_correction {
+        await Server.results.correct(@decision.seen, @typed.figures(), form)
+        toasts.show("Run {@number} is corrected.", kind: :success)
+      } else {
+        await Server.results.record(@decision.seen, @typed.figures())
+        toasts.show("Run {@number} is recorded, and its bills are out.", kind: :success)
+      }
       router.push("/runs/{@number}")
     }
   >
@@ -56,7 +79,7 @@ view ResultsForm(sheet: Sheet) {
     </div>
     <CountsTable sheet={sheet} bills={@bills} received={edit @typed.received}/>
     if @bills is some(split) {
-      if split.total_reads < sheet.capacity {
+      if split.total_reads < sheet.capacity or @typed.lab_pays_missing {
         <LowYield
           total_reads={split.total_reads}
           capacity={sheet.capacity}
@@ -67,11 +90,32 @@ view ResultsForm(sheet: Sheet) {
     } else {
       <p class="muted">"The bills will show here once the cost and every count are in."</p>
     }
+    if @is_correction { <ReasonField/> }
+    if @is_overtaken { <Overtaken on.restart={on.restart()}/> }
     <footer>
       <button type="button" on.click={router.push("/runs/{@number}")}>"Cancel"</button>
-      <button class="primary">"Record and bill"</button>
+      <button class="primary" disabled={@is_overtaken}>
+        if @is_correction { "Save the correction" } else { "Record and bill" }
+      </button>
     </footer>
   </form>
+}
+
+view ReasonField() {
+  <div class="short-form">
+    <label>
+      "What was wrong?"
+      <input name="reason" aria-label="What was wrong?" autocomplete="off" required/>
+      <small>"Everyone in the lab can read this, so refer to projects by their codes."</small>
+    </label>
+  </div>
+}
+
+view Overtaken(on.restart) {
+  <div class="alert warning row" role="alert">
+    <span>"Someone else has saved figures for this run since you began."</span>
+    <button type="button" class="small end" on.click={on.restart()}>"Start from theirs"</button>
+  </div>
 }
 
 view CountsTable(sheet: Sheet, bills: Split?, edit received: List<Text>) {
@@ -93,8 +137,10 @@ view CountsTable(sheet: Sheet, bills: Split?, edit received: List<Text>) {
             name="received-{line.index}"
             aria-label="Reads for {line.project.code}"
             value={edit @received[line.index]}
+            readonly={line.is_locked}
             autocomplete="off"
           />
+          if line.is_locked { <small class="muted">"Fixed by a later run"</small> }
         </div>
         "outcome" => if reads.parse(@received[line.index]) is some(count) {
           <Outcome planned={line.planned} owed={sheet.basis.owed[line.index]} received={count}/>

@@ -3,6 +3,7 @@ import locale
 import extra/data_table { column }
 import ../../share/money { currency }
 import ../../src/runs { RunReport, Share, Totals }
+import ./corrections { Corrections }
 import ./figures { Amount, AmountStat, Count, Outcome, ProjectLabel, ReadsStat, percent }
 import ./list_table { ListTable }
 
@@ -18,6 +19,7 @@ pub view Recorded(report: RunReport, totals: Totals) {
     <h2>"What each project got"</h2>
     <SharesTable shares={report.shares}/>
   </section>
+  if not report.corrections.is_empty() { <Corrections corrections={report.corrections}/> }
 }
 
 data Part { key label: Text, tone: Literal, count: Int }

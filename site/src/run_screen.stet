@@ -30,6 +30,8 @@ view RunScreen(number: Int) at "/runs/{number}" in Shell {
         <TakeBackButton report={@report}/>
         <a class="button primary" href="/runs/{number}/results">"Record results"</a>
       </div>
+    } else if @is_technician {
+      <a class="button" href="/runs/{number}/results">"Correct results"</a>
     }
   </header>
   if @summary.totals is some(totals) {

@@ -9,8 +9,19 @@ import ../../src/results { Sheet }
 
 pub data Typed { cost: Text, received: List<Text>, unassigned: Text, lab_pays_missing: Bool }
 
+// The fields start with the saved figures, or are blank if there are none yet.
 pub fn Typed.new(sheet: Sheet) -> Typed {
-  Typed { cost: "", received: sheet.lines.map(_ => ""), unassigned: "", lab_pays_missing: false }
+  saved = sheet.basis.saved else {
+    blanks = List<Text>.filled(sheet.lines.size, "")
+    return Typed { cost: "", received: blanks, unassigned: "", lab_pays_missing: false }
+  }
+
+  Typed {
+    cost: "{saved.cost}",
+    received: saved.received.map(count => count.with_commas()),
+    unassigned: saved.unassigned.with_commas(),
+    lab_pays_missing: saved.lab_pays_missing,
+  }
 }
 
 // Fails with a message for the first field that's wrong. A blank count isn't taken for 0, since
@@ -28,9 +39,13 @@ fn count_in(text: Str, field: Str) -> Reads {
   reads.parse(text) else fail calls.invalid("Enter a count, such as 12,483,221 or 0.", field: field)
 }
 
+pub fn Typed.figures_if_right(self) -> Figures? {
+  @figures() catch _ { return none }
+}
+
 // There are no bills to show until every field is right, since each one changes the price.
 pub fn Typed.preview(self, sheet: Sheet) -> Split? {
-  figures = @figures() catch _ { return none }
+  figures = try @figures_if_right()
   var tallies = List<Tally>()
   for index, owed in sheet.basis.owed {
     tallies.push(Tally { owed, received: try figures.received.get(index) })
