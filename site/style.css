@@ -53,6 +53,8 @@ hgroup { min-width: 0; overflow-wrap: anywhere }
 .project h2 a { color: inherit; text-decoration: none }
 .project h2 a::after { content: ""; position: absolute; inset: 0 }
 .project strong { font-size: 1.5rem }
+.hold > div { flex: 1 1 16rem; min-width: 0; overflow-wrap: anywhere }
+.hold p { margin: 0.25rem 0 0 }
 
 /* The draft of a run. A share that's too narrow for its words shows only its color. */
 .flow-cell {

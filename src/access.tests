@@ -3,6 +3,7 @@ import server/access_test { Customer }
 import server/scenarios { anonymous }
 import server/two_worlds
 import ./account { joined, signed_in }
+import ./holds
 import ./main { play }
 import ./next_run { place_run }
 import ./people { invited }
@@ -57,6 +58,20 @@ test "a researcher can't tell what another's project is called, or its grant or 
   })
 }
 
+test "a researcher can't tell why another's project is on hold" with scenarios {
+  set_time_limit(5m)
+  two_worlds.run(play, worlds => {
+    (ann, bo, admin) = (joined("ann"), joined("bo"), signed_in("admin"))
+    (bear, _) = (add_project(ann, "Cave bear", 50), add_project(bo, "Mammoth", 80))
+    _ = worlds.secretly_either(
+      owner: ann,
+      outsiders: [bo, anonymous()],
+      () => admin.post_call(Server.holds.hold(bear, "It's contaminated")),
+      () => admin.post_call(Server.holds.hold(bear, "The library is out")),
+    )
+  })
+}
+
 // List what a lower role may use after `except`, so that a route that's added later is refused too.
 const only_for_admins = """
   /_calls/people/* except /_calls/people/list /_calls/people/invite /_calls/people/withdraw
@@ -75,11 +90,13 @@ fn set_up_users(name: Str) -> Customer {
   project = add_project(user, "Project of {name}", 50)
   renaming = Edit.of(Details { name: "Project of {name}" }, Details { name: "Bones of {name}" })
   _ = user.send(Server.projects.describe(project, renaming))
+  admin.send(Server.holds.hold(project, "No library from {name}"))
   Customer {
     people: [user],
     staff: [copy admin, copy clerk],  // They may see every user's data.
     staff_only: [
       "/_calls/people/*", "/_calls/next_run/place", "/_calls/runs/take_back", "/_calls/results/*",
+      "/_calls/holds/hold", "/_calls/holds/release",
     ],
     refused: [(signed_out, "/_calls/account/my_name"), (clerk, only_for_admins)],
     leavers: [(leaver, admin.new_call(Server.people.set_disabled(leaver_id, true)))],

@@ -21,8 +21,9 @@ pub data Planned { key project: Int, reads: SomeReads }
 // All that a technician decides on when they place a run.
 pub data Plan { number: Int, capacity: SomeReads, shares: List<Planned> }
 
-// `on_machine` is the run that has to be recorded before this one can be placed.
-pub data NextRun { plan: Plan, lines: List<Line>, on_machine: Int? }
+// `on_machine` is the run that has to be recorded before this one can be placed, and `held` has the
+// projects that would be in the queue if they weren't on hold.
+pub data NextRun { plan: Plan, lines: List<Line>, on_machine: Int?, held: List<Label> }
 
 // With no capacity, the run is of the usual size.
 export query draft(user: User, db: State, capacity: SomeReads?) -> NextRun {
@@ -31,7 +32,12 @@ export query draft(user: User, db: State, capacity: SomeReads?) -> NextRun {
     plan: plan_for(db, size),
     lines: lines_of(db, user, queue.draft(db.waiting(), size)),
     on_machine: db.on_machine(),
+    held: held_back(db).map(number => access.label(db, user, number)),
   }
+}
+
+fn held_back(db: State) -> List<Int> {
+  db.holds.all().keys().filter(it => not queue.entries_of(it, db.request_of(it)).is_empty())
 }
 
 fn plan_for(db: State, capacity: SomeReads) -> Plan {

@@ -12,7 +12,7 @@ pub data Progress {
   waiting: Int,
 }
 
-pub type Status = sequencing | shortfall | waiting | complete
+pub type Status = sequencing | on_hold | shortfall | waiting | complete
 
 pub fn Progress.new(request: Request) -> Progress {
   entries = queue.entries_of(0, request)
@@ -26,8 +26,9 @@ pub fn Progress.new(request: Request) -> Progress {
   }
 }
 
-pub fn Progress.status(self) -> Status {
+pub fn Progress.status(self, is_held: Bool) -> Status {
   if @on_machine > 0 { return :sequencing }
+  if is_held and @outstanding > 0 { return :on_hold }
   if @short > 0 { return :shortfall }
   if @waiting > 0 { :waiting } else { :complete }
 }

@@ -41,7 +41,7 @@ fn summarize(db: State, project: access.Project) -> Summary {
     name: project.description.name,
     grant: project.description.grant,
     researcher: account.name_of(db, project.owner_id),
-    status: progress.status(),
+    status: progress.status(is_held: db.holds.has(project.number)),
     progress,
   }
 }
@@ -115,6 +115,7 @@ export mutation withdraw(user: User, edit db: State, seen: Seen<Wanted>) {
 
   db.projects.remove(seen.value.number)
   db.requests.remove(seen.value.number)
+  db.holds.remove(seen.value.number)
 }
 
 fn own_request(db: State, user: User, seen: Seen<Wanted>) -> Request {

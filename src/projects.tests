@@ -106,7 +106,7 @@ test "nobody but its researcher can change a project, not even a technician"
       expect other.send(Server.projects.describe(bear, renaming)) fails e and e.kind == kind
     }
 
-    expect admin.open_tab("/projects/{bear}").count(css("main header button")) == 0
+    expect admin.open_tab("/projects/{bear}").texts(css("main header button")) == ["Put on hold"]
     expect bo.open_tab("/projects/{bear}")
       .is_visible("That project has been withdrawn, or isn't one of yours.")
   })

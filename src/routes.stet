@@ -3,10 +3,11 @@ import server/backend
 import server/http
 import ./account
 import ./account_mail
-import ./projects
 import ./bills
+import ./holds
 import ./next_run
 import ./people
+import ./projects
 import ./reset
 import ./results
 import ./runs
@@ -22,10 +23,11 @@ pub fn config() -> http.Config {
 // A file's add_routes serves its queries and mutations.
 pub fn add(edit router: backend.Router) {
   account.add_routes(edit router)
-  projects.add_routes(edit router)
   bills.add_routes(edit router)
+  holds.add_routes(edit router)
   next_run.add_routes(edit router)
   people.add_routes(edit router)
+  projects.add_routes(edit router)
   reset.add_routes(edit router)
   results.add_routes(edit router)
   runs.add_routes(edit router)

@@ -43,6 +43,13 @@ pub fn leaves_runs_alone(before: State, after: State) -> Bool {
     })
 }
 
+// A hold goes when its project is withdrawn.
+pub fn leaves_holds_alone(before: State, after: State) -> Bool {
+  after.holds.all_changes(before.holds, (number, _, new_row) => {
+    new_row is none and not after.projects.has(number)
+  })
+}
+
 // ## Requests and the queue
 
 pub fn never_reduced(before: State, after: State) -> Bool {
@@ -126,6 +133,16 @@ pub fn projects_have_requests(before: State, after: State) -> Bool {
 }
 
 fn is_paired(db: State, number: Int) -> Bool { db.projects.has(number) == db.requests.has(number) }
+
+pub fn holds_match_projects(before: State, after: State) -> Bool {
+  after.holds.all_changes(before.holds, (number, _, _) => hold_fits(after, number))
+    and after.projects.all_changes(before.projects, (number, _, _) => hold_fits(after, number))
+}
+
+fn hold_fits(db: State, number: Int) -> Bool {
+  hold = db.holds.get(number) else return true
+  db.projects.get(number)?.owner == hold.owner
+}
 
 // Either side can break a link, so this tests every link that a changed row has or had.
 pub fn runs_match_requests(before: State, after: State) -> Bool {

@@ -11,7 +11,7 @@ import ./queue
 import ./request { Delivery, Request }
 import ./roles { Role }
 import ./rules
-import ./run { Run }
+import ./run { Reason, Run }
 
 // A form shows the message that follows each `where`.
 pub type UserName = Text
@@ -26,13 +26,18 @@ pub type Note = Text where it.char_count() <= 1_000, "Keep the notes to 1,000 ch
 // What a researcher writes about a project. It's unpublished work, so it's saved as a private row.
 pub data Description { name: ProjectName, grant: Grant = "", note: Note = "" }
 
+// Why a technician is keeping a project out of the drafts. It's private to the project's
+// researcher.
+pub data Hold { reason: Reason, at: Moment, by: Text }
+
 pub type State {
   // By user id. Show these to others, and not email addresses.
   pub names: store.Table<Text, UserName> = store.Table(),
 
   // By project number. A row's owner is the project's researcher.
   pub projects: store.Table<Int, Private<Description>> = store.Table(),
-  pub requests: store.Table<Int, Request> = store.Table(),  // by project number
+  pub requests: store.Table<Int, Request> = store.Table(),     // by project number
+  pub holds: store.Table<Int, Private<Hold>> = store.Table(),  // by project number
   pub last_project: Int = 0,
   pub runs: store.Table<Int, Run> = store.Table(),  // by run number, from 1
 }
@@ -61,7 +66,7 @@ pub State is saved_state.Stored {
   // nothing is saved. state.tests breaks each one on purpose.
   fn rules(before: State, after: State, edit tx: saved_state.Tx) {
     // A new table won't compile until it's listed here.
-    State { names, projects: _, requests: _, runs: _, last_project: _ } = after
+    State { names, projects: _, requests: _, holds: _, runs: _, last_project: _ } = after
     is_technician = tx.role >= Role.technician.rank()
 
     only_own_name = names.all_changes(before.names, (member_id, _, _) => member_id == tx.user_id)
@@ -91,6 +96,12 @@ pub State is saved_state.Stored {
     )
     proved require kept_for_technicians
 
+    kept_holds = tx.keeps_rule(
+      "only a technician can put a project on hold or release it",
+      is_technician or rules.leaves_holds_alone(before, after),
+    )
+    proved require kept_holds
+
     tx.guard_rule("one run is on the machine at a time", rules.one_run_at_a_time(before, after))
     tx.guard_rule("a run is filled in the queue's order", rules.follows_the_queue(before, after))
     tx.guard_rule(
@@ -106,6 +117,7 @@ pub State is saved_state.Stored {
   // These are also tested on the saved rows when a new release starts.
   fn invariants(before: State, after: State, edit checks: saved_state.Checks) {
     checks.guard_rule("every project has one request", rules.projects_have_requests(before, after))
+    checks.guard_rule("a hold belongs to its project", rules.holds_match_projects(before, after))
     checks.guard_rule("runs and requests agree", rules.runs_match_requests(before, after))
   }
 }
@@ -129,9 +141,10 @@ pub fn State.bills_for(self, number: Int, run: Run) -> Split? {
   billing.split(terms, tallies)
 }
 
-// Everything that's waiting for a run, with the oldest project's entries first.
+// Everything that's waiting for a run and isn't on hold, with the oldest project's entries first.
 pub fn State.waiting(self) -> List<queue.Entry> {
-  @requests.all().to_list().flat_map(((number, request)) => queue.entries_of(number, request))
+  ready = @requests.all().to_list().filter(((number, _)) => not @holds.has(number))
+  ready.flat_map(((number, request)) => queue.entries_of(number, request))
 }
 
 pub fn State.next_run_number(self) -> Int { @runs.size() + 1 }

@@ -186,3 +186,22 @@ test "a recorded run changes only by a correction" {
   force_run(edit placed_again, 2, [(1, 30), (2, 50)])
   expect broken_from(placed_again, "tess", db => force_correction(edit db)).contains(rule)
 }
+
+fn force_hold(edit db: State, number: Int, owner_id: Str = "ann") {
+  db.holds.put(number, Private(owner_id, Hold { reason: "No library", at: day(1), by: "tess" }))
+}
+
+test "only a technician can put a project on hold or release it" {
+  expect broken_rule("tess", db => force_hold(edit db, 1)) == ""
+  expect broken_rule("ann", db => force_hold(edit db, 1)).contains("on hold")
+
+  var held = sample_state()
+  force_hold(edit held, 1)
+  expect broken_from(held, "ann", db => db.holds.remove(1)).contains("on hold")
+  expect broken_from(held, "ann", db => force_withdrawal(edit db, 1)).contains("belongs to its")
+}
+
+test "a hold belongs to its project" {
+  expect broken_rule("tess", db => force_hold(edit db, 3)).contains("belongs to its")
+  expect broken_rule("tess", db => force_hold(edit db, 1, "bo")).contains("belongs to its")
+}

@@ -62,6 +62,19 @@ view NextRunScreen(edit size: Text = "") at "/next-run" in Shell {
     <FlowCell lines={@draft.lines} capacity={@draft.plan.capacity}/>
     <QueueTable lines={@draft.lines}/>
   }
+  if not @draft.held.is_empty() {
+    <section>
+      <h2>"On hold"</h2>
+      <p class="muted">
+        "These are left out until a technician releases them. They keep their place."
+      </p>
+      <ul class="list held">
+        for label in @draft.held key label.number {
+          <li><div><ProjectLabel label={label}/></div></li>
+        }
+      </ul>
+    </section>
+  }
 }
 
 // It can't be sorted, since its order is the point.

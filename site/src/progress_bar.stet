@@ -5,6 +5,7 @@ import ./figures { Count, percent }
 
 pub table status_label(status: Status) -> Str {
   :sequencing => "Sequencing"
+  :on_hold    => "On hold"
   :shortfall  => "Shortfall"
   :waiting    => "Waiting"
   :complete   => "Complete"
@@ -14,6 +15,7 @@ pub view StatusBadge(status: Status) {
   <span
     class="badge"
     class.primary={status is :sequencing}
+    class.danger={status is :on_hold}
     class.warning={status is :shortfall}
     class.success={status is :complete}
   >

@@ -2,17 +2,22 @@
 import calls
 import router
 import widgets/dialog
+import ../../src/account
 import ../../src/bills
+import ../../src/holds
 import ../../src/projects { Overview }
 import ./figures { AmountStat, ProjectName, ReadsStat }
 import ./layout { Shell }
 import ./progress_bar { ProgressBar, ProgressLegend, StatusBadge }
 import ./project_forms { DetailsDialog, ResizeDialog }
+import ./project_hold { HoldAlert, HoldButton }
 import ./project_runs { ProjectRuns }
 
 view ProjectScreen(number: Int) at "/projects/{number}" in Shell {
   live project = await Server.projects.one(number)
   live history = await Server.bills.of_project(number)
+  live hold = await Server.holds.of_project(number)
+  live is_technician = await Server.account.is_technician()
   live summary = @project.summary
   live progress = @summary.progress
 
@@ -25,8 +30,16 @@ view ProjectScreen(number: Int) at "/projects/{number}" in Shell {
         if not @summary.grant.is_blank() { " · Grant: {@summary.grant}" }
       </p>
     </hgroup>
-    if @project.may_change { <OwnerButtons project={@project}/> }
+    <div class="row">
+      if @is_technician and @hold is none and @progress.outstanding > 0 {
+        <HoldButton number={number}/>
+      }
+      if @project.may_change { <OwnerButtons project={@project}/> }
+    </div>
   </header>
+  if @hold is some(notice) {
+    <HoldAlert notice={notice} may_release={@is_technician}/>
+  }
   <dl class="stats">
     <ReadsStat label="Requested" count={@progress.requested}/>
     <ReadsStat label="Delivered" count={@progress.delivered}/>
@@ -54,30 +67,28 @@ view OwnerButtons(project: Overview) {
   var is_resizing = false
   var is_describing = false
 
-  <div class="row">
-    if not project.was_placed {
-      <button
-        class="ghost"
-        on.click={
-          if await dialog.confirm(
-            "Withdraw {project.summary.name}?",
-            detail: "The project is deleted, and loses its place in the queue.",
-            accept: "Withdraw it",
-            is_destructive: true,
-          ) {
-            await Server.projects.withdraw(@decision.seen)
-            router.push("/")
-          }
+  if not project.was_placed {
+    <button
+      class="ghost"
+      on.click={
+        if await dialog.confirm(
+          "Withdraw {project.summary.name}?",
+          detail: "The project is deleted, and loses its place in the queue.",
+          accept: "Withdraw it",
+          is_destructive: true,
+        ) {
+          await Server.projects.withdraw(@decision.seen)
+          router.push("/")
         }
-      >
-        "Withdraw"
-      </button>
-    }
-    <button class="ghost" on.click={@is_describing = true}>"Edit details"</button>
-    <button class="primary" on.click={@is_resizing = true}>
-      if project.was_placed { "Ask for more" } else { "Change request" }
+      }
+    >
+      "Withdraw"
     </button>
-  </div>
+  }
+  <button class="ghost" on.click={@is_describing = true}>"Edit details"</button>
+  <button class="primary" on.click={@is_resizing = true}>
+    if project.was_placed { "Ask for more" } else { "Change request" }
+  </button>
   if @is_resizing {
     <ResizeDialog project={project} on.close={@is_resizing = false}/>
   }
