@@ -53,6 +53,22 @@ hgroup { min-width: 0; overflow-wrap: anywhere }
 .project h2 a { color: inherit; text-decoration: none }
 .project h2 a::after { content: ""; position: absolute; inset: 0 }
 .project strong { font-size: 1.5rem }
+.outlook { display: flex; align-items: center; gap: 0.5rem; font-size: 0.875em }
+.outlook svg { flex: none; color: var(--muted-foreground) }
+
+/* What the sequencer is doing. */
+.banner {
+  display: flex;
+  flex-wrap: wrap;
+  align-items: center;
+  gap: 0.75rem 1rem;
+  padding: 1rem 1.25rem;
+  border-radius: var(--radius);
+  background: color-mix(in srgb, var(--delivered) 10%, var(--background));
+}
+.banner > svg { width: 1.75rem; height: 1.75rem; color: var(--delivered) }
+.banner > p { display: grid; flex: 1 1 12rem; margin: 0 }
+
 .hold > div { flex: 1 1 16rem; min-width: 0; overflow-wrap: anywhere }
 .hold p { margin: 0.25rem 0 0 }
 

@@ -92,3 +92,29 @@ test "a run isn't placed by a researcher, for nobody, from an old draft, or besi
     expect place_run(admin, 50) fails e and e.message.contains("Run 1 is on the machine")
   })
 }
+
+test "the first screen says what the sequencer is doing, and which projects are next"
+    with scenarios, test_tabs {
+  play(() => {
+    (ann, bo, admin) = (joined("ann"), joined("bo"), signed_in("admin"))
+    expect ann.open_tab("/").count(css(".banner")) == 0
+    bear = add_project(ann, "Cave bear", 100 * million)
+    _ = add_project(bo, "Mammoth", 250 * million)
+    resize_to(ann, bear, 190 * million)
+    _ = add_project(ann, "Wolf", 20 * million)
+
+    tab = ann.open_tab("/")
+    expect tab.has_text(css(".banner"), "It gives 2 projects 400M of its 400M reads.")
+    expect tab.texts(css(".outlook"))
+      == ["Not in run 1: 440M reads are ahead of it", "150M drafted for run 1"]
+
+    _ = place_run(admin, 400 * million)
+    tab.reload()
+    expect tab.is_visible("Run 1 is on the machine") and not tab.is_visible("Record results")
+    tab.visit("/projects/{bear}")
+    expect tab.texts(css(".outlook")) == ["40M drafted for run 2"]
+    office = admin.open_tab("/")
+    office.click("Record results")
+    expect office.address() == "/runs/1/results"
+  })
+}

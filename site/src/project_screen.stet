@@ -5,9 +5,11 @@ import widgets/dialog
 import ../../src/account
 import ../../src/bills
 import ../../src/holds
+import ../../src/next_run
 import ../../src/projects { Overview }
 import ./figures { AmountStat, ProjectName, ReadsStat }
 import ./layout { Shell }
+import ./outlook { Outlook }
 import ./progress_bar { ProgressBar, ProgressLegend, StatusBadge }
 import ./project_forms { DetailsDialog, ResizeDialog }
 import ./project_hold { HoldAlert, HoldButton }
@@ -17,6 +19,7 @@ view ProjectScreen(number: Int) at "/projects/{number}" in Shell {
   live project = await Server.projects.one(number)
   live history = await Server.bills.of_project(number)
   live hold = await Server.holds.of_project(number)
+  live draft = await Server.next_run.draft(none)
   live is_technician = await Server.account.is_technician()
   live summary = @project.summary
   live progress = @summary.progress
@@ -50,6 +53,7 @@ view ProjectScreen(number: Int) at "/projects/{number}" in Shell {
     <header><h2>"Where the reads are"</h2><StatusBadge status={@summary.status}/></header>
     <ProgressBar progress={@progress}/>
     <ProgressLegend progress={@progress}/>
+    <Outlook draft={@draft} project={number}/>
   </section>
   if not @history.is_empty() {
     <section><h2>"Runs so far"</h2><ProjectRuns bills={@history}/></section>

@@ -4,15 +4,18 @@ import icons { Icon }
 import extra/data_table { DataTable, FilterOption, column }
 import ../../share/reads
 import ../../src/account
+import ../../src/next_run { NextRun }
 import ../../src/progress { Status }
 import ../../src/projects { Summary }
 import ./figures { Count, ProjectName }
 import ./layout { Shell }
+import ./outlook { LabBanner, Outlook }
 import ./progress_bar { ProgressBar, ProgressLegend, StatusBadge, status_label }
 import ./project_forms { NewProjectDialog }
 
 view ProjectsScreen() at "/" in Shell {
   live summaries = await Server.projects.list()
+  live draft = await Server.next_run.draft(none)
   live is_technician = await Server.account.is_technician()
   var is_adding = false
 
@@ -26,18 +29,19 @@ view ProjectsScreen() at "/" in Shell {
     </button>
   </header>
   if @is_adding { <NewProjectDialog on.close={@is_adding = false}/> }
+  <LabBanner draft={@draft} is_technician={@is_technician}/>
   if @summaries.is_empty() {
     <p class="empty">"No projects yet. Request some reads, and they'll be drafted into a run."</p>
   } else if @is_technician {
     <ProjectTable summaries={@summaries}/>
   } else {
     <div class="cards">
-      for project in @summaries { <ProjectCard project={project}/> }
+      for project in @summaries { <ProjectCard project={project} draft={@draft}/> }
     </div>
   }
 }
 
-view ProjectCard(project: Summary) {
+view ProjectCard(project: Summary, draft: NextRun) {
   live progress = project.progress
 
   <article class="card stack project">
@@ -55,6 +59,7 @@ view ProjectCard(project: Summary) {
     </p>
     <ProgressBar progress={@progress}/>
     <ProgressLegend progress={@progress}/>
+    <Outlook draft={draft} project={project.number}/>
   </article>
 }
 
