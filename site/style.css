@@ -67,7 +67,8 @@ hgroup { min-width: 0; overflow-wrap: anywhere }
   background: color-mix(in srgb, var(--delivered) 10%, var(--background));
 }
 .banner > svg { width: 1.75rem; height: 1.75rem; color: var(--delivered) }
-.banner > p { display: grid; flex: 1 1 12rem; margin: 0 }
+.banner > p { display: grid; flex: 1 1 12rem; max-width: none; margin: 0 }
+.banner > .button:not(.primary) { background: var(--background) }
 
 .hold > div { flex: 1 1 16rem; min-width: 0; overflow-wrap: anywhere }
 .hold p { margin: 0.25rem 0 0 }
@@ -112,6 +113,7 @@ tr:has(.left-out) { --row-background: color-mix(in srgb, var(--muted) 60%, var(-
 .against-plan .bar { gap: 0 }
 .against-plan .bar > span { min-width: 0 }
 .against-plan > b { position: absolute; inset-block: 0; width: 2px; margin-left: -1px; background: var(--foreground) }
+.report-drop { padding: 1rem; border: 1px dashed var(--muted-foreground); border-radius: var(--radius) }
 form.results { max-width: none }
 form.results > .columns { max-width: 40rem; --column-width: 14rem }
 .count-field { display: grid; justify-items: end }

@@ -235,3 +235,22 @@ test "a technician who is still typing can't undo what another has just saved"
     expect tab.value("Cost of the run (EUR)") == "1500.00" and tab.is_visible("Save the correction")
   })
 }
+
+test "a technician fills in the counts from a report, and is told what it didn't match"
+    with scenarios, test_tabs {
+  play(() => {
+    tab = lab_with_a_run().2.open_tab("/runs/1/results")
+    tab.add_file("notes.csv", "text/csv", "Lane,Yield\n1,5")
+    tab.drop_files(css(".report-drop"), ["notes.csv"])
+    expect tab.is_visible("The report needs columns called SampleID and # Reads.")
+
+    stats_file = "SampleID,# Reads\nP1_a,30000000\nP3,59000000\nP1_b,6000000\nWolf,12000000"
+    tab.add_file("stats.csv", "text/csv", stats_file)
+    tab.drop_files(css(".report-drop"), ["stats.csv"])
+    expect tab.texts(css("main .alert"))
+      == ["The counts are filled in. Counted as unassigned: Wolf. The report has nothing for P2."]
+    expect ["P1", "P2", "P3"].map(code => tab.value("Reads for {code}"))
+      == ["36,000,000", "", "59,000,000"]
+    expect tab.value("Unassigned and control reads") == "12,000,000"
+  })
+}

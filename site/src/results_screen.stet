@@ -12,6 +12,7 @@ import ../../src/results { Sheet }
 import ./figures { Amount, AmountStat, Count, Outcome, ProjectLabel, ReadsStat }
 import ./layout { Field, Shell }
 import ./list_table { ListTable }
+import ./report_drop { ReportDrop }
 import ./typed_results { Typed }
 
 view ResultsScreen(number: Int) at "/runs/{number}/results" in Shell {
@@ -44,10 +45,11 @@ view ResultsForm(sheet: Sheet, on.restart) {
       if @is_correction {
         "Correct any figure that's wrong. Every bill for this run is then worked out again."
       } else {
-        "Enter each project's count from the demultiplexing report."
+        "Enter the cost, and read or type each project's count."
       }
     </p>
   </hgroup>
+  <ReportDrop sheet={sheet} on.report={@typed.fill_from(value, sheet)}/>
   <form
     class="results"
     on.submit={

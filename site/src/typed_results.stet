@@ -2,6 +2,7 @@
 import calls
 import ../../share/billing
 import ../../share/billing { Figures, Split, Tally }
+import ../../share/demux_report { Report }
 import ../../share/money
 import ../../share/reads
 import ../../share/reads { Reads }
@@ -21,6 +22,15 @@ pub fn Typed.new(sheet: Sheet) -> Typed {
     received: saved.received.map(count => count.with_commas()),
     unassigned: saved.unassigned.with_commas(),
     lab_pays_missing: saved.lab_pays_missing,
+  }
+}
+
+pub fn Typed.fill_from(edit self, report: Report, sheet: Sheet) {
+  @unassigned = report.unassigned.with_commas()
+  for line in sheet.lines {
+    if not line.is_locked and report.received[line.index] is some(count) {
+      @received[line.index] = count.with_commas()
+    }
   }
 }
 

@@ -1,0 +1,66 @@
+// Reads a demultiplexing report, which has a row for each library in each lane. Illumina's
+// BCL Convert writes one as Demultiplex_Stats.csv.
+import csv
+import ./reads
+import ./reads { Reads }
+
+// `received` has a count for each project that was asked about, which is none if it has no rows.
+// The reads of all `other_samples` are `unassigned`, so that none is left out of the yield.
+pub data Report { received: List<Reads?>, unassigned: Reads, other_samples: List<Text> }
+
+pub data Unreadable { message: Text }
+
+// A row is a project's if its sample is the project's code, or starts with it, as P7_lib2 does.
+pub fn parse(text: Str, codes: [Text]) -> Report {
+  var received = List<Reads?>.filled(codes.size, none)
+  var unassigned: Reads = 0, other_samples = List<Text>()
+  for Row { sample, count } in rows_of(text) {
+    if codes.find_where(code => belongs_to(sample, code)) is some(index) {
+      received[index] = added(received[index] else 0, count)
+    } else {
+      unassigned = added(unassigned, count)
+      if not other_samples.has(sample) { other_samples.push(sample) }
+    }
+  }
+
+  if received.all(count => count is none) {
+    fail Unreadable { message: "No sample in that report starts with the code of a project here." }
+  }
+
+  Report { received, unassigned, other_samples }
+}
+
+fn belongs_to(sample: Str, code: Str) -> Bool {
+  name = sample.upper_ascii()
+  rest = name.strip_prefix(code) else return false
+  rest.is_empty() or rest[0] is '_' | '-' | '.' | ' '
+}
+
+fn added(total: Reads, count: Reads) -> Reads {
+  Reads.of(total + count) else fail Unreadable { message: "That report has too many reads." }
+}
+
+data Row { sample: Text, count: Reads }
+
+fn rows_of(text: Str) -> List<Row> {
+  table = csv.rows(text, csv.guess_separator(text)) catch _ {
+    fail Unreadable { message: "That isn't a CSV file." }
+  }
+
+  header = table.first() else []
+  (some(sample_at), some(count_at)) = (
+    find_column(header, ["sampleid", "sample_id", "sample"]),
+    find_column(header, ["# reads", "reads"]),
+  ) else fail Unreadable { message: "The report needs columns called SampleID and # Reads." }
+
+  table[1..].filter(cells => not cells.all(cell => cell.is_blank())).map(cells => {
+    sample = (cells.get(sample_at) else "").trim()
+    count = reads.parse(cells.get(count_at) else "")
+      else fail Unreadable { message: "The report's count for {sample} isn't a number of reads." }
+    Row { sample, count }
+  })
+}
+
+fn find_column(header: [Text], names: [Str]) -> Int? {
+  header.find_where(cell => names.any(name => cell.trim().equals_no_case_ascii(name)))
+}
