@@ -91,3 +91,15 @@ test "a run that gave nothing is all the lab's to pay for" with scenarios, test_
     expect rows(tab, "Runs") == ["Run 1 | Mar 1, 2027 | 3 | 100M | 0 | €900.00 |  | €900.00"]
   })
 }
+
+test "a technician downloads the proportions to pool" with scenarios, test_tabs {
+  play(() => {
+    (ann, admin) = (joined("ann"), signed_in("admin"))
+    _ = (add_project(ann, "Cave bear, adult", 30 * million), add_project(ann, "Wolf", 60 * million))
+    tab = admin.open_tab("/runs/{place_run(admin, 100 * million)}")
+    tab.click("Pool sheet")
+    expect tab.downloads()[0].name == "run-1-pool.csv"
+    expect tab.downloads()[0].text().lines()[1..]
+      == [`P1,"Cave bear, adult",ann,30000000,33.333`, "P2,Wolf,ann,60000000,66.667"]
+  })
+}

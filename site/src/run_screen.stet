@@ -1,5 +1,6 @@
 // One run: who is in it, and once it's recorded, what each got and pays.
 import calls
+import icons { Icon }
 import locale
 import router
 import extra/data_table { column }
@@ -10,6 +11,7 @@ import ./figures { Count, ProjectLabel, ReadsStat, percent }
 import ./layout { Shell }
 import ./list_table { ListTable }
 import ./run_report { Recorded }
+import ./spreadsheets { download_pool }
 
 view RunScreen(number: Int) at "/runs/{number}" in Shell {
   live report = await Server.runs.one(number)
@@ -28,6 +30,9 @@ view RunScreen(number: Int) at "/runs/{number}" in Shell {
     if @is_technician and @summary.totals is none {
       <div class="row">
         <TakeBackButton report={@report}/>
+        <button class="ghost" on.click={download_pool(@report)}>
+          <Icon name={icons.download}/>"Pool sheet"
+        </button>
         <a class="button primary" href="/runs/{number}/results">"Record results"</a>
       </div>
     } else if @is_technician {

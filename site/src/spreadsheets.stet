@@ -4,6 +4,8 @@ import csv
 import locale
 import ../../share/money { currency }
 import ../../src/bills { Bill }
+import ../../src/runs { RunReport }
+import ./figures { percent }
 
 pub fn download_bills(bills: [Bill]) {
   var sheet = csv.Writer.for_people(',', [:general, :general, :words, :words, :words, :words])
@@ -27,6 +29,23 @@ pub fn download_bills(bills: [Bill]) {
   }
 
   download("bills.csv", sheet.take_text())
+}
+
+// What the technician takes to the bench, to mix the libraries in the right proportions.
+pub fn download_pool(run: RunReport) {
+  var sheet = csv.Writer.for_people(',', [:words, :words, :words])
+  sheet.write_row(["Code", "Project", "Researcher", "Planned reads", "Share of the pool (%)"])
+  for share in run.shares {
+    sheet.write_row([
+      share.project.code,
+      share.project.name else "",
+      share.project.researcher else "",
+      "{share.planned}",
+      percent(share.planned, run.summary.planned).to_fixed(3),
+    ])
+  }
+
+  download("run-{run.id.number}-pool.csv", sheet.take_text())
 }
 
 // Without the byte-order mark, Excel would garble names that have accents.
