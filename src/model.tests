@@ -1,0 +1,204 @@
+// Plays random work on the server and on a slow model, and compares them after each step. The model
+// is written from NOTES.md and shares no code with the server. It gives every read its own ticket.
+import calls { Seen }
+import random
+import server/scenarios { TestClient, kill, start, wait }
+import ../share/billing { Figures }
+import ./account { joined, signed_in }
+import ./bills
+import ./holds { seen_hold }
+import ./main { play }
+import ./next_run { place_run }
+import ./projects { add_project, resize_to }
+import ./results { record_run, seen_basis }
+import ./runs
+
+// Tickets sort by their place in the queue: (0, run) for a shortfall, and (1, step) for a request.
+type Ticket = (Int, Int)
+
+type Event = asked(total: Int, step: Int) | ran(run: Int, planned: Int, received: Int)
+
+data Account { history: List<Event>, on_machine: Int = 0, is_held: Bool = false }
+
+// `billed` has the reads that each run charged for.
+data Standing {
+  requested: Int = 0,
+  delivered: Int = 0,
+  tickets: List<Ticket> = [],
+  billed: Map<Int, Int> = Map(),
+}
+
+fn replay(account: Account) -> Standing {
+  var now = Standing {}
+  for event in account.history {
+    match event {
+      :asked(total, step) => {
+        now.requested = total
+        while now.tickets.size < total - now.delivered { now.tickets.push((1, step)) }
+        now.tickets.truncate(max(0, total - now.delivered))
+      }
+      :ran(run, planned, received) => {
+        for i in 0..min(planned, now.tickets.size) {
+          if now.tickets[i].0 == 1 { now.tickets[i] = (0, run) }
+        }
+
+        used = min(received, now.tickets.size)
+        now.tickets.remove_range(0, used)
+        now.billed[run] = used
+        now.delivered += received
+      }
+    }
+  }
+
+  now
+}
+
+// Project 1 is `accounts[0]`. Every run costs 100 euros.
+data Lab { ann: TestClient, admin: TestClient, accounts: List<Account> = [], recorded: Int = 0 }
+
+fn Lab.is_sequencing(self) -> Bool { @accounts.any(account => account.on_machine > 0) }
+
+// The project that each waiting read belongs to, from the front of the queue.
+fn Lab.queue(self) -> List<Int> {
+  var waiting = List<(Ticket, Int)>()
+  for index, account in @accounts {
+    if account.is_held { continue }
+    for ticket in replay(account).tickets[account.on_machine..] {
+      waiting.push((ticket, index + 1))
+    }
+  }
+
+  waiting.sorted().map(it => it.1)
+}
+
+fn Lab.yield_of(self, run: Int) -> Int {
+  @accounts.sum(account => {
+    account.history.sum(event => if event is :ran(it, _, count) and it == run { count } else { 0 })
+  })
+}
+
+fn Lab.add(edit self, total: Int, step: Int) {
+  _ = add_project(@ann, "Bones", total)
+  @accounts.push(Account { history: [:asked(total, step)] })
+}
+
+fn Lab.resize(edit self, index: Int, total: Int, step: Int) {
+  standing = replay(@accounts[index])
+  was_placed = @accounts[index].on_machine > 0 or standing.billed.size > 0
+  if was_placed and total < standing.requested {
+    expect resize_to(@ann, index + 1, total) fails e and e.message.contains("can't go below")
+  } else {
+    resize_to(@ann, index + 1, total)
+    @accounts[index].history.push(:asked(total, step))
+  }
+}
+
+fn Lab.place(edit self, capacity: Int) {
+  queue = @queue()
+  if queue.is_empty() { return }
+  _ = place_run(@admin, capacity)
+  for project in queue[..min(capacity, queue.size)] { @accounts[project - 1].on_machine += 1 }
+}
+
+fn Lab.take_back(edit self) {
+  @admin.send(Server.runs.take_back(Seen.of(seen_basis(@admin, @recorded + 1).value.run)))
+  for edit account in @accounts { account.on_machine = 0 }
+}
+
+fn Lab.projects_in(self, run: Int) -> List<Int> {
+  @admin.send(Server.runs.one(run)).shares.map(share => share.project.number)
+}
+
+// `counts` has what each project gets if it's in the run.
+fn Lab.record(edit self, counts: [Int]) {
+  @recorded += 1
+  record_run(@admin, @recorded, 100, @projects_in(@recorded).map(it => counts[it - 1]))
+  for index in 0..@accounts.size {
+    planned = replace(edit @accounts[index].on_machine, 0)
+    if planned > 0 {
+      @accounts[index].history.push(:ran(@recorded, planned, counts[index]))
+    }
+  }
+}
+
+// Adds `change` to the project's latest count, if it has one and that's allowed.
+fn Lab.correct(edit self, index: Int, change: Int) {
+  at = @accounts[index].history.find_last_where(event => event is :ran(_, _, _)) else return
+  :ran(run, planned, received) = copy @accounts[index].history[at] else return
+  if change == 0 or received + change < 0 { return }
+
+  seen = seen_basis(@admin, run)
+  var figures = copy seen.value.saved else panic("that run is recorded")
+  figures.received[@projects_in(run).find(index + 1) else panic("it was in it")] = received + change
+  correcting = Server.results.correct(seen, figures, "A typo")
+  if @accounts[index].on_machine > 0 {
+    expect @admin.send(correcting) fails e and e.message.contains("later run")
+  } else {
+    @admin.send(correcting)
+    @accounts[index].history[at] = :ran(run, planned, received + change)
+  }
+}
+
+fn Lab.hold_or_release(edit self, index: Int) {
+  if @accounts[index].is_held {
+    @admin.send(Server.holds.release(seen_hold(@admin, index + 1)))
+    @accounts[index].is_held = false
+  } else if not replay(@accounts[index]).tickets.is_empty() {
+    @admin.send(Server.holds.hold(index + 1, "No library"))
+    @accounts[index].is_held = true
+  }
+}
+
+fn Lab.compare(self) {
+  lines = @ann.send(Server.next_run.draft(none)).lines
+  expect lines.flat_map(line => List.filled(line.reads, line.project.number)) == @queue()
+
+  bills = @ann.send(Server.bills.list())
+  for index, project in @ann.send(Server.projects.list()).reversed() {
+    standing = replay(@accounts[index])
+    expect project.progress.delivered == standing.delivered
+    expect project.progress.outstanding == standing.tickets.size
+
+    own = bills.filter(bill => bill.project == index + 1).reversed()
+    expect own.map(bill => (bill.run, bill.billed, bill.amount.units))
+      == standing.billed.map((run, count) => (run, count, 10_000 * count / max(1, @yield_of(run))))
+    expect own.sum(bill => bill.billed) <= standing.requested
+  }
+}
+
+test "the queue, what's outstanding and the bills agree with a model" (seed: u16) with scenarios {
+  set_time_limit(2m)
+  play(() => {
+    var lab = Lab { ann: joined("ann"), admin: signed_in("admin") }, dice = random.new(Int(seed))
+    for step in 0..60 {
+      wait(1s)
+      if step < 4 {
+        lab.add(1 + dice.below(12), step)
+        continue
+      }
+
+      index = dice.below(4)
+      match dice.below(12) {
+        0..=2 => {
+          total = replay(lab.accounts[index]).requested + dice.below(16) - 4
+          lab.resize(index, max(1, total), step)
+        }
+        3..=4 => lab.correct(index, dice.below(11) - 5)
+        5 => lab.hold_or_release(index)
+        6 => if lab.is_sequencing() {
+          lab.take_back()
+        } else {
+          kill()
+          start([])
+        }
+        else => if lab.is_sequencing() {
+          lab.record(List.filled_by(4, _ => dice.below(8)))
+        } else {
+          lab.place(1 + dice.below(25))
+        }
+      }
+
+      lab.compare()
+    }
+  })
+}
