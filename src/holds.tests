@@ -74,3 +74,16 @@ test "a held project that was never placed can still be withdrawn" with scenario
     expect admin.send(Server.holds.hold(bear, "Late")) fails e and e.message.contains("withdrawn")
   })
 }
+
+test "a project that's held while on the machine is complete if that run is enough" with scenarios {
+  play(() => {
+    (ann, admin) = (joined("ann"), signed_in("admin"))
+    bear = add_project(ann, "Cave bear", 40)
+    run = place_run(admin, 100)
+    admin.send(Server.holds.hold(bear, "That was the last of it"))
+    expect ann.send(Server.projects.one(bear)).summary.status is :sequencing
+    record_run(admin, run, 100, [40])
+    expect ann.send(Server.projects.one(bear)).summary.status is :complete
+    expect ann.send(Server.next_run.draft(none)).held.is_empty()
+  })
+}

@@ -3,7 +3,6 @@
 import calls { Seen }
 import random
 import server/scenarios { TestClient, kill, start, wait }
-import ../share/billing { Figures }
 import ./account { joined, signed_in }
 import ./bills
 import ./holds { seen_hold }

@@ -4,6 +4,7 @@ import server/scenarios { TestClient, wait }
 import ./account { joined, signed_in }
 import ./main { play, rows, stats, widths }
 import ./projects { add_project, resize_to, seen_request }
+import ./results { record_run }
 
 pub const million = 1_000_000
 
@@ -116,5 +117,20 @@ test "the first screen says what the sequencer is doing, and which projects are 
     office = admin.open_tab("/")
     office.click("Record results")
     expect office.address() == "/runs/1/results"
+  })
+}
+
+test "the next run is taken to be as large as the last, and a card counts every outstanding read"
+    with scenarios, test_tabs {
+  play(() => {
+    (ann, admin) = (joined("ann"), signed_in("admin"))
+    _ = add_project(ann, "Cave bear", 100 * million)
+    record_run(admin, place_run(admin, 20 * million), 100, [20 * million])
+    record_run(admin, place_run(admin, 70 * million), 100, [55 * million])
+    tab = ann.open_tab("/")
+    expect tab.has_text(css(".banner"), "It gives 1 project 25M of its 70M reads.")
+    expect tab.is_visible("25M outstanding of 100M requested")
+    expect tab.texts(css(".legend li")) == ["Delivered 75M", "Short 15M", "Waiting 10M"]
+    expect widths(tab, ".project .bar > span") == [75, 15, 10]
   })
 }

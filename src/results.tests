@@ -3,7 +3,7 @@ import test_tabs { css }
 import server/scenarios { TestClient, wait }
 import ../share/money { Cost }
 import ./account { joined, signed_in }
-import ./main { play, rows, stats }
+import ./main { play, rows, stats, widths }
 import ./next_run { million, place_run }
 import ./projects { add_project, resize_to }
 import ./bills
@@ -252,5 +252,28 @@ test "a technician fills in the counts from a report, and is told what it didn't
     expect ["P1", "P2", "P3"].map(code => tab.value("Reads for {code}"))
       == ["36,000,000", "", "59,000,000"]
     expect tab.value("Unassigned and control reads") == "12,000,000"
+  })
+}
+
+test "a correction from a report leaves a fixed count alone, and the lab still pays what it did"
+    with scenarios, test_tabs {
+  play(() => {
+    (_, _, admin) = lab_with_a_run()
+    received: List<Reads> = [20 * million, 10 * million, 50 * million]
+    figures = Figures { cost: 1_000, received, lab_pays_missing: true }
+    admin.send(Server.results.record(seen_basis(admin, 1), figures))
+    _ = place_run(admin, 10 * million)
+
+    tab = admin.open_tab("/runs/1/results")
+    expect tab.is_checked("The lab pays for the missing reads")
+    tab.add_file("stats.csv", "text/csv", "Sample,Reads\nP1,5M\nP2,15M\nP3,40M")
+    tab.drop_files(css(".report-drop"), ["stats.csv"])
+    expect tab.has_text(css("main .alert"), "The count for P1 is fixed, so it's unchanged.")
+    tab.type("What was wrong?", "It was demultiplexed again")
+    tab.click("Save the correction")
+    expect amounts(admin) == ["P1 200.00", "P2 150.00", "P3 400.00"]
+    expect tab.texts(css(".who-pays .legend li"))
+      == ["Billed to projects 75M", "Never produced 25M"]
+    expect widths(tab, ".who-pays .bar > span") == [75, 25]
   })
 }
