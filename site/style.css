@@ -9,6 +9,11 @@
 .note { white-space: pre-line; overflow-wrap: anywhere }
 hgroup { min-width: 0; overflow-wrap: anywhere }
 .short-form { max-width: 28rem }
+main > .alert { max-width: none; overflow-wrap: anywhere }
+main > .stats { margin-bottom: 1.75rem }
+.people { align-items: start }
+.alert button { background: var(--background) }
+form > p, .alert.stack > p { margin-block: 0 }
 
 /* A project's code, such as P7. */
 .code {
@@ -48,7 +53,7 @@ hgroup { min-width: 0; overflow-wrap: anywhere }
 .project { position: relative; --gap: 0.75rem; align-content: start }
 .project:hover { border-color: var(--primary) }
 .project > * { margin-block: 0 }
-.project > header { display: flex; align-items: baseline; justify-content: space-between; gap: 1rem }
+.project > header { display: flex; flex-wrap: nowrap; align-items: baseline; justify-content: space-between; gap: 1rem }
 .project h2 { min-width: 0; font-size: 1.15rem; overflow-wrap: anywhere }
 .project h2 a { color: inherit; text-decoration: none }
 .project h2 a::after { content: ""; position: absolute; inset: 0 }
@@ -116,7 +121,7 @@ tr:has(.left-out) { --row-background: color-mix(in srgb, var(--muted) 60%, var(-
 .report-drop { padding: 1rem; border: 1px dashed var(--muted-foreground); border-radius: var(--radius) }
 form.results { max-width: none }
 form.results > .columns { max-width: 40rem; --column-width: 14rem }
-.count-field { display: grid; justify-items: end }
+.count-field { display: inline-grid }
 .count-field input { width: 10rem; text-align: end; font-variant-numeric: tabular-nums }
 .count-field input[readonly] { background: var(--muted); color: var(--muted-foreground) }
 .corrections { overflow-wrap: anywhere }

@@ -77,5 +77,9 @@ test "no screen is wider than a phone" with scenarios, test_tabs {
         expect not tab.overflows_horizontally(css("html"))
       }
     }
+
+    form = tomas.open_tab("/runs/1/results")
+    form.resize(375, 800)
+    expect not form.overflows_horizontally(css("html"))
   })
 }

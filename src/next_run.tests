@@ -26,6 +26,9 @@ test "the draft fills the run in order, and a researcher can't see whose the oth
       "P1 Cave bear Yours | 3. Requested Mar 3, 2027 | 30M | Doesn't fit",
     ]
     expect widths(tab, ".flow-cell > span") == [25, 75]
+    tab.hover(css(".flow-cell > .mine"))
+    wait(1s)
+    expect tab.texts(css("[role=tooltip]")) == ["P1: 100,000,000 reads"]
     expect not tab.received_text().contains("Mammoth")
   })
 }
@@ -105,7 +108,7 @@ test "the first screen says what the sequencer is doing, and which projects are 
     _ = add_project(ann, "Wolf", 20 * million)
 
     tab = ann.open_tab("/")
-    expect tab.has_text(css(".banner"), "It gives 2 projects 400M of its 400M reads.")
+    expect tab.has_text(css(".banner"), "400M of its 400M reads go to 2 projects.")
     expect tab.texts(css(".outlook"))
       == ["Not in run 1: 440M reads are ahead of it", "150M drafted for run 1"]
 
@@ -128,7 +131,7 @@ test "the next run is taken to be as large as the last, and a card counts every 
     record_run(admin, place_run(admin, 20 * million), 100, [20 * million])
     record_run(admin, place_run(admin, 70 * million), 100, [55 * million])
     tab = ann.open_tab("/")
-    expect tab.has_text(css(".banner"), "It gives 1 project 25M of its 70M reads.")
+    expect tab.has_text(css(".banner"), "25M of its 70M reads go to 1 project.")
     expect tab.is_visible("25M outstanding of 100M requested")
     expect tab.texts(css(".legend li")) == ["Delivered 75M", "Short 15M", "Waiting 10M"]
     expect widths(tab, ".project .bar > span") == [75, 15, 10]

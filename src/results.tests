@@ -200,7 +200,7 @@ test "a technician corrects a run, and its researchers see what changed and why"
     office.click("Correct results")
     expect office.value("Reads for P1") == "36,000,000" and stats(office)[0] == "Yield 120M"
     expect office.count(css("input[readonly]")) == 1
-    expect rows(office, "Counts")[1].contains("Fixed by a later run")
+    expect rows(office, "Counts")[1].contains("Locked by a later run")
     office.type("Cost of the run (EUR)", "1200")
     office.type("Reads for P1", "26M")
     office.type("Unassigned and control reads", "23M")
@@ -255,7 +255,7 @@ test "a technician fills in the counts from a report, and is told what it didn't
   })
 }
 
-test "a correction from a report leaves a fixed count alone, and the lab still pays what it did"
+test "a correction from a report leaves a locked count alone, and the lab still pays what it did"
     with scenarios, test_tabs {
   play(() => {
     (_, _, admin) = lab_with_a_run()
@@ -268,7 +268,7 @@ test "a correction from a report leaves a fixed count alone, and the lab still p
     expect tab.is_checked("The lab pays for the missing reads")
     tab.add_file("stats.csv", "text/csv", "Sample,Reads\nP1,5M\nP2,15M\nP3,40M")
     tab.drop_files(css(".report-drop"), ["stats.csv"])
-    expect tab.has_text(css("main .alert"), "The count for P1 is fixed, so it's unchanged.")
+    expect tab.has_text(css("main .alert"), "The count for P1 is locked, so it's unchanged.")
     tab.type("What was wrong?", "It was demultiplexed again")
     tab.click("Save the correction")
     expect amounts(admin) == ["P1 200.00", "P2 150.00", "P3 400.00"]

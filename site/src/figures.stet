@@ -6,7 +6,7 @@ import ../../src/access { Label }
 
 // A short count, which shows in full when it's pointed at.
 pub view Count(of: Int) {
-  <span class="number" title="{of.with_commas()} reads">{reads.short(of)}</span>
+  <span class="number" data-tip="{of.with_commas()} reads">{reads.short(of)}</span>
 }
 
 // One figure in a `<dl class="stats">`.

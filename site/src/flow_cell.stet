@@ -14,7 +14,7 @@ pub view FlowCell(lines: List<Line>, capacity: Int) {
           class={if line.place is :shortfall(_) { "tone-short" } else { "tone-planned" }}
           class.mine={line.project.is_mine}
           style.width="{percent(line.planned, capacity)}%"
-          title="{line.project.code}: {line.planned.with_commas()} reads"
+          data-tip="{line.project.code}: {line.planned.with_commas()} reads"
         >
           <b>{line.project.code}</b>
           <small>{reads.short(line.planned)}</small>

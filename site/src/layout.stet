@@ -4,6 +4,7 @@ import icons { Icon }
 import router
 import widgets/dialog
 import widgets/toasts
+import widgets/tooltips
 import ../../src/account
 import ./sign_in { SignInAgain }
 
@@ -44,7 +45,7 @@ pub view Shell(children: view()) in Layout {
           <Icon name={icons.microscope}/>"Runs"
         </a>
         <a href="/bills" aria-current={if @section == "bills" { "page" }}>
-          <Icon name={icons.receipt}/>"Bills"
+          <Icon name={icons.receipt_euro}/>"Bills"
         </a>
         if @is_technician {
           <a href="/people" aria-current={if @section == "people" { "page" }}>
@@ -63,6 +64,7 @@ pub view Shell(children: view()) in Layout {
   </div>
   <dialog.ConfirmDialog/>
   <toasts.ToastList/>
+  <tooltips.Tooltips/>
 }
 
 // An input and its label. If what's typed is refused, Stet puts the reason after the label, inside

@@ -42,11 +42,6 @@ view NextRunScreen(edit size: Text = "") at "/next-run" in Shell {
       </span>
     </p>
   }
-  <dl class="stats">
-    <ReadsStat label="Capacity" count={@draft.plan.capacity}/>
-    <ReadsStat label="Drafted" count={@planned}/>
-    <ReadsStat label="Left for later" count={@left_over}/>
-  </dl>
   if @is_technician {
     <div class="short-form">
       <ReadsField
@@ -56,6 +51,11 @@ view NextRunScreen(edit size: Text = "") at "/next-run" in Shell {
       />
     </div>
   }
+  <dl class="stats">
+    <ReadsStat label="Capacity" count={@draft.plan.capacity}/>
+    <ReadsStat label="Drafted" count={@planned}/>
+    <ReadsStat label="Left for later" count={@left_over}/>
+  </dl>
   if @draft.lines.is_empty() {
     <p class="empty">"Nobody is waiting for reads."</p>
   } else {

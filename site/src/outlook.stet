@@ -22,7 +22,7 @@ pub view LabBanner(draft: NextRun, is_technician: Bool) {
   } else if @planned > 0 {
     <Banner
       title="Run {@plan.number} is drafted"
-      detail="It gives {@plan.shares.size.with_noun("project", "projects")} {reads.short(@planned)} of its {reads.short(@plan.capacity)} reads."
+      detail="{reads.short(@planned)} of its {reads.short(@plan.capacity)} reads go to {@plan.shares.size.with_noun("project", "projects")}."
     >
       <a class="button" class.primary={is_technician} href="/next-run">"See the draft"</a>
     </Banner>

@@ -24,7 +24,7 @@ pub view HoldAlert(notice: HoldNotice, may_release: Bool) {
 pub view HoldButton(number: Int) {
   var is_asking = false
 
-  <button class="ghost" on.click={@is_asking = true}>"Put on hold"</button>
+  <button on.click={@is_asking = true}>"Put on hold"</button>
   if @is_asking {
     <HoldDialog number={number} on.close={@is_asking = false}/>
   }
@@ -43,7 +43,7 @@ view HoldDialog(number: Int, on.close) {
       <div>
         <label>
           "Why?"
-          <input name="reason" aria-label="Why?" autocomplete="off" required autofocus/>
+          <textarea name="reason" aria-label="Why?" required autofocus></textarea>
           <small>"Only its researcher and the technicians can read this."</small>
         </label>
       </div>

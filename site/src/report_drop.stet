@@ -58,7 +58,7 @@ fn notes_on(report: Report, sheet: Sheet) -> List<Text> {
     if report.received[line.index] is none {
       notes.push("The report has nothing for {line.project.code}.")
     } else if line.is_locked {
-      notes.push("The count for {line.project.code} is fixed, so it's unchanged.")
+      notes.push("The count for {line.project.code} is locked, so it's unchanged.")
     }
   }
 

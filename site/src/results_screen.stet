@@ -142,7 +142,7 @@ view CountsTable(sheet: Sheet, bills: Split?, edit received: List<Text>) {
             readonly={line.is_locked}
             autocomplete="off"
           />
-          if line.is_locked { <small class="muted">"Fixed by a later run"</small> }
+          if line.is_locked { <small class="muted">"Locked by a later run"</small> }
         </div>
         "outcome" => if reads.parse(@received[line.index]) is some(count) {
           <Outcome planned={line.planned} owed={sheet.basis.owed[line.index]} received={count}/>
