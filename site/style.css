@@ -46,6 +46,7 @@ form > p, .alert.stack > p { margin-block: 0 }
 .legend { display: flex; flex-wrap: wrap; gap: 0.25rem 1rem; padding: 0; list-style: none; color: var(--muted-foreground); font-size: 0.875em }
 .legend li { margin: 0 }
 .legend i { display: inline-block; width: 0.7em; height: 0.7em; margin-inline-end: 0.4em; border-radius: 2px }
+.legend i.mine { height: 0.3em; background: var(--foreground); vertical-align: middle }
 .legend .number { color: var(--foreground); font-weight: 600 }
 
 /* A researcher's projects. The whole card is its title's link. */

@@ -26,6 +26,7 @@ test "the draft fills the run in order, and a researcher can't see whose the oth
       "P1 Cave bear Yours | 3. Requested Mar 3, 2027 | 30M | Doesn't fit",
     ]
     expect widths(tab, ".flow-cell > span") == [25, 75]
+    expect tab.texts(css(".legend li")) == ["Shortfalls 0", "Requests 400M", "Spare 0", "Yours"]
     tab.hover(css(".flow-cell > .mine"))
     wait(1s)
     expect tab.texts(css("[role=tooltip]")) == ["P1: 100,000,000 reads"]

@@ -25,6 +25,9 @@ pub view FlowCell(lines: List<Line>, capacity: Int) {
       <li><i class="tone-short"></i>"Shortfalls "<Count of={@short}/></li>
       <li><i class="tone-planned"></i>"Requests "<Count of={@planned - @short}/></li>
       <li><i class="tone-waiting"></i>"Spare "<Count of={capacity - @planned}/></li>
+      if lines.any(line => line.project.is_mine and line.planned > 0) {
+        <li><i class="mine"></i>"Yours"</li>
+      }
     </ul>
   </figure>
 }
