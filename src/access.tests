@@ -1,13 +1,13 @@
-import calls { Edit }
+import calls { Edit, Seen }
 import server/access_test { Customer }
-import server/scenarios { anonymous }
+import server/scenarios { TestClient, anonymous }
 import server/two_worlds
 import ./account { joined, signed_in }
-import ./holds
+import ./holds { HoldNotice }
 import ./main { play }
 import ./next_run { place_run }
 import ./people { invited }
-import ./projects { Details, add_project }
+import ./projects { Details, Wanted, add_project }
 import ./results { record_run }
 
 // This fails if a user can see or change what's another's, or use what's only for staff. It finds
@@ -30,10 +30,11 @@ test "only staff can tell what a member's email address is" with scenarios {
     (admin, (bo, _)) = (signed_in("admin"), invited("bo"))
     _ = worlds.secretly_either(
       owner: admin,
-      outsiders: [bo, anonymous()],
+      outsiders: [copy bo, anonymous()],
       () => admin.post_call(Server.people.invite("Ann", "ann@example.com", :researcher)),
       () => admin.post_call(Server.people.invite("Ann", "amy@example.com", :researcher)),
     )
+    pry(bo)
   })
 }
 
@@ -55,6 +56,7 @@ test "a researcher can't tell what another's project is called, or its grant or 
     // Both projects then have a bill, and are still in the queue.
     admin = signed_in("admin")
     record_run(admin, place_run(admin, 200), 100, [60, 40])
+    pry(bo)
   })
 }
 
@@ -65,11 +67,21 @@ test "a researcher can't tell why another's project is on hold" with scenarios {
     (bear, _) = (add_project(ann, "Cave bear", 50), add_project(bo, "Mammoth", 80))
     _ = worlds.secretly_either(
       owner: ann,
-      outsiders: [bo, anonymous()],
+      outsiders: [copy bo, anonymous()],
       () => admin.post_call(Server.holds.hold(bear, "It's contaminated")),
       () => admin.post_call(Server.holds.hold(bear, "The library is out")),
     )
+    pry(bo)
   })
+}
+
+// Makes the calls whose arguments two_worlds can't make up, as someone who is guessing would.
+fn pry(outsider: TestClient) {
+  for number in 1..=2 {
+    guess = HoldNotice { project: number, reason: "It's contaminated", at: Moment.epoch(), by: "" }
+    _ = outsider.post_call(Server.holds.release(Seen.of(guess)))
+    _ = outsider.post_call(Server.projects.resize(Seen.of(Wanted { number, reads: 50 }), 60))
+  }
 }
 
 // List what a lower role may use after `except`, so that a route that's added later is refused too.
@@ -80,8 +92,8 @@ const only_for_admins = """
 
 // This is called for each of two users, on one server. If the test can't make an export work, it
 // prints a line to add here, and a release waits for that. It places no run, since one would take
-// in the other user's requests too, and the test would see their deliveries as a leak. The test
-// above covers what's shown after a run.
+// in the other user's requests too, and the test would see their deliveries as a leak. The
+// two_worlds tests and bills.tests cover what's shown after a run.
 fn set_up_users(name: Str) -> Customer {
   (user, signed_out, admin) = (joined(name), joined("old-{name}"), signed_in("admin"))
   expect signed_out.post("/_calls/sign_out", "").status() == 204
