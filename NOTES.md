@@ -12,6 +12,9 @@
    could take the whole next run.
 4. **Is a request free to be reduced again if its run is taken back?** We say yes, if it has been in
    no other run, since taking a run back undoes the placing.
+5. **Should anyone be able to join?** For now they can, once they've confirmed their email address,
+   and their requests then join the queue. A lab on the open internet should probably invite people
+   instead, which is one line in share/joining.stet.
 
 ## Rules that always hold
 **Money**
@@ -22,16 +25,17 @@
 
 **Reads**
 - What's outstanding for a project is exactly its request minus its deliveries, and never below zero.
-- Shortfalls come before new requests, and older shortfalls before newer ones.
+- Shortfalls come before new requests, and older shortfalls before newer ones, unless they're on hold.
 - A run is never planned for more reads than it holds, nor a project for more than is outstanding.
 - Nobody can reduce or withdraw a request once a technician has placed it in a run.
 
 **People**
 - A visitor sees nothing until they sign in.
 - A *researcher* requests reads for their own projects, and nobody else can change those requests.
-  They see their own projects and bills, the queue, and each run's cost and yield. Of anyone else's
-  project they see only its code and its reads in the queue and in runs: never its name, its
-  researcher, its grant, its notes, its bills or why it's on hold.
+  They see their own projects and bills, the queue, and each run's cost, yield and corrections. Of
+  anyone else's project they see only its code, its reads in the queue and in runs, and whether it's
+  on hold: never its name, its researcher, its grant, its notes or why it's on hold. Its bills aren't
+  shown either, though the amounts can be worked out from a run's figures.
 - A *technician* also sees every project and bill. Only they can place a run, take it back, record
   or correct its results, or put a project on hold. They can invite researchers and disable them.
 - An *admin* is a technician who also gives out roles.
@@ -55,5 +59,14 @@
 - A run can be taken back until its results are recorded. After that it can only be corrected.
 - A run's cost can be corrected at any time. A project's count can be corrected until that project
   is placed in a later run, since the later one is planned and billed from it.
-- A project on hold is left out of drafts, and has its old place again when it's released.
+- A correction works out every bill in that run again, so one project's count changes the others'
+  bills. It's billed against what was outstanding when the run was first recorded.
+- A project on hold is left out of drafts, and has its old place again when it's released. A hold
+  doesn't take it out of a run that's already on the machine.
+- Disabling a researcher doesn't take their projects out of the queue. Put those on hold.
+- A bill shows its project's name and grant as they are today.
+- In a demultiplexing report, a sample is a project's if it's named with its code, as P7 or P7_lib2
+  is. Lanes and libraries are added up, and every other sample counts as unassigned.
+- A count can be typed as 12,500,000 or 12.5M. One that could be misread, such as 1.500, is refused.
+  A short count on a screen is rounded down, and shows in full when it's pointed at.
 - A number of reads is at most a million million, and a run costs at most 10 million euros.
