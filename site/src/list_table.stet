@@ -12,6 +12,14 @@ pub view ListTable<T: fields.Fields + Owned + Copy>(
   var query = Query { page_size: 100 }
   live table = data_table.table(rows, id_of, columns, @query, on.query: @query = value)
 
-  <data_table.Table table={@table} label={label} cell={cell}/>
+  // This draws the rows itself, since the server's build refuses a `cell` that's passed straight
+  // on.
+  <data_table.Table table={@table} label={label}>
+    view body() {
+      for index, row in @table.page key row.id {
+        <data_table.TableRow table={@table} index={index} row={row} cell={cell}/>
+      }
+    }
+  </data_table.Table>
   if @table.page_count > 1 { <data_table.Footer table={@table}/> }
 }
