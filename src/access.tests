@@ -1,20 +1,22 @@
 import calls { Edit, Seen }
 import server/access_test { Customer }
-import server/scenarios { TestClient, anonymous }
+import server/scenarios { TestClient, anonymous, checkpoint }
 import server/two_worlds
-import ./account { joined, signed_in }
+import ./account { joined, mailed_code, signed_in }
 import ./holds { HoldNotice }
 import ./main { play }
 import ./next_run { place_run }
 import ./people { invited }
-import ./projects { Details, Wanted, add_project }
+import ./projects { Details, Wanted, add_project, seen_request }
 import ./results { record_run }
+import ./bills
+import ./reset
 
 // This fails if a user can see or change what's another's, or use what's only for staff. It finds
 // each export by itself, and the list has what's meant to be shared.
 test "each route keeps users apart" with scenarios {
   set_time_limit(5m)
-  access_test.run(play, set_up_users, [
+  access_test.run(play_after_a_shared_run, set_up_users, [
     :shared("/_calls/account/join"),
     :shared("/_calls/reset/*"),
     :shared_reply("/_calls/next_run/draft /_calls/runs/list"),
@@ -77,6 +79,13 @@ test "a researcher can't tell why another's project is on hold" with scenarios {
 
 // Makes the calls whose arguments two_worlds can't make up, as someone who is guessing would.
 fn pry(outsider: TestClient) {
+  for (name, sender) in [("cy", copy outsider), ("di", anonymous())] {
+    _ = joined(name)
+    since = checkpoint()
+    sender.send(Server.reset.send_link("{name}@example.com"))
+    sender.send(Server.reset.set_password(mailed_code(name, since), "a-new-password"))
+  }
+
   for number in 1..=2 {
     guess = HoldNotice { project: number, reason: "It's contaminated", at: Moment.epoch(), by: "" }
     _ = outsider.post_call(Server.holds.release(Seen.of(guess)))
@@ -90,19 +99,31 @@ const only_for_admins = """
   /_calls/people/set_disabled
   """
 
+// Both users have a bill from one run, and a shortfall. That's done before either's set-up, since a
+// run that was placed there would take in whatever the other had requested by then.
+fn play_after_a_shared_run(scene: fn()) {
+  play(() => {
+    for name in access_test.names { _ = add_project(joined(name), "Teeth", 30) }
+    admin = signed_in("admin")
+    record_run(admin, place_run(admin, 60), 100, [25, 15])
+    scene()
+  })
+}
+
 // This is called for each of two users, on one server. If the test can't make an export work, it
-// prints a line to add here, and a release waits for that. It places no run, since one would take
-// in the other user's requests too, and the test would see their deliveries as a leak. The
-// two_worlds tests and bills.tests cover what's shown after a run.
+// prints a line to add here, and a release waits for that.
 fn set_up_users(name: Str) -> Customer {
-  (user, signed_out, admin) = (joined(name), joined("old-{name}"), signed_in("admin"))
+  (user, signed_out, admin) = (signed_in(name), joined("old-{name}"), signed_in("admin"))
   expect signed_out.post("/_calls/sign_out", "").status() == 204
   ((clerk, _), (leaver, leaver_id)) =
     (invited("clerk-{name}", :technician), invited("left-{name}", :technician))
-  project = add_project(user, "Project of {name}", 50)
-  renaming = Edit.of(Details { name: "Project of {name}" }, Details { name: "Bones of {name}" })
-  _ = user.send(Server.projects.describe(project, renaming))
-  admin.send(Server.holds.hold(project, "No library from {name}"))
+  billed = user.send(Server.bills.list())[0].project
+  renaming = Edit.of(Details { name: "Teeth" }, Details { name: "Teeth of {name}" })
+  _ = user.send(Server.projects.describe(billed, renaming))
+  expect user.send(Server.bills.of_project(billed)).map(it => copy it.name) == ["Teeth of {name}"]
+  admin.send(Server.holds.hold(billed, "No library from {name}"))
+  _ = add_project(user, "Bones of {name}", 50)
+  user.send(Server.projects.withdraw(seen_request(user, add_project(user, "Hair of {name}", 5))))
   Customer {
     people: [user],
     staff: [copy admin, copy clerk],  // They may see every user's data.
