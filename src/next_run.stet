@@ -10,6 +10,7 @@ import ./queue { Place, Slot }
 import ./request { Placement, Request }
 import ./run { Run, RunName }
 import ./state { State }
+import ./rules
 
 // One entry in the queue. `planned` is how many of its reads fit in the run.
 pub data Line { key position: Int, project: Label, place: Place, reads: Int, planned: Int }
@@ -78,6 +79,8 @@ export mutation place(
   if plan.shares.is_empty() { fail calls.invalid("Nobody is waiting for reads.") }
 
   for share in plan.shares {
+    invariant rules.leaves_asks_alone(old db, db)
+
     placement = Placement { run: plan.number, planned: share.reads }
     db.requests.put(share.project, Request { ..db.request_of(share.project), placement })
   }

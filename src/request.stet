@@ -11,7 +11,11 @@ pub data Placement { run: Int, planned: SomeReads }
 // What a recorded run gave a project. `owed` is what was outstanding just before it.
 pub data Delivery { run: Int, planned: SomeReads, owed: Reads, received: Reads }
 
-pub fn Delivery.billed(self) -> Reads { min(@received, @owed) }
+pub fn Delivery.billed(self) -> Reads {
+  claim result <= @received and result <= @owed and (result == @received or result == @owed)
+
+  min(@received, @owed)
+}
 
 pub data Request {
   reads: SomeReads,
@@ -51,6 +55,18 @@ pub fn Request.planned_in(self, run: Int) -> Int {
   @delivery_in(run)?.planned else 0
 }
 
+// When read `number` was asked for, counting from one. Only claims and rules use this.
+pub fn Request.time_of(self, number: Int) -> Moment {
+  @earlier.first_where(ask => ask.total >= number)?.at else @asked_at
+}
+
+// The request is larger than it was before any raise, and has room for its latest run to be billed
+// in full, whatever that count is corrected to. `State.invariants` asks this of every saved one.
+pub fn Request.is_sound(self) -> Bool {
+  has_room = @deliveries.last().map(it => @billed() - it.billed() + it.owed <= @reads) else true
+  has_room and @earlier.all(ask => ask.total < @reads)
+}
+
 // Returns none if that would reduce a request that has been placed.
 pub fn Request.resized(self, total: SomeReads, now: Moment) -> Request? {
   claim (result is none) == (total < @reads and @was_placed())
@@ -58,6 +74,13 @@ pub fn Request.resized(self, total: SomeReads, now: Moment) -> Request? {
     changed.reads == total
       and identical(changed.placement, @placement)
       and identical(changed.deliveries, @deliveries)
+  }
+
+  // A raise joins the back of the queue, and the reads that were asked for before keep their place.
+  claim if @is_sound() and result is some(changed) {
+    changed.is_sound() and every number in 1..=total {
+      changed.time_of(number) == if number <= @reads { @time_of(number) } else { now }
+    }
   }
 
   if total == @reads { return self }
@@ -69,13 +92,19 @@ pub fn Request.resized(self, total: SomeReads, now: Moment) -> Request? {
   if @was_placed() { return none }
 
   // The newest reads are the ones given up, so raising it again doesn't bring their place back.
-  asked_at = @earlier.first_where(ask => ask.total >= total)?.at else @asked_at
-  Request { ..self, reads: total, asked_at, earlier: @earlier.filter(ask => ask.total < total) }
+  last = @earlier.find_where(ask => ask.total >= total) else return Request { ..self, reads: total }
+  Request { ..self, reads: total, asked_at: @earlier[last].at, earlier: @earlier[..last] }
 }
 
 // The request once the run that it's in has given it `received` reads.
 pub fn Request.with_delivery(self, placement: Placement, received: Reads) -> Request {
-  claim result.reads == @reads and result.placement is none
+  claim identical(result, Request { ..self, placement: none, deliveries: result.deliveries })
+  claim result.deliveries.size == @deliveries.size + 1
+  claim identical(result.deliveries[..@deliveries.size], @deliveries)
+  claim result.deliveries.last() is some(added)
+    and (added.run, added.planned) == (placement.run, placement.planned)
+    and (added.owed, added.received) == (@outstanding(), received)
+  claim if @is_sound() { result.is_sound() }
   claim result.deliveries.sum(delivery => delivery.received) == @delivered() + received
   claim result.billed() == @billed() + min(received, @outstanding())
 
@@ -93,6 +122,16 @@ pub fn Request.may_correct(self, run: Int) -> Bool {
 pub fn Request.with_correction(self, received: Reads) -> Request {
   require not @deliveries.is_empty()
 
+  // Only that count changes, so it's billed against what was outstanding when it was recorded.
+  claim identical(result, Request { ..self, deliveries: result.deliveries })
+  claim result.deliveries.size == @deliveries.size
+  claim every i, was in @deliveries {
+    result.deliveries[i]
+      == if i == @deliveries.size - 1 { Delivery { ..was, received } } else { was }
+  }
+
+  claim if @is_sound() { result.is_sound() }
+
   latest = @deliveries.size - 1
   deliveries = @deliveries[..latest] + [Delivery { ..@deliveries[latest], received }]
   Request { ..self, deliveries }
@@ -101,4 +140,14 @@ pub fn Request.with_correction(self, received: Reads) -> Request {
 // The `where` above is a backstop: no delivery, however large, can run into it.
 pub proof fn a_delivery_is_billed_within_the_request(request: Request, received: Reads) {
   claim request.billed() + min(received, request.outstanding()) <= request.reads
+}
+
+// Nor can any correction.
+pub proof fn a_correction_is_billed_within_the_request(request: Request, received: Reads) {
+  require request.is_sound()
+  claim if request.deliveries.last() is some(latest) {
+    request.deliveries[..request.deliveries.size - 1].sum(earlier => earlier.billed())
+        + min(received, latest.owed)
+      <= request.reads
+  }
 }

@@ -11,6 +11,7 @@ import ./run { Change, Correction, Reason, Results, Run }
 import ./runs
 import ./runs { RunId }
 import ./state { State }
+import ./rules
 
 // What the technician's figures and their preview of the bills began from. `saved` is none until
 // the run is recorded, and until then a researcher who raises a request changes what's `owed`.
@@ -71,6 +72,8 @@ export mutation record(_: Staff, edit db: State, edit tx: Tx, seen: Seen<Basis>,
   check_counts(run, figures)
 
   for index, project in run.projects {
+    invariant rules.leaves_asks_alone(old db, db)
+
     request = db.request_of(project)
     placement = request.placement else panic("runs and requests agree")
     db.requests.put(project, request.with_delivery(placement, figures.received[index]))
@@ -103,6 +106,8 @@ export mutation correct(
   }
 
   for change in changes {
+    invariant rules.leaves_asks_alone(old db, db)
+
     if change is :count(project, _, now) { correct_count(edit db, number, project, now) }
   }
 

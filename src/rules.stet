@@ -60,6 +60,55 @@ pub fn never_reduced(before: State, after: State) -> Bool {
   })
 }
 
+// New reads get the time of this change, and no read is ever dated earlier than it was.
+pub fn dates_are_kept(before: State, after: State, now: Moment) -> Bool {
+  after.requests.all_changes(before.requests, (_, old_row, new_row) => {
+    asked_for(old_row) == asked_for(new_row) or is_dated_fairly(old_row, new_row, now)
+  })
+}
+
+fn is_dated_fairly(old_row: Request?, new_row: Request?, now: Moment) -> Bool {
+  current = new_row else return true
+  previous = old_row else return current.asked_at == now and current.earlier.is_empty()
+  if current.reads > previous.reads {
+    kept = previous.earlier + [Ask { total: previous.reads, at: previous.asked_at }]
+    return current.asked_at == now and current.earlier == kept
+  }
+
+  current.asked_at == previous.time_of(current.reads)
+    and previous.earlier.starts_with(current.earlier)
+}
+
+pub fn requests_are_sound(before: State, after: State) -> Bool {
+  after.requests.all_changes(before.requests, (_, old_row, new_row) => {
+    current = new_row else return true
+    current.is_sound() or (old_row is some(previous) and not previous.is_sound())
+  })
+}
+
+// What a technician's loop over a run's projects keeps true, for the proofs of the two rules above.
+pub spec fn leaves_asks_alone(before: State, after: State) -> Bool {
+  every number: Int {
+    match (before.requests.row(number), after.requests.row(number)) {
+      (some(was), some(now)) => identical(now, Request {
+        ..was,
+        placement: now.placement,
+        deliveries: now.deliveries,
+      }) and (now.is_sound() or not was.is_sound())
+      (none, none) => true
+      else => false
+    }
+  }
+}
+
+// A project's code is never given to another.
+pub fn codes_are_new(before: State, after: State) -> Bool {
+  after.last_project >= before.last_project
+    and after.projects.all_changes(before.projects, (number, old_row, _) => {
+      old_row is not none or before.last_project < number <= after.last_project
+    })
+}
+
 pub fn one_run_at_a_time(before: State, after: State) -> Bool {
   after.runs.all_changes(before.runs, (number, old_run, _) => {
     old_run is not none or (number == before.next_run_number() and before.on_machine() is none)

@@ -10,6 +10,7 @@ import ./account
 import ./request { Request }
 import ./run { Change, Run }
 import ./state { State }
+import ./rules
 
 // What a recorded run came to. `missing` is the reads that the lab paid for and the run never gave.
 pub data Totals {
@@ -152,6 +153,8 @@ export mutation take_back(_: Staff, edit db: State, seen: Seen<RunId>) {
   }
 
   for project in run.projects {
+    invariant rules.leaves_asks_alone(old db, db)
+
     db.requests.put(project, Request { ..db.request_of(project), placement: none })
   }
 

@@ -90,6 +90,16 @@ pub State is saved_state.Stored {
     )
     proved require kept_never_reduced
 
+    kept_dates = tx.keeps_rule(
+      "reads wait from when they were asked for",
+      rules.dates_are_kept(before, after, tx.now),
+    )
+    proved require kept_dates
+
+    kept_codes =
+      tx.keeps_rule("a project's code is never used again", rules.codes_are_new(before, after))
+    proved require kept_codes
+
     kept_for_technicians = tx.keeps_rule(
       "only a technician can change a run or a project's part in it",
       is_technician or rules.leaves_runs_alone(before, after),
@@ -119,6 +129,9 @@ pub State is saved_state.Stored {
     checks.guard_rule("every project has one request", rules.projects_have_requests(before, after))
     checks.guard_rule("a hold belongs to its project", rules.holds_match_projects(before, after))
     checks.guard_rule("runs and requests agree", rules.runs_match_requests(before, after))
+    kept_sound =
+      checks.keeps_rule("a request's history is sound", rules.requests_are_sound(before, after))
+    proved require kept_sound
   }
 }
 

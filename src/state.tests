@@ -2,7 +2,10 @@
 // would notice if a rule were weakened or removed.
 import ../share/billing { Terms }
 import ./run { Correction, Results }
-import ./request { Delivery, Placement, asking, day }
+import ./request { Ask, Delivery, Placement, asking, changed_to, day }
+
+// The time of every change that's tried here.
+const today = day(4)
 
 fn project_of(owner_id: Str, name: ProjectName = "Cave bear") -> Private<Description> {
   Private(owner_id, Description { name })
@@ -10,7 +13,7 @@ fn project_of(owner_id: Str, name: ProjectName = "Cave bear") -> Private<Descrip
 
 // Ann has both projects. The first is waiting for 50 reads, and the second for 100.
 fn sample_state() -> State {
-  var sample = State {}
+  var sample = State { last_project: 2 }
   for number in 1..=2 { sample.projects.insert(number, project_of("ann")) }
   sample.requests.insert(1, asking(50))
   sample.requests.insert(2, asking(100, on_day: 1))
@@ -64,6 +67,16 @@ fn force_reads(edit db: State, number: Int, reads: Int) {
   db.requests.put(number, Request { ..db.request_of(number), reads })
 }
 
+fn resize(edit db: State, number: Int, reads: Int, on_day: Int = 4) {
+  db.requests.put(number, changed_to(db.request_of(number), reads, on_day))
+}
+
+fn force_project(edit db: State, number: Int, request: Request) {
+  db.projects.put(number, project_of("ann"))
+  db.requests.put(number, request)
+  db.last_project = max(db.last_project, number)
+}
+
 fn force_withdrawal(edit db: State, number: Int) {
   db.projects.remove(number)
   db.requests.remove(number)
@@ -76,7 +89,7 @@ fn broken_rule(user_id: Str, make_edit: fn(edit State)) -> Text {
 
 fn broken_from(before: State, user_id: Str, make_edit: fn(edit State)) -> Text {
   role = if user_id == "tess" { Role.technician } else { Role.researcher }
-  var after = copy before, tx = saved_state.fake_tx(user_id, Moment.epoch(), role.rank())
+  var after = copy before, tx = saved_state.fake_tx(user_id, today, role.rank())
   make_edit(edit after)
   saved_state.run_rules(before, after, edit tx)
   if tx.broken_rule is some(error) { "{error.text()}" } else { "" }
@@ -97,7 +110,7 @@ test "only its researcher can add, edit or remove a project" {
 }
 
 test "only its researcher can change what a project asks for" {
-  expect broken_rule("ann", db => force_reads(edit db, 1, each(40, 60))) == ""
+  expect broken_rule("ann", db => resize(edit db, 1, each(40, 60))) == ""
   (other, rule) = (each("bo", "tess"), "only its researcher can change")
   expect broken_rule(other, db => force_reads(edit db, 1, 60)).contains(rule)
   expect broken_rule(other, db => db.requests.put(1, asking(50, on_day: 9))).contains(rule)
@@ -105,11 +118,50 @@ test "only its researcher can change what a project asks for" {
 
 test "a request that has been placed isn't reduced or withdrawn" {
   expect broken_rule("ann", db => force_withdrawal(edit db, 1)) == ""
-  expect broken_from(sequencing(), "ann", db => force_reads(edit db, 2, 101)) == ""
+  expect broken_from(sequencing(), "ann", db => resize(edit db, 2, 101)) == ""
   expect broken_from(sequencing(), "ann", db => force_reads(edit db, 2, 99))
     .contains("isn't reduced")
   expect broken_from(sequencing(), "ann", db => force_withdrawal(edit db, 2))
     .contains("isn't reduced")
+}
+
+test "reads wait from when they were asked for" {
+  rule = "when they were asked for"
+  expect broken_rule("ann", db => force_project(edit db, 3, asking(5, on_day: 4))) == ""
+  expect broken_rule("ann", db => force_project(edit db, 3, asking(5, on_day: 3))).contains(rule)
+  expect broken_rule("ann", db => db.requests.put(2, asking(each(99, 100)))).contains(rule)
+  expect broken_rule("ann", db => force_reads(edit db, 1, 60)).contains(rule)
+  expect broken_rule("ann", db => resize(edit db, 1, 60, on_day: 3)).contains(rule)
+  expect broken_rule("ann", db => db.requests.put(1, asking(60, on_day: 4))).contains(rule)
+
+  // Giving up a part of a raise doesn't move the rest of it forward.
+  var raised = sample_state()
+  resize(edit raised, 1, 80, on_day: 2)
+  expect broken_from(raised, "ann", db => resize(edit db, 1, each(40, 50, 60))) == ""
+  expect broken_from(raised, "ann", db => db.requests.put(1, asking(60))).contains(rule)
+}
+
+test "a project's code is never used again" {
+  var withdrawn = sample_state()
+  force_withdrawal(edit withdrawn, 2)
+  expect broken_from(withdrawn, "ann", db => force_project(edit db, 2, asking(5, on_day: 4)))
+    .contains("used again")
+  expect broken_from(withdrawn, "ann", db => { db.last_project = 1 }).contains("used again")
+}
+
+// No change can get past the other rules with one of these, so they're tried as a start would.
+test "a request's history is sound" {
+  owed_too_much = Delivery { run: 1, planned: 50, owed: 51, received: 20 }
+  for (request, is_sound) in [
+    (Request { ..asking(50), earlier: [Ask { total: 49, at: day(0) }] }, true),
+    (Request { ..asking(50), earlier: [Ask { total: 50, at: day(0) }] }, false),
+    (Request { ..asking(51), deliveries: [owed_too_much] }, true),
+    (Request { ..asking(50), deliveries: [owed_too_much] }, false),
+  ] {
+    var saved = State {}
+    saved.requests.put(1, request)
+    expect rules.requests_are_sound(State {}, saved) == is_sound
+  }
 }
 
 test "every project has one request" {
