@@ -42,7 +42,7 @@ fn held_back(db: State) -> List<Int> {
 }
 
 fn plan_for(db: State, capacity: SomeReads) -> Plan {
-  drafted = queue.by_project(queue.draft(db.waiting(), capacity))
+  drafted = db.shares(capacity)
   shares = drafted.map((project, reads) => Planned { project, reads })
   Plan { number: db.next_run_number(), capacity, shares }
 }

@@ -11,26 +11,77 @@ pub data Entry { project: Int, reads: SomeReads, place: Place }
 // An entry, and how many of its reads fit in the run that's being drafted.
 pub data Slot { entry: Entry, planned: Reads } where planned <= entry.reads
 
-// Splits what a project is still waiting for into its entries. Think of its reads as numbered from
-// one, with deliveries filling them from the bottom. Each read takes the first place that reaches
-// up to it, so a raise never shares the place of the reads below it.
+// Think of a project's reads as numbered from one, with deliveries filling them from the bottom.
+// This says whether the run of the delivery at `index` was planned to give it read `number`.
+spec fn was_planned(request: Request, index: Int, number: Int) -> Bool {
+  require 0 <= index < request.deliveries.size
+
+  delivered_before = request.deliveries[..index].sum(delivery => delivery.received)
+  delivered_before < number <= delivered_before + request.deliveries[index].planned
+}
+
+// A read that's still missing is a shortfall of the first run that was planned to give it. If none
+// was, it waits from when it was asked for.
+spec fn is_place_of(request: Request, number: Int, place: Place) -> Bool {
+  match place {
+    :shortfall(run) => any i in 0..request.deliveries.size {
+      request.deliveries[i].run == run
+        and was_planned(request, i, number)
+        and every older in 0..i { not was_planned(request, older, number) }
+    }
+    :requested(at) => at == request.time_of(number)
+      and every i in 0..request.deliveries.size { not was_planned(request, i, number) }
+  }
+}
+
+// Whether the entries have the reads that follow read `start`, in order, each in its own place.
+spec fn are_placed_rightly(request: Request, start: Int, entries: [Entry]) -> Bool {
+  every i in 0..entries.size {
+    below = start + entries[..i].sum(entry => entry.reads)
+    every number in 1..=request.reads {
+      if below < number <= below + entries[i].reads {
+        is_place_of(request, number, entries[i].place)
+      }
+    }
+  }
+}
+
+// Splits what a project is still waiting for into its entries. Each read takes the first place that
+// reaches up to it, so a raise never shares the place of the reads below it.
 pub fn entries_of(project: Int, request: Request) -> List<Entry> {
+  spec on_machine = request.placement?.planned else 0
+  spec start = request.deliveries.sum(delivery => delivery.received) + on_machine
+
   // Nothing that's outstanding is lost or counted twice.
-  claim result.sum(entry => entry.reads)
-    == max(0, request.outstanding() - (request.placement?.planned else 0))
+  claim result.sum(entry => entry.reads) == request.unplaced()
   claim every entry in result { entry.project == project }
+  claim are_placed_rightly(request, start, result)
 
   var entries = List<Entry>()
   var covered = request.delivered() + (request.placement?.planned else 0)
-  for (reach, place) in earlier_places(request) {
+  places = earlier_places(request)
+  for at, (reach, place) in places {
+    invariant covered == start + entries.sum(entry => entry.reads)
+    invariant covered <= max(start, request.reads)
+    invariant every i in 0..at { min(places[i].0, request.reads) <= covered }
+    invariant are_placed_rightly(request, start, entries)
+
     top = min(reach, request.reads)
     if top <= covered { continue }
+    prove every number in 1..=request.reads {
+      if covered < number <= top { is_place_of(request, number, place) }
+    }
+
     entries.push(Entry { project, reads: top - covered, place })
     covered = top
   }
 
   if request.reads > covered {
     place = Place.requested(request.asked_at)
+    prove every number in 1..=request.reads {
+      if covered < number { is_place_of(request, number, place) }
+    }
+
     entries.push(Entry { project, reads: request.reads - covered, place })
   }
 
@@ -39,6 +90,17 @@ pub fn entries_of(project: Int, request: Request) -> List<Entry> {
 
 // The places that a request has earned, best first, each with the highest read that it reaches.
 fn earlier_places(request: Request) -> List<(Int, Place)> {
+  claim result.size == request.deliveries.size + request.earlier.size
+  claim every i, delivery in request.deliveries {
+    result[i].0 == request.deliveries[..i].sum(it => it.received) + delivery.planned
+      and result[i].1 == :shortfall(delivery.run)
+  }
+
+  claim every i, ask in request.earlier {
+    result[request.deliveries.size + i].0 == ask.total
+      and result[request.deliveries.size + i].1 == :requested(ask.at)
+  }
+
   var places = List<(Int, Place)>(), delivered_before = 0
   for delivery in request.deliveries {
     places.push((delivered_before + delivery.planned, :shortfall(delivery.run)))
@@ -49,24 +111,27 @@ fn earlier_places(request: Request) -> List<(Int, Place)> {
   places
 }
 
-// The order that the brief asks for. Only claims use this, and the code sorts by `rank`.
-spec fn goes_ahead(a: Place, b: Place) -> Bool {
-  match (a, b) {
-    (:shortfall(a_run), :shortfall(b_run)) => a_run < b_run
+// The order that the brief asks for, with the older project first in a tie. Only claims use this,
+// and the code sorts by `rank`.
+pub spec fn goes_ahead(a: Entry, b: Entry) -> Bool {
+  is_older = a.project < b.project
+  match (a.place, b.place) {
+    (:shortfall(a_run), :shortfall(b_run)) => a_run < b_run or (a_run == b_run and is_older)
     (:shortfall(_), :requested(_)) => true
     (:requested(_), :shortfall(_)) => false
-    (:requested(a_time), :requested(b_time)) => a_time.ms() < b_time.ms()
+    (:requested(a_time), :requested(b_time)) =>
+      a_time.ms() < b_time.ms() or (a_time.ms() == b_time.ms() and is_older)
   }
 }
 
-fn rank(place: Place) -> (Int, Int) {
-  match place {
-    :shortfall(run) => (0, run)
-    :requested(at) => (1, at.ms())
+fn rank(entry: Entry) -> (Int, Int, Int) {
+  match entry.place {
+    :shortfall(run) => (0, run, entry.project)
+    :requested(at) => (1, at.ms(), entry.project)
   }
 }
 
-// Puts the entries in order, and fills a run from the front. Ties stay as they were given.
+// Puts the entries in order, and fills a run from the front.
 pub fn draft(entries: [Entry], capacity: Reads) -> List<Slot> {
   claim is_permutation(result.map(slot => slot.entry), entries)
 
@@ -76,11 +141,11 @@ pub fn draft(entries: [Entry], capacity: Reads) -> List<Slot> {
   // Nobody gets a single read while someone who should be ahead of them goes without.
   claim every a in result {
     every b in result {
-      if goes_ahead(a.entry.place, b.entry.place) and b.planned > 0 { a.planned == a.entry.reads }
+      if goes_ahead(a.entry, b.entry) and b.planned > 0 { a.planned == a.entry.reads }
     }
   }
 
-  fill(entries.sorted_by(entry => rank(entry.place)), capacity)
+  fill(entries.sorted_by(rank), capacity)
 }
 
 fn fill(queue: [Entry], capacity: Reads) -> List<Slot> {
@@ -105,9 +170,15 @@ fn fill(queue: [Entry], capacity: Reads) -> List<Slot> {
   slots
 }
 
+spec fn planned_for(slots: [Slot], project: Int) -> Int {
+  slots.sum(slot => if slot.entry.project == project { slot.planned } else { 0 })
+}
+
 // How many reads a draft gives each project that's in it, in the order of the queue.
 pub fn by_project(slots: [Slot]) -> Map<Int, Int> {
   claim result.values().sum() == slots.sum(slot => slot.planned)
+  claim every project: Int { (result.get(project) else 0) == planned_for(slots, project) }
+  claim every _, planned in result { planned > 0 }
 
   var totals = Map<Int, Int>()
   for slot in slots {
@@ -115,4 +186,103 @@ pub fn by_project(slots: [Slot]) -> Map<Int, Int> {
   }
 
   totals
+}
+
+// How many reads a project has among these entries.
+pub spec fn reads_of(entries: [Entry], project: Int) -> Int {
+  entries.sum(entry => if entry.project == project { entry.reads } else { 0 })
+}
+
+// How many of those go ahead of `mark`, which stands for any point in the queue.
+pub spec fn reads_ahead(entries: [Entry], project: Int, mark: Entry) -> Int {
+  entries.sum(entry => if entry.project == project and goes_ahead(entry, mark) {
+    entry.reads
+  } else {
+    0
+  })
+}
+
+// Whether a project's entries among these are just those of its request.
+pub spec fn has_all_of(entries: [Entry], project: Int, request: Request) -> Bool {
+  reads_of(entries, project) == request.unplaced() and every mark: Entry {
+    reads_ahead(entries, project, mark) == reads_ahead(entries_of(project, request), project, mark)
+  }
+}
+
+// Each project's share of a run.
+pub fn shares(entries: [Entry], capacity: Reads) -> Map<Int, Int> {
+  claim result.values().sum() == min(capacity, entries.sum(entry => entry.reads))
+  claim every project, planned in result { 0 < planned <= reads_of(entries, project) }
+
+  // If any project gets a read from past some point in the queue, then every project gets all that
+  // it has before that point.
+  claim every mark: Entry {
+    every lucky, planned in result {
+      if planned > reads_ahead(entries, lucky, mark) {
+        every project: Int {
+          (result.get(project) else 0) >= reads_ahead(entries, project, mark)
+        }
+      }
+    }
+  }
+
+  slots = draft(entries, capacity)
+  prove every project: Int { planned_for(slots, project) <= reads_of(entries, project) } by {
+    within_its_reads(slots, entries, project)
+  }
+
+  prove every mark: Entry {
+    every lucky: Int {
+      every project: Int {
+        if planned_for(slots, lucky) > reads_ahead(entries, lucky, mark) {
+          planned_for(slots, project) >= reads_ahead(entries, project, mark)
+        }
+      }
+    }
+  } by {
+    nobody_is_passed(slots, entries, mark, lucky, project)
+  }
+
+  by_project(slots)
+}
+
+proof fn within_its_reads(slots: [Slot], entries: [Entry], project: Int) {
+  require is_permutation(slots.map(slot => slot.entry), entries)
+  claim planned_for(slots, project) <= reads_of(entries, project)
+
+  prove planned_for(slots, project) <= reads_of(slots.map(slot => slot.entry), project)
+}
+
+proof fn nobody_is_passed(slots: [Slot], entries: [Entry], mark: Entry, lucky: Int, project: Int) {
+  require is_permutation(slots.map(slot => slot.entry), entries)
+  require every a in slots {
+    every b in slots {
+      if goes_ahead(a.entry, b.entry) and b.planned > 0 { a.planned == a.entry.reads }
+    }
+  }
+
+  claim planned_for(slots, lucky) <= reads_ahead(entries, lucky, mark)
+    or planned_for(slots, project) >= reads_ahead(entries, project, mark)
+
+  in_order = slots.map(slot => slot.entry)
+  if slots.first_where(slot => slot.planned > 0 and not goes_ahead(slot.entry, mark))
+      is some(past) {
+    prove every slot in slots {
+      if goes_ahead(slot.entry, mark) { slot.planned == slot.entry.reads }
+    }
+
+    prove planned_for(slots, project) >= reads_ahead(in_order, project, mark)
+  } else {
+    prove planned_for(slots, lucky) <= reads_ahead(in_order, lucky, mark)
+  }
+}
+
+pub proof fn others_dont_count(entries: [Entry], others: [Entry], project: Int) {
+  require every entry in others { entry.project != project }
+  claim reads_of(entries + others, project) == reads_of(entries, project)
+  claim reads_of(others + entries, project) == reads_of(entries, project)
+  claim every mark: Entry {
+    reads_ahead(entries + others, project, mark) == reads_ahead(entries, project, mark)
+      and reads_ahead(others + entries, project, mark) == reads_ahead(entries, project, mark)
+  }
 }

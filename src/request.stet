@@ -43,6 +43,11 @@ pub fn Request.outstanding(self) -> Reads {
   if @delivered() >= @reads { 0 } else { @reads - @delivered() }
 }
 
+// What's outstanding and isn't on the machine.
+pub spec fn Request.unplaced(self) -> Int {
+  max(0, @reads - @deliveries.sum(delivery => delivery.received) - (@placement?.planned else 0))
+}
+
 pub fn Request.was_placed(self) -> Bool { @placement is not none or not @deliveries.is_empty() }
 
 pub fn Request.delivery_in(self, run: Int) -> Delivery? {

@@ -132,7 +132,7 @@ pub fn follows_the_queue(before: State, after: State) -> Bool {
 }
 
 fn is_as_drafted(before: State, after: State, run: Run) -> Bool {
-  drafted = queue.by_project(queue.draft(before.waiting(), run.capacity))
+  drafted = before.shares(run.capacity)
   run.projects == drafted.keys()
     and drafted.all(
       (project, planned) => after.requests.get(project)?.placement?.planned == planned

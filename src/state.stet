@@ -154,10 +154,84 @@ pub fn State.bills_for(self, number: Int, run: Run) -> Split? {
   billing.split(terms, tallies)
 }
 
-// Everything that's waiting for a run and isn't on hold, with the oldest project's entries first.
+// Everything that's waiting for a run and isn't on hold.
 pub fn State.waiting(self) -> List<queue.Entry> {
-  ready = @requests.all().to_list().filter(((number, _)) => not @holds.has(number))
-  ready.flat_map(((number, request)) => queue.entries_of(number, request))
+  claim every entry in result {
+    @requests.has(entry.project) and not @holds.has(entry.project)
+  }
+
+  claim every number, request in @requests.contents() {
+    @holds.has(number) or queue.has_all_of(result, number, request)
+  }
+
+  claim result.sum(entry => entry.reads) == @reads_waiting()
+
+  var entries = List<queue.Entry>()
+  rows = @requests.all().to_list()
+  for at, (number, request) in rows {
+    invariant every entry in entries { at > 0 and entry.project <= rows[at - 1].0 }
+    invariant every i in 0..at {
+      @holds.has(rows[i].0) or queue.has_all_of(entries, rows[i].0, rows[i].1)
+    }
+
+    invariant entries.sum(entry => entry.reads)
+      == rows[..at].sum(((key, row)) => if @holds.has(key) { 0 } else { row.unplaced() })
+
+    if @holds.has(number) { continue }
+    own = queue.entries_of(number, request)
+    proof queue.others_dont_count(own, entries, number)
+    prove every i in 0..at {
+      @holds.has(rows[i].0) or queue.has_all_of(entries + own, rows[i].0, rows[i].1)
+    } by {
+      queue.others_dont_count(entries, own, rows[i].0)
+    }
+
+    prove queue.has_all_of(entries + own, number, request)
+    entries.append(own)
+  }
+
+  prove every number, request in @requests.contents() {
+    any i in 0..rows.size { rows[i].0 == number and identical(rows[i].1, request) }
+  }
+
+  entries
+}
+
+spec fn State.reads_waiting(self) -> Int {
+  @requests.entries()
+    .sum(((number, request)) => if @holds.has(number) { 0 } else { request.unplaced() })
+}
+
+// What each project gets in a run of this size, in the order of the queue.
+pub fn State.shares(self, capacity: SomeReads) -> Map<Int, Int> {
+  // Nobody gets more than is outstanding, and a project that's on hold gets nothing.
+  claim every number, planned in result {
+    @requests.row(number) is some(request)
+      and not @holds.has(number)
+      and 0 < planned <= request.unplaced()
+  }
+
+  // The run is never overfilled, and has no room to spare while anyone else waits.
+  claim result.values().sum() == min(capacity, @reads_waiting())
+
+  // If any project gets a read from past some point in the queue, then every project that isn't on
+  // hold gets all that it has before that point.
+  claim every mark: queue.Entry {
+    every lucky, planned in result {
+      every number, _ in @requests.contents() {
+        if planned > @reads_ahead(lucky, mark) and not @holds.has(number) {
+          (result.get(number) else 0) >= @reads_ahead(number, mark)
+        }
+      }
+    }
+  }
+
+  queue.shares(@waiting(), capacity)
+}
+
+spec fn State.reads_ahead(self, number: Int, mark: queue.Entry) -> Int {
+  request = @requests.row(number) else return 0
+  queue.reads_ahead(queue.entries_of(number, request), number, mark)
 }
 
 pub fn State.next_run_number(self) -> Int { @runs.size() + 1 }
