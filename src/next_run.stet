@@ -42,8 +42,11 @@ fn held_back(db: State) -> List<Int> {
 }
 
 fn plan_for(db: State, capacity: SomeReads) -> Plan {
-  drafted = db.shares(capacity)
-  shares = drafted.map((project, reads) => Planned { project, reads })
+  claim result.number == db.next_run_number() and result.capacity == capacity
+  claim result.shares.map(share => share.project) == db.shares(capacity).keys()
+  claim result.shares.map(share => Int(share.reads)) == db.shares(capacity).values()
+
+  shares = db.shares(capacity).map((project, reads) => Planned { project, reads })
   Plan { number: db.next_run_number(), capacity, shares }
 }
 
@@ -70,6 +73,16 @@ export mutation place(
   seen: Seen<Plan>,
   name: RunName,
 ) -> Int {
+  // What's saved is the plan that the technician saw.
+  claim if succeeds {
+    result == seen.value.number
+      and db.runs.row(result)?.capacity == seen.value.capacity
+      and db.runs.row(result)?.projects == seen.value.shares.map(share => share.project)
+      and every share in seen.value.shares {
+        db.requests.row(share.project)?.placement == Placement { run: result, planned: share.reads }
+      }
+  }
+
   if db.on_machine() is some(number) {
     fail calls.invalid("Run {number} is on the machine. Record its results before placing another.")
   }
@@ -78,8 +91,23 @@ export mutation place(
   seen.check_unchanged(plan, "The queue has changed. Check the new draft, and place it again.")
   if plan.shares.is_empty() { fail calls.invalid("Nobody is waiting for reads.") }
 
-  for share in plan.shares {
+  spec drafted = db.shares(plan.capacity)
+  prove every share in plan.shares { drafted.get(share.project) == Int(share.reads) }
+  prove every j in 0..plan.shares.size {
+    every i in 0..j { plan.shares[i].project != plan.shares[j].project }
+  }
+
+  for at, share in plan.shares {
     invariant rules.leaves_asks_alone(old db, db)
+    invariant every i in 0..at {
+      db.requests.row(plan.shares[i].project)?.placement
+        == Placement { run: plan.number, planned: plan.shares[i].reads }
+    }
+
+    invariant every number: Int {
+      identical(db.requests.row(number), (old db).requests.row(number))
+        or any i in 0..at { plan.shares[i].project == number }
+    }
 
     placement = Placement { run: plan.number, planned: share.reads }
     db.requests.put(share.project, Request { ..db.request_of(share.project), placement })

@@ -88,6 +88,25 @@ pub fn entries_of(project: Int, request: Request) -> List<Entry> {
   entries
 }
 
+// A raise takes nothing from the reads below it, and none of its own reads is a shortfall.
+pub proof fn a_raise_stays_behind(
+  request: Request,
+  total: SomeReads,
+  now: Moment,
+  number: Int,
+  place: Place,
+) {
+  require request.is_sound() and request.plans_fit() and 1 <= number <= total
+  claim if request.resized(total, now) is some(raised) {
+    is_place_of(raised, number, place)
+      == if number <= request.reads {
+        is_place_of(request, number, place)
+      } else {
+        place == :requested(now)
+      }
+  }
+}
+
 // The places that a request has earned, best first, each with the highest read that it reaches.
 fn earlier_places(request: Request) -> List<(Int, Place)> {
   claim result.size == request.deliveries.size + request.earlier.size

@@ -72,6 +72,24 @@ pub fn Request.is_sound(self) -> Bool {
   has_room and @earlier.all(ask => ask.total < @reads)
 }
 
+// No run was planned to give it more than was outstanding. `State.invariants` asks this too.
+pub fn Request.plans_fit(self) -> Bool {
+  claim result
+    == ((@placement is none
+        or (@placement?.planned else 0) + @deliveries.sum(it => it.received) <= @reads)
+      and every i, delivery in @deliveries {
+        delivery.planned + @deliveries[..i].sum(it => it.received) <= @reads
+      })
+
+  var missing: Int = @reads
+  for delivery in @deliveries {
+    if delivery.planned > missing { return false }
+    missing -= delivery.received
+  }
+
+  @placement is none or (@placement?.planned else 0) <= missing
+}
+
 // Returns none if that would reduce a request that has been placed.
 pub fn Request.resized(self, total: SomeReads, now: Moment) -> Request? {
   claim (result is none) == (total < @reads and @was_placed())
@@ -80,6 +98,8 @@ pub fn Request.resized(self, total: SomeReads, now: Moment) -> Request? {
       and identical(changed.placement, @placement)
       and identical(changed.deliveries, @deliveries)
   }
+
+  claim if @plans_fit() and result is some(changed) { changed.plans_fit() }
 
   // A raise joins the back of the queue, and the reads that were asked for before keep their place.
   claim if @is_sound() and result is some(changed) {
@@ -110,6 +130,7 @@ pub fn Request.with_delivery(self, placement: Placement, received: Reads) -> Req
     and (added.run, added.planned) == (placement.run, placement.planned)
     and (added.owed, added.received) == (@outstanding(), received)
   claim if @is_sound() { result.is_sound() }
+  claim if @plans_fit() and @placement == placement { result.plans_fit() }
   claim result.deliveries.sum(delivery => delivery.received) == @delivered() + received
   claim result.billed() == @billed() + min(received, @outstanding())
 
@@ -136,6 +157,7 @@ pub fn Request.with_correction(self, received: Reads) -> Request {
   }
 
   claim if @is_sound() { result.is_sound() }
+  claim if @plans_fit() and @placement is none { result.plans_fit() }
 
   latest = @deliveries.size - 1
   deliveries = @deliveries[..latest] + [Delivery { ..@deliveries[latest], received }]

@@ -86,7 +86,14 @@ pub fn requests_are_sound(before: State, after: State) -> Bool {
   })
 }
 
-// What a technician's loop over a run's projects keeps true, for the proofs of the two rules above.
+pub fn plans_fit(before: State, after: State) -> Bool {
+  after.requests.all_changes(before.requests, (_, old_row, new_row) => {
+    current = new_row else return true
+    current.plans_fit() or (old_row is some(previous) and not previous.plans_fit())
+  })
+}
+
+// What a technician's loop over a run's projects keeps true, for the proofs of the rules above.
 pub spec fn leaves_asks_alone(before: State, after: State) -> Bool {
   every number: Int {
     match (before.requests.row(number), after.requests.row(number)) {
@@ -112,6 +119,23 @@ pub fn codes_are_new(before: State, after: State) -> Bool {
 pub fn one_run_at_a_time(before: State, after: State) -> Bool {
   after.runs.all_changes(before.runs, (number, old_run, _) => {
     old_run is not none or (number == before.next_run_number() and before.on_machine() is none)
+  })
+}
+
+// This and the next share no code with the draft, so that a slip there can't pass them.
+pub fn leaves_out_holds(before: State, after: State) -> Bool {
+  after.requests.all_changes(before.requests, (number, old_row, new_row) => {
+    placement = new_row?.placement else return true
+    old_row?.placement == placement or not before.holds.has(number)
+  })
+}
+
+pub fn fits_the_run(before: State, after: State) -> Bool {
+  after.runs.all_changes(before.runs, (_, old_run, new_run) => {
+    run = new_run else return true
+    old_run is not none
+      or run.projects.sum(project => after.requests.get(project)?.placement?.planned else 0)
+        <= run.capacity
   })
 }
 

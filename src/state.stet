@@ -112,8 +112,22 @@ pub State is saved_state.Stored {
     )
     proved require kept_holds
 
-    tx.guard_rule("one run is on the machine at a time", rules.one_run_at_a_time(before, after))
-    tx.guard_rule("a run is filled in the queue's order", rules.follows_the_queue(before, after))
+    kept_one_run =
+      tx.keeps_rule("one run is on the machine at a time", rules.one_run_at_a_time(before, after))
+    proved require kept_one_run
+
+    kept_held_out =
+      tx.keeps_rule("a project that's on hold isn't placed", rules.leaves_out_holds(before, after))
+    proved require kept_held_out
+
+    kept_capacity =
+      tx.keeps_rule("a run isn't planned for more than it holds", rules.fits_the_run(before, after))
+    proved require kept_capacity
+
+    kept_order =
+      tx.keeps_rule("a run is filled in the queue's order", rules.follows_the_queue(before, after))
+    proved require kept_order
+
     tx.guard_rule(
       "a recorded run changes only by a correction",
       rules.only_corrected(before, after),
@@ -132,6 +146,12 @@ pub State is saved_state.Stored {
     kept_sound =
       checks.keeps_rule("a request's history is sound", rules.requests_are_sound(before, after))
     proved require kept_sound
+
+    kept_plans = checks.keeps_rule(
+      "a project isn't planned for more than is outstanding",
+      rules.plans_fit(before, after),
+    )
+    proved require kept_plans
   }
 }
 

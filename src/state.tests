@@ -2,7 +2,7 @@
 // would notice if a rule were weakened or removed.
 import ../share/billing { Terms }
 import ./run { Correction, Results }
-import ./request { Ask, Delivery, Placement, asking, changed_to, day }
+import ./request { Ask, Delivery, Placement, after_run, asking, changed_to, day }
 
 // The time of every change that's tried here.
 const today = day(4)
@@ -149,18 +149,30 @@ test "a project's code is never used again" {
   expect broken_from(withdrawn, "ann", db => { db.last_project = 1 }).contains("used again")
 }
 
-// No change can get past the other rules with one of these, so they're tried as a start would.
+// Other rules stop a change from making such a row, so these two tests try it as a start would.
+fn saved_with(request: Request) -> State {
+  var saved = State {}
+  saved.requests.put(1, request)
+  saved
+}
+
 test "a request's history is sound" {
-  owed_too_much = Delivery { run: 1, planned: 50, owed: 51, received: 20 }
+  owed_51 = Delivery { run: 1, planned: 50, owed: 51, received: 20 }
   for (request, is_sound) in [
     (Request { ..asking(50), earlier: [Ask { total: 49, at: day(0) }] }, true),
     (Request { ..asking(50), earlier: [Ask { total: 50, at: day(0) }] }, false),
-    (Request { ..asking(51), deliveries: [owed_too_much] }, true),
-    (Request { ..asking(50), deliveries: [owed_too_much] }, false),
+    (Request { ..asking(51), deliveries: [owed_51] }, true),
+    (Request { ..asking(50), deliveries: [owed_51] }, false),
   ] {
-    var saved = State {}
-    saved.requests.put(1, request)
-    expect rules.requests_are_sound(State {}, saved) == is_sound
+    expect rules.requests_are_sound(State {}, saved_with(request)) == is_sound
+  }
+}
+
+test "a project isn't planned for more than is outstanding" {
+  (short, planned) = (after_run(asking(50), 1, 50, 20), each(30, 31))
+  placed = Request { ..short, placement: Placement { run: 2, planned } }
+  for request in [placed, after_run(short, 2, planned, 5)] {
+    expect rules.plans_fit(State {}, saved_with(request)) == (planned == 30)
   }
 }
 
@@ -184,13 +196,26 @@ test "one run is on the machine at a time" {
 }
 
 test "a run is filled in the queue's order" {
-  wrong: List<List<(Int, Int)>> = [[(2, 80)], [(1, 49), (2, 31)], [(1, 50), (2, 31)], [(1, 50)]]
+  wrong: List<List<(Int, Int)>> = [[(2, 80)], [(1, 49), (2, 31)], [(2, 30), (1, 50)], [(1, 50)]]
   for shares in wrong {
     expect broken_rule("tess", db => force_run(edit db, 1, shares)).contains("queue's order")
   }
 
   expect broken_from(sequencing(), "tess", db => force_placement(edit db, 2, 1, 31))
     .contains("queue's order")
+}
+
+test "a run isn't planned for more than it holds" {
+  expect broken_rule("tess", db => force_run(edit db, 1, [(1, 50), (2, 31)])).contains("it holds")
+}
+
+test "a project that's on hold isn't placed" {
+  var held = sample_state()
+  force_hold(edit held, 1)
+  expect broken_from(held, "tess", db => force_run(edit db, 1, [(2, 80)])) == ""
+  expect broken_from(held, "tess", db => force_run(edit db, 1, [(1, 50), (2, 30)]))
+    .contains("on hold isn't placed")
+  expect broken_from(sequencing(), "tess", db => force_hold(edit db, 1)) == ""
 }
 
 test "runs and requests agree" {
