@@ -24,6 +24,9 @@ pub data Figures {
 }
 
 pub fn Figures.terms(self, capacity: Reads) -> Terms {
+  claim result.cost == @cost and result.unassigned == @unassigned
+  claim result.guaranteed == if @lab_pays_missing { capacity } else { 0 }
+
   guaranteed = if @lab_pays_missing { capacity } else { 0 }
   Terms { cost: @cost, unassigned: @unassigned, guaranteed }
 }

@@ -34,7 +34,15 @@ pub fn open<T>(user: User, stored: Private<T>) -> read T? {
 // A project that someone has been allowed to see.
 pub data Project { number: Int, owner_id: Text, description: Description }
 
+// The rule, for claims: a researcher sees their own projects, and a technician everyone's.
+pub spec fn may_see(db: State, user: User, number: Int) -> Bool {
+  db.projects.row(number) is some(stored) and (stored.owner == user.id or user.role >= 1)
+}
+
 pub fn find_project(db: State, user: User, number: Int) -> Project? {
+  claim (result is not none) == may_see(db, user, number)
+  claim if result is some(found) { found.number == number }
+
   stored = try db.projects.get(number)
   Project { number, owner_id: stored.owner, description: try open(user, stored) }
 }

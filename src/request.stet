@@ -51,6 +51,11 @@ pub spec fn Request.unplaced(self) -> Int {
 pub fn Request.was_placed(self) -> Bool { @placement is not none or not @deliveries.is_empty() }
 
 pub fn Request.delivery_in(self, run: Int) -> Delivery? {
+  claim match result {
+    some(found) => found.run == run and @deliveries.has(found)
+    none => every delivery in @deliveries { delivery.run != run }
+  }
+
   @deliveries.first_where(delivery => delivery.run == run)
 }
 

@@ -80,6 +80,13 @@ fn summarize(db: State, number: Int, run: Run) -> RunSummary {
 }
 
 fn totals_of(db: State, number: Int, run: Run) -> Totals? {
+  claim result?.cost.units == run.results?.terms.cost.units
+  claim if result is some(totals) {
+    totals.total_reads == db.received_in(number, run) + totals.unassigned
+      and totals.projects_pay.units + totals.lab_pays.units == totals.cost.units
+      and totals.lab_pays >= 0
+  }
+
   (terms, split) = (try run.results?.terms, try db.bills_for(number, run))
   Totals {
     total_reads: split.total_reads,
@@ -93,7 +100,21 @@ fn totals_of(db: State, number: Int, run: Run) -> Totals? {
   }
 }
 
+// A share has its own project's bill, and has one just if the user may see it.
+spec fn is_billed_rightly(db: State, user: User, number: Int, run: Run, share: Share) -> Bool {
+  project = share.project.number
+  if run.results is none or not access.may_see(db, user, project) { return share.bill is none }
+  (some(bill), some(delivery)) = (share.bill, db.delivery_of(project, number)) else return false
+  db.is_due(project, number, run, bill.amount)
+    and share.received == Int(delivery.received)
+    and bill.owed == delivery.owed
+    and bill.reads == min(delivery.owed, delivery.received)
+}
+
 pub fn shares_of(db: State, user: User, number: Int, run: Run) -> List<Share> {
+  claim result.map(share => share.project.number) == run.projects
+  claim every share in result { is_billed_rightly(db, user, number, run, share) }
+
   split = db.bills_for(number, run)
   var shares = List<Share>()
   for index, project in run.projects {
@@ -126,6 +147,12 @@ export query list(_: User, db: State) -> List<RunSummary> {
 }
 
 export query one(user: User, db: State, number: Int) -> RunReport {
+  claim succeeds == db.runs.has(number)
+  claim if succeeds and db.runs.row(number) is some(saved) {
+    result.shares.map(share => share.project.number) == saved.projects
+      and every share in result.shares { is_billed_rightly(db, user, number, saved, share) }
+  }
+
   run = find(db, number)
   RunReport {
     id: RunId { number, placed_at: run.placed_at },

@@ -6,6 +6,7 @@ import server/saved_state
 import server/store
 import ../share/billing
 import ../share/billing { Split, Tally }
+import ../share/money { Money }
 import ../share/reads { SomeReads }
 import ./queue
 import ./request { Delivery, Request }
@@ -159,8 +160,30 @@ pub fn State.request_of(self, number: Int) -> Request {
   @requests.get(number) else panic("every project has one request")
 }
 
+pub spec fn State.delivery_of(self, project: Int, number: Int) -> Delivery? {
+  (try @requests.row(project)).delivery_in(number)
+}
+
+// All the reads that a run gave its projects.
+pub spec fn State.received_in(self, number: Int, run: Run) -> Int {
+  run.projects.sum(project => @delivery_of(project, number)?.received else 0)
+}
+
+// Whether a project owes `amount` for a run, by its own delivery and that run's terms. It's written
+// from NOTES.md, and doesn't use share/billing.stet.
+pub spec fn State.is_due(self, project: Int, number: Int, run: Run, amount: Money) -> Bool {
+  (some(terms), some(delivery)) =
+    (run.results?.terms, @delivery_of(project, number)) else return false
+  priced_reads = max(1, max(@received_in(number, run) + terms.unassigned, terms.guaranteed))
+  amount.units == terms.cost.units * min(delivery.owed, delivery.received) / priced_reads
+}
+
 // What a recorded run gave each of its projects, in its order.
 pub fn State.deliveries_in(self, number: Int, run: Run) -> List<Delivery> {
+  claim result.size == run.projects.size
+  claim every i, project in run.projects { @delivery_of(project, number) == result[i] }
+  claim result.sum(delivery => delivery.received) == @received_in(number, run)
+
   run.projects.map(project => {
     @request_of(project).delivery_in(number) else panic("runs and requests agree")
   })
@@ -169,6 +192,15 @@ pub fn State.deliveries_in(self, number: Int, run: Run) -> List<Delivery> {
 // Bills aren't saved. They're worked out from the figures that were recorded, so they can't
 // disagree with those. This is none while the run is on the machine.
 pub fn State.bills_for(self, number: Int, run: Run) -> Split? {
+  claim (result is none) == (run.results is none)
+  claim if result is some(split) and run.results is some(results) {
+    split.charges.size == run.projects.size
+      and (every i, project in run.projects { @is_due(project, number, run, split.charges[i]) })
+      and split.total_reads == @received_in(number, run) + results.terms.unassigned
+      and split.lab >= 0
+      and split.charges.sum(charge => charge.units) + split.lab.units == results.terms.cost.units
+  }
+
   terms = try run.results?.terms
   tallies = @deliveries_in(number, run).map(it => Tally { owed: it.owed, received: it.received })
   billing.split(terms, tallies)
