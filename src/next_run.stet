@@ -98,7 +98,7 @@ export mutation place(
   }
 
   for at, share in plan.shares {
-    invariant rules.leaves_asks_alone(old db, db)
+    invariant rules.only_placements_differ(old db, db)
     invariant every i in 0..at {
       db.requests.row(plan.shares[i].project)?.placement
         == Placement { run: plan.number, planned: plan.shares[i].reads }

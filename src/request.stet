@@ -126,16 +126,30 @@ pub fn Request.resized(self, total: SomeReads, now: Moment) -> Request? {
   Request { ..self, reads: total, asked_at: @earlier[last].at, earlier: @earlier[..last] }
 }
 
+// Whether only its placement and its deliveries have changed, and in a way that keeps both of those
+// true.
+spec fn Request.asks_the_same_as(self, was: Request) -> Bool {
+  @reads == was.reads
+    and identical(@asked_at, was.asked_at)
+    and identical(@earlier, was.earlier)
+    and (@is_sound() or not was.is_sound())
+    and (@plans_fit() or not was.plans_fit())
+}
+
+// Whether its placement has become a delivery of `received` reads.
+pub spec fn Request.is_delivered(self, was: Request, received: Reads) -> Bool {
+  (some(placement), some(added)) = (was.placement, @deliveries.last()) else return false
+  @asks_the_same_as(was)
+    and @placement is none
+    and identical(@deliveries, was.deliveries + [added])
+    and (added.run, added.planned, added.received) == (placement.run, placement.planned, received)
+    and added.owed == max(0, was.reads - was.deliveries.sum(delivery => delivery.received))
+}
+
 // The request once the run that it's in has given it `received` reads.
 pub fn Request.with_delivery(self, placement: Placement, received: Reads) -> Request {
-  claim identical(result, Request { ..self, placement: none, deliveries: result.deliveries })
-  claim result.deliveries.size == @deliveries.size + 1
-  claim identical(result.deliveries[..@deliveries.size], @deliveries)
-  claim result.deliveries.last() is some(added)
-    and (added.run, added.planned) == (placement.run, placement.planned)
-    and (added.owed, added.received) == (@outstanding(), received)
-  claim if @is_sound() { result.is_sound() }
-  claim if @plans_fit() and @placement == placement { result.plans_fit() }
+  claim result.reads == @reads and result.placement is none
+  claim if @placement == placement { result.is_delivered(self, received) }
   claim result.deliveries.sum(delivery => delivery.received) == @delivered() + received
   claim result.billed() == @billed() + min(received, @outstanding())
 
@@ -149,20 +163,22 @@ pub fn Request.may_correct(self, run: Int) -> Bool {
   @placement is none and @deliveries.last()?.run == run
 }
 
+// Whether its latest count has become `received`. Nothing else changes, so that's billed against
+// what was outstanding when it was first recorded.
+pub spec fn Request.is_corrected(self, was: Request, received: Reads) -> Bool {
+  latest = was.deliveries.last() else return false
+  @asks_the_same_as(was)
+    and @placement is none
+    and identical(
+      @deliveries,
+      was.deliveries[..was.deliveries.size - 1] + [Delivery { ..latest, received }],
+    )
+}
+
 // The request with another count for its latest delivery.
 pub fn Request.with_correction(self, received: Reads) -> Request {
   require not @deliveries.is_empty()
-
-  // Only that count changes, so it's billed against what was outstanding when it was recorded.
-  claim identical(result, Request { ..self, deliveries: result.deliveries })
-  claim result.deliveries.size == @deliveries.size
-  claim every i, was in @deliveries {
-    result.deliveries[i]
-      == if i == @deliveries.size - 1 { Delivery { ..was, received } } else { was }
-  }
-
-  claim if @is_sound() { result.is_sound() }
-  claim if @plans_fit() and @placement is none { result.plans_fit() }
+  claim if @placement is none { result.is_corrected(self, received) }
 
   latest = @deliveries.size - 1
   deliveries = @deliveries[..latest] + [Delivery { ..@deliveries[latest], received }]

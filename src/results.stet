@@ -58,9 +58,34 @@ fn basis_of(db: State, number: Int, run: Run) -> Basis {
   Basis { run: id, owed: deliveries.map(delivery => delivery.owed), saved }
 }
 
-export mutation record(_: Staff, edit db: State, edit tx: Tx, seen: Seen<Basis>, figures: Figures) {
-  number = seen.value.run.number
+// The invariants rule this panic out. Testing for it here lets the proofs below rely on that.
+fn linked_run(db: State, number: Int) -> Run {
   run = runs.find(db, number)
+  if not rules.is_linked(db, number, run) { panic("runs and requests agree") }
+  run
+}
+
+spec fn others_are_unchanged(before: State, after: State, projects: [Int]) -> Bool {
+  every other: Int {
+    projects.has(other) or identical(after.requests.row(other), before.requests.row(other))
+  }
+}
+
+spec fn has_figures(db: State, number: Int, figures: Figures) -> Bool {
+  run = db.runs.row(number) else return false
+  run.results?.terms == figures.terms(run.capacity)
+    and figures.received.size == run.projects.size
+    and every i, project in run.projects {
+      db.delivery_of(project, number)?.received == figures.received[i]
+    }
+}
+
+export mutation record(_: Staff, edit db: State, edit tx: Tx, seen: Seen<Basis>, figures: Figures) {
+  // What's saved is what the technician entered, each count for its own project.
+  claim if succeeds { has_figures(db, seen.value.run.number, figures) }
+
+  number = seen.value.run.number
+  run = linked_run(db, number)
   if not run.is_on_machine() {
     fail calls.invalid("Run {number} has already been recorded.")
   }
@@ -71,17 +96,31 @@ export mutation record(_: Staff, edit db: State, edit tx: Tx, seen: Seen<Basis>,
   )
   check_counts(run, figures)
 
-  for index, project in run.projects {
-    invariant rules.leaves_asks_alone(old db, db)
-
-    request = db.request_of(project)
-    placement = request.placement else panic("runs and requests agree")
-    db.requests.put(project, request.with_delivery(placement, figures.received[index]))
-  }
-
+  deliver(edit db, run, figures.received)
   terms = figures.terms(run.capacity)
   results = Results { terms, recorded_at: tx.now, recorded_by: tx.user_id }
   db.runs.put(number, Run { ..run, results })
+}
+
+fn deliver(edit db: State, run: Run, counts: [Reads]) {
+  proved require rules.has_no_repeats(run.projects) and counts.size == run.projects.size
+  claim others_are_unchanged(old db, db, run.projects)
+  claim every i, project in run.projects { got_delivery(old db, db, project, counts[i]) }
+
+  for index, project in run.projects {
+    invariant others_are_unchanged(old db, db, run.projects[..index])
+    invariant every i in 0..index { got_delivery(old db, db, run.projects[i], counts[i]) }
+
+    request = db.request_of(project)
+    placement = request.placement else panic("runs and requests agree")
+    db.requests.put(project, request.with_delivery(placement, counts[index]))
+  }
+}
+
+spec fn got_delivery(before: State, after: State, project: Int, received: Reads) -> Bool {
+  (some(was), some(now)) =
+    (before.requests.row(project), after.requests.row(project)) else return false
+  now.is_delivered(was, received)
 }
 
 export mutation correct(
@@ -92,8 +131,10 @@ export mutation correct(
   figures: Figures,
   reason: Reason,
 ) {
+  claim if succeeds { has_figures(db, seen.value.run.number, figures) }
+
   number = seen.value.run.number
-  run = runs.find(db, number)
+  run = linked_run(db, number)
   basis = basis_of(db, number, run)
   (some(results), some(saved)) = (run.results, basis.saved)
     else fail calls.invalid("Run {number} has no results to correct yet.")
@@ -105,29 +146,70 @@ export mutation correct(
     fail calls.invalid("These are the figures that are already saved.")
   }
 
-  for change in changes {
-    invariant rules.leaves_asks_alone(old db, db)
-
-    if change is :count(project, _, now) { correct_count(edit db, number, project, now) }
-  }
-
+  correct_counts(edit db, number, run, saved.received, figures.received)
   corrections = results.corrections + [Correction { at: tx.now, by: tx.user_id, reason, changes }]
   terms = figures.terms(run.capacity)
   db.runs.put(number, Run { ..run, results: Results { ..results, terms, corrections } })
 }
 
-fn correct_count(edit db: State, number: Int, project: Int, received: Reads) {
-  request = db.request_of(project)
-  if not request.may_correct(number) {
-    fail calls.invalid(
-      "{code(project)} has been placed in a later run, so its count here can't change."
-    )
+fn correct_counts(edit db: State, number: Int, run: Run, saved: [Reads], counts: [Reads]) {
+  proved require rules.has_no_repeats(run.projects)
+  proved require saved.size == run.projects.size and counts.size == run.projects.size
+  claim others_are_unchanged(old db, db, run.projects)
+  claim if succeeds {
+    every i, project in run.projects {
+      got_correction(old db, db, number, project, saved[i], counts[i])
+    }
   }
 
-  db.requests.put(project, request.with_correction(received))
+  for index, project in run.projects {
+    invariant others_are_unchanged(old db, db, run.projects[..index])
+    invariant every i in 0..index {
+      got_correction(old db, db, number, run.projects[i], saved[i], counts[i])
+    }
+
+    if counts[index] == saved[index] { continue }
+    request = db.request_of(project)
+    if not request.may_correct(number) {
+      fail calls.invalid(
+        "{code(project)} has been placed in a later run, so its count here can't change."
+      )
+    }
+
+    db.requests.put(project, request.with_correction(counts[index]))
+  }
+}
+
+spec fn got_correction(
+  before: State,
+  after: State,
+  number: Int,
+  project: Int,
+  saved: Reads,
+  received: Reads,
+) -> Bool {
+  if received == saved {
+    return identical(after.requests.row(project), before.requests.row(project))
+  }
+
+  (some(was), some(now)) =
+    (before.requests.row(project), after.requests.row(project)) else return false
+  was.placement is none and was.deliveries.last()?.run == number and now.is_corrected(was, received)
 }
 
 fn changes_between(was: Figures, now: Figures, projects: [Int]) -> List<Change> {
+  require was.received.size == projects.size and now.received.size == projects.size
+  claim every change: Change {
+    result.has(change) == match change {
+      :cost(from, to) => from != to and from == was.cost and to == now.cost
+      :count(project, from, to) => from != to and any i in 0..projects.size {
+        projects[i] == project and was.received[i] == from and now.received[i] == to
+      }
+      :unassigned(from, to) => from != to and from == was.unassigned and to == now.unassigned
+      :lab_pays_missing(to) => to != was.lab_pays_missing and to == now.lab_pays_missing
+    }
+  }
+
   var changes = List<Change>()
   if was.cost != now.cost { changes.push(:cost(was.cost, now.cost)) }
   for index, project in projects {

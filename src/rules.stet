@@ -1,8 +1,10 @@
 // The tests behind `State.rules` and `State.invariants`, which name them. Each compares the saved
 // data before a change with the data after it.
 import ./queue
-import ./request { Ask, Delivery, Request }
-import ./run { Run }
+import ../share/billing { Terms }
+import ../share/reads { Reads }
+import ./request { Ask, Delivery, Placement, Request }
+import ./run { Change, Results, Run }
 import ./state { State }
 
 // ## Who may change what
@@ -93,15 +95,12 @@ pub fn plans_fit(before: State, after: State) -> Bool {
   })
 }
 
-// What a technician's loop over a run's projects keeps true, for the proofs of the rules above.
-pub spec fn leaves_asks_alone(before: State, after: State) -> Bool {
+// For proofs: what placing a run, or taking it back, does to the requests.
+pub spec fn only_placements_differ(before: State, after: State) -> Bool {
   every number: Int {
     match (before.requests.row(number), after.requests.row(number)) {
-      (some(was), some(now)) => identical(now, Request {
-        ..was,
-        placement: now.placement,
-        deliveries: now.deliveries,
-      }) and (now.is_sound() or not was.is_sound())
+      (some(was), some(now)) => identical(now, Request { ..was, placement: now.placement })
+        and (now.plans_fit() or not was.plans_fit())
       (none, none) => true
       else => false
     }
@@ -165,13 +164,16 @@ fn is_as_drafted(before: State, after: State, run: Run) -> Bool {
 
 // ## Results
 
+// A delivery also takes over its placement, since what's short is worked out from that.
 pub fn bills_only_what_is_owed(before: State, after: State) -> Bool {
   after.requests.all_changes(before.requests, (_, old_row, new_row) => {
     current = new_row else return true
     previous = old_row else return current.deliveries.is_empty()
     if current.deliveries.size <= previous.deliveries.size { return true }
+    added = current.deliveries[previous.deliveries.size]
     current.deliveries.size == previous.deliveries.size + 1
-      and current.deliveries.last()?.owed == previous.outstanding()
+      and added.owed == previous.outstanding()
+      and previous.placement == Placement { run: added.run, planned: added.planned }
   })
 }
 
@@ -198,6 +200,62 @@ fn gains_a_correction(before: State, after: State, number: Int) -> Bool {
   has.size == had.size + 1 and has[..had.size] == had
 }
 
+// The newest correction says who made it and when, and lists just the figures that have changed.
+pub fn corrections_are_true(before: State, after: State, user_id: Str, now: Moment) -> Bool {
+  after.runs.all_changes(before.runs, (number, old_run, new_run) => {
+    (some(was), some(run)) = (old_run, new_run) else return true
+    results = run.results else return true
+    if results.terms.guaranteed != 0 and results.terms.guaranteed != run.capacity { return false }
+    old_results = was.results else return results.corrections.is_empty()
+    correction = results.corrections.last() else return false
+    kept = Results { ..old_results, terms: results.terms, corrections: results.corrections }
+    run == Run { ..was, results: kept }
+      and correction.by == user_id
+      and correction.at == now
+      and not correction.changes.is_empty()
+      and lists_the_terms(correction.changes, old_results.terms, results.terms)
+      and lists_the_counts(correction.changes, before, after, number, run.projects)
+  })
+}
+
+fn lists_the_terms(changes: [Change], was: Terms, now: Terms) -> Bool {
+  (lab_paid, lab_pays) = (was.guaranteed > 0, now.guaranteed > 0)
+  (was.cost == now.cost or changes.has(:cost(was.cost, now.cost)))
+    and (was.unassigned == now.unassigned
+      or changes.has(:unassigned(was.unassigned, now.unassigned)))
+    and (lab_paid == lab_pays or changes.has(:lab_pays_missing(lab_pays)))
+    and changes.all(change => match change {
+      :cost(from, to) => from != to and (from, to) == (was.cost, now.cost)
+      :unassigned(from, to) => from != to and (from, to) == (was.unassigned, now.unassigned)
+      :lab_pays_missing(to) => to != lab_paid and to == lab_pays
+      :count(_, _, _) => true
+    })
+}
+
+fn lists_the_counts(
+  changes: [Change],
+  before: State,
+  after: State,
+  number: Int,
+  projects: [Int],
+) -> Bool {
+  projects.all(project => {
+    (some(was), some(now)) =
+      (count_in(before, number, project), count_in(after, number, project)) else return false
+    was == now or changes.has(:count(project, was, now))
+  })
+    and changes.all(change => {
+      :count(project, from, to) = change else return true
+      from != to
+        and count_in(before, number, project) == from
+        and count_in(after, number, project) == to
+    })
+}
+
+fn count_in(db: State, number: Int, project: Int) -> Reads? {
+  (try db.requests.get(project)).delivery_in(number)?.received
+}
+
 // ## How the tables agree
 
 pub fn projects_have_requests(before: State, after: State) -> Bool {
@@ -221,11 +279,23 @@ fn hold_fits(db: State, number: Int) -> Bool {
 pub fn runs_match_requests(before: State, after: State) -> Bool {
   after.runs.all_changes(before.runs, (number, old_run, new_run) => {
     projects = (old_run?.projects else []) + (new_run?.projects else [])
-    projects.all(project => agree(after, number, project))
+    has_no_repeats(new_run?.projects else [])
+      and projects.all(project => agree(after, number, project))
   })
     and after.requests.all_changes(before.requests, (project, old_row, new_row) => {
       (runs_of(old_row) + runs_of(new_row)).all(number => agree(after, number, project))
     })
+}
+
+// The same, for one run.
+pub fn is_linked(db: State, number: Int, run: Run) -> Bool {
+  has_no_repeats(run.projects) and run.projects.all(project => agree(db, number, project))
+}
+
+pub fn has_no_repeats(projects: [Int]) -> Bool {
+  every j in 0..projects.size {
+    every i in 0..j { projects[i] != projects[j] }
+  }
 }
 
 fn runs_of(row: Request?) -> List<Int> {

@@ -180,7 +180,7 @@ export mutation take_back(_: Staff, edit db: State, seen: Seen<RunId>) {
   }
 
   for project in run.projects {
-    invariant rules.leaves_asks_alone(old db, db)
+    invariant rules.only_placements_differ(old db, db)
 
     db.requests.put(project, Request { ..db.request_of(project), placement: none })
   }

@@ -129,14 +129,23 @@ pub State is saved_state.Stored {
       tx.keeps_rule("a run is filled in the queue's order", rules.follows_the_queue(before, after))
     proved require kept_order
 
-    tx.guard_rule(
+    kept_results = tx.keeps_rule(
       "a recorded run changes only by a correction",
       rules.only_corrected(before, after),
     )
-    tx.guard_rule(
+    proved require kept_results
+
+    kept_corrections = tx.keeps_rule(
+      "a correction lists the changes that it makes",
+      rules.corrections_are_true(before, after, tx.user_id, tx.now),
+    )
+    proved require kept_corrections
+
+    kept_owed = tx.keeps_rule(
       "a delivery is billed against what was outstanding",
       rules.bills_only_what_is_owed(before, after),
     )
+    proved require kept_owed
   }
 
   // These are also tested on the saved rows when a new release starts.

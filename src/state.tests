@@ -1,7 +1,7 @@
 // These tests break each rule in `State.rules` on purpose. The mutations never do, so nothing else
 // would notice if a rule were weakened or removed.
 import ../share/billing { Terms }
-import ./run { Correction, Results }
+import ./run { Change, Correction, Results }
 import ./request { Ask, Delivery, Placement, after_run, asking, changed_to, day }
 
 // The time of every change that's tried here.
@@ -47,9 +47,9 @@ fn force_placement(edit db: State, project: Int, run: Int, planned: Int) {
   })
 }
 
-// Records run 1, in which each project gets 20 reads. The first is said to be owed `owed`.
-fn force_results(edit db: State, owed: Int = 50) {
-  first = Delivery { run: 1, planned: 50, owed, received: 20 }
+// Records run 1, in which each project gets 20 reads. The first has `owed` and `planned`.
+fn force_results(edit db: State, owed: Int = 50, planned: Int = 50) {
+  first = Delivery { run: 1, planned, owed, received: 20 }
   second = Delivery { run: 1, planned: 30, owed: 100, received: 20 }
   db.requests.put(1, Request { ..asking(50), deliveries: [first] })
   db.requests.put(2, Request { ..asking(100, on_day: 1), deliveries: [second] })
@@ -222,11 +222,17 @@ test "runs and requests agree" {
   expect broken_from(sequencing(), "tess", db => db.runs.remove(1)).contains("agree")
   expect broken_from(sequencing(), "tess", db => db.requests.put(1, asking(50))).contains("agree")
   expect broken_rule("tess", db => force_placement(edit db, 1, 7, 50)).contains("agree")
+
+  var twice = sample_state()
+  force_run(edit twice, 1, [(1, 40), (1, 40)])
+  expect not rules.runs_match_requests(State {}, twice)
 }
 
 test "a delivery is billed against what was outstanding" {
   expect broken_from(sequencing(), "tess", db => force_results(edit db)) == ""
   expect broken_from(sequencing(), "tess", db => force_results(edit db, owed: each(49, 51)))
+    .contains("what was outstanding")
+  expect broken_from(sequencing(), "tess", db => force_results(edit db, planned: 49))
     .contains("what was outstanding")
 }
 
@@ -234,27 +240,38 @@ fn force_count(edit db: State, project: Int, received: Int) {
   db.requests.put(project, db.request_of(project).with_correction(received))
 }
 
-// Halves run 1's cost, and may say why.
-fn force_cost(edit db: State, says_why: Bool) {
+fn force_edit(edit db: State, make_edit: fn(edit Results)) {
   var run = db.runs.get(1) else panic("run 1 is placed")
-  if edit run.results is some(results) {
-    results.terms.cost = 50
-    correction = Correction { at: day(4), by: "tess", reason: "A refund", changes: [] }
-    if says_why { results.corrections.push(correction) }
-  }
-
+  if edit run.results is some(results) { make_edit(edit results) }
   db.runs.put(1, run)
 }
 
-fn force_correction(edit db: State) {
-  force_cost(edit db, says_why: true)
+const true_changes: List<Change> = [
+  :cost(100, 50),
+  :count(1, 20, 25),
+  :unassigned(0, 7),
+  :lab_pays_missing(true),
+]
+
+// Makes the true changes to run 1, and says that it made `changes`.
+fn force_correction(
+  edit db: State,
+  changes: [Change] = true_changes,
+  by: Str = "tess",
+  on_day: Int = 4,
+) {
   force_count(edit db, 1, 25)
+  force_edit(edit db, results => {
+    results.terms = Terms { cost: 50, unassigned: 7, guaranteed: 80 }
+    results.corrections.push(Correction { at: day(on_day), by, reason: "A typo", changes })
+  })
 }
 
 test "a recorded run changes only by a correction" {
   rule = "only by a correction"
   expect broken_from(recorded(), "tess", db => force_correction(edit db)) == ""
-  expect broken_from(recorded(), "tess", db => force_cost(edit db, says_why: false)).contains(rule)
+  expect broken_from(recorded(), "tess", db => force_edit(edit db, it => { it.terms.cost = 50 }))
+    .contains(rule)
   expect broken_from(recorded(), "tess", db => force_count(edit db, 1, 25)).contains(rule)
   expect broken_from(recorded(), "tess", db => db.runs.remove(1)).contains(rule)
   expect broken_from(recorded(), "tess", db => db.requests.put(1, asking(50))).contains(rule)
@@ -262,6 +279,49 @@ test "a recorded run changes only by a correction" {
   var placed_again = recorded()
   force_run(edit placed_again, 2, [(1, 30), (2, 50)])
   expect broken_from(placed_again, "tess", db => force_correction(edit db)).contains(rule)
+}
+
+test "a correction can't leave out a change, or list one that it didn't make" {
+  var lists = List<List<Change>>()
+  for i in 0..true_changes.size { lists.push(true_changes[..i] + true_changes[i + 1..]) }
+  untrue: List<Change> = [
+    :cost(90, 50), :cost(100, 60), :count(1, 21, 25), :count(1, 20, 26), :count(2, 20, 25),
+    :count(2, 20, 20), :count(3, 20, 25), :unassigned(1, 7), :unassigned(0, 8),
+    :lab_pays_missing(false),
+  ]
+  for change in untrue { lists.push(true_changes + [change]) }
+
+  for changes in lists {
+    expect broken_from(recorded(), "tess", db => force_correction(edit db, changes))
+      .contains("lists the changes")
+  }
+}
+
+test "a correction says who made it and when, and changes nothing that it can't list" {
+  rule = "lists the changes"
+  expect broken_from(recorded(), "tess", db => force_correction(edit db, by: "bo")).contains(rule)
+  expect broken_from(recorded(), "tess", db => force_correction(edit db, on_day: 3)).contains(rule)
+  for quiet_edit in 0..3 {
+    broken = broken_from(recorded(), "tess", db => {
+      force_correction(edit db)
+      match quiet_edit {
+        0 => force_edit(edit db, it => { it.terms.guaranteed = 79 })
+        1 => force_edit(edit db, it => { it.recorded_at = today })
+        else => {
+          _ = db.runs.update(1, run => { run.name = "Another" })
+        }
+      }
+    })
+
+    expect broken.contains(rule)
+  }
+
+  empty = Correction { at: today, by: "tess", reason: "A typo", changes: [] }
+  expect broken_from(
+    recorded(),
+    "tess",
+    db => force_edit(edit db, it => it.corrections.push(empty)),
+  ).contains(rule)
 }
 
 fn force_hold(edit db: State, number: Int, owner_id: Str = "ann") {
