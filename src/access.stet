@@ -49,7 +49,11 @@ pub fn find_project(db: State, user: User, number: Int) -> Project? {
 
 // A researcher's own projects, or all of them for a technician. The newest comes first.
 pub fn projects(db: State, user: User) -> List<Project> {
-  db.projects.all().reversed().keys().filter_map(number => find_project(db, user, number))
+  db.projects.all()
+    .keys()
+    .map(number => find_project(db, user, number))
+    .filter_map(found => found)
+    .reversed()
 }
 
 // Someone else's project gets the same answer as one that doesn't exist.

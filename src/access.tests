@@ -2,15 +2,17 @@ import calls { Edit, Seen }
 import server/access_test { Customer }
 import server/scenarios { TestClient, anonymous, checkpoint }
 import server/two_worlds
+import ../share/billing { Figures }
 import ./account { joined, mailed_code, signed_in }
+import ./bills
 import ./holds { HoldNotice }
 import ./main { play }
 import ./next_run { place_run }
 import ./people { invited }
 import ./projects { Details, Wanted, add_project, seen_request }
-import ./results { record_run }
-import ./bills
 import ./reset
+import ./results { Basis, record_run }
+import ./runs { RunId }
 
 // This fails if a user can see or change what's another's, or use what's only for staff. It finds
 // each export by itself, and the list has what's meant to be shared.
@@ -62,6 +64,25 @@ test "a researcher can't tell what another's project is called, or its grant or 
   })
 }
 
+test "a researcher can't tell whose another project is" with scenarios {
+  set_time_limit(5m)
+  two_worlds.run(play, worlds => {
+    (ann, amy, bo, admin) = (joined("ann"), joined("amy"), joined("bo"), signed_in("admin"))
+    adding = Server.projects.add(50, Details { name: "Cave bear" })
+    _ = worlds.secretly_either(
+      owner: admin,
+      outsiders: [copy bo, anonymous()],
+      () => ann.post_call(adding),
+      () => amy.post_call(adding),
+    )
+
+    _ = add_project(bo, "Mammoth", 80)
+    record_run(admin, place_run(admin, 200), 100, [40, 60])
+    _ = place_run(admin, 5)
+    pry(bo)
+  })
+}
+
 test "a researcher can't tell why another's project is on hold" with scenarios {
   set_time_limit(5m)
   two_worlds.run(play, worlds => {
@@ -90,6 +111,16 @@ fn pry(outsider: TestClient) {
     guess = HoldNotice { project: number, reason: "It's contaminated", at: Moment.epoch(), by: "" }
     _ = outsider.post_call(Server.holds.release(Seen.of(guess)))
     _ = outsider.post_call(Server.projects.resize(Seen.of(Wanted { number, reads: 50 }), 60))
+    _ = outsider.post_call(Server.projects.withdraw(Seen.of(Wanted { number, reads: 50 })))
+    renaming = Edit.of(Details { name: "Cave bear" }, Details { name: "Mine" })
+    _ = outsider.post_call(Server.projects.describe(number, renaming))
+
+    run = RunId { number, placed_at: Moment.epoch() }
+    figures = Figures { cost: 0, received: [0, 0] }
+    _ = outsider.post_call(Server.runs.take_back(Seen.of(run)))
+    _ = outsider.post_call(
+      Server.results.correct(Seen.of(Basis { run, owed: [], saved: none }), figures, "A typo")
+    )
   }
 }
 

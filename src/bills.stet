@@ -1,4 +1,6 @@
 // What projects have been billed. A researcher gets their own bills, and a technician everyone's.
+part proofs/bills
+
 import fields
 import server/backend { User }
 import ../share/money { Money }
@@ -6,7 +8,7 @@ import ../share/project_code { code }
 import ./access
 import ./account
 import ./run { Run }
-import ./state { State }
+import ./state { Part, State }
 
 // What one run gave one project, and what that cost it.
 pub data Bill {
@@ -37,14 +39,6 @@ spec fn is_right(db: State, bill: Bill) -> Bool {
     and bill.billed == min(delivery.owed, delivery.received)
 }
 
-// The run and the project of each bill that the user should get from a run.
-spec fn billed_in(db: State, user: User, number: Int, run: Run) -> List<(Int, Int)> {
-  if run.results is none { return [] }
-  run.projects
-    .filter(project => access.may_see(db, user, project))
-    .map(project => (number, project))
-}
-
 // The newest run comes first.
 export query list(user: User, db: State) -> List<Bill> {
   claim succeeds and every bill in result {
@@ -57,15 +51,29 @@ export query list(user: User, db: State) -> List<Bill> {
       == db.runs.entries().reversed().flat_map(((number, run)) => billed_in(db, user, number, run))
 
   newest_first = db.runs.all().to_list().reversed()
-  var bills = List<Bill>()
-  for at, (number, run) in newest_first {
-    invariant bills.map(bill => (bill.run, bill.project))
-      == newest_first[..at].flat_map(((key, row)) => billed_in(db, user, key, row))
-
-    bills.append(bills_in(db, user, number, run))
+  parts = newest_first.map(((number, run)) => db.parts_of(number, run))
+  prove every i in 0..parts.size {
+    shown(db, user, parts[i]) == billed_in(db, user, newest_first[i].0, newest_first[i].1)
+  } by {
+    if newest_first[i].1.results is not none {
+      keys_of_run(db, user, newest_first[i].0, newest_first[i].1.projects, parts[i])
+    }
   }
 
-  bills
+  proof keys_of_all(db, user, newest_first, parts)
+  bills_of(db, user, parts.flatten())
+}
+
+// The run and the project of each bill that the user should get from a run.
+spec fn billed_in(db: State, user: User, number: Int, run: Run) -> List<(Int, Int)> {
+  if run.results is none { return [] }
+  run.projects
+    .filter(project => access.may_see(db, user, project))
+    .map(project => (number, project))
+}
+
+spec fn shown(db: State, user: User, parts: [Part]) -> List<(Int, Int)> {
+  parts.filter(part => access.may_see(db, user, part.project)).map(part => (part.run, part.project))
 }
 
 // The oldest run comes first.
@@ -76,40 +84,55 @@ export query of_project(user: User, db: State, number: Int) -> List<Bill> {
   }
 
   _ = access.project(db, user, number)
-  db.request_of(number).deliveries.flat_map(delivery => {
+  parts = db.request_of(number).deliveries.map(delivery => {
     run = db.runs.get(delivery.run) else panic("runs and requests agree")
-    bills_in(db, user, delivery.run, run).filter(bill => bill.project == number)
+    db.parts_of(delivery.run, run)
   })
+
+  prove every list in parts {
+    every part in list { is_saved(db, part) }
+  }
+
+  bills_of(db, user, parts.flatten().filter(part => part.project == number))
 }
 
-fn bills_in(db: State, user: User, number: Int, run: Run) -> List<Bill> {
-  proved require identical(db.runs.row(number), some(run))
+spec fn is_saved(db: State, part: Part) -> Bool {
+  run = db.runs.row(part.run) else return false
+  db.delivery_of(part.project, part.run) == part.delivery
+    and db.is_due(part.project, part.run, run, part.amount)
+}
+
+// The bills for those of these parts that the user may see.
+fn bills_of(db: State, user: User, parts: [Part]) -> List<Bill> {
+  proved require every part in parts { is_saved(db, part) }
   claim every bill in result {
-    is_right(db, bill) and bill.run == number and access.may_see(db, user, bill.project)
+    is_right(db, bill)
+      and access.may_see(db, user, bill.project)
+      and any part in parts { part.project == bill.project }
   }
 
-  claim result.map(bill => (bill.run, bill.project)) == billed_in(db, user, number, run)
+  claim result.map(bill => (bill.run, bill.project)) == shown(db, user, parts)
 
-  results = run.results else return []
-  split = db.bills_for(number, run) else return []
-  var bills = List<Bill>()
-  for index, delivery in db.deliveries_in(number, run) {
-    project = access.find_project(db, user, run.projects[index]) else continue
-    bills.push(Bill {
-      run: number,
-      recorded_at: results.recorded_at,
-      project: project.number,
-      code: code(project.number),
-      name: project.description.name,
-      grant: project.description.grant,
-      researcher: account.name_of(db, project.owner_id),
-      planned: delivery.planned,
-      owed: delivery.owed,
-      received: delivery.received,
-      billed: delivery.billed(),
-      amount: split.charges[index],
-    })
+  bills = parts.map(part => bill_for(db, user, part))
+  proof keys_of_shown(db, user, parts, bills)
+  bills.filter_map(bill => bill)
+}
+
+// This is none if the user may not see that project.
+fn bill_for(db: State, user: User, part: Part) -> Bill? {
+  project = try access.find_project(db, user, part.project)
+  Bill {
+    run: part.run,
+    recorded_at: part.recorded_at,
+    project: project.number,
+    code: code(project.number),
+    name: project.description.name,
+    grant: project.description.grant,
+    researcher: account.name_of(db, project.owner_id),
+    planned: part.delivery.planned,
+    owed: part.delivery.owed,
+    received: part.delivery.received,
+    billed: part.delivery.billed(),
+    amount: part.amount,
   }
-
-  bills
 }

@@ -8,9 +8,9 @@ import ./access { Label }
 import ./queue
 import ./queue { Place, Slot }
 import ./request { Placement, Request }
+import ./rules
 import ./run { Run, RunName }
 import ./state { State }
-import ./rules
 
 // One entry in the queue. `planned` is how many of its reads fit in the run.
 pub data Line { key position: Int, project: Label, place: Place, reads: Int, planned: Int }
@@ -29,16 +29,19 @@ pub data NextRun { plan: Plan, lines: List<Line>, on_machine: Int?, held: List<L
 // With no capacity, the run is of the usual size.
 export query draft(user: User, db: State, capacity: SomeReads?) -> NextRun {
   size = capacity else db.usual_capacity()
+  slots = queue.draft(db.waiting(), size)
   NextRun {
     plan: plan_for(db, size),
-    lines: lines_of(db, user, queue.draft(db.waiting(), size)),
+    lines: lines_of(slots, slots.map(slot => access.label(db, user, slot.entry.project))),
     on_machine: db.on_machine(),
-    held: held_back(db).map(number => access.label(db, user, number)),
+    held: held_back(db.candidates()).map(number => access.label(db, user, number)),
   }
 }
 
-fn held_back(db: State) -> List<Int> {
-  db.holds.all().keys().filter(it => not queue.entries_of(it, db.request_of(it)).is_empty())
+fn held_back(projects: [queue.Candidate]) -> List<Int> {
+  held =
+    projects.filter(it => it.is_held and not queue.entries_of(it.number, it.request).is_empty())
+  held.map(it => it.number)
 }
 
 fn plan_for(db: State, capacity: SomeReads) -> Plan {
@@ -50,12 +53,12 @@ fn plan_for(db: State, capacity: SomeReads) -> Plan {
   Plan { number: db.next_run_number(), capacity, shares }
 }
 
-fn lines_of(db: State, user: User, slots: [Slot]) -> List<Line> {
+fn lines_of(slots: [Slot], labels: [Label]) -> List<Line> {
   var lines = List<Line>()
   for index, slot in slots {
     lines.push(Line {
       position: index + 1,
-      project: access.label(db, user, slot.entry.project),
+      project: labels[index],
       place: slot.entry.place,
       reads: slot.entry.reads,
       planned: slot.planned,

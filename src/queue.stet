@@ -1,4 +1,6 @@
 // The queue for the sequencer, and the draft of the next run.
+part proofs/queue
+
 import ../share/reads { Reads, SomeReads }
 import ./request { Request }
 
@@ -228,6 +230,50 @@ pub spec fn has_all_of(entries: [Entry], project: Int, request: Request) -> Bool
   }
 }
 
+pub data Candidate { number: Int, request: Request, is_held: Bool }
+
+// The entries of every project that isn't on hold.
+pub fn entries_of_all(projects: [Candidate]) -> List<Entry> {
+  proved require every j in 0..projects.size {
+    every i in 0..j { projects[i].number != projects[j].number }
+  }
+
+  claim every entry in result {
+    any it in projects { it.number == entry.project and not it.is_held }
+  }
+
+  claim every it in projects { it.is_held or has_all_of(result, it.number, it.request) }
+  claim result.sum(entry => entry.reads)
+    == projects.sum(it => if it.is_held { 0 } else { it.request.unplaced() })
+
+  var entries = List<Entry>()
+  for at, project in projects {
+    invariant every entry in entries {
+      any i in 0..at {
+        projects[i].number == entry.project and not projects[i].is_held
+      }
+    }
+
+    invariant every i in 0..at {
+      projects[i].is_held or has_all_of(entries, projects[i].number, projects[i].request)
+    }
+
+    if project.is_held { continue }
+    own = entries_of(project.number, project.request)
+    proof others_dont_count(own, entries, project.number)
+    prove every i in 0..at {
+      projects[i].is_held or has_all_of(entries + own, projects[i].number, projects[i].request)
+    } by {
+      others_dont_count(entries, own, projects[i].number)
+    }
+
+    prove has_all_of(entries + own, project.number, project.request)
+    entries.append(own)
+  }
+
+  entries
+}
+
 // Each project's share of a run.
 pub fn shares(entries: [Entry], capacity: Reads) -> Map<Int, Int> {
   claim result.values().sum() == min(capacity, entries.sum(entry => entry.reads))
@@ -263,45 +309,4 @@ pub fn shares(entries: [Entry], capacity: Reads) -> Map<Int, Int> {
   }
 
   by_project(slots)
-}
-
-proof fn within_its_reads(slots: [Slot], entries: [Entry], project: Int) {
-  require is_permutation(slots.map(slot => slot.entry), entries)
-  claim planned_for(slots, project) <= reads_of(entries, project)
-
-  prove planned_for(slots, project) <= reads_of(slots.map(slot => slot.entry), project)
-}
-
-proof fn nobody_is_passed(slots: [Slot], entries: [Entry], mark: Entry, lucky: Int, project: Int) {
-  require is_permutation(slots.map(slot => slot.entry), entries)
-  require every a in slots {
-    every b in slots {
-      if goes_ahead(a.entry, b.entry) and b.planned > 0 { a.planned == a.entry.reads }
-    }
-  }
-
-  claim planned_for(slots, lucky) <= reads_ahead(entries, lucky, mark)
-    or planned_for(slots, project) >= reads_ahead(entries, project, mark)
-
-  in_order = slots.map(slot => slot.entry)
-  if slots.first_where(slot => slot.planned > 0 and not goes_ahead(slot.entry, mark))
-      is some(past) {
-    prove every slot in slots {
-      if goes_ahead(slot.entry, mark) { slot.planned == slot.entry.reads }
-    }
-
-    prove planned_for(slots, project) >= reads_ahead(in_order, project, mark)
-  } else {
-    prove planned_for(slots, lucky) <= reads_ahead(in_order, lucky, mark)
-  }
-}
-
-pub proof fn others_dont_count(entries: [Entry], others: [Entry], project: Int) {
-  require every entry in others { entry.project != project }
-  claim reads_of(entries + others, project) == reads_of(entries, project)
-  claim reads_of(others + entries, project) == reads_of(entries, project)
-  claim every mark: Entry {
-    reads_ahead(entries + others, project, mark) == reads_ahead(entries, project, mark)
-      and reads_ahead(others + entries, project, mark) == reads_ahead(entries, project, mark)
-  }
 }

@@ -7,11 +7,11 @@ import ../share/project_code { code }
 import ../share/reads { Reads }
 import ./access
 import ./access { Label }
+import ./rules
 import ./run { Change, Correction, Reason, Results, Run }
 import ./runs
 import ./runs { RunId }
 import ./state { State }
-import ./rules
 
 // What the technician's figures and their preview of the bills began from. `saved` is none until
 // the run is recorded, and until then a researcher who raises a request changes what's `owed`.

@@ -8,9 +8,9 @@ import ./access
 import ./access { Label }
 import ./account
 import ./request { Request }
-import ./run { Change, Run }
-import ./state { State }
 import ./rules
+import ./run { Change, Run }
+import ./state { Part, State }
 
 // What a recorded run came to. `missing` is the reads that the lab paid for and the run never gave.
 pub data Totals {
@@ -115,30 +115,29 @@ pub fn shares_of(db: State, user: User, number: Int, run: Run) -> List<Share> {
   claim result.map(share => share.project.number) == run.projects
   claim every share in result { is_billed_rightly(db, user, number, run, share) }
 
-  split = db.bills_for(number, run)
-  var shares = List<Share>()
-  for index, project in run.projects {
-    request = db.request_of(project)
-    var share = Share {
-      project: access.label(db, user, project),
-      planned: request.planned_in(number),
-    }
-
-    if request.delivery_in(number) is some(delivery) and split is some(bills) {
-      share.received = delivery.received
-      if access.may_see_bills(db, user, project) {
-        share.bill = Charge {
-          owed: delivery.owed,
-          reads: delivery.billed(),
-          amount: bills.charges[index],
-        }
-      }
-    }
-
-    shares.push(share)
+  if run.is_on_machine() {
+    run.projects.map(project => planned_share(db, user, number, project))
+  } else {
+    db.parts_of(number, run).map(part => recorded_share(db, user, part))
   }
+}
 
-  shares
+fn planned_share(db: State, user: User, number: Int, project: Int) -> Share {
+  Share {
+    project: access.label(db, user, project),
+    planned: db.request_of(project).planned_in(number),
+  }
+}
+
+fn recorded_share(db: State, user: User, part: Part) -> Share {
+  delivery = part.delivery
+  charge = Charge { owed: delivery.owed, reads: delivery.billed(), amount: part.amount }
+  Share {
+    project: access.label(db, user, part.project),
+    planned: delivery.planned,
+    received: delivery.received,
+    bill: if access.may_see_bills(db, user, part.project) { charge } else { none },
+  }
 }
 
 // The newest comes first.

@@ -215,6 +215,40 @@ pub fn State.bills_for(self, number: Int, run: Run) -> Split? {
   billing.split(terms, tallies)
 }
 
+// One project's part in a recorded run.
+pub data Part { run: Int, recorded_at: Moment, project: Int, delivery: Delivery, amount: Money }
+
+// In the run's order. There are none while it's on the machine.
+pub fn State.parts_of(self, number: Int, run: Run) -> List<Part> {
+  claim result.map(part => part.project) == if run.results is none { [] } else { run.projects }
+  claim every part in result {
+    part.run == number
+      and @delivery_of(part.project, number) == part.delivery
+      and @is_due(part.project, number, run, part.amount)
+  }
+
+  (some(results), some(split)) = (run.results, @bills_for(number, run)) else return []
+  paired(number, results.recorded_at, run.projects, @deliveries_in(number, run), split.charges)
+}
+
+fn paired(
+  run: Int,
+  recorded_at: Moment,
+  projects: [Int],
+  deliveries: [Delivery],
+  amounts: [Money],
+) -> List<Part> {
+  require deliveries.size == projects.size and amounts.size == projects.size
+
+  List.filled_by(projects.size, i => Part {
+    run,
+    recorded_at,
+    project: projects[i],
+    delivery: deliveries[i],
+    amount: amounts[i],
+  })
+}
+
 // Everything that's waiting for a run and isn't on hold.
 pub fn State.waiting(self) -> List<queue.Entry> {
   claim every entry in result {
@@ -227,35 +261,17 @@ pub fn State.waiting(self) -> List<queue.Entry> {
 
   claim result.sum(entry => entry.reads) == @reads_waiting()
 
-  var entries = List<queue.Entry>()
-  rows = @requests.all().to_list()
-  for at, (number, request) in rows {
-    invariant every entry in entries { at > 0 and entry.project <= rows[at - 1].0 }
-    invariant every i in 0..at {
-      @holds.has(rows[i].0) or queue.has_all_of(entries, rows[i].0, rows[i].1)
-    }
-
-    invariant entries.sum(entry => entry.reads)
-      == rows[..at].sum(((key, row)) => if @holds.has(key) { 0 } else { row.unplaced() })
-
-    if @holds.has(number) { continue }
-    own = queue.entries_of(number, request)
-    proof queue.others_dont_count(own, entries, number)
-    prove every i in 0..at {
-      @holds.has(rows[i].0) or queue.has_all_of(entries + own, rows[i].0, rows[i].1)
-    } by {
-      queue.others_dont_count(entries, own, rows[i].0)
-    }
-
-    prove queue.has_all_of(entries + own, number, request)
-    entries.append(own)
-  }
-
+  spec rows = @requests.entries()
   prove every number, request in @requests.contents() {
     any i in 0..rows.size { rows[i].0 == number and identical(rows[i].1, request) }
   }
 
-  entries
+  queue.entries_of_all(@candidates())
+}
+
+pub fn State.candidates(self) -> List<queue.Candidate> {
+  rows = @requests.all().to_list()
+  rows.map(((number, request)) => queue.Candidate { number, request, is_held: @holds.has(number) })
 }
 
 spec fn State.reads_waiting(self) -> Int {

@@ -1,0 +1,88 @@
+// Proves that no query gives away a secret of someone else's project. Nothing calls this code.
+import server/backend { User }
+import server/private_rows { Private }
+import ../share/reads { SomeReads }
+import ./access
+import ./bills
+import ./holds
+import ./next_run
+import ./projects
+import ./results
+import ./runs
+import ./state { Description, Hold, State }
+
+// Who a project belongs to, what they wrote about it, and why it's on hold, if it is.
+pub data Secret { number: Int, owner_id: Text, description: Description, hold: Hold }
+
+// Returns false if the user may know this project's secret, either as it was or as it would be.
+fn swap_secret(edit db: State, user: User, other: Secret) -> Bool {
+  claim identical(
+    db.projects.entries().map(row => row.0),
+    (old db).projects.entries().map(row => row.0),
+  )
+  claim identical(db.holds.entries().map(row => row.0), (old db).holds.entries().map(row => row.0))
+  claim every asked: Int { db.holds.has(asked) == (old db).holds.has(asked) }
+  claim every asked: Int {
+    identical(access.find_project(db, user, asked), access.find_project(old db, user, asked))
+  }
+
+  number = other.number
+  stored = db.projects.get(number) else return false
+  if user.role >= 1 or stored.owner == user.id or other.owner_id == user.id { return false }
+  db.projects.put(number, Private(other.owner_id, other.description))
+  if db.holds.has(number) { db.holds.put(number, Private(other.owner_id, other.hold)) }
+  true
+}
+
+type Outcome<T, E> = replied(T) | refused(E)
+
+fn outcome<T, E>(f: fn() -> T fails E) -> Outcome<T, E> {
+  :replied(f() catch failure { return :refused(failure) })
+}
+
+// Asks twice, with the secret swapped in between, and compares the replies or the refusals.
+fn is_hidden<T: Owned, E: Owned>(
+  edit db: State,
+  user: User,
+  other: Secret,
+  ask: fn(State) -> T fails E,
+) -> ProofOnly<Bool> fails nothing {
+  before = outcome(() => ask(db))
+  if not swap_secret(edit db, user, other) { return proof_only(true) }
+  after = outcome(() => ask(db))
+  proof_only(identical(before, after))
+}
+
+// Every query that reads a project, a request or a run. Add a case for each new one.
+pub type Query =
+  | all_projects
+  | project(Int)
+  | hold(Int)
+  | draft(SomeReads?)
+  | all_runs
+  | run(Int)
+  | results_sheet(Int)
+  | all_bills
+  | project_bills(Int)
+
+pub fn no_reply_depends_on_a_secret(
+  edit db: State,
+  user: User,
+  other: Secret,
+  query: Query,
+) -> ProofOnly<Bool> fails nothing {
+  claim result
+
+  match query {
+    :all_projects => is_hidden(edit db, user, other, it => projects.list(user, it))
+    :project(asked) => is_hidden(edit db, user, other, it => projects.one(user, it, asked))
+    :hold(asked) => is_hidden(edit db, user, other, it => holds.of_project(user, it, asked))
+    :draft(capacity) => is_hidden(edit db, user, other, it => next_run.draft(user, it, capacity))
+    :all_runs => is_hidden(edit db, user, other, it => runs.list(user, it))
+    :run(asked) => is_hidden(edit db, user, other, it => runs.one(user, it, asked))
+    :results_sheet(asked) => is_hidden(edit db, user, other, it => results.sheet(user, it, asked))
+    :all_bills => is_hidden(edit db, user, other, it => bills.list(user, it))
+    :project_bills(asked) =>
+      is_hidden(edit db, user, other, it => bills.of_project(user, it, asked))
+  }
+}
