@@ -14,7 +14,20 @@ pub data Progress {
 
 pub type Status = sequencing | on_hold | shortfall | waiting | complete
 
+// Whether what's shown as outstanding is exactly the request minus its deliveries, and never below
+// zero.
+pub spec fn Progress.is_true_of(self, request: Request) -> Bool {
+  @requested == request.reads
+    and @delivered == request.deliveries.sum(delivery => delivery.received)
+    and @outstanding == max(0, @requested - @delivered)
+}
+
 pub fn Progress.new(request: Request) -> Progress {
+  claim result.is_true_of(request)
+  claim if request.plans_fit() {
+    result.on_machine + result.short + result.waiting == result.outstanding
+  }
+
   entries = queue.entries_of(0, request)
   Progress {
     requested: request.reads,

@@ -46,7 +46,13 @@ fn summarize(db: State, project: access.Project) -> Summary {
   }
 }
 
+spec fn is_true(db: State, summary: Summary) -> Bool {
+  db.requests.row(summary.number) is some(request) and summary.progress.is_true_of(request)
+}
+
 export query list(user: User, db: State) -> List<Summary> {
+  claim succeeds and every summary in result { is_true(db, summary) }
+
   access.projects(db, user).map(project => summarize(db, project))
 }
 
@@ -62,6 +68,11 @@ pub data Overview {
 }
 
 export query one(user: User, db: State, number: Int) -> Overview {
+  claim succeeds == access.may_see(db, user, number)
+  claim if succeeds {
+    result.summary.number == number and is_true(db, result.summary)
+  }
+
   project = access.project(db, user, number)
   request = db.request_of(number)
   Overview {
@@ -100,6 +111,8 @@ export mutation resize(
   seen: Seen<Wanted>,
   total: SomeReads,
 ) {
+  claim if succeeds { db.requests.row(seen.value.number)?.reads == total }
+
   request = own_request(db, user, seen)
   resized = request.resized(total, tx.now) else fail calls.invalid(
     "This request has been placed in a run, so it can't go below {reads.to_edit(request.reads)}.",

@@ -117,7 +117,9 @@ pub fn codes_are_new(before: State, after: State) -> Bool {
 
 pub fn one_run_at_a_time(before: State, after: State) -> Bool {
   after.runs.all_changes(before.runs, (number, old_run, _) => {
-    old_run is not none or (number == before.next_run_number() and before.on_machine() is none)
+    latest = before.runs.size()
+    is_free = before.runs.get(latest).map(run => run.results is not none) else true
+    old_run is not none or (number == latest + 1 and is_free)
   })
 }
 

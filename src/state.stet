@@ -153,6 +153,7 @@ pub State is saved_state.Stored {
     checks.guard_rule("every project has one request", rules.projects_have_requests(before, after))
     checks.guard_rule("a hold belongs to its project", rules.holds_match_projects(before, after))
     checks.guard_rule("runs and requests agree", rules.runs_match_requests(before, after))
+
     kept_sound =
       checks.keeps_rule("a request's history is sound", rules.requests_are_sound(before, after))
     proved require kept_sound
