@@ -3,13 +3,16 @@
 import calls { Seen }
 import random
 import server/scenarios { TestClient, kill, start, wait }
+import ../share/billing { Figures }
+import ../share/money { Money }
+import ../share/reads { Reads }
 import ./account { joined, signed_in }
 import ./bills
 import ./holds { seen_hold }
 import ./main { play }
 import ./next_run { place_run }
 import ./projects { add_project, resize_to }
-import ./results { record_run, seen_basis }
+import ./results { seen_basis }
 import ./runs
 
 // Tickets sort by their place in the queue: (0, run) for a shortfall, and (1, step) for a request.
@@ -52,13 +55,39 @@ fn replay(account: Account) -> Standing {
   now
 }
 
-// Project 1 is `accounts[0]`. Every run costs 100 euros.
-data Lab { ann: TestClient, admin: TestClient, accounts: List<Account> = [], recorded: Int = 0 }
+// What the technician enters for a run, apart from its counts.
+data Deal { cents: Int, unassigned: Int, lab_pays_missing: Bool }
+
+fn any_deal(edit dice: random.Rng) -> Deal {
+  Deal {
+    cents: dice.below(20_000),
+    unassigned: dice.below(4),
+    lab_pays_missing: dice.below(2) == 0,
+  }
+}
+
+fn Deal.with_counts(self, received: List<Reads>) -> Figures {
+  Figures {
+    cost: Money.units(@cents),
+    received,
+    unassigned: @unassigned,
+    lab_pays_missing: @lab_pays_missing,
+  }
+}
+
+// Project 1 is `accounts[0]`, and run 1 is `capacities[0]` and, once it's recorded, `deals[0]`.
+data Lab {
+  ann: TestClient,
+  admin: TestClient,
+  accounts: List<Account> = [],
+  capacities: List<Int> = [],
+  deals: List<Deal> = [],
+}
 
 fn Lab.is_sequencing(self) -> Bool { @accounts.any(account => account.on_machine > 0) }
 
-// The project that each waiting read belongs to, from the front of the queue.
-fn Lab.queue(self) -> List<Int> {
+// Each waiting read's ticket and project, from the front of the queue.
+fn Lab.queue(self) -> List<(Ticket, Int)> {
   var waiting = List<(Ticket, Int)>()
   for index, account in @accounts {
     if account.is_held { continue }
@@ -67,13 +96,20 @@ fn Lab.queue(self) -> List<Int> {
     }
   }
 
-  waiting.sorted().map(it => it.1)
+  waiting.sorted()
 }
 
 fn Lab.yield_of(self, run: Int) -> Int {
   @accounts.sum(account => {
     account.history.sum(event => if event is :ran(it, _, count) and it == run { count } else { 0 })
   })
+}
+
+fn Lab.cents_for(self, run: Int, billed: Int) -> Int {
+  deal = @deals[run - 1]
+  var priced = @yield_of(run) + deal.unassigned
+  if deal.lab_pays_missing { priced = max(priced, @capacities[run - 1]) }
+  if billed == 0 { 0 } else { deal.cents * billed / priced }
 }
 
 fn Lab.add(edit self, total: Int, step: Int) {
@@ -96,11 +132,13 @@ fn Lab.place(edit self, capacity: Int) {
   queue = @queue()
   if queue.is_empty() { return }
   _ = place_run(@admin, capacity)
-  for project in queue[..min(capacity, queue.size)] { @accounts[project - 1].on_machine += 1 }
+  @capacities.push(capacity)
+  for (_, project) in queue[..min(capacity, queue.size)] { @accounts[project - 1].on_machine += 1 }
 }
 
 fn Lab.take_back(edit self) {
-  @admin.send(Server.runs.take_back(Seen.of(seen_basis(@admin, @recorded + 1).value.run)))
+  @admin.send(Server.runs.take_back(Seen.of(seen_basis(@admin, @capacities.size).value.run)))
+  _ = @capacities.pop()
   for edit account in @accounts { account.on_machine = 0 }
 }
 
@@ -109,13 +147,15 @@ fn Lab.projects_in(self, run: Int) -> List<Int> {
 }
 
 // `counts` has what each project gets if it's in the run.
-fn Lab.record(edit self, counts: [Int]) {
-  @recorded += 1
-  record_run(@admin, @recorded, 100, @projects_in(@recorded).map(it => counts[it - 1]))
+fn Lab.record(edit self, counts: [Reads], deal: Deal) {
+  @deals.push(deal)
+  run = @deals.size
+  figures = deal.with_counts(@projects_in(run).map(it => counts[it - 1]))
+  @admin.send(Server.results.record(seen_basis(@admin, run), figures))
   for index in 0..@accounts.size {
     planned = replace(edit @accounts[index].on_machine, 0)
     if planned > 0 {
-      @accounts[index].history.push(:ran(@recorded, planned, counts[index]))
+      @accounts[index].history.push(:ran(run, planned, counts[index]))
     }
   }
 }
@@ -138,6 +178,15 @@ fn Lab.correct(edit self, index: Int, change: Int) {
   }
 }
 
+// The rest of a run's figures can be corrected at any time.
+fn Lab.correct_deal(edit self, run: Int, deal: Deal) {
+  if deal == @deals[run - 1] { return }
+  seen = seen_basis(@admin, run)
+  received = seen.value.saved?.received else panic("that run is recorded")
+  @admin.send(Server.results.correct(seen, deal.with_counts(received), "A typo"))
+  @deals[run - 1] = deal
+}
+
 fn Lab.hold_or_release(edit self, index: Int) {
   if @accounts[index].is_held {
     @admin.send(Server.holds.release(seen_hold(@admin, index + 1)))
@@ -150,7 +199,13 @@ fn Lab.hold_or_release(edit self, index: Int) {
 
 fn Lab.compare(self) {
   lines = @ann.send(Server.next_run.draft(none)).lines
-  expect lines.flat_map(line => List.filled(line.reads, line.project.number)) == @queue()
+  shown = lines.flat_map(line => {
+    short_since = if line.place is :shortfall(run) { run } else { 0 }
+    List.filled(line.reads, (short_since, line.project.number))
+  })
+
+  expect shown
+    == @queue().map(((ticket, project)) => (if ticket.0 == 0 { ticket.1 } else { 0 }, project))
 
   bills = @ann.send(Server.bills.list())
   for index, project in @ann.send(Server.projects.list()).reversed() {
@@ -160,8 +215,15 @@ fn Lab.compare(self) {
 
     own = bills.filter(bill => bill.project == index + 1).reversed()
     expect own.map(bill => (bill.run, bill.billed, bill.amount.units))
-      == standing.billed.map((run, count) => (run, count, 10_000 * count / max(1, @yield_of(run))))
+      == standing.billed.map((run, count) => (run, count, @cents_for(run, count)))
     expect own.sum(bill => bill.billed) <= standing.requested
+    expect @ann.send(Server.bills.of_project(index + 1)) == own
+  }
+
+  for run in @ann.send(Server.runs.list()) {
+    charged = bills.filter(bill => bill.run == run.number).sum(bill => bill.amount.units)
+    expect run.totals.map(it => (it.projects_pay.units, it.lab_pays.units))
+      == @deals.get(run.number - 1).map(deal => (charged, deal.cents - charged))
   }
 }
 
@@ -169,7 +231,7 @@ test "the queue, what's outstanding and the bills agree with a model" (seed: u16
   set_time_limit(2m)
   play(() => {
     var lab = Lab { ann: joined("ann"), admin: signed_in("admin") }, dice = random.new(Int(seed))
-    for step in 0..60 {
+    for step in 0..65 {
       wait(1s)
       if step < 4 {
         lab.add(1 + dice.below(12), step)
@@ -177,7 +239,7 @@ test "the queue, what's outstanding and the bills agree with a model" (seed: u16
       }
 
       index = dice.below(4)
-      match dice.below(12) {
+      match dice.below(13) {
         0..=2 => {
           total = replay(lab.accounts[index]).requested + dice.below(16) - 4
           lab.resize(index, max(1, total), step)
@@ -190,8 +252,11 @@ test "the queue, what's outstanding and the bills agree with a model" (seed: u16
           kill()
           start([])
         }
+        7 => if not lab.deals.is_empty() {
+          lab.correct_deal(1 + dice.below(lab.deals.size), any_deal(edit dice))
+        }
         else => if lab.is_sequencing() {
-          lab.record(List.filled_by(4, _ => dice.below(8)))
+          lab.record(List.filled_by(4, _ => Reads(dice.below(8))), any_deal(edit dice))
         } else {
           lab.place(1 + dice.below(25))
         }

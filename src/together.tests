@@ -10,7 +10,7 @@ import ./main { play }
 import ./next_run { million, place_run, seen_plan }
 import ./people { invited }
 import ./projects { Details, add_project, seen_request }
-import ./results { drafted, first_figures, lab_with_a_run, recorded_lab, seen_basis }
+import ./results { drafted, first_figures, lab_with_a_run, record_run, recorded_lab, seen_basis }
 import ./runs
 
 test "a request that's reduced just as it's placed is one or the other, and never both"
@@ -64,6 +64,51 @@ test "when a run is recorded twice and taken back at once, just one of those hap
       winner = succeeded.find(true) else panic("one succeeded")
       expect drafted(ann, 100) == [["P1 40", "P1 30", "P1 50"][winner]]
       expect ann.send(Server.bills.list()).size == if winner == 2 { 0 } else { 1 }
+    })
+  })
+}
+
+test "when a count is corrected just as its shortfall is placed, just one of those happens"
+    with scenarios {
+  play(() => {
+    simulate(only: [], () => {
+      (ann, admin) = (joined("ann"), signed_in("admin"))
+      bear = add_project(ann, "Cave bear", 50)
+      record_run(admin, place_run(admin, 100), 100, [30])
+      figures = Figures { cost: 100, received: [45] }
+      racing = [
+        admin.new_call(Server.results.correct(seen_basis(admin, 1), figures, "A typo")),
+        admin.new_call(Server.next_run.place(seen_plan(admin, 100), "")),
+      ]
+
+      statuses = tasks.map_index(2, i => racing[i].send().status())
+      progress = ann.send(Server.projects.one(bear)).summary.progress
+      expect statuses.sorted() == [200, 400]
+      expect (progress.delivered, progress.on_machine)
+        == if statuses[0] == 200 { (45, 0) } else { (30, 20) }
+    })
+  })
+}
+
+test "a request that's raised just as its run is recorded is billed as the technician saw it"
+    with scenarios {
+  play(() => {
+    simulate(only: [], () => {
+      (ann, admin) = (joined("ann"), signed_in("admin"))
+      bear = add_project(ann, "Cave bear", 50)
+      seen = seen_basis(admin, place_run(admin, 100))
+      racing = [
+        admin.new_call(Server.results.record(seen, Figures { cost: 100, received: [80] })),
+        ann.new_call(Server.projects.resize(seen_request(ann, bear), 90)),
+      ]
+
+      statuses = tasks.map_index(2, i => racing[i].send().status())
+      bills = ann.send(Server.bills.list()).map(bill => "{bill.billed} for {bill.amount}")
+      if statuses[0] == 200 {
+        expect statuses[1] == 200 and bills == ["50 for 62.50"]
+      } else {
+        expect statuses == [400, 200] and bills.is_empty()
+      }
     })
   })
 }
