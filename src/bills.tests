@@ -1,8 +1,10 @@
+import calls { Edit }
 import test_tabs { css }
 import server/scenarios { TestClient, wait }
 import ./account { joined }
 import ./main { play, rows, stats }
 import ./next_run { million, place_run }
+import ./projects { Details }
 import ./results { record_run, recorded_lab }
 
 // A day after run 1, run 2 gives Wolf 10M where 8M were outstanding, and Mammoth 15M of its 21M.
@@ -55,6 +57,21 @@ test "a technician totals and downloads the bills that they've searched for"
     expect tab.downloads()[0].text().lines()[1..] == [
       "2,2027-03-02,P3,Mammoth,bo,,15000000,15000000,300.00",
       "1,2027-03-01,P3,Mammoth,bo,,59000000,59000000,737.50",
+    ]
+  })
+}
+
+test "a downloaded bill leaves out free reads, and has the grant as it is today"
+    with scenarios, test_tabs {
+  play(() => {
+    (ann, _, _) = recorded_lab()
+    naming = Edit.of(Details { name: "Cave bear" }, Details { name: "Bear", grant: "ERC 101" })
+    _ = ann.send(Server.projects.describe(1, naming))
+    tab = ann.open_tab("/bills")
+    tab.click("Download")
+    expect tab.downloads()[0].text().lines()[1..] == [
+      "1,2027-03-01,P1,Bear,ann,ERC 101,36000000,30000000,375.00",
+      "1,2027-03-01,P2,Wolf,ann,,12000000,12000000,150.00",
     ]
   })
 }

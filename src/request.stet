@@ -126,8 +126,7 @@ pub fn Request.resized(self, total: SomeReads, now: Moment) -> Request? {
   Request { ..self, reads: total, asked_at: @earlier[last].at, earlier: @earlier[..last] }
 }
 
-// Whether only its placement and its deliveries have changed, and in a way that keeps both of those
-// true.
+// Whether it asks for the same reads as `was`, and has kept `is_sound` and `plans_fit` true.
 spec fn Request.asks_the_same_as(self, was: Request) -> Bool {
   @reads == was.reads
     and identical(@asked_at, was.asked_at)

@@ -5,6 +5,7 @@ import ../share/money { Cost }
 import ./account { joined, signed_in }
 import ./main { play, rows, stats, widths }
 import ./next_run { million, place_run }
+import ./people { invited }
 import ./projects { add_project, resize_to }
 import ./bills
 
@@ -216,6 +217,49 @@ test "a technician corrects a run, and its researchers see what changed and why"
     ]
     expect rows(tab, "Shares")[0] == "P1 Cave bear Yours | 30M | 26M | 4M short |  | 26M | €260.00"
     expect not tab.is_visible("Correct results")
+  })
+}
+
+test "each correction is previewed as it's billed, and stays listed under its technician's name"
+    with scenarios, test_tabs {
+  play(() => {
+    (_, bo, admin) = recorded_lab()
+    resize_to(bo, 3, 200 * million)
+
+    // Mammoth was planned 50M and owed 80M, so of 90M it pays for 80M, whatever it wants now.
+    office = invited("tess", :technician).0.open_tab("/runs/1/results")
+    office.type("Reads for P3", "90M")
+    office.type("Unassigned and control reads", "12M")
+    expect rows(office, "Counts")[2].ends_with("10M free extra | €800.00")
+    office.type("What was wrong?", "A lane was missed")
+    office.click("Save the correction")
+    expect amounts(bo) == ["P3 800.00"]
+
+    poor = Figures {
+      cost: 1_500,
+      received: [36 * million, 12 * million, 30 * million],
+      unassigned: 12 * million,
+      lab_pays_missing: true,
+    }
+
+    correct_run(admin, 1, poor)
+    tab = bo.open_tab("/runs/1")
+    expect tab.texts(css(".who-pays .legend li")).has("Never produced 10M")
+    correct_run(admin, 1, Figures { ..poor, lab_pays_missing: false })
+    tab.reload()
+    expect tab.texts(css(".corrections :is(strong, p, small)")) == [
+      "A lane was missed",
+      "P3: 59,000,000 → 90,000,000 reads",
+      "Unassigned: 13,000,000 → 12,000,000 reads",
+      "tess, Mar 1, 2027",
+      "A typo",
+      "P3: 90,000,000 → 30,000,000 reads",
+      "The lab now pays for the missing reads.",
+      "Admin, Mar 1, 2027",
+      "A typo",
+      "The lab no longer pays for the missing reads.",
+      "Admin, Mar 1, 2027",
+    ]
   })
 }
 
