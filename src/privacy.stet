@@ -16,6 +16,7 @@ pub data Secret { number: Int, owner_id: Text, description: Description, hold: H
 
 // Returns false if the user may know this project's secret, either as it was or as it would be.
 fn swap_secret(edit db: State, user: User, other: Secret) -> Bool {
+  // These are steps toward the proofs below. The body says what's hidden, and from whom.
   claim identical(
     db.projects.entries().map(row => row.0),
     (old db).projects.entries().map(row => row.0),
@@ -53,36 +54,73 @@ fn is_hidden<T: Owned, E: Owned>(
   proof_only(identical(before, after))
 }
 
-// Every query that reads a project, a request or a run. Add a case for each new one.
-pub type Query =
-  | all_projects
-  | project(Int)
-  | hold(Int)
-  | draft(SomeReads?)
-  | all_runs
-  | run(Int)
-  | results_sheet(Int)
-  | all_bills
-  | project_bills(Int)
+// ## One proof for each query that reads a project, a request or a run
 
-pub fn no_reply_depends_on_a_secret(
+pub fn project_list_hides(edit db: State, user: User, other: Secret) -> ProofOnly<Bool> {
+  claim result
+
+  is_hidden(edit db, user, other, it => projects.list(user, it))
+}
+
+pub fn project_hides(edit db: State, user: User, other: Secret, asked: Int) -> ProofOnly<Bool> {
+  claim result
+
+  is_hidden(edit db, user, other, it => projects.one(user, it, asked))
+}
+
+pub fn hold_hides(edit db: State, user: User, other: Secret, asked: Int) -> ProofOnly<Bool> {
+  claim result
+
+  is_hidden(edit db, user, other, it => holds.of_project(user, it, asked))
+}
+
+pub fn draft_hides(
   edit db: State,
   user: User,
   other: Secret,
-  query: Query,
-) -> ProofOnly<Bool> fails nothing {
+  capacity: SomeReads?,
+) -> ProofOnly<Bool> {
   claim result
 
-  match query {
-    :all_projects => is_hidden(edit db, user, other, it => projects.list(user, it))
-    :project(asked) => is_hidden(edit db, user, other, it => projects.one(user, it, asked))
-    :hold(asked) => is_hidden(edit db, user, other, it => holds.of_project(user, it, asked))
-    :draft(capacity) => is_hidden(edit db, user, other, it => next_run.draft(user, it, capacity))
-    :all_runs => is_hidden(edit db, user, other, it => runs.list(user, it))
-    :run(asked) => is_hidden(edit db, user, other, it => runs.one(user, it, asked))
-    :results_sheet(asked) => is_hidden(edit db, user, other, it => results.sheet(user, it, asked))
-    :all_bills => is_hidden(edit db, user, other, it => bills.list(user, it))
-    :project_bills(asked) =>
-      is_hidden(edit db, user, other, it => bills.of_project(user, it, asked))
-  }
+  is_hidden(edit db, user, other, it => next_run.draft(user, it, capacity))
+}
+
+pub fn run_list_hides(edit db: State, user: User, other: Secret) -> ProofOnly<Bool> {
+  claim result
+
+  is_hidden(edit db, user, other, it => runs.list(user, it))
+}
+
+pub fn run_hides(edit db: State, user: User, other: Secret, asked: Int) -> ProofOnly<Bool> {
+  claim result
+
+  is_hidden(edit db, user, other, it => runs.one(user, it, asked))
+}
+
+pub fn results_sheet_hides(
+  edit db: State,
+  user: User,
+  other: Secret,
+  asked: Int,
+) -> ProofOnly<Bool> {
+  claim result
+
+  is_hidden(edit db, user, other, it => results.sheet(user, it, asked))
+}
+
+pub fn bill_list_hides(edit db: State, user: User, other: Secret) -> ProofOnly<Bool> {
+  claim result
+
+  is_hidden(edit db, user, other, it => bills.list(user, it))
+}
+
+pub fn project_bills_hides(
+  edit db: State,
+  user: User,
+  other: Secret,
+  asked: Int,
+) -> ProofOnly<Bool> {
+  claim result
+
+  is_hidden(edit db, user, other, it => bills.of_project(user, it, asked))
 }

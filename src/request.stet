@@ -32,6 +32,7 @@ pub data Request {
 pub fn Request.delivered(self) -> Int { @deliveries.sum(delivery => delivery.received) }
 
 pub fn Request.billed(self) -> Int {
+  claim result == @deliveries.sum(delivery => min(delivery.received, delivery.owed))
   claim result <= @reads and result <= @delivered()
 
   @deliveries.sum(delivery => delivery.billed())
