@@ -21,7 +21,8 @@
 - No project pays for reads that it didn't request, or for reads that it didn't receive.
 - Everyone in a run pays the same price for a read. The lab pays the rest, so the bills and the
   lab's part add up to the run's cost, to the cent.
-- A run is never billed twice, and its bills only change by a correction that says why.
+- A run is never billed twice, and its bills only change by a correction that says why, and lists
+  what it changed.
 
 **Reads**
 - What's outstanding for a project is exactly its request minus its deliveries, and never below zero.
@@ -47,7 +48,8 @@
 - A shortfall is the reads that a run planned for a project and didn't deliver. It keeps the age of
   that run, however often it falls short again. Within one run, the older project goes first.
 - Other reads wait in the order that they were asked for. A raise joins the back of the queue, and
-  the reads that were asked for before keep their place.
+  the reads that were asked for before keep their place. That goes by the server's clock, and in a
+  tie the older project goes first.
 - The draft fills a run from the front of the queue. The last project may get only part of what it's
   waiting for, and the rest keeps its place.
 - The draft assumes a run as large as the last one, or 400 million reads at first. A technician can

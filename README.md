@@ -17,19 +17,29 @@ That serves it at http://127.0.0.1:8081, and prints any mail that it would have 
 The server is in src/, the page in site/, and what both use in share/. Start with src/request.stet, src/queue.stet and share/billing.stet, which have the brief's rules, and then src/state.stet.
 
 ## What's proved
-- **Bills.** Given a run's figures, each project pays the run's one price for the lesser of what it received and what was outstanding, rounded down to the cent. The bills and the lab's part add up to the cost, and none is negative. Recording a run never takes a project's billed reads, over all its runs, past its request. Passing the saved figures to those sums, and showing its answer, are only tested.
-- **What's outstanding** is exactly the request minus the deliveries, and never below zero. A project's entries in the queue add up to that, less what's on the machine.
-- **The draft** never overfills a run, and leaves no room while an entry waits. No request gets a read while a shortfall goes without, nor a newer shortfall while an older one does. Working out which reads are a shortfall, and of which run, is only tested, and so is leaving out projects that are on hold.
-- **No call can** reduce or withdraw a request that's on the machine or has been in a recorded run, or change someone else's project or request. Only a technician's can change a run, a delivery or a hold, except that withdrawing a project removes its hold.
-- **A project's name, grant and notes, and the reason for a hold,** can be opened only for that row's owner or for a technician. That no query then passes them on is only tested.
+**Bills**
+- Every amount that the server sends for a project, in the list of bills, a project's bills or a run's report, is that run's one price for the lesser of what that project received and what was outstanding, rounded down to the cent. The bills and the lab's part add up to the cost, and none is negative.
+- The list of bills has each one that its reader may see, once, and no reply there or in a run's report has a bill that they may not see. That a single project's list leaves none out is only tested, and so are a bill's name, grant and date, and sending a run's totals.
+- Recording or correcting a run saves the cost and the counts that were entered, each for its own project. A delivery is billed against what was outstanding just before it, and neither it nor a correction can take a project's billed reads, over all its runs, past its request.
+- A recorded run changes only by a correction, and earlier corrections stay. Each says who made it and when, and lists every figure that it changed and no other. A count can't change once its project is in a later run. Showing the corrections is only tested.
 
-The proofs take Stet's own libraries on trust, such as the one that stores rows.
+**Reads**
+- What a project's summary gives as outstanding is exactly its request minus its deliveries, and never below zero. Its entries in the queue add up to that, less what's on the machine.
+- A missing read is a shortfall of the first run that was planned to give it. Any other waits from when it was asked for, by the server's clock. A raise is dated when it's made, is never a shortfall, and doesn't move the reads below it.
+- A new run has just the shares that the draft gives, and that the technician saw. If any project gets a read from past some point in the queue, every project that isn't on hold gets all that it has before that point. The queue has older shortfalls, then newer ones, then requests by date, with the older project first in a tie.
+- A run is never overfilled, and has no room to spare while a project that isn't on hold waits. No project is planned for more than is outstanding, or is placed while it's on hold. A run can't be placed while the latest one is on the machine. The queue as the screen lists it, and the order of a run's projects, are only tested.
+
+**People**
+- No call can reduce or withdraw a request that's on the machine or has been in a recorded run, change someone else's project or request, or use a project's code again. Only a technician's can change a run, a delivery or a hold, except that withdrawing a project removes its hold.
+- For a researcher, no query's reply or refusal depends on who someone else's project belongs to, its name, grant or notes, or why it's on hold. That covers the nine queries listed in src/privacy.stet, which are all that read projects or runs today. It says nothing of timing, and a mutation's reply is only tested.
+
+**Where the proofs stop.** They are about calls that return, so that a valid call is accepted is mostly only tested. They end at what the server sends, and cover none of the page. They take Stet's own libraries on trust, such as those that store rows and sign people in. The proofs about recording and correcting rely on runs and requests agreeing, which those two calls check first. A rule about changes says nothing of rows that another release saved, though `State.invariants` tests those at a start.
 
 ## What's checked on every change
-The server refuses to save anything that breaks one of these: one run is on the machine at a time, a new run has just what the draft gave, a delivery is billed against what was outstanding, a recorded run changes only by a correction, a correction bills no project past its request, and the tables agree with each other.
+Three things aren't proved, but the server refuses to save anything that breaks them: only a technician sets someone else's name, every request and hold belongs to a project, and runs and requests agree about who was in which run. The proved rules in src/state.stet are checked on every change as well. Those on holds, capacity and what's outstanding share no code with the draft.
 
 ## What's only tested
-Everything else, including every screen, reading reports, the downloads and accounts. src/model.tests plays random work on the server and on a slow model, and compares the queue and the bills after each step. src/together.tests has races, lost replies, strangers and a power cut. The reports in the tests are written by hand in BCL Convert's layout, and none came from a sequencer.
+Everything else, including every screen, the preview of the bills, reading reports, the downloads and accounts. src/model.tests plays random work on the server and on a slow model, and compares the queue and the bills after each step. src/access.tests tries each route as another user, and plays scenes that differ only in a secret. src/together.tests has races, lost replies, strangers and a power cut, though each race is tried in only about a dozen orders. The reports in the tests are written by hand in BCL Convert's layout, and none came from a sequencer.
 
 ## Stet's page parts
 The page uses the look, data_table, uploads, icons, dialog, toasts and tooltips. It leaves out three that might seem to fit:
