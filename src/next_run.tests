@@ -1,10 +1,10 @@
 import calls { Seen }
 import test_tabs { css }
-import server/scenarios { TestClient, wait }
+import server/scenarios { TestClient, move_clock, wait }
 import ./account { joined, signed_in }
 import ./main { play, rows, stats, widths }
 import ./projects { add_project, resize_to, seen_request }
-import ./results { record_run }
+import ./results { drafted, record_run }
 
 pub const million = 1_000_000
 
@@ -136,5 +136,19 @@ test "the next run is taken to be as large as the last, and a card counts every 
     expect tab.is_visible("25M outstanding of 100M requested")
     expect tab.texts(css(".legend li")) == ["Delivered 75M", "Short 15M", "Waiting 10M"]
     expect widths(tab, ".project .bar > span") == [75, 15, 10]
+  })
+}
+
+// The store's clock stands still through a step back of up to a minute, and follows a larger one.
+test "a request or a raise doesn't jump the queue when the server's clock is set back"
+    with scenarios {
+  play(() => {
+    (ann, bo) = (joined("ann"), joined("bo"))
+    bear = add_project(ann, "Cave bear", 50)
+    move_clock(each(-30s, -1h))
+    _ = add_project(bo, "Mammoth", 60)
+    wait(5s)
+    resize_to(ann, bear, 120)
+    expect drafted(ann, 200) == ["P1 50", "P2 60", "P1 70"]
   })
 }
