@@ -2,7 +2,7 @@
 // is written from NOTES.md and shares no code with the server. It gives every read its own ticket.
 import calls { Seen }
 import random
-import server/scenarios { TestClient, kill, start, wait }
+import server/scenarios { TestClient, kill, move_clock, start, wait }
 import ../share/billing { Figures }
 import ../share/money { Money }
 import ../share/reads { Reads }
@@ -233,6 +233,9 @@ test "the queue, what's outstanding and the bills agree with a model" (seed: u16
     var lab = Lab { ann: joined("ann"), admin: signed_in("admin") }, dice = random.new(Int(seed))
     for step in 0..65 {
       wait(1s)
+
+      // The model has no clock, so the order mustn't depend on what the server's does.
+      move_clock([0s, 0s, -20s, -2h, 3h][dice.below(5)])
       if step < 4 {
         lab.add(1 + dice.below(12), step)
         continue
