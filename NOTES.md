@@ -48,8 +48,8 @@
 - A shortfall is the reads that a run planned for a project and didn't deliver. It keeps the age of
   that run, however often it falls short again. Within one run, the older project goes first.
 - Other reads wait in the order that they were asked for. A raise joins the back of the queue, and
-  the reads that were asked for before keep their place. That goes by the server's clock, and in a
-  tie the older project goes first.
+  the reads that were asked for before keep their place. The dates that are shown come from the
+  server's clock, but the order doesn't.
 - The draft fills a run from the front of the queue. The last project may get only part of what it's
   waiting for, and the rest keeps its place.
 - The draft assumes a run as large as the last one, or 400 million reads at first. A technician can

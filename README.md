@@ -25,8 +25,8 @@ The server is in src/, the page in site/, and what both use in share/. Start wit
 
 **Reads**
 - What a project's summary gives as outstanding is exactly its request minus its deliveries, and never below zero. Its entries in the queue add up to that, less what's on the machine.
-- A missing read is a shortfall of the first run that was planned to give it. Any other waits from when it was asked for, by the server's clock. A raise is dated when it's made, is never a shortfall, and doesn't move the reads below it.
-- A new run has just the shares that the draft gives, and that the technician saw. If any project gets a read from past some point in the queue, every project that isn't on hold gets all that it has before that point. The queue has older shortfalls, then newer ones, then requests by date, with the older project first in a tie.
+- A missing read is a shortfall of the first run that was planned to give it. Any other keeps the turn at which it was asked for. A new request or a raise gets a later turn than any before it, whatever the server's clock says. A raise is never a shortfall, and doesn't move the reads below it.
+- A new run has just the shares that the draft gives, and that the technician saw. If any project gets a read from past some point in the queue, every project that isn't on hold gets all that it has before that point. The queue has older shortfalls, then newer ones, then requests by turn. Within a run's shortfalls the older project is first, and requests that an earlier release saved without a turn go by date, ahead of the other requests.
 - A run is never overfilled, and has no room to spare while a project that isn't on hold waits. No project is planned for more than is outstanding, or is placed while it's on hold. A run can't be placed while the latest one is on the machine. The queue as the screen lists it, and the order of a run's projects, are only tested.
 
 **People**

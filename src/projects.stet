@@ -9,7 +9,7 @@ import ../share/reads { SomeReads }
 import ./access
 import ./account
 import ./progress { Progress, Status }
-import ./request { Request }
+import ./request { Request, Stamp }
 import ./state { Description, Grant, Note, ProjectName, State }
 
 // The part of a project that its researcher types.
@@ -86,9 +86,10 @@ export query one(user: User, db: State, number: Int) -> Overview {
 
 // Returns the new project's number.
 export mutation add(edit db: State, edit tx: Tx, total: SomeReads, details: Details) -> Int {
+  Stamp { turn, at } = db.take_turn(tx.now)
   db.last_project += 1
   db.projects.insert(db.last_project, Private(tx.user_id, details.to_save()))
-  db.requests.insert(db.last_project, Request { reads: total, asked_at: tx.now })
+  db.requests.insert(db.last_project, Request { reads: total, asked_at: at, turn })
   db.last_project
 }
 
@@ -114,7 +115,7 @@ export mutation resize(
   claim if succeeds { db.requests.row(seen.value.number)?.reads == total }
 
   request = own_request(db, user, seen)
-  resized = request.resized(total, tx.now) else fail calls.invalid(
+  resized = request.resized(total, db.take_turn(tx.now)) else fail calls.invalid(
     "This request has been placed in a run, so it can't go below {reads.to_edit(request.reads)}.",
     field: "reads",
   )

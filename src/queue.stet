@@ -2,10 +2,10 @@
 part proofs/queue
 
 import ../share/reads { Reads, SomeReads }
-import ./request { Request }
+import ./request { Request, Stamp }
 
 // Why some reads stand where they do in the queue.
-pub type Place = shortfall(run: Int) | requested(at: Moment)
+pub type Place = shortfall(run: Int) | requested(stamp: Stamp)
 
 // A project has an entry for each run that left it short, and one for each time that it asked.
 pub data Entry { project: Int, reads: SomeReads, place: Place }
@@ -31,7 +31,7 @@ spec fn is_place_of(request: Request, number: Int, place: Place) -> Bool {
         and was_planned(request, i, number)
         and every older in 0..i { not was_planned(request, older, number) }
     }
-    :requested(at) => at == request.time_of(number)
+    :requested(stamp) => stamp == request.stamp_of(number)
       and every i in 0..request.deliveries.size { not was_planned(request, i, number) }
   }
 }
@@ -79,7 +79,7 @@ pub fn entries_of(project: Int, request: Request) -> List<Entry> {
   }
 
   if request.reads > covered {
-    place = Place.requested(request.asked_at)
+    place = Place.requested(request.latest().stamp())
     prove every number in 1..=request.reads {
       if covered < number { is_place_of(request, number, place) }
     }
@@ -94,7 +94,7 @@ pub fn entries_of(project: Int, request: Request) -> List<Entry> {
 pub proof fn a_raise_stays_behind(
   request: Request,
   total: SomeReads,
-  now: Moment,
+  now: Stamp,
   number: Int,
   place: Place,
 ) {
@@ -119,7 +119,7 @@ fn earlier_places(request: Request) -> List<(Int, Place)> {
 
   claim every i, ask in request.earlier {
     result[request.deliveries.size + i].0 == ask.total
-      and result[request.deliveries.size + i].1 == :requested(ask.at)
+      and result[request.deliveries.size + i].1 == :requested(ask.stamp())
   }
 
   var places = List<(Int, Place)>(), delivered_before = 0
@@ -128,7 +128,7 @@ fn earlier_places(request: Request) -> List<(Int, Place)> {
     delivered_before += delivery.received
   }
 
-  for ask in request.earlier { places.push((ask.total, :requested(ask.at))) }
+  for ask in request.earlier { places.push((ask.total, :requested(ask.stamp()))) }
   places
 }
 
@@ -140,15 +140,18 @@ pub spec fn goes_ahead(a: Entry, b: Entry) -> Bool {
     (:shortfall(a_run), :shortfall(b_run)) => a_run < b_run or (a_run == b_run and is_older)
     (:shortfall(_), :requested(_)) => true
     (:requested(_), :shortfall(_)) => false
-    (:requested(a_time), :requested(b_time)) =>
-      a_time.ms() < b_time.ms() or (a_time.ms() == b_time.ms() and is_older)
+    (:requested(a_stamp), :requested(b_stamp)) => if a_stamp.turn != b_stamp.turn {
+      a_stamp.turn < b_stamp.turn
+    } else {
+      a_stamp.at.ms() < b_stamp.at.ms() or (a_stamp.at.ms() == b_stamp.at.ms() and is_older)
+    }
   }
 }
 
-fn rank(entry: Entry) -> (Int, Int, Int) {
+fn rank(entry: Entry) -> (Int, Int, Int, Int) {
   match entry.place {
-    :shortfall(run) => (0, run, entry.project)
-    :requested(at) => (1, at.ms(), entry.project)
+    :shortfall(run) => (0, run, 0, entry.project)
+    :requested(stamp) => (1, stamp.turn, stamp.at.ms(), entry.project)
   }
 }
 

@@ -1,11 +1,11 @@
-import ./request { Placement, after_run, asking, changed_to, day }
+import ./request { Placement, after_run, asking, changed_to, day, turn_on }
 
 fn waiting(request: Request) -> List<(Int, Place)> {
   entries_of(1, request).map(entry => (Int(entry.reads), entry.place))
 }
 
 test "a new request waits from when it was made, and a met one has left the queue" {
-  expect waiting(asking(100, on_day: 3)) == [(100, :requested(day(3)))]
+  expect waiting(asking(100, on_day: 3)) == [(100, :requested(turn_on(3)))]
   expect waiting(after_run(asking(100), 1, 100, each(100, 130))) == []
 }
 
@@ -17,27 +17,27 @@ test "a shortfall keeps its age when it falls short again" {
 
 test "a raise doesn't share a shortfall's first claim, or an earlier request's place" {
   raised = changed_to(after_run(asking(100), 1, 100, 99), 500, 5)
-  expect waiting(raised) == [(1, :shortfall(1)), (400, :requested(day(5)))]
+  expect waiting(raised) == [(1, :shortfall(1)), (400, :requested(turn_on(5)))]
   expect waiting(after_run(raised, 2, 401, 0)) == [(1, :shortfall(1)), (400, :shortfall(2))]
   expect waiting(changed_to(asking(10), 25, 5))
-    == [(10, :requested(day(0))), (15, :requested(day(5)))]
+    == [(10, :requested(turn_on(0))), (15, :requested(turn_on(5)))]
 }
 
 test "reads that didn't fit in a run keep their place, and those on the machine don't wait" {
   expect waiting(after_run(asking(100), 1, 40, 30))
-    == [(10, :shortfall(1)), (60, :requested(day(0)))]
+    == [(10, :shortfall(1)), (60, :requested(turn_on(0)))]
   on_machine = Request { ..asking(100), placement: Placement { run: 1, planned: 40 } }
-  expect waiting(on_machine) == [(60, :requested(day(0)))]
+  expect waiting(on_machine) == [(60, :requested(turn_on(0)))]
 }
 
 test "a draft takes older shortfalls, newer ones and then requests, until the run is full" {
   entries = [
-    Entry { project: 1, reads: 50, place: :requested(day(2)) },
+    Entry { project: 1, reads: 50, place: :requested(turn_on(2)) },
     Entry { project: 2, reads: 20, place: :shortfall(4) },
-    Entry { project: 2, reads: 40, place: :requested(day(1)) },
+    Entry { project: 2, reads: 40, place: :requested(turn_on(1)) },
     Entry { project: 3, reads: 10, place: :shortfall(3) },
     Entry { project: 4, reads: 5, place: :shortfall(4) },
-    Entry { project: 5, reads: 1, place: :requested(day(3)) },
+    Entry { project: 5, reads: 1, place: :requested(turn_on(3)) },
   ]
 
   slots = draft(entries, 100)
@@ -45,4 +45,15 @@ test "a draft takes older shortfalls, newer ones and then requests, until the ru
     == [(3, 10), (2, 20), (4, 5), (2, 40), (1, 25), (5, 0)]
   expect by_project(slots).keys() == [3, 2, 4, 1] and by_project(slots).values() == [10, 60, 5, 25]
   expect draft([], 100).is_empty()
+}
+
+test "requests that were saved without a turn go by their dates, ahead of all that have one" {
+  entries = [
+    Entry { project: 1, reads: 1, place: :requested(Stamp { turn: 1, at: day(0) }) },
+    Entry { project: 2, reads: 1, place: :requested(Stamp { turn: 0, at: day(9) }) },
+    Entry { project: 4, reads: 1, place: :requested(Stamp { turn: 0, at: day(8) }) },
+    Entry { project: 3, reads: 1, place: :requested(Stamp { turn: 0, at: day(8) }) },
+  ]
+
+  expect draft(entries, 4).map(slot => slot.entry.project) == [3, 4, 2, 1]
 }

@@ -2,8 +2,14 @@
 // It has only numbers, since the queue that everyone sees is made from it.
 import ../share/reads { Reads, SomeReads }
 
+// When some reads were asked for. The queue goes by `turn`, which counts up across the whole lab,
+// since a clock can be set back. Rows that were saved without one have turn 0, and go by `at`.
+pub data Stamp { turn: Int, at: Moment }
+
 // What a request came to, and when that was asked for.
-pub data Ask { total: SomeReads, at: Moment }
+pub data Ask { total: SomeReads, at: Moment, turn: Int = 0 }
+
+pub fn Ask.stamp(self) -> Stamp { Stamp { turn: @turn, at: @at } }
 
 // The room that a project has in the run that's on the machine.
 pub data Placement { run: Int, planned: SomeReads }
@@ -20,6 +26,7 @@ pub fn Delivery.billed(self) -> Reads {
 pub data Request {
   reads: SomeReads,
   asked_at: Moment,
+  turn: Int = 0,
 
   // What it was before each raise, oldest first. Those reads keep their place in the queue.
   earlier: List<Ask> = [],
@@ -28,6 +35,9 @@ pub data Request {
 }
   // No project pays for reads that it didn't request.
   where deliveries.sum(delivery => delivery.billed()) <= reads
+
+// What it comes to now, and when the last of those reads were asked for.
+pub fn Request.latest(self) -> Ask { Ask { total: @reads, at: @asked_at, turn: @turn } }
 
 pub fn Request.delivered(self) -> Int { @deliveries.sum(delivery => delivery.received) }
 
@@ -67,8 +77,8 @@ pub fn Request.planned_in(self, run: Int) -> Int {
 }
 
 // When read `number` was asked for, counting from one. Only claims and rules use this.
-pub fn Request.time_of(self, number: Int) -> Moment {
-  @earlier.first_where(ask => ask.total >= number)?.at else @asked_at
+pub fn Request.stamp_of(self, number: Int) -> Stamp {
+  (@earlier.first_where(ask => ask.total >= number) else @latest()).stamp()
 }
 
 // The request is larger than it was before any raise, and has room for its latest run to be billed
@@ -97,7 +107,7 @@ pub fn Request.plans_fit(self) -> Bool {
 }
 
 // Returns none if that would reduce a request that has been placed.
-pub fn Request.resized(self, total: SomeReads, now: Moment) -> Request? {
+pub fn Request.resized(self, total: SomeReads, now: Stamp) -> Request? {
   claim (result is none) == (total < @reads and @was_placed())
   claim if result is some(changed) {
     changed.reads == total
@@ -110,27 +120,29 @@ pub fn Request.resized(self, total: SomeReads, now: Moment) -> Request? {
   // A raise joins the back of the queue, and the reads that were asked for before keep their place.
   claim if @is_sound() and result is some(changed) {
     changed.is_sound() and every number in 1..=total {
-      changed.time_of(number) == if number <= @reads { @time_of(number) } else { now }
+      changed.stamp_of(number) == if number <= @reads { @stamp_of(number) } else { now }
     }
   }
 
   if total == @reads { return self }
   if total > @reads {
-    earlier = @earlier + [Ask { total: @reads, at: @asked_at }]
-    return Request { ..self, reads: total, asked_at: now, earlier }
+    earlier = @earlier + [@latest()]
+    return Request { ..self, reads: total, asked_at: now.at, turn: now.turn, earlier }
   }
 
   if @was_placed() { return none }
 
   // The newest reads are the ones given up, so raising it again doesn't bring their place back.
   last = @earlier.find_where(ask => ask.total >= total) else return Request { ..self, reads: total }
-  Request { ..self, reads: total, asked_at: @earlier[last].at, earlier: @earlier[..last] }
+  kept = @earlier[last]
+  Request { ..self, reads: total, asked_at: kept.at, turn: kept.turn, earlier: @earlier[..last] }
 }
 
 // Whether it asks for the same reads as `was`, and has kept `is_sound` and `plans_fit` true.
 spec fn Request.asks_the_same_as(self, was: Request) -> Bool {
   @reads == was.reads
     and identical(@asked_at, was.asked_at)
+    and @turn == was.turn
     and identical(@earlier, was.earlier)
     and (@is_sound() or not was.is_sound())
     and (@plans_fit() or not was.plans_fit())

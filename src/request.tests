@@ -1,7 +1,10 @@
 pub fn day(number: Int) -> Moment { Moment.epoch() + 24h * number }
 
+// In these tests, there's one turn each day.
+pub fn turn_on(on_day: Int) -> Stamp { Stamp { turn: on_day, at: day(on_day) } }
+
 pub fn asking(reads: SomeReads, on_day: Int = 0) -> Request {
-  Request { reads, asked_at: day(on_day) }
+  Request { reads, asked_at: day(on_day), turn: on_day }
 }
 
 pub fn after_run(request: Request, run: Int, planned: SomeReads, received: Reads) -> Request {
@@ -9,7 +12,7 @@ pub fn after_run(request: Request, run: Int, planned: SomeReads, received: Reads
 }
 
 pub fn changed_to(request: Request, total: SomeReads, on_day: Int) -> Request {
-  request.resized(total, day(on_day)) else panic("that change was refused")
+  request.resized(total, turn_on(on_day)) else panic("that change was refused")
 }
 
 test "what's outstanding is the request minus the deliveries, and never below zero" {
@@ -29,8 +32,8 @@ test "a request can be reduced only until it's placed" {
   expect changed_to(asking(100), 40, 1) == asking(40)
   on_machine = Request { ..asking(100), placement: Placement { run: 1, planned: 10 } }
   for placed in [on_machine, after_run(asking(100), 1, 100, 0)] {
-    expect placed.resized(99, day(1)) is none
-    expect placed.resized(100, day(1)) == placed
+    expect placed.resized(99, turn_on(1)) is none
+    expect placed.resized(100, turn_on(1)) == placed
     expect changed_to(placed, 101, 1).reads == 101
   }
 }

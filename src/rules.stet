@@ -3,7 +3,7 @@
 import ./queue
 import ../share/billing { Terms }
 import ../share/reads { Reads }
-import ./request { Ask, Delivery, Placement, Request }
+import ./request { Ask, Delivery, Placement, Request, Stamp }
 import ./run { Change, Results, Run }
 import ./state { State }
 
@@ -27,9 +27,9 @@ fn is_owner(db: State, user_id: Str, number: Int) -> Bool {
 }
 
 // The part of a request that's the researcher's to change.
-fn asked_for(row: Request?) -> (Int, Moment, List<Ask>)? {
+fn asked_for(row: Request?) -> (Ask, List<Ask>)? {
   found = try row
-  (found.reads, found.asked_at, found.earlier)
+  (found.latest(), found.earlier)
 }
 
 pub fn leaves_runs_alone(before: State, after: State) -> Bool {
@@ -62,23 +62,29 @@ pub fn never_reduced(before: State, after: State) -> Bool {
   })
 }
 
-// New reads get the time of this change, and no read is ever dated earlier than it was.
-pub fn dates_are_kept(before: State, after: State, now: Moment) -> Bool {
-  after.requests.all_changes(before.requests, (_, old_row, new_row) => {
-    asked_for(old_row) == asked_for(new_row) or is_dated_fairly(old_row, new_row, now)
-  })
-}
-
-fn is_dated_fairly(old_row: Request?, new_row: Request?, now: Moment) -> Bool {
-  current = new_row else return true
-  previous = old_row else return current.asked_at == now and current.earlier.is_empty()
-  if current.reads > previous.reads {
-    kept = previous.earlier + [Ask { total: previous.reads, at: previous.asked_at }]
-    return current.asked_at == now and current.earlier == kept
+// New reads get a later turn than any that has been given out, and other reads keep theirs.
+pub fn turns_are_kept(before: State, after: State, now: Moment) -> Bool {
+  taken: Stamp? = if after.last_turn > before.last_turn {
+    Stamp { turn: after.last_turn, at: now }
+  } else {
+    none
   }
 
-  current.asked_at == previous.time_of(current.reads)
-    and previous.earlier.starts_with(current.earlier)
+  after.last_turn >= before.last_turn
+    and after.requests.all_changes(before.requests, (_, old_row, new_row) => {
+      asked_for(old_row) == asked_for(new_row) or is_stamped_fairly(old_row, new_row, taken)
+    })
+}
+
+fn is_stamped_fairly(old_row: Request?, new_row: Request?, taken: Stamp?) -> Bool {
+  current = new_row else return true
+  stamp = current.latest().stamp()
+  previous = old_row else return taken == stamp and current.earlier.is_empty()
+  if current.reads > previous.reads {
+    return taken == stamp and current.earlier == previous.earlier + [previous.latest()]
+  }
+
+  stamp == previous.stamp_of(current.reads) and previous.earlier.starts_with(current.earlier)
 }
 
 pub fn requests_are_sound(before: State, after: State) -> Bool {

@@ -9,7 +9,7 @@ import ../share/billing { Split, Tally }
 import ../share/money { Money }
 import ../share/reads { SomeReads }
 import ./queue
-import ./request { Delivery, Request }
+import ./request { Delivery, Request, Stamp }
 import ./roles { Role }
 import ./rules
 import ./run { Reason, Run }
@@ -40,6 +40,7 @@ pub type State {
   pub requests: store.Table<Int, Request> = store.Table(),     // by project number
   pub holds: store.Table<Int, Private<Hold>> = store.Table(),  // by project number
   pub last_project: Int = 0,
+  pub last_turn: Int = 0,
   pub runs: store.Table<Int, Run> = store.Table(),  // by run number, from 1
 }
 
@@ -67,7 +68,8 @@ pub State is saved_state.Stored {
   // nothing is saved. state.tests breaks each one on purpose.
   fn rules(before: State, after: State, edit tx: saved_state.Tx) {
     // A new table won't compile until it's listed here.
-    State { names, projects: _, requests: _, holds: _, runs: _, last_project: _ } = after
+    State { names, projects: _, requests: _, holds: _, runs: _, last_project: _, last_turn: _ } =
+      after
     is_technician = tx.role >= Role.technician.rank()
 
     only_own_name = names.all_changes(before.names, (member_id, _, _) => member_id == tx.user_id)
@@ -91,11 +93,11 @@ pub State is saved_state.Stored {
     )
     proved require kept_never_reduced
 
-    kept_dates = tx.keeps_rule(
+    kept_turns = tx.keeps_rule(
       "reads wait from when they were asked for",
-      rules.dates_are_kept(before, after, tx.now),
+      rules.turns_are_kept(before, after, tx.now),
     )
-    proved require kept_dates
+    proved require kept_turns
 
     kept_codes =
       tx.keeps_rule("a project's code is never used again", rules.codes_are_new(before, after))
@@ -168,6 +170,12 @@ pub State is saved_state.Stored {
 
 pub fn State.request_of(self, number: Int) -> Request {
   @requests.get(number) else panic("every project has one request")
+}
+
+// The back of the queue, for reads that are asked for now.
+pub fn State.take_turn(edit self, now: Moment) -> Stamp {
+  @last_turn += 1
+  Stamp { turn: @last_turn, at: now }
 }
 
 pub spec fn State.delivery_of(self, project: Int, number: Int) -> Delivery? {

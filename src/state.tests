@@ -13,7 +13,7 @@ fn project_of(owner_id: Str, name: ProjectName = "Cave bear") -> Private<Descrip
 
 // Ann has both projects. The first is waiting for 50 reads, and the second for 100.
 fn sample_state() -> State {
-  var sample = State { last_project: 2 }
+  var sample = State { last_project: 2, last_turn: 1 }
   for number in 1..=2 { sample.projects.insert(number, project_of("ann")) }
   sample.requests.insert(1, asking(50))
   sample.requests.insert(2, asking(100, on_day: 1))
@@ -69,12 +69,14 @@ fn force_reads(edit db: State, number: Int, reads: Int) {
 
 fn resize(edit db: State, number: Int, reads: Int, on_day: Int = 4) {
   db.requests.put(number, changed_to(db.request_of(number), reads, on_day))
+  db.last_turn = max(db.last_turn, on_day)
 }
 
 fn force_project(edit db: State, number: Int, request: Request) {
   db.projects.put(number, project_of("ann"))
   db.requests.put(number, request)
   db.last_project = max(db.last_project, number)
+  db.last_turn = max(db.last_turn, request.turn)
 }
 
 fn force_withdrawal(edit db: State, number: Int) {
@@ -139,6 +141,19 @@ test "reads wait from when they were asked for" {
   resize(edit raised, 1, 80, on_day: 2)
   expect broken_from(raised, "ann", db => resize(edit db, 1, each(40, 50, 60))) == ""
   expect broken_from(raised, "ann", db => db.requests.put(1, asking(60))).contains(rule)
+}
+
+test "new reads take a later turn than any before them, even if their date is right" {
+  rule = "when they were asked for"
+  early = Request { ..asking(5, on_day: 4), turn: each(0, 1) }
+  expect broken_rule("ann", db => force_project(edit db, 3, early)).contains(rule)
+  expect broken_rule("ann", db => { db.last_turn = 0 }).contains(rule)
+  expect broken_rule("ann", db => db.requests.put(2, Request { ..db.request_of(2), turn: 0 }))
+    .contains(rule)
+
+  // The next turn to be given out would go ahead of this one.
+  raised = changed_to(asking(50), 60, 4)
+  expect broken_rule("ann", db => db.requests.put(1, raised)).contains(rule)
 }
 
 test "a project's code is never used again" {

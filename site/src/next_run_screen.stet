@@ -102,7 +102,7 @@ view PlaceInQueue(position: Int, place: Place) {
   <span class="position">"{position}."</span>" "
   match place {
     :shortfall(run) => <span class="badge warning">"Shortfall from run {run}"</span>
-    :requested(at) => "Requested {locale.moment_date(at)}"
+    :requested(stamp) => "Requested {locale.moment_date(stamp.at)}"
   }
 }
 
