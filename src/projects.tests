@@ -3,6 +3,7 @@ import test_tabs { css, open_tab }
 import server/scenarios { TestClient }
 import ./account { join_by_form, joined, signed_in }
 import ./main { play, rows, stats }
+import ./next_run
 
 test "a researcher lists their own projects, and a technician everyone's" with scenarios {
   play(() => {
@@ -120,5 +121,34 @@ test "a change from a screen that's out of date is refused" with scenarios {
     resize_to(ann, bear, 80)
     expect ann.send(Server.projects.resize(stale, 60)) fails e and e.code == "changed_elsewhere"
     expect ann.send(Server.projects.withdraw(stale)) fails e and e.code == "changed_elsewhere"
+  })
+}
+
+test "one researcher can't flood the queue, with projects or with raises" with scenarios {
+  set_time_limit(2m)
+  play(() => {
+    (eve, bo) = (joined("eve"), joined("bo"))
+    spam = add_project(eve, "Spam", 1)
+    is_raising = each(false, true)
+    ask = Server.projects.add(1, Details { name: "Spam" })
+
+    // That leaves room for someone who has a project for each well of a 384-well plate.
+    for total in 2..=400 {
+      if is_raising { resize_to(eve, spam, total) } else { _ = eve.send(ask) }
+    }
+
+    why = "You have 400 places in the queue"
+    expect eve.send(ask) fails e and e.message.contains(why)
+    expect resize_to(eve, spam, 401) fails e and e.message.contains(why)
+    _ = add_project(bo, "Mammoth", 80)
+    expect bo.send(Server.next_run.draft(none)).lines.size == 401
+
+    if is_raising {
+      resize_to(eve, spam, 399)
+    } else {
+      eve.send(Server.projects.withdraw(seen_request(eve, spam)))
+    }
+
+    _ = eve.send(ask)
   })
 }
