@@ -4,6 +4,10 @@ part proofs/queue
 import ../share/reads { Reads, SomeReads }
 import ./request { Request, Stamp }
 
+// The most entries that one researcher can ask for. Everyone downloads the whole queue, and a
+// technician can only clear it one project at a time.
+pub const max_places = 400
+
 // Why some reads stand where they do in the queue.
 pub type Place = shortfall(run: Int) | requested(stamp: Stamp)
 

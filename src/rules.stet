@@ -87,6 +87,15 @@ fn is_stamped_fairly(old_row: Request?, new_row: Request?, taken: Stamp?) -> Boo
   stamp == previous.stamp_of(current.reads) and previous.earlier.starts_with(current.earlier)
 }
 
+// A run's shortfalls can take someone past the limit, so this only stops them asking for more.
+pub fn places_are_limited(before: State, after: State, user_id: Str) -> Bool {
+  asks_no_more = after.requests.all_changes(before.requests, (_, old_row, new_row) => {
+    (new_row?.reads else 0) <= (old_row?.reads else 0)
+  })
+
+  asks_no_more or after.places_of(user_id) <= queue.max_places
+}
+
 pub fn requests_are_sound(before: State, after: State) -> Bool {
   after.requests.all_changes(before.requests, (_, old_row, new_row) => {
     current = new_row else return true

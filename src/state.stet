@@ -99,6 +99,11 @@ pub State is saved_state.Stored {
     )
     proved require kept_turns
 
+    tx.guard_rule(
+      "nobody asks for more than their share of places in the queue",
+      rules.places_are_limited(before, after, tx.user_id),
+    )
+
     kept_codes =
       tx.keeps_rule("a project's code is never used again", rules.codes_are_new(before, after))
     proved require kept_codes
@@ -276,6 +281,17 @@ pub fn State.waiting(self) -> List<queue.Entry> {
   }
 
   queue.entries_of_all(@candidates())
+}
+
+// How many entries a researcher has in the queue, counting those that are on hold.
+pub fn State.places_of(self, owner_id: Str) -> Int {
+  var places = 0
+  for row in @projects.all() {
+    if row.value().owner != owner_id { continue }
+    places += queue.entries_of(row.key(), @request_of(row.key())).size
+  }
+
+  places
 }
 
 pub fn State.candidates(self) -> List<queue.Candidate> {

@@ -156,6 +156,33 @@ test "new reads take a later turn than any before them, even if their date is ri
   expect broken_rule("ann", db => db.requests.put(1, raised)).contains(rule)
 }
 
+// Ann has this many projects, which each have one place in the queue.
+fn with_places(count: Int) -> State {
+  var sample = sample_state()
+  for number in 3..=count { force_project(edit sample, number, asking(5)) }
+  sample
+}
+
+test "nobody asks for more than their share of places in the queue" {
+  count = each(399, 400, 401)
+  var crowded = with_places(count)
+  force_hold(edit crowded, 2)
+  for broken in [
+    broken_from(crowded, "ann", db => force_project(edit db, 500, asking(5, on_day: 4))),
+    broken_from(crowded, "ann", db => resize(edit db, 1, 60)),
+  ] {
+    expect if count < 400 { broken == "" } else { broken.contains("share of places") }
+  }
+
+  expect broken_from(crowded, "ann", db => resize(edit db, 1, 40)) == ""
+}
+
+test "a project that has all its reads takes no place in the queue" {
+  var lab = with_places(3)
+  lab.requests.put(1, after_run(asking(50), 1, 50, 50))
+  expect lab.places_of("ann") == 2 and lab.places_of("bo") == 0
+}
+
 test "a project's code is never used again" {
   var withdrawn = sample_state()
   force_withdrawal(edit withdrawn, 2)
