@@ -50,6 +50,8 @@
 - Other reads wait in the order that they were asked for. A raise joins the back of the queue, and
   the reads that were asked for before keep their place. The dates that are shown come from the
   server's clock, but the order doesn't.
+- A researcher who has 400 places in the queue can't add a project or a raise. Each line of the queue
+  is a place, whether it's a request, a raise or a shortfall, and even while it's on hold.
 - The draft fills a run from the front of the queue. The last project may get only part of what it's
   waiting for, and the rest keeps its place.
 - The draft assumes a run as large as the last one, or 400 million reads at first. A technician can

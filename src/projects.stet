@@ -9,6 +9,7 @@ import ../share/reads { SomeReads }
 import ./access
 import ./account
 import ./progress { Progress, Status }
+import ./queue
 import ./request { Request, Stamp }
 import ./state { Description, Grant, Note, ProjectName, State }
 
@@ -86,6 +87,7 @@ export query one(user: User, db: State, number: Int) -> Overview {
 
 // Returns the new project's number.
 export mutation add(edit db: State, edit tx: Tx, total: SomeReads, details: Details) -> Int {
+  check_has_room(db, tx.user_id)
   Stamp { turn, at } = db.take_turn(tx.now)
   db.last_project += 1
   db.projects.insert(db.last_project, Private(tx.user_id, details.to_save()))
@@ -115,6 +117,7 @@ export mutation resize(
   claim if succeeds { db.requests.row(seen.value.number)?.reads == total }
 
   request = own_request(db, user, seen)
+  if total > request.reads { check_has_room(db, user.id) }
   resized = request.resized(total, db.take_turn(tx.now)) else fail calls.invalid(
     "This request has been placed in a run, so it can't go below {reads.to_edit(request.reads)}.",
     field: "reads",
@@ -130,6 +133,16 @@ export mutation withdraw(user: User, edit db: State, seen: Seen<Wanted>) {
   db.projects.remove(seen.value.number)
   db.requests.remove(seen.value.number)
   db.holds.remove(seen.value.number)
+}
+
+// A new project or a raise takes one more place.
+fn check_has_room(db: State, owner_id: Str) {
+  places = db.places_of(owner_id)
+  if places >= queue.max_places {
+    fail calls.invalid(
+      "You have {places} places in the queue, and can't take another until some are delivered or withdrawn."
+    )
+  }
 }
 
 fn own_request(db: State, user: User, seen: Seen<Wanted>) -> Request {
