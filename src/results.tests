@@ -321,3 +321,21 @@ test "a correction from a report leaves a locked count alone, and the lab still 
     expect widths(tab, ".who-pays .bar > span") == [75, 25]
   })
 }
+
+test "a project isn't billed for a count from a report that the technician has since replaced"
+    with scenarios, test_tabs {
+  play(() => {
+    (_, _, admin) = lab_with_a_run()
+    tab = admin.open_tab("/runs/1/results")
+    tab.type("Cost of the run (EUR)", "1000")
+    tab.add_file("wrong.csv", "text/csv", "Sample,Reads\nP1,10M\nP2,20M\nP3,30M")
+    tab.add_file("right.csv", "text/csv", "Sample,Reads\nP1,30M\nP3,50M\nUndetermined,20M")
+    for name in ["wrong.csv", "right.csv"] { tab.drop_files(css(".report-drop"), [name]) }
+    tab.click("Record and bill")
+    expect amounts(admin) == []
+
+    tab.type("Reads for P2", "0")
+    tab.click("Record and bill")
+    expect amounts(admin) == ["P1 300.00", "P2 0.00", "P3 500.00"]
+  })
+}
