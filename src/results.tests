@@ -1,5 +1,5 @@
 import calls { Seen }
-import test_tabs { css }
+import test_tabs { BrowserTab, css }
 import server/scenarios { TestClient, wait }
 import ../share/money { Cost }
 import ./account { joined, signed_in }
@@ -337,5 +337,45 @@ test "a project isn't billed for a count from a report that the technician has s
     tab.type("Reads for P2", "0")
     tab.click("Record and bill")
     expect amounts(admin) == ["P1 300.00", "P2 0.00", "P3 500.00"]
+  })
+}
+
+// A report with a row for each of these counts of P1, P2 and P3 that isn't none.
+fn report_of(counts: [u16?], undetermined: Int) -> Text {
+  var text = "Sample,Reads\nUndetermined,{undetermined}\n"
+  for index, count in counts {
+    if count is some(reads) { text.add("P{index + 1},{reads}\n") }
+  }
+
+  text
+}
+
+fn counts_shown(tab: BrowserTab) -> List<Text> {
+  ["Reads for P1", "Reads for P2", "Reads for P3", "Unassigned and control reads"].map(
+    label => tab.value(label)
+  )
+}
+
+test "whatever the fields had, every count that isn't locked is then the latest report's" (
+  reports: [([u16?; 3], u16); 2],
+  is_correction: Bool,
+) with scenarios, test_tabs {
+  set_time_limit(2m)
+  play(() => {
+    (_, _, admin) = if is_correction { recorded_lab() } else { lab_with_a_run() }
+    if is_correction { _ = place_run(admin, 8 * million) }  // That locks P2.
+    tab = admin.open_tab("/runs/1/results")
+    tab.type("Reads for P3", "7M")
+    for index, (counts, undetermined) in reports {
+      before = counts_shown(tab)
+      tab.add_file("{index}.csv", "text/csv", report_of(counts, undetermined))
+      tab.drop_files(css(".report-drop"), ["{index}.csv"])
+
+      var reported = counts.map(count => count.map(it => Int(it).with_commas()) else "")
+      reported.push(Int(undetermined).with_commas())
+      if is_correction { reported[1] = "12,000,000" }
+      is_refused = counts.all(count => count is none)
+      expect counts_shown(tab) == if is_refused { before } else { reported }
+    }
   })
 }
