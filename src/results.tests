@@ -291,8 +291,9 @@ test "a technician fills in the counts from a report, and is told what it didn't
     stats_file = "SampleID,# Reads\nP1_a,30000000\nP3,59000000\nP1_b,6000000\nWolf,12000000"
     tab.add_file("stats.csv", "text/csv", stats_file)
     tab.drop_files(css(".report-drop"), ["stats.csv"])
-    expect tab.texts(css("main .alert"))
-      == ["The counts are filled in. Counted as unassigned: Wolf. The report has nothing for P2."]
+    expect tab.texts(css("main .alert")) == [
+      "The counts are filled in. Counted as unassigned: Wolf. The report has nothing for P2, so type its count. If a sample is misnamed, take its reads off the unassigned ones too.",
+    ]
     expect ["P1", "P2", "P3"].map(code => tab.value("Reads for {code}"))
       == ["36,000,000", "", "59,000,000"]
     expect tab.value("Unassigned and control reads") == "12,000,000"

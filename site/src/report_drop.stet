@@ -55,11 +55,15 @@ fn notes_on(report: Report, sheet: Sheet) -> List<Text> {
   }
 
   for line in sheet.lines {
-    if report.received[line.index] is none {
-      notes.push("The report has nothing for {line.project.code}.")
-    } else if line.is_locked {
+    if line.is_locked {
       notes.push("The count for {line.project.code} is locked, so it's unchanged.")
+    } else if report.received[line.index] is none {
+      notes.push("The report has nothing for {line.project.code}, so type its count.")
     }
+  }
+
+  if report.received.any(count => count is none) and not report.other_samples.is_empty() {
+    notes.push("If a sample is misnamed, take its reads off the unassigned ones too.")
   }
 
   notes

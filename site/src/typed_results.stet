@@ -25,12 +25,13 @@ pub fn Typed.new(sheet: Sheet) -> Typed {
   }
 }
 
+// A project that the report leaves out gets a blank. Its old count could be from another report, or
+// be among this one's unassigned reads.
 pub fn Typed.fill_from(edit self, report: Report, sheet: Sheet) {
   @unassigned = report.unassigned.with_commas()
   for line in sheet.lines {
-    if not line.is_locked and report.received[line.index] is some(count) {
-      @received[line.index] = count.with_commas()
-    }
+    if line.is_locked { continue }
+    @received[line.index] = report.received[line.index]?.with_commas() else ""
   }
 }
 
