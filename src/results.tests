@@ -380,3 +380,18 @@ test "whatever the fields had, every count that isn't locked is then the latest 
     }
   })
 }
+
+test "when each lane's report is dropped at once, the run isn't recorded from just the first"
+    with scenarios, test_tabs {
+  play(() => {
+    tab = lab_with_a_run().2.open_tab("/runs/1/results")
+    lanes: List<Str> = ["lane1.csv", "lane2.csv"]
+    for name in lanes {
+      tab.add_file(name, "text/csv", "Sample,Reads\nP1,15M\nP2,10M\nP3,25M")
+    }
+
+    tab.drop_files(css(".report-drop"), lanes)
+    expect counts_shown(tab) == ["", "", "", ""]
+    expect tab.texts(css("main .alert")) == ["Use one report, which has all of the run's lanes."]
+  })
+}
