@@ -395,3 +395,29 @@ test "when each lane's report is dropped at once, the run isn't recorded from ju
     expect tab.texts(css("main .alert")) == ["Use one report, which has all of the run's lanes."]
   })
 }
+
+test "whatever files are dropped, the counts have all their reads, or the technician is told why not"
+    with scenarios, test_tabs {
+  set_time_limit(2m)
+  play(() => {
+    tab = lab_with_a_run().2.open_tab("/runs/1/results")
+    tab.add_file("a.csv", "text/csv", report_of([1, 2, 4], 8))
+    tab.add_file("b.csv", "text/csv", report_of([16, none, 32], 64))
+    tab.add_file("notes.txt", "text/plain", "Lane 2 failed")
+    reads_in: Map<Str, Int> = Map.of([("a.csv", 15), ("b.csv", 112), ("notes.txt", 0)], it => it)
+    for first in reads_in.keys() {
+      var drops: List<List<Str>> = [[first]]
+      for second in reads_in.keys() { drops.push([first, second]) }
+      for names in drops {
+        before = counts_shown(tab)
+        tab.drop_files(css(".report-drop"), names)
+        if tab.count(css(".alert.danger")) > 0 {
+          expect counts_shown(tab) == before and (names.size > 1 or first == "notes.txt")
+        } else {
+          expect counts_shown(tab).sum(text => text.to_int() else 0)
+            == names.sum(name => reads_in.get(name) else 0)
+        }
+      }
+    }
+  })
+}
