@@ -71,7 +71,8 @@
 - A bill shows its project's name and grant as they are today.
 - In a demultiplexing report, a sample is a project's if it's named with its code, as P7 or P7_lib2
   is. Lanes and libraries are added up, and every other sample counts as unassigned. Reading one
-  replaces every count that isn't locked, and blanks that of a project which it leaves out.
+  replaces every count that isn't locked, and blanks that of a project which it leaves out. Several
+  files at once are refused.
 - A count can be typed as 12,500,000 or 12.5M. One that could be misread, such as 1.500, is refused.
   A short count on a screen is rounded down, and shows in full when it's pointed at.
 - A number of reads is at most a million million, and a run costs at most 10 million euros.

@@ -16,6 +16,13 @@ pub view ReportDrop(sheet: Sheet, on.report: Report) {
 
     file = files.first() else return
     (@notes, @problem) = ([], "")
+
+    // Adding them up would count the reads twice if one were a copy, or a summary of the others.
+    if files.size > 1 {
+      @problem = "Use one report, which has all of the run's lanes."
+      return
+    }
+
     if Files.size(file) > max_bytes {
       @problem = "That file is too large to be a demultiplexing report."
       return
