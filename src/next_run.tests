@@ -152,3 +152,18 @@ test "a request or a raise doesn't jump the queue when the server's clock is set
     expect drafted(ann, 200) == ["P1 50", "P2 60", "P1 70"]
   })
 }
+
+test "a run isn't placed at the usual size when the size that was typed can't be read"
+    with scenarios, test_tabs {
+  play(() => {
+    _ = add_project(joined("ann"), "Cave bear", 1_000 * million)
+    tab = signed_in("admin").open_tab("/next-run")
+    tab.type("Reads that this run should give", "1,2B")
+    expect tab.is_disabled("Place this run")
+    expect tab.is_visible("Enter a number of reads, such as 25M or 12,500,000.")
+
+    tab.type("Reads that this run should give", "1.2B")
+    tab.click("Place this run")
+    expect tab.has_text(css("dialog"), "of the run's 1,200,000,000 reads")
+  })
+}
