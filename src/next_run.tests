@@ -1,6 +1,7 @@
 import calls { Seen }
 import test_tabs { css }
 import server/scenarios { TestClient, move_clock, wait }
+import ../share/reads
 import ./account { joined, signed_in }
 import ./main { play, rows, stats, widths }
 import ./projects { add_project, resize_to, seen_request }
@@ -165,5 +166,24 @@ test "a run isn't placed at the usual size when the size that was typed can't be
     tab.type("Reads that this run should give", "1.2B")
     tab.click("Place this run")
     expect tab.has_text(css("dialog"), "of the run's 1,200,000,000 reads")
+  })
+}
+
+test "whatever size is typed, a run can be placed at that size and no other" (
+  choices: [(u8, u8); 8],
+) with scenarios, test_tabs {
+  set_time_limit(2m)
+  numbers: [Str] = ["", "0", "7", "1.5", "1,5", "1.500", "1,500", "-2", "2000", "four"]
+  units: [Str] = ["", " ", "k", "M", "B", "G", " million"]
+  play(() => {
+    _ = add_project(joined("ann"), "Cave bear", 1_000 * million)
+    tab = signed_in("admin").open_tab("/next-run")
+    for (number, unit) in choices {
+      typed = "{numbers[Int(number) % numbers.size]}{units[Int(unit) % units.size]}"
+      tab.type("Reads that this run should give", typed)
+      size = if typed.is_blank() { 400 * million } else { reads.parse(typed) else 0 }
+      expect tab.is_disabled("Place this run") == (size == 0)
+      expect size == 0 or tab.texts(css(".stats dd"))[1] == "{size.with_commas()} reads"
+    }
   })
 }
