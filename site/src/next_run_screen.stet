@@ -2,7 +2,6 @@
 import locale
 import extra/data_table { column }
 import ../../share/reads
-import ../../share/reads { SomeReads }
 import ../../src/account
 import ../../src/next_run { Line }
 import ../../src/queue { Place }
@@ -11,14 +10,15 @@ import ./flow_cell { FlowCell }
 import ./layout { Shell }
 import ./list_table { ListTable }
 import ./place_dialog { PlaceDialog }
-import ./reads_field { ReadsField }
+import ./reads_field { ReadsField, hint, parse_some }
 
 // `size` is what a technician has typed for the run's capacity.
 view NextRunScreen(edit size: Text = "") at "/next-run" in Shell {
-  live draft = await Server.next_run.draft(SomeReads.of(reads.parse(@size) else 0))
+  live draft = await Server.next_run.draft(parse_some(@size))
   live is_technician = await Server.account.is_technician()
   live planned = @draft.lines.sum(line => line.planned)
   live left_over = @draft.lines.sum(line => line.reads) - @planned
+  live is_size_wrong = not @size.is_blank() and parse_some(@size) is none
   var is_placing = false
 
   <title>"Next run"</title>
@@ -28,7 +28,7 @@ view NextRunScreen(edit size: Text = "") at "/next-run" in Shell {
       <p>"Shortfalls go first, oldest first. Then requests, in the order that they were made."</p>
     </hgroup>
     if @is_technician and @draft.on_machine is none and @planned > 0 {
-      <button class="primary" on.click={@is_placing = true}>"Place this run"</button>
+      <button class="primary" disabled={@is_size_wrong} on.click={@is_placing = true}>"Place this run"</button>
     }
   </header>
   if @is_placing {
@@ -50,6 +50,7 @@ view NextRunScreen(edit size: Text = "") at "/next-run" in Shell {
         placeholder={reads.to_edit(@draft.plan.capacity)}
       />
     </div>
+    if @is_size_wrong { <p class="alert warning" role="status">{hint}</p> }
   }
   <dl class="stats">
     <ReadsStat label="Capacity" count={@draft.plan.capacity}/>

@@ -3,7 +3,7 @@ import calls
 import ../../share/reads
 import ../../share/reads { SomeReads }
 
-const hint = "Enter a number of reads, such as 25M or 12,500,000."
+pub const hint = "Enter a number of reads, such as 25M or 12,500,000."
 
 // It spells out what was typed, so that nobody asks for 25 reads when they mean 25 million.
 pub view ReadsField(label: Str, edit text: Text, ...input) {
@@ -22,7 +22,9 @@ pub view ReadsField(label: Str, edit text: Text, ...input) {
   </div>
 }
 
+pub fn parse_some(text: Str) -> SomeReads? { SomeReads.of(try reads.parse(text)) }
+
 // Reads a ReadsField's text, or else fails with a message for that field.
 pub fn entered(text: Str) -> SomeReads {
-  SomeReads.of(reads.parse(text) else 0) else fail calls.invalid(hint, field: "reads")
+  parse_some(text) else fail calls.invalid(hint, field: "reads")
 }
