@@ -103,3 +103,16 @@ test "a technician downloads the proportions to pool" with scenarios, test_tabs 
       == [`P1,"Cave bear, adult",ann,30000000,33.333`, "P2,Wolf,ann,60000000,66.667"]
   })
 }
+
+test "someone with only a keyboard can find out exactly what a run gave them"
+    with scenarios, test_tabs {
+  play(() => {
+    (ann, admin) = (joined("ann"), signed_in("admin"))
+    _ = add_project(ann, "Cave bear", 30 * million)
+    record_run(admin, place_run(admin, 100 * million), 100, [12_483_221])
+    tab = ann.open_tab("/runs/1")
+    tab.press_in(css(".project-link"), "tab")
+    wait(1s)
+    expect tab.texts(css("[role=tooltip]")) == ["12,483,221 reads"]
+  })
+}
