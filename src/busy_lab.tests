@@ -65,6 +65,8 @@ pub fn busy_lab() -> (TestClient, TestClient) {
   (ines, tomas)
 }
 
+const screens: List<Text> = ["/", "/projects/1", "/next-run", "/runs", "/runs/2", "/bills"]
+
 test "no screen is wider than a phone" with scenarios, test_tabs {
   set_time_limit(2m)
   play(() => {
@@ -72,7 +74,7 @@ test "no screen is wider than a phone" with scenarios, test_tabs {
     for person in [ines, tomas] {
       tab = person.open_tab("/")
       tab.resize(375, 800)
-      for address in ["/", "/projects/1", "/next-run", "/runs", "/runs/2", "/bills"] {
+      for address in screens {
         tab.visit(address)
         expect not tab.overflows_horizontally(css("html"))
       }
@@ -81,5 +83,20 @@ test "no screen is wider than a phone" with scenarios, test_tabs {
     form = tomas.open_tab("/runs/1/results")
     form.resize(375, 800)
     expect not form.overflows_horizontally(css("html"))
+  })
+}
+
+// The picture of the draft is left out, since it only repeats the queue's table.
+test "on every screen, the keyboard can reach whatever has a tooltip" with scenarios, test_tabs {
+  set_time_limit(2m)
+  play(() => {
+    (ines, tomas) = busy_lab()
+    for person in [ines, tomas] {
+      tab = person.open_tab("/")
+      for address in screens + ["/runs/1/results"] {
+        tab.visit(address)
+        expect tab.texts(css("[data-tip]:not([tabindex=\"0\"], a, button, .flow-cell *)")) == []
+      }
+    }
   })
 }
