@@ -74,5 +74,7 @@
   replaces every count that isn't locked, and blanks that of a project which it leaves out. Several
   files at once are refused.
 - A count can be typed as 12,500,000 or 12.5M. One that could be misread, such as 1.500, is refused.
-  A short count on a screen is rounded down, and shows in full when it's pointed at.
+  Before k, M or B a point is always a decimal point, so 1.500M is a million and a half.
+- A short count on a screen is rounded down. If that hides any digits, it shows in full when it's
+  pointed at or tabbed to.
 - A number of reads is at most a million million, and a run costs at most 10 million euros.

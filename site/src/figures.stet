@@ -4,9 +4,15 @@ import ../../share/money { Money, currency }
 import ../../share/reads
 import ../../src/access { Label }
 
-// A short count, which shows in full when it's pointed at.
+// A short count. If that's rounded, it shows in full when it's pointed at or has the focus.
 pub view Count(of: Int) {
-  <span class="number" data-tip="{of.with_commas()} reads">{reads.short(of)}</span>
+  live short = reads.short(of)
+
+  if reads.parse(@short) == of {
+    <span class="number">{@short}</span>
+  } else {
+    <span class="number" tabindex="0" data-tip="{of.with_commas()} reads">{@short}</span>
+  }
 }
 
 // One figure in a `<dl class="stats">`.

@@ -28,7 +28,9 @@ view NextRunScreen(edit size: Text = "") at "/next-run" in Shell {
       <p>"Shortfalls go first, oldest first. Then requests, in the order that they were made."</p>
     </hgroup>
     if @is_technician and @draft.on_machine is none and @planned > 0 {
-      <button class="primary" disabled={@is_size_wrong} on.click={@is_placing = true}>"Place this run"</button>
+      <button class="primary" disabled={@is_size_wrong} on.click={@is_placing = true}>
+        "Place this run"
+      </button>
     }
   </header>
   if @is_placing {
