@@ -116,3 +116,20 @@ test "someone with only a keyboard can find out exactly what a run gave them"
     expect tab.texts(css("[role=tooltip]")) == ["12,483,221 reads"]
   })
 }
+
+test "a count can be pointed at even where its whole row is a link" with scenarios, test_tabs {
+  play(() => {
+    (ann, admin) = (joined("ann"), signed_in("admin"))
+    _ = add_project(ann, "Cave bear", 30 * million)
+    record_run(admin, place_run(admin, 100 * million), 100, [12_483_221])
+    tab = ann.open_tab("/runs")
+    tab.resize(1200, 800)
+    count = css(".number", text: "12.48M")
+
+    // Asking for a size moves this test to Chromium, which knows what covers what.
+    expect tab.bounding_box(count).width > 0.0
+    tab.hover(count)
+    wait(1s)
+    expect tab.texts(css("[role=tooltip]")) == ["12,483,221 reads"]
+  })
+}
