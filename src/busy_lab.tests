@@ -100,3 +100,25 @@ test "on every screen, the keyboard can reach whatever has a tooltip" with scena
     }
   })
 }
+
+test "in every table, nothing comes between the pointer and a tooltip" with scenarios, test_tabs {
+  set_time_limit(2m)
+  play(() => {
+    tab = busy_lab().1.open_tab("/")
+    tab.resize(1200, 1200)
+    for address in screens {
+      tab.visit(address)
+      expect tab.bounding_box(css("table")).width > 0.0  // so that it runs in Chromium
+      row = "tbody tr:nth-child(1 of :has([data-tip]))"
+      expect tab.count(css(row)) == 1
+      for column in 1..=tab.count(css("thead th")) {
+        count = css("{row} > :nth-child({column}) [data-tip]")
+        if tab.count(count) == 0 { continue }
+        tab.hover(count)
+        wait(1s)
+        expect tab.texts(css("[role=tooltip]")) == [tab.attribute(count, "data-tip") else ""]
+        tab.press("escape")
+      }
+    }
+  })
+}
