@@ -24,6 +24,7 @@ The server is in src/, the page in site/, and what both use in share/. Start wit
 - A recorded run changes only by a correction, and earlier corrections stay. Each says who made it and when, and lists every figure that it changed and no other. A count can't change once its project is in a later run. Showing the corrections is only tested.
 
 **Reads**
+- A new or changed request is saved with the total that its researcher sent.
 - What a project's summary gives as outstanding is exactly its request minus its deliveries, and never below zero. Its entries in the queue add up to that, less what's on the machine.
 - A missing read is a shortfall of the first run that was planned to give it. Any other keeps the turn at which it was asked for. A new request or a raise gets a later turn than any before it, whatever the server's clock says. A raise is never a shortfall, and doesn't move the reads below it.
 - A new run has just the shares that the draft gives, and that the technician saw. If any project gets a read from past some point in the queue, every project that isn't on hold gets all that it has before that point. The queue has older shortfalls, then newer ones, then requests by turn. Within a run's shortfalls the older project is first, and requests that an earlier release saved without a turn go by date, ahead of the other requests.

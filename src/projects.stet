@@ -87,6 +87,8 @@ export query one(user: User, db: State, number: Int) -> Overview {
 
 // Returns the new project's number.
 export mutation add(edit db: State, edit tx: Tx, total: SomeReads, details: Details) -> Int {
+  claim if succeeds { db.requests.row(result)?.reads == total }
+
   check_has_room(db, tx.user_id)
   Stamp { turn, at } = db.take_turn(tx.now)
   db.last_project += 1

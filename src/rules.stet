@@ -84,7 +84,10 @@ fn is_stamped_fairly(old_row: Request?, new_row: Request?, taken: Stamp?) -> Boo
     return taken == stamp and current.earlier == previous.earlier + [previous.latest()]
   }
 
-  stamp == previous.stamp_of(current.reads) and previous.earlier.starts_with(current.earlier)
+  first_dropped = previous.earlier.get(current.earlier.size) else previous.latest()
+  previous.earlier.starts_with(current.earlier)
+    and first_dropped.total >= current.reads
+    and stamp == previous.stamp_of(current.reads)
 }
 
 // A run's shortfalls can take someone past the limit, so this only stops them asking for more.

@@ -141,6 +141,10 @@ test "reads wait from when they were asked for" {
   resize(edit raised, 1, 80, on_day: 2)
   expect broken_from(raised, "ann", db => resize(edit db, 1, each(40, 50, 60))) == ""
   expect broken_from(raised, "ann", db => db.requests.put(1, asking(60))).contains(rule)
+
+  // Nor does it move the reads below the raise back.
+  expect broken_from(raised, "ann", db => db.requests.put(1, asking(each(60, 80), on_day: 2)))
+    .contains(rule)
 }
 
 test "new reads take a later turn than any before them, even if their date is right" {
