@@ -107,8 +107,8 @@ figure.stack { margin-inline: 0; --gap: 0.75rem }
 /* A table aligns numbers to the right, but a first column is a name, even if it sorts by one. */
 table :is(th, td):first-child { text-align: start }
 table th:first-child button { flex-direction: row }
-/* A row-link covers its whole row, and would otherwise keep the pointer from a tooltip. */
-td [data-tip] { position: relative; z-index: 1 }
+/* A row's or a card's link covers all of it, and would otherwise keep the pointer from a tooltip. */
+.number[data-tip] { position: relative; z-index: 1 }
 .position { display: inline-block; min-width: 1.75em; color: var(--muted-foreground); font-variant-numeric: tabular-nums }
 tr:has(.left-out) { --row-background: color-mix(in srgb, var(--muted) 60%, var(--background)) }
 .project-link { color: inherit; font-weight: 500; text-decoration: none }

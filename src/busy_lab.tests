@@ -122,3 +122,15 @@ test "in every table, nothing comes between the pointer and a tooltip" with scen
     }
   })
 }
+
+test "a card's link doesn't keep the pointer from a tooltip" with scenarios, test_tabs {
+  set_time_limit(2m)
+  play(() => {
+    tab = busy_lab().0.open_tab("/")
+    count = css(".project:last-child strong [data-tip]")
+    expect tab.bounding_box(count).width > 0.0  // so that it runs in Chromium
+    tab.hover(count)
+    wait(1s)
+    expect tab.texts(css("[role=tooltip]")) == ["9,355,680 reads"]
+  })
+}
