@@ -11,10 +11,25 @@
 3. **Does a raise inherit a shortfall's first claim?** We say no, or anyone who was one read short
    could take the whole next run.
 4. **Is a request free to be reduced again if its run is taken back?** We say yes, if it has been in
-   no other run, since taking a run back undoes the placing.
+   no other run, since taking a run back undoes the placing. But a run's size can only be mended by
+   taking it back, and until it's placed again its researchers can reduce or withdraw. Read
+   strictly, the brief would keep those requests locked.
 5. **Should anyone be able to join?** For now they can, once they've confirmed their email address,
    and their requests then join the queue. A lab on the open internet should probably invite people
-   instead, which is one line in share/joining.stet.
+   instead, which is one line in share/joining.stet. A stranger can join under a colleague's name
+   and type any grant, and a bill shows only those. Disabling them leaves their requests in the
+   queue, each to be put on hold by hand.
+6. **Should a wrong count be correctable once its project is in a later run?** For now it isn't,
+   since that run was planned and billed from it. If 12M was typed for 1.2M, the project then pays
+   for good for reads that it never got, and they're never made up. A project that fell short is
+   normally in the very next run. The alternative is to work out its later bills again too.
+7. **Should an old bill keep the grant that it was made out to?** For now it shows the project's
+   grant of today. So a researcher can move or blank the grant on every past bill, and nothing
+   records it. The alternative is to save the grant with each bill, for only a technician to
+   correct.
+8. **Are 400 places in the queue enough for one researcher?** The brief sets no limit, but with
+   none, one account could make the draft too large to place. 400 fits a project for each well of a
+   384-well plate.
 
 ## Rules that always hold
 **Money**
@@ -28,7 +43,8 @@
 - What's outstanding for a project is exactly its request minus its deliveries, and never below zero.
 - Shortfalls come before new requests, and older shortfalls before newer ones, unless they're on hold.
 - A run is never planned for more reads than it holds, nor a project for more than is outstanding.
-- Nobody can reduce or withdraw a request once a technician has placed it in a run.
+- Nobody can reduce or withdraw a request once a technician has placed it in a run, unless that run
+  is taken back.
 
 **People**
 - A visitor sees nothing until they sign in.
