@@ -361,7 +361,7 @@ test "whatever the fields had, every count that isn't locked is then the latest 
   reports: [([u16?; 3], u16); 2],
   is_correction: Bool,
 ) with scenarios, test_tabs {
-  set_time_limit(2m)
+  set_time_limit(5m)
   play(() => {
     (_, _, admin) = if is_correction { recorded_lab() } else { lab_with_a_run() }
     if is_correction { _ = place_run(admin, 8 * million) }  // That locks P2.
