@@ -49,11 +49,19 @@ pub fn find_project(db: State, user: User, number: Int) -> Project? {
 
 // A researcher's own projects, or all of them for a technician. The newest comes first.
 pub fn projects(db: State, user: User) -> List<Project> {
-  db.projects.all()
-    .keys()
-    .map(number => find_project(db, user, number))
-    .filter_map(found => found)
-    .reversed()
+  claim every number: Int {
+    may_see(db, user, number) == any found in result { found.number == number }
+  }
+
+  numbers = db.projects.all().keys()
+  looked_up = numbers.map(number => find_project(db, user, number))
+  prove every number: Int {
+    if may_see(db, user, number) {
+      any i in 0..numbers.size { numbers[i] == number and looked_up[i]?.number == number }
+    }
+  }
+
+  looked_up.filter_map(found => found).reversed()
 }
 
 // Someone else's project gets the same answer as one that doesn't exist.

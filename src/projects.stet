@@ -54,6 +54,11 @@ spec fn is_true(db: State, summary: Summary) -> Bool {
 export query list(user: User, db: State) -> List<Summary> {
   claim succeeds and every summary in result { is_true(db, summary) }
 
+  // It has every project that the user may see, and no other.
+  claim succeeds and every number: Int {
+    access.may_see(db, user, number) == any summary in result { summary.number == number }
+  }
+
   access.projects(db, user).map(project => summarize(db, project))
 }
 
