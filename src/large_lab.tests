@@ -56,3 +56,25 @@ test "every row of a long table can be reached" with scenarios, test_tabs {
     }
   })
 }
+
+test "a count that's missing from the table's second page is asked for by its project's code"
+    with scenarios, test_tabs {
+  set_time_limit(2m)
+  play(() => {
+    admin = large_lab().1
+    tab = admin.open_tab("/runs/{place_run(admin, 120 * million)}/results")
+    tab.type("Cost of the run (EUR)", "1,200")
+    lines = all_codes().filter(code => code != "P101").map(code => "{code},1M")
+    tab.add_file("stats.csv", "text/csv", "Sample,Reads\n{lines.join("\n")}")
+    tab.drop_files(css(".report-drop"), ["stats.csv"])
+    tab.click("Record and bill")
+    expect tab.texts(css(".field-error, .form-error"))
+      == ["Received: Enter a count for P101, such as 12,483,221 or 0."]
+
+    tab.click("Next page")
+    tab.type("Reads for P101", "1M")
+    tab.click("Record and bill")
+    expect admin.send(Server.bills.list()).map(bill => "{bill.code} {bill.amount}")
+      == all_codes().map(code => "{code} 10.00")
+  })
+}
