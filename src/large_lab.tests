@@ -78,3 +78,34 @@ test "a count that's missing from the table's second page is asked for by its pr
       == all_codes().map(code => "{code} 10.00")
   })
 }
+
+test "whichever count is wrong, and whichever page is showing, the message names just its project"
+    with scenarios, test_tabs {
+  set_time_limit(3m)
+  play(() => {
+    admin = large_lab().1
+    record_run(admin, place_run(admin, 120 * million), 1_200, List.filled(120, million))
+    tab = admin.open_tab("/runs/1/results")
+    tab.type("What was wrong?", "A typo")
+    for (code, text) in [("P1", ""), ("P100", "1,5M"), ("P101", "many"), ("P120", "")] {
+      if code == "P101" { tab.click("Next page") }
+      (away, back) = if tab.is_disabled("Next page") {
+        ("Previous page", "Next page")
+      } else {
+        ("Next page", "Previous page")
+      }
+
+      tab.type("Reads for {code}", text)
+      for (turn, column) in [(away, "Received: "), (back, "")] {
+        tab.click(turn)
+        tab.click("Save the correction")
+        expect tab.texts(css(".field-error, .form-error"))
+          == ["{column}Enter a count for {code}, such as 12,483,221 or 0."]
+      }
+
+      // Where its row is showing, the technician is taken to it.
+      expect tab.is_focused("Reads for {code}")
+      tab.type("Reads for {code}", "1M")
+    }
+  })
+}
