@@ -104,7 +104,7 @@ test "a technician sees the bills as they type, and a blank count is caught"
     tab.type("Reads for P1", "36,000,000")
     tab.type("Reads for P3", "59M")
     tab.click("Record and bill")
-    expect tab.is_visible("Enter a count, such as 12,483,221 or 0.") and stats(tab) == []
+    expect tab.is_visible("Enter a count for P2, such as 12,483,221 or 0.") and stats(tab) == []
 
     tab.type("Reads for P2", "12M")
     expect rows(tab, "Counts") == [

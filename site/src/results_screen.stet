@@ -37,7 +37,7 @@ view ResultsForm(sheet: Sheet, on.restart) {
 
   // Saving now would undo what another technician has saved.
   live is_overtaken =
-    sheet.basis.saved != @began_from and sheet.basis.saved != @typed.figures_if_right()
+    sheet.basis.saved != @began_from and sheet.basis.saved != @typed.figures_if_right(sheet)
 
   <hgroup>
     <h1>"Results of run {@number}"</h1>
@@ -54,10 +54,10 @@ view ResultsForm(sheet: Sheet, on.restart) {
     class="results"
     on.submit={
       if @is_correction {
-        await Server.results.correct(@decision.seen, @typed.figures(), form)
+        await Server.results.correct(@decision.seen, @typed.figures(sheet), form)
         toasts.show("Run {@number} is corrected.", kind: :success)
       } else {
-        await Server.results.record(@decision.seen, @typed.figures())
+        await Server.results.record(@decision.seen, @typed.figures(sheet))
         toasts.show("Run {@number} is recorded, and its bills are out.", kind: :success)
       }
       router.push("/runs/{@number}")
@@ -136,7 +136,7 @@ view CountsTable(sheet: Sheet, bills: Split?, edit received: List<Text>) {
         "planned" => <Count of={line.planned}/>
         "received" => <div class="count-field">
           <input
-            name="received-{line.index}"
+            name="received[{line.index}]"
             aria-label="Reads for {line.project.code}"
             value={edit @received[line.index]}
             readonly={line.is_locked}

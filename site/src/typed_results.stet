@@ -6,7 +6,7 @@ import ../../share/demux_report { Report }
 import ../../share/money
 import ../../share/reads
 import ../../share/reads { Reads }
-import ../../src/results { Sheet }
+import ../../src/results { Sheet, SheetLine }
 
 pub data Typed { cost: Text, received: List<Text>, unassigned: Text, lab_pays_missing: Bool }
 
@@ -37,26 +37,30 @@ pub fn Typed.fill_from(edit self, report: Report, sheet: Sheet) {
 
 // Fails with a message for the first field that's wrong. A blank count isn't taken for 0, since
 // it's likelier to have been overlooked.
-pub fn Typed.figures(self) -> Figures {
+pub fn Typed.figures(self, sheet: Sheet) -> Figures {
   cost = money.parse_cost(@cost)
     else fail calls.invalid("Enter the cost, such as 1850 or 1,850.50.", field: "cost")
-  var received = List<Reads>()
-  for index, text in @received { received.push(count_in(text, "received-{index}")) }
-  unassigned = if @unassigned.is_blank() { 0 } else { count_in(@unassigned, "unassigned") }
+  received = sheet.lines.map(line => count_for(line, @received[line.index]))
+  unassigned = reads.parse(if @unassigned.is_blank() { "0" } else { @unassigned })
+    else fail calls.invalid("Enter a count, such as 12,483,221 or 0.", field: "unassigned")
   Figures { cost, received, unassigned, lab_pays_missing: @lab_pays_missing }
 }
 
-fn count_in(text: Str, field: Str) -> Reads {
-  reads.parse(text) else fail calls.invalid("Enter a count, such as 12,483,221 or 0.", field: field)
+// The message names the project, since its row may be on another page of the table.
+fn count_for(line: SheetLine, text: Str) -> Reads {
+  reads.parse(text) else fail calls.invalid(
+    "Enter a count for {line.project.code}, such as 12,483,221 or 0.",
+    field: "received[{line.index}]",
+  )
 }
 
-pub fn Typed.figures_if_right(self) -> Figures? {
-  @figures() catch _ { return none }
+pub fn Typed.figures_if_right(self, sheet: Sheet) -> Figures? {
+  @figures(sheet) catch _ { return none }
 }
 
 // There are no bills to show until every field is right, since each one changes the price.
 pub fn Typed.preview(self, sheet: Sheet) -> Split? {
-  figures = try @figures_if_right()
+  figures = try @figures_if_right(sheet)
   var tallies = List<Tally>()
   for index, owed in sheet.basis.owed {
     tallies.push(Tally { owed, received: try figures.received.get(index) })
