@@ -19,7 +19,6 @@ import ./runs { RunId }
 test "each route keeps users apart" with scenarios {
   set_time_limit(5m)
   access_test.run(play_after_a_shared_run, set_up_users, [
-    :shared("/_calls/account/join"),
     :shared("/_calls/reset/*"),
     :shared_reply("/_calls/next_run/draft /_calls/runs/list"),
     :shared("/_calls/runs/one"),

@@ -72,8 +72,11 @@ pub State is saved_state.Stored {
       after
     is_technician = tx.role >= Role.technician.rank()
 
-    only_own_name = names.all_changes(before.names, (member_id, _, _) => member_id == tx.user_id)
-    tx.guard_rule("only a technician can set someone else's name", only_own_name or is_technician)
+    // Each account is given its name as it's made, so this stops any way of joining uninvited.
+    tx.guard_rule(
+      "only a technician can add someone to the lab, or set a name",
+      is_technician or names.all_changes(before.names, (_, _, _) => false),
+    )
 
     kept_own_projects = tx.keeps_rule(
       "only its researcher can add, edit or remove a project",

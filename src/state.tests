@@ -97,9 +97,10 @@ fn broken_from(before: State, user_id: Str, make_edit: fn(edit State)) -> Text {
   if tx.broken_rule is some(error) { "{error.text()}" } else { "" }
 }
 
-test "only a technician can set someone else's name" {
-  expect broken_rule(each("ann", "tess"), db => db.names.put("ann", "Ann")) == ""
-  expect broken_rule("bo", db => db.names.put("ann", "Ann")).contains("someone else's name")
+test "only a technician can add someone to the lab, or set a name" {
+  expect broken_rule("tess", db => db.names.put("ann", "Ann")) == ""
+  expect broken_rule(each("ann", "bo", ""), db => db.names.put("ann", "Ann"))
+    .contains("add someone to the lab")
 }
 
 test "only its researcher can add, edit or remove a project" {
