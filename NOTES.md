@@ -14,11 +14,6 @@
    no other run, since taking a run back undoes the placing. But a run's size can only be mended by
    taking it back, and until it's placed again its researchers can reduce or withdraw. Read
    strictly, the brief would keep those requests locked.
-5. **Should anyone be able to join?** For now they can, once they've confirmed their email address,
-   and their requests then join the queue. A lab on the open internet should probably invite people
-   instead, which is one line in share/joining.stet. A stranger can join under a colleague's name
-   and type any grant, and a bill shows only those. Disabling them leaves their requests in the
-   queue, each to be put on hold by hand.
 6. **Should a wrong count be correctable once its project is in a later run?** For now it isn't,
    since that run was planned and billed from it. If 12M was typed for 1.2M, the project then pays
    for good for reads that it never got, and they're never made up. A project that fell short is
@@ -47,7 +42,8 @@
   is taken back.
 
 **People**
-- A visitor sees nothing until they sign in.
+- A visitor sees nothing until they sign in, and can't create an account. The lab is invitation
+  only. Accounts that people made for themselves in an earlier release stay.
 - A *researcher* requests reads for their own projects, and nobody else can change those requests.
   They see their own projects and bills, the queue, and each run's cost, yield and corrections. Of
   anyone else's project they see only its code, its reads in the queue and in runs, and whether it's

@@ -8,7 +8,7 @@ A web app for an ancient DNA lab that puts several projects in each sequencing r
 
     ADMIN_EMAIL=you@example.com ADMIN_PASSWORD=a-long-password stet run --watch
 
-That serves it at http://127.0.0.1:8081, and prints any mail that it would have sent. It also starts with no settings, but then nobody can place a run. Sign in as the admin, who can do all that a technician can, and invite the others under People. Admins give out roles, and can demote or disable each other. Anyone can also join as a researcher, unless share/joining.stet says otherwise.
+That serves it at http://127.0.0.1:8081, and prints any mail that it would have sent. It also starts with no settings, but then nobody can sign in. Sign in as the admin, who can do all that a technician can, and invite the others under People. Admins give out roles, and can demote or disable each other. Nobody can join without an invitation, which is sent by mail.
 
     stet prove     # proves the claims
     stet test      # runs the tests, which need Node 22.15 or later, and Chromium
@@ -37,7 +37,7 @@ The server is in src/, the page in site/, and what both use in share/. Start wit
 **Where the proofs stop.** They are about calls that return, so that a valid call is accepted is mostly only tested. They end at what the server sends, and cover none of the page. They take Stet's own libraries on trust, such as those that store rows and sign people in. The proofs about recording and correcting rely on runs and requests agreeing, which those two calls check first. A rule about changes says nothing of rows that another release saved, though `State.invariants` tests those at a start.
 
 ## What's checked on every change
-Four things aren't proved, but the server refuses to save anything that breaks them: only a technician sets someone else's name, nobody asks for more than 400 places in the queue, every request and hold belongs to a project, and runs and requests agree about who was in which run. The proved rules in src/state.stet are checked on every change as well. Those on holds, capacity and what's outstanding share no code with the draft.
+Four things aren't proved, but the server refuses to save anything that breaks them: only a technician adds someone to the lab or sets a name, nobody asks for more than 400 places in the queue, every request and hold belongs to a project, and runs and requests agree about who was in which run. The proved rules in src/state.stet are checked on every change as well. Those on holds, capacity and what's outstanding share no code with the draft.
 
 ## What's only tested
 Everything else, including every screen, the preview of the bills, reading reports, the downloads and accounts. src/model.tests plays random work on the server and on a slow model, and compares the queue and the bills after each step. src/access.tests tries each route as another user, and plays scenes that differ only in a secret. src/together.tests has races, lost replies, strangers and a power cut, though each race is tried in only about a dozen orders. The reports in the tests are written by hand in BCL Convert's layout, and none came from a sequencer.

@@ -3,6 +3,7 @@ import server/access_test { Customer }
 import server/scenarios { TestClient, anonymous, checkpoint }
 import server/two_worlds
 import ../share/billing { Figures }
+import ./account
 import ./account { joined, mailed_code, signed_in }
 import ./bills
 import ./holds { HoldNotice }
@@ -19,6 +20,7 @@ import ./runs { RunId }
 test "each route keeps users apart" with scenarios {
   set_time_limit(5m)
   access_test.run(play_after_a_shared_run, set_up_users, [
+    :untested("/_calls/account/join"),  // It refuses everyone, as account.tests shows.
     :shared("/_calls/reset/*"),
     :shared_reply("/_calls/next_run/draft /_calls/runs/list"),
     :shared("/_calls/runs/one"),
@@ -101,6 +103,7 @@ test "a researcher can't tell why another's project is on hold" with scenarios {
 fn pry(outsider: TestClient) {
   for (name, sender) in [("cy", copy outsider), ("di", anonymous())] {
     _ = joined(name)
+    _ = sender.post_call(Server.account.join("Ann", "ann@example.com", "a-password", none))
     since = checkpoint()
     sender.send(Server.reset.send_link("{name}@example.com"))
     sender.send(Server.reset.set_password(mailed_code(name, since), "a-new-password"))
