@@ -1,10 +1,10 @@
 import calls { Seen }
 import test_tabs { css }
-import server/scenarios { wait }
+import server/scenarios { kill, start, wait }
 import ./account { joined, signed_in }
 import ./main { play, rows, stats, widths }
 import ./next_run { million, place_run }
-import ./projects { add_project, resize_to }
+import ./projects { add_project, resize_to, seen_request }
 import ./results { lab_with_a_run, record_run, recorded_lab }
 
 test "a run shows each project's share of the pool, and can be taken back"
@@ -33,6 +33,36 @@ test "a run shows each project's share of the pool, and can be taken back"
       "P2 Mammoth bo | 2. Requested Mar 1, 2027 | 60M | 60M",
     ]
     resize_to(ann, bear, 10 * million)
+  })
+}
+
+test "a request stays locked when its run is taken back, and its screen says why"
+    with scenarios, test_tabs {
+  play(() => {
+    (ann, admin) = (joined("ann"), signed_in("admin"))
+    (bear, wolf) =
+      (add_project(ann, "Cave bear", 20 * million), add_project(ann, "Wolf", 10 * million))
+    run = admin.send(Server.runs.one(place_run(admin, 20 * million)))
+    admin.send(Server.runs.take_back(Seen.of(run.id)))
+    if each(false, true) {
+      kill()
+      start([])
+    }
+
+    expect resize_to(ann, bear, 5 * million) fails e and e.message.contains("can't go below 20M")
+    expect ann.send(Server.projects.withdraw(seen_request(ann, bear))) fails e
+      and e.message.contains("can't be withdrawn")
+    tab = ann.open_tab("/projects/{bear}")
+    expect tab.texts(css(".locked")) == [
+      "This request has been placed in a run, so it can't be reduced or withdrawn. That holds even if the run was taken back.",
+    ]
+    expect tab.texts(css("main header button")) == ["Edit details", "Ask for more"]
+    resize_to(ann, bear, 25 * million)
+
+    tab.visit("/projects/{wolf}")
+    expect tab.count(css(".locked")) == 0
+    resize_to(ann, wolf, 5 * million)
+    ann.send(Server.projects.withdraw(seen_request(ann, wolf)))
   })
 }
 
