@@ -20,7 +20,12 @@ type Ticket = (Int, Int)
 
 type Event = asked(total: Int, step: Int) | ran(run: Int, planned: Int, received: Int)
 
-data Account { history: List<Event>, on_machine: Int = 0, is_held: Bool = false }
+data Account {
+  history: List<Event>,
+  on_machine: Int = 0,
+  is_held: Bool = false,
+  was_placed: Bool = false,
+}
 
 // `billed` has the reads that each run charged for.
 data Standing {
@@ -119,8 +124,7 @@ fn Lab.add(edit self, total: Int, step: Int) {
 
 fn Lab.resize(edit self, index: Int, total: Int, step: Int) {
   standing = replay(@accounts[index])
-  was_placed = @accounts[index].on_machine > 0 or standing.billed.size > 0
-  if was_placed and total < standing.requested {
+  if @accounts[index].was_placed and total < standing.requested {
     expect resize_to(@ann, index + 1, total) fails e and e.message.contains("can't go below")
   } else {
     resize_to(@ann, index + 1, total)
@@ -133,7 +137,10 @@ fn Lab.place(edit self, capacity: Int) {
   if queue.is_empty() { return }
   _ = place_run(@admin, capacity)
   @capacities.push(capacity)
-  for (_, project) in queue[..min(capacity, queue.size)] { @accounts[project - 1].on_machine += 1 }
+  for (_, project) in queue[..min(capacity, queue.size)] {
+    @accounts[project - 1].on_machine += 1
+    @accounts[project - 1].was_placed = true
+  }
 }
 
 fn Lab.take_back(edit self) {

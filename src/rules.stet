@@ -54,11 +54,13 @@ pub fn leaves_holds_alone(before: State, after: State) -> Bool {
 
 // ## Requests and the queue
 
+// It also has to stay placed, or it could be reduced by the next change.
 pub fn never_reduced(before: State, after: State) -> Bool {
   after.requests.all_changes(before.requests, (_, old_row, new_row) => {
     previous = old_row else return true
     is_placed = previous.placement is not none or previous.deliveries.size > 0
-    not is_placed or (new_row is some(current) and current.reads >= previous.reads)
+    not is_placed
+      or (new_row is some(current) and current.reads >= previous.reads and current.was_placed())
   })
 }
 
