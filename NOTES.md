@@ -10,10 +10,6 @@
    with a reason that its researcher sees. That's the one exception to "older shortfalls come first".
 3. **Does a raise inherit a shortfall's first claim?** We say no, or anyone who was one read short
    could take the whole next run.
-4. **Is a request free to be reduced again if its run is taken back?** We say yes, if it has been in
-   no other run, since taking a run back undoes the placing. But a run's size can only be mended by
-   taking it back, and until it's placed again its researchers can reduce or withdraw. Read
-   strictly, the brief would keep those requests locked.
 6. **Should a wrong count be correctable once its project is in a later run?** For now it isn't,
    since that run was planned and billed from it. If 12M was typed for 1.2M, the project then pays
    for good for reads that it never got, and they're never made up. A project that fell short is
@@ -38,8 +34,8 @@
 - What's outstanding for a project is exactly its request minus its deliveries, and never below zero.
 - Shortfalls come before new requests, and older shortfalls before newer ones, unless they're on hold.
 - A run is never planned for more reads than it holds, nor a project for more than is outstanding.
-- Nobody can reduce or withdraw a request once a technician has placed it in a run, unless that run
-  is taken back.
+- Nobody can reduce or withdraw a request once a technician has placed it in a run, even if that run
+  is taken back. Runs that an earlier release took back lock nothing.
 
 **People**
 - A visitor sees nothing until they sign in, and can't create an account. The lab is invitation

@@ -31,7 +31,7 @@ The server is in src/, the page in site/, and what both use in share/. Start wit
 - A run is never overfilled, and has no room to spare while a project that isn't on hold waits. No project is planned for more than is outstanding, or is placed while it's on hold. A run can't be placed while the latest one is on the machine. The queue as the screen lists it, and the order of a run's projects, are only tested.
 
 **People**
-- No call can reduce or withdraw a request that's on the machine or has been in a recorded run, change someone else's project or request, or use a project's code again. Only a technician's can change a run, a delivery or a hold, except that withdrawing a project removes its hold.
+- No call can reduce or withdraw a request that has been placed, even in a run that was then taken back, change someone else's project or request, or use a project's code again. Only a technician's can change a run, a delivery or a hold, except that withdrawing a project removes its hold.
 - For a researcher, no query's reply or refusal depends on who someone else's project belongs to, its name, grant or notes, or why it's on hold. That covers the nine queries listed in src/privacy.stet, which are all that read projects or runs today. It says nothing of timing, and a mutation's reply is only tested.
 
 **Where the proofs stop.** They are about calls that return, so that a valid call is accepted is mostly only tested. They end at what the server sends, and cover none of the page. They take Stet's own libraries on trust, such as those that store rows and sign people in. The proofs about recording and correcting rely on runs and requests agreeing, which those two calls check first. A rule about changes says nothing of rows that another release saved, though `State.invariants` tests those at a start.

@@ -32,6 +32,7 @@ pub data Request {
   earlier: List<Ask> = [],
   placement: Placement? = none,
   deliveries: List<Delivery> = [],  // oldest first
+  was_taken_back: Bool = false,  // whether it has been in a run that was taken back
 }
   // No project pays for reads that it didn't request.
   where deliveries.sum(delivery => delivery.billed()) <= reads
@@ -59,7 +60,9 @@ pub spec fn Request.unplaced(self) -> Int {
   max(0, @reads - @deliveries.sum(delivery => delivery.received) - (@placement?.planned else 0))
 }
 
-pub fn Request.was_placed(self) -> Bool { @placement is not none or not @deliveries.is_empty() }
+pub fn Request.was_placed(self) -> Bool {
+  @placement is not none or not @deliveries.is_empty() or @was_taken_back
+}
 
 pub fn Request.delivery_in(self, run: Int) -> Delivery? {
   claim match result {
@@ -113,6 +116,7 @@ pub fn Request.resized(self, total: SomeReads, now: Stamp) -> Request? {
     changed.reads == total
       and identical(changed.placement, @placement)
       and identical(changed.deliveries, @deliveries)
+      and changed.was_taken_back == @was_taken_back
   }
 
   claim if @plans_fit() and result is some(changed) { changed.plans_fit() }
@@ -144,6 +148,7 @@ spec fn Request.asks_the_same_as(self, was: Request) -> Bool {
     and identical(@asked_at, was.asked_at)
     and @turn == was.turn
     and identical(@earlier, was.earlier)
+    and @was_taken_back == was.was_taken_back
     and (@is_sound() or not was.is_sound())
     and (@plans_fit() or not was.plans_fit())
 }

@@ -169,7 +169,8 @@ export query one(user: User, db: State, number: Int) -> RunReport {
   }
 }
 
-// For a run that was placed by mistake, or never started. Everyone gets their old place back.
+// For a run that was placed by mistake, or never started. Everyone gets their old place back, and
+// their requests stay locked.
 export mutation take_back(_: Staff, edit db: State, seen: Seen<RunId>) {
   number = seen.value.number
   run = find(db, number)
@@ -181,7 +182,11 @@ export mutation take_back(_: Staff, edit db: State, seen: Seen<RunId>) {
   for project in run.projects {
     invariant rules.only_placements_differ(old db, db)
 
-    db.requests.put(project, Request { ..db.request_of(project), placement: none })
+    db.requests.put(project, Request {
+      ..db.request_of(project),
+      placement: none,
+      was_taken_back: true,
+    })
   }
 
   db.runs.remove(number)

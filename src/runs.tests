@@ -32,7 +32,7 @@ test "a run shows each project's share of the pool, and can be taken back"
       "P1 Cave bear ann | 1. Requested Mar 1, 2027 | 30M | 30M",
       "P2 Mammoth bo | 2. Requested Mar 1, 2027 | 60M | 60M",
     ]
-    resize_to(ann, bear, 10 * million)
+    expect resize_to(ann, bear, 10 * million) fails e and e.message.contains("can't go below")
   })
 }
 

@@ -128,6 +128,17 @@ test "a request that has been placed isn't reduced or withdrawn" {
     .contains("isn't reduced")
 }
 
+test "a request stays placed once its run is taken back" {
+  var taken_back = sample_state()
+  taken_back.requests.put(1, Request { ..asking(50), was_taken_back: true })
+  rule = "isn't reduced"
+  expect broken_from(taken_back, "ann", db => resize(edit db, 1, 51)) == ""
+  expect broken_from(taken_back, "ann", db => force_reads(edit db, 1, 49)).contains(rule)
+  expect broken_from(taken_back, "ann", db => force_withdrawal(edit db, 1)).contains(rule)
+  expect broken_from(each(taken_back, sequencing()), "tess", db => db.requests.put(1, asking(50)))
+    .contains(rule)
+}
+
 test "reads wait from when they were asked for" {
   rule = "when they were asked for"
   expect broken_rule("ann", db => force_project(edit db, 3, asking(5, on_day: 4))) == ""
@@ -267,7 +278,8 @@ test "a project that's on hold isn't placed" {
 
 test "runs and requests agree" {
   expect broken_from(sequencing(), "tess", db => db.runs.remove(1)).contains("agree")
-  expect broken_from(sequencing(), "tess", db => db.requests.put(1, asking(50))).contains("agree")
+  unplaced = Request { ..asking(50), was_taken_back: true }
+  expect broken_from(sequencing(), "tess", db => db.requests.put(1, unplaced)).contains("agree")
   expect broken_rule("tess", db => force_placement(edit db, 1, 7, 50)).contains("agree")
 
   var twice = sample_state()
@@ -321,7 +333,8 @@ test "a recorded run changes only by a correction" {
     .contains(rule)
   expect broken_from(recorded(), "tess", db => force_count(edit db, 1, 25)).contains(rule)
   expect broken_from(recorded(), "tess", db => db.runs.remove(1)).contains(rule)
-  expect broken_from(recorded(), "tess", db => db.requests.put(1, asking(50))).contains(rule)
+  undelivered = Request { ..asking(50), was_taken_back: true }
+  expect broken_from(recorded(), "tess", db => db.requests.put(1, undelivered)).contains(rule)
 
   var placed_again = recorded()
   force_run(edit placed_again, 2, [(1, 30), (2, 50)])

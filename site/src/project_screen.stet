@@ -54,6 +54,11 @@ view ProjectScreen(number: Int) at "/projects/{number}" in Shell {
     <ProgressBar progress={@progress}/>
     <ProgressLegend progress={@progress}/>
     <Outlook draft={@draft} project={number}/>
+    if @project.was_placed {
+      <p class="muted locked">
+        "This request has been placed in a run, so it can't be reduced or withdrawn. That holds even if the run was taken back."
+      </p>
+    }
   </section>
   if not @history.is_empty() {
     <section><h2>"Runs so far"</h2><ProjectRuns bills={@history}/></section>

@@ -80,7 +80,7 @@ view TakeBackButton(report: RunReport) {
     on.click={
       if await dialog.confirm(
         "Take back run {report.id.number}?",
-        detail: "Do this only if it was never sequenced. Every project gets its place in the queue back.",
+        detail: "Do this only if it was never sequenced. Every project gets its place in the queue back, and its request stays locked.",
         accept: "Take it back",
         is_destructive: true,
       ) {
