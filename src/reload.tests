@@ -1,7 +1,8 @@
 // What the results form brings back when it's reloaded, and what it mustn't.
 import calls { Seen }
 import test_tabs { BrowserTab, css }
-import server/scenarios { TestClient }
+import server/scenarios { TestClient, move_clock }
+import ../share/billing { Figures }
 import ./main { play, rows, stats }
 import ./next_run { million, place_run }
 import ./results { lab_with_a_run, seen_basis }
@@ -45,6 +46,93 @@ test "a reload brings back the cost, a report's counts and the tick, for that pl
 
     place_again(admin)
     tab.reload()
+    expect figures_shown(tab) == ["", "", "", "", ""]
+  })
+}
+
+const poor = Figures { cost: 900, received: [1_000, 2_000, 3_000] }
+
+fn save(technician: TestClient, figures: Figures) {
+  seen = seen_basis(technician, 1)
+  if seen.value.saved is none {
+    technician.send(Server.results.record(seen, figures))
+  } else {
+    technician.send(Server.results.correct(seen, figures, "A typo"))
+  }
+}
+
+// Begins to record or correct run 1, and returns the technician and their tab.
+fn form_with_work(is_correction: Bool) -> (TestClient, BrowserTab) {
+  admin = lab_with_a_run().2
+  if is_correction { save(admin, poor) }
+  tab = admin.open_tab("/runs/1/results")
+  tab.type("Cost of the run (EUR)", "1,000")
+  for code in ["P1", "P2", "P3"] { tab.type("Reads for {code}", "5M") }
+  (admin, tab)
+}
+
+test "whatever has been entered is back after each reload, even if it can't be saved yet"
+    with scenarios, test_tabs {
+  set_time_limit(2m)
+  is_correction = each(false, true)
+  play(() => {
+    tab = form_with_work(is_correction).1
+    tab.click(lab_pays)
+    if is_correction { tab.type("What was wrong?", "A lane was missed") }
+    for (label, text) in [
+      ("Unassigned and control reads", "2M"),
+      ("Reads for P2", "1,5"),
+      ("Cost of the run (EUR)", ""),
+    ] {
+      tab.type(label, text)
+      before = figures_shown(tab)
+      tab.reload()
+      expect figures_shown(tab) == before
+    }
+
+    tab.type("Reads for P2", "1.5M")
+    tab.type("Cost of the run (EUR)", "1000")
+    expect tab.is_checked(lab_pays)
+    tab.click(if is_correction { "Save the correction" } else { "Record and bill" })
+    expect stats(tab)[2] == "Projects pay €115.00"
+    expect tab.is_visible("A lane was missed") == is_correction
+  })
+}
+
+test "work is never brought back over what someone has saved since, even the same figures"
+    with scenarios, test_tabs {
+  set_time_limit(2m)
+  is_correction = each(false, true)
+  play(() => {
+    (admin, tab) = form_with_work(is_correction)
+    save(admin, Figures { ..poor, cost: 800 })
+    save(admin, poor)
+    tab.reload()
+    expect figures_shown(tab) == ["900.00", "1,000", "2,000", "3,000", "0"]
+  })
+}
+
+test "work isn't brought back for another placing, even one with the same time"
+    with scenarios, test_tabs {
+  play(() => {
+    admin = lab_with_a_run().2
+
+    // The store's clock stands still through a short step back.
+    move_clock(-50s)
+    place_again(admin)
+    tab = admin.open_tab("/runs/1/results")
+    tab.type("Cost of the run (EUR)", "1000")
+    place_again(admin)
+    tab.reload()
+    expect figures_shown(tab) == ["", "", "", "", ""]
+  })
+}
+
+test "work that was canceled isn't brought back" with scenarios, test_tabs {
+  play(() => {
+    tab = form_with_work(is_correction: false).1
+    tab.click("Cancel")
+    tab.click("Record results")
     expect figures_shown(tab) == ["", "", "", "", ""]
   })
 }
