@@ -81,6 +81,9 @@
   is. Lanes and libraries are added up, and every other sample counts as unassigned. Reading one
   replaces every count that isn't locked, and blanks that of a project which it leaves out. Several
   files at once are refused.
+- What's entered in the results form is kept on that device until it's saved, canceled or
+  discarded. It comes back only for the same placing of the same run, and only if nobody has saved
+  that run's figures since.
 - A count can be typed as 12,500,000 or 12.5M. One that could be misread, such as 1.500, is refused.
   Before k, M or B a point is always a decimal point, so 1.500M is a million and a half.
 - A short count on a screen is rounded down. If that hides any digits, it shows in full when it's

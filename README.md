@@ -43,7 +43,7 @@ Four things aren't proved, but the server refuses to save anything that breaks t
 Everything else, including every screen, the preview of the bills, reading reports, the downloads and accounts. src/model.tests plays random work on the server and on a slow model, and compares the queue and the bills after each step. src/access.tests tries each route as another user, and plays scenes that differ only in a secret. src/together.tests has races, lost replies, strangers and a power cut, though each race is tried in only about a dozen orders. The reports in the tests are written by hand in BCL Convert's layout, and none came from a sequencer.
 
 ## Stet's page parts
-The page uses the look, data_table, uploads, icons, dialog, toasts and tooltips. It leaves out three that might seem to fit:
+The page uses the look, data_table, uploads, icons, dialog, drafts, toasts and tooltips. It leaves out three that might seem to fit:
 - sortable, since nobody may reorder the queue.
 - data_table's grid, for entering counts. It checks each edit against the row's type, and these counts may be typed as 12.5M and are saved all at once, so they're plain fields in a data table.
 - diff_view, for corrections, which change a few numbers and not a text.

@@ -116,12 +116,14 @@ export mutation place(
     db.requests.put(share.project, Request { ..db.request_of(share.project), placement })
   }
 
+  turn = db.take_turn(tx.now).turn
   db.runs.insert(plan.number, Run {
     name,
     capacity: plan.capacity,
     projects: plan.shares.map(share => share.project),
     placed_at: tx.now,
     placed_by: tx.user_id,
+    turn,
   })
 
   plan.number

@@ -21,7 +21,8 @@ pub data SheetLine { index: Size, project: Label, planned: Int, is_locked: Bool 
 
 pub SheetLine is fields.Fields
 
-pub data Sheet { basis: Basis, capacity: Reads, lines: List<SheetLine> }
+// `times_saved` counts the times that these figures have been recorded or corrected.
+pub data Sheet { basis: Basis, times_saved: Int, capacity: Reads, lines: List<SheetLine> }
 
 export query sheet(user: User, db: State, number: Int) -> Sheet {
   access.check_may_record(user)
@@ -37,11 +38,12 @@ export query sheet(user: User, db: State, number: Int) -> Sheet {
     })
   }
 
-  Sheet { basis: basis_of(db, number, run), capacity: run.capacity, lines }
+  times_saved = run.results.map(results => 1 + results.corrections.size) else 0
+  Sheet { basis: basis_of(db, number, run), times_saved, capacity: run.capacity, lines }
 }
 
 fn basis_of(db: State, number: Int, run: Run) -> Basis {
-  id = RunId { number, placed_at: run.placed_at }
+  id = RunId(number, run)
   terms = run.results?.terms else {
     owed = run.projects.map(project => db.request_of(project).outstanding())
     return Basis { run: id, owed, saved: none }

@@ -34,6 +34,7 @@ pub data Run {
   placed_at: Moment,
   placed_by: Text,
   results: Results? = none,
+  turn: Int = 0,  // tells apart two placings, which `placed_at` doesn't if the clock is set back
 }
 
 pub fn Run.is_on_machine(self) -> Bool { @results is none }

@@ -49,7 +49,11 @@ pub Charge is fields.Fields
 pub Share is fields.Fields
 
 // Tells a run from a later one that has its number because it was taken back.
-pub data RunId { number: Int, placed_at: Moment }
+pub data RunId { number: Int, placed_at: Moment, turn: Int = 0 }
+
+pub fn RunId.new(number: Int, run: Run) -> RunId {
+  RunId { number, placed_at: run.placed_at, turn: run.turn }
+}
 
 // A correction, with the name of the technician who made it.
 pub data Amendment { at: Moment, by: Text, reason: Text, changes: List<Change> }
@@ -154,7 +158,7 @@ export query one(user: User, db: State, number: Int) -> RunReport {
 
   run = find(db, number)
   RunReport {
-    id: RunId { number, placed_at: run.placed_at },
+    id: RunId(number, run),
     summary: summarize(db, number, run),
     placed_by: account.name_of(db, run.placed_by),
     shares: shares_of(db, user, number, run),
@@ -174,7 +178,7 @@ export query one(user: User, db: State, number: Int) -> RunReport {
 export mutation take_back(_: Staff, edit db: State, seen: Seen<RunId>) {
   number = seen.value.number
   run = find(db, number)
-  seen.check_unchanged(RunId { number, placed_at: run.placed_at })
+  seen.check_unchanged(RunId(number, run))
   if not run.is_on_machine() {
     fail calls.invalid("Run {number} has been recorded, so it can't be taken back.")
   }

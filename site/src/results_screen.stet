@@ -1,6 +1,8 @@
 // Where a technician enters or corrects a run's results, and sees the bills before anyone gets
 // them.
 import calls
+import drafts
+import editing { Draft }
 import router
 import extra/data_table { column }
 import widgets/toasts
@@ -13,7 +15,7 @@ import ./figures { Amount, AmountStat, Count, Outcome, ProjectLabel, ReadsStat }
 import ./layout { Field, Shell }
 import ./list_table { ListTable }
 import ./report_drop { ReportDrop }
-import ./typed_results { Typed }
+import ./typed_results { Typed, fill_from }
 
 view ResultsScreen(number: Int) at "/runs/{number}/results" in Shell {
   live sheet = await Server.results.sheet(number)
@@ -22,22 +24,23 @@ view ResultsScreen(number: Int) at "/runs/{number}/results" in Shell {
   <title>"Results of run {number}"</title>
   <ResultsForm
     sheet={@sheet}
-    key="{@sheet.basis.run.placed_at.ms()} {@restarts}"
+    key="{@sheet.basis.run.turn} {@restarts}"
     on.restart={@restarts += 1}
   />
 }
 
 view ResultsForm(sheet: Sheet, on.restart) {
-  var typed = Typed(sheet)
-  var began_from = sheet.basis.saved
+  var began_from = sheet
+  var draft = Draft.of(Typed(@began_from))
+  live typed = @draft.value() else panic("any text fits")
   live number = sheet.basis.run.number
   live decision = calls.deciding_on(sheet.basis)
   live bills = @typed.preview(sheet)
-  live is_correction = @began_from is not none
+  live is_correction = @began_from.basis.saved is not none
 
   // Saving now would undo what another technician has saved.
   live is_overtaken =
-    sheet.basis.saved != @began_from and sheet.basis.saved != @typed.figures_if_right(sheet)
+    sheet.basis.saved != @began_from.basis.saved and sheet.basis.saved != @typed.figures_if_right(sheet)
 
   <hgroup>
     <h1>"Results of run {@number}"</h1>
@@ -49,53 +52,58 @@ view ResultsForm(sheet: Sheet, on.restart) {
       }
     </p>
   </hgroup>
-  <ReportDrop sheet={sheet} on.report={@typed.fill_from(value, sheet)}/>
+  <ReportDrop sheet={sheet} on.report={fill_from(edit @draft, value, sheet)}/>
   <form
     class="results"
+    edits={edit @draft}
+    key={@number}
     on.submit={
       if @is_correction {
-        await Server.results.correct(@decision.seen, @typed.figures(sheet), form)
+        await Server.results.correct(@decision.seen, @typed.figures(sheet), @typed.why())
         toasts.show("Run {@number} is corrected.", kind: :success)
       } else {
         await Server.results.record(@decision.seen, @typed.figures(sheet))
         toasts.show("Run {@number} is recorded, and its bills are out.", kind: :success)
       }
+      form.reset()
       router.push("/runs/{@number}")
     }
   >
+    // A draft comes back only under its own name, so not for another placing or after a save.
+    <drafts.Autosave name="results {sheet.basis.run.turn} {@began_from.times_saved}"/>
     <div class="columns">
       <Field
         label="Cost of the run ({money.currency})"
         name="cost"
-        value={edit @typed.cost}
+        value={edit @draft.cost}
         inputmode="decimal"
         autocomplete="off"
       />
       <Field
         label="Unassigned and control reads"
         name="unassigned"
-        value={edit @typed.unassigned}
+        value={edit @draft.unassigned}
         placeholder="0"
         autocomplete="off"
       />
     </div>
-    <CountsTable sheet={sheet} bills={@bills} received={edit @typed.received}/>
+    <CountsTable sheet={sheet} bills={@bills} received={edit @draft.received}/>
     if @bills is some(split) {
       if split.total_reads < sheet.capacity or @typed.lab_pays_missing {
         <LowYield
           total_reads={split.total_reads}
           capacity={sheet.capacity}
-          lab_pays={edit @typed.lab_pays_missing}
+          lab_pays={edit @draft.lab_pays_missing}
         />
       }
       <Totals split={split}/>
     } else {
       <p class="muted">"The bills will show here once the cost and every count are in."</p>
     }
-    if @is_correction { <ReasonField/> }
+    if @is_correction { <ReasonField reason={edit @draft.reason}/> }
     if @is_overtaken { <Overtaken on.restart={on.restart()}/> }
     <footer>
-      <button type="button" on.click={router.push("/runs/{@number}")}>"Cancel"</button>
+      <button type="button" on.click={form.reset(); router.push("/runs/{@number}")}>"Cancel"</button>
       <button class="primary" disabled={@is_overtaken}>
         if @is_correction { "Save the correction" } else { "Record and bill" }
       </button>
@@ -103,11 +111,11 @@ view ResultsForm(sheet: Sheet, on.restart) {
   </form>
 }
 
-view ReasonField() {
+view ReasonField(edit reason: Draft<Text>) {
   <div class="short-form">
     <label>
       "What was wrong?"
-      <input name="reason" aria-label="What was wrong?" autocomplete="off" required/>
+      <input name="reason" value={edit @reason} aria-label="What was wrong?" autocomplete="off" required/>
       <small>"Everyone in the lab can read this, so refer to projects by their codes."</small>
     </label>
   </div>
@@ -120,7 +128,7 @@ view Overtaken(on.restart) {
   </div>
 }
 
-view CountsTable(sheet: Sheet, bills: Split?, edit received: List<Text>) {
+view CountsTable(sheet: Sheet, bills: Split?, edit received: Draft<List<Text>>) {
   live columns = [
     column("project.code", "Project", sortable: false, cell_class: "wrap"),
     column("planned", "Planned", sortable: false),
@@ -144,7 +152,7 @@ view CountsTable(sheet: Sheet, bills: Split?, edit received: List<Text>) {
           />
           if line.is_locked { <small class="muted">"Locked by a later run"</small> }
         </div>
-        "outcome" => if reads.parse(@received[line.index]) is some(count) {
+        "outcome" => if reads.parse(@received[line.index].text()) is some(count) {
           <Outcome planned={line.planned} owed={sheet.basis.owed[line.index]} received={count}/>
         }
         else => if bills is some(split) { <Amount of={split.charges[line.index]}/> }
@@ -153,10 +161,10 @@ view CountsTable(sheet: Sheet, bills: Split?, edit received: List<Text>) {
   </ListTable>
 }
 
-view LowYield(total_reads: Int, capacity: Int, edit lab_pays: Bool) {
+view LowYield(total_reads: Int, capacity: Int, edit lab_pays: Draft<Bool>) {
   live percentage = total_reads * 100 / capacity
 
-  <div class="alert stack" class.warning={@percentage < 80 and not @lab_pays}>
+  <div class="alert stack" class.warning={@percentage < 80 and @lab_pays.value() != true}>
     <p>
       "This run gave {@percentage}% of the {reads.short(capacity)} reads that it should have. The fewer it gave, the more each one costs."
     </p>

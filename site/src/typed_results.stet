@@ -1,5 +1,6 @@
 // What a technician has typed for a run's results, and what the bills would be.
 import calls
+import editing { Draft }
 import ../../share/billing
 import ../../share/billing { Figures, Split, Tally }
 import ../../share/demux_report { Report }
@@ -7,8 +8,9 @@ import ../../share/money
 import ../../share/reads
 import ../../share/reads { Reads }
 import ../../src/results { Sheet, SheetLine }
+import ../../src/run { Reason }
 
-pub data Typed { cost: Text, received: List<Text>, unassigned: Text, lab_pays_missing: Bool }
+pub data Typed { cost: Text, received: List<Text>, unassigned: Text, lab_pays_missing: Bool, reason: Text = "" }
 
 // The fields start with the saved figures, or are blank if there are none yet.
 pub fn Typed.new(sheet: Sheet) -> Typed {
@@ -27,11 +29,11 @@ pub fn Typed.new(sheet: Sheet) -> Typed {
 
 // A project that the report leaves out gets a blank. Its old count could be from another report, or
 // be among this one's unassigned reads.
-pub fn Typed.fill_from(edit self, report: Report, sheet: Sheet) {
-  @unassigned = report.unassigned.with_commas()
+pub fn fill_from(edit draft: Draft<Typed>, report: Report, sheet: Sheet) {
+  draft.unassigned.set(report.unassigned.with_commas())
   for line in sheet.lines {
     if line.is_locked { continue }
-    @received[line.index] = report.received[line.index]?.with_commas() else ""
+    draft.received[line.index].set(report.received[line.index]?.with_commas() else "")
   }
 }
 
@@ -52,6 +54,10 @@ fn count_for(line: SheetLine, text: Str) -> Reads {
     "Enter a count for {line.project.code}, such as 12,483,221 or 0.",
     field: "received[{line.index}]",
   )
+}
+
+pub fn Typed.why(self) -> Reason {
+  Reason.of(@reason) else fail calls.invalid("Say why, in up to 300 characters.", field: "reason")
 }
 
 pub fn Typed.figures_if_right(self, sheet: Sheet) -> Figures? {
