@@ -2,6 +2,7 @@ import calls { Seen }
 import test_tabs { BrowserTab, css }
 import server/scenarios { TestClient, wait }
 import ../share/money { Cost }
+import ../share/reads { short }
 import ./account { joined, signed_in }
 import ./main { play, rows, stats, widths }
 import ./next_run { million, place_run }
@@ -21,6 +22,14 @@ pub fn record_run(technician: TestClient, run: Int, cost: Cost, received: List<R
 pub fn drafted(viewer: TestClient, capacity: Int) -> List<Text> {
   lines = viewer.send(Server.next_run.draft(capacity)).lines
   lines.filter(line => line.planned > 0).map(line => "{line.project.code} {line.planned}")
+}
+
+// The whole queue, as in "P1 8M short from run 1".
+pub fn queue_of(viewer: TestClient) -> List<Text> {
+  viewer.send(Server.next_run.draft(none)).lines.map(line => {
+    why = if line.place is :shortfall(run) { "short from run {run}" } else { "requested" }
+    "{line.project.code} {short(line.reads)} {why}"
+  })
 }
 
 test "shortfalls go into the next run ahead of requests, and older ones first" with scenarios {
@@ -148,7 +157,7 @@ fn correct_run(technician: TestClient, run: Int, figures: Figures) {
   technician.send(Server.results.correct(seen_basis(technician, run), figures, "A typo"))
 }
 
-fn amounts(viewer: TestClient) -> List<Text> {
+pub fn amounts(viewer: TestClient) -> List<Text> {
   viewer.send(Server.bills.list()).map(bill => "{bill.code} {bill.amount}")
 }
 
