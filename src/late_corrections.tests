@@ -1,0 +1,128 @@
+// Correcting a count once its project is in a later run.
+import test_tabs { css }
+import server/scenarios { TestClient }
+import ../share/billing { Figures }
+import ./account { joined, signed_in }
+import ./main { play, rows, stats }
+import ./next_run { million, place_run }
+import ./projects { Details, add_project, resize_to }
+import ./results { amounts, queue_of, record_run, seen_basis }
+import ./runs
+
+// Ann's P1 asks for 20M on grant ERC-1, and Bo's P2 for 100M. Run 1 plans them 20M and 30M, and
+// gives them 12M and 38M. Run 2 plans 8M and 42M, and is on the machine. Returns Ann, Bo and the
+// admin.
+pub fn second_run_placed() -> (TestClient, TestClient, TestClient) {
+  (ann, bo, admin) = (joined("ann"), joined("bo"), signed_in("admin"))
+  _ = ann.send(Server.projects.add(20 * million, Details { name: "Cave bear", grant: "ERC-1" }))
+  _ = add_project(bo, "Mammoth", 100 * million)
+  record_run(admin, place_run(admin, 50 * million), 1_000, [12 * million, 38 * million])
+  _ = place_run(admin, 50 * million)
+  (ann, bo, admin)
+}
+
+pub fn record_second_run(technician: TestClient) {
+  record_run(technician, 2, 1_000, [10 * million, 40 * million])
+}
+
+fn correct_p1(technician: TestClient, millions: Int) {
+  figures = Figures { cost: 1_000, received: [millions * million, 38 * million] }
+  technician.send(Server.results.correct(seen_basis(technician, 1), figures, "A typo"))
+}
+
+// What the lab pays for each recorded run, and how many corrections that lists, oldest first.
+fn lab_parts(viewer: TestClient) -> List<Text> {
+  viewer.send(Server.runs.list()).reversed().filter_map(run => {
+    corrections = viewer.send(Server.runs.one(run.number)).corrections
+    "{try run.totals?.lab_pays} after {corrections.size}"
+  })
+}
+
+// Corrects P1's 12M in run 1 to 2M, and back again.
+pub fn check_correcting_and_back(technician: TestClient) {
+  (first_bills, first_queue) = (amounts(technician), queue_of(technician))
+  expect first_bills == ["P1 160.00", "P2 800.00", "P1 240.00", "P2 760.00"]
+  correct_p1(technician, 2)
+  expect amounts(technician) == ["P1 200.00", "P2 800.00", "P1 50.00", "P2 950.00"]
+  expect lab_parts(technician) == ["0.00 after 1", "0.00 after 1"]
+  expect queue_of(technician)
+    == ["P1 8M short from run 1", "P2 2M short from run 2", "P2 20M requested"]
+
+  correct_p1(technician, 12)
+  expect (amounts(technician), queue_of(technician)) == (first_bills, first_queue)
+  expect lab_parts(technician) == ["0.00 after 2", "40.00 after 2"]
+}
+
+test "a count is corrected after the next run, and corrected back" with scenarios {
+  play(() => {
+    admin = second_run_placed().2
+    record_second_run(admin)
+    check_correcting_and_back(admin)
+  })
+}
+
+test "a later bill goes by the request when it was recorded, and not by a raise since"
+    with scenarios {
+  play(() => {
+    (ann, _, admin) = second_run_placed()
+    record_second_run(admin)
+    resize_to(ann, 1, 40 * million)
+    correct_p1(admin, 22)
+    expect amounts(admin) == ["P1 0.00", "P2 800.00", "P1 333.33", "P2 633.33"]
+    expect lab_parts(admin) == ["33.34 after 1", "200.00 after 1"]
+    expect queue_of(ann) == ["P2 2M short from run 2", "P2 20M requested", "P1 8M requested"]
+  })
+}
+
+test "the run on the machine keeps its plan, even for more than is now outstanding"
+    with scenarios, test_tabs {
+  play(() => {
+    (ann, _, admin) = second_run_placed()
+    correct_p1(admin, 18)
+    expect amounts(admin) == ["P1 321.42", "P2 678.57"]
+    expect ann.send(Server.runs.one(2)).shares.map(it => it.planned) == [8 * million, 42 * million]
+    expect queue_of(ann) == ["P2 20M requested"]
+    tab = ann.open_tab("/projects/1")
+    expect stats(tab)[2] == "Outstanding 2M"
+    expect tab.texts(css(".legend li")) == ["Delivered 18M", "On the machine 2M"]
+
+    record_second_run(admin)
+    expect amounts(admin)[..2] == ["P1 40.00", "P2 800.00"]
+    expect lab_parts(admin) == ["0.01 after 1", "160.00 after 0"]
+  })
+}
+
+test "a later run says who corrected which count, when and why" with scenarios, test_tabs {
+  play(() => {
+    (_, bo, admin) = second_run_placed()
+    record_second_run(admin)
+    office = admin.open_tab("/runs/1/results")
+    office.type("Reads for P1", "2M")
+    office.type("What was wrong?", "I typed 12M for 2M")
+    office.click("Save the correction")
+    expect bo.open_tab("/runs/2").texts(css(".corrections :is(strong, p, small)")) == [
+      "I typed 12M for 2M",
+      "P1's bill was worked out again, since its count in run 1 was corrected.",
+      "Admin, Mar 1, 2027",
+    ]
+  })
+}
+
+test "a plan leaves nobody short of reads that they hadn't requested by then"
+    with scenarios, test_tabs {
+  play(() => {
+    (ann, bo, admin) = second_run_placed()
+    record_run(admin, 2, 1_000, [million, 40 * million])
+    resize_to(ann, 1, 40 * million)
+    correct_p1(admin, 17)
+    expect queue_of(ann) == [
+      "P1 2M short from run 1",
+      "P2 2M short from run 2",
+      "P2 20M requested",
+      "P1 20M requested",
+    ]
+    for viewer in [ann, bo] {
+      expect rows(viewer.open_tab("/runs/2"), "Shares")[0].contains("| 8M | 1M | 2M short |")
+    }
+  })
+}
