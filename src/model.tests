@@ -87,6 +87,7 @@ data Lab {
   accounts: List<Account> = [],
   capacities: List<Int> = [],
   deals: List<Deal> = [],
+  corrected: List<Int> = [],  // a run's number for each correction that it lists
 }
 
 fn Lab.is_sequencing(self) -> Bool { @accounts.any(account => account.on_machine > 0) }
@@ -96,7 +97,8 @@ fn Lab.queue(self) -> List<(Ticket, Int)> {
   var waiting = List<(Ticket, Int)>()
   for index, account in @accounts {
     if account.is_held { continue }
-    for ticket in replay(account).tickets[account.on_machine..] {
+    tickets = replay(account).tickets
+    for ticket in tickets[min(account.on_machine, tickets.size)..] {
       waiting.push((ticket, index + 1))
     }
   }
@@ -167,31 +169,39 @@ fn Lab.record(edit self, counts: [Reads], deal: Deal) {
   }
 }
 
-// Adds `change` to the project's latest count, if it has one and that's allowed.
-fn Lab.correct(edit self, index: Int, change: Int) {
-  at = @accounts[index].history.find_last_where(event => event is :ran(_, _, _)) else return
-  :ran(run, planned, received) = copy @accounts[index].history[at] else return
-  if change == 0 or received + change < 0 { return }
-
+// Adds each project's `changes` to its count in any recorded run.
+fn Lab.correct(edit self, run: Int, changes: [Int]) {
   seen = seen_basis(@admin, run)
-  var figures = copy seen.value.saved else panic("that run is recorded")
-  figures.received[@projects_in(run).find(index + 1) else panic("it was in it")] = received + change
-  correcting = Server.results.correct(seen, figures, "A typo")
-  if @accounts[index].on_machine > 0 {
-    expect @admin.send(correcting) fails e and e.message.contains("later run")
-  } else {
-    @admin.send(correcting)
-    @accounts[index].history[at] = :ran(run, planned, received + change)
+  var received = List<Reads>(), rebilled = Set<Int>()
+  for project in @projects_in(run) {
+    edit account = @accounts[project - 1]
+    billed_before = replay(account).billed
+    for edit event in account.history {
+      if event is :ran(it, planned, count) and it == run {
+        corrected = max(0, count + changes[project - 1])
+        received.push(corrected)
+        event = :ran(run, planned, corrected)
+      }
+    }
+
+    for other, billed in replay(account).billed {
+      if billed_before.get(other) != billed { rebilled.add(other) }
+    }
   }
+
+  if seen.value.saved?.received == received { return }
+  @admin.send(Server.results.correct(seen, @deals[run - 1].with_counts(received), "A typo"))
+  rebilled.add(run)
+  @corrected.extend(rebilled.keys())
 }
 
-// The rest of a run's figures can be corrected at any time.
 fn Lab.correct_deal(edit self, run: Int, deal: Deal) {
   if deal == @deals[run - 1] { return }
   seen = seen_basis(@admin, run)
   received = seen.value.saved?.received else panic("that run is recorded")
   @admin.send(Server.results.correct(seen, deal.with_counts(received), "A typo"))
   @deals[run - 1] = deal
+  @corrected.push(run)
 }
 
 fn Lab.hold_or_release(edit self, index: Int) {
@@ -231,6 +241,8 @@ fn Lab.compare(self) {
     charged = bills.filter(bill => bill.run == run.number).sum(bill => bill.amount.units)
     expect run.totals.map(it => (it.projects_pay.units, it.lab_pays.units))
       == @deals.get(run.number - 1).map(deal => (charged, deal.cents - charged))
+    expect @ann.send(Server.runs.one(run.number)).corrections.size
+      == @corrected.count(it => it == run.number)
   }
 }
 
@@ -254,7 +266,10 @@ test "the queue, what's outstanding and the bills agree with a model" (seed: u16
           total = replay(lab.accounts[index]).requested + dice.below(16) - 4
           lab.resize(index, max(1, total), step)
         }
-        3..=4 => lab.correct(index, dice.below(11) - 5)
+        3..=4 => if not lab.deals.is_empty() {
+          changes = List.filled_by(4, _ => dice.below(2) * (dice.below(21) - 8))
+          lab.correct(1 + dice.below(lab.deals.size), changes)
+        }
         5 => lab.hold_or_release(index)
         6 => if lab.is_sequencing() {
           lab.take_back()
