@@ -31,6 +31,8 @@ view ResultsScreen(number: Int) at "/runs/{number}/results" in Shell {
 
 view ResultsForm(sheet: Sheet, on.restart) {
   var began_from = sheet
+
+  // allow(unchecked-edit): each save takes a Seen of the figures, and `is_overtaken` stops a late one.
   var draft = Draft.of(Typed(@began_from))
   live typed = @draft.value() else panic("any text fits")
   live number = sheet.basis.run.number
@@ -39,8 +41,8 @@ view ResultsForm(sheet: Sheet, on.restart) {
   live is_correction = @began_from.basis.saved is not none
 
   // Saving now would undo what another technician has saved.
-  live is_overtaken =
-    sheet.basis.saved != @began_from.basis.saved and sheet.basis.saved != @typed.figures_if_right(sheet)
+  live is_overtaken = sheet.basis.saved != @began_from.basis.saved
+    and sheet.basis.saved != @typed.figures_if_right(sheet)
 
   <hgroup>
     <h1>"Results of run {@number}"</h1>
@@ -103,7 +105,15 @@ view ResultsForm(sheet: Sheet, on.restart) {
     if @is_correction { <ReasonField reason={edit @draft.reason}/> }
     if @is_overtaken { <Overtaken on.restart={on.restart()}/> }
     <footer>
-      <button type="button" on.click={form.reset(); router.push("/runs/{@number}")}>"Cancel"</button>
+      <button
+        type="button"
+        on.click={
+          form.reset()
+          router.push("/runs/{@number}")
+        }
+      >
+        "Cancel"
+      </button>
       <button class="primary" disabled={@is_overtaken}>
         if @is_correction { "Save the correction" } else { "Record and bill" }
       </button>
@@ -115,7 +125,13 @@ view ReasonField(edit reason: Draft<Text>) {
   <div class="short-form">
     <label>
       "What was wrong?"
-      <input name="reason" value={edit @reason} aria-label="What was wrong?" autocomplete="off" required/>
+      <input
+        name="reason"
+        value={edit @reason}
+        aria-label="What was wrong?"
+        autocomplete="off"
+        required
+      />
       <small>"Everyone in the lab can read this, so refer to projects by their codes."</small>
     </label>
   </div>

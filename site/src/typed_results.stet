@@ -10,7 +10,13 @@ import ../../share/reads { Reads }
 import ../../src/results { Sheet, SheetLine }
 import ../../src/run { Reason }
 
-pub data Typed { cost: Text, received: List<Text>, unassigned: Text, lab_pays_missing: Bool, reason: Text = "" }
+pub data Typed {
+  cost: Text,
+  received: List<Text>,
+  unassigned: Text,
+  lab_pays_missing: Bool,
+  reason: Text = "",
+}
 
 // The fields start with the saved figures, or are blank if there are none yet.
 pub fn Typed.new(sheet: Sheet) -> Typed {
