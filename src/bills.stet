@@ -30,13 +30,13 @@ pub Bill is fields.Fields
 
 // Whether a bill's figures are those of its own project, in its own run.
 spec fn is_right(db: State, bill: Bill) -> Bool {
-  (some(run), some(delivery)) =
-    (db.runs.row(bill.run), db.delivery_of(bill.project, bill.run)) else return false
+  (some(run), some(receipt)) =
+    (db.runs.row(bill.run), db.receipt_of(bill.project, bill.run)) else return false
   db.is_due(bill.project, bill.run, run, bill.amount)
-    and bill.planned == delivery.planned
-    and bill.owed == delivery.owed
-    and bill.received == delivery.received
-    and bill.billed == min(delivery.owed, delivery.received)
+    and bill.planned == receipt.planned
+    and bill.owed == receipt.owed
+    and bill.received == receipt.received
+    and bill.billed == min(receipt.owed, receipt.received)
 }
 
 // The newest run comes first.
@@ -98,7 +98,7 @@ export query of_project(user: User, db: State, number: Int) -> List<Bill> {
 
 spec fn is_saved(db: State, part: Part) -> Bool {
   run = db.runs.row(part.run) else return false
-  db.delivery_of(part.project, part.run) == part.delivery
+  db.receipt_of(part.project, part.run) == part.receipt
     and db.is_due(part.project, part.run, run, part.amount)
 }
 
@@ -129,10 +129,10 @@ fn bill_for(db: State, user: User, part: Part) -> Bill? {
     name: project.description.name,
     grant: project.description.grant,
     researcher: account.name_of(db, project.owner_id),
-    planned: part.delivery.planned,
-    owed: part.delivery.owed,
-    received: part.delivery.received,
-    billed: part.delivery.billed(),
+    planned: part.receipt.planned,
+    owed: part.receipt.owed,
+    received: part.receipt.received,
+    billed: part.receipt.billed(),
     amount: part.amount,
   }
 }

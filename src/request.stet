@@ -1,6 +1,8 @@
 // One project's account of reads: what it asked for, where those reads are, and what it was given.
 // It has only numbers, since the queue that everyone sees is made from it.
+import server/store
 import ../share/reads { Reads, SomeReads }
+import ./request_v1 { RequestV1 }
 
 // When some reads were asked for. The queue goes by `turn`, which counts up across the whole lab,
 // since a clock can be set back. Rows that were saved without one have turn 0, and go by `at`.
@@ -14,10 +16,14 @@ pub fn Ask.stamp(self) -> Stamp { Stamp { turn: @turn, at: @at } }
 // The room that a project has in the run that's on the machine.
 pub data Placement { run: Int, planned: SomeReads }
 
-// What a recorded run gave a project. `owed` is what was outstanding just before it.
-pub data Delivery { run: Int, planned: SomeReads, owed: Reads, received: Reads }
+// What a recorded run gave a project. `requested` is its request when that run was first recorded.
+pub data Delivery { run: Int, planned: SomeReads, requested: Reads, received: Reads }
 
-pub fn Delivery.billed(self) -> Reads {
+// A delivery as it's billed. `owed` is what was outstanding just before it. That isn't saved, since
+// it follows from the earlier counts.
+pub data Receipt { planned: SomeReads, owed: Reads, received: Reads }
+
+pub fn Receipt.billed(self) -> Reads {
   claim result <= @received and result <= @owed and (result == @received or result == @owed)
 
   min(@received, @owed)
@@ -32,22 +38,18 @@ pub data Request {
   earlier: List<Ask> = [],
   placement: Placement? = none,
   deliveries: List<Delivery> = [],  // oldest first
-  was_taken_back: Bool = false,  // whether it has been in a run that was taken back
+  was_taken_back: Bool = false,     // whether it has been in a run that was taken back
+} where deliveries.all(delivery => delivery.requested <= reads)
+
+pub Request is store.Row {
+  version = 2
+  fn upgrade(take old: RequestV1) -> Request { old.upgraded() }
 }
-  // No project pays for reads that it didn't request.
-  where deliveries.sum(delivery => delivery.billed()) <= reads
 
 // What it comes to now, and when the last of those reads were asked for.
 pub fn Request.latest(self) -> Ask { Ask { total: @reads, at: @asked_at, turn: @turn } }
 
 pub fn Request.delivered(self) -> Int { @deliveries.sum(delivery => delivery.received) }
-
-pub fn Request.billed(self) -> Int {
-  claim result == @deliveries.sum(delivery => min(delivery.received, delivery.owed))
-  claim result <= @reads and result <= @delivered()
-
-  @deliveries.sum(delivery => delivery.billed())
-}
 
 pub fn Request.outstanding(self) -> Reads {
   claim result == max(0, @reads - @deliveries.sum(delivery => delivery.received))
@@ -73,6 +75,23 @@ pub fn Request.delivery_in(self, run: Int) -> Delivery? {
   @deliveries.first_where(delivery => delivery.run == run)
 }
 
+pub fn Request.receipt_in(self, run: Int) -> Receipt? {
+  index = try @deliveries.find_where(delivery => delivery.run == run)
+  @receipt_at(index)
+}
+
+pub fn Request.receipt_at(self, index: Int) -> Receipt {
+  require 0 <= index < @deliveries.size
+  claim result.planned == @deliveries[index].planned
+    and result.received == @deliveries[index].received
+    and result.owed
+      == max(0, @deliveries[index].requested - @deliveries[..index].sum(it => it.received))
+
+  Delivery { planned, requested, received, .. } = @deliveries[index]
+  delivered_before = @deliveries[..index].sum(delivery => delivery.received)
+  Receipt { planned, owed: max(0, requested - delivered_before), received }
+}
+
 // How many reads a run had room for, which is 0 if this request wasn't in it.
 pub fn Request.planned_in(self, run: Int) -> Int {
   if @placement is some(placement) and placement.run == run { return placement.planned }
@@ -84,12 +103,9 @@ pub fn Request.stamp_of(self, number: Int) -> Stamp {
   (@earlier.first_where(ask => ask.total >= number) else @latest()).stamp()
 }
 
-// The request is larger than it was before any raise, and has room for its latest run to be billed
-// in full, whatever that count is corrected to. `State.invariants` asks this of every saved one.
-pub fn Request.is_sound(self) -> Bool {
-  has_room = @deliveries.last().map(it => @billed() - it.billed() + it.owed <= @reads) else true
-  has_room and @earlier.all(ask => ask.total < @reads)
-}
+// The request is larger than it was before any raise. `State.invariants` asks this of every saved
+// one.
+pub fn Request.is_sound(self) -> Bool { @earlier.all(ask => ask.total < @reads) }
 
 // No run was planned to give it more than was outstanding. `State.invariants` asks this too.
 pub fn Request.plans_fit(self) -> Bool {
@@ -160,7 +176,7 @@ pub spec fn Request.is_delivered(self, was: Request, received: Reads) -> Bool {
     and @placement is none
     and identical(@deliveries, was.deliveries + [added])
     and (added.run, added.planned, added.received) == (placement.run, placement.planned, received)
-    and added.owed == max(0, was.reads - was.deliveries.sum(delivery => delivery.received))
+    and added.requested == was.reads
 }
 
 // The request once the run that it's in has given it `received` reads.
@@ -168,10 +184,10 @@ pub fn Request.with_delivery(self, placement: Placement, received: Reads) -> Req
   claim result.reads == @reads and result.placement is none
   claim if @placement == placement { result.is_delivered(self, received) }
   claim result.deliveries.sum(delivery => delivery.received) == @delivered() + received
-  claim result.billed() == @billed() + min(received, @outstanding())
+  claim result.receipt_at(@deliveries.size).billed() == min(received, @outstanding())
 
   Placement { run, planned } = placement
-  delivery = Delivery { run, planned, owed: @outstanding(), received }
+  delivery = Delivery { run, planned, requested: @reads, received }
   Request { ..self, placement: none, deliveries: @deliveries + [delivery] }
 }
 
@@ -202,17 +218,19 @@ pub fn Request.with_correction(self, received: Reads) -> Request {
   Request { ..self, deliveries }
 }
 
-// The `where` above is a backstop: no delivery, however large, can run into it.
-pub proof fn a_delivery_is_billed_within_the_request(request: Request, received: Reads) {
-  claim request.billed() + min(received, request.outstanding()) <= request.reads
+// The reads that the first `count` deliveries are billed for.
+spec fn Request.billed_for(self, count: Int) -> Int {
+  require 0 <= count <= @deliveries.size
+
+  range_list(0, count).sum(index => @receipt_at(index).billed())
 }
 
-// Nor can any correction.
-pub proof fn a_correction_is_billed_within_the_request(request: Request, received: Reads) {
-  require request.is_sound()
-  claim if request.deliveries.last() is some(latest) {
-    request.deliveries[..request.deliveries.size - 1].sum(earlier => earlier.billed())
-        + min(received, latest.owed)
-      <= request.reads
-  }
+// Whatever its counts are or are corrected to, no project pays for more reads than it requested, or
+// than it received.
+pub proof fn never_overbilled(request: Request, count: Int) {
+  require 0 <= count <= request.deliveries.size
+  claim request.billed_for(count) <= request.reads
+  claim request.billed_for(count) <= request.deliveries[..count].sum(it => it.received)
+
+  if count > 0 { never_overbilled(request, count - 1) }
 }

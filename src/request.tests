@@ -15,17 +15,21 @@ pub fn changed_to(request: Request, total: SomeReads, on_day: Int) -> Request {
   request.resized(total, turn_on(on_day)) else panic("that change was refused")
 }
 
+fn billed(request: Request) -> Int {
+  request.deliveries.sum(delivery => request.receipt_in(delivery.run)?.billed() else 0)
+}
+
 test "what's outstanding is the request minus the deliveries, and never below zero" {
   short = after_run(asking(100), 1, 100, 70)
-  expect (short.delivered(), short.billed(), short.outstanding()) == (70, 70, 30)
+  expect (short.delivered(), billed(short), short.outstanding()) == (70, 70, 30)
   over = after_run(short, 2, 30, 45)
-  expect (over.delivered(), over.billed(), over.outstanding()) == (115, 100, 0)
+  expect (over.delivered(), billed(over), over.outstanding()) == (115, 100, 0)
 }
 
 test "reads beyond the request stay free after a raise, and count as delivered" {
   raised = changed_to(after_run(asking(100), 1, 100, 115), 200, 1)
-  expect (raised.billed(), raised.outstanding()) == (100, 85)
-  expect after_run(raised, 2, 85, 90).billed() == 185
+  expect (billed(raised), raised.outstanding()) == (100, 85)
+  expect billed(after_run(raised, 2, 85, 90)) == 185
 }
 
 test "a request can be reduced only until it's placed" {

@@ -49,15 +49,15 @@ fn basis_of(db: State, number: Int, run: Run) -> Basis {
     return Basis { run: id, owed, saved: none }
   }
 
-  deliveries = db.deliveries_in(number, run)
+  receipts = db.receipts_in(number, run)
   saved = Figures {
     cost: terms.cost,
-    received: deliveries.map(delivery => delivery.received),
+    received: receipts.map(receipt => receipt.received),
     unassigned: terms.unassigned,
     lab_pays_missing: terms.guaranteed > 0,
   }
 
-  Basis { run: id, owed: deliveries.map(delivery => delivery.owed), saved }
+  Basis { run: id, owed: receipts.map(receipt => receipt.owed), saved }
 }
 
 // The invariants rule this panic out. Testing for it here lets the proofs below rely on that.
@@ -78,7 +78,7 @@ spec fn has_figures(db: State, number: Int, figures: Figures) -> Bool {
   run.results?.terms == figures.terms(run.capacity)
     and figures.received.size == run.projects.size
     and every i, project in run.projects {
-      db.delivery_of(project, number)?.received == figures.received[i]
+      db.receipt_of(project, number)?.received == figures.received[i]
     }
 }
 

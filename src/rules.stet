@@ -36,8 +36,9 @@ pub fn leaves_runs_alone(before: State, after: State) -> Bool {
   after.runs.all_changes(before.runs, (_, _, _) => false)
     and after.requests.all_changes(before.requests, (_, old_row, new_row) => {
       match (old_row, new_row) {
-        (some(was), some(now)) =>
-          was.placement == now.placement and was.deliveries == now.deliveries and was.was_taken_back == now.was_taken_back
+        (some(was), some(now)) => was.placement == now.placement
+          and was.deliveries == now.deliveries
+          and was.was_taken_back == now.was_taken_back
         (none, some(now)) => not now.was_placed()
         (some(was), none) => not was.was_placed()
         (none, none) => true
@@ -58,7 +59,8 @@ pub fn leaves_holds_alone(before: State, after: State) -> Bool {
 pub fn never_reduced(before: State, after: State) -> Bool {
   after.requests.all_changes(before.requests, (_, old_row, new_row) => {
     previous = old_row else return true
-    is_placed = previous.placement is not none or previous.deliveries.size > 0 or previous.was_taken_back
+    is_placed =
+      previous.placement is not none or previous.deliveries.size > 0 or previous.was_taken_back
     not is_placed
       or (new_row is some(current) and current.reads >= previous.reads and current.was_placed())
   })
@@ -119,7 +121,11 @@ pub fn plans_fit(before: State, after: State) -> Bool {
 pub spec fn only_placements_differ(before: State, after: State) -> Bool {
   every number: Int {
     match (before.requests.row(number), after.requests.row(number)) {
-      (some(was), some(now)) => identical(now, Request { ..was, placement: now.placement, was_taken_back: now.was_taken_back })
+      (some(was), some(now)) => identical(now, Request {
+        ..was,
+        placement: now.placement,
+        was_taken_back: now.was_taken_back,
+      })
         and (now.was_placed() or not was.was_placed())
         and (now.plans_fit() or not was.plans_fit())
       (none, none) => true
@@ -195,7 +201,7 @@ pub fn bills_only_what_is_owed(before: State, after: State) -> Bool {
     if current.deliveries.size <= previous.deliveries.size { return true }
     added = current.deliveries[previous.deliveries.size]
     current.deliveries.size == previous.deliveries.size + 1
-      and added.owed == previous.outstanding()
+      and added.requested == previous.reads
       and previous.placement == Placement { run: added.run, planned: added.planned }
   })
 }

@@ -96,7 +96,7 @@ fn totals_of(db: State, number: Int, run: Run) -> Totals? {
     total_reads: split.total_reads,
     unassigned: terms.unassigned,
     missing: max(0, terms.guaranteed - split.total_reads),
-    billed_reads: db.deliveries_in(number, run).sum(delivery => delivery.billed()),
+    billed_reads: db.receipts_in(number, run).sum(receipt => receipt.billed()),
     cost: terms.cost,
     per_million: billing.price_per_million(terms.cost, split.priced_reads),
     projects_pay: split.charges.sum(),
@@ -108,11 +108,11 @@ fn totals_of(db: State, number: Int, run: Run) -> Totals? {
 spec fn is_billed_rightly(db: State, user: User, number: Int, run: Run, share: Share) -> Bool {
   project = share.project.number
   if run.results is none or not access.may_see(db, user, project) { return share.bill is none }
-  (some(bill), some(delivery)) = (share.bill, db.delivery_of(project, number)) else return false
+  (some(bill), some(receipt)) = (share.bill, db.receipt_of(project, number)) else return false
   db.is_due(project, number, run, bill.amount)
-    and share.received == Int(delivery.received)
-    and bill.owed == delivery.owed
-    and bill.reads == min(delivery.owed, delivery.received)
+    and share.received == Int(receipt.received)
+    and bill.owed == receipt.owed
+    and bill.reads == min(receipt.owed, receipt.received)
 }
 
 pub fn shares_of(db: State, user: User, number: Int, run: Run) -> List<Share> {
@@ -134,12 +134,12 @@ fn planned_share(db: State, user: User, number: Int, project: Int) -> Share {
 }
 
 fn recorded_share(db: State, user: User, part: Part) -> Share {
-  delivery = part.delivery
-  charge = Charge { owed: delivery.owed, reads: delivery.billed(), amount: part.amount }
+  receipt = part.receipt
+  charge = Charge { owed: receipt.owed, reads: receipt.billed(), amount: part.amount }
   Share {
     project: access.label(db, user, part.project),
-    planned: delivery.planned,
-    received: delivery.received,
+    planned: receipt.planned,
+    received: receipt.received,
     bill: if access.may_see_bills(db, user, part.project) { charge } else { none },
   }
 }

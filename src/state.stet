@@ -9,7 +9,7 @@ import ../share/billing { Split, Tally }
 import ../share/money { Money }
 import ../share/reads { SomeReads }
 import ./queue
-import ./request { Delivery, Request, Stamp }
+import ./request { Receipt, Request, Stamp }
 import ./roles { Role }
 import ./rules
 import ./run { Reason, Run }
@@ -186,32 +186,32 @@ pub fn State.take_turn(edit self, now: Moment) -> Stamp {
   Stamp { turn: @last_turn, at: now }
 }
 
-pub spec fn State.delivery_of(self, project: Int, number: Int) -> Delivery? {
-  (try @requests.row(project)).delivery_in(number)
+pub spec fn State.receipt_of(self, project: Int, number: Int) -> Receipt? {
+  (try @requests.row(project)).receipt_in(number)
 }
 
 // All the reads that a run gave its projects.
 pub spec fn State.received_in(self, number: Int, run: Run) -> Int {
-  run.projects.sum(project => @delivery_of(project, number)?.received else 0)
+  run.projects.sum(project => @receipt_of(project, number)?.received else 0)
 }
 
 // Whether a project owes `amount` for a run, by its own delivery and that run's terms. It's written
 // from NOTES.md, and doesn't use share/billing.stet.
 pub spec fn State.is_due(self, project: Int, number: Int, run: Run, amount: Money) -> Bool {
-  (some(terms), some(delivery)) =
-    (run.results?.terms, @delivery_of(project, number)) else return false
+  (some(terms), some(receipt)) =
+    (run.results?.terms, @receipt_of(project, number)) else return false
   priced_reads = max(1, max(@received_in(number, run) + terms.unassigned, terms.guaranteed))
-  amount.units == terms.cost.units * min(delivery.owed, delivery.received) / priced_reads
+  amount.units == terms.cost.units * min(receipt.owed, receipt.received) / priced_reads
 }
 
 // What a recorded run gave each of its projects, in its order.
-pub fn State.deliveries_in(self, number: Int, run: Run) -> List<Delivery> {
+pub fn State.receipts_in(self, number: Int, run: Run) -> List<Receipt> {
   claim result.size == run.projects.size
-  claim every i, project in run.projects { @delivery_of(project, number) == result[i] }
-  claim result.sum(delivery => delivery.received) == @received_in(number, run)
+  claim every i, project in run.projects { @receipt_of(project, number) == result[i] }
+  claim result.sum(receipt => receipt.received) == @received_in(number, run)
 
   run.projects.map(project => {
-    @request_of(project).delivery_in(number) else panic("runs and requests agree")
+    @request_of(project).receipt_in(number) else panic("runs and requests agree")
   })
 }
 
@@ -228,40 +228,40 @@ pub fn State.bills_for(self, number: Int, run: Run) -> Split? {
   }
 
   terms = try run.results?.terms
-  tallies = @deliveries_in(number, run).map(it => Tally { owed: it.owed, received: it.received })
+  tallies = @receipts_in(number, run).map(it => Tally { owed: it.owed, received: it.received })
   billing.split(terms, tallies)
 }
 
 // One project's part in a recorded run.
-pub data Part { run: Int, recorded_at: Moment, project: Int, delivery: Delivery, amount: Money }
+pub data Part { run: Int, recorded_at: Moment, project: Int, receipt: Receipt, amount: Money }
 
 // In the run's order. There are none while it's on the machine.
 pub fn State.parts_of(self, number: Int, run: Run) -> List<Part> {
   claim result.map(part => part.project) == if run.results is none { [] } else { run.projects }
   claim every part in result {
     part.run == number
-      and @delivery_of(part.project, number) == part.delivery
+      and @receipt_of(part.project, number) == part.receipt
       and @is_due(part.project, number, run, part.amount)
   }
 
   (some(results), some(split)) = (run.results, @bills_for(number, run)) else return []
-  paired(number, results.recorded_at, run.projects, @deliveries_in(number, run), split.charges)
+  paired(number, results.recorded_at, run.projects, @receipts_in(number, run), split.charges)
 }
 
 fn paired(
   run: Int,
   recorded_at: Moment,
   projects: [Int],
-  deliveries: [Delivery],
+  receipts: [Receipt],
   amounts: [Money],
 ) -> List<Part> {
-  require deliveries.size == projects.size and amounts.size == projects.size
+  require receipts.size == projects.size and amounts.size == projects.size
 
   List.filled_by(projects.size, i => Part {
     run,
     recorded_at,
     project: projects[i],
-    delivery: deliveries[i],
+    receipt: receipts[i],
     amount: amounts[i],
   })
 }

@@ -47,10 +47,10 @@ fn force_placement(edit db: State, project: Int, run: Int, planned: Int) {
   })
 }
 
-// Records run 1, in which each project gets 20 reads. The first has `owed` and `planned`.
-fn force_results(edit db: State, owed: Int = 50, planned: Int = 50) {
-  first = Delivery { run: 1, planned, owed, received: 20 }
-  second = Delivery { run: 1, planned: 30, owed: 100, received: 20 }
+// Records run 1, in which each project gets 20 reads. The first has `requested` and `planned`.
+fn force_results(edit db: State, requested: Int = 50, planned: Int = 50) {
+  first = Delivery { run: 1, planned, requested, received: 20 }
+  second = Delivery { run: 1, planned: 30, requested: 100, received: 20 }
   db.requests.put(1, Request { ..asking(50), deliveries: [first] })
   db.requests.put(2, Request { ..asking(100, on_day: 1), deliveries: [second] })
   results = Results { terms: Terms { cost: 100 }, recorded_at: day(3), recorded_by: "tess" }
@@ -215,12 +215,9 @@ fn saved_with(request: Request) -> State {
 }
 
 test "a request's history is sound" {
-  owed_51 = Delivery { run: 1, planned: 50, owed: 51, received: 20 }
   for (request, is_sound) in [
     (Request { ..asking(50), earlier: [Ask { total: 49, at: day(0) }] }, true),
     (Request { ..asking(50), earlier: [Ask { total: 50, at: day(0) }] }, false),
-    (Request { ..asking(51), deliveries: [owed_51] }, true),
-    (Request { ..asking(50), deliveries: [owed_51] }, false),
   ] {
     expect rules.requests_are_sound(State {}, saved_with(request)) == is_sound
   }
@@ -289,7 +286,7 @@ test "runs and requests agree" {
 
 test "a delivery is billed against what was outstanding" {
   expect broken_from(sequencing(), "tess", db => force_results(edit db)) == ""
-  expect broken_from(sequencing(), "tess", db => force_results(edit db, owed: each(49, 51)))
+  expect broken_from(sequencing(), "tess", db => force_results(edit db, requested: 49))
     .contains("what was outstanding")
   expect broken_from(sequencing(), "tess", db => force_results(edit db, planned: 49))
     .contains("what was outstanding")

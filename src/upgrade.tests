@@ -5,7 +5,6 @@
 // Bo's P3 then asked for 5M, was in a run that was taken back, and was put on hold.
 import server/scenarios
 import ./account { signed_in }
-import ./bills
 import ./main { play_on }
 import ./next_run { million }
 import ./projects { resize_to }
