@@ -10,10 +10,6 @@
    with a reason that its researcher sees. That's the one exception to "older shortfalls come first".
 3. **Does a raise inherit a shortfall's first claim?** We say no, or anyone who was one read short
    could take the whole next run.
-6. **Should a wrong count be correctable once its project is in a later run?** For now it isn't,
-   since that run was planned and billed from it. If 12M was typed for 1.2M, the project then pays
-   for good for reads that it never got, and they're never made up. A project that fell short is
-   normally in the very next run. The alternative is to work out its later bills again too.
 7. **Should an old bill keep the grant that it was made out to?** For now it shows the project's
    grant of today. So a researcher can move or blank the grant on every past bill, and nothing
    records it. The alternative is to save the grant with each bill, for only a technician to
@@ -24,7 +20,8 @@
 
 ## Rules that always hold
 **Money**
-- No project pays for reads that it didn't request, or for reads that it didn't receive.
+- No project pays for reads that it didn't request, or for reads that it didn't receive, whichever
+  count is corrected.
 - Everyone in a run pays the same price for a read. The lab pays the rest, so the bills and the
   lab's part add up to the run's cost, to the cent.
 - A run is never billed twice, and its bills only change by a correction that says why, and lists
@@ -33,7 +30,8 @@
 **Reads**
 - What's outstanding for a project is exactly its request minus its deliveries, and never below zero.
 - Shortfalls come before new requests, and older shortfalls before newer ones, unless they're on hold.
-- A run is never planned for more reads than it holds, nor a project for more than is outstanding.
+- A run is never planned for more reads than it holds, nor a project for more than is outstanding
+  when it's placed. A plan then stays as it was placed, even if a correction leaves less outstanding.
 - Nobody can reduce or withdraw a request once a technician has placed it in a run, even if that run
   is taken back. Runs that an earlier release took back lock nothing.
 
@@ -53,8 +51,9 @@
 - A project has one request, which its researcher can raise at any time. Its code, such as P7, is
   never given to another project.
 - One run is on the machine at a time, so its shortfalls are known before the next one is placed.
-- A shortfall is the reads that a run planned for a project and didn't deliver. It keeps the age of
-  that run, however often it falls short again. Within one run, the older project goes first.
+- A shortfall is the reads that a run planned for a project and didn't deliver, among those that it
+  had requested when that run was first recorded. It keeps the age of that run, however often it
+  falls short again. Within one run, the older project goes first.
 - Other reads wait in the order that they were asked for. A raise joins the back of the queue, and
   the reads that were asked for before keep their place. The dates that are shown come from the
   server's clock, but the order doesn't.
@@ -69,17 +68,23 @@
 - Each bill is rounded down to the cent. Amounts are in euros.
 - Reads that belong to no project, such as controls, count toward the yield. The lab pays for them.
 - A run can be taken back until its results are recorded. After that it can only be corrected.
-- A run's cost can be corrected at any time. A project's count can be corrected until that project
-  is placed in a later run, since the later one is planned and billed from it.
-- A correction works out every bill in that run again, so one project's count changes the others'
-  bills. It's billed against what was outstanding when the run was first recorded.
+- Any figure of a run can be corrected at any time. Every bill in that run is worked out again, so
+  one project's count changes the others' bills.
+- A corrected project's later bills are worked out again too. Each is for the lesser of what it
+  received and what was then outstanding: its request when that run was first recorded, less its
+  corrected earlier deliveries. Those runs keep their prices and everyone else's bills, and the lab's
+  part takes the difference.
+- A later run lists the correction too if one of its bills is now for other reads, even where the
+  amount comes out the same. It says who, when and why, and which project and run were corrected.
+- After a correction, the queue is as if the right count had been entered at first, with the same
+  plans. A project's own screen shows no more on the machine than is outstanding.
 - A project on hold is left out of drafts, and has its old place again when it's released. A hold
   doesn't take it out of a run that's already on the machine.
 - Disabling a researcher doesn't take their projects out of the queue. Put those on hold.
 - A bill shows its project's name and grant as they are today.
 - In a demultiplexing report, a sample is a project's if it's named with its code, as P7 or P7_lib2
   is. Lanes and libraries are added up, and every other sample counts as unassigned. Reading one
-  replaces every count that isn't locked, and blanks that of a project which it leaves out. Several
+  replaces every count, and blanks that of a project which it leaves out. Several
   files at once are refused.
 - What's entered in the results form is kept on that device until it's saved, canceled or
   discarded. It comes back only for the same placing of the same run, and only if nobody has saved

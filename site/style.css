@@ -126,7 +126,6 @@ form.results { max-width: none }
 form.results > .columns { max-width: 40rem; --column-width: 14rem }
 .count-field { display: inline-grid }
 .count-field input { width: 10rem; text-align: end; font-variant-numeric: tabular-nums }
-.count-field input[readonly] { background: var(--muted); color: var(--muted-foreground) }
 .corrections { overflow-wrap: anywhere }
 .corrections p { margin: 0.15rem 0; font-variant-numeric: tabular-nums }
 

@@ -2,7 +2,8 @@
 import ./queue
 import ./request { Request }
 
-// Where a request's reads are. The last three add up to what's outstanding.
+// Where a request's reads are. The last three add up to what's outstanding, so `on_machine` leaves
+// out any part of a plan that a corrected count has made needless.
 pub data Progress {
   requested: Int,
   delivered: Int,
@@ -24,23 +25,21 @@ pub spec fn Progress.is_true_of(self, request: Request) -> Bool {
 
 pub fn Progress.new(request: Request) -> Progress {
   claim result.is_true_of(request)
-  claim if request.plans_fit() {
-    result.on_machine + result.short + result.waiting == result.outstanding
-  }
+  claim result.on_machine + result.short + result.waiting == result.outstanding
 
   entries = queue.entries_of(0, request)
   Progress {
     requested: request.reads,
     delivered: request.delivered(),
     outstanding: request.outstanding(),
-    on_machine: request.placement?.planned else 0,
+    on_machine: min(request.placement?.planned else 0, request.outstanding()),
     short: entries.filter(entry => entry.place is :shortfall(_)).sum(entry => entry.reads),
     waiting: entries.filter(entry => entry.place is :requested(_)).sum(entry => entry.reads),
   }
 }
 
-pub fn Progress.status(self, is_held: Bool) -> Status {
-  if @on_machine > 0 { return :sequencing }
+pub fn Progress.status(self, is_on_machine: Bool, is_held: Bool) -> Status {
+  if is_on_machine { return :sequencing }
   if is_held and @outstanding > 0 { return :on_hold }
   if @short > 0 { return :shortfall }
   if @waiting > 0 { :waiting } else { :complete }

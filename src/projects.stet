@@ -35,14 +35,18 @@ pub data Summary {
 pub Summary is fields.Fields
 
 fn summarize(db: State, project: access.Project) -> Summary {
-  progress = Progress(db.request_of(project.number))
+  request = db.request_of(project.number)
+  progress = Progress(request)
   Summary {
     number: project.number,
     code: code(project.number),
     name: project.description.name,
     grant: project.description.grant,
     researcher: account.name_of(db, project.owner_id),
-    status: progress.status(is_held: db.holds.has(project.number)),
+    status: progress.status(
+      is_on_machine: request.placement is not none,
+      is_held: db.holds.has(project.number),
+    ),
     progress,
   }
 }

@@ -18,12 +18,15 @@ pub data Entry { project: Int, reads: SomeReads, place: Place }
 pub data Slot { entry: Entry, planned: Reads } where planned <= entry.reads
 
 // Think of a project's reads as numbered from one, with deliveries filling them from the bottom.
-// This says whether the run of the delivery at `index` was planned to give it read `number`.
+// This says whether the run of the delivery at `index` was planned to give it read `number`. A
+// corrected count can leave a plan larger than what was requested by then, and the rest of it
+// doesn't count.
 spec fn was_planned(request: Request, index: Int, number: Int) -> Bool {
   require 0 <= index < request.deliveries.size
 
   delivered_before = request.deliveries[..index].sum(delivery => delivery.received)
   delivered_before < number <= delivered_before + request.deliveries[index].planned
+    and number <= request.deliveries[index].requested
 }
 
 // A read that's still missing is a shortfall of the first run that was planned to give it. If none
@@ -102,7 +105,7 @@ pub proof fn a_raise_stays_behind(
   number: Int,
   place: Place,
 ) {
-  require request.is_sound() and request.plans_fit() and 1 <= number <= total
+  require request.is_sound() and 1 <= number <= total
   claim if request.resized(total, now) is some(raised) {
     is_place_of(raised, number, place)
       == if number <= request.reads {
@@ -117,8 +120,10 @@ pub proof fn a_raise_stays_behind(
 fn earlier_places(request: Request) -> List<(Int, Place)> {
   claim result.size == request.deliveries.size + request.earlier.size
   claim every i, delivery in request.deliveries {
-    result[i].0 == request.deliveries[..i].sum(it => it.received) + delivery.planned
-      and result[i].1 == :shortfall(delivery.run)
+    result[i].0 == min(
+      request.deliveries[..i].sum(it => it.received) + delivery.planned,
+      delivery.requested,
+    ) and result[i].1 == :shortfall(delivery.run)
   }
 
   claim every i, ask in request.earlier {
@@ -128,7 +133,8 @@ fn earlier_places(request: Request) -> List<(Int, Place)> {
 
   var places = List<(Int, Place)>(), delivered_before = 0
   for delivery in request.deliveries {
-    places.push((delivered_before + delivery.planned, :shortfall(delivery.run)))
+    reach = min(delivered_before + delivery.planned, delivery.requested)
+    places.push((reach, :shortfall(delivery.run)))
     delivered_before += delivery.received
   }
 

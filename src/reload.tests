@@ -3,6 +3,7 @@ import calls { Seen }
 import test_tabs { BrowserTab, css }
 import server/scenarios { TestClient, move_clock }
 import ../share/billing { Figures }
+import ./late_corrections { record_second_run, second_run_placed }
 import ./main { play, rows, stats }
 import ./next_run { million, place_run }
 import ./results { lab_with_a_run, seen_basis }
@@ -134,5 +135,18 @@ test "work that was canceled isn't brought back" with scenarios, test_tabs {
     tab.click("Cancel")
     tab.click("Record results")
     expect figures_shown(tab) == ["", "", "", "", ""]
+  })
+}
+
+test "a correction to an earlier run doesn't lose the work on a later one"
+    with scenarios, test_tabs {
+  play(() => {
+    admin = second_run_placed().2
+    record_second_run(admin)
+    tab = admin.open_tab("/runs/2/results")
+    tab.type("Cost of the run (EUR)", "900")
+    save(admin, Figures { cost: 1_000, received: [2 * million, 38 * million] })
+    tab.reload()
+    expect tab.value("Cost of the run (EUR)") == "900"
   })
 }

@@ -80,6 +80,8 @@ pub fn Request.receipt_in(self, run: Int) -> Receipt? {
   @receipt_at(index)
 }
 
+pub fn Request.billed_in(self, run: Int) -> Reads? { @receipt_in(run)?.billed() }
+
 pub fn Request.receipt_at(self, index: Int) -> Receipt {
   require 0 <= index < @deliveries.size
   claim result.planned == @deliveries[index].planned
@@ -107,24 +109,6 @@ pub fn Request.stamp_of(self, number: Int) -> Stamp {
 // one.
 pub fn Request.is_sound(self) -> Bool { @earlier.all(ask => ask.total < @reads) }
 
-// No run was planned to give it more than was outstanding. `State.invariants` asks this too.
-pub fn Request.plans_fit(self) -> Bool {
-  claim result
-    == ((@placement is none
-        or (@placement?.planned else 0) + @deliveries.sum(it => it.received) <= @reads)
-      and every i, delivery in @deliveries {
-        delivery.planned + @deliveries[..i].sum(it => it.received) <= @reads
-      })
-
-  var missing: Int = @reads
-  for delivery in @deliveries {
-    if delivery.planned > missing { return false }
-    missing -= delivery.received
-  }
-
-  @placement is none or (@placement?.planned else 0) <= missing
-}
-
 // Returns none if that would reduce a request that has been placed.
 pub fn Request.resized(self, total: SomeReads, now: Stamp) -> Request? {
   claim (result is none) == (total < @reads and @was_placed())
@@ -134,8 +118,6 @@ pub fn Request.resized(self, total: SomeReads, now: Stamp) -> Request? {
       and identical(changed.deliveries, @deliveries)
       and changed.was_taken_back == @was_taken_back
   }
-
-  claim if @plans_fit() and result is some(changed) { changed.plans_fit() }
 
   // A raise joins the back of the queue, and the reads that were asked for before keep their place.
   claim if @is_sound() and result is some(changed) {
@@ -158,22 +140,10 @@ pub fn Request.resized(self, total: SomeReads, now: Stamp) -> Request? {
   Request { ..self, reads: total, asked_at: kept.at, turn: kept.turn, earlier: @earlier[..last] }
 }
 
-// Whether it asks for the same reads as `was`, and has kept `is_sound` and `plans_fit` true.
-spec fn Request.asks_the_same_as(self, was: Request) -> Bool {
-  @reads == was.reads
-    and identical(@asked_at, was.asked_at)
-    and @turn == was.turn
-    and identical(@earlier, was.earlier)
-    and @was_taken_back == was.was_taken_back
-    and (@is_sound() or not was.is_sound())
-    and (@plans_fit() or not was.plans_fit())
-}
-
 // Whether its placement has become a delivery of `received` reads.
 pub spec fn Request.is_delivered(self, was: Request, received: Reads) -> Bool {
   (some(placement), some(added)) = (was.placement, @deliveries.last()) else return false
-  @asks_the_same_as(was)
-    and @placement is none
+  identical(self, Request { ..was, placement: none, deliveries: @deliveries })
     and identical(@deliveries, was.deliveries + [added])
     and (added.run, added.planned, added.received) == (placement.run, placement.planned, received)
     and added.requested == was.reads
@@ -191,31 +161,30 @@ pub fn Request.with_delivery(self, placement: Placement, received: Reads) -> Req
   Request { ..self, placement: none, deliveries: @deliveries + [delivery] }
 }
 
-// A count can be corrected until the project is placed in a later run, which is planned from it.
-pub fn Request.may_correct(self, run: Int) -> Bool {
-  @placement is none and @deliveries.last()?.run == run
+// Whether its count in a run has become `received`, and nothing else has changed.
+pub spec fn Request.is_corrected(self, was: Request, run: Int, received: Reads) -> Bool {
+  identical(self, Request { ..was, deliveries: @deliveries })
+    and @deliveries.size == was.deliveries.size
+    and every i, had in was.deliveries {
+      @deliveries[i] == if had.run == run { Delivery { ..had, received } } else { had }
+    }
 }
 
-// Whether its latest count has become `received`. Nothing else changes, so that's billed against
-// what was outstanding when it was first recorded.
-pub spec fn Request.is_corrected(self, was: Request, received: Reads) -> Bool {
-  latest = was.deliveries.last() else return false
-  @asks_the_same_as(was)
-    and @placement is none
-    and identical(
-      @deliveries,
-      was.deliveries[..was.deliveries.size - 1] + [Delivery { ..latest, received }],
-    )
-}
+// The request with another count for a run. Its later receipts follow from that.
+pub fn Request.with_correction(self, run: Int, received: Reads) -> Request {
+  claim result.is_corrected(self, run, received)
 
-// The request with another count for its latest delivery.
-pub fn Request.with_correction(self, received: Reads) -> Request {
-  require not @deliveries.is_empty()
-  claim if @placement is none { result.is_corrected(self, received) }
-
-  latest = @deliveries.size - 1
-  deliveries = @deliveries[..latest] + [Delivery { ..@deliveries[latest], received }]
+  deliveries = @deliveries.map(it => if it.run == run { Delivery { ..it, received } } else { it })
   Request { ..self, deliveries }
+}
+
+// The runs that bill it for other reads than they billed `was`.
+pub fn Request.rebilled_since(self, was: Request) -> List<Int> {
+  claim every run: Int {
+    result.has(run) == (was.billed_in(run) is not none and @billed_in(run) != was.billed_in(run))
+  }
+
+  was.deliveries.map(delivery => delivery.run).filter(run => @billed_in(run) != was.billed_in(run))
 }
 
 // The reads that the first `count` deliveries are billed for.

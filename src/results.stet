@@ -3,7 +3,6 @@ import calls { Seen }
 import fields
 import server/backend { Staff, Tx, User }
 import ../share/billing { Figures }
-import ../share/project_code { code }
 import ../share/reads { Reads }
 import ./access
 import ./access { Label }
@@ -14,14 +13,14 @@ import ./runs { RunId }
 import ./state { State }
 
 // What the technician's figures and their preview of the bills began from. `saved` is none until
-// the run is recorded, and until then a researcher who raises a request changes what's `owed`.
+// the run is recorded. Until then a researcher who raises a request changes what's `owed`, and so
+// does a correction to an earlier run at any time.
 pub data Basis { run: RunId, owed: List<Reads>, saved: Figures? }
 
-pub data SheetLine { index: Size, project: Label, planned: Int, is_locked: Bool }
+pub data SheetLine { index: Size, project: Label, planned: Int }
 
 pub SheetLine is fields.Fields
 
-// `times_saved` counts the times that these figures have been recorded or corrected.
 pub data Sheet { basis: Basis, times_saved: Int, capacity: Reads, lines: List<SheetLine> }
 
 export query sheet(user: User, db: State, number: Int) -> Sheet {
@@ -29,16 +28,14 @@ export query sheet(user: User, db: State, number: Int) -> Sheet {
   run = runs.find(db, number)
   var lines = List<SheetLine>()
   for index, project in run.projects {
-    request = db.request_of(project)
     lines.push(SheetLine {
       index,
       project: access.label(db, user, project),
-      planned: request.planned_in(number),
-      is_locked: not run.is_on_machine() and not request.may_correct(number),
+      planned: db.request_of(project).planned_in(number),
     })
   }
 
-  times_saved = run.results.map(results => 1 + results.corrections.size) else 0
+  times_saved = run.results.map(results => results.times_saved()) else 0
   Sheet { basis: basis_of(db, number, run), times_saved, capacity: run.capacity, lines }
 }
 
@@ -94,7 +91,7 @@ export mutation record(_: Staff, edit db: State, edit tx: Tx, seen: Seen<Basis>,
 
   seen.check_unchanged(
     basis_of(db, number, run),
-    "A request has changed. Check the bills, and save again.",
+    "A request has changed, or an earlier count has. Check the bills, and save again.",
   )
   check_counts(run, figures)
 
@@ -140,7 +137,7 @@ export mutation correct(
   basis = basis_of(db, number, run)
   (some(results), some(saved)) = (run.results, basis.saved)
     else fail calls.invalid("Run {number} has no results to correct yet.")
-  seen.check_unchanged(basis, "Someone else has just corrected this run.")
+  seen.check_unchanged(basis, "Someone else has just corrected this run, or an earlier one.")
   check_counts(run, figures)
 
   changes = changes_between(saved, figures, run.projects)
@@ -148,55 +145,50 @@ export mutation correct(
     fail calls.invalid("These are the figures that are already saved.")
   }
 
-  correct_counts(edit db, number, run, saved.received, figures.received)
-  corrections = results.corrections + [Correction { at: tx.now, by: tx.user_id, reason, changes }]
+  correction = Correction { at: tx.now, by: tx.user_id, reason, changes }
+  rebilled = correct_counts(edit db, number, run, saved.received, figures.received)
+  list_in_later_runs(edit db, rebilled, correction)
+  corrections = results.corrections + [correction]
   terms = figures.terms(run.capacity)
   db.runs.put(number, Run { ..run, results: Results { ..results, terms, corrections } })
 }
 
-fn correct_counts(edit db: State, number: Int, run: Run, saved: [Reads], counts: [Reads]) {
+// Returns what that changes in later runs, by their numbers.
+fn correct_counts(
+  edit db: State,
+  number: Int,
+  run: Run,
+  saved: [Reads],
+  counts: [Reads],
+) -> Map<Int, List<Change>> {
   proved require rules.has_no_repeats(run.projects)
   proved require saved.size == run.projects.size and counts.size == run.projects.size
-  claim others_are_unchanged(old db, db, run.projects)
-  claim if succeeds {
-    every i, project in run.projects {
-      got_correction(old db, db, number, project, saved[i], counts[i])
-    }
-  }
 
+  var rebilled = Map<Int, List<Change>>()
   for index, project in run.projects {
-    invariant others_are_unchanged(old db, db, run.projects[..index])
-    invariant every i in 0..index {
-      got_correction(old db, db, number, run.projects[i], saved[i], counts[i])
-    }
-
     if counts[index] == saved[index] { continue }
     request = db.request_of(project)
-    if not request.may_correct(number) {
-      fail calls.invalid(
-        "{code(project)} has been placed in a later run, so its count here can't change."
-      )
+    corrected = request.with_correction(number, counts[index])
+    for later in corrected.rebilled_since(request) {
+      if later != number {
+        rebilled.get_or_insert(later, []).push(:rebilled(project, number))
+      }
     }
 
-    db.requests.put(project, request.with_correction(counts[index]))
+    db.requests.put(project, corrected)
   }
+
+  rebilled
 }
 
-spec fn got_correction(
-  before: State,
-  after: State,
-  number: Int,
-  project: Int,
-  saved: Reads,
-  received: Reads,
-) -> Bool {
-  if received == saved {
-    return identical(after.requests.row(project), before.requests.row(project))
+// Each of those runs gets the same who, when and why, with its own changes.
+fn list_in_later_runs(edit db: State, rebilled: Map<Int, List<Change>>, correction: Correction) {
+  for number, changes in rebilled {
+    run = linked_run(db, number)
+    results = run.results else panic("runs and requests agree")
+    corrections = results.corrections + [Correction { ..correction, changes }]
+    db.runs.put(number, Run { ..run, results: Results { ..results, corrections } })
   }
-
-  (some(was), some(now)) =
-    (before.requests.row(project), after.requests.row(project)) else return false
-  was.placement is none and was.deliveries.last()?.run == number and now.is_corrected(was, received)
 }
 
 fn changes_between(was: Figures, now: Figures, projects: [Int]) -> List<Change> {
@@ -209,6 +201,7 @@ fn changes_between(was: Figures, now: Figures, projects: [Int]) -> List<Change> 
       }
       :unassigned(from, to) => from != to and from == was.unassigned and to == now.unassigned
       :lab_pays_missing(to) => to != was.lab_pays_missing and to == now.lab_pays_missing
+      :rebilled(_, _) => false
     }
   }
 

@@ -172,17 +172,16 @@ test "a correction changes the bills and the shortfalls, and a surplus stays fre
   })
 }
 
-test "once a project is in a later run its count is fixed, but the cost isn't" with scenarios {
+test "a run's cost and a count are corrected together, after a later run" with scenarios {
   play(() => {
     (_, _, admin) = recorded_lab()
-    _ = place_run(admin, 8 * million)
-    var figures = first_figures
-    figures.received[1] = 20 * million
-    expect correct_run(admin, 1, figures) fails e and e.message.contains("P2 has been placed")
-    record_run(admin, 2, 80, [8 * million])
-    expect correct_run(admin, 1, figures) fails e and e.message.contains("P2 has been placed")
+    record_run(admin, place_run(admin, 8 * million), 80, [8 * million])
     correct_run(admin, 1, Figures { ..first_figures, cost: 1_200 })
     expect amounts(admin) == ["P2 80.00", "P1 300.00", "P2 120.00", "P3 590.00"]
+
+    received: List<Reads> = [36 * million, 17 * million, 59 * million]
+    correct_run(admin, 1, Figures { ..first_figures, cost: 1_250, received })
+    expect amounts(admin) == ["P2 30.00", "P1 300.00", "P2 170.00", "P3 590.00"]
   })
 }
 
@@ -209,8 +208,7 @@ test "a technician corrects a run, and its researchers see what changed and why"
     office = admin.open_tab("/runs/1")
     office.click("Correct results")
     expect office.value("Reads for P1") == "36,000,000" and stats(office)[0] == "Yield 120M"
-    expect office.count(css("input[readonly]")) == 1
-    expect rows(office, "Counts")[1].contains("Locked by a later run")
+    expect office.count(css("input[readonly]")) == 0
     office.type("Cost of the run (EUR)", "1200")
     office.type("Reads for P1", "26M")
     office.type("Unassigned and control reads", "23M")
@@ -309,7 +307,7 @@ test "a technician fills in the counts from a report, and is told what it didn't
   })
 }
 
-test "a correction from a report leaves a locked count alone, and the lab still pays what it did"
+test "a correction from a report replaces every count, and the lab still pays what it did"
     with scenarios, test_tabs {
   play(() => {
     (_, _, admin) = lab_with_a_run()
@@ -322,13 +320,13 @@ test "a correction from a report leaves a locked count alone, and the lab still 
     expect tab.is_checked("The lab pays for the missing reads")
     tab.add_file("stats.csv", "text/csv", "Sample,Reads\nP1,5M\nP2,15M\nP3,40M")
     tab.drop_files(css(".report-drop"), ["stats.csv"])
-    expect tab.has_text(css("main .alert"), "The count for P1 is locked, so it's unchanged.")
+    expect tab.has_text(css("main .alert"), "The counts are filled in.")
     tab.type("What was wrong?", "It was demultiplexed again")
     tab.click("Save the correction")
-    expect amounts(admin) == ["P1 200.00", "P2 150.00", "P3 400.00"]
+    expect amounts(admin) == ["P1 50.00", "P2 150.00", "P3 400.00"]
     expect tab.texts(css(".who-pays .legend li"))
-      == ["Billed to projects 75M", "Never produced 25M"]
-    expect widths(tab, ".who-pays .bar > span") == [75, 25]
+      == ["Billed to projects 60M", "Never produced 40M"]
+    expect widths(tab, ".who-pays .bar > span") == [60, 40]
   })
 }
 
@@ -366,14 +364,14 @@ fn counts_shown(tab: BrowserTab) -> List<Text> {
   )
 }
 
-test "whatever the fields had, every count that isn't locked is then the latest report's" (
+test "whatever the fields had, every count is then the latest report's" (
   reports: [([u16?; 3], u16); 2],
   is_correction: Bool,
 ) with scenarios, test_tabs {
   set_time_limit(5m)
   play(() => {
     (_, _, admin) = if is_correction { recorded_lab() } else { lab_with_a_run() }
-    if is_correction { _ = place_run(admin, 8 * million) }  // That locks P2.
+    if is_correction { _ = place_run(admin, 8 * million) }  // That has P2 in it.
     tab = admin.open_tab("/runs/1/results")
     tab.type("Reads for P3", "7M")
     for index, (counts, undetermined) in reports {
@@ -383,7 +381,6 @@ test "whatever the fields had, every count that isn't locked is then the latest 
 
       var reported = counts.map(count => count.map(it => Int(it).with_commas()) else "")
       reported.push(Int(undetermined).with_commas())
-      if is_correction { reported[1] = "12,000,000" }
       is_refused = counts.all(count => count is none)
       expect counts_shown(tab) == if is_refused { before } else { reported }
     }

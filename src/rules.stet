@@ -110,10 +110,11 @@ pub fn requests_are_sound(before: State, after: State) -> Bool {
   })
 }
 
+// A plan then stays as it was placed, even if a corrected count leaves less outstanding.
 pub fn plans_fit(before: State, after: State) -> Bool {
   after.requests.all_changes(before.requests, (_, old_row, new_row) => {
-    current = new_row else return true
-    current.plans_fit() or (old_row is some(previous) and not previous.plans_fit())
+    (some(current), some(placement)) = (new_row, new_row?.placement) else return true
+    old_row?.placement == placement or placement.planned <= current.outstanding()
   })
 }
 
@@ -125,9 +126,7 @@ pub spec fn only_placements_differ(before: State, after: State) -> Bool {
         ..was,
         placement: now.placement,
         was_taken_back: now.was_taken_back,
-      })
-        and (now.was_placed() or not was.was_placed())
-        and (now.plans_fit() or not was.plans_fit())
+      }) and (now.was_placed() or not was.was_placed())
       (none, none) => true
       else => false
     }
@@ -212,15 +211,20 @@ pub fn only_corrected(before: State, after: State) -> Bool {
   })
     and after.requests.all_changes(before.requests, (_, old_row, new_row) => {
       previous = old_row else return true
-      (had, has) = (previous.deliveries, new_row?.deliveries else [])
-      latest = had.last() else return true
-      if has.size < had.size or has[..had.size - 1] != had[..had.size - 1] { return false }
-      current = has[had.size - 1]
-      current == latest
-        or (Delivery { ..current, received: latest.received } == latest
-          and previous.placement is none
-          and gains_a_correction(before, after, latest.run))
+      current = new_row else return previous.deliveries.is_empty()
+      current.deliveries.starts_with(previous.deliveries)
+        or is_explained(before, after, previous, current)
     })
+}
+
+// Only counts have changed, and each run whose count or bill is different gains a correction.
+fn is_explained(before: State, after: State, previous: Request, current: Request) -> Bool {
+  current.deliveries.size == previous.deliveries.size and every i, had in previous.deliveries {
+    has = current.deliveries[i]
+    is_same = has == had and current.billed_in(had.run) == previous.billed_in(had.run)
+    Delivery { ..has, received: had.received } == had
+      and (is_same or gains_a_correction(before, after, had.run))
+  }
 }
 
 fn gains_a_correction(before: State, after: State, number: Int) -> Bool {
@@ -234,7 +238,8 @@ pub fn corrections_are_true(before: State, after: State, user_id: Str, now: Mome
   after.runs.all_changes(before.runs, (number, old_run, new_run) => {
     (some(was), some(run)) = (old_run, new_run) else return true
     results = run.results else return true
-    if results.terms.guaranteed != 0 and results.terms.guaranteed != run.capacity { return false }
+    is_guarantee_right = results.terms.guaranteed == 0 or results.terms.guaranteed == run.capacity
+    if not is_guarantee_right and was.results?.terms != results.terms { return false }
     old_results = was.results else return results.corrections.is_empty()
     correction = results.corrections.last() else return false
     kept = Results { ..old_results, terms: results.terms, corrections: results.corrections }
@@ -244,6 +249,7 @@ pub fn corrections_are_true(before: State, after: State, user_id: Str, now: Mome
       and not correction.changes.is_empty()
       and lists_the_terms(correction.changes, old_results.terms, results.terms)
       and lists_the_counts(correction.changes, before, after, number, run.projects)
+      and lists_the_bills(correction.changes, before, after, number, run.projects)
   })
 }
 
@@ -257,7 +263,7 @@ fn lists_the_terms(changes: [Change], was: Terms, now: Terms) -> Bool {
       :cost(from, to) => from != to and (from, to) == (was.cost, now.cost)
       :unassigned(from, to) => from != to and (from, to) == (was.unassigned, now.unassigned)
       :lab_pays_missing(to) => to != lab_paid and to == lab_pays
-      :count(_, _, _) => true
+      :count(_, _, _) | :rebilled(_, _) => true
     })
 }
 
@@ -279,6 +285,31 @@ fn lists_the_counts(
         and count_in(before, number, project) == from
         and count_in(after, number, project) == to
     })
+}
+
+// A bill that changes though its own count doesn't is listed, with the count that was corrected.
+fn lists_the_bills(
+  changes: [Change],
+  before: State,
+  after: State,
+  number: Int,
+  projects: [Int],
+) -> Bool {
+  projects.all(project => {
+    billed_in(before, number, project) == billed_in(after, number, project)
+      or count_in(before, number, project) != count_in(after, number, project)
+      or changes.any(change => change is :rebilled(it, _) and it == project)
+  })
+    and changes.all(change => {
+      :rebilled(project, corrected_run) = change else return true
+      corrected_run != number
+        and billed_in(before, number, project) != billed_in(after, number, project)
+        and count_in(before, corrected_run, project) != count_in(after, corrected_run, project)
+    })
+}
+
+fn billed_in(db: State, number: Int, project: Int) -> Reads? {
+  (try db.requests.get(project)).billed_in(number)
 }
 
 fn count_in(db: State, number: Int, project: Int) -> Reads? {

@@ -9,12 +9,14 @@ pub type RunName = Text where it.char_count() <= 80, "Keep the name to 80 charac
 pub type Reason = Text
   where not it.is_blank() and it.char_count() <= 300, "Say why, in up to 300 characters."
 
-// One figure that a correction changed. Everyone may read these.
+// One figure that a correction changed. Everyone may read these. `rebilled` is a project's bill,
+// which changed because its count in an earlier run did.
 pub type Change =
   | cost(was: Cost, now: Cost)
   | count(project: Int, was: Reads, now: Reads)
   | unassigned(was: Reads, now: Reads)
   | lab_pays_missing(now: Bool)
+  | rebilled(project: Int, corrected_run: Int)
 
 pub Change is Json
 
@@ -25,6 +27,11 @@ pub data Results {
   recorded_at: Moment,
   recorded_by: Text,
   corrections: List<Correction> = [],
+}
+
+// How often these figures have been saved. A correction to an earlier run leaves them as they were.
+pub fn Results.times_saved(self) -> Int {
+  1 + @corrections.count(it => it.changes.any(change => change is not :rebilled(_, _)))
 }
 
 pub data Run {

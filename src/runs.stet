@@ -39,8 +39,14 @@ pub data RunSummary {
 pub RunSummary is fields.Fields
 
 // One project's part in a run. It has no `received` until the run is recorded, and no `bill` for
-// someone who may not see the project.
-pub data Share { project: Label, planned: Int, received: Int? = none, bill: Charge? = none }
+// someone who may not see the project. `short` is the shortfall that the run left it with.
+pub data Share {
+  project: Label,
+  planned: Int,
+  received: Int? = none,
+  short: Int = 0,
+  bill: Charge? = none,
+}
 
 pub data Charge { owed: Int, reads: Int, amount: Money }
 
@@ -140,6 +146,7 @@ fn recorded_share(db: State, user: User, part: Part) -> Share {
     project: access.label(db, user, part.project),
     planned: receipt.planned,
     received: receipt.received,
+    short: max(0, min(receipt.planned, receipt.owed) - receipt.received),
     bill: if access.may_see_bills(db, user, part.project) { charge } else { none },
   }
 }

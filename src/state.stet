@@ -135,6 +135,12 @@ pub State is saved_state.Stored {
       tx.keeps_rule("a run isn't planned for more than it holds", rules.fits_the_run(before, after))
     proved require kept_capacity
 
+    kept_plans = tx.keeps_rule(
+      "a project isn't planned for more than is outstanding",
+      rules.plans_fit(before, after),
+    )
+    proved require kept_plans
+
     kept_order =
       tx.keeps_rule("a run is filled in the queue's order", rules.follows_the_queue(before, after))
     proved require kept_order
@@ -167,12 +173,6 @@ pub State is saved_state.Stored {
     kept_sound =
       checks.keeps_rule("a request's history is sound", rules.requests_are_sound(before, after))
     proved require kept_sound
-
-    kept_plans = checks.keeps_rule(
-      "a project isn't planned for more than is outstanding",
-      rules.plans_fit(before, after),
-    )
-    proved require kept_plans
   }
 }
 

@@ -207,7 +207,7 @@ test "a project's code is never used again" {
   expect broken_from(withdrawn, "ann", db => { db.last_project = 1 }).contains("used again")
 }
 
-// Other rules stop a change from making such a row, so these two tests try it as a start would.
+// Other rules stop a change from making such a row, so this test tries it as a start would.
 fn saved_with(request: Request) -> State {
   var saved = State {}
   saved.requests.put(1, request)
@@ -224,11 +224,9 @@ test "a request's history is sound" {
 }
 
 test "a project isn't planned for more than is outstanding" {
-  (short, planned) = (after_run(asking(50), 1, 50, 20), each(30, 31))
-  placed = Request { ..short, placement: Placement { run: 2, planned } }
-  for request in [placed, after_run(short, 2, planned, 5)] {
-    expect rules.plans_fit(State {}, saved_with(request)) == (planned == 30)
-  }
+  planned = each(30, 31)
+  broken = broken_from(recorded(), "tess", db => force_run(edit db, 2, [(1, planned)]))
+  expect broken.contains("more than is outstanding") == (planned == 31)
 }
 
 test "every project has one request" {
@@ -293,13 +291,13 @@ test "a delivery is billed against what was outstanding" {
 }
 
 fn force_count(edit db: State, project: Int, received: Int) {
-  db.requests.put(project, db.request_of(project).with_correction(received))
+  db.requests.put(project, db.request_of(project).with_correction(1, received))
 }
 
-fn force_edit(edit db: State, make_edit: fn(edit Results)) {
-  var run = db.runs.get(1) else panic("run 1 is placed")
+fn force_edit(edit db: State, make_edit: fn(edit Results), number: Int = 1) {
+  var run = db.runs.get(number) else panic("that run is placed")
   if edit run.results is some(results) { make_edit(edit results) }
-  db.runs.put(1, run)
+  db.runs.put(number, run)
 }
 
 const true_changes: List<Change> = [
@@ -335,7 +333,56 @@ test "a recorded run changes only by a correction" {
 
   var placed_again = recorded()
   force_run(edit placed_again, 2, [(1, 30), (2, 50)])
-  expect broken_from(placed_again, "tess", db => force_correction(edit db)).contains(rule)
+  expect broken_from(placed_again, "tess", db => force_correction(edit db)) == ""
+}
+
+// Run 2 has then given project 1 the 30 reads that it was short, and project 2 ten more.
+fn recorded_twice() -> State {
+  var sample = recorded()
+  force_run(edit sample, 2, [(1, 30), (2, 50)])
+  sample.requests.put(1, after_run(sample.request_of(1), 2, 30, 30))
+  sample.requests.put(2, after_run(sample.request_of(2), 2, 50, 10))
+  results = Results { terms: Terms { cost: 100 }, recorded_at: day(3), recorded_by: "tess" }
+  _ = sample.runs.update(2, run => { run.results = results })
+  sample
+}
+
+// Corrects project 1's count in run 1, and has run 2 list `changes`.
+fn force_late_correction(edit db: State, changes: [Change]) {
+  force_correction(edit db)
+  correction = Correction { at: today, by: "tess", reason: "A typo", changes }
+  force_edit(edit db, results => results.corrections.push(correction), number: 2)
+}
+
+test "a later bill changes only by a correction that says whose count was corrected, and where" {
+  before = recorded_twice()
+  expect broken_from(before, "tess", db => force_late_correction(edit db, [:rebilled(1, 1)])) == ""
+  expect broken_from(before, "tess", db => force_correction(edit db))
+    .contains("only by a correction")
+
+  untrue: List<List<Change>> = [
+    [:rebilled(2, 1)],
+    [:rebilled(1, 2)],
+    [:rebilled(1, 3)],
+    [:rebilled(1, 1), :rebilled(2, 1)],
+  ]
+  for changes in untrue {
+    expect broken_from(before, "tess", db => force_late_correction(edit db, changes))
+      .contains("lists the changes")
+  }
+}
+
+test "a correction can't change a plan, or what had been requested" {
+  changes_plan = each(false, true)
+  broken = broken_from(recorded(), "tess", db => {
+    force_correction(edit db)
+    var request = db.request_of(1)
+    edit delivery = request.deliveries[0]
+    if changes_plan { delivery.planned = 49 } else { delivery.requested = 49 }
+    db.requests.put(1, request)
+  })
+
+  expect broken.contains("only by a correction")
 }
 
 test "a correction can't leave out a change, or list one that it didn't make" {

@@ -68,7 +68,7 @@ test "when a run is recorded twice and taken back at once, just one of those hap
   })
 }
 
-test "when a count is corrected just as its shortfall is placed, just one of those happens"
+test "when a count is corrected just as its shortfall is placed, the plan is the one that was seen"
     with scenarios {
   play(() => {
     simulate(only: [], () => {
@@ -83,9 +83,36 @@ test "when a count is corrected just as its shortfall is placed, just one of tho
 
       statuses = tasks.map_index(2, i => racing[i].send().status())
       progress = ann.send(Server.projects.one(bear)).summary.progress
-      expect statuses.sorted() == [200, 400]
-      expect (progress.delivered, progress.on_machine)
-        == if statuses[0] == 200 { (45, 0) } else { (30, 20) }
+      planned = ann.send(Server.runs.list()).map(run => run.planned)
+      expect (statuses, planned, progress.delivered, progress.on_machine)
+        == if statuses[1] == 200 {
+          ([200, 200], [20, 50], 45, 5)
+        } else {
+          ([200, 400], [50], 45, 0)
+        }
+    })
+  })
+}
+
+test "a count that's corrected just as the next run is recorded is billed once, and says so"
+    with scenarios {
+  play(() => {
+    simulate(only: [], () => {
+      (ann, admin) = (joined("ann"), signed_in("admin"))
+      _ = add_project(ann, "Cave bear", 50)
+      record_run(admin, place_run(admin, 100), 100, [30])
+      seen = seen_basis(admin, place_run(admin, 100))
+      figures = Figures { cost: 100, received: [45] }
+      racing = [
+        admin.new_call(Server.results.correct(seen_basis(admin, 1), figures, "A typo")),
+        admin.new_call(Server.results.record(seen, Figures { cost: 100, received: [20] })),
+      ]
+
+      statuses = tasks.map_index(2, i => racing[i].send().status())
+      billed = ann.send(Server.bills.list()).map(bill => bill.billed)
+      listed = ann.send(Server.runs.one(2)).corrections.size
+      expect (statuses, billed, listed)
+        == if statuses[1] == 200 { ([200, 200], [5, 45], 1) } else { ([200, 400], [45], 0) }
     })
   })
 }

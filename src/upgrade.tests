@@ -5,6 +5,7 @@
 // Bo's P3 then asked for 5M, was in a run that was taken back, and was put on hold.
 import server/scenarios
 import ./account { signed_in }
+import ./late_corrections { check_correcting_and_back }
 import ./main { play_on }
 import ./next_run { million }
 import ./projects { resize_to }
@@ -35,6 +36,10 @@ test "old data opens with the same accounts, queue and bills" with scenarios {
     expect queue_of(signed_in("ann")) == ["P2 2M short from run 2", "P2 20M requested"]
     expect amounts(signed_in("admin")) == ["P1 160.00", "P2 800.00", "P1 240.00", "P2 760.00"]
   })
+}
+
+test "an old count is corrected as a new one is" with scenarios {
+  play_on_old_data(() => check_correcting_and_back(signed_in("admin")))
 }
 
 test "a run that an earlier release took back locks nothing" with scenarios {

@@ -29,5 +29,7 @@ fn describe(change: Change) -> Text {
     :unassigned(was, now) => "Unassigned: {was.with_commas()} → {now.with_commas()} reads"
     :lab_pays_missing(true) => "The lab now pays for the missing reads."
     :lab_pays_missing(false) => "The lab no longer pays for the missing reads."
+    :rebilled(project, run) =>
+      "{code(project)}'s bill was worked out again, since its count in run {run} was corrected."
   }
 }

@@ -30,11 +30,13 @@ pub view AmountStat(label: Str, amount: Money) {
   <div><dt>{label}</dt><dd><Amount of={amount}/></dd></div>
 }
 
-// How a project came out of a run. `owed` is all that it was waiting for, of which `planned`
-// fitted.
+// How a project came out of a run. `owed` is all that it was waiting for, which is less than
+// `planned` only if an earlier count has been corrected since the run was placed.
 pub view Outcome(planned: Int, owed: Int, received: Int) {
-  if received < planned {
-    <span class="badge warning"><Count of={planned - received}/>" short"</span>
+  live due = min(planned, owed)
+
+  if received < @due {
+    <span class="badge warning"><Count of={@due - received}/>" short"</span>
   } else if received > owed {
     <span class="badge extra"><Count of={received - owed}/>" free extra"</span>
   } else {

@@ -62,9 +62,7 @@ fn notes_on(report: Report, sheet: Sheet) -> List<Text> {
   }
 
   for line in sheet.lines {
-    if line.is_locked {
-      notes.push("The count for {line.project.code} is locked, so it's unchanged.")
-    } else if report.received[line.index] is none {
+    if report.received[line.index] is none {
       notes.push("The report has nothing for {line.project.code}, so type its count.")
     }
   }

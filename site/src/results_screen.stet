@@ -48,7 +48,7 @@ view ResultsForm(sheet: Sheet, on.restart) {
     <h1>"Results of run {@number}"</h1>
     <p>
       if @is_correction {
-        "Correct any figure that's wrong. Every bill for this run is then worked out again."
+        "Correct any figure that's wrong. Every bill for this run is then worked out again, and so are the later bills of each project whose count changes."
       } else {
         "Enter the cost, and read or type each project's count."
       }
@@ -163,10 +163,8 @@ view CountsTable(sheet: Sheet, bills: Split?, edit received: Draft<List<Text>>) 
             name="received[{line.index}]"
             aria-label="Reads for {line.project.code}"
             value={edit @received[line.index]}
-            readonly={line.is_locked}
             autocomplete="off"
           />
-          if line.is_locked { <small class="muted">"Locked by a later run"</small> }
         </div>
         "outcome" => if reads.parse(@received[line.index].text()) is some(count) {
           <Outcome planned={line.planned} owed={sheet.basis.owed[line.index]} received={count}/>

@@ -79,7 +79,7 @@ view SharesTable(shares: List<Share>) {
       received = share.received else 0
 
       // Someone who can't see a project's bill isn't told how much of this was beyond its request.
-      owed = share.bill?.owed else max(share.planned, received)
+      owed = share.bill?.owed else (received + share.short)
       match field {
         "project.number" => <ProjectLabel label={share.project}/>
         "planned" => <Count of={share.planned}/>
@@ -104,7 +104,10 @@ view AgainstPlan(planned: Int, owed: Int, received: Int, scale: Int) {
     <div class="bar">
       <span class="tone-delivered" style.width="{percent(min(received, owed), scale)}%"></span>
       <span class="tone-lab" style.width="{percent(max(0, received - owed), scale)}%"></span>
-      <span class="tone-short" style.width="{percent(max(0, planned - received), scale)}%"></span>
+      <span
+        class="tone-short"
+        style.width="{percent(max(0, min(planned, owed) - received), scale)}%"
+      ></span>
     </div>
     <b style.left="{percent(planned, scale)}%"></b>
   </div>

@@ -38,7 +38,6 @@ pub fn Typed.new(sheet: Sheet) -> Typed {
 pub fn fill_from(edit draft: Draft<Typed>, report: Report, sheet: Sheet) {
   draft.unassigned.set(report.unassigned.with_commas())
   for line in sheet.lines {
-    if line.is_locked { continue }
     draft.received[line.index].set(report.received[line.index]?.with_commas() else "")
   }
 }
