@@ -1,11 +1,14 @@
 import calls { Edit }
 import test_tabs { css }
 import server/scenarios { TestClient, wait }
+import ../share/billing { Figures }
 import ./account { joined }
+import ./late_corrections { record_second_run, second_run_placed }
 import ./main { play, rows, stats }
 import ./next_run { million, place_run }
 import ./projects { Details }
-import ./results { record_run, recorded_lab }
+import ./results { record_run, recorded_lab, seen_basis }
+import ./state { Grant }
 
 // A day after run 1, run 2 gives Wolf 10M where 8M were outstanding, and Mammoth 15M of its 21M.
 // That's 25M reads for €500.
@@ -72,6 +75,46 @@ test "a downloaded bill leaves out free reads, and has the grant as it is today"
     expect tab.downloads()[0].text().lines()[1..] == [
       "1,2027-03-01,P1,Bear,ann,ERC 101,36000000,30000000,375.00",
       "1,2027-03-01,P2,Wolf,ann,,12000000,12000000,150.00",
+    ]
+  })
+}
+
+pub fn set_grant(ann: TestClient, grant: Grant) {
+  details = ann.send(Server.projects.one(1)).details
+  _ = ann.send(Server.projects.describe(1, Edit.of(details, Details { ..details, grant })))
+}
+
+// The grant on each of P1's bills, oldest first.
+pub fn grants_of(viewer: TestClient) -> List<Text> {
+  viewer.send(Server.bills.of_project(1)).map(bill => copy bill.grant)
+}
+
+// Ann changes P1's grant from ERC-1 to DFG-2 while run 2 is on the machine, and then blanks it.
+fn lab_with_two_grants() -> (TestClient, TestClient, TestClient) {
+  (ann, bo, admin) = second_run_placed()
+  set_grant(ann, "DFG-2")
+  record_second_run(admin)
+  set_grant(ann, "")
+  (ann, bo, admin)
+}
+
+test "a bill keeps the grant that its project had when the run was first recorded"
+    with scenarios, test_tabs {
+  play(() => {
+    (ann, _, admin) = lab_with_two_grants()
+    expect grants_of(ann) == ["ERC-1", "DFG-2"]
+    figures = Figures { cost: 500, received: [12 * million, 38 * million] }
+    admin.send(Server.results.correct(seen_basis(admin, 1), figures, "A discount"))
+
+    tab = ann.open_tab("/bills")
+    expect rows(tab, "Bills") == [
+      "P1 Cave bear | DFG-2 | Run 2 | Mar 1, 2027 | 10M | 8M | €160.00",
+      "P1 Cave bear | ERC-1 | Run 1 | Mar 1, 2027 | 12M | 12M | €120.00",
+    ]
+    tab.click("Download")
+    expect tab.downloads()[0].text().lines()[1..] == [
+      "2,2027-03-01,P1,Cave bear,ann,DFG-2,10000000,8000000,160.00",
+      "1,2027-03-01,P1,Cave bear,ann,ERC-1,12000000,12000000,120.00",
     ]
   })
 }

@@ -5,6 +5,7 @@
 // Bo's P3 then asked for 5M, was in a run that was taken back, and was put on hold.
 import server/scenarios
 import ./account { signed_in }
+import ./bills { grants_of, set_grant }
 import ./late_corrections { check_correcting_and_back }
 import ./main { play_on }
 import ./next_run { million }
@@ -35,6 +36,17 @@ test "old data opens with the same accounts, queue and bills" with scenarios {
   play_on_old_data(() => {
     expect queue_of(signed_in("ann")) == ["P2 2M short from run 2", "P2 20M requested"]
     expect amounts(signed_in("admin")) == ["P1 160.00", "P2 800.00", "P1 240.00", "P2 760.00"]
+  })
+}
+
+test "an old bill keeps the grant that it showed, through an edit and a restart" with scenarios {
+  play_on_old_data(() => {
+    ann = signed_in("ann")
+    expect grants_of(ann) == ["ERC-1", "ERC-1"]
+    set_grant(ann, "DFG-2")
+    scenarios.kill()
+    scenarios.start([])
+    expect grants_of(ann) == ["ERC-1", "ERC-1"]
   })
 }
 
