@@ -1,6 +1,6 @@
 // Plays random work on the server and on a slow model, and compares them after each step. The model
 // is written from NOTES.md and shares no code with the server. It gives every read its own ticket.
-import calls { Seen }
+import calls { Edit, Seen }
 import random
 import server/scenarios { TestClient, kill, move_clock, start, wait }
 import ../share/billing { Figures }
@@ -11,7 +11,7 @@ import ./bills
 import ./holds { seen_hold }
 import ./main { play }
 import ./next_run { place_run }
-import ./projects { add_project, resize_to }
+import ./projects { Details, add_project, resize_to }
 import ./results { seen_basis }
 import ./runs
 
@@ -25,6 +25,8 @@ data Account {
   on_machine: Int = 0,
   is_held: Bool = false,
   was_placed: Bool = false,
+  grant: Text = "",
+  billed_to: List<Text> = [],  // the grant on each of its bills, oldest first
 }
 
 // `billed` has the reads that each run charged for.
@@ -70,6 +72,8 @@ fn any_deal(edit dice: random.Rng) -> Deal {
     lab_pays_missing: dice.below(2) == 0,
   }
 }
+
+fn any_grant(edit dice: random.Rng) -> Str { ["", "ERC-1", "DFG-2"][dice.below(3)] }
 
 fn Deal.with_counts(self, received: List<Reads>) -> Figures {
   Figures {
@@ -165,6 +169,7 @@ fn Lab.record(edit self, counts: [Reads], deal: Deal) {
     planned = replace(edit @accounts[index].on_machine, 0)
     if planned > 0 {
       @accounts[index].history.push(:ran(run, planned, counts[index]))
+      @accounts[index].billed_to.push(@accounts[index].grant)
     }
   }
 }
@@ -204,6 +209,12 @@ fn Lab.correct_deal(edit self, run: Int, deal: Deal) {
   @corrected.push(run)
 }
 
+fn Lab.set_grant(edit self, index: Int, grant: Str) {
+  was = Details { name: "Bones", grant: @accounts[index].grant }
+  _ = @ann.send(Server.projects.describe(index + 1, Edit.of(was, Details { ..was, grant })))
+  @accounts[index].grant = grant
+}
+
 fn Lab.hold_or_release(edit self, index: Int) {
   if @accounts[index].is_held {
     @admin.send(Server.holds.release(seen_hold(@admin, index + 1)))
@@ -233,6 +244,7 @@ fn Lab.compare(self) {
     own = bills.filter(bill => bill.project == index + 1).reversed()
     expect own.map(bill => (bill.run, bill.billed, bill.amount.units))
       == standing.billed.map((run, count) => (run, count, @cents_for(run, count)))
+    expect own.map(bill => copy bill.grant) == @accounts[index].billed_to
     expect own.sum(bill => bill.billed) <= standing.requested
     expect @ann.send(Server.bills.of_project(index + 1)) == own
   }
@@ -250,7 +262,7 @@ test "the queue, what's outstanding and the bills agree with a model" (seed: u16
   set_time_limit(2m)
   play(() => {
     var lab = Lab { ann: joined("ann"), admin: signed_in("admin") }, dice = random.new(Int(seed))
-    for step in 0..65 {
+    for step in 0..70 {
       wait(1s)
 
       // The model has no clock, so the order mustn't depend on what the server's does.
@@ -261,7 +273,7 @@ test "the queue, what's outstanding and the bills agree with a model" (seed: u16
       }
 
       index = dice.below(4)
-      match dice.below(13) {
+      match dice.below(14) {
         0..=2 => {
           total = replay(lab.accounts[index]).requested + dice.below(16) - 4
           lab.resize(index, max(1, total), step)
@@ -280,6 +292,7 @@ test "the queue, what's outstanding and the bills agree with a model" (seed: u16
         7 => if not lab.deals.is_empty() {
           lab.correct_deal(1 + dice.below(lab.deals.size), any_deal(edit dice))
         }
+        8 => lab.set_grant(index, any_grant(edit dice))
         else => if lab.is_sequencing() {
           lab.record(List.filled_by(4, _ => Reads(dice.below(8))), any_deal(edit dice))
         } else {
