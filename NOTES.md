@@ -10,10 +10,6 @@
    with a reason that its researcher sees. That's the one exception to "older shortfalls come first".
 3. **Does a raise inherit a shortfall's first claim?** We say no, or anyone who was one read short
    could take the whole next run.
-7. **Should an old bill keep the grant that it was made out to?** For now it shows the project's
-   grant of today. So a researcher can move or blank the grant on every past bill, and nothing
-   records it. The alternative is to save the grant with each bill, for only a technician to
-   correct.
 8. **Are 400 places in the queue enough for one researcher?** The brief sets no limit, but with
    none, one account could make the draft too large to place. 400 fits a project for each well of a
    384-well plate.
@@ -81,7 +77,8 @@
 - A project on hold is left out of drafts, and has its old place again when it's released. A hold
   doesn't take it out of a run that's already on the machine.
 - Disabling a researcher doesn't take their projects out of the queue. Put those on hold.
-- A bill shows its project's name and grant as they are today.
+- A bill shows its project's name as it is today. It keeps the grant, or the blank, that the project
+  had when the run was first recorded. A bill from an earlier release keeps the one that it showed.
 - In a demultiplexing report, a sample is a project's if it's named with its code, as P7 or P7_lib2
   is. Lanes and libraries are added up, and every other sample counts as unassigned. Reading one
   replaces every count, and blanks that of a project which it leaves out. Several

@@ -7,7 +7,7 @@ import server/private_rows { Private }
 import ../share/project_code { code }
 import ./account
 import ./roles { Role }
-import ./state { Description, State }
+import ./state { BillGrant, Description, State }
 
 pub fn is_technician(user: User) -> Bool {
   claim result == (user.role >= 1)
@@ -29,6 +29,14 @@ pub fn open<T>(user: User, stored: Private<T>) -> read T? {
   claim (result is not none) == (stored.owner == user.id or is_technician(user))
 
   stored.read(private_rows.read_as(if is_technician(user) { stored.owner } else { user.id }))
+}
+
+// A project's grant, to save with a bill. It stays private to the same researcher.
+pub fn grant_for_a_bill(stored: Private<Description>) -> Private<BillGrant> {
+  claim result.owner == stored.owner
+
+  description = stored.read(private_rows.read_as(stored.owner)) else panic("its owner can read it")
+  Private(stored.owner, BillGrant { grant: description.grant })
 }
 
 // A project that someone has been allowed to see.

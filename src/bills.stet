@@ -39,10 +39,16 @@ spec fn is_right(db: State, bill: Bill) -> Bool {
     and bill.billed == min(receipt.owed, receipt.received)
 }
 
+// Whether a bill shows the grant that's saved with it.
+spec fn has_its_grant(db: State, user: User, bill: Bill) -> Bool {
+  stored = db.grants.row((bill.project, bill.run)) else return false
+  access.open(user, stored)?.grant == bill.grant
+}
+
 // The newest run comes first.
 export query list(user: User, db: State) -> List<Bill> {
   claim succeeds and every bill in result {
-    is_right(db, bill) and access.may_see(db, user, bill.project)
+    is_right(db, bill) and has_its_grant(db, user, bill) and access.may_see(db, user, bill.project)
   }
 
   // No bill is left out, or listed twice.
@@ -80,7 +86,9 @@ spec fn shown(db: State, user: User, parts: [Part]) -> List<(Int, Int)> {
 export query of_project(user: User, db: State, number: Int) -> List<Bill> {
   claim succeeds == access.may_see(db, user, number)
   claim if succeeds {
-    every bill in result { is_right(db, bill) and bill.project == number }
+    every bill in result {
+      is_right(db, bill) and has_its_grant(db, user, bill) and bill.project == number
+    }
   }
 
   _ = access.project(db, user, number)
@@ -107,6 +115,7 @@ fn bills_of(db: State, user: User, parts: [Part]) -> List<Bill> {
   proved require every part in parts { is_saved(db, part) }
   claim every bill in result {
     is_right(db, bill)
+      and has_its_grant(db, user, bill)
       and access.may_see(db, user, bill.project)
       and any part in parts { part.project == bill.project }
   }
@@ -121,13 +130,15 @@ fn bills_of(db: State, user: User, parts: [Part]) -> List<Bill> {
 // This is none if the user may not see that project.
 fn bill_for(db: State, user: User, part: Part) -> Bill? {
   project = try access.find_project(db, user, part.project)
+  stored = db.grants.get((part.project, part.run)) else panic("every bill is made out to a grant")
+  made_out = access.open(user, stored) else panic("a bill's grant is its researcher's")
   Bill {
     run: part.run,
     recorded_at: part.recorded_at,
     project: project.number,
     code: code(project.number),
     name: project.description.name,
-    grant: project.description.grant,
+    grant: made_out.grant,
     researcher: account.name_of(db, project.owner_id),
     planned: part.receipt.planned,
     owed: part.receipt.owed,

@@ -64,7 +64,7 @@ test "a technician totals and downloads the bills that they've searched for"
   })
 }
 
-test "a downloaded bill leaves out free reads, and has the grant as it is today"
+test "a downloaded bill leaves out free reads, and has the name of today but not the grant"
     with scenarios, test_tabs {
   play(() => {
     (ann, _, _) = recorded_lab()
@@ -73,7 +73,7 @@ test "a downloaded bill leaves out free reads, and has the grant as it is today"
     tab = ann.open_tab("/bills")
     tab.click("Download")
     expect tab.downloads()[0].text().lines()[1..] == [
-      "1,2027-03-01,P1,Bear,ann,ERC 101,36000000,30000000,375.00",
+      "1,2027-03-01,P1,Bear,ann,,36000000,30000000,375.00",
       "1,2027-03-01,P2,Wolf,ann,,12000000,12000000,150.00",
     ]
   })

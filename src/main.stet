@@ -13,13 +13,15 @@ import server/http
 import server/private_rows
 import server/saved_state
 import ./access
+import ./grants
 import ./people
 import ./privacy  // so that its claims are proved
 import ./routes
 import ./state { database }
 
-// Only access.open can look inside a private row, such as a project's name and grant.
-claim never uses private_rows.read_as except [access.open]
+// Only access.open can show what's in a private row, such as a project's name and grant. The other
+// exception makes one private row from another.
+claim never uses private_rows.read_as except [access.open, access.grant_for_a_bill]
 
 fn main() {
   system.private_file_modes()  // so that this machine's other users can't read what it saves
@@ -30,6 +32,7 @@ fn main() {
   with saved_state.Store = database.open(state.store_options) {
     // After a deploy, a returning visitor then downloads only what has changed in the scripts.
     earlier_pages.remember(edit page, database.upload_folder().path)
+    grants.make_out_old_bills()
     people.add_first_admin()
 
     // Up to four cores serve requests. They share what's provided above, and each has its own

@@ -6,6 +6,7 @@ import ../share/billing { Figures }
 import ../share/reads { Reads }
 import ./access
 import ./access { Label }
+import ./grants
 import ./rules
 import ./run { Change, Correction, Reason, Results, Run }
 import ./runs
@@ -96,6 +97,7 @@ export mutation record(_: Staff, edit db: State, edit tx: Tx, seen: Seen<Basis>,
   check_counts(run, figures)
 
   deliver(edit db, run, figures.received)
+  for project in run.projects { grants.make_out(edit db, project, number) }
   terms = figures.terms(run.capacity)
   results = Results { terms, recorded_at: tx.now, recorded_by: tx.user_id }
   db.runs.put(number, Run { ..run, results })

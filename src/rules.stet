@@ -1,5 +1,6 @@
 // The tests behind `State.rules` and `State.invariants`, which name them. Each compares the saved
 // data before a change with the data after it.
+import ./access
 import ./queue
 import ../share/billing { Terms }
 import ../share/reads { Reads }
@@ -314,6 +315,24 @@ fn billed_in(db: State, number: Int, project: Int) -> Reads? {
 
 fn count_in(db: State, number: Int, project: Int) -> Reads? {
   (try db.requests.get(project)).delivery_in(number)?.received
+}
+
+// ## Grants
+
+pub fn bills_are_made_out(before: State, after: State) -> Bool {
+  after.requests.all_changes(before.requests, (project, old_row, new_row) => {
+    (had, has) = (old_row?.deliveries.size else 0, new_row?.deliveries else [])
+    every i in had..has.size { after.grants.has((project, has[i].run)) }
+  })
+    and after.grants.all_changes(before.grants, ((project, number), old_row, new_row) => {
+      old_row is not none
+        or (count_in(after, number, project) is not none
+          and new_row == before.projects.get(project).map(access.grant_for_a_bill))
+    })
+}
+
+pub fn grants_are_kept(before: State, after: State) -> Bool {
+  after.grants.all_old_rows(before.grants, _ => false)
 }
 
 // ## How the tables agree

@@ -31,6 +31,9 @@ pub data Description { name: ProjectName, grant: Grant = "", note: Note = "" }
 // researcher.
 pub data Hold { reason: Reason, at: Moment, by: Text }
 
+// The grant that a bill is made out to. It's private to the project's researcher.
+pub data BillGrant { grant: Grant }
+
 pub type State {
   // By user id. Show these to others, and not email addresses.
   pub names: store.Table<Text, UserName> = store.Table(),
@@ -42,6 +45,9 @@ pub type State {
   pub last_project: Int = 0,
   pub last_turn: Int = 0,
   pub runs: store.Table<Int, Run> = store.Table(),  // by run number, from 1
+
+  // By project number and run number.
+  pub grants: store.Table<(Int, Int), Private<BillGrant>> = store.Table(),
 }
 
 pub State is store.Tables
@@ -68,8 +74,17 @@ pub State is saved_state.Stored {
   // nothing is saved. state.tests breaks each one on purpose.
   fn rules(before: State, after: State, edit tx: saved_state.Tx) {
     // A new table won't compile until it's listed here.
-    State { names, projects: _, requests: _, holds: _, runs: _, last_project: _, last_turn: _ } =
-      after
+    State {
+      names,
+      projects: _,
+      requests: _,
+      holds: _,
+      runs: _,
+      grants: _,
+      last_project: _,
+      last_turn: _,
+    } = after
+
     is_technician = tx.role >= Role.technician.rank()
 
     // Each account is given its name as it's made, so this stops any way of joining uninvited.
@@ -162,6 +177,15 @@ pub State is saved_state.Stored {
       rules.bills_only_what_is_owed(before, after),
     )
     proved require kept_owed
+
+    kept_first_grants = tx.keeps_rule(
+      "a bill is made out to its project's grant as it's recorded",
+      rules.bills_are_made_out(before, after),
+    )
+    proved require kept_first_grants
+
+    kept_grants = tx.keeps_rule("a bill keeps its grant", rules.grants_are_kept(before, after))
+    proved require kept_grants
   }
 
   // These are also tested on the saved rows when a new release starts.

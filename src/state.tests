@@ -53,8 +53,13 @@ fn force_results(edit db: State, requested: Int = 50, planned: Int = 50) {
   second = Delivery { run: 1, planned: 30, requested: 100, received: 20 }
   db.requests.put(1, Request { ..asking(50), deliveries: [first] })
   db.requests.put(2, Request { ..asking(100, on_day: 1), deliveries: [second] })
+  for project in 1..=2 { force_grant(edit db, project, "") }
   results = Results { terms: Terms { cost: 100 }, recorded_at: day(3), recorded_by: "tess" }
   _ = db.runs.update(1, run => { run.results = results })
+}
+
+fn force_grant(edit db: State, project: Int, grant: Grant, owner_id: Str = "ann") {
+  db.grants.put((project, 1), Private(owner_id, BillGrant { grant }))
 }
 
 fn recorded() -> State {
@@ -426,6 +431,28 @@ test "a correction says who made it and when, and changes nothing that it can't 
     "tess",
     db => force_edit(edit db, it => it.corrections.push(empty)),
   ).contains(rule)
+}
+
+test "a bill is made out to its project's grant as it's recorded" {
+  rule = "as it's recorded"
+  mistake = each(0..3)
+  broken = broken_from(sequencing(), "tess", db => {
+    force_results(edit db)
+    match mistake {
+      0 => db.grants.remove((1, 1))
+      1 => force_grant(edit db, 1, "ERC-1")
+      else => force_grant(edit db, 1, "", owner_id: "bo")
+    }
+  })
+
+  expect broken.contains(rule)
+  expect broken_from(sequencing(), "tess", db => force_grant(edit db, 1, "")).contains(rule)
+}
+
+test "a bill keeps its grant" {
+  (user_id, rule) = (each("ann", "tess"), "keeps its grant")
+  expect broken_from(recorded(), user_id, db => force_grant(edit db, 1, "ERC-1")).contains(rule)
+  expect broken_from(recorded(), user_id, db => db.grants.remove((1, 1))).contains(rule)
 }
 
 fn force_hold(edit db: State, number: Int, owner_id: Str = "ann") {

@@ -81,6 +81,7 @@ pub view DetailsDialog(number: Int, details: Details, on.close) {
       <h2>"Edit the details"</h2>
       <Field label="Project name" value={edit @draft.name} required autofocus/>
       <Field label="Grant to bill (optional)" value={edit @draft.grant}/>
+      <p class="muted">"Bills that are already out keep their grant."</p>
       <label>
         "Notes for the technician (optional)" <textarea value={edit @draft.note}></textarea>
       </label>
