@@ -20,8 +20,8 @@
   count is corrected.
 - Everyone in a run pays the same price for a read. The lab pays the rest, so the bills and the
   lab's part add up to the run's cost, to the cent.
-- A run is never billed twice, and its bills only change by a correction that says why, and lists
-  what it changed.
+- A run is never billed twice. A bill's amount or grant changes only by a technician's correction
+  that says why, and lists what it changed.
 
 **Reads**
 - What's outstanding for a project is exactly its request minus its deliveries, and never below zero.
@@ -40,7 +40,8 @@
   on hold: never its name, its researcher, its grant, its notes or why it's on hold. Its bills aren't
   shown either, though the amounts can be worked out from a run's figures.
 - A *technician* also sees every project and bill. Only they can place a run, take it back, record
-  or correct its results, or put a project on hold. They can invite researchers and disable them.
+  or correct its results, move a bill to another grant, or put a project on hold.
+  They can invite researchers and disable them.
 - An *admin* is a technician who also gives out roles.
 
 ## Other rules that a user would notice
@@ -79,6 +80,9 @@
 - Disabling a researcher doesn't take their projects out of the queue. Put those on hold.
 - A bill shows its project's name as it is today. It keeps the grant, or the blank, that the project
   had when the run was first recorded. A bill from an earlier release keeps the one that it showed.
+- A technician can move one bill at a time to another grant, or to none, with a reason. Its amount
+  and its project's grant stay. Who moved it, when, why, from and to are shown to just those who may
+  see that bill.
 - In a demultiplexing report, a sample is a project's if it's named with its code, as P7 or P7_lib2
   is. Lanes and libraries are added up, and every other sample counts as unassigned. Reading one
   replaces every count, and blanks that of a project which it leaves out. Several

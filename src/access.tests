@@ -6,6 +6,7 @@ import ../share/billing { Figures }
 import ./account
 import ./account { joined, mailed_code, signed_in }
 import ./bills
+import ./grants { MadeOut, seen_bill }
 import ./holds { HoldNotice }
 import ./main { play }
 import ./next_run { place_run }
@@ -99,6 +100,22 @@ test "a researcher can't tell why another's project is on hold" with scenarios {
   })
 }
 
+test "a researcher can't tell that another's bill was moved" with scenarios {
+  set_time_limit(5m)
+  two_worlds.run(play, worlds => {
+    (ann, bo, admin) = (joined("ann"), joined("bo"), signed_in("admin"))
+    (bear, _) = (add_project(ann, "Cave bear", 50), add_project(bo, "Mammoth", 80))
+    record_run(admin, place_run(admin, 200), 100, [40, 60])
+    moving = Server.grants.move_bill(seen_bill(admin, bear, 1), "ERC 101", "It had none")
+    _ = worlds.secretly(
+      owner: ann,
+      outsiders: [copy bo, anonymous()],
+      () => admin.post_call(moving),
+    )
+    pry(bo)
+  })
+}
+
 // Makes the calls whose arguments two_worlds can't make up, as someone who is guessing would.
 fn pry(outsider: TestClient) {
   for (name, sender) in [("cy", copy outsider), ("di", anonymous())] {
@@ -116,6 +133,9 @@ fn pry(outsider: TestClient) {
     _ = outsider.post_call(Server.projects.withdraw(Seen.of(Wanted { number, reads: 50 })))
     renaming = Edit.of(Details { name: "Cave bear" }, Details { name: "Mine" })
     _ = outsider.post_call(Server.projects.describe(number, renaming))
+
+    bill = Seen.of(MadeOut { project: number, run: 1, grant: "ERC 101" })
+    _ = outsider.post_call(Server.grants.move_bill(bill, "Mine", "Why not"))
 
     run = RunId { number, placed_at: Moment.epoch() }
     figures = Figures { cost: 0, received: [0, 0] }
@@ -155,6 +175,7 @@ fn set_up_users(name: Str) -> Customer {
   _ = user.send(Server.projects.describe(billed, renaming))
   expect user.send(Server.bills.of_project(billed)).map(it => copy it.name) == ["Teeth of {name}"]
   admin.send(Server.holds.hold(billed, "No library from {name}"))
+  admin.send(Server.grants.move_bill(seen_bill(user, billed, 1), "Fund of {name}", "It had none"))
   _ = add_project(user, "Bones of {name}", 50)
   user.send(Server.projects.withdraw(seen_request(user, add_project(user, "Hair of {name}", 5))))
   Customer {
@@ -162,7 +183,7 @@ fn set_up_users(name: Str) -> Customer {
     staff: [copy admin, copy clerk],  // They may see every user's data.
     staff_only: [
       "/_calls/people/*", "/_calls/next_run/place", "/_calls/runs/take_back", "/_calls/results/*",
-      "/_calls/holds/hold", "/_calls/holds/release",
+      "/_calls/holds/hold", "/_calls/holds/release", "/_calls/grants/*",
     ],
     refused: [(signed_out, "/_calls/account/my_name"), (clerk, only_for_admins)],
     leavers: [(leaver, admin.new_call(Server.people.set_disabled(leaver_id, true)))],

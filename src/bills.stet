@@ -10,6 +10,9 @@ import ./account
 import ./run { Run }
 import ./state { Part, State }
 
+// A move to another grant, with the name of the technician who made it.
+pub data MoveNotice { at: Moment, by: Text, reason: Text, from: Text, to: Text }
+
 // What one run gave one project, and what that cost it.
 pub data Bill {
   run: Int,
@@ -24,6 +27,7 @@ pub data Bill {
   received: Int,
   billed: Int,
   amount: Money,
+  moves: List<MoveNotice>,
 }
 
 pub Bill is fields.Fields
@@ -145,5 +149,12 @@ fn bill_for(db: State, user: User, part: Part) -> Bill? {
     received: part.receipt.received,
     billed: part.receipt.billed(),
     amount: part.amount,
+    moves: made_out.moves.map(it => MoveNotice {
+      at: it.at,
+      by: account.name_of(db, it.by),
+      reason: it.reason,
+      from: it.from,
+      to: it.to,
+    }),
   }
 }

@@ -90,7 +90,7 @@ pub fn grants_of(viewer: TestClient) -> List<Text> {
 }
 
 // Ann changes P1's grant from ERC-1 to DFG-2 while run 2 is on the machine, and then blanks it.
-fn lab_with_two_grants() -> (TestClient, TestClient, TestClient) {
+pub fn lab_with_two_grants() -> (TestClient, TestClient, TestClient) {
   (ann, bo, admin) = second_run_placed()
   set_grant(ann, "DFG-2")
   record_second_run(admin)

@@ -17,11 +17,16 @@ import ./grants
 import ./people
 import ./privacy  // so that its claims are proved
 import ./routes
+import ./rules
 import ./state { database }
 
-// Only access.open can show what's in a private row, such as a project's name and grant. The other
-// exception makes one private row from another.
-claim never uses private_rows.read_as except [access.open, access.grant_for_a_bill]
+// Only access.open can show what's in a private row, such as a project's name and grant. Of the
+// other exceptions, one makes a private row from another, and one only says if a change is allowed.
+claim never uses private_rows.read_as except [
+  access.open,
+  access.grant_for_a_bill,
+  rules.grants_are_kept,
+]
 
 fn main() {
   system.private_file_modes()  // so that this machine's other users can't read what it saves

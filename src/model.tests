@@ -8,6 +8,7 @@ import ../share/money { Money }
 import ../share/reads { Reads }
 import ./account { joined, signed_in }
 import ./bills
+import ./grants { seen_bill }
 import ./holds { seen_hold }
 import ./main { play }
 import ./next_run { place_run }
@@ -215,6 +216,17 @@ fn Lab.set_grant(edit self, index: Int, grant: Str) {
   @accounts[index].grant = grant
 }
 
+// Moves one of the project's bills, if it has any.
+fn Lab.move_bill(edit self, index: Int, which: Int, grant: Str) {
+  billed_runs = replay(@accounts[index]).billed.keys()
+  if billed_runs.is_empty() { return }
+  at = which % billed_runs.size
+  if @accounts[index].billed_to[at] == grant { return }
+  seen = seen_bill(@admin, index + 1, billed_runs[at])
+  @admin.send(Server.grants.move_bill(seen, grant, "It had ended"))
+  @accounts[index].billed_to[at] = grant
+}
+
 fn Lab.hold_or_release(edit self, index: Int) {
   if @accounts[index].is_held {
     @admin.send(Server.holds.release(seen_hold(@admin, index + 1)))
@@ -262,7 +274,7 @@ test "the queue, what's outstanding and the bills agree with a model" (seed: u16
   set_time_limit(2m)
   play(() => {
     var lab = Lab { ann: joined("ann"), admin: signed_in("admin") }, dice = random.new(Int(seed))
-    for step in 0..70 {
+    for step in 0..75 {
       wait(1s)
 
       // The model has no clock, so the order mustn't depend on what the server's does.
@@ -273,7 +285,7 @@ test "the queue, what's outstanding and the bills agree with a model" (seed: u16
       }
 
       index = dice.below(4)
-      match dice.below(14) {
+      match dice.below(15) {
         0..=2 => {
           total = replay(lab.accounts[index]).requested + dice.below(16) - 4
           lab.resize(index, max(1, total), step)
@@ -293,6 +305,7 @@ test "the queue, what's outstanding and the bills agree with a model" (seed: u16
           lab.correct_deal(1 + dice.below(lab.deals.size), any_deal(edit dice))
         }
         8 => lab.set_grant(index, any_grant(edit dice))
+        9 => lab.move_bill(index, dice.below(60), any_grant(edit dice))
         else => if lab.is_sequencing() {
           lab.record(List.filled_by(4, _ => Reads(dice.below(8))), any_deal(edit dice))
         } else {

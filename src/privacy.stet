@@ -9,10 +9,18 @@ import ./next_run
 import ./projects
 import ./results
 import ./runs
-import ./state { Description, Hold, State }
+import ./state { BillGrant, Description, Hold, State }
 
-// Who a project belongs to, what they wrote about it, and why it's on hold, if it is.
-pub data Secret { number: Int, owner_id: Text, description: Description, hold: Hold }
+// Who a project belongs to, what they wrote about it, why it's on hold, if it is, and the grant and
+// the moves of its bill for any one run.
+pub data Secret {
+  number: Int,
+  owner_id: Text,
+  description: Description,
+  hold: Hold,
+  run: Int,
+  grant: BillGrant,
+}
 
 // Returns false if the user may know this project's secret, either as it was or as it would be.
 fn swap_secret(edit db: State, user: User, other: Secret) -> Bool {
@@ -27,11 +35,18 @@ fn swap_secret(edit db: State, user: User, other: Secret) -> Bool {
     identical(access.find_project(db, user, asked), access.find_project(old db, user, asked))
   }
 
+  claim every bill: (Int, Int) {
+    not access.may_see(db, user, bill.0)
+      or identical(db.grants.row(bill), (old db).grants.row(bill))
+  }
+
   number = other.number
   stored = db.projects.get(number) else return false
   if user.role >= 1 or stored.owner == user.id or other.owner_id == user.id { return false }
   db.projects.put(number, Private(other.owner_id, other.description))
   if db.holds.has(number) { db.holds.put(number, Private(other.owner_id, other.hold)) }
+  bill = (number, other.run)
+  if db.grants.has(bill) { db.grants.put(bill, Private(other.owner_id, other.grant)) }
   true
 }
 

@@ -4,6 +4,7 @@ import server/http
 import ./account
 import ./account_mail
 import ./bills
+import ./grants
 import ./holds
 import ./next_run
 import ./people
@@ -24,6 +25,7 @@ pub fn config() -> http.Config {
 pub fn add(edit router: backend.Router) {
   account.add_routes(edit router)
   bills.add_routes(edit router)
+  grants.add_routes(edit router)
   holds.add_routes(edit router)
   next_run.add_routes(edit router)
   people.add_routes(edit router)

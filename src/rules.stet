@@ -1,5 +1,6 @@
 // The tests behind `State.rules` and `State.invariants`, which name them. Each compares the saved
 // data before a change with the data after it.
+import server/private_rows
 import ./access
 import ./queue
 import ../share/billing { Terms }
@@ -331,8 +332,24 @@ pub fn bills_are_made_out(before: State, after: State) -> Bool {
     })
 }
 
-pub fn grants_are_kept(before: State, after: State) -> Bool {
-  after.grants.all_old_rows(before.grants, _ => false)
+pub fn grants_are_kept(
+  before: State,
+  after: State,
+  is_technician: Bool,
+  user_id: Str,
+  now: Moment,
+) -> Bool {
+  after.grants.all_changes(before.grants, (_, old_row, new_row) => {
+    previous = old_row else return true
+    current = new_row else return false
+    reader = private_rows.read_as(previous.owner)
+    (some(was), some(moved)) = (previous.read(reader), current.read(reader)) else return false
+    latest = moved.moves.last() else return false
+    is_technician
+      and moved.moves == was.moves + [latest]
+      and (latest.by == user_id and latest.at == now)
+      and (latest.from == was.grant and latest.to == moved.grant)
+  })
 }
 
 // ## How the tables agree

@@ -31,8 +31,12 @@ pub data Description { name: ProjectName, grant: Grant = "", note: Note = "" }
 // researcher.
 pub data Hold { reason: Reason, at: Moment, by: Text }
 
-// The grant that a bill is made out to. It's private to the project's researcher.
-pub data BillGrant { grant: Grant }
+// A technician's moving of one bill to another grant.
+pub data Move { at: Moment, by: Text, reason: Reason, from: Grant, to: Grant }
+
+// The grant that a bill is made out to, and its moves, oldest first. It's private to the project's
+// researcher.
+pub data BillGrant { grant: Grant, moves: List<Move> = [] }
 
 pub type State {
   // By user id. Show these to others, and not email addresses.
@@ -184,7 +188,10 @@ pub State is saved_state.Stored {
     )
     proved require kept_first_grants
 
-    kept_grants = tx.keeps_rule("a bill keeps its grant", rules.grants_are_kept(before, after))
+    kept_grants = tx.keeps_rule(
+      "a bill keeps its grant, unless a technician moves it and says why",
+      rules.grants_are_kept(before, after, is_technician, tx.user_id, tx.now),
+    )
     proved require kept_grants
   }
 

@@ -455,6 +455,33 @@ test "a bill keeps its grant" {
   expect broken_from(recorded(), user_id, db => db.grants.remove((1, 1))).contains(rule)
 }
 
+fn force_moves(edit db: State, moves: [Move], owner_id: Str = "ann") {
+  db.grants.put((1, 1), Private(owner_id, BillGrant { grant: "ERC-1", moves }))
+}
+
+test "only a technician moves a bill, and the move says who, when, from where and to where" {
+  rule = "keeps its grant"
+  right = Move { at: today, by: "tess", reason: "It had none", from: "", to: "ERC-1" }
+  expect broken_from(recorded(), "tess", db => force_moves(edit db, [right])) == ""
+  expect broken_from(recorded(), "tess", db => force_moves(edit db, [right], "bo")).contains(rule)
+  expect broken_from(recorded(), "ann", db => force_moves(edit db, [Move { ..right, by: "ann" }]))
+    .contains(rule)
+  for wrong in [
+    Move { ..right, by: "bo" },
+    Move { ..right, at: day(3) },
+    Move { ..right, from: "DFG-2" },
+    Move { ..right, to: "DFG-2" },
+  ] {
+    expect broken_from(recorded(), "tess", db => force_moves(edit db, [wrong])).contains(rule)
+  }
+
+  // Nor can a move take the place of an earlier one.
+  var moved = recorded()
+  force_moves(edit moved, [right])
+  expect broken_from(moved, "tess", db => force_moves(edit db, [Move { ..right, from: "ERC-1" }]))
+    .contains(rule)
+}
+
 fn force_hold(edit db: State, number: Int, owner_id: Str = "ann") {
   db.holds.put(number, Private(owner_id, Hold { reason: "No library", at: day(1), by: "tess" }))
 }

@@ -6,6 +6,7 @@ import server/scenarios { anonymous, kill, power_loss, start, wait }
 import ../share/billing { Figures }
 import ./account { joined, signed_in }
 import ./bills
+import ./grants { seen_bill }
 import ./main { play }
 import ./next_run { million, place_run, seen_plan }
 import ./people { invited }
@@ -136,6 +137,23 @@ test "a request that's raised just as its run is recorded is billed as the techn
       } else {
         expect statuses == [400, 200] and bills.is_empty()
       }
+    })
+  })
+}
+
+test "when two technicians move a bill at once, it moves once" with scenarios {
+  play(() => {
+    simulate(only: [], () => {
+      (ann, admin) = (joined("ann"), signed_in("admin"))
+      bear = add_project(ann, "Cave bear", 50)
+      record_run(admin, place_run(admin, 100), 100, [30])
+      (seen, targets) = (seen_bill(admin, bear, 1), ["ERC-1", "DFG-2"])
+      racing = targets.map(it => admin.new_call(Server.grants.move_bill(seen, it, "It had none")))
+
+      succeeded = tasks.map_index(2, i => racing[i].send().status() == 200)
+      bill = ann.send(Server.bills.list())[0]
+      expect succeeded[0] != succeeded[1] and bill.moves.size == 1
+      expect bill.grant == targets[if succeeded[0] { 0 } else { 1 }]
     })
   })
 }
