@@ -4,6 +4,7 @@ import locale
 import extra/data_table { DataTable, column }
 import ../../src/account
 import ../../src/bills { Bill }
+import ./bill_moves { MoveButton, MoveDialog, Moves }
 import ./figures { Amount, AmountStat, Count, ProjectName, ReadsStat }
 import ./layout { Shell }
 import ./spreadsheets { download_bills }
@@ -19,14 +20,16 @@ view BillsScreen() at "/bills" in Shell {
   if @all_bills.is_empty() {
     <p class="empty">"No bills yet. A project is billed when a run's results are recorded."</p>
   } else {
-    <BillTable bills={@all_bills} shows_researcher={@is_technician}/>
+    <BillTable bills={@all_bills} is_technician={@is_technician}/>
   }
 }
 
-view BillTable(bills: List<Bill>, shows_researcher: Bool) {
-  live columns = [
+fn id_of(bill: Bill) -> Text { "{bill.run} {bill.code}" }
+
+view BillTable(bills: List<Bill>, is_technician: Bool) {
+  live figures: List<data_table.Column> = [
     column("name", "Project", cell_class: "wrap", also_shows: ["code"]),
-    column("researcher", "Researcher", filter: shows_researcher, hidden: not shows_researcher),
+    column("researcher", "Researcher", filter: is_technician, hidden: not is_technician),
     column("grant", "Grant", filter: true),
     column("run", "Run", filter: true),
     column("recorded_at", "Recorded"),
@@ -34,8 +37,15 @@ view BillTable(bills: List<Bill>, shows_researcher: Bool) {
     column("billed", "Billed for", searchable: false),
     column("amount", "Bill"),
   ]
-  live table = data_table.table(bills, bill => "{bill.run} {bill.code}", @columns)
+  live columns = if is_technician {
+    @figures + [data_table.actions_column("Move", width: 80)]
+  } else {
+    @figures
+  }
+
+  live table = data_table.table(bills, id_of, @columns)
   live shown = @table.matching_rows()
+  var moving: Text? = none
 
   <dl class="stats">
     <ReadsStat label="Received" count={@shown.sum(bill => bill.received)}/>
@@ -53,6 +63,7 @@ view BillTable(bills: List<Bill>, shows_researcher: Bool) {
         "received" => <Count of={bill.received}/>
         "billed" => <Count of={bill.billed}/>
         "amount" => <Amount of={bill.amount}/>
+        "actions" => <MoveButton bill={bill} on.click={@moving = id_of(bill)}/>
         else => "{@table.cell_text(bill, field)}"
       }
     }
@@ -60,4 +71,8 @@ view BillTable(bills: List<Bill>, shows_researcher: Bool) {
       <button on.click={download_bills(@shown)}><Icon name={icons.download}/>"Download"</button>
     }
   </DataTable>
+  <Moves bills={@shown}/>
+  if bills.first_where(bill => @moving == id_of(bill)) is some(bill) {
+    <MoveDialog bill={bill} on.close={@moving = none}/>
+  }
 }

@@ -7,6 +7,7 @@ import ../../src/bills
 import ../../src/holds
 import ../../src/next_run
 import ../../src/projects { Overview }
+import ./bill_moves { Moves }
 import ./figures { AmountStat, ProjectName, ReadsStat }
 import ./layout { Shell }
 import ./outlook { Outlook }
@@ -63,6 +64,7 @@ view ProjectScreen(number: Int) at "/projects/{number}" in Shell {
   if not @history.is_empty() {
     <section><h2>"Runs so far"</h2><ProjectRuns bills={@history}/></section>
   }
+  <Moves bills={@history}/>
   if not @project.details.note.is_blank() {
     <section>
       <h2>"Notes for the technician"</h2>
