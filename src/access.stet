@@ -33,7 +33,11 @@ pub fn open<T>(user: User, stored: Private<T>) -> read T? {
 
 // A project's grant, to save with a bill. It stays private to the same researcher.
 pub fn grant_for_a_bill(stored: Private<Description>) -> Private<BillGrant> {
+  spec reader = private_rows.read_as(stored.owner)
   claim result.owner == stored.owner
+  claim result.read(reader) is some(bill)
+    and stored.read(reader)?.grant == bill.grant
+    and bill.moves.is_empty()
 
   description = stored.read(private_rows.read_as(stored.owner)) else panic("its owner can read it")
   Private(stored.owner, BillGrant { grant: description.grant })

@@ -7,20 +7,41 @@ import ./access
 import ./run { Reason }
 import ./state { BillGrant, database, Grant, Move, State }
 
-// Makes a bill out to its project's grant of today, unless it has been made out already.
-pub fn make_out(edit db: State, project: Int, run: Int) {
-  if db.grants.has((project, run)) { return }
-  stored = db.projects.get(project) else panic("every project has one request")
-  db.grants.put((project, run), access.grant_for_a_bill(stored))
+// Makes out each of these bills, by project and run, to its project's grant of today. One that has
+// been made out already stays as it is.
+pub fn make_out(edit db: State, bills: [(Int, Int)]) {
+  claim every bill in bills { db.grants.has(bill) }
+  claim only_makes_out(old db, db, bills)
+
+  for at, bill in bills {
+    invariant every i in 0..at { db.grants.has(bills[i]) }
+    invariant only_makes_out(old db, db, bills)
+
+    if db.grants.has(bill) { continue }
+    stored = db.projects.get(bill.0) else panic("every project has one request")
+    db.grants.put(bill, access.grant_for_a_bill(stored))
+  }
+}
+
+spec fn only_makes_out(before: State, after: State, bills: [(Int, Int)]) -> Bool {
+  every bill: (Int, Int) {
+    identical(after.grants.row(bill), before.grants.row(bill))
+      or (before.grants.row(bill) is none
+        and bills.has(bill)
+        and before.projects.row(bill.0) is some(stored)
+        and identical(after.grants.row(bill), some(access.grant_for_a_bill(stored))))
+  }
 }
 
 // Earlier releases saved no grant with a bill, and showed its project's. This runs before anyone
 // can edit that.
 pub fn make_out_old_bills() {
   database.change(no_caller(), (db, _) => {
-    for (project, request) in db.requests.all().to_list() {
-      for delivery in request.deliveries { make_out(edit db, project, delivery.run) }
-    }
+    bills = db.requests.all().to_list().flat_map(((project, request)) => {
+      request.deliveries.map(delivery => (project, delivery.run))
+    })
+
+    make_out(edit db, bills)
   })
 }
 

@@ -76,6 +76,11 @@ pub fn Request.delivery_in(self, run: Int) -> Delivery? {
 }
 
 pub fn Request.receipt_in(self, run: Int) -> Receipt? {
+  claim result?.received == @delivery_in(run)?.received
+  claim if result is some(found) {
+    any i, delivery in @deliveries { delivery.run == run and found == @receipt_at(i) }
+  }
+
   index = try @deliveries.find_where(delivery => delivery.run == run)
   @receipt_at(index)
 }
@@ -90,8 +95,14 @@ pub fn Request.receipt_at(self, index: Int) -> Receipt {
       == max(0, @deliveries[index].requested - @deliveries[..index].sum(it => it.received))
 
   Delivery { planned, requested, received, .. } = @deliveries[index]
-  delivered_before = @deliveries[..index].sum(delivery => delivery.received)
-  Receipt { planned, owed: max(0, requested - delivered_before), received }
+  var owed = requested
+  for at, earlier in @deliveries[..index] {
+    invariant owed == max(0, requested - @deliveries[..at].sum(it => it.received))
+
+    owed = max(0, owed - earlier.received)
+  }
+
+  Receipt { planned, owed, received }
 }
 
 // How many reads a run had room for, which is 0 if this request wasn't in it.
@@ -165,6 +176,10 @@ pub fn Request.with_delivery(self, placement: Placement, received: Reads) -> Req
 pub spec fn Request.is_corrected(self, was: Request, run: Int, received: Reads) -> Bool {
   identical(self, Request { ..was, deliveries: @deliveries })
     and @deliveries.size == was.deliveries.size
+    and (every other: Int {
+      @delivery_in(other)?.received
+        == was.delivery_in(other).map(it => if other == run { received } else { it.received })
+    })
     and every i, had in was.deliveries {
       @deliveries[i] == if had.run == run { Delivery { ..had, received } } else { had }
     }

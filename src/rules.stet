@@ -128,7 +128,9 @@ pub spec fn only_placements_differ(before: State, after: State) -> Bool {
         ..was,
         placement: now.placement,
         was_taken_back: now.was_taken_back,
-      }) and (now.was_placed() or not was.was_placed())
+      })
+        and (now.was_placed() or not was.was_placed())
+        and (now.placement == was.placement or (now.placement?.planned else 0) <= was.unplaced())
       (none, none) => true
       else => false
     }
@@ -220,7 +222,7 @@ pub fn only_corrected(before: State, after: State) -> Bool {
 }
 
 // Only counts have changed, and each run whose count or bill is different gains a correction.
-fn is_explained(before: State, after: State, previous: Request, current: Request) -> Bool {
+pub fn is_explained(before: State, after: State, previous: Request, current: Request) -> Bool {
   current.deliveries.size == previous.deliveries.size and every i, had in previous.deliveries {
     has = current.deliveries[i]
     is_same = has == had and current.billed_in(had.run) == previous.billed_in(had.run)
@@ -229,7 +231,7 @@ fn is_explained(before: State, after: State, previous: Request, current: Request
   }
 }
 
-fn gains_a_correction(before: State, after: State, number: Int) -> Bool {
+pub fn gains_a_correction(before: State, after: State, number: Int) -> Bool {
   had = before.runs.get(number)?.results?.corrections else return false
   has = after.runs.get(number)?.results?.corrections else return false
   has.size == had.size + 1 and has[..had.size] == had
@@ -239,20 +241,32 @@ fn gains_a_correction(before: State, after: State, number: Int) -> Bool {
 pub fn corrections_are_true(before: State, after: State, user_id: Str, now: Moment) -> Bool {
   after.runs.all_changes(before.runs, (number, old_run, new_run) => {
     (some(was), some(run)) = (old_run, new_run) else return true
-    results = run.results else return true
-    is_guarantee_right = results.terms.guaranteed == 0 or results.terms.guaranteed == run.capacity
-    if not is_guarantee_right and was.results?.terms != results.terms { return false }
-    old_results = was.results else return results.corrections.is_empty()
-    correction = results.corrections.last() else return false
-    kept = Results { ..old_results, terms: results.terms, corrections: results.corrections }
-    run == Run { ..was, results: kept }
-      and correction.by == user_id
-      and correction.at == now
-      and not correction.changes.is_empty()
-      and lists_the_terms(correction.changes, old_results.terms, results.terms)
-      and lists_the_counts(correction.changes, before, after, number, run.projects)
-      and lists_the_bills(correction.changes, before, after, number, run.projects)
+    is_truly_corrected(before, after, number, was, run, user_id, now)
   })
+}
+
+pub fn is_truly_corrected(
+  before: State,
+  after: State,
+  number: Int,
+  was: Run,
+  run: Run,
+  user_id: Str,
+  now: Moment,
+) -> Bool {
+  results = run.results else return true
+  is_guarantee_right = results.terms.guaranteed == 0 or results.terms.guaranteed == run.capacity
+  if not is_guarantee_right and was.results?.terms != results.terms { return false }
+  old_results = was.results else return results.corrections.is_empty()
+  correction = results.corrections.last() else return false
+  kept = Results { ..old_results, terms: results.terms, corrections: results.corrections }
+  run == Run { ..was, results: kept }
+    and correction.by == user_id
+    and correction.at == now
+    and not correction.changes.is_empty()
+    and lists_the_terms(correction.changes, old_results.terms, results.terms)
+    and lists_the_counts(correction.changes, before, after, number, run.projects)
+    and lists_the_bills(correction.changes, before, after, number, run.projects)
 }
 
 fn lists_the_terms(changes: [Change], was: Terms, now: Terms) -> Bool {
@@ -269,7 +283,7 @@ fn lists_the_terms(changes: [Change], was: Terms, now: Terms) -> Bool {
     })
 }
 
-fn lists_the_counts(
+pub fn lists_the_counts(
   changes: [Change],
   before: State,
   after: State,
@@ -290,7 +304,7 @@ fn lists_the_counts(
 }
 
 // A bill that changes though its own count doesn't is listed, with the count that was corrected.
-fn lists_the_bills(
+pub fn lists_the_bills(
   changes: [Change],
   before: State,
   after: State,
@@ -323,7 +337,7 @@ fn count_in(db: State, number: Int, project: Int) -> Reads? {
 pub fn bills_are_made_out(before: State, after: State) -> Bool {
   after.requests.all_changes(before.requests, (project, old_row, new_row) => {
     (had, has) = (old_row?.deliveries.size else 0, new_row?.deliveries else [])
-    every i in had..has.size { after.grants.has((project, has[i].run)) }
+    has.size <= had or has[had..].all(added => after.grants.has((project, added.run)))
   })
     and after.grants.all_changes(before.grants, ((project, number), old_row, new_row) => {
       old_row is not none
