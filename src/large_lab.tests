@@ -67,6 +67,7 @@ test "a count that's missing from the table's second page is asked for by its pr
     lines = all_codes().filter(code => code != "P101").map(code => "{code},1M")
     tab.add_file("stats.csv", "text/csv", "Sample,Reads\n{lines.join("\n")}")
     tab.drop_files(css(".report-drop"), ["stats.csv"])
+    tab.reload()
     tab.click("Record and bill")
     expect tab.texts(css(".field-error, .form-error"))
       == ["Received: Enter a count for P101, such as 12,483,221 or 0."]

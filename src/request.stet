@@ -199,6 +199,7 @@ pub fn Request.rebilled_since(self, was: Request) -> List<Int> {
     result.has(run) == (was.billed_in(run) is not none and @billed_in(run) != was.billed_in(run))
   }
 
+  if @deliveries == was.deliveries { return [] }
   was.deliveries.map(delivery => delivery.run).filter(run => @billed_in(run) != was.billed_in(run))
 }
 
