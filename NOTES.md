@@ -1,18 +1,7 @@
 # Notes
 
 ## Open questions
-1. **Who pays for a run that goes badly?** The brief splits the cost by what each project received,
-   so a read costs the run's cost divided by all the reads that it gave. If a run gives a tenth of
-   what was expected, each read then costs ten times as much. The technician is warned of that, and
-   can have the lab pay for the reads that never came. Should the lab always pay for them?
-2. **May a shortfall ever be passed over?** A library can run out, and its request can't be reduced,
-   so it would take room in every run for ever. A technician can therefore put a project on hold,
-   with a reason that its researcher sees. That's the one exception to "older shortfalls come first".
-3. **Does a raise inherit a shortfall's first claim?** We say no, or anyone who was one read short
-   could take the whole next run.
-8. **Are 400 places in the queue enough for one researcher?** The brief sets no limit, but with
-   none, one account could make the draft too large to place. 400 fits a project for each well of a
-   384-well plate.
+There are none.
 
 ## Rules that always hold
 **Money**
@@ -37,11 +26,11 @@
 - A *researcher* requests reads for their own projects, and nobody else can change those requests.
   They see their own projects and bills, the queue, and each run's cost, yield and corrections. Of
   anyone else's project they see only its code, its reads in the queue and in runs, and whether it's
-  on hold: never its name, its researcher, its grant, its notes or why it's on hold. Its bills aren't
-  shown either, though the amounts can be worked out from a run's figures.
+  on hold: never its name, its researcher, its grant, its notes or why it's on hold. Its bills and
+  their moves aren't shown either, though the amounts can be worked out from a run's figures.
 - A *technician* also sees every project and bill. Only they can place a run, take it back, record
-  or correct its results, move a bill to another grant, or put a project on hold.
-  They can invite researchers and disable them.
+  or correct its results, move a bill to another grant, or put a project on hold. They can invite
+  researchers and disable them.
 - An *admin* is a technician who also gives out roles.
 
 ## Other rules that a user would notice
@@ -56,12 +45,16 @@
   server's clock, but the order doesn't.
 - A researcher who has 400 places in the queue can't add a project or a raise. Each line of the queue
   is a place, whether it's a request, a raise or a shortfall, and even while it's on hold.
+- A raise never shares a shortfall's first claim, or anyone who was one read short could take the
+  whole next run.
 - The draft fills a run from the front of the queue. The last project may get only part of what it's
   waiting for, and the rest keeps its place.
 - The draft assumes a run as large as the last one, or 400 million reads at first. A technician can
   change that before placing it.
 - A project is billed against its request as it stands when the results are first recorded.
 - Reads beyond the request are free, and stay free if it's raised later. They count as delivered.
+- A read costs the run's cost divided by all the reads that it gave, so a poor yield makes each one
+  dearer. The technician is warned of that, and can have the lab pay for the reads that never came.
 - Each bill is rounded down to the cent. Amounts are in euros.
 - Reads that belong to no project, such as controls, count toward the yield. The lab pays for them.
 - A run can be taken back until its results are recorded. After that it can only be corrected.
@@ -75,8 +68,10 @@
   amount comes out the same. It says who, when and why, and which project and run were corrected.
 - After a correction, the queue is as if the right count had been entered at first, with the same
   plans. A project's own screen shows no more on the machine than is outstanding.
-- A project on hold is left out of drafts, and has its old place again when it's released. A hold
-  doesn't take it out of a run that's already on the machine.
+- A technician can put a project on hold, as when its library has run out, with a reason that its
+  researcher sees. That's the one exception to "older shortfalls come first". It's left out of
+  drafts, and has its old place again when it's released. A hold doesn't take it out of a run that's
+  already on the machine.
 - Disabling a researcher doesn't take their projects out of the queue. Put those on hold.
 - A bill shows its project's name as it is today. It keeps the grant, or the blank, that the project
   had when the run was first recorded. A bill from an earlier release keeps the one that it showed.
@@ -85,8 +80,8 @@
   see that bill.
 - In a demultiplexing report, a sample is a project's if it's named with its code, as P7 or P7_lib2
   is. Lanes and libraries are added up, and every other sample counts as unassigned. Reading one
-  replaces every count, and blanks that of a project which it leaves out. Several
-  files at once are refused.
+  replaces every count, and blanks that of a project which it leaves out. Several files at once are
+  refused.
 - What's entered in the results form is kept on that device until it's saved, canceled or
   discarded. It comes back only for the same placing of the same run, and only if nobody has saved
   that run's figures since.

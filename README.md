@@ -1,8 +1,8 @@
 # Run Shares
 
-A web app for an ancient DNA lab that puts several projects in each sequencing run. Researchers request reads. A technician places the run that the app has drafted, and then records its cost and what each project got, by hand or from the demultiplexing report. Each project is billed for the reads that it both requested and received, and the lab pays the rest. Whatever a run failed to deliver has first claim on the next one.
+A web app for an ancient DNA lab that puts several projects in each sequencing run. Researchers request reads. A technician places the run that the app has drafted, and then records its cost and what each project got, by hand or from the demultiplexing report. Each project is billed for the reads that it both requested and received, and the lab pays the rest. Whatever a run failed to deliver has first claim on the next one. A technician can correct any figure at any time, and move a bill to another grant.
 
-[NOTES.md](NOTES.md) has the rules in full, and the questions that the brief left open.
+[NOTES.md](NOTES.md) has the rules in full.
 
 ## Starting it
 
@@ -19,28 +19,30 @@ The server is in src/, the page in site/, and what both use in share/. Start wit
 ## What's proved
 **Bills**
 - Every amount that the server sends for a project, in the list of bills, a project's bills or a run's report, is that run's one price for the lesser of what that project received and what was outstanding, rounded down to the cent. The bills and the lab's part add up to the cost, and none is negative.
-- The list of bills has each one that its reader may see, once, and no reply there or in a run's report has a bill that they may not see. That a single project's list leaves none out is only tested, and so are a bill's name, grant and date, and sending a run's totals.
-- Recording or correcting a run saves the cost and the counts that were entered, each for its own project. A delivery is billed against what was outstanding just before it, and neither it nor a correction can take a project's billed reads, over all its runs, past its request.
-- A recorded run changes only by a correction, and earlier corrections stay. Each says who made it and when, and lists every figure that it changed and no other. A count can't change once its project is in a later run. Showing the corrections is only tested.
+- The list of bills has each one that its reader may see, once, and no reply there or in a run's report has a bill that they may not see. That a single project's list leaves none out is only tested, and so are a bill's name and date, the moves that it lists, and sending a run's totals and what it left each project short.
+- Recording or correcting a run saves the cost and the counts that were entered, each for its own project. What was outstanding for a bill is the request when that run was first recorded, less the earlier counts as they now stand, and never below zero. Whatever those counts are, a project's billed reads, over all its runs, are no more than it requested or received.
+- A recorded run changes only by a correction, and earlier corrections stay. Each says who made it and when, and lists every figure that it changed and no other. It changes no plan, and no other run's cost or counts. A later run in which it changes a bill's reads gains a correction too, which names that project and the corrected run. That this one has the same reason is only tested, and so is showing the corrections.
+- A bill shows the grant that's saved with it, which is its project's when the run is recorded. That changes only by a technician's move, which says who, when, why, from and to, and earlier moves stay. A move changes just the one bill, to the grant that was entered.
 
 **Reads**
 - A new or changed request is saved with the total that its researcher sent.
-- What a project's summary gives as outstanding is exactly its request minus its deliveries, and never below zero. Its entries in the queue add up to that, less what's on the machine.
-- A missing read is a shortfall of the first run that was planned to give it. Any other keeps the turn at which it was asked for. A new request or a raise gets a later turn than any before it, whatever the server's clock says. A raise is never a shortfall, and doesn't move the reads below it.
+- The list of projects has every one that its reader may see, and no other.
+- What a project's summary gives as outstanding is exactly its request minus its deliveries, and never below zero. Its entries in the queue add up to that, less what's on the machine, or to nothing if that's more.
+- A missing read is a shortfall of the first run that was planned to give it, if it had been requested when that run was first recorded. Any other keeps the turn at which it was asked for. A new request or a raise gets a later turn than any before it, whatever the server's clock says. A raise is never a shortfall, and doesn't move the reads below it.
 - A new run has just the shares that the draft gives, and that the technician saw. If any project gets a read from past some point in the queue, every project that isn't on hold gets all that it has before that point. The queue has older shortfalls, then newer ones, then requests by turn. Within a run's shortfalls the older project is first, and requests that an earlier release saved without a turn go by date, ahead of the other requests.
-- A run is never overfilled, and has no room to spare while a project that isn't on hold waits. No project is planned for more than is outstanding, or is placed while it's on hold. A run can't be placed while the latest one is on the machine. The queue as the screen lists it, and the order of a run's projects, are only tested.
+- A run is never overfilled, and has no room to spare while a project that isn't on hold waits. No project is placed for more than is then outstanding, or while it's on hold. A run can't be placed while the latest one is on the machine. The queue as the screen lists it, and the order of a run's projects, are only tested.
 
 **People**
 - No call can reduce or withdraw a request that has been placed, even in a run that was then taken back, change someone else's project or request, or use a project's code again. Only a technician's can change a run, a delivery or a hold, except that withdrawing a project removes its hold.
-- For a researcher, no query's reply or refusal depends on who someone else's project belongs to, its name, grant or notes, or why it's on hold. That covers the nine queries listed in src/privacy.stet, which are all that read projects or runs today. It says nothing of timing, and a mutation's reply is only tested.
+- For a researcher, no query's reply or refusal depends on who someone else's project belongs to, its name, grant or notes, why it's on hold, or its bills' grants and moves. That covers the nine queries listed in src/privacy.stet, which are all that read projects or runs today. It says nothing of timing, and a mutation's reply is only tested.
 
-**Where the proofs stop.** They are about calls that return, so that a valid call is accepted is mostly only tested. They end at what the server sends, and cover none of the page. They take Stet's own libraries on trust, such as those that store rows and sign people in. The proofs about recording and correcting rely on runs and requests agreeing, which those two calls check first. A rule about changes says nothing of rows that another release saved, though `State.invariants` tests those at a start.
+**Where the proofs stop.** They are about calls that return, so that a valid call is accepted is mostly only tested. They end at what the server sends, and cover none of the page. They take Stet's own libraries on trust, such as those that store rows and sign people in. The proofs about recording and correcting rely on runs and requests agreeing, which those two calls check first. A rule about changes says nothing of rows that another release saved, though `State.invariants` tests those at a start. That an earlier release's data opens with the same queue, bills and grants is only tested.
 
 ## What's checked on every change
 Four things aren't proved, but the server refuses to save anything that breaks them: only a technician adds someone to the lab or sets a name, nobody asks for more than 400 places in the queue, every request and hold belongs to a project, and runs and requests agree about who was in which run. The proved rules in src/state.stet are checked on every change as well. Those on holds, capacity and what's outstanding share no code with the draft.
 
 ## What's only tested
-Everything else, including every screen, the preview of the bills, reading reports, the downloads and accounts. src/model.tests plays random work on the server and on a slow model, and compares the queue and the bills after each step. src/access.tests tries each route as another user, and plays scenes that differ only in a secret. src/together.tests has races, lost replies, strangers and a power cut, though each race is tried in only about a dozen orders. The reports in the tests are written by hand in BCL Convert's layout, and none came from a sequencer.
+Everything else, including every screen, the preview of the bills, reading reports, the downloads and accounts. src/model.tests plays random work on the server and on a slow model, and compares the queue, the bills, their grants and the number of corrections after each step. src/access.tests tries each route as another user, and plays scenes that differ only in a secret. src/upgrade.tests opens a data folder that an earlier release wrote, src/large_lab.tests pages through the tables of a lab with 120 projects, and src/reload.tests reloads the results form. src/together.tests has races, lost replies, strangers and a power cut, though each race is tried in only about a dozen orders. The reports in the tests are written by hand in BCL Convert's layout, and none came from a sequencer.
 
 ## Stet's page parts
 The page uses the look, data_table, uploads, icons, dialog, drafts, toasts and tooltips. It leaves out three that might seem to fit:
@@ -55,5 +57,6 @@ For a hosting service, run `stet release --verify --target x86_64-linux-gnu` and
 - HOST=0.0.0.0 serves other machines, and PORT is 8080 by default. HOSTS lists the names that people call it by, separated by commas, such as notes.example.com or a router's nas.lan or nas.fritz.box. The server refuses any other, apart from an address or a local name such as localhost.
 - STET_BEHIND_PROXY=https says that a proxy in front of it handles TLS. With no proxy, as on a local network, set it to `none`. Passwords and cookies then travel unencrypted.
 - DATA is the folder that it saves in, which has to be on a disk that lasts. After the first start, set DATA_THERE=1, so that it won't start empty if that disk is missing. Back it up with `out/backup --from FOLDER --to NEW_FOLDER`, and never with cp.
+- Back DATA up before you start this release on an earlier one's data. It's upgraded as it opens, and the earlier release can't read it afterward.
 - ADMIN_EMAIL and ADMIN_PASSWORD add an admin. Use an address that's yours, since its mail can reset the password. If no admin can sign in, a new address adds another.
 - SMTP is the mail relay's HOST:PORT, and SMTP_LOGIN is user:password@HOST if it needs a login. MAIL_FROM is the sender's address, and SITE_URL is where a mail's links lead.
