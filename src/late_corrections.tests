@@ -126,3 +126,18 @@ test "a plan leaves nobody short of reads that they hadn't requested by then"
     }
   })
 }
+
+test "a project that turns out to need none of its plan is still sequenced, for free"
+    with scenarios, test_tabs {
+  play(() => {
+    (ann, _, admin) = second_run_placed()
+    correct_p1(admin, 20)
+    summary = ann.send(Server.projects.one(1)).summary
+    expect summary.status is :sequencing and summary.progress.outstanding == 0
+
+    record_run(admin, 2, 1_000, [5 * million, 45 * million])
+    expect rows(ann.open_tab("/projects/1"), "Runs so far")[1]
+      == "Run 2 Mar 1, 2027 | 8M | 5M | 5M free extra | 0 | €0.00"
+    expect queue_of(ann) == ["P2 17M requested"]
+  })
+}
