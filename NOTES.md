@@ -15,8 +15,12 @@ There are none.
 **Reads**
 - What's outstanding for a project is exactly its request minus its deliveries, and never below zero.
 - Shortfalls come before new requests, and older shortfalls before newer ones, unless they're on hold.
-- A run is never planned for more reads than it holds, nor a project for more than is outstanding
-  when it's placed. A plan then stays as it was placed, even if a correction leaves less outstanding.
+  Whatever the settings, no read is planned while a shortfall ahead of it goes without.
+- Every project in a run has at least that run's smallest share, and plans, top-ups and controls
+  together never exceed its capacity.
+- A project is never planned for more than is outstanding when it's placed. A run's plans, top-ups
+  and settings then stay as they were placed, even if a correction leaves less outstanding.
+- A top-up never earns a place in the queue, or makes a project pay for reads that it didn't request.
 - Nobody can reduce or withdraw a request once a technician has placed it in a run, even if that run
   is taken back. Runs that an earlier release took back lock nothing.
 
@@ -25,9 +29,9 @@ There are none.
   only. Accounts that people made for themselves in an earlier release stay.
 - A *researcher* requests reads for their own projects, and nobody else can change those requests.
   They see their own projects and bills, the queue, and each run's cost, yield and corrections. Of
-  anyone else's project they see only its code, its reads in the queue and in runs, and whether it's
-  on hold: never its name, its researcher, its grant, its notes or why it's on hold. Its bills and
-  their moves aren't shown either, though the amounts can be worked out from a run's figures.
+  anyone else's project they see only its code, its reads in the queue and in runs, its top-ups, and
+  whether it's on hold: never its name, its researcher, its grant, its notes or why it's on hold. Its
+  bills and their moves aren't shown either, though the amounts can be worked out from a run's figures.
 - A *technician* also sees every project and bill. Only they can place a run, take it back, record
   or correct its results, move a bill to another grant, or put a project on hold. They can invite
   researchers and disable them.
@@ -47,10 +51,29 @@ There are none.
   is a place, whether it's a request, a raise or a shortfall, and even while it's on hold.
 - A raise never shares a shortfall's first claim, or anyone who was one read short could take the
   whole next run.
-- The draft fills a run from the front of the queue. The last project may get only part of what it's
-  waiting for, and the rest keeps its place.
-- The draft assumes a run as large as the last one, or 400 million reads at first. A technician can
-  change that before placing it.
+- A run has three settings, each a number of reads or none. *Controls* is room kept for no project,
+  and must be less than the capacity. The *smallest share* is the least that a project has in the
+  pool, and can't exceed the room that's left for projects. The *fair share* limits one project while
+  others wait, and is at least one read and at least the smallest share. A setting that breaks these
+  limits is refused by name, and nothing is drafted until it's mended.
+- The draft takes the queue in order, and counts each project's waiting reads from its first. Those
+  beyond the fair share go behind everything else, in the same order among themselves. Shortfalls
+  count toward the fair share, but never go behind. That's for one draft, and nobody loses a place.
+  The reads that a project is told are ahead of it follow this order.
+- The draft plans as many reads from the front of that order as will fit. A project takes the room for
+  its planned reads, or the smallest share if that's more. The draft stops at the first read that
+  doesn't fit, even if one behind it would. What's left is spare, and what's left out keeps its place.
+- A project that's planned for less than the smallest share gets one *top-up* to reach it, which the
+  queue shows on its first line. A top-up isn't part of the plan, takes nothing out of the queue, and
+  never becomes a shortfall. "Short" is measured against the plan alone.
+- A line of the queue is marked as cut by the fair share if some of its reads went behind, and it
+  isn't planned in full.
+- Every draft starts with the latest run's capacity and settings, or at first with 400 million reads
+  and no settings. A technician can change them before placing it. A blank field keeps the latest
+  run's, and typing "none" sets a setting to none. Runs from an earlier release have no settings.
+- A project's share of the pool is its plan and its top-up, out of all the plans, top-ups and
+  controls. The pool sheet ends with a row for any controls, with their reads under "Planned reads".
+  On a screen, a table has a column for top-ups only if it has any.
 - A project is billed against its request as it stands when the results are first recorded.
 - Reads beyond the request are free, and stay free if it's raised later. They count as delivered.
 - A read costs the run's cost divided by all the reads that it gave, so a poor yield makes each one
