@@ -1,8 +1,4 @@
-// Opens a data folder that an earlier release wrote, with the types in saved/0002.
-//
-// Ann and Bo joined by themselves. Ann's P1 asked for 20M on grant ERC-1, and Bo's P2 for 100M.
-// Runs 1 and 2 each held 50M and cost €1,000, and gave them 12M and 38M, and then 10M and 40M.
-// Bo's P3 then asked for 5M, was in a run that was taken back, and was put on hold.
+// Opens data folders that earlier releases wrote.
 import server/scenarios
 import ./account { signed_in }
 import ./bills { grants_of, set_grant }
@@ -11,21 +7,24 @@ import ./main { play_on }
 import ./next_run { million }
 import ./projects { resize_to }
 import ./results { amounts, queue_of }
+import ./runs
 
-const first_file: [u8] = embed "old_data/state.0"
-const journal: [u8] = embed "old_data/state.1"
-const journal_end: [u8] = embed "old_data/state.end"
-const repeats: [u8] = embed "old_data/state.repeats"
+// This has the types in saved/0002.
+//
+// Ann and Bo joined by themselves. Ann's P1 asked for 20M on grant ERC-1, and Bo's P2 for 100M.
+// Runs 1 and 2 each held 50M and cost €1,000, and gave them 12M and 38M, and then 10M and 40M.
+// Bo's P3 then asked for 5M, was in a run that was taken back, and was put on hold.
+const before_grants = embed "old_data/"
 
-fn play_on_old_data(scene: fn()) {
-  files: [(Str, [u8])] = [
-    ("data/state.0", first_file),
-    ("data/state.1", journal),
-    ("data/state.end", journal_end),
-    ("data/state.repeats", repeats),
-  ]
+// This has the types in saved/0004.
+//
+// Ann's P1 asked for 20M, and Bo's P2 for 100M. Run 1 held 50M, cost €1,000, and gave them 19.9M
+// and 30.1M. Run 2 holds 50M, and is on the machine.
+const before_settings = embed "old_data_2/"
 
-  play_on(files, () => {
+fn play_on_old_data(folder: [(Str, [u8])], scene: fn()) {
+  paths = folder.map(file => "data/{file.0}")
+  play_on(List.filled_by(folder.size, i => (paths[i][..], folder[i].1)), () => {
     // Every scene draws the same idempotency keys, so those in the data have to expire first.
     scenarios.wait(24h * 30)
     scene()
@@ -33,14 +32,14 @@ fn play_on_old_data(scene: fn()) {
 }
 
 test "old data opens with the same accounts, queue and bills" with scenarios {
-  play_on_old_data(() => {
+  play_on_old_data(before_grants, () => {
     expect queue_of(signed_in("ann")) == ["P2 2M short from run 2", "P2 20M requested"]
     expect amounts(signed_in("admin")) == ["P1 160.00", "P2 800.00", "P1 240.00", "P2 760.00"]
   })
 }
 
 test "an old bill keeps the grant that it showed, through an edit and a restart" with scenarios {
-  play_on_old_data(() => {
+  play_on_old_data(before_grants, () => {
     ann = signed_in("ann")
     expect grants_of(ann) == ["ERC-1", "ERC-1"]
     set_grant(ann, "DFG-2")
@@ -51,9 +50,19 @@ test "an old bill keeps the grant that it showed, through an edit and a restart"
 }
 
 test "an old count is corrected as a new one is" with scenarios {
-  play_on_old_data(() => check_correcting_and_back(signed_in("admin")))
+  play_on_old_data(before_grants, () => check_correcting_and_back(signed_in("admin")))
 }
 
 test "a run that an earlier release took back locks nothing" with scenarios {
-  play_on_old_data(() => { expect resize_to(signed_in("bo"), 3, million) succeeds })
+  play_on_old_data(before_grants, () => { expect resize_to(signed_in("bo"), 3, million) succeeds })
+}
+
+test "old data with a run on the machine opens with the same queue, bills and plans"
+    with scenarios {
+  play_on_old_data(before_settings, () => {
+    admin = signed_in("admin")
+    expect queue_of(signed_in("ann")) == ["P2 20M requested"]
+    expect amounts(admin) == ["P1 398.00", "P2 602.00"]
+    expect admin.send(Server.runs.one(2)).shares.map(it => it.planned) == [100_000, 49_900_000]
+  })
 }

@@ -1,0 +1,2 @@
+
+1035667177 15214 25 2 5466
