@@ -2,9 +2,10 @@
 import calls { Seen }
 import fields
 import server/backend { Staff, Tx, User }
-import ../share/reads { SomeReads }
+import ../share/reads { Reads, SomeReads }
 import ./access
 import ./access { Label }
+import ./pool { Settings }
 import ./queue
 import ./queue { Place, Slot }
 import ./request { Placement, Request }
@@ -17,21 +18,60 @@ pub data Line { key position: Int, project: Label, place: Place, reads: Int, pla
 
 pub Line is fields.Fields
 
-pub data Planned { key project: Int, reads: SomeReads }
+pub data Planned { key project: Int, reads: SomeReads, top_up: Int }
 
 // All that a technician decides on when they place a run.
-pub data Plan { number: Int, capacity: SomeReads, shares: List<Planned> }
+pub data Plan { number: Int, capacity: SomeReads, settings: Settings, shares: List<Planned> }
 
 // `on_machine` is the run that has to be recorded before this one can be placed, and `held` has the
-// projects that would be in the queue if they weren't on hold.
-pub data NextRun { plan: Plan, lines: List<Line>, on_machine: Int?, held: List<Label> }
+// projects that would be in the queue if they weren't on hold. If there's a `refusal` of a setting,
+// nothing is planned.
+pub data NextRun {
+  plan: Plan,
+  refusal: Text?,
+  lines: List<Line>,
+  on_machine: Int?,
+  held: List<Label>,
+}
+
+// What a technician has chosen for one setting. `usual` is whatever the latest run had.
+pub type Choice = usual | off | reads(Reads)
+
+fn Choice.over(self, usual: Reads?) -> Reads? {
+  match self {
+    :usual => usual
+    :off => none
+    :reads(count) => count
+  }
+}
+
+pub data Choices {
+  controls: Choice = :usual,
+  smallest_share: Choice = :usual,
+  fair_share: Choice = :usual,
+}
+
+fn Choices.over(self, usual: Settings) -> Settings {
+  Settings {
+    controls: @controls.over(usual.controls),
+    smallest_share: @smallest_share.over(usual.smallest_share),
+    fair_share: @fair_share.over(usual.fair_share),
+  }
+}
 
 // With no capacity, the run is of the usual size.
-export query draft(user: User, db: State, capacity: SomeReads?) -> NextRun {
+export query draft(
+  user: User,
+  db: State,
+  capacity: SomeReads?,
+  choices: Choices = Choices {},
+) -> NextRun {
   size = capacity else db.usual_capacity()
-  slots = queue.draft(db.waiting(), size)
+  settings = choices.over(db.usual_settings())
+  slots = queue.draft(db.waiting(), size, settings).slots
   NextRun {
-    plan: plan_for(db, size),
+    plan: plan_for(db, size, settings),
+    refusal: settings.refusal(size),
     lines: lines_of(slots, slots.map(slot => access.label(db, user, slot.entry.project))),
     on_machine: db.on_machine(),
     held: held_back(db.candidates()).map(number => access.label(db, user, number)),
@@ -44,13 +84,17 @@ fn held_back(projects: [queue.Candidate]) -> List<Int> {
   held.map(it => it.number)
 }
 
-fn plan_for(db: State, capacity: SomeReads) -> Plan {
+fn plan_for(db: State, capacity: SomeReads, settings: Settings) -> Plan {
+  spec drafted = db.shares(capacity, settings)
   claim result.number == db.next_run_number() and result.capacity == capacity
-  claim result.shares.map(share => share.project) == db.shares(capacity).keys()
-  claim result.shares.map(share => Int(share.reads)) == db.shares(capacity).values()
+  claim result.settings == settings
+  claim result.shares.map(share => share.project) == drafted.keys()
+  claim result.shares.map(share => Int(share.reads)) == drafted.values()
+  claim every share in result.shares { share.top_up == settings.top_up(share.reads) }
 
-  shares = db.shares(capacity).map((project, reads) => Planned { project, reads })
-  Plan { number: db.next_run_number(), capacity, shares }
+  shares = db.shares(capacity, settings)
+    .map((project, reads) => Planned { project, reads, top_up: settings.top_up(reads) })
+  Plan { number: db.next_run_number(), capacity, settings, shares }
 }
 
 fn lines_of(slots: [Slot], labels: [Label]) -> List<Line> {
@@ -68,7 +112,8 @@ fn lines_of(slots: [Slot], labels: [Label]) -> List<Line> {
   lines
 }
 
-// The technician chooses only the capacity. Who is in the run comes from the queue.
+// The technician chooses only the capacity and the settings. Who is in the run comes from the
+// queue.
 export mutation place(
   _: Staff,
   edit db: State,
@@ -80,9 +125,11 @@ export mutation place(
   claim if succeeds {
     result == seen.value.number
       and db.runs.row(result)?.capacity == seen.value.capacity
+      and db.runs.row(result)?.settings == seen.value.settings
       and db.runs.row(result)?.projects == seen.value.shares.map(share => share.project)
       and every share in seen.value.shares {
         db.requests.row(share.project)?.placement == Placement { run: result, planned: share.reads }
+          and share.top_up == seen.value.settings.top_up(share.reads)
       }
   }
 
@@ -90,11 +137,13 @@ export mutation place(
     fail calls.invalid("Run {number} is on the machine. Record its results before placing another.")
   }
 
-  plan = plan_for(db, seen.value.capacity)
+  Plan { capacity, settings, .. } = seen.value
+  if settings.refusal(capacity) is some(why) { fail calls.invalid(why) }
+  plan = plan_for(db, capacity, settings)
   seen.check_unchanged(plan, "The queue has changed. Check the new draft, and place it again.")
   if plan.shares.is_empty() { fail calls.invalid("Nobody is waiting for reads.") }
 
-  spec drafted = db.shares(plan.capacity)
+  spec drafted = db.shares(capacity, settings)
   prove every share in plan.shares { drafted.get(share.project) == Int(share.reads) }
   prove every j in 0..plan.shares.size {
     every i in 0..j { plan.shares[i].project != plan.shares[j].project }
@@ -124,6 +173,7 @@ export mutation place(
     placed_at: tx.now,
     placed_by: tx.user_id,
     turn,
+    settings: plan.settings,
   })
 
   plan.number

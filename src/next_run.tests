@@ -47,13 +47,21 @@ test "a technician tries another size of run" with scenarios, test_tabs {
   })
 }
 
-pub fn seen_plan(technician: TestClient, capacity: SomeReads) -> Seen<Plan> {
-  Seen.of(technician.send(Server.next_run.draft(capacity)).plan)
+pub fn seen_plan(
+  technician: TestClient,
+  capacity: SomeReads,
+  choices: Choices = Choices {},
+) -> Seen<Plan> {
+  Seen.of(technician.send(Server.next_run.draft(capacity, choices)).plan)
 }
 
 // Returns the run's number.
-pub fn place_run(technician: TestClient, capacity: SomeReads) -> Int {
-  technician.send(Server.next_run.place(seen_plan(technician, capacity), ""))
+pub fn place_run(
+  technician: TestClient,
+  capacity: SomeReads,
+  choices: Choices = Choices {},
+) -> Int {
+  technician.send(Server.next_run.place(seen_plan(technician, capacity, choices), ""))
 }
 
 test "a request is locked once it's placed, and those that didn't fit aren't"

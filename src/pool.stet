@@ -9,7 +9,7 @@ pub data Settings {
   fair_share: Reads? = none,
 }
 
-// The limits as the ticket gives them. Only claims and rules use this.
+// The limits as NOTES.md gives them. Only claims and rules use this.
 pub fn Settings.suit(self, capacity: SomeReads) -> Bool {
   (controls, smallest) = (@controls else 0, @smallest_share else 0)
   controls < capacity

@@ -94,10 +94,11 @@ pub fn draft_hides(
   user: User,
   other: Secret,
   capacity: SomeReads?,
+  choices: next_run.Choices,
 ) -> ProofOnly<Bool> {
   claim result
 
-  is_hidden(edit db, user, other, it => next_run.draft(user, it, capacity))
+  is_hidden(edit db, user, other, it => next_run.draft(user, it, capacity, choices))
 }
 
 pub fn run_list_hides(edit db: State, user: User, other: Secret) -> ProofOnly<Bool> {

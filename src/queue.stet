@@ -2,6 +2,7 @@
 part proofs/queue
 
 import ../share/reads { Reads, SomeReads }
+import ./pool { Pool, Settings }
 import ./request { Request, Stamp }
 
 // The most entries that one researcher can ask for. Everyone downloads the whole queue, and a
@@ -165,61 +166,54 @@ fn rank(entry: Entry) -> (Int, Int, Int, Int) {
   }
 }
 
-// Puts the entries in order, and fills a run from the front.
-pub fn draft(entries: [Entry], capacity: Reads) -> List<Slot> {
-  claim is_permutation(result.map(slot => slot.entry), entries)
+// `slots` is the queue, and `shares` has the reads of each project that's in the run, in that
+// order.
+pub data Draft { slots: List<Slot>, shares: Map<Int, Int> }
 
-  // The run is never overfilled, and has no room to spare while anyone waits.
-  claim result.sum(slot => slot.planned) == min(capacity, entries.sum(entry => entry.reads))
+// Whether these shares fit in a run with their top-ups, and leave nobody waiting who'd have room
+// for a smallest share. With no smallest share, that means that no room is spare while anyone
+// waits.
+pub spec fn fills(
+  shares: Map<Int, Int>,
+  waiting: Int,
+  capacity: SomeReads,
+  settings: Settings,
+) -> Bool {
+  smallest = settings.smallest_share else 0
+  spare = settings.room_in(capacity) - shares.values().sum(reads => max(reads, smallest))
+  spare >= 0
+    and shares.values().sum() <= waiting
+    and (shares.values().sum() == waiting or spare < max(1, smallest))
+}
+
+// Puts the entries in order, and fills a run from the front.
+pub fn draft(entries: [Entry], capacity: SomeReads, settings: Settings) -> Draft {
+  claim is_permutation(result.slots.map(slot => slot.entry), entries)
+  claim every project: Int {
+    (result.shares.get(project) else 0) == planned_for(result.slots, project)
+  }
+
+  claim every _, planned in result.shares { planned > 0 }
+  claim fills(result.shares, entries.sum(entry => entry.reads), capacity, settings)
 
   // Nobody gets a single read while someone who should be ahead of them goes without.
-  claim every a in result {
-    every b in result {
+  claim every a in result.slots {
+    every b in result.slots {
       if goes_ahead(a.entry, b.entry) and b.planned > 0 { a.planned == a.entry.reads }
     }
   }
 
-  fill(entries.sorted_by(rank), capacity)
-}
-
-fn fill(queue: [Entry], capacity: Reads) -> List<Slot> {
-  claim result.map(slot => slot.entry) == queue
-  claim result.sum(slot => slot.planned) == min(capacity, queue.sum(entry => entry.reads))
-  claim every j in 0..result.size {
-    every i in 0..j {
-      if result[j].planned > 0 { result[i].planned == queue[i].reads }
-    }
+  var pool = Pool(settings.room_in(capacity), settings.smallest_share else 0)
+  var slots = List<Slot>()
+  for entry in entries.sorted_by(rank) {
+    slots.push(Slot { entry, planned: pool.plan(entry.project, entry.reads) })
   }
 
-  var slots = List<Slot>(), room = capacity
-  for at, entry in queue {
-    invariant room == max(0, capacity - queue[..at].sum(earlier => earlier.reads))
-    invariant slots.sum(slot => slot.planned) + room == capacity
-
-    planned = min(entry.reads, room)
-    slots.push(Slot { entry, planned })
-    room -= planned
-  }
-
-  slots
+  Draft { slots, shares: pool.planned }
 }
 
 spec fn planned_for(slots: [Slot], project: Int) -> Int {
   slots.sum(slot => if slot.entry.project == project { slot.planned } else { 0 })
-}
-
-// How many reads a draft gives each project that's in it, in the order of the queue.
-pub fn by_project(slots: [Slot]) -> Map<Int, Int> {
-  claim result.values().sum() == slots.sum(slot => slot.planned)
-  claim every project: Int { (result.get(project) else 0) == planned_for(slots, project) }
-  claim every _, planned in result { planned > 0 }
-
-  var totals = Map<Int, Int>()
-  for slot in slots {
-    if slot.planned > 0 { totals.get_or_insert(slot.entry.project, 0) += slot.planned }
-  }
-
-  totals
 }
 
 // How many reads a project has among these entries.
@@ -288,8 +282,8 @@ pub fn entries_of_all(projects: [Candidate]) -> List<Entry> {
 }
 
 // Each project's share of a run.
-pub fn shares(entries: [Entry], capacity: Reads) -> Map<Int, Int> {
-  claim result.values().sum() == min(capacity, entries.sum(entry => entry.reads))
+pub fn shares(entries: [Entry], capacity: SomeReads, settings: Settings) -> Map<Int, Int> {
+  claim fills(result, entries.sum(entry => entry.reads), capacity, settings)
   claim every project, planned in result { 0 < planned <= reads_of(entries, project) }
 
   // If any project gets a read from past some point in the queue, then every project gets all that
@@ -304,7 +298,8 @@ pub fn shares(entries: [Entry], capacity: Reads) -> Map<Int, Int> {
     }
   }
 
-  slots = draft(entries, capacity)
+  drafted = draft(entries, capacity, settings)
+  spec slots = drafted.slots
   prove every project: Int { planned_for(slots, project) <= reads_of(entries, project) } by {
     within_its_reads(slots, entries, project)
   }
@@ -321,5 +316,5 @@ pub fn shares(entries: [Entry], capacity: Reads) -> Map<Int, Int> {
     nobody_is_passed(slots, entries, mark, lucky, project)
   }
 
-  by_project(slots)
+  drafted.shares
 }

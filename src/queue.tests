@@ -40,11 +40,11 @@ test "a draft takes older shortfalls, newer ones and then requests, until the ru
     Entry { project: 5, reads: 1, place: :requested(turn_on(3)) },
   ]
 
-  slots = draft(entries, 100)
+  Draft { slots, shares } = draft(entries, 100, Settings {})
   expect slots.map(slot => (slot.entry.project, Int(slot.planned)))
     == [(3, 10), (2, 20), (4, 5), (2, 40), (1, 25), (5, 0)]
-  expect by_project(slots).keys() == [3, 2, 4, 1] and by_project(slots).values() == [10, 60, 5, 25]
-  expect draft([], 100).is_empty()
+  expect shares.keys() == [3, 2, 4, 1] and shares.values() == [10, 60, 5, 25]
+  expect draft([], 100, Settings {}).slots.is_empty()
 }
 
 test "requests that were saved without a turn go by their dates, ahead of all that have one" {
@@ -55,5 +55,5 @@ test "requests that were saved without a turn go by their dates, ahead of all th
     Entry { project: 3, reads: 1, place: :requested(Stamp { turn: 0, at: day(8) }) },
   ]
 
-  expect draft(entries, 4).map(slot => slot.entry.project) == [3, 4, 2, 1]
+  expect draft(entries, 4, Settings {}).slots.map(slot => slot.entry.project) == [3, 4, 2, 1]
 }

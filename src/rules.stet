@@ -161,12 +161,26 @@ pub fn leaves_out_holds(before: State, after: State) -> Bool {
   })
 }
 
+// Each project takes its plan or the smallest share, whichever is more.
 pub fn fits_the_run(before: State, after: State) -> Bool {
   after.runs.all_changes(before.runs, (_, old_run, new_run) => {
     run = new_run else return true
-    old_run is not none
-      or run.projects.sum(project => after.requests.get(project)?.placement?.planned else 0)
-        <= run.capacity
+    if old_run is not none { return true }
+    smallest = run.settings.smallest_share else 0
+    taken = run.projects.sum(project => {
+      max(after.requests.get(project)?.placement?.planned else 0, smallest)
+    })
+
+    taken + (run.settings.controls else 0) <= run.capacity
+  })
+}
+
+// A run's top-ups are worked out from its settings, so this keeps those as they were placed too.
+pub fn settings_are_kept(before: State, after: State) -> Bool {
+  after.runs.all_changes(before.runs, (_, old_run, new_run) => {
+    run = new_run else return true
+    was = old_run else return run.settings.suit(run.capacity)
+    was.settings == run.settings
   })
 }
 
@@ -187,7 +201,7 @@ pub fn follows_the_queue(before: State, after: State) -> Bool {
 }
 
 fn is_as_drafted(before: State, after: State, run: Run) -> Bool {
-  drafted = before.shares(run.capacity)
+  drafted = before.shares(run.capacity, run.settings)
   run.projects == drafted.keys()
     and drafted.all(
       (project, planned) => after.requests.get(project)?.placement?.planned == planned

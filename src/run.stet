@@ -3,6 +3,7 @@ import json { Json }
 import ../share/billing { Terms }
 import ../share/money { Cost }
 import ../share/reads { Reads, SomeReads }
+import ./pool { Settings }
 
 pub type RunName = Text where it.char_count() <= 80, "Keep the name to 80 characters."
 
@@ -42,6 +43,7 @@ pub data Run {
   placed_by: Text,
   results: Results? = none,
   turn: Int = 0,  // tells apart two placings, which `placed_at` doesn't if the clock is set back
+  settings: Settings = Settings {},
 }
 
 pub fn Run.is_on_machine(self) -> Bool { @results is none }

@@ -8,6 +8,7 @@ import ../share/billing
 import ../share/billing { Split, Tally }
 import ../share/money { Money }
 import ../share/reads { SomeReads }
+import ./pool { Settings }
 import ./queue
 import ./request { Receipt, Request, Stamp }
 import ./roles { Role }
@@ -149,6 +150,12 @@ pub State is saved_state.Stored {
     kept_held_out =
       tx.keeps_rule("a project that's on hold isn't placed", rules.leaves_out_holds(before, after))
     proved require kept_held_out
+
+    kept_settings = tx.keeps_rule(
+      "a run's settings are within their limits, and stay",
+      rules.settings_are_kept(before, after),
+    )
+    proved require kept_settings
 
     kept_capacity =
       tx.keeps_rule("a run isn't planned for more than it holds", rules.fits_the_run(before, after))
@@ -338,8 +345,8 @@ spec fn State.reads_waiting(self) -> Int {
     .sum(((number, request)) => if @holds.has(number) { 0 } else { request.unplaced() })
 }
 
-// What each project gets in a run of this size, in the order of the queue.
-pub fn State.shares(self, capacity: SomeReads) -> Map<Int, Int> {
+// What each project is planned for in such a run, in the order of the queue.
+pub fn State.shares(self, capacity: SomeReads, settings: Settings) -> Map<Int, Int> {
   // Nobody gets more than is outstanding, and a project that's on hold gets nothing.
   claim every number, planned in result {
     @requests.row(number) is some(request)
@@ -347,8 +354,8 @@ pub fn State.shares(self, capacity: SomeReads) -> Map<Int, Int> {
       and 0 < planned <= request.unplaced()
   }
 
-  // The run is never overfilled, and has no room to spare while anyone else waits.
-  claim result.values().sum() == min(capacity, @reads_waiting())
+  // The run is never overfilled, and has no smallest share to spare while anyone else waits.
+  claim queue.fills(result, @reads_waiting(), capacity, settings)
 
   // If any project gets a read from past some point in the queue, then every project that isn't on
   // hold gets all that it has before that point.
@@ -362,7 +369,7 @@ pub fn State.shares(self, capacity: SomeReads) -> Map<Int, Int> {
     }
   }
 
-  queue.shares(@waiting(), capacity)
+  queue.shares(@waiting(), capacity, settings)
 }
 
 spec fn State.reads_ahead(self, number: Int, mark: queue.Entry) -> Int {
@@ -382,3 +389,5 @@ pub fn State.on_machine(self) -> Int? {
 pub fn State.usual_capacity(self) -> SomeReads {
   @runs.get(@runs.size())?.capacity else 400_000_000
 }
+
+pub fn State.usual_settings(self) -> Settings { @runs.get(@runs.size())?.settings else Settings {} }

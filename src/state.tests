@@ -28,7 +28,7 @@ fn sequencing() -> State {
 }
 
 // Saves a run of 80 reads, whatever the queue says.
-fn force_run(edit db: State, number: Int, shares: [(Int, Int)]) {
+fn force_run(edit db: State, number: Int, shares: [(Int, Int)], settings: Settings = Settings {}) {
   for (project, planned) in shares { force_placement(edit db, project, number, planned) }
   projects = shares.map(share => share.0)
   db.runs.put(number, Run {
@@ -37,6 +37,7 @@ fn force_run(edit db: State, number: Int, shares: [(Int, Int)]) {
     projects,
     placed_at: day(2),
     placed_by: "tess",
+    settings,
   })
 }
 
@@ -265,6 +266,28 @@ test "a run is filled in the queue's order" {
 
 test "a run isn't planned for more than it holds" {
   expect broken_rule("tess", db => force_run(edit db, 1, [(1, 50), (2, 31)])).contains("it holds")
+}
+
+test "controls and top-ups count toward what a run holds" {
+  for (settings, most) in [(Settings { controls: 5 }, 25), (Settings { smallest_share: 60 }, 0)] {
+    shares = [(1, 50), (2, most)].filter(share => share.1 > 0)
+    expect broken_rule("tess", db => force_run(edit db, 1, shares, settings)) == ""
+    expect broken_rule("tess", db => force_run(edit db, 1, [(1, 50), (2, most + 1)], settings))
+      .contains("it holds")
+  }
+}
+
+test "a run's settings are within their limits, and stay" {
+  rule = "a run's settings"
+  refused =
+    each(Settings { controls: 80 }, Settings { smallest_share: 81 }, Settings { fair_share: 0 })
+  expect broken_rule("tess", db => force_run(edit db, 1, [], refused)).contains(rule)
+
+  changed = broken_from(each(sequencing(), recorded()), "tess", db => {
+    _ = db.runs.update(1, run => { run.settings.smallest_share = 10 })
+  })
+
+  expect changed.contains(rule)
 }
 
 test "a project that's on hold isn't placed" {

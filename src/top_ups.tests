@@ -1,0 +1,159 @@
+// Controls, the smallest share and the top-ups that reach it.
+import calls { Seen }
+import server/scenarios { TestClient, kill, start }
+import ../share/billing { Figures }
+import ../share/reads { Reads, short }
+import ./account { joined, signed_in }
+import ./main { play }
+import ./next_run { Choices, Plan, million, place_run, seen_plan }
+import ./pool { Settings }
+import ./projects { add_project, resize_to }
+import ./results { amounts, drafted, queue_of, record_run, seen_basis }
+import ./runs
+
+const smallest_1m = Choices { smallest_share: :reads(million) }
+pub const mixable = Choices { ..smallest_1m, controls: :reads(2 * million) }
+
+// Each project in a draft, as in "P1 100k + 900k".
+pub fn pool_of(technician: TestClient, capacity: Int, choices: Choices) -> List<Text> {
+  seen_plan(technician, capacity, choices).value.shares.map(it => {
+    "P{it.project} {short(it.reads)}{if it.top_up > 0 { " + {short(it.top_up)}" } else { "" }}"
+  })
+}
+
+// Ann's P1 requests 20M and Bo's P2 100M, and run 1 leaves P1 100k short. Returns Ann, Bo and the
+// admin.
+pub fn lab_with_a_small_shortfall() -> (TestClient, TestClient, TestClient) {
+  (ann, bo, admin) = (joined("ann"), joined("bo"), signed_in("admin"))
+  _ = (add_project(ann, "Cave bear", 20 * million), add_project(bo, "Mammoth", 100 * million))
+  record_run(admin, place_run(admin, 50 * million), 1_000, [19_900_000, 30_100_000])
+  (ann, bo, admin)
+}
+
+fn with_controls(received: List<Reads>) -> Figures {
+  Figures { cost: 1_000, received, unassigned: 2 * million }
+}
+
+fn lab_pays(viewer: TestClient, run: Int) -> Text {
+  totals = viewer.send(Server.runs.one(run)).summary.totals else panic("that run is recorded")
+  "{totals.lab_pays}"
+}
+
+test "a small shortfall is topped up for free, and the next draft starts with the same settings"
+    with scenarios {
+  play(() => {
+    (_, bo, admin) = lab_with_a_small_shortfall()
+    expect pool_of(admin, 50 * million, mixable) == ["P1 100k + 900k", "P2 47M"]
+    run = place_run(admin, 50 * million, mixable)
+    admin.send(
+      Server.results.record(seen_basis(admin, run), with_controls([1_200_000, 46_800_000]))
+    )
+    expect amounts(admin)[..2] == ["P1 2.00", "P2 936.00"] and lab_pays(admin, 2) == "62.00"
+    expect queue_of(bo) == ["P2 200k short from run 2", "P2 22.9M requested"]
+
+    kill()
+    start([])
+    expect bo.send(Server.next_run.draft(none)).plan.settings
+      == Settings { controls: 2 * million, smallest_share: million }
+  })
+}
+
+test "a top-up takes nothing out of the queue, and no correction makes it a shortfall"
+    with scenarios {
+  play(() => {
+    (ann, _, admin) = lab_with_a_small_shortfall()
+    resize_to(ann, 1, 30 * million)
+    expect pool_of(admin, 50 * million, mixable) == ["P1 100k + 900k", "P2 47M"]
+    run = place_run(admin, 50 * million, mixable)
+    expect queue_of(ann) == ["P2 22.9M requested", "P1 10M requested"]
+
+    admin.send(Server.results.record(seen_basis(admin, run), with_controls([400_000, 47_600_000])))
+    expect amounts(admin)[..2] == ["P1 8.00", "P2 952.00"] and lab_pays(admin, 2) == "40.00"
+    expect queue_of(ann) == ["P2 22.3M requested", "P1 9.7M requested"]
+
+    admin.send(
+      Server.results.correct(seen_basis(admin, 2), with_controls([0, 47_600_000]), "A typo")
+    )
+    expect queue_of(ann) == ["P1 100k short from run 1", "P2 22.3M requested", "P1 10M requested"]
+
+    in_full = Figures { cost: 1_000, received: [20 * million, 30_100_000] }
+    admin.send(Server.results.correct(seen_basis(admin, 1), in_full, "A typo"))
+    expect queue_of(ann) == ["P1 100k short from run 2", "P2 22.3M requested", "P1 9.9M requested"]
+  })
+}
+
+test "a project joins a run only if there's room for its smallest share" with scenarios {
+  play(() => {
+    (ann, admin) = (joined("ann"), signed_in("admin"))
+    for total in [9_500_000, 5 * million, 100_000] { _ = add_project(ann, "Bones", total) }
+    expect pool_of(admin, 10 * million, smallest_1m) == ["P1 9.5M"]
+    expect pool_of(admin, 10_500_000, smallest_1m) == ["P1 9.5M", "P2 1M"]
+    expect pool_of(admin, 15_400_000, smallest_1m) == ["P1 9.5M", "P2 5M"]
+    expect pool_of(admin, 15_500_000, smallest_1m) == ["P1 9.5M", "P2 5M", "P3 100k + 900k"]
+
+    _ = place_run(admin, 10 * million, smallest_1m)
+    expect [1, 2, 3].map(it => ann.send(Server.projects.one(it)).was_placed) == [true, false, false]
+  })
+}
+
+// P1 requests 300k, P2 9M, and then P1 is raised to 5M. Returns Ann, who has both.
+pub fn lab_with_a_raise() -> TestClient {
+  ann = joined("ann")
+  _ = (add_project(ann, "Cave bear", 300_000), add_project(ann, "Wolf", 9 * million))
+  resize_to(ann, 1, 5 * million)
+  ann
+}
+
+test "a later line uses up its project's top-up, unless the draft has already stopped"
+    with scenarios {
+  play(() => {
+    (_, admin) = (lab_with_a_raise(), signed_in("admin"))
+    expect pool_of(admin, 9 * million, smallest_1m) == ["P1 300k + 700k", "P2 8M"]
+    expect pool_of(admin, 10 * million, smallest_1m) == ["P1 1M", "P2 9M"]
+    lines = admin.send(Server.next_run.draft(10 * million, smallest_1m)).lines
+    expect lines.map(line => line.planned) == [300_000, 9 * million, 700_000]
+  })
+}
+
+test "a direct call can't place a run with a setting that's refused, or with other top-ups"
+    with scenarios {
+  play(() => {
+    (ann, admin) = (joined("ann"), signed_in("admin"))
+    _ = add_project(ann, "Cave bear", 100 * million)
+    plan = seen_plan(admin, 50 * million).value
+    for (settings, name) in [
+      (Settings { controls: 50 * million }, "Controls"),
+      (Settings { controls: 2 * million, smallest_share: 49 * million }, "The smallest share"),
+      (Settings { smallest_share: million, fair_share: 500_000 }, "The fair share"),
+      (Settings { fair_share: 0 }, "The fair share"),
+    ] {
+      expect admin.send(Server.next_run.place(Seen.of(Plan { ..plan, settings }), "")) fails e
+        and e.message.starts_with(name)
+    }
+
+    var forged = copy plan
+    forged.shares[0].top_up = 1
+    expect admin.send(Server.next_run.place(Seen.of(forged), "")) fails e
+      and e.code == "changed_elsewhere"
+    expect admin.send(Server.runs.list()).is_empty()
+  })
+}
+
+test "settings at their limits are accepted, and go when their run is taken back" with scenarios {
+  play(() => {
+    (ann, admin) = (joined("ann"), signed_in("admin"))
+    _ = add_project(ann, "Cave bear", 100 * million)
+    most = Choices {
+      ..mixable,
+      smallest_share: :reads(48 * million),
+      fair_share: :reads(48 * million),
+    }
+
+    run = admin.send(Server.runs.one(place_run(admin, 50 * million, most)))
+    expect run.shares.map(share => share.planned) == [48 * million]
+    expect drafted(ann, 50 * million) == ["P1 48000000"]
+
+    admin.send(Server.runs.take_back(Seen.of(run.id)))
+    expect ann.send(Server.next_run.draft(none)).plan.settings == Settings {}
+  })
+}
