@@ -13,8 +13,16 @@ import ./rules
 import ./run { Run, RunName }
 import ./state { State }
 
-// One entry in the queue. `planned` is how many of its reads fit in the run.
-pub data Line { key position: Int, project: Label, place: Place, reads: Int, planned: Int }
+// One entry in the queue. `behind` is how many of its reads the fair share has sent behind
+// everything else, and `planned` how many fit in the run.
+pub data Line {
+  key position: Int,
+  project: Label,
+  place: Place,
+  reads: Int,
+  behind: Int,
+  planned: Int,
+}
 
 pub Line is fields.Fields
 
@@ -105,6 +113,7 @@ fn lines_of(slots: [Slot], labels: [Label]) -> List<Line> {
       project: labels[index],
       place: slot.entry.place,
       reads: slot.entry.reads,
+      behind: slot.behind,
       planned: slot.planned,
     })
   }

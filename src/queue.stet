@@ -15,8 +15,13 @@ pub type Place = shortfall(run: Int) | requested(stamp: Stamp)
 // A project has an entry for each run that left it short, and one for each time that it asked.
 pub data Entry { project: Int, reads: SomeReads, place: Place }
 
-// An entry, and how many of its reads fit in the run that's being drafted.
-pub data Slot { entry: Entry, planned: Reads } where planned <= entry.reads
+// An entry in the run that's being drafted: how many of its last reads the fair share has sent
+// behind everything else, and how many of its reads fit.
+pub data Slot { entry: Entry, behind: Reads, planned: Reads = 0 }
+  where behind <= entry.reads and planned <= entry.reads
+
+// How many of its reads keep their place.
+fn Slot.in_front(self) -> Reads { @entry.reads - @behind }
 
 // Think of a project's reads as numbered from one, with deliveries filling them from the bottom.
 // This says whether the run of the delivery at `index` was planned to give it read `number`. A
@@ -186,7 +191,7 @@ pub spec fn fills(
     and (shares.values().sum() == waiting or spare < max(1, smallest))
 }
 
-// Puts the entries in order, and fills a run from the front.
+// Puts the entries in order, and fills a run from the front. Reads beyond the fair share come last.
 pub fn draft(entries: [Entry], capacity: SomeReads, settings: Settings) -> Draft {
   claim is_permutation(result.slots.map(slot => slot.entry), entries)
   claim every project: Int {
@@ -196,20 +201,43 @@ pub fn draft(entries: [Entry], capacity: SomeReads, settings: Settings) -> Draft
   claim every _, planned in result.shares { planned > 0 }
   claim fills(result.shares, entries.sum(entry => entry.reads), capacity, settings)
 
-  // Nobody gets a single read while someone who should be ahead of them goes without.
-  claim every a in result.slots {
-    every b in result.slots {
-      if goes_ahead(a.entry, b.entry) and b.planned > 0 { a.planned == a.entry.reads }
+  claim is_in_turn(result.slots)
+
+  var slots = cut(entries.sorted_by(rank), settings.fair_share)
+  var pool = Pool(settings.room_in(capacity), settings.smallest_share else 0)
+  for edit slot in slots {
+    slot.planned = pool.plan(slot.entry.project, slot.in_front())
+  }
+
+  for edit slot in slots { slot.planned += pool.plan(slot.entry.project, slot.behind) }
+  Draft { slots, shares: pool.planned }
+}
+
+// Nobody gets a single read while someone who should be ahead of them goes without.
+spec fn is_in_turn(slots: [Slot]) -> Bool {
+  every a in slots {
+    every b in slots {
+      is_ahead = goes_ahead(a.entry, b.entry)
+      (if is_ahead and b.planned > 0 { a.planned >= a.in_front() })
+        and if b.planned > b.in_front() {
+          a.planned >= if is_ahead { a.entry.reads } else { a.in_front() }
+        }
     }
   }
+}
 
-  var pool = Pool(settings.room_in(capacity), settings.smallest_share else 0)
-  var slots = List<Slot>()
-  for entry in entries.sorted_by(rank) {
-    slots.push(Slot { entry, planned: pool.plan(entry.project, entry.reads) })
+// Counts each project's reads from its first. Its shortfalls count, but never go behind.
+fn cut(queue: [Entry], fair_share: Reads?) -> List<Slot> {
+  fair = fair_share else return queue.map(entry => Slot { entry, behind: 0 })
+  var slots = List<Slot>(), counted = Map<Int, Int>()
+  for entry in queue {
+    total = (counted.get(entry.project) else 0) + entry.reads
+    behind = if entry.place is :shortfall(_) { 0 } else { (total - fair).clamp(0, entry.reads) }
+    slots.push(Slot { entry, behind })
+    counted[entry.project] = total
   }
 
-  Draft { slots, shares: pool.planned }
+  slots
 }
 
 spec fn planned_for(slots: [Slot], project: Int) -> Int {
@@ -230,11 +258,43 @@ pub spec fn reads_ahead(entries: [Entry], project: Int, mark: Entry) -> Int {
   })
 }
 
+// How many of those are shortfalls.
+pub spec fn reads_short(entries: [Entry], project: Int) -> Int {
+  entries.sum(entry => if entry.project == project and entry.place is :shortfall(_) {
+    entry.reads
+  } else {
+    0
+  })
+}
+
+// A point in a draft's order, which goes through the queue twice: first for the reads that keep
+// their place, and then for those that the fair share has sent behind.
+pub data Point { mark: Entry, is_behind: Bool }
+
+// How many of a project's reads a draft takes before that point. With no fair share, those of the
+// first time through are just its `reads_ahead`.
+pub spec fn reads_before(entries: [Entry], project: Int, point: Point, fair_share: Reads?) -> Int {
+  ahead = reads_ahead(entries, project, point.mark)
+  kept = reads_kept(entries, project, fair_share)
+  if point.is_behind { max(ahead, kept) } else { min(ahead, kept) }
+}
+
+// A project's first reads keep their place, up to the fair share or its shortfalls if those are
+// more.
+pub spec fn reads_kept(entries: [Entry], project: Int, fair_share: Reads?) -> Int {
+  all = reads_of(entries, project)
+  fair = fair_share else return all
+  min(all, max(fair, reads_short(entries, project)))
+}
+
 // Whether a project's entries among these are just those of its request.
 pub spec fn has_all_of(entries: [Entry], project: Int, request: Request) -> Bool {
-  reads_of(entries, project) == request.unplaced() and every mark: Entry {
-    reads_ahead(entries, project, mark) == reads_ahead(entries_of(project, request), project, mark)
-  }
+  reads_of(entries, project) == request.unplaced()
+    and reads_short(entries, project) == reads_short(entries_of(project, request), project)
+    and every mark: Entry {
+      reads_ahead(entries, project, mark)
+        == reads_ahead(entries_of(project, request), project, mark)
+    }
 }
 
 pub data Candidate { number: Int, request: Request, is_held: Bool }
@@ -286,13 +346,13 @@ pub fn shares(entries: [Entry], capacity: SomeReads, settings: Settings) -> Map<
   claim fills(result, entries.sum(entry => entry.reads), capacity, settings)
   claim every project, planned in result { 0 < planned <= reads_of(entries, project) }
 
-  // If any project gets a read from past some point in the queue, then every project gets all that
-  // it has before that point.
-  claim every mark: Entry {
+  // If any project gets a read from past some point in the draft's order, then every project gets
+  // all that it has before that point.
+  claim every point: Point {
     every lucky, planned in result {
-      if planned > reads_ahead(entries, lucky, mark) {
+      if planned > reads_before(entries, lucky, point, settings.fair_share) {
         every project: Int {
-          (result.get(project) else 0) >= reads_ahead(entries, project, mark)
+          (result.get(project) else 0) >= reads_before(entries, project, point, settings.fair_share)
         }
       }
     }
@@ -302,18 +362,6 @@ pub fn shares(entries: [Entry], capacity: SomeReads, settings: Settings) -> Map<
   spec slots = drafted.slots
   prove every project: Int { planned_for(slots, project) <= reads_of(entries, project) } by {
     within_its_reads(slots, entries, project)
-  }
-
-  prove every mark: Entry {
-    every lucky: Int {
-      every project: Int {
-        if planned_for(slots, lucky) > reads_ahead(entries, lucky, mark) {
-          planned_for(slots, project) >= reads_ahead(entries, project, mark)
-        }
-      }
-    }
-  } by {
-    nobody_is_passed(slots, entries, mark, lucky, project)
   }
 
   drafted.shares

@@ -57,3 +57,31 @@ test "requests that were saved without a turn go by their dates, ahead of all th
 
   expect draft(entries, 4, Settings {}).slots.map(slot => slot.entry.project) == [3, 4, 2, 1]
 }
+
+// Project 1 is 12 short and has asked for 8 more, and projects 2 and 3 have each asked twice.
+const crowded: List<Entry> = [
+  Entry { project: 1, reads: 12, place: :shortfall(1) },
+  Entry { project: 1, reads: 8, place: :requested(turn_on(1)) },
+  Entry { project: 2, reads: 6, place: :requested(turn_on(2)) },
+  Entry { project: 3, reads: 15, place: :requested(turn_on(3)) },
+  Entry { project: 2, reads: 6, place: :requested(turn_on(4)) },
+  Entry { project: 3, reads: 1, place: :requested(turn_on(5)) },
+]
+
+fn planned_with(capacity: SomeReads, settings: Settings) -> List<Int> {
+  draft(crowded, capacity, settings).slots.map(slot => Int(slot.planned))
+}
+
+test "reads beyond the fair share go last, in their own order, and shortfalls never do" {
+  fair = Settings { fair_share: 10 }
+  expect draft(crowded, 1, fair).slots.map(slot => Int(slot.behind)) == [0, 8, 0, 5, 2, 1]
+  expect planned_with(11, fair) == [11, 0, 0, 0, 0, 0]
+  expect planned_with(32, fair) == [12, 0, 6, 10, 4, 0]
+  expect planned_with(41, fair) == [12, 8, 6, 11, 4, 0]
+  expect planned_with(47, fair) == [12, 8, 6, 15, 6, 0]
+  expect planned_with(99, fair) == [12, 8, 6, 15, 6, 1]
+}
+
+test "room that's too small for the next project isn't given to reads that went behind" {
+  expect planned_with(21, Settings { smallest_share: 10, fair_share: 10 }) == [12, 0, 0, 0, 0, 0]
+}

@@ -357,13 +357,13 @@ pub fn State.shares(self, capacity: SomeReads, settings: Settings) -> Map<Int, I
   // The run is never overfilled, and has no smallest share to spare while anyone else waits.
   claim queue.fills(result, @reads_waiting(), capacity, settings)
 
-  // If any project gets a read from past some point in the queue, then every project that isn't on
-  // hold gets all that it has before that point.
-  claim every mark: queue.Entry {
+  // If any project gets a read from past some point in the draft's order, then every project that
+  // isn't on hold gets all that it has before that point.
+  claim every point: queue.Point {
     every lucky, planned in result {
       every number, _ in @requests.contents() {
-        if planned > @reads_ahead(lucky, mark) and not @holds.has(number) {
-          (result.get(number) else 0) >= @reads_ahead(number, mark)
+        if planned > @reads_before(lucky, point, settings) and not @holds.has(number) {
+          (result.get(number) else 0) >= @reads_before(number, point, settings)
         }
       }
     }
@@ -372,9 +372,9 @@ pub fn State.shares(self, capacity: SomeReads, settings: Settings) -> Map<Int, I
   queue.shares(@waiting(), capacity, settings)
 }
 
-spec fn State.reads_ahead(self, number: Int, mark: queue.Entry) -> Int {
+spec fn State.reads_before(self, number: Int, point: queue.Point, settings: Settings) -> Int {
   request = @requests.row(number) else return 0
-  queue.reads_ahead(queue.entries_of(number, request), number, mark)
+  queue.reads_before(queue.entries_of(number, request), number, point, settings.fair_share)
 }
 
 pub fn State.next_run_number(self) -> Int { @runs.size() + 1 }
