@@ -11,8 +11,11 @@ import ./bills
 import ./grants { seen_bill }
 import ./holds { seen_hold }
 import ./main { play }
-import ./next_run { place_run }
+import ./next_run { Choice, Choices, place_run }
+import ./pool { Settings }
 import ./projects { Details, add_project, resize_to }
+import ./queue { Entry, draft }
+import ./request { turn_on }
 import ./results { seen_basis }
 import ./runs
 
@@ -85,12 +88,109 @@ fn Deal.with_counts(self, received: List<Reads>) -> Figures {
   }
 }
 
-// Project 1 is `accounts[0]`, and run 1 is `capacities[0]` and, once it's recorded, `deals[0]`.
+// A run's capacity and settings.
+data Recipe { capacity: Int, controls: Int? = none, smallest: Int? = none, fair: Int? = none }
+
+fn any_recipe(edit dice: random.Rng) -> Recipe {
+  capacity = 1 + dice.below(25)
+  controls = perhaps(edit dice, 0, min(4, capacity))
+  smallest = perhaps(edit dice, 0, min(7, capacity - (controls else 0) + 1))
+  Recipe { capacity, controls, smallest, fair: perhaps(edit dice, max(1, smallest else 0), 8) }
+}
+
+fn perhaps(edit dice: random.Rng, least: Int, choices: Int) -> Int? {
+  if dice.below(3) == 0 { none } else { least + dice.below(choices) }
+}
+
+fn Recipe.settings(self) -> Settings {
+  Settings {
+    controls: @controls.map(it => Reads(it)),
+    smallest_share: @smallest.map(it => Reads(it)),
+    fair_share: @fair.map(it => Reads(it)),
+  }
+}
+
+fn choice_of(setting: Int?) -> Choice {
+  if setting is some(count) { :reads(count) } else { :off }
+}
+
+// What becomes of one waiting read in a draft.
+data Fate { project: Int, is_behind: Bool, is_planned: Bool = false }
+
+// Drafts a run one read at a time, and returns each one's fate in the order of the queue.
+fn Recipe.fates(self, queue: [(Ticket, Int)]) -> List<Fate> {
+  var fates = List<Fate>()
+  for (ticket, project) in queue {
+    number = 1 + fates.count(fate => fate.project == project)
+    is_beyond = @fair is some(fair) and number > fair
+    fates.push(Fate { project, is_behind: is_beyond and ticket.0 == 1 })
+  }
+
+  for index in List.filled_by(fates.size, i => i).sorted_by(i => fates[i].is_behind) {
+    fates[index].is_planned = true
+    if @pool(fates).sum(part => part.1 + part.2) + (@controls else 0) > @capacity {
+      fates[index].is_planned = false
+      break
+    }
+  }
+
+  fates
+}
+
+// Each project that's in the run, with its plan and its top-up.
+fn Recipe.pool(self, fates: [Fate]) -> List<(Int, Int, Int)> {
+  var plans = Map<Int, Int>()
+  for fate in fates {
+    if fate.is_planned { plans.get_or_insert(fate.project, 0) += 1 }
+  }
+
+  plans.map((project, planned) => (project, planned, max(0, (@smallest else 0) - planned)))
+}
+
+// A line's planned reads are its first, and those that go behind are its last.
+fn fates_in(project: Int, reads: Int, behind: Int, planned: Int) -> List<Fate> {
+  List.filled_by(reads, i => Fate {
+    project,
+    is_behind: i >= reads - behind,
+    is_planned: i < planned,
+  })
+}
+
+// This tries far more queues than the scene below has time for.
+test "a draft of any queue agrees with the model's" (seed: u16) {
+  var dice = random.new(Int(seed))
+  for _ in 0..20 {
+    var entries = List<Entry>(), queue = List<(Ticket, Int)>()
+    for step in 0..dice.below(9) {
+      (project, reads, kind) = (1 + dice.below(4), 1 + dice.below(6), min(1, dice.below(3)))
+      entries.push(Entry {
+        project,
+        reads,
+        place: if kind == 0 { :shortfall(step) } else { :requested(turn_on(step)) },
+      })
+
+      queue.append(List.filled(reads, ((kind, step), project)))
+    }
+
+    recipe = any_recipe(edit dice)
+    (drafted, fates) =
+      (draft(entries, recipe.capacity, recipe.settings()), recipe.fates(queue.sorted()))
+    expect drafted.slots.flat_map(
+      it => fates_in(it.entry.project, it.entry.reads, it.behind, it.planned)
+    ) == fates
+    expect drafted.shares.map((project, reads) => (project, reads))
+      == recipe.pool(fates).map(part => (part.0, part.1))
+  }
+}
+
+// Project 1 is `accounts[0]`, and run 1 is `recipes[0]`, `pools[0]` and, once it's recorded,
+// `deals[0]`.
 data Lab {
   ann: TestClient,
   admin: TestClient,
   accounts: List<Account> = [],
-  capacities: List<Int> = [],
+  recipes: List<Recipe> = [],
+  pools: List<List<(Int, Int, Int)>> = [],
   deals: List<Deal> = [],
   corrected: List<Int> = [],  // a run's number for each correction that it lists
 }
@@ -120,7 +220,7 @@ fn Lab.yield_of(self, run: Int) -> Int {
 fn Lab.cents_for(self, run: Int, billed: Int) -> Int {
   deal = @deals[run - 1]
   var priced = @yield_of(run) + deal.unassigned
-  if deal.lab_pays_missing { priced = max(priced, @capacities[run - 1]) }
+  if deal.lab_pays_missing { priced = max(priced, @recipes[run - 1].capacity) }
   if billed == 0 { 0 } else { deal.cents * billed / priced }
 }
 
@@ -139,20 +239,28 @@ fn Lab.resize(edit self, index: Int, total: Int, step: Int) {
   }
 }
 
-fn Lab.place(edit self, capacity: Int) {
+fn Lab.place(edit self, recipe: Recipe) {
   queue = @queue()
   if queue.is_empty() { return }
-  _ = place_run(@admin, capacity)
-  @capacities.push(capacity)
-  for (_, project) in queue[..min(capacity, queue.size)] {
-    @accounts[project - 1].on_machine += 1
+  _ = place_run(@admin, recipe.capacity, Choices {
+    controls: choice_of(recipe.controls),
+    smallest_share: choice_of(recipe.smallest),
+    fair_share: choice_of(recipe.fair),
+  })
+
+  pool = recipe.pool(recipe.fates(queue))
+  for (project, planned, _) in pool {
+    @accounts[project - 1].on_machine = planned
     @accounts[project - 1].was_placed = true
   }
+
+  @recipes.push(recipe)
+  @pools.push(pool)
 }
 
 fn Lab.take_back(edit self) {
-  @admin.send(Server.runs.take_back(Seen.of(seen_basis(@admin, @capacities.size).value.run)))
-  _ = @capacities.pop()
+  @admin.send(Server.runs.take_back(Seen.of(seen_basis(@admin, @recipes.size).value.run)))
+  _ = (@recipes.pop(), @pools.pop())
   for edit account in @accounts { account.on_machine = 0 }
 }
 
@@ -238,14 +346,21 @@ fn Lab.hold_or_release(edit self, index: Int) {
 }
 
 fn Lab.compare(self) {
-  lines = @ann.send(Server.next_run.draft(none)).lines
-  shown = lines.flat_map(line => {
+  next = @ann.send(Server.next_run.draft(none))
+  shown = next.lines.flat_map(line => {
     short_since = if line.place is :shortfall(run) { run } else { 0 }
     List.filled(line.reads, (short_since, line.project.number))
   })
 
   expect shown
     == @queue().map(((ticket, project)) => (if ticket.0 == 0 { ticket.1 } else { 0 }, project))
+
+  usual = @recipes.last() else Recipe { capacity: 400_000_000 }
+  fates = usual.fates(@queue())
+  expect next.plan.settings == usual.settings()
+  expect next.lines.flat_map(it => fates_in(it.project.number, it.reads, it.behind, it.planned))
+    == fates
+  expect next.plan.shares.map(it => (it.project, Int(it.reads), it.top_up)) == usual.pool(fates)
 
   bills = @ann.send(Server.bills.list())
   for index, project in @ann.send(Server.projects.list()).reversed() {
@@ -265,8 +380,10 @@ fn Lab.compare(self) {
     charged = bills.filter(bill => bill.run == run.number).sum(bill => bill.amount.units)
     expect run.totals.map(it => (it.projects_pay.units, it.lab_pays.units))
       == @deals.get(run.number - 1).map(deal => (charged, deal.cents - charged))
-    expect @ann.send(Server.runs.one(run.number)).corrections.size
-      == @corrected.count(it => it == run.number)
+    report = @ann.send(Server.runs.one(run.number))
+    expect report.corrections.size == @corrected.count(it => it == run.number)
+    expect report.shares.map(it => (it.project.number, it.planned))
+      == @pools[run.number - 1].map(part => (part.0, part.1))
   }
 }
 
@@ -309,7 +426,7 @@ test "the queue, what's outstanding and the bills agree with a model" (seed: u16
         else => if lab.is_sequencing() {
           lab.record(List.filled_by(4, _ => Reads(dice.below(8))), any_deal(edit dice))
         } else {
-          lab.place(1 + dice.below(25))
+          lab.place(any_recipe(edit dice))
         }
       }
 
