@@ -79,6 +79,13 @@ form > p, .alert.stack > p { margin-block: 0 }
 .hold > div { flex: 1 1 16rem; min-width: 0; overflow-wrap: anywhere }
 .hold p { margin: 0.25rem 0 0 }
 
+/* A run's settings */
+.draft-fields { --column-width: 13rem; --gap: 1rem; align-items: start }
+.settings { display: flex; flex-wrap: wrap; gap: 0.25rem 1.5rem; padding: 0; list-style: none; color: var(--muted-foreground) }
+.settings li { margin: 0 }
+.settings .number { color: var(--foreground); font-weight: 600 }
+main > .stats:has(+ .settings) { margin-bottom: 0 }
+
 /* The draft of a run. A share that's too narrow for its words shows only its color. */
 .flow-cell {
   display: flex;

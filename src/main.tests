@@ -32,6 +32,9 @@ pub fn stats(tab: BrowserTab) -> List<Text> {
   tab.texts(css(".stats dt, .stats dt + dd")).chunks(2).map(pair => pair.join(" "))
 }
 
+// Reads back a run's or a draft's settings, as in "Controls 2M".
+pub fn settings_on(tab: BrowserTab) -> List<Text> { tab.texts(css(".settings li")) }
+
 // Reads back the parts of a drawing, as whole percentages of its width.
 pub fn widths(tab: BrowserTab, selector: Str) -> List<Int> {
   var found = List<Int>()

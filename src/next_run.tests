@@ -3,7 +3,7 @@ import test_tabs { css }
 import server/scenarios { TestClient, move_clock, wait }
 import ../share/reads
 import ./account { joined, signed_in }
-import ./main { play, rows, stats, widths }
+import ./main { play, rows, settings_on, stats, widths }
 import ./projects { add_project, resize_to, seen_request }
 import ./results { drafted, record_run }
 
@@ -193,5 +193,94 @@ test "whatever size is typed, a run can be placed at that size and no other" (
       expect tab.is_disabled("Place this run") == (size == 0)
       expect size == 0 or tab.texts(css(".stats dd"))[1] == "{size.with_commas()} reads"
     }
+  })
+}
+
+const no_settings: List<Text> = ["Controls none", "Smallest share none", "Fair share none"]
+
+test "a setting that's out of its limits or can't be read is refused on the screen, by name"
+    with scenarios, test_tabs {
+  play(() => {
+    _ = add_project(joined("ann"), "Cave bear", 100 * million)
+    tab = signed_in("admin").open_tab("/next-run")
+    expect settings_on(tab) == no_settings
+    tab.type("Reads that this run should give", "50M")
+    for (controls, smallest, fair, message) in [
+      ("50M", "", "", "Controls must be less than the capacity, which is 50,000,000."),
+      (
+        "2M",
+        "49M",
+        "",
+        "The smallest share can't exceed the room for projects, which is 48,000,000.",
+      ),
+      ("", "1M", "500k", "The fair share must be at least the smallest share, which is 1,000,000."),
+      ("", "", "0", "The fair share must be at least one read."),
+      ("1,5M", "", "", "For controls, enter a number of reads, such as 2M or 500,000, or none."),
+      (
+        "",
+        "-1",
+        "",
+        "For the smallest share, enter a number of reads, such as 2M or 500,000, or none.",
+      ),
+      (
+        "",
+        "",
+        "no",
+        "For the fair share, enter a number of reads, such as 2M or 500,000, or none.",
+      ),
+      ("2M", "48M", "48,000,000", ""),
+    ] {
+      tab.type("Controls", controls)
+      tab.type("Smallest share", smallest)
+      tab.type("Fair share", fair)
+      expect tab.texts(css("main .alert")).join("") == message
+      expect tab.is_disabled("Place this run") == (message != "")
+    }
+
+    expect stats(tab) == ["Capacity 50M", "Drafted 48M", "Left for later 52M"]
+    tab.click("Place this run")
+    tab.click("Place run 1")
+    tab.click("Take back")
+    tab.click("Take it back")
+    expect settings_on(tab) == no_settings
+  })
+}
+
+test "a draft starts with the latest run's settings, and each can be set to none"
+    with scenarios, test_tabs {
+  play(() => {
+    (ann, admin) = (joined("ann"), signed_in("admin"))
+    _ = add_project(ann, "Cave bear", 1_000)
+    all = Choices { controls: :reads(2), smallest_share: :reads(5), fair_share: :reads(20) }
+    record_run(admin, place_run(admin, 50, all), 100, [48])
+    latest: List<Text> = ["Controls 2", "Smallest share 5", "Fair share 20"]
+    visitor = ann.open_tab("/next-run")
+    expect settings_on(visitor) == latest and visitor.count(css("main input")) == 0
+
+    tab = admin.open_tab("/next-run")
+    for index, label in ["Controls", "Smallest share", "Fair share"] {
+      expect tab.attribute(label, "placeholder") == ["2", "5", "20"][index]
+      tab.type(label, " None")
+      expect settings_on(tab) == no_settings[..=index] + latest[index + 1..]
+    }
+
+    tab.click("Place this run")
+    tab.click("Place run 2")
+    visitor.reload()
+    expect settings_on(visitor) == no_settings
+  })
+}
+
+test "a smaller capacity is refused if the latest run's settings don't fit in it"
+    with scenarios, test_tabs {
+  play(() => {
+    admin = signed_in("admin")
+    _ = add_project(joined("ann"), "Cave bear", 1_000)
+    record_run(admin, place_run(admin, 50, Choices { controls: :reads(10) }), 100, [40])
+    tab = admin.open_tab("/next-run")
+    tab.type("Reads that this run should give", "10")
+    expect tab.is_visible("Controls must be less than the capacity, which is 10.")
+    expect tab.is_disabled("Place this run")
+    expect stats(tab) == ["Capacity 10", "Drafted 0", "Left for later 960"]
   })
 }

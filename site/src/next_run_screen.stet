@@ -10,25 +10,41 @@ import ./flow_cell { FlowCell }
 import ./layout { Shell }
 import ./list_table { ListTable }
 import ./place_dialog { PlaceDialog }
+import ./pool_settings { SettingField, SettingsList, choices, unreadable }
 import ./reads_field { ReadsField, hint, parse_some }
 
-// `size` is what a technician has typed for the run's capacity.
-view NextRunScreen(edit size: Text = "") at "/next-run" in Shell {
-  live draft = await Server.next_run.draft(parse_some(@size))
+// The parameters are what a technician has typed for the run's capacity and its settings.
+view NextRunScreen(
+  edit size: Text = "",
+  edit controls: Text = "",
+  edit smallest: Text = "",
+  edit fair: Text = "",
+) at "/next-run" in Shell {
+  live draft = await Server.next_run.draft(parse_some(@size), choices(@controls, @smallest, @fair))
   live is_technician = await Server.account.is_technician()
   live planned = @draft.lines.sum(line => line.planned)
   live left_over = @draft.lines.sum(line => line.reads) - @planned
+  live settings = @draft.plan.settings
   live is_size_wrong = not @size.is_blank() and parse_some(@size) is none
+  live mistake: Text? = if @is_size_wrong {
+    hint
+  } else {
+    unreadable(@controls, @smallest, @fair) else @draft.refusal
+  }
+
   var is_placing = false
 
   <title>"Next run"</title>
   <header>
     <hgroup>
       <h1>"Draft of run {@draft.plan.number}"</h1>
-      <p>"Shortfalls go first, oldest first. Then requests, in the order that they were made."</p>
+      <p>
+        "Shortfalls go first, oldest first. Then requests, in the order that they were made."
+        if @settings.fair_share is not none { " Those beyond a project's fair share go last." }
+      </p>
     </hgroup>
-    if @is_technician and @draft.on_machine is none and @planned > 0 {
-      <button class="primary" disabled={@is_size_wrong} on.click={@is_placing = true}>
+    if @is_technician and @draft.on_machine is none and not @draft.lines.is_empty() {
+      <button class="primary" disabled={@mistake is not none} on.click={@is_placing = true}>
         "Place this run"
       </button>
     }
@@ -45,20 +61,28 @@ view NextRunScreen(edit size: Text = "") at "/next-run" in Shell {
     </p>
   }
   if @is_technician {
-    <div class="short-form">
+    <div class="columns draft-fields">
       <ReadsField
         label="Reads that this run should give"
         text={edit @size}
         placeholder={reads.to_edit(@draft.plan.capacity)}
       />
+      <SettingField label="Controls" text={edit @controls} drafted={@settings.controls}/>
+      <SettingField
+        label="Smallest share"
+        text={edit @smallest}
+        drafted={@settings.smallest_share}
+      />
+      <SettingField label="Fair share" text={edit @fair} drafted={@settings.fair_share}/>
     </div>
-    if @is_size_wrong { <p class="alert warning" role="status">{hint}</p> }
   }
+  if @mistake is some(message) { <p class="alert warning" role="status">{message}</p> }
   <dl class="stats">
     <ReadsStat label="Capacity" count={@draft.plan.capacity}/>
     <ReadsStat label="Drafted" count={@planned}/>
     <ReadsStat label="Left for later" count={@left_over}/>
   </dl>
+  <SettingsList settings={@settings}/>
   if @draft.lines.is_empty() {
     <p class="empty">"Nobody is waiting for reads."</p>
   } else {

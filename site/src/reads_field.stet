@@ -6,7 +6,7 @@ import ../../share/reads { SomeReads }
 pub const hint = "Enter a number of reads, such as 25M or 12,500,000."
 
 // It spells out what was typed, so that nobody asks for 25 reads when they mean 25 million.
-pub view ReadsField(label: Str, edit text: Text, ...input) {
+pub view ReadsField(label: Str, edit text: Text, help: Str = "Write M for million.", ...input) {
   <div>
     <label>
       {label}
@@ -15,7 +15,7 @@ pub view ReadsField(label: Str, edit text: Text, ...input) {
         if reads.parse(@text) is some(count) {
           "{count.with_commas()} {if count == 1 { "read" } else { "reads" }}"
         } else {
-          "Write M for million."
+          {help}
         }
       </small>
     </label>
