@@ -31,12 +31,14 @@ form > p, .alert.stack > p { margin-block: 0 }
   --planned: light-dark(#8cc3ca, #2f6f79);
   --short: light-dark(#d98a26, #e5a24a);
   --waiting: light-dark(#d6d0c6, #57524b);
+  --top-up: light-dark(#b9d29a, #55702f);
   --lab: light-dark(#8d7ba8, #a594c2);
 }
 .tone-delivered { background: var(--delivered) }
 .tone-planned { background: var(--planned) }
 .tone-short { background: var(--short) }
 .tone-waiting { background: var(--waiting) }
+.tone-top-up { background: var(--top-up) }
 .tone-lab { background: var(--lab) }
 
 .bar { display: flex; gap: 2px; height: 0.625rem; min-width: 8rem; border-radius: 3px; overflow: hidden }
@@ -123,7 +125,7 @@ tr:has(.left-out) { --row-background: color-mix(in srgb, var(--muted) 60%, var(-
 
 /* Results */
 .badge.extra { background: color-mix(in srgb, var(--lab) 22%, transparent); color: var(--foreground) }
-.tone-unassigned { background: color-mix(in srgb, var(--lab) 45%, var(--background)) }
+.tone-unassigned, .tone-controls { background: color-mix(in srgb, var(--lab) 45%, var(--background)) }
 .against-plan { position: relative; min-width: 11rem; padding-block: 0.25rem }
 .against-plan .bar { gap: 0 }
 .against-plan .bar > span { min-width: 0 }

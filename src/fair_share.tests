@@ -1,9 +1,10 @@
 // The fair share, which limits one project while others wait.
+import test_tabs { css }
 import server/scenarios { TestClient }
 import ../share/reads { short }
 import ./account { joined, signed_in }
 import ./holds
-import ./main { play }
+import ./main { play, rows }
 import ./next_run { Choices, million, place_run }
 import ./projects { add_project }
 import ./results { queue_of, record_run }
@@ -52,5 +53,59 @@ test "shortfalls count toward the fair share but never go behind, and nobody los
     expect ann.send(Server.next_run.draft(none)).lines.map(line => short(line.planned))
       == ["200M", "50M", "0", "100M", "50M"]
     expect pool_of(admin, 400 * million, Choices { fair_share: :off }) == ["P1 350M", "P3 50M"]
+  })
+}
+
+test "the queue marks a line that the fair share has cut, and not one that fits all the same"
+    with scenarios, test_tabs {
+  play(() => {
+    admin = lab_with_a_genome().1
+    tab = admin.open_tab("/next-run")
+    tab.type("Fair share", "150M")
+    expect rows(tab, "Queue") == [
+      "P1 Genome ann | 1. Requested Mar 1, 2027 Cut by the fair share | 2B | Only 245M",
+      "P2 Screening ann | 2. Requested Mar 1, 2027 | 5M | 5M",
+      "P3 Capture ann | 3. Requested Mar 1, 2027 Cut by the fair share | 300M | Only 150M",
+    ]
+
+    admin.send(Server.holds.hold(1, "No library"))
+    tab.reload()
+    expect rows(tab, "Queue") == [
+      "P2 Screening ann | 1. Requested Mar 1, 2027 | 5M | 5M",
+      "P3 Capture ann | 2. Requested Mar 1, 2027 | 300M | 300M",
+    ]
+    expect tab.is_visible("Spare 95M")
+  })
+}
+
+test "a researcher's draft has the latest fair share, and a line that just doesn't fit isn't marked"
+    with scenarios, test_tabs {
+  play(() => {
+    expect rows(lab_after_a_fair_run().0.open_tab("/next-run"), "Queue") == [
+      "P1 Genome Yours | 1. Shortfall from run 1 | 200M | 200M",
+      "P3 Capture Yours | 2. Shortfall from run 1 | 50M | 50M",
+      "P1 Genome Yours | 3. Requested Mar 1, 2027 Cut by the fair share | 1.75B | Doesn't fit",
+      "P3 Capture Yours | 4. Requested Mar 1, 2027 Cut by the fair share | 150M | Only 100M",
+      "P4 Wolf Yours | 5. Requested Mar 1, 2027 | 120M | Only 50M",
+    ]
+  })
+}
+
+test "the reads that are ahead of a project leave out those that went behind"
+    with scenarios, test_tabs {
+  play(() => {
+    // A project's screen drafts with the latest run's size and settings, so P1 first has a run
+    // alone.
+    (ann, admin) = (joined("ann"), signed_in("admin"))
+    _ = add_project(ann, "Genome", 2_150 * million)
+    record_run(admin, place_run(admin, 150 * million, fair_150m), 1_000, [150 * million])
+    _ = (add_project(ann, "Screening", 5 * million), add_project(ann, "Capture", 300 * million))
+    expect ann.open_tab("/projects/3").texts(css(".outlook"))
+      == ["Not in run 2: 155M reads are ahead of it"]
+    expect ann.open_tab("/").texts(css(".outlook")) == [
+      "Not in run 2: 155M reads are ahead of it",
+      "Not in run 2: 150M reads are ahead of it",
+      "150M drafted for run 2",
+    ]
   })
 }

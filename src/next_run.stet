@@ -14,7 +14,8 @@ import ./run { Run, RunName }
 import ./state { State }
 
 // One entry in the queue. `behind` is how many of its reads the fair share has sent behind
-// everything else, and `planned` how many fit in the run.
+// everything else, and `planned` how many fit in the run. A project's `top_up` is on its first
+// line.
 pub data Line {
   key position: Int,
   project: Label,
@@ -22,6 +23,7 @@ pub data Line {
   reads: Int,
   behind: Int,
   planned: Int,
+  top_up: Int,
 }
 
 pub Line is fields.Fields
@@ -77,10 +79,12 @@ export query draft(
   size = capacity else db.usual_capacity()
   settings = choices.over(db.usual_settings())
   slots = queue.draft(db.waiting(), size, settings).slots
+  plan = plan_for(db, size, settings)
+  lines = lines_of(plan, slots, slots.map(slot => access.label(db, user, slot.entry.project)))
   NextRun {
-    plan: plan_for(db, size, settings),
+    plan,
     refusal: settings.refusal(size),
-    lines: lines_of(slots, slots.map(slot => access.label(db, user, slot.entry.project))),
+    lines,
     on_machine: db.on_machine(),
     held: held_back(db.candidates()).map(number => access.label(db, user, number)),
   }
@@ -105,8 +109,9 @@ fn plan_for(db: State, capacity: SomeReads, settings: Settings) -> Plan {
   Plan { number: db.next_run_number(), capacity, settings, shares }
 }
 
-fn lines_of(slots: [Slot], labels: [Label]) -> List<Line> {
+fn lines_of(plan: Plan, slots: [Slot], labels: [Label]) -> List<Line> {
   var lines = List<Line>()
+  var top_ups = Map.of(plan.shares, share => (share.project, share.top_up))
   for index, slot in slots {
     lines.push(Line {
       position: index + 1,
@@ -115,6 +120,7 @@ fn lines_of(slots: [Slot], labels: [Label]) -> List<Line> {
       reads: slot.entry.reads,
       behind: slot.behind,
       planned: slot.planned,
+      top_up: top_ups.swap_remove(slot.entry.project) else 0,
     })
   }
 

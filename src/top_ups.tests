@@ -1,10 +1,11 @@
 // Controls, the smallest share and the top-ups that reach it.
 import calls { Seen }
+import test_tabs { css }
 import server/scenarios { TestClient, kill, start }
 import ../share/billing { Figures }
 import ../share/reads { Reads, short }
 import ./account { joined, signed_in }
-import ./main { play }
+import ./main { play, rows, stats, widths }
 import ./next_run { Choices, Plan, million, place_run, seen_plan }
 import ./pool { Settings }
 import ./projects { add_project, resize_to }
@@ -155,5 +156,48 @@ test "settings at their limits are accepted, and go when their run is taken back
 
     admin.send(Server.runs.take_back(Seen.of(run.id)))
     expect ann.send(Server.next_run.draft(none)).plan.settings == Settings {}
+  })
+}
+
+test "the draft shows controls, top-ups and spare room, and so does the last look at it"
+    with scenarios, test_tabs {
+  play(() => {
+    (ann, admin) = (joined("ann"), signed_in("admin"))
+    for total in [9_500_000, 200_000, 5 * million] { _ = add_project(ann, "Bones", total) }
+    tab = admin.open_tab("/next-run")
+    tab.type("Reads that this run should give", "13.3M")
+    tab.type("Controls", "2M")
+    tab.type("Smallest share", "1M")
+    expect stats(tab) == ["Capacity 13.3M", "Drafted 9.7M", "Left for later 5M"]
+    expect tab.texts(css(".legend li"))
+      == ["Shortfalls 0", "Requests 9.7M", "Top-ups 800k", "Controls 2M", "Spare 800k"]
+    expect widths(tab, ".flow-cell > span") == [71, 2, 6, 15]
+    expect rows(tab, "Queue") == [
+      "P1 Bones ann | 1. Requested Mar 1, 2027 | 9.5M | 9.5M | ",
+      "P2 Bones ann | 2. Requested Mar 1, 2027 | 200k | 200k | 800k",
+      "P3 Bones ann | 3. Requested Mar 1, 2027 | 5M | Doesn't fit | ",
+    ]
+
+    tab.click("Place this run")
+    expect tab.has_text(css("dialog"), "2 projects will get 9,700,000 of the run's 13,300,000")
+    expect tab.is_visible("Top-ups take another 800,000.")
+    expect tab.texts(css("dialog .settings li"))
+      == ["Controls 2M", "Smallest share 1M", "Fair share none"]
+  })
+}
+
+test "a project with two lines has one top-up" with scenarios, test_tabs {
+  play(() => {
+    _ = lab_with_a_raise()
+    tab = signed_in("admin").open_tab("/next-run")
+    tab.type("Reads that this run should give", "20M")
+    tab.type("Smallest share", "6M")
+    expect rows(tab, "Queue") == [
+      "P1 Cave bear ann | 1. Requested Mar 1, 2027 | 300k | 300k | 1M",
+      "P2 Wolf ann | 2. Requested Mar 1, 2027 | 9M | 9M | ",
+      "P1 Cave bear ann | 3. Requested Mar 1, 2027 | 4.7M | 4.7M | ",
+    ]
+    expect tab.texts(css(".legend li"))
+      == ["Shortfalls 0", "Requests 14M", "Top-ups 1M", "Spare 5M"]
   })
 }

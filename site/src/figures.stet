@@ -24,6 +24,11 @@ pub view ReadsStat(label: Str, count: Int) {
   </div>
 }
 
+// A cell in a column of top-ups, which is blank for a project that has none.
+pub view TopUp(of: Int) {
+  if of > 0 { <Count of={of}/> }
+}
+
 pub view Amount(of: Money) { <span class="number">{locale.money(of, currency)}</span> }
 
 pub view AmountStat(label: Str, amount: Money) {

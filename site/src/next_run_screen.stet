@@ -5,7 +5,7 @@ import ../../share/reads
 import ../../src/account
 import ../../src/next_run { Line }
 import ../../src/queue { Place }
-import ./figures { Count, ProjectLabel, ReadsStat }
+import ./figures { Count, ProjectLabel, ReadsStat, TopUp }
 import ./flow_cell { FlowCell }
 import ./layout { Shell }
 import ./list_table { ListTable }
@@ -86,7 +86,13 @@ view NextRunScreen(
   if @draft.lines.is_empty() {
     <p class="empty">"Nobody is waiting for reads."</p>
   } else {
-    <FlowCell lines={@draft.lines} capacity={@draft.plan.capacity}/>
+    if @draft.refusal is none {
+      <FlowCell
+        lines={@draft.lines}
+        capacity={@draft.plan.capacity}
+        controls={@settings.controls else 0}
+      />
+    }
     <QueueTable lines={@draft.lines}/>
   }
   if not @draft.held.is_empty() {
@@ -111,13 +117,20 @@ view QueueTable(lines: List<Line>) {
     column("why", "Place in the queue", has_data: false),
     column("reads", "Waiting for", sortable: false),
     column("planned", "In this run", sortable: false),
+    column("top_up", "Top-up", sortable: false, hidden: lines.all(line => line.top_up == 0)),
   ]
 
   <ListTable rows={lines} id_of={line => "{line.position}"} columns={@columns} label="Queue">
     view cell(line, field) {
       match field {
         "project.code" => <ProjectLabel label={line.project}/>
-        "why" => <PlaceInQueue position={line.position} place={line.place}/>
+        "why" => {
+          <PlaceInQueue position={line.position} place={line.place}/>
+          if line.behind > 0 and line.planned < line.reads {
+            " " <span class="badge">"Cut by the fair share"</span>
+          }
+        }
+        "top_up" => <TopUp of={line.top_up}/>
         "reads" => <Count of={line.reads}/>
         else => <Fit line={line}/>
       }

@@ -40,6 +40,7 @@ view Banner(title: Str, detail: Str, children: view()) {
 // It shows nothing for a project that isn't in the queue.
 pub view Outlook(draft: NextRun, project: Int) {
   live planned = draft.lines.filter(it => it.project.number == project).sum(it => it.planned)
+  live top_up = draft.lines.filter(it => it.project.number == project).sum(it => it.top_up)
   live run = draft.plan.number
 
   if draft.lines.find_where(line => line.project.number == project) is some(first) {
@@ -47,8 +48,11 @@ pub view Outlook(draft: NextRun, project: Int) {
       <Icon name={icons.list_ordered}/>
       if @planned > 0 {
         "{reads.short(@planned)} drafted for run {@run}"
+        if @top_up > 0 { ", with a top-up of {reads.short(@top_up)}" }
       } else {
-        "Not in run {@run}: {reads.short(draft.lines[..first].sum(it => it.reads))} reads are ahead of it"
+        // A project's first read never goes behind, so it's ahead of all those that do.
+        ahead = draft.lines[..first].sum(it => it.reads - it.behind)
+        "Not in run {@run}: {reads.short(ahead)} reads are ahead of it"
       }
     </p>
   }
