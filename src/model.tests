@@ -382,8 +382,9 @@ fn Lab.compare(self) {
       == @deals.get(run.number - 1).map(deal => (charged, deal.cents - charged))
     report = @ann.send(Server.runs.one(run.number))
     expect report.corrections.size == @corrected.count(it => it == run.number)
-    expect report.shares.map(it => (it.project.number, it.planned))
-      == @pools[run.number - 1].map(part => (part.0, part.1))
+    expect report.settings == @recipes[run.number - 1].settings()
+    expect report.shares.map(it => (it.project.number, it.planned, it.top_up))
+      == @pools[run.number - 1]
   }
 }
 

@@ -7,6 +7,7 @@ import ../share/money { Money }
 import ./access
 import ./access { Label }
 import ./account
+import ./pool { Settings }
 import ./request { Request }
 import ./rules
 import ./run { Change, Run }
@@ -43,6 +44,7 @@ pub RunSummary is fields.Fields
 pub data Share {
   project: Label,
   planned: Int,
+  top_up: Int,
   received: Int? = none,
   short: Int = 0,
   bill: Charge? = none,
@@ -67,6 +69,7 @@ pub data Amendment { at: Moment, by: Text, reason: Text, changes: List<Change> }
 pub data RunReport {
   id: RunId,
   summary: RunSummary,
+  settings: Settings,
   placed_by: Text,
   shares: List<Share>,
   corrections: List<Amendment>,
@@ -126,17 +129,15 @@ pub fn shares_of(db: State, user: User, number: Int, run: Run) -> List<Share> {
   claim every share in result { is_billed_rightly(db, user, number, run, share) }
 
   if run.is_on_machine() {
-    run.projects.map(project => planned_share(db, user, number, project))
+    run.projects.map(project => planned_share(db, user, number, run, project))
   } else {
     db.parts_of(number, run).map(part => recorded_share(db, user, part))
   }
 }
 
-fn planned_share(db: State, user: User, number: Int, project: Int) -> Share {
-  Share {
-    project: access.label(db, user, project),
-    planned: db.request_of(project).planned_in(number),
-  }
+fn planned_share(db: State, user: User, number: Int, run: Run, project: Int) -> Share {
+  planned = db.request_of(project).planned_in(number)
+  Share { project: access.label(db, user, project), planned, top_up: run.settings.top_up(planned) }
 }
 
 fn recorded_share(db: State, user: User, part: Part) -> Share {
@@ -145,6 +146,7 @@ fn recorded_share(db: State, user: User, part: Part) -> Share {
   Share {
     project: access.label(db, user, part.project),
     planned: receipt.planned,
+    top_up: part.top_up,
     received: receipt.received,
     short: max(0, min(receipt.planned, receipt.owed) - receipt.received),
     bill: if access.may_see_bills(db, user, part.project) { charge } else { none },
@@ -167,6 +169,7 @@ export query one(user: User, db: State, number: Int) -> RunReport {
   RunReport {
     id: RunId(number, run),
     summary: summarize(db, number, run),
+    settings: run.settings,
     placed_by: account.name_of(db, run.placed_by),
     shares: shares_of(db, user, number, run),
     corrections: (run.results?.corrections else []).map(it => {

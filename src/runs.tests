@@ -130,7 +130,7 @@ test "a technician downloads the proportions to pool" with scenarios, test_tabs 
     tab.click("Pool sheet")
     expect tab.downloads()[0].name == "run-1-pool.csv"
     expect tab.downloads()[0].text().lines()[1..]
-      == [`P1,"Cave bear, adult",ann,30000000,33.333`, "P2,Wolf,ann,60000000,66.667"]
+      == [`P1,"Cave bear, adult",ann,30000000,0,33.333`, "P2,Wolf,ann,60000000,0,66.667"]
   })
 }
 

@@ -271,7 +271,14 @@ pub fn State.bills_for(self, number: Int, run: Run) -> Split? {
 }
 
 // One project's part in a recorded run.
-pub data Part { run: Int, recorded_at: Moment, project: Int, receipt: Receipt, amount: Money }
+pub data Part {
+  run: Int,
+  recorded_at: Moment,
+  project: Int,
+  receipt: Receipt,
+  top_up: Int,
+  amount: Money,
+}
 
 // In the run's order. There are none while it's on the machine.
 pub fn State.parts_of(self, number: Int, run: Run) -> List<Part> {
@@ -283,12 +290,20 @@ pub fn State.parts_of(self, number: Int, run: Run) -> List<Part> {
   }
 
   (some(results), some(split)) = (run.results, @bills_for(number, run)) else return []
-  paired(number, results.recorded_at, run.projects, @receipts_in(number, run), split.charges)
+  paired(
+    number,
+    results.recorded_at,
+    run.settings,
+    run.projects,
+    @receipts_in(number, run),
+    split.charges,
+  )
 }
 
 fn paired(
   run: Int,
   recorded_at: Moment,
+  settings: Settings,
   projects: [Int],
   receipts: [Receipt],
   amounts: [Money],
@@ -300,6 +315,7 @@ fn paired(
     recorded_at,
     project: projects[i],
     receipt: receipts[i],
+    top_up: settings.top_up(receipts[i].planned),
     amount: amounts[i],
   })
 }

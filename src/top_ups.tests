@@ -5,7 +5,7 @@ import server/scenarios { TestClient, kill, start }
 import ../share/billing { Figures }
 import ../share/reads { Reads, short }
 import ./account { joined, signed_in }
-import ./main { play, rows, stats, widths }
+import ./main { play, rows, settings_on, stats, widths }
 import ./next_run { Choices, Plan, million, place_run, seen_plan }
 import ./pool { Settings }
 import ./projects { add_project, resize_to }
@@ -80,6 +80,7 @@ test "a top-up takes nothing out of the queue, and no correction makes it a shor
     in_full = Figures { cost: 1_000, received: [20 * million, 30_100_000] }
     admin.send(Server.results.correct(seen_basis(admin, 1), in_full, "A typo"))
     expect queue_of(ann) == ["P1 100k short from run 2", "P2 22.3M requested", "P1 9.9M requested"]
+    expect ann.send(Server.runs.one(2)).shares.map(share => share.top_up) == [900_000, 0]
   })
 }
 
@@ -199,5 +200,48 @@ test "a project with two lines has one top-up" with scenarios, test_tabs {
     ]
     expect tab.texts(css(".legend li"))
       == ["Shortfalls 0", "Requests 14M", "Top-ups 1M", "Spare 5M"]
+  })
+}
+
+test "a run's screen and its pool sheet have its settings, its top-ups and its controls"
+    with scenarios, test_tabs {
+  play(() => {
+    (_, bo, admin) = lab_with_a_small_shortfall()
+    office = admin.open_tab("/runs/{place_run(admin, 50 * million, mixable)}")
+    office.click("Pool sheet")
+    expect office.downloads()[0].text().replace("\u{feff}", "").lines() == [
+      "Code,Project,Researcher,Planned reads,Top-up,Share of the pool (%)",
+      "P1,Cave bear,ann,100000,900000,2.000",
+      "P2,Mammoth,bo,47000000,0,94.000",
+      "Controls,,,2000000,0,4.000",
+    ]
+
+    tab = bo.open_tab("/runs/2")
+    settings: List<Text> = ["Controls 2M", "Smallest share 1M", "Fair share none"]
+    expect settings_on(tab) == settings
+    expect stats(tab) == ["Capacity 50M", "Planned 47.1M", "Top-ups 900k"]
+    expect rows(tab, "Shares")
+      == ["P1 Another project | 100k | 900k | 2.0%", "P2 Mammoth Yours | 47M |  | 94.0%"]
+
+    // P1 gets less than its plan and its top-up, but all of its plan.
+    admin.send(Server.results.record(seen_basis(admin, 2), with_controls([400_000, 46_800_000])))
+    tab.reload()
+    expect settings_on(tab) == settings
+    expect rows(tab, "Shares") == [
+      "P1 Another project | 100k | 900k | 400k | In full |  |  | ",
+      "P2 Mammoth Yours | 47M |  | 46.8M | 200k short |  | 46.8M | €951.21",
+    ]
+  })
+}
+
+test "spare room isn't part of the pool, and controls of 0 have no row" with scenarios, test_tabs {
+  play(() => {
+    (ann, admin) = (joined("ann"), signed_in("admin"))
+    _ = (add_project(ann, "Cave bear", 100_000), add_project(ann, "Wolf", 3 * million))
+    run = place_run(admin, 50 * million, Choices { ..smallest_1m, controls: :reads(0) })
+    tab = admin.open_tab("/runs/{run}")
+    tab.click("Pool sheet")
+    expect tab.downloads()[0].text().lines()[1..]
+      == ["P1,Cave bear,ann,100000,900000,25.000", "P2,Wolf,ann,3000000,0,75.000"]
   })
 }

@@ -1,9 +1,10 @@
 // Opens data folders that earlier releases wrote.
+import test_tabs
 import server/scenarios
 import ./account { signed_in }
 import ./bills { grants_of, set_grant }
 import ./late_corrections { check_correcting_and_back }
-import ./main { play_on }
+import ./main { play_on, rows, settings_on }
 import ./next_run { million }
 import ./projects { resize_to }
 import ./results { amounts, queue_of }
@@ -64,5 +65,18 @@ test "old data with a run on the machine opens with the same queue, bills and pl
     expect queue_of(signed_in("ann")) == ["P2 20M requested"]
     expect amounts(admin) == ["P1 398.00", "P2 602.00"]
     expect admin.send(Server.runs.one(2)).shares.map(it => it.planned) == [100_000, 49_900_000]
+  })
+}
+
+test "an old run has no settings or top-ups, and no controls in its pool sheet"
+    with scenarios, test_tabs {
+  play_on_old_data(before_settings, () => {
+    tab = signed_in("admin").open_tab("/runs/2")
+    expect settings_on(tab) == ["Controls none", "Smallest share none", "Fair share none"]
+    expect rows(tab, "Shares")
+      == ["P1 Cave bear ann | 100k | 0.2%", "P2 Mammoth bo | 49.9M | 99.8%"]
+    tab.click("Pool sheet")
+    expect tab.downloads()[0].text().lines()[1..]
+      == ["P1,Cave bear,ann,100000,0,0.200", "P2,Mammoth,bo,49900000,0,99.800"]
   })
 }

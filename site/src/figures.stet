@@ -1,5 +1,6 @@
 // Small things that several screens draw.
 import locale
+import extra/data_table { Column, column }
 import ../../share/money { Money, currency }
 import ../../share/reads
 import ../../src/access { Label }
@@ -24,7 +25,12 @@ pub view ReadsStat(label: Str, count: Int) {
   </div>
 }
 
-// A cell in a column of top-ups, which is blank for a project that has none.
+// A table shows this column only if it has a top-up.
+pub fn top_up_column(total: Int, sortable: Bool = true) -> Column {
+  column("top_up", "Top-up", sortable: sortable, hidden: total == 0)
+}
+
+// A cell in that column, which is blank for a project that has none.
 pub view TopUp(of: Int) {
   if of > 0 { <Count of={of}/> }
 }

@@ -5,7 +5,7 @@ import ../../share/reads
 import ../../src/account
 import ../../src/next_run { Line }
 import ../../src/queue { Place }
-import ./figures { Count, ProjectLabel, ReadsStat, TopUp }
+import ./figures { Count, ProjectLabel, ReadsStat, TopUp, top_up_column }
 import ./flow_cell { FlowCell }
 import ./layout { Shell }
 import ./list_table { ListTable }
@@ -117,7 +117,7 @@ view QueueTable(lines: List<Line>) {
     column("why", "Place in the queue", has_data: false),
     column("reads", "Waiting for", sortable: false),
     column("planned", "In this run", sortable: false),
-    column("top_up", "Top-up", sortable: false, hidden: lines.all(line => line.top_up == 0)),
+    top_up_column(lines.sum(line => line.top_up), sortable: false),
   ]
 
   <ListTable rows={lines} id_of={line => "{line.position}"} columns={@columns} label="Queue">

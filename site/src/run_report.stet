@@ -4,8 +4,11 @@ import extra/data_table { column }
 import ../../share/money { currency }
 import ../../src/runs { RunReport, Share, Totals }
 import ./corrections { Corrections }
-import ./figures { Amount, AmountStat, Count, Outcome, ProjectLabel, ReadsStat, percent }
+import ./figures {
+  Amount, AmountStat, Count, Outcome, ProjectLabel, ReadsStat, TopUp, percent, top_up_column,
+}
 import ./list_table { ListTable }
+import ./pool_settings { SettingsList }
 
 pub view Recorded(report: RunReport, totals: Totals) {
   <dl class="stats">
@@ -14,6 +17,7 @@ pub view Recorded(report: RunReport, totals: Totals) {
     <AmountStat label="Projects pay" amount={totals.projects_pay}/>
     <AmountStat label="The lab pays" amount={totals.lab_pays}/>
   </dl>
+  <SettingsList settings={report.settings}/>
   <WhoPays totals={totals}/>
   <section>
     <h2>"What each project got"</h2>
@@ -67,6 +71,7 @@ view SharesTable(shares: List<Share>) {
   live columns = [
     column("project.number", "Project", cell_class: "wrap"),
     column("planned", "Planned"),
+    top_up_column(shares.sum(share => share.top_up)),
     column("received", "Received"),
     column("outcome", "Outcome", has_data: false),
     column("chart", "Against the plan", cell_class: "wide-only", has_data: false),
@@ -83,6 +88,7 @@ view SharesTable(shares: List<Share>) {
       match field {
         "project.number" => <ProjectLabel label={share.project}/>
         "planned" => <Count of={share.planned}/>
+        "top_up" => <TopUp of={share.top_up}/>
         "received" => <Count of={received}/>
         "outcome" => <Outcome planned={share.planned} owed={owed} received={received}/>
         "chart" => <AgainstPlan

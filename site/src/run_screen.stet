@@ -7,11 +7,12 @@ import extra/data_table { column }
 import widgets/dialog
 import ../../src/account
 import ../../src/runs { RunReport }
-import ./figures { Count, ProjectLabel, ReadsStat, percent }
+import ./figures { Count, ProjectLabel, ReadsStat, TopUp, percent, top_up_column }
 import ./layout { Shell }
 import ./list_table { ListTable }
+import ./pool_settings { SettingsList }
 import ./run_report { Recorded }
-import ./spreadsheets { download_pool }
+import ./spreadsheets { download_pool, whole_pool }
 
 view RunScreen(number: Int) at "/runs/{number}" in Shell {
   live report = await Server.runs.one(number)
@@ -47,10 +48,12 @@ view RunScreen(number: Int) at "/runs/{number}" in Shell {
 }
 
 view OnMachine(report: RunReport) {
-  live planned = report.summary.planned
+  live top_ups = report.shares.sum(share => share.top_up)
+  live whole = whole_pool(report)
   live columns = [
     column("project.number", "Project", cell_class: "wrap"),
     column("planned", "Planned"),
+    top_up_column(@top_ups),
     column("pool", "Share of the pool", numeric: true, has_data: false),
   ]
 
@@ -59,14 +62,17 @@ view OnMachine(report: RunReport) {
   </p>
   <dl class="stats">
     <ReadsStat label="Capacity" count={report.summary.capacity}/>
-    <ReadsStat label="Planned" count={@planned}/>
+    <ReadsStat label="Planned" count={report.summary.planned}/>
+    if @top_ups > 0 { <ReadsStat label="Top-ups" count={@top_ups}/> }
   </dl>
+  <SettingsList settings={report.settings}/>
   <ListTable rows={report.shares} id_of={it => it.project.code} columns={@columns} label="Shares">
     view cell(share, field) {
       match field {
         "project.number" => <ProjectLabel label={share.project}/>
         "planned" => <Count of={share.planned}/>
-        else => "{percent(share.planned, @planned).to_fixed(1)}%"
+        "top_up" => <TopUp of={share.top_up}/>
+        else => "{percent(share.planned + share.top_up, @whole).to_fixed(1)}%"
       }
     }
   </ListTable>

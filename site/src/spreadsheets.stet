@@ -31,18 +31,36 @@ pub fn download_bills(bills: [Bill]) {
   download("bills.csv", sheet.take_text())
 }
 
+// All that's mixed for a run, which leaves out only its spare room.
+pub fn whole_pool(run: RunReport) -> Int {
+  run.shares.sum(share => share.planned + share.top_up) + (run.settings.controls else 0)
+}
+
 // What the technician takes to the bench, to mix the libraries in the right proportions.
 pub fn download_pool(run: RunReport) {
   var sheet = csv.Writer.for_people(',', [:words, :words, :words])
-  sheet.write_row(["Code", "Project", "Researcher", "Planned reads", "Share of the pool (%)"])
+  sheet.write_row([
+    "Code",
+    "Project",
+    "Researcher",
+    "Planned reads",
+    "Top-up",
+    "Share of the pool (%)",
+  ])
+  (whole, controls) = (whole_pool(run), run.settings.controls else 0)
   for share in run.shares {
     sheet.write_row([
       share.project.code,
       share.project.name else "",
       share.project.researcher else "",
       "{share.planned}",
-      percent(share.planned, run.summary.planned).to_fixed(3),
+      "{share.top_up}",
+      percent(share.planned + share.top_up, whole).to_fixed(3),
     ])
+  }
+
+  if controls > 0 {
+    sheet.write_row(["Controls", "", "", "{controls}", "0", percent(controls, whole).to_fixed(3)])
   }
 
   download("run-{run.id.number}-pool.csv", sheet.take_text())
