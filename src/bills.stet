@@ -23,6 +23,7 @@ pub data Bill {
   grant: Text,
   researcher: Text,
   planned: Int,
+  top_up: Int,
   owed: Int,
   received: Int,
   billed: Int,
@@ -145,6 +146,7 @@ fn bill_for(db: State, user: User, part: Part) -> Bill? {
     grant: made_out.grant,
     researcher: account.name_of(db, project.owner_id),
     planned: part.receipt.planned,
+    top_up: part.top_up,
     owed: part.receipt.owed,
     received: part.receipt.received,
     billed: part.receipt.billed(),

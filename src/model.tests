@@ -372,6 +372,7 @@ fn Lab.compare(self) {
     expect own.map(bill => (bill.run, bill.billed, bill.amount.units))
       == standing.billed.map((run, count) => (run, count, @cents_for(run, count)))
     expect own.map(bill => copy bill.grant) == @accounts[index].billed_to
+    expect own.all(bill => @pools[bill.run - 1].has((index + 1, bill.planned, bill.top_up)))
     expect own.sum(bill => bill.billed) <= standing.requested
     expect @ann.send(Server.bills.of_project(index + 1)) == own
   }

@@ -69,12 +69,14 @@ export query list(user: User, db: State) -> List<Summary> {
 // A request as its researcher saw it when they chose to change or withdraw it.
 pub data Wanted { number: Int, reads: SomeReads }
 
+// `top_up` is what it has in the run that's on the machine, besides its plan.
 pub data Overview {
   summary: Summary,
   details: Details,
   wanted: Wanted,
   may_change: Bool,
   was_placed: Bool,
+  top_up: Int,
 }
 
 export query one(user: User, db: State, number: Int) -> Overview {
@@ -91,7 +93,14 @@ export query one(user: User, db: State, number: Int) -> Overview {
     wanted: Wanted { number, reads: request.reads },
     may_change: access.may_change(user, project),
     was_placed: request.was_placed(),
+    top_up: top_up_on_machine(db, request),
   }
+}
+
+fn top_up_on_machine(db: State, request: Request) -> Int {
+  placement = request.placement else return 0
+  run = db.runs.get(placement.run) else panic("runs and requests agree")
+  run.settings.top_up(placement.planned)
 }
 
 // Returns the new project's number.

@@ -20,7 +20,7 @@ import ./state { State }
 // does a correction to an earlier run at any time.
 pub data Basis { run: RunId, owed: List<Reads>, saved: Figures? }
 
-pub data SheetLine { index: Size, project: Label, planned: Int }
+pub data SheetLine { index: Size, project: Label, planned: Int, top_up: Int }
 
 pub SheetLine is fields.Fields
 
@@ -31,10 +31,12 @@ export query sheet(user: User, db: State, number: Int) -> Sheet {
   run = runs.find(db, number)
   var lines = List<SheetLine>()
   for index, project in run.projects {
+    planned = db.request_of(project).planned_in(number)
     lines.push(SheetLine {
       index,
       project: access.label(db, user, project),
-      planned: db.request_of(project).planned_in(number),
+      planned,
+      top_up: run.settings.top_up(planned),
     })
   }
 

@@ -245,3 +245,40 @@ test "spare room isn't part of the pool, and controls of 0 have no row" with sce
       == ["P1,Cave bear,ann,100000,900000,25.000", "P2,Wolf,ann,3000000,0,75.000"]
   })
 }
+
+test "the results form has top-ups apart, and a project is short only of its plan"
+    with scenarios, test_tabs {
+  play(() => {
+    admin = lab_with_a_small_shortfall().2
+    tab = admin.open_tab("/runs/{place_run(admin, 50 * million, mixable)}/results")
+    tab.type("Reads for P2", "47M")
+    for (count, outcome) in [("40k", "60k short"), ("100k", "In full"), ("1M", "900k free extra")] {
+      tab.type("Reads for P1", count)
+      expect rows(tab, "Counts") == [
+        "P1 Cave bear ann | 100k | 900k |  | {outcome} | ",
+        "P2 Mammoth bo | 47M |  |  | In full | ",
+      ]
+    }
+  })
+}
+
+test "a project's screen has its top-up in the draft, on the machine and in its runs so far"
+    with scenarios, test_tabs {
+  play(() => {
+    (ann, _, admin) = lab_with_a_small_shortfall()
+    _ = place_run(admin, 50 * million, mixable)
+    tab = ann.open_tab("/projects/1")
+    expect tab.texts(css(".legend li")) == ["Delivered 19.9M", "On the machine 100k"]
+    expect tab.texts(css(".top-up"))
+      == ["It also has a top-up of 900k on the machine, to reach that run's smallest share."]
+
+    admin.send(Server.results.record(seen_basis(admin, 2), with_controls([70_000, 47_930_000])))
+    tab.reload()
+    expect tab.count(css(".top-up")) == 0
+    expect tab.texts(css(".outlook")) == ["30k drafted for run 3, with a top-up of 970k"]
+    expect rows(tab, "Runs so far") == [
+      "Run 1 Mar 1, 2027 | 20M |  | 19.9M | 100k short | 19.9M | €398.00",
+      "Run 2 Mar 1, 2027 | 100k | 900k | 70k | 30k short | 70k | €1.40",
+    ]
+  })
+}

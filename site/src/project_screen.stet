@@ -8,7 +8,7 @@ import ../../src/holds
 import ../../src/next_run
 import ../../src/projects { Overview }
 import ./bill_moves { Moves }
-import ./figures { AmountStat, ProjectName, ReadsStat }
+import ./figures { AmountStat, Count, ProjectName, ReadsStat }
 import ./layout { Shell }
 import ./outlook { Outlook }
 import ./progress_bar { ProgressBar, ProgressLegend, StatusBadge }
@@ -54,6 +54,13 @@ view ProjectScreen(number: Int) at "/projects/{number}" in Shell {
     <header><h2>"Where the reads are"</h2><StatusBadge status={@summary.status}/></header>
     <ProgressBar progress={@progress}/>
     <ProgressLegend progress={@progress}/>
+    if @project.top_up > 0 {
+      <p class="muted top-up">
+        "It also has a top-up of "
+        <Count of={@project.top_up}/>
+        " on the machine, to reach that run's smallest share."
+      </p>
+    }
     <Outlook draft={@draft} project={number}/>
     if @project.was_placed {
       <p class="muted locked">

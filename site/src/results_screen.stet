@@ -11,7 +11,9 @@ import ../../share/billing { Split }
 import ../../share/money
 import ../../share/reads
 import ../../src/results { Sheet }
-import ./figures { Amount, AmountStat, Count, Outcome, ProjectLabel, ReadsStat }
+import ./figures {
+  Amount, AmountStat, Count, Outcome, ProjectLabel, ReadsStat, TopUp, top_up_column,
+}
 import ./layout { Field, Shell }
 import ./list_table { ListTable }
 import ./report_drop { ReportDrop }
@@ -148,6 +150,7 @@ view CountsTable(sheet: Sheet, bills: Split?, edit received: Draft<List<Text>>) 
   live columns = [
     column("project.code", "Project", sortable: false, cell_class: "wrap"),
     column("planned", "Planned", sortable: false),
+    top_up_column(sheet.lines.sum(line => line.top_up), sortable: false),
     column("received", "Received", numeric: true, has_data: false),
     column("outcome", "Outcome", has_data: false),
     column("charge", "Bill", numeric: true, has_data: false),
@@ -158,6 +161,7 @@ view CountsTable(sheet: Sheet, bills: Split?, edit received: Draft<List<Text>>) 
       match field {
         "project.code" => <ProjectLabel label={line.project}/>
         "planned" => <Count of={line.planned}/>
+        "top_up" => <TopUp of={line.top_up}/>
         "received" => <div class="count-field">
           <input
             name="received[{line.index}]"
