@@ -86,7 +86,8 @@ form > p, .alert.stack > p { margin-block: 0 }
 .settings { display: flex; flex-wrap: wrap; gap: 0.25rem 1.5rem; padding: 0; list-style: none; color: var(--muted-foreground) }
 .settings li { margin: 0 }
 .settings .number { color: var(--foreground); font-weight: 600 }
-main > .stats:has(+ .settings) { margin-bottom: 0 }
+main > .stats:has(+ .settings) { margin-bottom: 1rem }
+form > .settings { margin-block: 0 }
 
 /* The draft of a run. A share that's too narrow for its words shows only its color. */
 .flow-cell {

@@ -26,7 +26,7 @@ pub view SettingField(label: Str, edit text: Text, drafted: Reads?) {
   <ReadsField
     label={label}
     text={edit @text}
-    help="Write M for million, or none."
+    help="Write M for million, or type “none”."
     placeholder={drafted.map(count => reads.to_edit(count)) else "none"}
   />
 }
