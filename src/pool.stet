@@ -79,6 +79,7 @@ pub fn Pool.plan(edit self, project: Int, wanted: Reads) -> Reads {
   claim result <= wanted and @is_closed == (old @is_closed or result < wanted)
   claim if old @is_closed { result == 0 }
   claim @room == old @room and @smallest_share == old @smallest_share
+  claim @planned.values().sum() == (old @planned).values().sum() + result
   claim every other: Int {
     (@planned.get(other) else 0)
       == ((old @planned).get(other) else 0) + if other == project { result } else { 0 }

@@ -35,6 +35,11 @@ fn swap_secret(edit db: State, user: User, other: Secret) -> Bool {
     identical(access.find_project(db, user, asked), access.find_project(old db, user, asked))
   }
 
+  claim every asked: Int {
+    identical(access.label(db, user, asked), access.label(old db, user, asked))
+  }
+
+  claim identical(db.candidates(), (old db).candidates())
   claim every bill: (Int, Int) {
     not access.may_see(db, user, bill.0)
       or identical(db.grants.row(bill), (old db).grants.row(bill))

@@ -23,6 +23,10 @@ pub data Slot { entry: Entry, behind: Reads, planned: Reads = 0 }
 // How many of its reads keep their place.
 fn Slot.in_front(self) -> Reads { @entry.reads - @behind }
 
+fn Slot.part(self, is_behind: Bool) -> Reads {
+  if is_behind { @behind } else { @in_front() }
+}
+
 // Think of a project's reads as numbered from one, with deliveries filling them from the bottom.
 // This says whether the run of the delivery at `index` was planned to give it read `number`. A
 // corrected count can leave a plan larger than what was requested by then, and the rest of it
@@ -202,15 +206,52 @@ pub fn draft(entries: [Entry], capacity: SomeReads, settings: Settings) -> Draft
   claim fills(result.shares, entries.sum(entry => entry.reads), capacity, settings)
 
   claim is_in_turn(result.slots)
-
-  var slots = cut(entries.sorted_by(rank), settings.fair_share)
-  var pool = Pool(settings.room_in(capacity), settings.smallest_share else 0)
-  for edit slot in slots {
-    slot.planned = pool.plan(slot.entry.project, slot.in_front())
+  claim every project: Int {
+    every point: Point {
+      slots_before(result.slots, project, point)
+        == reads_before(entries, project, point, settings.fair_share)
+    }
   }
 
-  for edit slot in slots { slot.planned += pool.plan(slot.entry.project, slot.behind) }
+  queue = entries.sorted_by(rank)
+  var pool = Pool(settings.room_in(capacity), settings.smallest_share else 0)
+  unplanned = cut(queue, settings.fair_share)
+  prove unplanned.sum(slot => slot.planned) == 0
+  prove every project: Int { planned_for(unplanned, project) == 0 }
+
+  in_front = fill(edit pool, unplanned, is_behind: false)
+  slots = fill(edit pool, in_front, is_behind: true)
+  prove slots.map(slot => slot.entry) == queue
+  prove pool.is_closed or every slot in slots { slot.planned == slot.entry.reads }
+  proof within_all_the_reads(slots, entries)
+  proof filled_in_turn(slots)
+  prove every project: Int {
+    every point: Point {
+      slots_before(slots, project, point)
+        == reads_before(entries, project, point, settings.fair_share)
+    }
+  } by {
+    cut_keeps_the_order(queue, slots, settings.fair_share, project, point, queue.size)
+    any_order_counts_alike(queue, entries, settings.fair_share, project, point)
+  }
+
   Draft { slots, shares: pool.planned }
+}
+
+// Goes through the queue once, and plans the reads that keep their place or those that went behind.
+fn fill(edit pool: Pool, slots: [Slot], is_behind: Bool) -> List<Slot> {
+  proved require every slot in slots { slot.planned + slot.part(is_behind) <= slot.entry.reads }
+  claim is_filled(slots, result, old pool, pool, is_behind)
+
+  var filled = List<Slot>()
+  for at, slot in slots {
+    invariant is_filled(slots[..at], filled, old pool, pool, is_behind)
+
+    more = pool.plan(slot.entry.project, slot.part(is_behind))
+    filled.push(Slot { ..slot, planned: slot.planned + more })
+  }
+
+  filled
 }
 
 // Nobody gets a single read while someone who should be ahead of them goes without.
@@ -228,9 +269,18 @@ spec fn is_in_turn(slots: [Slot]) -> Bool {
 
 // Counts each project's reads from its first. Its shortfalls count, but never go behind.
 fn cut(queue: [Entry], fair_share: Reads?) -> List<Slot> {
+  claim result.size == queue.size and every i, slot in result {
+    slot == Slot { entry: queue[i], behind: slot.behind }
+      and slot.behind == behind_at(queue, i, fair_share)
+  }
+
   fair = fair_share else return queue.map(entry => Slot { entry, behind: 0 })
   var slots = List<Slot>(), counted = Map<Int, Int>()
-  for entry in queue {
+  for at, entry in queue {
+    invariant every project: Int {
+      (counted.get(project) else 0) == reads_of(queue[..at], project)
+    }
+
     total = (counted.get(entry.project) else 0) + entry.reads
     behind = if entry.place is :shortfall(_) { 0 } else { (total - fair).clamp(0, entry.reads) }
     slots.push(Slot { entry, behind })
@@ -289,11 +339,12 @@ pub spec fn reads_kept(entries: [Entry], project: Int, fair_share: Reads?) -> In
 
 // Whether a project's entries among these are just those of its request.
 pub spec fn has_all_of(entries: [Entry], project: Int, request: Request) -> Bool {
+  own = entries_of(project, request)
   reads_of(entries, project) == request.unplaced()
-    and reads_short(entries, project) == reads_short(entries_of(project, request), project)
+    and reads_of(entries, project) == reads_of(own, project)
+    and reads_short(entries, project) == reads_short(own, project)
     and every mark: Entry {
-      reads_ahead(entries, project, mark)
-        == reads_ahead(entries_of(project, request), project, mark)
+      reads_ahead(entries, project, mark) == reads_ahead(own, project, mark)
     }
 }
 
@@ -358,10 +409,44 @@ pub fn shares(entries: [Entry], capacity: SomeReads, settings: Settings) -> Map<
     }
   }
 
+  // Whatever the settings, no read is planned while a shortfall ahead of it goes without.
+  claim every mark: Entry {
+    every lucky, planned in result {
+      if mark.place is :shortfall(_) and planned > reads_ahead(entries, lucky, mark) {
+        every project: Int {
+          (result.get(project) else 0) >= reads_ahead(entries, project, mark)
+        }
+      }
+    }
+  }
+
   drafted = draft(entries, capacity, settings)
   spec slots = drafted.slots
   prove every project: Int { planned_for(slots, project) <= reads_of(entries, project) } by {
     within_its_reads(slots, entries, project)
+  }
+
+  prove every point: Point {
+    every lucky: Int {
+      every project: Int {
+        if planned_for(slots, lucky) > slots_before(slots, lucky, point) {
+          planned_for(slots, project) >= slots_before(slots, project, point)
+        }
+      }
+    }
+  } by {
+    nobody_is_passed(slots, point, lucky, project)
+  }
+
+  prove every mark: Entry {
+    every project: Int {
+      if mark.place is :shortfall(_) {
+        reads_ahead(entries, project, mark)
+          == slots_before(slots, project, Point { mark, is_behind: false })
+      }
+    }
+  } by {
+    shortfalls_stay(entries, project, mark, settings.fair_share)
   }
 
   drafted.shares

@@ -124,9 +124,23 @@ spec fn is_billed_rightly(db: State, user: User, number: Int, run: Run, share: S
     and bill.reads == min(receipt.owed, receipt.received)
 }
 
+// A share has its own project's plan, and is topped up to just the smallest share if that's more.
+spec fn is_topped_up(db: State, number: Int, run: Run, share: Share) -> Bool {
+  request = db.requests.row(share.project.number) else return false
+  is_its_plan = if run.is_on_machine() {
+    request.planned_in(number) == share.planned
+  } else {
+    request.receipt_in(number)?.planned == share.planned
+  }
+
+  is_its_plan
+    and share.planned + share.top_up == max(share.planned, run.settings.smallest_share else 0)
+}
+
 pub fn shares_of(db: State, user: User, number: Int, run: Run) -> List<Share> {
   claim result.map(share => share.project.number) == run.projects
   claim every share in result { is_billed_rightly(db, user, number, run, share) }
+  claim every share in result { is_topped_up(db, number, run, share) }
 
   if run.is_on_machine() {
     run.projects.map(project => planned_share(db, user, number, run, project))
@@ -163,6 +177,11 @@ export query one(user: User, db: State, number: Int) -> RunReport {
   claim if succeeds and db.runs.row(number) is some(saved) {
     result.shares.map(share => share.project.number) == saved.projects
       and every share in result.shares { is_billed_rightly(db, user, number, saved, share) }
+  }
+
+  claim if succeeds and db.runs.row(number) is some(saved) {
+    result.settings == saved.settings
+      and every share in result.shares { is_topped_up(db, number, saved, share) }
   }
 
   run = find(db, number)

@@ -287,6 +287,7 @@ pub fn State.parts_of(self, number: Int, run: Run) -> List<Part> {
     part.run == number
       and @receipt_of(part.project, number) == part.receipt
       and @is_due(part.project, number, run, part.amount)
+      and part.top_up == run.settings.top_up(part.receipt.planned)
   }
 
   (some(results), some(split)) = (run.results, @bills_for(number, run)) else return []
@@ -385,7 +386,25 @@ pub fn State.shares(self, capacity: SomeReads, settings: Settings) -> Map<Int, I
     }
   }
 
+  // Whatever the settings, and holds apart, no read is planned while a shortfall ahead of it goes
+  // without.
+  claim every mark: queue.Entry {
+    every lucky, planned in result {
+      every number, _ in @requests.contents() {
+        is_passed = mark.place is :shortfall(_) and planned > @reads_ahead(lucky, mark)
+        if is_passed and not @holds.has(number) {
+          (result.get(number) else 0) >= @reads_ahead(number, mark)
+        }
+      }
+    }
+  }
+
   queue.shares(@waiting(), capacity, settings)
+}
+
+spec fn State.reads_ahead(self, number: Int, mark: queue.Entry) -> Int {
+  request = @requests.row(number) else return 0
+  queue.reads_ahead(queue.entries_of(number, request), number, mark)
 }
 
 spec fn State.reads_before(self, number: Int, point: queue.Point, settings: Settings) -> Int {
