@@ -85,3 +85,12 @@ test "reads beyond the fair share go last, in their own order, and shortfalls ne
 test "room that's too small for the next project isn't given to reads that went behind" {
   expect planned_with(21, Settings { smallest_share: 10, fair_share: 10 }) == [12, 0, 0, 0, 0, 0]
 }
+
+test "the largest counts and settings are drafted exactly" {
+  most = 1_000_000_000_000
+  entries = List.filled_by(3, i => Entry { project: i, reads: most, place: :requested(turn_on(i)) })
+  settings = Settings { controls: 2, smallest_share: most / 2 - 1, fair_share: most / 2 - 1 }
+  expect draft(entries, most, settings).shares.values() == [most / 2 - 1, most / 2 - 1]
+  expect draft(entries, most, Settings { smallest_share: most, fair_share: most }).shares.values()
+    == [most]
+}

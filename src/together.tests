@@ -8,7 +8,7 @@ import ./account { joined, signed_in }
 import ./bills
 import ./grants { seen_bill }
 import ./main { play }
-import ./next_run { million, place_run, seen_plan }
+import ./next_run { Choices, million, place_run, seen_plan }
 import ./people { invited }
 import ./projects { Details, add_project, seen_request }
 import ./results { drafted, first_figures, lab_with_a_run, record_run, recorded_lab, seen_basis }
@@ -43,6 +43,25 @@ test "when two technicians place the draft at once, there's one run" with scenar
       replies = tasks.map_index(2, i => staff[i].post_call(placing))
       expect replies.count(reply => reply.status() == 200) == 1
       expect staff[0].send(Server.runs.list()).size == 1
+    })
+  })
+}
+
+test "when two technicians place different settings at once, the run has just what one of them saw"
+    with scenarios {
+  play(() => {
+    simulate(only: [], () => {
+      staff = [signed_in("admin"), invited("tess", :technician).0]
+      _ = add_project(joined("ann"), "Cave bear", 5)
+      seen = [10, 20].map(it => seen_plan(staff[0], 100, Choices { smallest_share: :reads(it) }))
+      succeeded = tasks.map_index(
+        2,
+        i => staff[i].post_call(Server.next_run.place(seen[i], "")).status() == 200,
+      )
+      run = staff[0].send(Server.runs.one(1))
+      expect succeeded[0] != succeeded[1]
+      expect (run.settings.smallest_share else 0, run.shares[0].top_up)
+        == if succeeded[0] { (10, 5) } else { (20, 15) }
     })
   })
 }
