@@ -1,6 +1,6 @@
 # Run Shares
 
-A web app for an ancient DNA lab that puts several projects in each sequencing run. Researchers request reads. A technician places the run that the app has drafted, and then records its cost and what each project got, by hand or from the demultiplexing report. Each project is billed for the reads that it both requested and received, and the lab pays the rest. Whatever a run failed to deliver has first claim on the next one. A technician can correct any figure at any time, and move a bill to another grant.
+A web app for an ancient DNA lab that puts several projects in each sequencing run. Researchers request reads. The app drafts a pool that can be mixed, with room for controls, a smallest share for each project in it, and a fair share that keeps a large project from holding up the rest. A technician places that run, and then records its cost and what each project got, by hand or from the demultiplexing report. Each project is billed for the reads that it both requested and received, and the lab pays the rest. Whatever a run failed to deliver has first claim on the next one. A technician can correct any figure at any time, and move a bill to another grant.
 
 [NOTES.md](NOTES.md) has the rules in full.
 
@@ -14,7 +14,7 @@ That serves it at http://127.0.0.1:8081, and prints any mail that it would have 
     stet test      # runs the tests, which need Node 22.15 or later, and Chromium
     stet accept    # records the saved types, after they change
 
-The server is in src/, the page in site/, and what both use in share/. Start with src/request.stet, src/queue.stet and share/billing.stet, which have the brief's rules, and then src/state.stet.
+The server is in src/, the page in site/, and what both use in share/. Start with src/request.stet, src/queue.stet, src/pool.stet and share/billing.stet, which have the brief's rules, and then src/state.stet.
 
 ## What's proved
 **Bills**
@@ -29,8 +29,11 @@ The server is in src/, the page in site/, and what both use in share/. Start wit
 - The list of projects has every one that its reader may see, and no other.
 - What a project's summary gives as outstanding is exactly its request minus its deliveries, and never below zero. Its entries in the queue add up to that, less what's on the machine, or to nothing if that's more.
 - A missing read is a shortfall of the first run that was planned to give it, if it had been requested when that run was first recorded. Any other keeps the turn at which it was asked for. A new request or a raise gets a later turn than any before it, whatever the server's clock says. A raise is never a shortfall, and doesn't move the reads below it.
-- A new run has just the shares that the draft gives, and that the technician saw. If any project gets a read from past some point in the queue, every project that isn't on hold gets all that it has before that point. The queue has older shortfalls, then newer ones, then requests by turn. Within a run's shortfalls the older project is first, and requests that an earlier release saved without a turn go by date, ahead of the other requests.
-- A run is never overfilled, and has no room to spare while a project that isn't on hold waits. No project is placed for more than is then outstanding, or while it's on hold. A run can't be placed while the latest one is on the machine. The queue as the screen lists it, and the order of a run's projects, are only tested.
+- A new run has just the plans that the draft gives, and the plans, settings and top-ups that the technician saw. Its settings are within their limits, and never change. That a draft starts with the latest run's, and the wording of a refusal, are only tested.
+- The queue has older shortfalls, then newer ones, then requests by turn. Within a run's shortfalls the older project is first, and requests that an earlier release saved without a turn go by date, ahead of the other requests. The draft's order is the queue's, except that a project's reads beyond both the fair share and its shortfalls come last. If any project gets a read from past some point in that order, every project that isn't on hold gets all that it has before that point. Whatever the settings, and holds apart, no read is planned while a shortfall ahead of it goes without.
+- Plans, top-ups and controls together never exceed a run's capacity. While a project that isn't on hold waits, what's spare is less than the smallest share, or nothing if there's none. That the draft stops at exactly the first read that doesn't fit is only tested.
+- In a run's report, each project has its saved plan, and a top-up that brings it to just the smallest share if that's more. A top-up isn't saved in a request, so what's proved above about shortfalls and bills holds whatever the top-ups are. The top-ups that are sent for the queue's lines, the results form and a project's screen are only tested.
+- No project is placed for more than is then outstanding, or while it's on hold. A run can't be placed while the latest one is on the machine. The queue as the screen lists it, its marks, the reads that are ahead of a project, and the order of a run's projects are only tested.
 
 **People**
 - No call can reduce or withdraw a request that has been placed, even in a run that was then taken back, change someone else's project or request, or use a project's code again. Only a technician's can change a run, a delivery or a hold, except that withdrawing a project removes its hold.
@@ -39,10 +42,10 @@ The server is in src/, the page in site/, and what both use in share/. Start wit
 **Where the proofs stop.** They are about calls that return, so that a valid call is accepted is mostly only tested. They end at what the server sends, and cover none of the page. They take Stet's own libraries on trust, such as those that store rows and sign people in. The proofs about recording and correcting rely on runs and requests agreeing, which those two calls check first. A rule about changes says nothing of rows that another release saved, though `State.invariants` tests those at a start. That an earlier release's data opens with the same queue, bills and grants is only tested.
 
 ## What's checked on every change
-Four things aren't proved, but the server refuses to save anything that breaks them: only a technician adds someone to the lab or sets a name, nobody asks for more than 400 places in the queue, every request and hold belongs to a project, and runs and requests agree about who was in which run. The proved rules in src/state.stet are checked on every change as well. Those on holds, capacity and what's outstanding share no code with the draft.
+Four things aren't proved, but the server refuses to save anything that breaks them: only a technician adds someone to the lab or sets a name, nobody asks for more than 400 places in the queue, every request and hold belongs to a project, and runs and requests agree about who was in which run. The proved rules in src/state.stet are checked on every change as well. Those on holds, capacity, the settings' limits and what's outstanding share no code with the draft.
 
 ## What's only tested
-Everything else, including every screen, the preview of the bills, reading reports, the downloads and accounts. src/model.tests plays random work on the server and on a slow model, and compares the queue, the bills, their grants and the number of corrections after each step. src/access.tests tries each route as another user, and plays scenes that differ only in a secret. src/upgrade.tests opens a data folder that an earlier release wrote, src/large_lab.tests pages through the tables of a lab with 120 projects, and src/reload.tests reloads the results form. src/together.tests has races, lost replies, strangers and a power cut, though each race is tried in only about a dozen orders. The reports in the tests are written by hand in BCL Convert's layout, and none came from a sequencer.
+Everything else, including every screen, the preview of the bills, reading reports, the downloads and accounts. src/model.tests plays random work on the server and on a slow model, which drafts one read at a time, and compares the queue, the draft, each run's plans and top-ups, the bills, their grants and the number of corrections after each step. src/access.tests tries each route as another user, and plays scenes that differ only in a secret. src/upgrade.tests opens two data folders that earlier releases wrote, src/large_lab.tests pages through the tables of a lab with 120 projects, and src/reload.tests reloads the results form. src/together.tests has races, lost replies, strangers and a power cut, though each race is tried in only about a dozen orders. The reports in the tests are written by hand in BCL Convert's layout, and none came from a sequencer.
 
 ## Stet's page parts
 The page uses the look, data_table, uploads, icons, dialog, drafts, toasts and tooltips. It leaves out three that might seem to fit:
