@@ -179,9 +179,8 @@ fn rank(entry: Entry) -> (Int, Int, Int, Int) {
 // order.
 pub data Draft { slots: List<Slot>, shares: Map<Int, Int> }
 
-// Whether these shares fit in a run with their top-ups, and leave nobody waiting who'd have room
-// for a smallest share. With no smallest share, that means that no room is spare while anyone
-// waits.
+// Whether these shares fit in a run with their top-ups, and leave less than a smallest share spare
+// while anyone waits. With no smallest share, they then leave nothing spare.
 pub spec fn fills(
   shares: Map<Int, Int>,
   waiting: Int,
@@ -204,8 +203,9 @@ pub fn draft(entries: [Entry], capacity: SomeReads, settings: Settings) -> Draft
 
   claim every _, planned in result.shares { planned > 0 }
   claim fills(result.shares, entries.sum(entry => entry.reads), capacity, settings)
-
   claim is_in_turn(result.slots)
+
+  // The lines are cut just where each project's fair share ends.
   claim every project: Int {
     every point: Point {
       slots_before(result.slots, project, point)
