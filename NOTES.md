@@ -1,7 +1,13 @@
 # Notes
 
 ## Open questions
-There are none.
+- **May a researcher archive a request that has been placed, and still has reads outstanding?** The
+  ticket lets them archive any project. But that one would leave the queue for as long as they liked,
+  which is withdrawing a placed request, and later reads would pass its shortfall. Those rules outrank
+  the ticket, so it's refused, even while it's on hold. A project that was shelved partway therefore
+  stays on the projects screen. Should a technician be able to let one go?
+- **Should an archived project stay archived if a corrected count leaves it with reads outstanding?**
+  For the same reasons it doesn't: the correction restores it, and those reads have their old place.
 
 ## Rules that always hold
 **Money**
@@ -23,6 +29,9 @@ There are none.
 - A top-up never earns a place in the queue, or makes a project pay for reads that it didn't request.
 - Nobody can reduce or withdraw a request once a technician has placed it in a run, even if that run
   is taken back. Runs that an earlier release took back lock nothing.
+- An archived project is in no draft. One that has been placed is never archived while it has reads
+  outstanding.
+- Archiving and restoring change no run and no bill.
 
 **People**
 - A visitor sees nothing until they sign in, and can't create an account. The lab is invitation
@@ -32,14 +41,16 @@ There are none.
   anyone else's project they see only its code, its reads in the queue and in runs, its top-ups, and
   whether it's on hold: never its name, its researcher, its grant, its notes or why it's on hold. Its
   bills and their moves aren't shown either, though the amounts can be worked out from a run's figures.
+- Nobody can archive someone else's project. Only its researcher restores it, unless a correction
+  leaves it with reads outstanding.
 - A *technician* also sees every project and bill. Only they can place a run, take it back, record
   or correct its results, move a bill to another grant, or put a project on hold. They can invite
   researchers and disable them.
 - An *admin* is a technician who also gives out roles.
 
 ## Other rules that a user would notice
-- A project has one request, which its researcher can raise at any time. Its code, such as P7, is
-  never given to another project.
+- A project has one request, which its researcher can raise unless it's archived. Its code, such as
+  P7, is never given to another project.
 - One run is on the machine at a time, so its shortfalls are known before the next one is placed.
 - A shortfall is the reads that a run planned for a project and didn't deliver, among those that it
   had requested when that run was first recorded. It keeps the age of that run, however often it
@@ -47,8 +58,9 @@ There are none.
 - Other reads wait in the order that they were asked for. A raise joins the back of the queue, and
   the reads that were asked for before keep their place. The dates that are shown come from the
   server's clock, but the order doesn't.
-- A researcher who has 400 places in the queue can't add a project or a raise. Each line of the queue
-  is a place, whether it's a request, a raise or a shortfall, and even while it's on hold.
+- A researcher who has 400 places in the queue can't add a project or a raise, or restore a request
+  that was waiting. Each line of the queue is a place, whether it's a request, a raise or a shortfall,
+  and even while it's on hold. An archived project has none.
 - A raise never shares a shortfall's first claim, or anyone who was one read short could take the
   whole next run.
 - A run has three settings, each a number of reads or none. *Controls* is room kept for no project,
@@ -95,6 +107,17 @@ There are none.
   researcher sees. That's the one exception to "older shortfalls come first". It's left out of
   drafts, and has its old place again when it's released. A hold doesn't take it out of a run that's
   already on the machine.
+- A researcher can archive a project that has never been placed, or has nothing outstanding. They're
+  asked first if it would lose a place in the queue. It has no line there, and isn't listed as on hold.
+- An archived project is left off the projects screen, whose link "Archived (12)" counts and lists
+  those that the viewer may see. There's no link when there are none. Its own screen is marked
+  "Archived", and its details can be edited, but its request can't be changed or withdrawn.
+- Runs, bills and downloads show an archived project like any other. A technician can still correct
+  its runs, move its bills, and hold or release it.
+- A restored request that was waiting joins the back of the queue in one line, dated that day. A hold
+  that it had still stands. Restoring one that has all its reads changes nothing in the queue.
+- A correction that leaves an archived project with reads outstanding restores it, with the places
+  that those reads would have had. It stays restored if the count is corrected again.
 - Disabling a researcher doesn't take their projects out of the queue. Put those on hold.
 - A bill shows its project's name as it is today. It keeps the grant, or the blank, that the project
   had when the run was first recorded. A bill from an earlier release keeps the one that it showed.
