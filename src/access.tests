@@ -131,6 +131,7 @@ fn pry(outsider: TestClient) {
     _ = outsider.post_call(Server.holds.release(Seen.of(guess)))
     _ = outsider.post_call(Server.projects.resize(Seen.of(Wanted { number, reads: 50 }), 60))
     _ = outsider.post_call(Server.projects.withdraw(Seen.of(Wanted { number, reads: 50 })))
+    _ = outsider.post_call(Server.projects.archive(number))
     renaming = Edit.of(Details { name: "Cave bear" }, Details { name: "Mine" })
     _ = outsider.post_call(Server.projects.describe(number, renaming))
 

@@ -46,6 +46,7 @@ fn summarize(db: State, project: access.Project) -> Summary {
     status: progress.status(
       is_on_machine: request.placement is not none,
       is_held: db.holds.has(project.number),
+      is_archived: request.is_archived,
     ),
     progress,
   }
@@ -155,6 +156,19 @@ export mutation withdraw(user: User, edit db: State, seen: Seen<Wanted>) {
   db.holds.remove(seen.value.number)
 }
 
+export mutation archive(user: User, edit db: State, number: Int) {
+  _ = access.own_project(db, user, number)
+  request = db.request_of(number)
+  if request.is_archived { fail calls.invalid("{code(number)} is already archived.") }
+  if not request.may_be_archived() {
+    fail calls.invalid(
+      "This request has been placed in a run, so it can't be archived until it has all its reads."
+    )
+  }
+
+  db.requests.put(number, Request { ..request, is_archived: true })
+}
+
 // A new project or a raise takes one more place.
 fn check_has_room(db: State, owner_id: Str) {
   places = db.places_of(owner_id)
@@ -169,6 +183,10 @@ fn own_request(db: State, user: User, seen: Seen<Wanted>) -> Request {
   number = seen.value.number
   _ = access.own_project(db, user, number)
   request = db.request_of(number)
+  if request.is_archived {
+    fail calls.invalid("{code(number)} is archived. Restore it to change or withdraw its request.")
+  }
+
   seen.check_unchanged(Wanted { number, reads: request.reads })
   request
 }

@@ -72,10 +72,11 @@ pub fn entries_of(project: Int, request: Request) -> List<Entry> {
   spec start = request.deliveries.sum(delivery => delivery.received) + on_machine
 
   // Nothing that's outstanding is lost or counted twice.
-  claim result.sum(entry => entry.reads) == request.unplaced()
+  claim result.sum(entry => entry.reads) == request.queued()
   claim every entry in result { entry.project == project }
   claim are_placed_rightly(request, start, result)
 
+  if request.is_archived { return [] }
   var entries = List<Entry>()
   var covered = request.delivered() + (request.placement?.planned else 0)
   places = earlier_places(request)
@@ -340,7 +341,7 @@ pub spec fn reads_kept(entries: [Entry], project: Int, fair_share: Reads?) -> In
 // Whether a project's entries among these are just those of its request.
 pub spec fn has_all_of(entries: [Entry], project: Int, request: Request) -> Bool {
   own = entries_of(project, request)
-  reads_of(entries, project) == request.unplaced()
+  reads_of(entries, project) == request.queued()
     and reads_of(entries, project) == reads_of(own, project)
     and reads_short(entries, project) == reads_short(own, project)
     and every mark: Entry {
@@ -362,7 +363,7 @@ pub fn entries_of_all(projects: [Candidate]) -> List<Entry> {
 
   claim every it in projects { it.is_held or has_all_of(result, it.number, it.request) }
   claim result.sum(entry => entry.reads)
-    == projects.sum(it => if it.is_held { 0 } else { it.request.unplaced() })
+    == projects.sum(it => if it.is_held { 0 } else { it.request.queued() })
 
   var entries = List<Entry>()
   for at, project in projects {

@@ -39,6 +39,7 @@ pub data Request {
   placement: Placement? = none,
   deliveries: List<Delivery> = [],  // oldest first
   was_taken_back: Bool = false,     // whether it has been in a run that was taken back
+  is_archived: Bool = false,
 } where deliveries.all(delivery => delivery.requested <= reads)
 
 pub Request is store.Row {
@@ -57,14 +58,18 @@ pub fn Request.outstanding(self) -> Reads {
   if @delivered() >= @reads { 0 } else { @reads - @delivered() }
 }
 
-// What's outstanding and isn't on the machine.
-pub spec fn Request.unplaced(self) -> Int {
+// What belongs in the queue: all that's outstanding and isn't on the machine, unless it's archived.
+pub spec fn Request.queued(self) -> Int {
+  if @is_archived { return 0 }
   max(0, @reads - @deliveries.sum(delivery => delivery.received) - (@placement?.planned else 0))
 }
 
 pub fn Request.was_placed(self) -> Bool {
   @placement is not none or not @deliveries.is_empty() or @was_taken_back
 }
+
+// Archiving takes a request out of the queue, so it would be a way to withdraw one that's placed.
+pub fn Request.may_be_archived(self) -> Bool { not @was_placed() or @outstanding() == 0 }
 
 pub fn Request.delivery_in(self, run: Int) -> Delivery? {
   claim match result {

@@ -130,7 +130,7 @@ pub spec fn only_placements_differ(before: State, after: State) -> Bool {
         was_taken_back: now.was_taken_back,
       })
         and (now.was_placed() or not was.was_placed())
-        and (now.placement == was.placement or (now.placement?.planned else 0) <= was.unplaced())
+        and (now.placement == was.placement or (now.placement?.planned else 0) <= was.queued())
       (none, none) => true
       else => false
     }

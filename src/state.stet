@@ -359,7 +359,7 @@ pub fn State.candidates(self) -> List<queue.Candidate> {
 
 spec fn State.reads_waiting(self) -> Int {
   @requests.entries()
-    .sum(((number, request)) => if @holds.has(number) { 0 } else { request.unplaced() })
+    .sum(((number, request)) => if @holds.has(number) { 0 } else { request.queued() })
 }
 
 // What each project is planned for in such a run, in the order of the queue.
@@ -368,7 +368,7 @@ pub fn State.shares(self, capacity: SomeReads, settings: Settings) -> Map<Int, I
   claim every number, planned in result {
     @requests.row(number) is some(request)
       and not @holds.has(number)
-      and 0 < planned <= request.unplaced()
+      and 0 < planned <= request.queued()
   }
 
   // The run is never overfilled, and has no smallest share to spare while anyone else waits.

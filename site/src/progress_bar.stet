@@ -9,6 +9,7 @@ pub table status_label(status: Status) -> Str {
   :shortfall  => "Shortfall"
   :waiting    => "Waiting"
   :complete   => "Complete"
+  :archived   => "Archived"
 }
 
 pub view StatusBadge(status: Status) {
@@ -36,6 +37,7 @@ fn parts(progress: Progress) -> List<Part> {
     Part { label: "On the machine", tone: "planned", count: progress.on_machine },
     Part { label: "Short", tone: "short", count: progress.short },
     Part { label: "Waiting", tone: "waiting", count: progress.waiting },
+    Part { label: "Set aside", tone: "waiting", count: progress.set_aside },
   ]
 
   all.filter(part => part.count > 0)

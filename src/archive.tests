@@ -1,0 +1,93 @@
+// Archiving and restoring a project.
+import calls { Edit, Seen }
+import server/scenarios { TestClient, anonymous }
+import ./account { joined, signed_in }
+import ./holds
+import ./main { play }
+import ./next_run { million, place_run, seen_plan }
+import ./projects { Details, add_project, resize_to, seen_request }
+import ./results { drafted, queue_of, record_run, seen_basis }
+import ./runs
+
+fn archive(researcher: TestClient, number: Int) { researcher.send(Server.projects.archive(number)) }
+
+// Ann's P1 asks for 30M, and then Bo's P2 for 40M. Returns Ann, Bo and the admin.
+fn lab_with_two_waiting() -> (TestClient, TestClient, TestClient) {
+  (ann, bo, admin) = (joined("ann"), joined("bo"), signed_in("admin"))
+  _ = (add_project(ann, "Cave bear", 30 * million), add_project(bo, "Mammoth", 40 * million))
+  (ann, bo, admin)
+}
+
+// Ann's P1 asks for 20M, and Bo's P2 for 100M. Run 1 gives them 20M and 30M for €1,000.
+fn lab_with_one_complete() -> (TestClient, TestClient, TestClient) {
+  (ann, bo, admin) = (joined("ann"), joined("bo"), signed_in("admin"))
+  _ = (add_project(ann, "Cave bear", 20 * million), add_project(bo, "Mammoth", 100 * million))
+  record_run(admin, place_run(admin, 50 * million), 1_000, [20 * million, 30 * million])
+  (ann, bo, admin)
+}
+
+test "a draft can't be placed once a project in it has been archived" with scenarios {
+  play(() => {
+    (ann, _, admin) = lab_with_two_waiting()
+    seen = seen_plan(admin, 50 * million)
+    expect seen.value.shares.map(share => Int(share.reads)) == [30 * million, 20 * million]
+    archive(ann, 1)
+    expect admin.send(Server.next_run.place(seen, "")) fails e
+      and e.message.contains("The queue has changed")
+    expect queue_of(admin) == ["P2 40M requested"]
+    expect drafted(admin, 50 * million) == ["P2 40000000"]
+  })
+}
+
+test "nobody but its researcher can archive a project" with scenarios {
+  play(() => {
+    (ann, bo, admin) = lab_with_two_waiting()
+    refused = bo.post_call(Server.projects.archive(1))
+    missing = bo.post_call(Server.projects.archive(99))
+    expect refused.status() == 404 and refused.body == missing.body
+    expect archive(admin, 1) fails e and e.kind is :forbidden
+    expect anonymous().post_call(Server.projects.archive(1)).status() == 401
+    expect queue_of(ann) == ["P1 30M requested", "P2 40M requested"]
+
+    archive(ann, 1)
+    expect archive(ann, 1) fails e and e.message == "P1 is already archived."
+  })
+}
+
+test "an archived project can be renamed, but its request can't be changed or withdrawn"
+    with scenarios {
+  play(() => {
+    ann = if each(false, true) { lab_with_one_complete().0 } else { lab_with_two_waiting().0 }
+    archive(ann, 1)
+    renaming = Edit.of(Details { name: "Cave bear" }, Details { name: "Brown bear" })
+    _ = ann.send(Server.projects.describe(1, renaming))
+    expect ann.send(Server.projects.one(1)).summary.name == "Brown bear"
+
+    why = "P1 is archived. Restore it to change or withdraw its request."
+    for total in [million, 30 * million, 50 * million] {
+      expect resize_to(ann, 1, total) fails e and e.message == why
+    }
+
+    expect ann.send(Server.projects.withdraw(seen_request(ann, 1))) fails e and e.message == why
+  })
+}
+
+type Stage = on_machine | taken_back | short | short_and_held | placed_in_part | raised_since
+
+test "archiving is no way to withdraw a request that has been placed" with scenarios {
+  play(() => {
+    (ann, admin, stage) = (joined("ann"), signed_in("admin"), Stage.all[each(0..6)])
+    _ = add_project(ann, "Cave bear", 30)
+    seen = seen_basis(admin, place_run(admin, if stage is :placed_in_part { 29 } else { 30 }))
+    match stage {
+      :on_machine => {}
+      :taken_back => admin.send(Server.runs.take_back(Seen.of(seen.value.run)))
+      :short | :short_and_held | :placed_in_part => record_run(admin, 1, 100, [29])
+      :raised_since => record_run(admin, 1, 100, [30])
+    }
+
+    if stage is :short_and_held { admin.send(Server.holds.hold(1, "No library")) }
+    if stage is :raised_since { resize_to(ann, 1, 31) }
+    expect archive(ann, 1) fails e and e.message.contains("until it has all its reads")
+  })
+}
