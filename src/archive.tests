@@ -1,12 +1,14 @@
 // Archiving and restoring a project.
 import calls { Edit, Seen }
 import server/scenarios { TestClient, anonymous }
+import ../share/billing { Figures }
+import ../share/reads { Reads }
 import ./account { joined, signed_in }
 import ./holds
 import ./main { play }
 import ./next_run { million, place_run, seen_plan }
 import ./projects { Details, add_project, resize_to, seen_request }
-import ./results { drafted, queue_of, record_run, seen_basis }
+import ./results { amounts, drafted, queue_of, record_run, seen_basis }
 import ./runs
 
 fn archive(researcher: TestClient, number: Int) { researcher.send(Server.projects.archive(number)) }
@@ -89,5 +91,57 @@ test "archiving is no way to withdraw a request that has been placed" with scena
     if stage is :short_and_held { admin.send(Server.holds.hold(1, "No library")) }
     if stage is :raised_since { resize_to(ann, 1, 31) }
     expect archive(ann, 1) fails e and e.message.contains("until it has all its reads")
+  })
+}
+
+fn correct_first_run(technician: TestClient, received: List<Reads>) {
+  figures = Figures { cost: 1_000, received }
+  technician.send(Server.results.correct(seen_basis(technician, 1), figures, "A typo"))
+}
+
+fn is_archived(viewer: TestClient, number: Int) -> Bool {
+  viewer.send(Server.projects.one(number)).summary.status is :archived
+}
+
+test "an archived project's run is corrected like any other" with scenarios {
+  play(() => {
+    (ann, _, admin) = lab_with_one_complete()
+    archive(ann, 1)
+    correct_first_run(admin, [25 * million, 25 * million])
+    expect amounts(admin) == ["P1 400.00", "P2 500.00"]
+    expect admin.send(Server.runs.one(1)).summary.totals?.lab_pays.units == 10_000
+    expect queue_of(ann) == ["P2 5M short from run 1", "P2 70M requested"]
+    expect is_archived(ann, 1)
+  })
+}
+
+test "a correction that leaves an archived project short restores it, with its first claim"
+    with scenarios {
+  play(() => {
+    (ann, _, admin) = lab_with_one_complete()
+    archive(ann, 1)
+    record_run(admin, place_run(admin, 50 * million), 1_000, [40 * million])
+    correct_first_run(admin, [15 * million, 30 * million])
+    expect not is_archived(ann, 1)
+    expect queue_of(ann)
+      == ["P1 5M short from run 1", "P2 10M short from run 2", "P2 20M requested"]
+
+    correct_first_run(admin, [20 * million, 30 * million])
+    expect ann.send(Server.projects.one(1)).summary.status is :complete
+  })
+}
+
+test "a project can be archived while it has a plan that a correction made needless"
+    with scenarios {
+  play(() => {
+    (ann, admin) = (joined("ann"), signed_in("admin"))
+    _ = add_project(ann, "Cave bear", 20 * million)
+    record_run(admin, place_run(admin, 50 * million), 1_000, [15 * million])
+    run = place_run(admin, 50 * million)
+    correct_first_run(admin, [20 * million])
+    archive(ann, 1)
+    record_run(admin, run, 1_000, [million])
+    expect is_archived(ann, 1) and queue_of(ann).is_empty()
+    expect amounts(ann) == ["P1 0.00", "P1 1000.00"]
   })
 }

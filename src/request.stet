@@ -177,9 +177,11 @@ pub fn Request.with_delivery(self, placement: Placement, received: Reads) -> Req
   Request { ..self, placement: none, deliveries: @deliveries + [delivery] }
 }
 
-// Whether its count in a run has become `received`, and nothing else has changed.
+// Whether its count in a run has become `received`, and nothing else has changed, except that it's
+// restored if it was archived and now has reads outstanding.
 pub spec fn Request.is_corrected(self, was: Request, run: Int, received: Reads) -> Bool {
-  identical(self, Request { ..was, deliveries: @deliveries })
+  identical(self, Request { ..was, deliveries: @deliveries, is_archived: @is_archived })
+    and @is_archived == (was.is_archived and @outstanding() == 0)
     and @deliveries.size == was.deliveries.size
     and (every other: Int {
       @delivery_in(other)?.received
@@ -190,12 +192,14 @@ pub spec fn Request.is_corrected(self, was: Request, run: Int, received: Reads) 
     }
 }
 
-// The request with another count for a run. Its later receipts follow from that.
+// The request with another count for a run. Its later receipts follow from that. If that leaves
+// reads outstanding, it can't stay archived, or they would be passed in the queue.
 pub fn Request.with_correction(self, run: Int, received: Reads) -> Request {
   claim result.is_corrected(self, run, received)
 
   deliveries = @deliveries.map(it => if it.run == run { Delivery { ..it, received } } else { it })
-  Request { ..self, deliveries }
+  corrected = Request { ..self, deliveries }
+  Request { ..corrected, is_archived: @is_archived and corrected.outstanding() == 0 }
 }
 
 // The runs that bill it for other reads than they billed `was`.
