@@ -132,6 +132,7 @@ fn pry(outsider: TestClient) {
     _ = outsider.post_call(Server.projects.resize(Seen.of(Wanted { number, reads: 50 }), 60))
     _ = outsider.post_call(Server.projects.withdraw(Seen.of(Wanted { number, reads: 50 })))
     _ = outsider.post_call(Server.projects.archive(number))
+    _ = outsider.post_call(Server.projects.restore(number))
     renaming = Edit.of(Details { name: "Cave bear" }, Details { name: "Mine" })
     _ = outsider.post_call(Server.projects.describe(number, renaming))
 

@@ -4,7 +4,7 @@ import server/scenarios { TestClient, anonymous }
 import ../share/billing { Figures }
 import ../share/reads { Reads }
 import ./account { joined, signed_in }
-import ./holds
+import ./holds { seen_hold }
 import ./main { play }
 import ./next_run { million, place_run, seen_plan }
 import ./projects { Details, add_project, resize_to, seen_request }
@@ -12,6 +12,8 @@ import ./results { amounts, drafted, queue_of, record_run, seen_basis }
 import ./runs
 
 fn archive(researcher: TestClient, number: Int) { researcher.send(Server.projects.archive(number)) }
+
+fn restore(researcher: TestClient, number: Int) { researcher.send(Server.projects.restore(number)) }
 
 // Ann's P1 asks for 30M, and then Bo's P2 for 40M. Returns Ann, Bo and the admin.
 fn lab_with_two_waiting() -> (TestClient, TestClient, TestClient) {
@@ -41,7 +43,7 @@ test "a draft can't be placed once a project in it has been archived" with scena
   })
 }
 
-test "nobody but its researcher can archive a project" with scenarios {
+test "nobody but its researcher can archive or restore a project" with scenarios {
   play(() => {
     (ann, bo, admin) = lab_with_two_waiting()
     refused = bo.post_call(Server.projects.archive(1))
@@ -53,6 +55,10 @@ test "nobody but its researcher can archive a project" with scenarios {
 
     archive(ann, 1)
     expect archive(ann, 1) fails e and e.message == "P1 is already archived."
+    expect bo.post_call(Server.projects.restore(1)).body == missing.body
+    expect restore(admin, 1) fails e and e.kind is :forbidden
+    expect anonymous().post_call(Server.projects.restore(1)).status() == 401
+    expect queue_of(ann) == ["P2 40M requested"]
   })
 }
 
@@ -143,5 +149,68 @@ test "a project can be archived while it has a plan that a correction made needl
     record_run(admin, run, 1_000, [million])
     expect is_archived(ann, 1) and queue_of(ann).is_empty()
     expect amounts(ann) == ["P1 0.00", "P1 1000.00"]
+  })
+}
+
+test "a restored request joins the back of the queue in one line" with scenarios {
+  play(() => {
+    (ann, bo, _) = lab_with_two_waiting()
+    resize_to(ann, 1, 35 * million)
+    expect restore(ann, 1) fails e and e.message == "P1 isn't archived."
+    archive(ann, 1)
+    expect drafted(ann, 50 * million) == ["P2 40000000"]
+
+    _ = add_project(bo, "Wolf", 5 * million)
+    restore(ann, 1)
+    expect queue_of(ann) == ["P2 40M requested", "P3 5M requested", "P1 35M requested"]
+    expect drafted(ann, 50 * million) == ["P2 40000000", "P3 5000000", "P1 5000000"]
+
+    // Reducing it doesn't bring its first place back.
+    resize_to(ann, 1, 30 * million)
+    expect queue_of(ann) == ["P2 40M requested", "P3 5M requested", "P1 30M requested"]
+  })
+}
+
+test "restoring a complete project leaves the queue alone, and it can be raised again"
+    with scenarios {
+  play(() => {
+    ann = lab_with_one_complete().0
+    archive(ann, 1)
+    restore(ann, 1)
+    expect queue_of(ann) == ["P2 70M requested"]
+    resize_to(ann, 1, 30 * million)
+    expect queue_of(ann) == ["P2 70M requested", "P1 10M requested"]
+  })
+}
+
+test "an archived project isn't listed as on hold, but its hold still stands" with scenarios {
+  play(() => {
+    (ann, admin) = (joined("ann"), signed_in("admin"))
+    _ = add_project(ann, "Cave bear", 30 * million)
+    admin.send(Server.holds.hold(1, "No library yet"))
+    archive(ann, 1)
+    expect admin.send(Server.next_run.draft(none)).held.is_empty()
+
+    restore(ann, 1)
+    expect admin.send(Server.next_run.draft(none)).held.map(it => it.number) == [1]
+    expect seen_hold(ann, 1).value.reason == "No library yet" and queue_of(admin).is_empty()
+    admin.send(Server.holds.release(seen_hold(admin, 1)))
+    expect drafted(admin, 50 * million) == ["P1 30000000"]
+  })
+}
+
+test "archiving frees a place, and restoring a request that was waiting takes one" with scenarios {
+  set_time_limit(2m)
+  play(() => {
+    ann = lab_with_one_complete().0
+    (wolf, lynx) = (add_project(ann, "Wolf", 1), add_project(ann, "Lynx", 1))
+    for total in 2..=399 { resize_to(ann, wolf, total) }
+    for number in [1, lynx] { archive(ann, number) }
+    _ = add_project(ann, "Cod", 1)
+
+    expect restore(ann, lynx) fails e and e.message.contains("You have 400 places in the queue")
+    expect restore(ann, 1) succeeds
+    resize_to(ann, wolf, 398)
+    expect restore(ann, lynx) succeeds
   })
 }

@@ -169,7 +169,16 @@ export mutation archive(user: User, edit db: State, number: Int) {
   db.requests.put(number, Request { ..request, is_archived: true })
 }
 
-// A new project or a raise takes one more place.
+export mutation restore(user: User, edit db: State, edit tx: Tx, number: Int) {
+  _ = access.own_project(db, user, number)
+  request = db.request_of(number)
+  if not request.is_archived { fail calls.invalid("{code(number)} isn't archived.") }
+  if not request.was_placed() { check_has_room(db, user.id) }
+  restored = request.restored(db.take_turn(tx.now))
+  db.requests.put(number, restored)
+}
+
+// A new project, a raise or a restored request that was waiting takes one more place.
 fn check_has_room(db: State, owner_id: Str) {
   places = db.places_of(owner_id)
   if places >= queue.max_places {

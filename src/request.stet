@@ -156,6 +156,13 @@ pub fn Request.resized(self, total: SomeReads, now: Stamp) -> Request? {
   Request { ..self, reads: total, asked_at: kept.at, turn: kept.turn, earlier: @earlier[..last] }
 }
 
+// An archived request is either waiting for all its reads, which join the back of the queue in one
+// line, or has been placed and has them all. That one keeps its turns, for a later correction.
+pub fn Request.restored(self, now: Stamp) -> Request {
+  if @was_placed() { return Request { ..self, is_archived: false } }
+  Request { ..self, is_archived: false, asked_at: now.at, turn: now.turn, earlier: [] }
+}
+
 // Whether its placement has become a delivery of `received` reads.
 pub spec fn Request.is_delivered(self, was: Request, received: Reads) -> Bool {
   (some(placement), some(added)) = (was.placement, @deliveries.last()) else return false

@@ -68,7 +68,8 @@ pub fn never_reduced(before: State, after: State) -> Bool {
   })
 }
 
-// New reads get a later turn than any that has been given out, and other reads keep theirs.
+// New reads get a later turn than any that has been given out, and so does a restored request that
+// was waiting. Other reads keep theirs.
 pub fn turns_are_kept(before: State, after: State, now: Moment) -> Bool {
   taken: Stamp? = if after.last_turn > before.last_turn {
     Stamp { turn: after.last_turn, at: now }
@@ -78,8 +79,15 @@ pub fn turns_are_kept(before: State, after: State, now: Moment) -> Bool {
 
   after.last_turn >= before.last_turn
     and after.requests.all_changes(before.requests, (_, old_row, new_row) => {
+      if rejoins(old_row, new_row) { return is_stamped_fairly(none, new_row, taken) }
       asked_for(old_row) == asked_for(new_row) or is_stamped_fairly(old_row, new_row, taken)
     })
+}
+
+// Whether a request that was archived while it was waiting has been restored.
+fn rejoins(old_row: Request?, new_row: Request?) -> Bool {
+  (some(was), some(now)) = (old_row, new_row) else return false
+  was.is_archived and not now.is_archived and not was.was_placed()
 }
 
 fn is_stamped_fairly(old_row: Request?, new_row: Request?, taken: Stamp?) -> Bool {
@@ -99,7 +107,7 @@ fn is_stamped_fairly(old_row: Request?, new_row: Request?, taken: Stamp?) -> Boo
 // A run's shortfalls can take someone past the limit, so this only stops them asking for more.
 pub fn places_are_limited(before: State, after: State, user_id: Str) -> Bool {
   asks_no_more = after.requests.all_changes(before.requests, (_, old_row, new_row) => {
-    (new_row?.reads else 0) <= (old_row?.reads else 0)
+    (new_row?.reads else 0) <= (old_row?.reads else 0) and not rejoins(old_row, new_row)
   })
 
   asks_no_more or after.places_of(user_id) <= queue.max_places

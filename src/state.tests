@@ -178,6 +178,28 @@ test "new reads take a later turn than any before them, even if their date is ri
   expect broken_rule("ann", db => db.requests.put(1, raised)).contains(rule)
 }
 
+fn force_archived(edit db: State, number: Int, is_archived: Bool = true) {
+  db.requests.put(number, Request { ..db.request_of(number), is_archived })
+}
+
+fn with_archived(take sample: State, number: Int) -> State {
+  var archived = sample
+  force_archived(edit archived, number)
+  archived
+}
+
+fn restore(edit db: State, number: Int) {
+  restored = db.request_of(number).restored(db.take_turn(today))
+  db.requests.put(number, restored)
+}
+
+test "archiving doesn't keep a place" {
+  archived = with_archived(sample_state(), 1)
+  expect broken_from(archived, "ann", db => restore(edit db, 1)) == ""
+  expect broken_from(archived, "ann", db => force_archived(edit db, 1, false))
+    .contains("when they were asked for")
+}
+
 // Ann has this many projects, which each have one place in the queue.
 fn with_places(count: Int) -> State {
   var sample = sample_state()
@@ -192,6 +214,7 @@ test "nobody asks for more than their share of places in the queue" {
   for broken in [
     broken_from(crowded, "ann", db => force_project(edit db, 500, asking(5, on_day: 4))),
     broken_from(crowded, "ann", db => resize(edit db, 1, 60)),
+    broken_from(with_archived(with_places(count + 1), 1), "ann", db => restore(edit db, 1)),
   ] {
     expect if count < 400 { broken == "" } else { broken.contains("share of places") }
   }
