@@ -138,6 +138,7 @@ pub spec fn only_placements_differ(before: State, after: State) -> Bool {
         was_taken_back: now.was_taken_back,
       })
         and (now.was_placed() or not was.was_placed())
+        and (was.was_placed() or not now.was_placed() or not was.is_archived)
         and (now.placement == was.placement or (now.placement?.planned else 0) <= was.queued())
       (none, none) => true
       else => false
@@ -214,6 +215,49 @@ fn is_as_drafted(before: State, after: State, run: Run) -> Bool {
     and drafted.all(
       (project, planned) => after.requests.get(project)?.placement?.planned == planned
     )
+}
+
+// ## Archiving
+
+// Someone else's change can only restore a project, and only one that has been placed and now has
+// reads outstanding.
+pub fn only_own_archiving(before: State, after: State, user_id: Str) -> Bool {
+  after.requests.all_changes(before.requests, (number, old_row, new_row) => {
+    current = new_row else return true
+    current.is_archived == (old_row?.is_archived else false)
+      or is_owner(before, user_id, number)
+      or (not current.is_archived and is_placed_and_unmet(current))
+  })
+}
+
+pub fn archived_requests_stay(before: State, after: State) -> Bool {
+  after.requests.all_changes(before.requests, (_, old_row, new_row) => {
+    old_row?.is_archived != true or new_row?.reads == old_row?.reads
+  })
+}
+
+pub fn leaves_out_archived(before: State, after: State) -> Bool {
+  after.requests.all_changes(before.requests, (_, old_row, new_row) => {
+    placement = new_row?.placement else return true
+    old_row?.placement == placement or old_row?.is_archived != true
+  })
+}
+
+// Otherwise archiving would withdraw a placed request, and its shortfalls would be passed.
+pub fn archiving_withdraws_nothing(before: State, after: State) -> Bool {
+  after.requests.all_changes(before.requests, (_, old_row, new_row) => {
+    not is_wrongly_archived(new_row) or is_wrongly_archived(old_row)
+  })
+}
+
+fn is_wrongly_archived(row: Request?) -> Bool {
+  row is some(request) and request.is_archived and is_placed_and_unmet(request)
+}
+
+// This doesn't use `Request.may_be_archived`, so that a slip there can't pass it.
+fn is_placed_and_unmet(request: Request) -> Bool {
+  is_placed = request.placement is not none or request.deliveries.size > 0 or request.was_taken_back
+  is_placed and request.outstanding() > 0
 }
 
 // ## Results

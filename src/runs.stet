@@ -215,11 +215,9 @@ export mutation take_back(_: Staff, edit db: State, seen: Seen<RunId>) {
   for project in run.projects {
     invariant rules.only_placements_differ(old db, db)
 
-    db.requests.put(project, Request {
-      ..db.request_of(project),
-      placement: none,
-      was_taken_back: true,
-    })
+    request = db.request_of(project)
+    if request.placement is none { panic("runs and requests agree") }
+    db.requests.put(project, Request { ..request, placement: none, was_taken_back: true })
   }
 
   db.runs.remove(number)

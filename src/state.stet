@@ -110,6 +110,18 @@ pub State is saved_state.Stored {
     )
     proved require kept_own_requests
 
+    kept_own_archiving = tx.keeps_rule(
+      "only its researcher can archive a project, or choose to restore it",
+      rules.only_own_archiving(before, after, tx.user_id),
+    )
+    proved require kept_own_archiving
+
+    kept_archived_requests = tx.keeps_rule(
+      "an archived request isn't changed or withdrawn",
+      rules.archived_requests_stay(before, after),
+    )
+    proved require kept_archived_requests
+
     kept_never_reduced = tx.keeps_rule(
       "a request that has been placed isn't reduced or withdrawn",
       rules.never_reduced(before, after),
@@ -150,6 +162,10 @@ pub State is saved_state.Stored {
     kept_held_out =
       tx.keeps_rule("a project that's on hold isn't placed", rules.leaves_out_holds(before, after))
     proved require kept_held_out
+
+    kept_archived_out =
+      tx.keeps_rule("an archived project isn't placed", rules.leaves_out_archived(before, after))
+    proved require kept_archived_out
 
     kept_settings = tx.keeps_rule(
       "a run's settings are within their limits, and stay",
@@ -211,6 +227,12 @@ pub State is saved_state.Stored {
     kept_sound =
       checks.keeps_rule("a request's history is sound", rules.requests_are_sound(before, after))
     proved require kept_sound
+
+    kept_placed_reads = checks.keeps_rule(
+      "a request that has been placed isn't archived while it has reads outstanding",
+      rules.archiving_withdraws_nothing(before, after),
+    )
+    proved require kept_placed_reads
   }
 }
 

@@ -546,3 +546,47 @@ test "a hold belongs to its project" {
   expect broken_rule("tess", db => force_hold(edit db, 3)).contains("belongs to its")
   expect broken_rule("tess", db => force_hold(edit db, 1, "bo")).contains("belongs to its")
 }
+
+// Project 1 has been corrected to all its 50 reads, and then archived.
+fn archived_when_complete() -> State {
+  var sample = recorded()
+  force_count(edit sample, 1, 50)
+  with_archived(sample, 1)
+}
+
+test "only its researcher can archive a project, or choose to restore it" {
+  expect broken_rule("ann", db => force_archived(edit db, 1)) == ""
+  (other, rule) = (each("bo", "tess"), "only its researcher can archive")
+  expect broken_rule(other, db => force_archived(edit db, 1)).contains(rule)
+  for archived in [with_archived(sample_state(), 1), archived_when_complete()] {
+    expect broken_from(archived, other, db => force_archived(edit db, 1, false)).contains(rule)
+  }
+}
+
+test "an archived request isn't changed or withdrawn" {
+  (archived, rule) = (with_archived(sample_state(), 1), "an archived request isn't changed")
+  expect broken_from(archived, "ann", db => resize(edit db, 1, each(40, 60))).contains(rule)
+  expect broken_from(archived, "ann", db => force_withdrawal(edit db, 1)).contains(rule)
+}
+
+test "an archived project isn't placed" {
+  archived = with_archived(sample_state(), 1)
+  expect broken_from(archived, "tess", db => force_run(edit db, 1, [(2, 80)])) == ""
+  expect broken_from(archived, "tess", db => force_run(edit db, 1, [(1, 50), (2, 30)]))
+    .contains("archived project isn't placed")
+}
+
+test "a request that has been placed isn't archived while it has reads outstanding" {
+  rule = "while it has reads outstanding"
+  expect broken_from(each(sequencing(), recorded()), "ann", db => force_archived(edit db, 1))
+    .contains(rule)
+
+  // Nor does it stay archived once a correction has left it short.
+  stays_archived = each(false, true)
+  broken = broken_from(archived_when_complete(), "tess", db => {
+    force_correction(edit db, true_changes[..1] + [:count(1, 50, 25)] + true_changes[2..])
+    force_archived(edit db, 1, stays_archived)
+  })
+
+  expect if stays_archived { broken.contains(rule) } else { broken == "" }
+}
