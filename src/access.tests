@@ -116,6 +116,21 @@ test "a researcher can't tell that another's bill was moved" with scenarios {
   })
 }
 
+test "a researcher can't tell that another's complete project was archived" with scenarios {
+  set_time_limit(5m)
+  two_worlds.run(play, worlds => {
+    (ann, bo, admin) = (joined("ann"), joined("bo"), signed_in("admin"))
+    (bear, _) = (add_project(ann, "Cave bear", 50), add_project(bo, "Mammoth", 80))
+    record_run(admin, place_run(admin, 200), 100, [50, 60])
+    _ = worlds.secretly(
+      owner: ann,
+      outsiders: [copy bo, anonymous()],
+      () => ann.post_call(Server.projects.archive(bear)),
+    )
+    pry(bo)
+  })
+}
+
 // Makes the calls whose arguments two_worlds can't make up, as someone who is guessing would.
 fn pry(outsider: TestClient) {
   for (name, sender) in [("cy", copy outsider), ("di", anonymous())] {

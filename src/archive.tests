@@ -1,11 +1,13 @@
 // Archiving and restoring a project.
 import calls { Edit, Seen }
-import server/scenarios { TestClient, anonymous }
+import test_tabs { css }
+import server/scenarios { TestClient, anonymous, kill, start }
 import ../share/billing { Figures }
 import ../share/reads { Reads }
 import ./account { joined, signed_in }
+import ./bills
 import ./holds { seen_hold }
-import ./main { play }
+import ./main { play, rows }
 import ./next_run { million, place_run, seen_plan }
 import ./projects { Details, add_project, resize_to, seen_request }
 import ./results { amounts, drafted, queue_of, record_run, seen_basis }
@@ -212,5 +214,55 @@ test "archiving frees a place, and restoring a request that was waiting takes on
     expect restore(ann, 1) succeeds
     resize_to(ann, wolf, 398)
     expect restore(ann, lynx) succeeds
+  })
+}
+
+test "an archived project moves behind a link, and keeps its bill, through a restart too"
+    with scenarios, test_tabs {
+  play(() => {
+    (ann, bo, admin) = lab_with_one_complete()
+    (report, bills) = (admin.send(Server.runs.one(1)), admin.send(Server.bills.list()))
+    archive(ann, 1)
+    if each(false, true) {
+      kill()
+      start([])
+    }
+
+    (mine, office, other) = (ann.open_tab("/"), admin.open_tab("/"), bo.open_tab("/"))
+    expect mine.count(css(".project")) == 0
+      and mine.has_text(css(".empty"), "Every project is archived.")
+    expect rows(office, "Projects") == ["P2 Mammoth | bo | Waiting |  | 100M | 30M | 70M"]
+    for tab in [mine, office] {
+      tab.click("Archived (1)")
+      expect rows(tab, "Projects") == ["P1 Cave bear | ann | Archived |  | 20M | 20M | 0"]
+    }
+
+    expect other.texts(css(".project h2")) == ["P2 Mammoth"]
+      and not other.screen().contains("Archived")
+    other.visit("/projects/archived")
+    expect other.is_visible("No projects are archived.")
+
+    expect admin.send(Server.runs.one(1)) == report and admin.send(Server.bills.list()) == bills
+    mine.visit("/bills")
+    expect rows(mine, "Bills") == ["P1 Cave bear |  | Run 1 | Mar 1, 2027 | 20M | 20M | €400.00"]
+    mine.click("Download")
+    expect mine.downloads()[0].text().lines()[1..]
+      == ["1,2027-03-01,P1,Cave bear,ann,,20000000,20000000,400.00"]
+    mine.visit("/runs/1")
+    expect rows(mine, "Shares")[0].ends_with("€400.00")
+  })
+}
+
+test "the link counts just the archived projects that its viewer may see" with scenarios {
+  play(() => {
+    (ann, bo, admin) = lab_with_two_waiting()
+    _ = add_project(ann, "Wolf", 5)
+    archive(ann, add_project(ann, "Lynx", 5))
+    archive(ann, 1)
+    archive(bo, 2)
+    for (viewer, numbers) in [(ann, [4, 1][..]), (bo, [2][..]), (admin, [4, 2, 1][..])] {
+      expect viewer.send(Server.projects.list(true)).map(it => it.number) == numbers
+      expect viewer.send(Server.projects.archived_count()) == numbers.size
+    }
   })
 }

@@ -76,10 +76,21 @@ fn is_hidden<T: Owned, E: Owned>(
 
 // ## One proof for each query that reads a project, a request or a run
 
-pub fn project_list_hides(edit db: State, user: User, other: Secret) -> ProofOnly<Bool> {
+pub fn project_list_hides(
+  edit db: State,
+  user: User,
+  other: Secret,
+  is_archived: Bool,
+) -> ProofOnly<Bool> {
   claim result
 
-  is_hidden(edit db, user, other, it => projects.list(user, it))
+  is_hidden(edit db, user, other, it => projects.list(user, it, is_archived))
+}
+
+pub fn archived_count_hides(edit db: State, user: User, other: Secret) -> ProofOnly<Bool> {
+  claim result
+
+  is_hidden(edit db, user, other, it => projects.archived_count(user, it))
 }
 
 pub fn project_hides(edit db: State, user: User, other: Secret, asked: Int) -> ProofOnly<Bool> {

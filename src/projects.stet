@@ -56,15 +56,28 @@ spec fn is_true(db: State, summary: Summary) -> Bool {
   db.requests.row(summary.number) is some(request) and summary.progress.is_true_of(request)
 }
 
-export query list(user: User, db: State) -> List<Summary> {
+// The projects that aren't archived, or else those that are.
+export query list(user: User, db: State, is_archived: Bool = false) -> List<Summary> {
   claim succeeds and every summary in result { is_true(db, summary) }
 
-  // It has every project that the user may see, and no other.
+  // It has every such project that the user may see, and no other.
   claim succeeds and every number: Int {
-    access.may_see(db, user, number) == any summary in result { summary.number == number }
+    (access.may_see(db, user, number) and db.requests.row(number)?.is_archived == is_archived)
+      == any summary in result { summary.number == number }
   }
 
-  access.projects(db, user).map(project => summarize(db, project))
+  access.projects(db, user)
+    .filter(project => db.request_of(project.number).is_archived == is_archived)
+    .map(project => summarize(db, project))
+}
+
+export query archived_count(user: User, db: State) -> Int {
+  claim succeeds
+    and result == db.requests.entries()
+      .count(((number, request)) => request.is_archived and access.may_see(db, user, number))
+
+  rows = db.requests.all().to_list().filter(((_, request)) => request.is_archived)
+  rows.map(((number, _)) => access.find_project(db, user, number) is not none).count(it => it)
 }
 
 // A request as its researcher saw it when they chose to change or withdraw it.

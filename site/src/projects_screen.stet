@@ -1,5 +1,5 @@
 // The first screen. A researcher gets a card for each of their projects, and a technician a table
-// of everyone's.
+// of everyone's. Archived projects have a screen of their own.
 import icons { Icon }
 import extra/data_table { DataTable, FilterOption, column }
 import ../../share/reads
@@ -15,6 +15,7 @@ import ./project_forms { NewProjectDialog }
 
 view ProjectsScreen() at "/" in Shell {
   live summaries = await Server.projects.list()
+  live archived_count = await Server.projects.archived_count()
   live draft = await Server.next_run.draft(none)
   live is_technician = await Server.account.is_technician()
   var is_adding = false
@@ -24,20 +25,46 @@ view ProjectsScreen() at "/" in Shell {
     <h1>
       if @is_technician { "All projects" } else { "Your projects" }
     </h1>
-    <button class.primary={not @is_technician} on.click={@is_adding = true}>
-      <Icon name={icons.plus}/>"Request reads"
-    </button>
+    <div class="row">
+      if @archived_count > 0 {
+        <a class="button ghost" href="/projects/archived">"Archived ({@archived_count})"</a>
+      }
+      <button class.primary={not @is_technician} on.click={@is_adding = true}>
+        <Icon name={icons.plus}/>"Request reads"
+      </button>
+    </div>
   </header>
   if @is_adding { <NewProjectDialog on.close={@is_adding = false}/> }
   <LabBanner draft={@draft} is_technician={@is_technician}/>
   if @summaries.is_empty() {
-    <p class="empty">"No projects yet. Request some reads, and they'll be drafted into a run."</p>
+    <p class="empty">
+      if @archived_count > 0 { "Every project is archived." } else { "No projects yet." }
+      " Request some reads, and they'll be drafted into a run."
+    </p>
   } else if @is_technician {
     <ProjectTable summaries={@summaries}/>
   } else {
     <div class="cards">
       for project in @summaries { <ProjectCard project={project} draft={@draft}/> }
     </div>
+  }
+}
+
+// These pile up, so a researcher gets the table too, with its search.
+view ArchivedScreen() at "/projects/archived" in Shell {
+  live summaries = await Server.projects.list(is_archived: true)
+
+  <title>"Archived projects"</title>
+  <header>
+    <hgroup>
+      <h1>"Archived projects"</h1>
+      <p>"These aren't in the queue. A project's researcher can restore it from its screen."</p>
+    </hgroup>
+  </header>
+  if @summaries.is_empty() {
+    <p class="empty">"No projects are archived."</p>
+  } else {
+    <ProjectTable summaries={@summaries} are_archived/>
   }
 }
 
@@ -63,12 +90,12 @@ view ProjectCard(project: Summary, draft: NextRun) {
   </article>
 }
 
-view ProjectTable(summaries: List<Summary>) {
-  live statuses = Status.all.map(it => FilterOption { value: it.name, label: status_label(it) })
+view ProjectTable(summaries: List<Summary>, are_archived: Bool = false) {
+  live statuses = Status.all.filter(it => it is not :archived).map(it => FilterOption { value: it.name, label: status_label(it) })
   live columns = [
     column("name", "Project", cell_class: "wrap", also_shows: ["code", "grant"]),
     column("researcher", "Researcher", filter: true),
-    column("status", "Status", options: @statuses),
+    column("status", "Status", options: if are_archived { none } else { @statuses }),
     column("bar", "Progress", cell_class: "wide-only", has_data: false),
     column("progress.requested", "Requested"),
     column("progress.delivered", "Delivered"),
