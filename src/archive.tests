@@ -1,11 +1,12 @@
 // Archiving and restoring a project.
 import calls { Edit, Seen }
-import test_tabs { css }
-import server/scenarios { TestClient, anonymous, kill, start }
+import test_tabs { BrowserTab, css }
+import server/scenarios { TestClient, anonymous, kill, start, wait }
 import ../share/billing { Figures }
 import ../share/reads { Reads }
 import ./account { joined, signed_in }
 import ./bills
+import ./grants { seen_bill }
 import ./holds { seen_hold }
 import ./main { play, rows }
 import ./next_run { million, place_run, seen_plan }
@@ -82,9 +83,11 @@ test "an archived project can be renamed, but its request can't be changed or wi
   })
 }
 
+fn buttons(tab: BrowserTab) -> List<Text> { tab.texts(css("main header button")) }
+
 type Stage = on_machine | taken_back | short | short_and_held | placed_in_part | raised_since
 
-test "archiving is no way to withdraw a request that has been placed" with scenarios {
+test "archiving is no way to withdraw a request that has been placed" with scenarios, test_tabs {
   play(() => {
     (ann, admin, stage) = (joined("ann"), signed_in("admin"), Stage.all[each(0..6)])
     _ = add_project(ann, "Cave bear", 30)
@@ -99,6 +102,10 @@ test "archiving is no way to withdraw a request that has been placed" with scena
     if stage is :short_and_held { admin.send(Server.holds.hold(1, "No library")) }
     if stage is :raised_since { resize_to(ann, 1, 31) }
     expect archive(ann, 1) fails e and e.message.contains("until it has all its reads")
+
+    tab = ann.open_tab("/projects/1")
+    expect buttons(tab) == ["Edit details", "Ask for more"]
+    expect tab.has_text(css(".locked"), "It can be archived once it has all its reads.")
   })
 }
 
@@ -111,7 +118,8 @@ fn is_archived(viewer: TestClient, number: Int) -> Bool {
   viewer.send(Server.projects.one(number)).summary.status is :archived
 }
 
-test "an archived project's run is corrected like any other" with scenarios {
+test "an archived project's run is corrected, and its bill is moved, like any other's"
+    with scenarios, test_tabs {
   play(() => {
     (ann, _, admin) = lab_with_one_complete()
     archive(ann, 1)
@@ -119,7 +127,10 @@ test "an archived project's run is corrected like any other" with scenarios {
     expect amounts(admin) == ["P1 400.00", "P2 500.00"]
     expect admin.send(Server.runs.one(1)).summary.totals?.lab_pays.units == 10_000
     expect queue_of(ann) == ["P2 5M short from run 1", "P2 70M requested"]
-    expect is_archived(ann, 1)
+
+    admin.send(Server.grants.move_bill(seen_bill(admin, 1, 1), "DFG 4471", "It had none"))
+    tab = ann.open_tab("/projects/1")
+    expect tab.has_text(css(".moves p"), "DFG 4471") and tab.is_visible("Archived")
   })
 }
 
@@ -264,5 +275,44 @@ test "the link counts just the archived projects that its viewer may see" with s
       expect viewer.send(Server.projects.list(true)).map(it => it.number) == numbers
       expect viewer.send(Server.projects.archived_count()) == numbers.size
     }
+  })
+}
+
+test "a researcher archives a complete project, and restores it" with scenarios, test_tabs {
+  play(() => {
+    (ann, _, admin) = lab_with_one_complete()
+    (tab, office) = (ann.open_tab("/projects/1"), admin.open_tab("/projects/1"))
+    expect buttons(tab) == ["Archive", "Edit details", "Ask for more"] and buttons(office) == []
+    tab.click("Archive")
+    wait(5s)
+    expect tab.is_visible("Archived") and office.is_visible("Archived")
+    expect buttons(tab) == ["Edit details", "Restore"] and buttons(office) == []
+
+    tab.click("Restore")
+    expect not tab.screen().contains("Archived")
+    tab.visit("/")
+    expect tab.texts(css(".project :is(h2, .badge)")) == ["P1 Cave bear", "Complete"]
+    expect not tab.screen().contains("Archived")
+  })
+}
+
+test "a researcher is asked before archiving costs them a place" with scenarios, test_tabs {
+  play(() => {
+    (ann, _, admin) = lab_with_two_waiting()
+    admin.send(Server.holds.hold(1, "No library yet"))
+    tab = ann.open_tab("/projects/1")
+    tab.click("Archive")
+    tab.click("Cancel")
+    expect not is_archived(ann, 1)
+
+    tab.click("Archive")
+    tab.click("Archive it")
+    expect buttons(tab) == ["Edit details", "Restore"]
+    expect tab.texts(css(".badge, .legend li")) == ["Archived", "Set aside 30M"]
+    expect tab.is_visible("On hold: No library yet")
+      and not tab.screen().contains("keeps its place")
+
+    tab.click("Restore")
+    expect tab.texts(css(".badge, .legend li")) == ["On hold", "Waiting 30M"]
   })
 }

@@ -90,6 +90,7 @@ pub data Overview {
   wanted: Wanted,
   may_change: Bool,
   was_placed: Bool,
+  may_be_archived: Bool,
   top_up: Int,
 }
 
@@ -107,6 +108,7 @@ export query one(user: User, db: State, number: Int) -> Overview {
     wanted: Wanted { number, reads: request.reads },
     may_change: access.may_change(user, project),
     was_placed: request.was_placed(),
+    may_be_archived: request.may_be_archived(),
     top_up: top_up_on_machine(db, request),
   }
 }

@@ -5,14 +5,15 @@ import widgets/dialog
 import ../../share/project_code { code }
 import ../../src/holds { HoldNotice }
 
-pub view HoldAlert(notice: HoldNotice, may_release: Bool) {
+pub view HoldAlert(notice: HoldNotice, may_release: Bool, is_archived: Bool) {
   live decision = calls.deciding_on(notice)
 
   <div class="alert danger row hold">
     <div>
       <strong>"On hold: {notice.reason}"</strong>
       <p>
-        "{notice.by} put this on hold on {locale.moment_date(notice.at)}. It's left out of new runs until it's released, and keeps its place in the queue."
+        "{notice.by} put this on hold on {locale.moment_date(notice.at)}. It's left out of new runs until it's released"
+        if is_archived { ", even if it's restored." } else { ", and keeps its place in the queue." }
       </p>
     </div>
     if may_release {

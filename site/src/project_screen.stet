@@ -12,6 +12,7 @@ import ./figures { AmountStat, Count, ProjectName, ReadsStat }
 import ./layout { Shell }
 import ./outlook { Outlook }
 import ./progress_bar { ProgressBar, ProgressLegend, StatusBadge }
+import ./project_archive { ArchiveButton, ArchivedAlert }
 import ./project_forms { DetailsDialog, ResizeDialog }
 import ./project_hold { HoldAlert, HoldButton }
 import ./project_runs { ProjectRuns }
@@ -24,6 +25,7 @@ view ProjectScreen(number: Int) at "/projects/{number}" in Shell {
   live is_technician = await Server.account.is_technician()
   live summary = @project.summary
   live progress = @summary.progress
+  live is_archived = @summary.status is :archived
 
   <title>{@summary.name}</title>
   <header>
@@ -41,8 +43,9 @@ view ProjectScreen(number: Int) at "/projects/{number}" in Shell {
       if @project.may_change { <OwnerButtons project={@project}/> }
     </div>
   </header>
+  if @is_archived { <ArchivedAlert was_placed={@project.was_placed}/> }
   if @hold is some(notice) {
-    <HoldAlert notice={notice} may_release={@is_technician}/>
+    <HoldAlert notice={notice} may_release={@is_technician} is_archived={@is_archived}/>
   }
   <dl class="stats">
     <ReadsStat label="Requested" count={@progress.requested}/>
@@ -65,6 +68,7 @@ view ProjectScreen(number: Int) at "/projects/{number}" in Shell {
     if @project.was_placed {
       <p class="muted locked">
         "This request has been placed in a run, so it can't be reduced or withdrawn. That holds even if the run was taken back."
+        if not @project.may_be_archived { " It can be archived once it has all its reads." }
       </p>
     }
   </section>
@@ -82,10 +86,11 @@ view ProjectScreen(number: Int) at "/projects/{number}" in Shell {
 
 view OwnerButtons(project: Overview) {
   live decision = calls.deciding_on(project.wanted)
+  live is_archived = project.summary.status is :archived
   var is_resizing = false
   var is_describing = false
 
-  if not project.was_placed {
+  if not project.was_placed and not @is_archived {
     <button
       class="ghost"
       on.click={
@@ -103,10 +108,17 @@ view OwnerButtons(project: Overview) {
       "Withdraw"
     </button>
   }
+  if project.may_be_archived and not @is_archived { <ArchiveButton project={project}/> }
   <button class="ghost" on.click={@is_describing = true}>"Edit details"</button>
-  <button class="primary" on.click={@is_resizing = true}>
-    if project.was_placed { "Ask for more" } else { "Change request" }
-  </button>
+  if @is_archived {
+    <button class="primary" on.click={await Server.projects.restore(project.summary.number)}>
+      "Restore"
+    </button>
+  } else {
+    <button class="primary" on.click={@is_resizing = true}>
+      if project.was_placed { "Ask for more" } else { "Change request" }
+    </button>
+  }
   if @is_resizing {
     <ResizeDialog project={project} on.close={@is_resizing = false}/>
   }
