@@ -28,6 +28,7 @@ data Account {
   history: List<Event>,
   on_machine: Int = 0,
   is_held: Bool = false,
+  is_archived: Bool = false,
   was_placed: Bool = false,
   grant: Text = "",
   billed_to: List<Text> = [],  // the grant on each of its bills, oldest first
@@ -201,7 +202,7 @@ fn Lab.is_sequencing(self) -> Bool { @accounts.any(account => account.on_machine
 fn Lab.queue(self) -> List<(Ticket, Int)> {
   var waiting = List<(Ticket, Int)>()
   for index, account in @accounts {
-    if account.is_held { continue }
+    if account.is_held or account.is_archived { continue }
     tickets = replay(account).tickets
     for ticket in tickets[min(account.on_machine, tickets.size)..] {
       waiting.push((ticket, index + 1))
@@ -231,7 +232,9 @@ fn Lab.add(edit self, total: Int, step: Int) {
 
 fn Lab.resize(edit self, index: Int, total: Int, step: Int) {
   standing = replay(@accounts[index])
-  if @accounts[index].was_placed and total < standing.requested {
+  if @accounts[index].is_archived {
+    expect resize_to(@ann, index + 1, total) fails e and e.message.contains("is archived")
+  } else if @accounts[index].was_placed and total < standing.requested {
     expect resize_to(@ann, index + 1, total) fails e and e.message.contains("can't go below")
   } else {
     resize_to(@ann, index + 1, total)
@@ -298,6 +301,7 @@ fn Lab.correct(edit self, run: Int, changes: [Int]) {
       }
     }
 
+    if not replay(account).tickets.is_empty() { account.is_archived = false }
     for other, billed in replay(account).billed {
       if billed_before.get(other) != billed { rebilled.add(other) }
     }
@@ -345,6 +349,23 @@ fn Lab.hold_or_release(edit self, index: Int) {
   }
 }
 
+fn Lab.archive_or_restore(edit self, index: Int, step: Int) {
+  standing = replay(@accounts[index])
+  if @accounts[index].is_archived {
+    @ann.send(Server.projects.restore(index + 1))
+    @accounts[index].is_archived = false
+    if not standing.tickets.is_empty() {
+      @accounts[index].history = [:asked(standing.requested, step)]
+    }
+  } else if @accounts[index].was_placed and not standing.tickets.is_empty() {
+    expect @ann.send(Server.projects.archive(index + 1)) fails e
+      and e.message.contains("has been placed")
+  } else {
+    @ann.send(Server.projects.archive(index + 1))
+    @accounts[index].is_archived = true
+  }
+}
+
 fn Lab.compare(self) {
   next = @ann.send(Server.next_run.draft(none))
   shown = next.lines.flat_map(line => {
@@ -363,7 +384,10 @@ fn Lab.compare(self) {
   expect next.plan.shares.map(it => (it.project, Int(it.reads), it.top_up)) == usual.pool(fates)
 
   bills = @ann.send(Server.bills.list())
-  for index, project in @ann.send(Server.projects.list()).reversed() {
+  archived = @ann.send(Server.projects.list(true))
+  listed = (@ann.send(Server.projects.list()) + archived).sorted_by(it => it.number)
+  expect listed.map(it => archived.has(it)) == @accounts.map(it => it.is_archived)
+  for index, project in listed {
     standing = replay(@accounts[index])
     expect project.progress.delivered == standing.delivered
     expect project.progress.outstanding == standing.tickets.size
@@ -393,7 +417,7 @@ test "the queue, what's outstanding and the bills agree with a model" (seed: u16
   set_time_limit(2m)
   play(() => {
     var lab = Lab { ann: joined("ann"), admin: signed_in("admin") }, dice = random.new(Int(seed))
-    for step in 0..75 {
+    for step in 0..85 {
       wait(1s)
 
       // The model has no clock, so the order mustn't depend on what the server's does.
@@ -404,7 +428,7 @@ test "the queue, what's outstanding and the bills agree with a model" (seed: u16
       }
 
       index = dice.below(4)
-      match dice.below(15) {
+      match dice.below(17) {
         0..=2 => {
           total = replay(lab.accounts[index]).requested + dice.below(16) - 4
           lab.resize(index, max(1, total), step)
@@ -425,6 +449,7 @@ test "the queue, what's outstanding and the bills agree with a model" (seed: u16
         }
         8 => lab.set_grant(index, any_grant(edit dice))
         9 => lab.move_bill(index, dice.below(60), any_grant(edit dice))
+        10..=11 => lab.archive_or_restore(index, step)
         else => if lab.is_sequencing() {
           lab.record(List.filled_by(4, _ => Reads(dice.below(8))), any_deal(edit dice))
         } else {

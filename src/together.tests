@@ -34,6 +34,49 @@ test "a request that's reduced just as it's placed is one or the other, and neve
   })
 }
 
+test "a project that's archived just as it's placed is one or the other, and never both"
+    with scenarios {
+  play(() => {
+    simulate(only: [], () => {
+      (ann, admin) = (joined("ann"), signed_in("admin"))
+      bear = add_project(ann, "Cave bear", 90)
+      racing = [
+        ann.new_call(Server.projects.archive(bear)),
+        admin.new_call(Server.next_run.place(seen_plan(admin, 100), "")),
+      ]
+
+      statuses = tasks.map_index(2, i => racing[i].send().status())
+      status = ann.send(Server.projects.one(bear)).summary.status
+      expect (statuses, status.name, ann.send(Server.runs.list()).size)
+        == if statuses[0] == 200 {
+          ([200, 400], "archived", 0)
+        } else {
+          ([400, 200], "sequencing", 1)
+        }
+    })
+  })
+}
+
+test "a project that's archived just as a correction leaves it short keeps its shortfall"
+    with scenarios {
+  play(() => {
+    simulate(only: [], () => {
+      (ann, admin) = (joined("ann"), signed_in("admin"))
+      bear = add_project(ann, "Cave bear", 50)
+      record_run(admin, place_run(admin, 100), 100, [50])
+      figures = Figures { cost: 100, received: [45] }
+      racing = [
+        ann.new_call(Server.projects.archive(bear)),
+        admin.new_call(Server.results.correct(seen_basis(admin, 1), figures, "A typo")),
+      ]
+
+      statuses = tasks.map_index(2, i => racing[i].send().status())
+      expect statuses[1] == 200 and drafted(ann, 100) == ["P1 5"]
+      expect ann.send(Server.projects.one(bear)).summary.status is :shortfall
+    })
+  })
+}
+
 test "when two technicians place the draft at once, there's one run" with scenarios {
   play(() => {
     simulate(only: [], () => {

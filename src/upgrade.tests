@@ -80,3 +80,12 @@ test "an old run has no settings or top-ups, and no controls in its pool sheet"
       == ["P1,Cave bear,ann,100000,0,0.200", "P2,Mammoth,bo,49900000,0,99.800"]
   })
 }
+
+test "old data opens with nothing archived" with scenarios {
+  has_grants = each(false, true)
+  play_on_old_data(if has_grants { before_settings[..] } else { before_grants[..] }, () => {
+    admin = signed_in("admin")
+    expect admin.send(Server.projects.archived_count()) == 0
+    expect admin.send(Server.projects.list()).size == if has_grants { 2 } else { 3 }
+  })
+}
