@@ -105,7 +105,7 @@ test "archiving is no way to withdraw a request that has been placed" with scena
 
     tab = ann.open_tab("/projects/1")
     expect buttons(tab) == ["Edit details", "Ask for more"]
-    expect tab.has_text(css(".locked"), "It can be archived once it has all its reads.")
+    expect tab.is_visible("It can be archived once it has all its reads.")
   })
 }
 

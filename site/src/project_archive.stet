@@ -7,11 +7,12 @@ pub view ArchiveButton(project: Overview) {
   <button
     class="ghost"
     on.click={
-      if project.was_placed or await dialog.confirm(
-        "Archive {project.summary.name}?",
-        detail: "It loses its place in the queue, and joins the back if you restore it.",
-        accept: "Archive it",
-      ) {
+      if project.was_placed
+          or await dialog.confirm(
+            "Archive {project.summary.name}?",
+            detail: "It loses its place in the queue, and joins the back if you restore it.",
+            accept: "Archive it",
+          ) {
         await Server.projects.archive(project.summary.number)
       }
     }

@@ -68,8 +68,10 @@ view ProjectScreen(number: Int) at "/projects/{number}" in Shell {
     if @project.was_placed {
       <p class="muted locked">
         "This request has been placed in a run, so it can't be reduced or withdrawn. That holds even if the run was taken back."
-        if not @project.may_be_archived { " It can be archived once it has all its reads." }
       </p>
+    }
+    if not @project.may_be_archived {
+      <p class="muted">"It can be archived once it has all its reads."</p>
     }
   </section>
   if not @history.is_empty() {

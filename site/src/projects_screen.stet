@@ -91,7 +91,9 @@ view ProjectCard(project: Summary, draft: NextRun) {
 }
 
 view ProjectTable(summaries: List<Summary>, are_archived: Bool = false) {
-  live statuses = Status.all.filter(it => it is not :archived).map(it => FilterOption { value: it.name, label: status_label(it) })
+  live statuses = Status.all
+    .filter(it => it is not :archived)
+    .map(it => FilterOption { value: it.name, label: status_label(it) })
   live columns = [
     column("name", "Project", cell_class: "wrap", also_shows: ["code", "grant"]),
     column("researcher", "Researcher", filter: true),
