@@ -59,16 +59,18 @@ pub fn find_project(db: State, user: User, number: Int) -> Project? {
   Project { number, owner_id: stored.owner, description: try open(user, stored) }
 }
 
-// A researcher's own projects, or all of them for a technician. The newest comes first.
-pub fn projects(db: State, user: User) -> List<Project> {
+// A researcher's own projects, or all of them for a technician: either the archived ones, or the
+// rest. The newest comes first.
+pub fn projects(db: State, user: User, is_archived: Bool) -> List<Project> {
   claim every number: Int {
-    may_see(db, user, number) == any found in result { found.number == number }
+    (may_see(db, user, number) and db.requests.row(number)?.is_archived == is_archived)
+      == any found in result { found.number == number }
   }
 
-  numbers = db.projects.all().keys()
+  numbers = db.project_numbers(is_archived)
   looked_up = numbers.map(number => find_project(db, user, number))
   prove every number: Int {
-    if may_see(db, user, number) {
+    if may_see(db, user, number) and numbers.has(number) {
       any i in 0..numbers.size { numbers[i] == number and looked_up[i]?.number == number }
     }
   }

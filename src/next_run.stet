@@ -76,6 +76,13 @@ export query draft(
   capacity: SomeReads?,
   choices: Choices = Choices {},
 ) -> NextRun {
+  // An archived project has no share and no line, and isn't listed as on hold.
+  claim if succeeds {
+    (every share in result.plan.shares { is_current(db, share.project) })
+      and (every line in result.lines { is_current(db, line.project.number) })
+      and every label in result.held { is_current(db, label.number) }
+  }
+
   size = capacity else db.usual_capacity()
   settings = choices.over(db.usual_settings())
   slots = queue.draft(db.waiting(), size, settings).slots
@@ -90,7 +97,13 @@ export query draft(
   }
 }
 
+spec fn is_current(db: State, number: Int) -> Bool { db.requests.row(number)?.is_archived == false }
+
 fn held_back(projects: [queue.Candidate]) -> List<Int> {
+  claim every number in result {
+    any it in projects { it.number == number and not it.request.is_archived }
+  }
+
   held =
     projects.filter(it => it.is_held and not queue.entries_of(it.number, it.request).is_empty())
   held.map(it => it.number)
@@ -110,6 +123,8 @@ fn plan_for(db: State, capacity: SomeReads, settings: Settings) -> Plan {
 }
 
 fn lines_of(plan: Plan, slots: [Slot], labels: [Label]) -> List<Line> {
+  claim result.size == slots.size and every i, line in result { line.project == labels[i] }
+
   var lines = List<Line>()
   var top_ups = Map.of(plan.shares, share => (share.project, share.top_up))
   for index, slot in slots {

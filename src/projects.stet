@@ -53,7 +53,9 @@ fn summarize(db: State, project: access.Project) -> Summary {
 }
 
 spec fn is_true(db: State, summary: Summary) -> Bool {
-  db.requests.row(summary.number) is some(request) and summary.progress.is_true_of(request)
+  db.requests.row(summary.number) is some(request)
+    and summary.progress.is_true_of(request)
+    and (summary.status is :archived) == request.is_archived
 }
 
 // The projects that aren't archived, or else those that are.
@@ -66,9 +68,7 @@ export query list(user: User, db: State, is_archived: Bool = false) -> List<Summ
       == any summary in result { summary.number == number }
   }
 
-  access.projects(db, user)
-    .filter(project => db.request_of(project.number).is_archived == is_archived)
-    .map(project => summarize(db, project))
+  access.projects(db, user, is_archived).map(project => summarize(db, project))
 }
 
 export query archived_count(user: User, db: State) -> Int {
@@ -76,8 +76,9 @@ export query archived_count(user: User, db: State) -> Int {
     and result == db.requests.entries()
       .count(((number, request)) => request.is_archived and access.may_see(db, user, number))
 
-  rows = db.requests.all().to_list().filter(((_, request)) => request.is_archived)
-  rows.map(((number, _)) => access.find_project(db, user, number) is not none).count(it => it)
+  db.project_numbers(true)
+    .map(number => access.find_project(db, user, number) is not none)
+    .count(it => it)
 }
 
 // A request as its researcher saw it when they chose to change or withdraw it.
@@ -171,7 +172,21 @@ export mutation withdraw(user: User, edit db: State, seen: Seen<Wanted>) {
   db.holds.remove(seen.value.number)
 }
 
+// Whether nothing has changed but one request's place in the queue. Runs, deliveries and grants are
+// as they were, and so the bills are too.
+spec fn only_moves_in_the_queue(before: State, after: State, number: Int) -> Bool {
+  (was, now) = (before.requests.row(number), after.requests.row(number))
+  identical(after, State { ..before, requests: after.requests, last_turn: after.last_turn })
+    and after.requests.differs_only_at(before.requests, number)
+    and now?.reads == was?.reads
+    and identical(now?.placement, was?.placement)
+    and identical(now?.deliveries, was?.deliveries)
+}
+
 export mutation archive(user: User, edit db: State, number: Int) {
+  claim only_moves_in_the_queue(old db, db, number)
+  claim if succeeds { db.requests.row(number)?.is_archived == true }
+
   _ = access.own_project(db, user, number)
   request = db.request_of(number)
   if request.is_archived { fail calls.invalid("{code(number)} is already archived.") }
@@ -185,6 +200,9 @@ export mutation archive(user: User, edit db: State, number: Int) {
 }
 
 export mutation restore(user: User, edit db: State, edit tx: Tx, number: Int) {
+  claim only_moves_in_the_queue(old db, db, number)
+  claim if succeeds { db.requests.row(number)?.is_archived == false }
+
   _ = access.own_project(db, user, number)
   request = db.request_of(number)
   if not request.is_archived { fail calls.invalid("{code(number)} isn't archived.") }

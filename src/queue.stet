@@ -74,6 +74,7 @@ pub fn entries_of(project: Int, request: Request) -> List<Entry> {
   // Nothing that's outstanding is lost or counted twice.
   claim result.sum(entry => entry.reads) == request.queued()
   claim every entry in result { entry.project == project }
+  claim if request.is_archived { result.is_empty() }
   claim are_placed_rightly(request, start, result)
 
   if request.is_archived { return [] }
@@ -351,14 +352,16 @@ pub spec fn has_all_of(entries: [Entry], project: Int, request: Request) -> Bool
 
 pub data Candidate { number: Int, request: Request, is_held: Bool }
 
-// The entries of every project that isn't on hold.
+// The entries of every project that isn't on hold. An archived one has none.
 pub fn entries_of_all(projects: [Candidate]) -> List<Entry> {
   proved require every j in 0..projects.size {
     every i in 0..j { projects[i].number != projects[j].number }
   }
 
   claim every entry in result {
-    any it in projects { it.number == entry.project and not it.is_held }
+    any it in projects {
+      it.number == entry.project and not it.is_held and not it.request.is_archived
+    }
   }
 
   claim every it in projects { it.is_held or has_all_of(result, it.number, it.request) }
@@ -369,7 +372,9 @@ pub fn entries_of_all(projects: [Candidate]) -> List<Entry> {
   for at, project in projects {
     invariant every entry in entries {
       any i in 0..at {
-        projects[i].number == entry.project and not projects[i].is_held
+        projects[i].number == entry.project
+          and not projects[i].is_held
+          and not projects[i].request.is_archived
       }
     }
 

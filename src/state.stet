@@ -240,6 +240,16 @@ pub fn State.request_of(self, number: Int) -> Request {
   @requests.get(number) else panic("every project has one request")
 }
 
+// Those that are archived, or else the rest. The oldest comes first.
+pub fn State.project_numbers(self, is_archived: Bool) -> List<Int> {
+  claim every number: Int {
+    result.has(number) == (@requests.row(number)?.is_archived == is_archived)
+  }
+
+  rows = @requests.all().to_list()
+  rows.filter(((_, request)) => request.is_archived == is_archived).map(((number, _)) => number)
+}
+
 // The back of the queue, for reads that are asked for now.
 pub fn State.take_turn(edit self, now: Moment) -> Stamp {
   @last_turn += 1
@@ -346,7 +356,7 @@ fn paired(
 // Everything that's waiting for a run and isn't on hold.
 pub fn State.waiting(self) -> List<queue.Entry> {
   claim every entry in result {
-    @requests.has(entry.project) and not @holds.has(entry.project)
+    @requests.row(entry.project)?.is_archived == false and not @holds.has(entry.project)
   }
 
   claim every number, request in @requests.contents() {
@@ -386,10 +396,11 @@ spec fn State.reads_waiting(self) -> Int {
 
 // What each project is planned for in such a run, in the order of the queue.
 pub fn State.shares(self, capacity: SomeReads, settings: Settings) -> Map<Int, Int> {
-  // Nobody gets more than is outstanding, and a project that's on hold gets nothing.
+  // Nobody gets more than is outstanding, and a project that's on hold or archived gets nothing.
   claim every number, planned in result {
     @requests.row(number) is some(request)
       and not @holds.has(number)
+      and not request.is_archived
       and 0 < planned <= request.queued()
   }
 
