@@ -28,6 +28,7 @@ pub spec fn Progress.is_true_of(self, request: Request) -> Bool {
 pub fn Progress.new(request: Request) -> Progress {
   claim result.is_true_of(request)
   claim result.on_machine + result.short + result.waiting + result.set_aside == result.outstanding
+  claim request.is_archived or result.set_aside == 0
 
   entries = queue.entries_of(0, request)
   on_machine = min(request.placement?.planned else 0, request.outstanding())
