@@ -114,8 +114,8 @@
   "Archived", and its details can be edited, but its request can't be changed or withdrawn.
 - Runs, bills and downloads show an archived project like any other. A technician can still correct
   its runs, move its bills, and hold or release it.
-- A restored request that was waiting joins the back of the queue in one line, dated that day. A hold
-  that it had still stands. Restoring one that has all its reads changes nothing in the queue.
+- A restored request that was waiting joins the back of the queue in one line, dated as it's restored.
+  A hold that it had still stands. Restoring one that has all its reads leaves the queue alone.
 - A correction that leaves an archived project with reads outstanding restores it, with the places
   that those reads would have had. It stays restored if the count is corrected again.
 - Disabling a researcher doesn't take their projects out of the queue. Put those on hold.
