@@ -17,36 +17,58 @@ That serves it at http://127.0.0.1:8081, and prints any mail that it would have 
 The server is in src/, the page in site/, and what both use in share/. Start with src/request.stet, src/queue.stet, src/pool.stet and share/billing.stet, which have the brief's rules, and then src/state.stet.
 
 ## What's proved
-**Bills**
-- Every amount that the server sends for a project, in the list of bills, a project's bills or a run's report, is that run's one price for the lesser of what that project received and what was outstanding, rounded down to the cent. The bills and the lab's part add up to the cost, and none is negative.
-- The list of bills has each one that its reader may see, once, and no reply there or in a run's report has a bill that they may not see. That a single project's list leaves none out is only tested, and so are a bill's name and date, the moves that it lists, and sending a run's totals and what it left each project short.
-- Recording or correcting a run saves the cost and the counts that were entered, each for its own project. What was outstanding for a bill is the request when that run was first recorded, less the earlier counts as they now stand, and never below zero. Whatever those counts are, a project's billed reads, over all its runs, are no more than it requested or received.
-- A recorded run changes only by a correction, and earlier corrections stay. Each says who made it and when, and lists every figure that it changed and no other. It changes no plan, and no other run's cost or counts. A later run in which it changes a bill's reads gains a correction too, which names that project and the corrected run. That this one has the same reason is only tested, and so is showing the corrections.
-- A bill shows the grant that's saved with it, which is its project's when the run is recorded. That changes only by a technician's move, which says who, when, why, from and to, and earlier moves stay. A move changes just the one bill, to the grant that was entered.
+These rules are proved of the server. The end of this section says where the proofs stop.
 
-**Reads**
+**Bills**
+- A project pays its run's one price for the reads that it received, up to what was outstanding, rounded down to the cent. That's the amount in the list of bills, in a project's bills and in a run's report.
+- A run's bills and the lab's part add up to its cost, and none is negative.
+- What was outstanding for a bill is the request when that run was first recorded, less the project's earlier counts as they now stand, and never below zero. So over all its runs, a project never pays for more reads than it requested or received, whichever count is corrected.
+- Recording or correcting a run saves the cost and the counts that were sent, each count for its own project.
+- A recorded run changes only by a correction, which says who made it and when, and lists just the figures that it changed. Earlier corrections stay, and so do all plans and the other runs' costs and counts.
+- If a correction changes the reads that a later run bills for, that run lists it too, and names the project and the corrected run.
+- A bill keeps the grant that its project had when the run was recorded, unless a technician moves it. A move changes just that bill's grant, to the one that was sent, and records who, when, why, from and to. Earlier moves stay.
+- The list of bills has every one that its reader may see, once. No list or report has a bill that they may not see, though its amount can be worked out from the run's figures, which everyone sees.
+
+**Requests and the queue**
 - A new or changed request is saved with the total that its researcher sent.
-- The list of projects has every one that its reader may see and that isn't archived, and no other. The list of archived projects has the rest that they may see, and the link's count is the number of those.
-- What a project's summary gives as outstanding is exactly its request minus its deliveries, and never below zero. Its entries in the queue add up to that, less what's on the machine, or to nothing if that's more or it's archived.
-- A missing read is a shortfall of the first run that was planned to give it, if it had been requested when that run was first recorded. Any other keeps the turn at which it was asked for, or restored. A new request or a raise gets a later turn than any before it, whatever the server's clock says. A raise is never a shortfall, and doesn't move the reads below it.
-- A new run has just the plans that the draft gives, and the plans, settings and top-ups that the technician saw. Its settings are within their limits, and never change. That a draft starts with the latest run's, and the wording of a refusal, are only tested.
-- The queue has older shortfalls, then newer ones, then requests by turn. Within a run's shortfalls the older project is first, and requests that an earlier release saved without a turn go by date, ahead of the other requests. The draft's order is the queue's, except that a project's reads beyond both the fair share and its shortfalls come last. If any project gets a read from past some point in that order, every project that isn't on hold or archived gets all that it has before that point. Whatever the settings, and holds apart, no read is planned while a shortfall ahead of it goes without.
-- Plans, top-ups and controls together never exceed a run's capacity. While a project that isn't on hold or archived waits, what's spare is less than the smallest share, or nothing if there's none. That the draft stops at exactly the first read that doesn't fit is only tested.
-- In a run's report, each project has its saved plan, and a top-up that brings it to just the smallest share if that's more. A top-up isn't saved in a request, so what's proved above about shortfalls and bills holds whatever the top-ups are. The top-ups that are sent for the queue's lines, the results form and a project's screen are only tested.
-- No project is placed for more than is then outstanding, or while it's on hold. A run can't be placed while the latest one is on the machine. The queue as the screen lists it, its marks, the reads that are ahead of a project, and the order of a run's projects are only tested.
+- What's outstanding for a project is exactly its request minus its deliveries, and never below zero. All of that is in the queue, unless it's on the machine, on hold or archived.
+- A missing read is a shortfall of the first run that was planned to give it, if it had been requested by the time that run was first recorded. Any other read waits from when it was asked for, or restored.
+- Older shortfalls come first, then newer ones, then requests in the order that they were made. Within one run's shortfalls, the older project is first.
+- A new request or a raise takes its turn after every earlier one, whatever the server's clock says. A raise adds nothing to the shortfalls of a run that's already recorded, and the reads that were asked for before keep their place.
+- Requests that an earlier release saved with only a date go by that date, ahead of the other requests.
+
+**Drafting and placing a run**
+- A run is filled in the queue's order, except that a project's reads beyond the fair share go last, unless they're shortfalls. No read is planned while one ahead of it in that order goes without. So whatever the settings, a shortfall is passed only if it's on hold.
+- Plans, top-ups and controls together never exceed a run's capacity. While reads are left waiting in the queue, the spare room is less than the smallest share. With no smallest share, none is spare.
+- A new run has just the plans that the draft gives, and the plans, settings and top-ups that the technician saw. Its settings are within their limits, and never change.
+- No project is placed for more than is then outstanding, or while it's on hold. A run can't be placed while the latest one is on the machine.
+- A run's report gives each project its saved plan, and a top-up that's just enough to reach the smallest share. The rules on shortfalls and bills hold whatever the top-ups are.
 
 **Archiving**
-- An archived project has no share and no line in any draft, isn't listed there as on hold, and is never placed. Its request can't be changed or withdrawn.
-- Archiving and restoring change no run, delivery, grant or hold, and no other project's request, so the bills stay as they were. That the screens and downloads still show them is only tested.
-- Only its researcher can archive a project. Anyone else's change can restore it only if it has been placed and then has reads outstanding.
-- A request that has been placed is never archived while it has reads outstanding, whichever count is corrected. So archiving withdraws no placed request, and hides no shortfall.
-- A restored request that had never been placed gets one turn for all its reads, later than any before it.
+- The list of projects has just those that its reader may see and that aren't archived. The archived list has the rest that they may see, and the link counts those.
+- An archived project is in no draft, not even as on hold, and is never placed. Its request can't be changed or withdrawn.
+- Archiving and restoring change no run, bill or hold, and no other project's request.
+- Only its researcher can archive a project. Someone else's change can restore it only if it has been placed, and then has reads outstanding.
+- A request that has been placed is never archived while it has reads outstanding, whichever count is corrected. So archiving hides no shortfall.
+- A restored request that had never been placed joins the back of the queue, in one line.
 
 **People**
-- No call can reduce or withdraw a request that has been placed, even in a run that was then taken back, change someone else's project or what it asks for, or use a project's code again. Only a technician's can change a run, a delivery or a hold, except that withdrawing a project removes its hold.
-- For a researcher, no query's reply or refusal depends on who someone else's project belongs to, its name, grant or notes, why it's on hold, or its bills' grants and moves. That covers the ten queries listed in src/privacy.stet, which are all that read projects or runs today. It says nothing of timing. A mutation's reply is only tested, and so is hiding that someone else's complete project is archived.
+- Nobody can reduce or withdraw a request that has been placed, even if that run is taken back. A run that an earlier release took back doesn't count.
+- Nobody can change someone else's project or what it asks for, and a project's code is never used again.
+- Only a technician can change a run, a delivery or a hold, except that withdrawing a project removes its hold.
+- Nothing that a researcher looks up tells them whose another project is, its name, grant or notes, why it's on hold, or its bills' grants and moves. That's proved of the ten queries in src/privacy.stet, which are all that read projects or runs today. It doesn't cover how long a reply takes, or what a technician types as a run's name or a correction's reason, which everyone can read.
 
-**Where the proofs stop.** They are about calls that return, so that a valid call is accepted is mostly only tested. They end at what the server sends, and cover none of the page. They take Stet's own libraries on trust, such as those that store rows and sign people in. The proofs about recording and correcting rely on runs and requests agreeing, which those two calls check first. A rule about changes says nothing of rows that another release saved, though `State.invariants` tests those at a start. That an earlier release's data opens with the same queue, bills and grants, and nothing archived, is only tested.
+**Where the proofs stop**
+
+They start at what the server is sent, and end at what it sends back. So they don't show that the counts are the ones in a report, or that a screen or a download has the server's figures. They take Stet's own libraries on trust, such as those that store rows and sign people in. Most of them rule out a wrong answer, but not a refusal of something valid.
+
+A rule about changes says nothing of what an earlier release saved, though a new release checks as it starts that those rows agree with each other. The proofs about recording and correcting rely on runs and requests agreeing, which those two calls check every time.
+
+These parts of the server's work are close to the rules above, but are only tested:
+- **Bills:** that a single project's list leaves none out; a bill's code, names and date; a run's totals as they're sent, and what it left each project short; saving a correction's reason; and sending the corrections and moves.
+- **The draft:** that it uses the capacity and settings that were asked for, or else the latest run's; that it stops at exactly the first read that doesn't fit; the queue's lines as they're sent, with their order and marks; the order of a run's projects; and top-ups anywhere but in the plan and the run's report.
+- **People:** who is given which role; that the reply to a change gives away no secret; and hiding that someone else's complete project is archived.
+- **Old data:** that it opens with the same queue, bills and grants, and with nothing archived.
 
 ## What's checked on every change
 Four things aren't proved, but the server refuses to save anything that breaks them: only a technician adds someone to the lab or sets a name, nobody asks for more than 400 places in the queue, even by restoring a project, every request and hold belongs to a project, and runs and requests agree about who was in which run. The proved rules in src/state.stet are checked on every change as well. Those on holds, archived projects, capacity, the settings' limits and what's outstanding share no code with the draft.
