@@ -45,3 +45,54 @@ Each of these follows the rules as they're written, and could hurt someone.
 - **Size:** 2,000 projects in each of 8 runs, and 400 runs with 3,220 projects. No call that was timed took over 0.4 s, even a correction of 2,000 counts, and a restart kept the queue and bills. On the page, a report with 3,200 rows for 400 projects outlasted a reload and was billed exactly.
 - **On the page:** counts and costs at their limits; formulas, quotes, line breaks and leading zeros in the download of bills; a report that holds itself twice; two technicians correcting at once, one of them offline; a run placed again under an open form; a request placed under an open dialog; double presses and a lost reply on Archive and Restore; and random steps on six screens.
 - **Accounts:** inviting an address that's taken or outranks the technician, and deleting someone who has accepted.
+
+## 2027-01-09, second review, of 9ccfa0a
+The code is the same as above, so those bugs still stand, and aren't repeated here.
+
+### Bugs, worst first
+Each begins from this: P1 requests 30M, P2 20M and P3 80M, a run of 100M is placed, and a cost of 1000 is entered on its results form.
+
+**1. A count with commas in it is read as just its first digits, and the bills are wrong.**
+Read this report, as someone might type or mend it by hand. Its last row has six cells where the header has four.
+
+    Lane,SampleID,Index,# Reads
+    1,P1,AAC,30000000
+    1,P2,ACC,20000000
+    1,P3,AGG,50000000
+    1,Undetermined,,25,000,000
+
+- *Right:* refuse it or warn. NOTES.md says that a count can be typed as 12,500,000, and that one which could be misread is refused. With that count in quotes, the bills are €240, €160 and €400, and the lab pays €200.
+- *Seen:* 25 unassigned reads, the same note as the quoted file gets, and no warning. Recording it billed €299.99, €199.99 and €499.99, and left the lab €0.03.
+- With `1,P2,ACC,20,000,000` as the faulty row, P2 got 20 reads. The form showed it 19.99M short with a bill of €0.00, and the others' bills as €285.71 and €476.19.
+
+**2. A row with no sample, such as a spreadsheet's sum, is counted as reads, which halves every bill.**
+Read that report with `1,Undetermined,,25000000` as its fourth row, and `,,,125000000` below it.
+
+- *Right:* the same €240, €160 and €400, or a refusal, or a note that says a row has no sample. The run gave 125M reads, and that row names no sample for them to belong to.
+- *Seen:* "The counts are filled in. Counted as unassigned: Undetermined, ." The extra comma is all that the note says of it. Recording it saved a yield of 250M, billed €120, €80 and €200, and left the lab €600.
+
+**3. The preview of a run that gave nothing has a price of a billion euros.**
+Type 0 for each count.
+
+- *Right:* no price, as on the run's own screen and in the list of runs.
+- *Seen:* "Per million reads €1,000,000,000.00". The bills themselves are right.
+
+### For the owner to decide
+- **An admin who is disabled can get back in by an invitation that they sent earlier.** An admin invited a second address as an admin, and was then disabled. That link still worked, and the new account disabled the admin who had removed them. People does list the invitation, but doesn't say who sent it.
+- **On a slow connection, a run can be placed at another size than the one that's typed.** With replies taking 3 s, the technician typed 50M and pressed "Place this run". The dialog still had the old draft of 400M, and said so, and confirming it placed that. A request that wouldn't have fitted in 50M was then locked for good, even once the run was taken back.
+- **Splitting a project gets round the fair share.** With runs of 400M and a fair share of 150M, Ann asked for 2,100M as 14 projects of 150M. Bo's 5M then waited until run 6, which is the wait that the fair share was meant to end.
+- **Enter in a count's field records the run and sends out its bills,** with no question, once the cost and every count are in. The unassigned reads may still be blank, and a recorded run can't be taken back.
+- **Nobody can archive the projects of a researcher who has left.** They stay on the technicians' first screen, unless that account is enabled again and its owner does it.
+- **The bills that have no grant can't be picked out.** The Grant filter has no choice for them, so they have no total or download of their own. Searching for P1 also totals the bills of P10, P11 and P12.
+- **Every admin that ADMIN_EMAIL adds is called "Admin",** and no name can be changed once its account is in use. With two of them, a correction or a move doesn't say which one made it.
+
+### What else was tried, with nothing found
+- **Upgrading:** 27 labs of random work were saved by the release at baa2871, and opened by this one. Each had the same bills, grants, queue and runs. The largest had 11,986 bills, and opened in 0.1 s.
+- **That lab in Chromium:** five screens, as a technician and as a researcher. The slowest took 1.4 s.
+- **Moving about:** Back and Forward between two results forms, away from open dialogs and after signing out; a results form in a second tab, and through a sign-out or an ended session; one project edited in two tabs; a new request whose replies are all lost; and a demoted technician's open tab.
+- **Tables:** grants with punctuation in the filter, a filter whose last bill is moved away, a queue that shrinks under its second page, and a download's dates in another time zone.
+- **Input:** reports with tabs, semicolons, a byte-order mark, other encodings and stray quotes were read rightly or refused. Odd addresses and counts broke no screen, and 4,000 calls with one odd value each got no 500.
+- **Accounts and starting:** links after a second invitation or a disabling, two admins demoting each other at once (60 times), a restart with a demoted or a new ADMIN_EMAIL, missing mail settings, a data folder behind a link, and a second server on the same folder.
+- **Looks:** nothing worse than sideways scrolling. A long name with no spaces causes that in a phone's dialogs, and a researcher's name of 49 characters does in a window 800 pixels wide.
+
+Backups weren't tried, since this copy of the toolchain can't run `stet deploy`.
