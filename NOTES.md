@@ -1,14 +1,5 @@
 # Notes
 
-## Open questions
-- **May a researcher archive a request that has been placed, and still has reads outstanding?** The
-  ticket lets them archive any project. But that one would leave the queue for as long as they liked,
-  which is withdrawing a placed request, and later reads would pass its shortfall. Those rules outrank
-  the ticket, so it's refused, even while it's on hold. A project that was shelved partway therefore
-  stays on the projects screen. Should a technician be able to let one go?
-- **Should an archived project stay archived if a corrected count leaves it with reads outstanding?**
-  For the same reasons it doesn't: the correction restores it, and those reads have their old place.
-
 ## Rules that always hold
 **Money**
 - No project pays for reads that it didn't request, or for reads that it didn't receive, whichever
@@ -109,6 +100,7 @@
   already on the machine.
 - A researcher can archive a project that has never been placed, or has nothing outstanding. They're
   asked first if it would lose a place in the queue. It has no line there, and isn't listed as on hold.
+  One that has been placed and is unfinished is shelved by a hold, and stays on the projects screen.
 - An archived project is left off the projects screen, whose link "Archived (12)" counts and lists
   those that the viewer may see. There's no link when there are none. Its own screen is marked
   "Archived", and its details can be edited, but its request can't be changed or withdrawn.
@@ -133,6 +125,7 @@
   that run's figures since.
 - A count can be typed as 12,500,000 or 12.5M. One that could be misread, such as 1.500, is refused.
   Before k, M or B a point is always a decimal point, so 1.500M is a million and a half.
-- A short count on a screen is rounded down. If that hides any digits, it shows in full when it's
-  pointed at or tabbed to.
+- A short count on a screen is rounded down. If that hides any digits, one in a table, a legend, a
+  badge or a run's settings shows in full when it's pointed at or tabbed to. One within a sentence
+  needs no tooltip.
 - A number of reads is at most a million million, and a run costs at most 10 million euros.
