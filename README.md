@@ -74,7 +74,7 @@ These parts of the server's work are close to the rules above, but are only test
 Four things aren't proved, but the server refuses to save anything that breaks them: only a technician adds someone to the lab or sets a name, nobody asks for more than 400 places in the queue, even by restoring a project, every request and hold belongs to a project, and runs and requests agree about who was in which run. The proved rules in src/state.stet are checked on every change as well. Those on holds, archived projects, capacity, the settings' limits and what's outstanding share no code with the draft.
 
 ## What's only tested
-Everything else, including every screen, the preview of the bills, reading reports, the downloads and accounts. src/model.tests plays random work on the server and on a slow model, which drafts one read at a time, and compares the queue, the draft, each run's plans and top-ups, the bills, their grants, what's archived and the number of corrections after each step. src/access.tests tries each route as another user, and plays scenes that differ only in a secret. src/upgrade.tests opens two data folders that earlier releases wrote, src/large_lab.tests pages through the tables of a lab with 120 projects, and src/reload.tests reloads the results form. src/together.tests has races, lost replies, strangers and a power cut, though each race is tried in only about a dozen orders. The reports in the tests are written by hand in BCL Convert's layout, and none came from a sequencer.
+Everything else, including every screen, the preview of the bills, reading reports, the downloads and accounts. src/model.tests plays random work on the server and on a slow model, which drafts one read at a time, and compares the queue, the draft, each run's plans and top-ups, the bills, their grants, what's archived and the number of corrections after each step. src/access.tests tries each route as another user, and plays scenes that differ only in a secret. src/upgrade.tests opens four data folders that earlier releases wrote, src/large_lab.tests pages through the tables of a lab with 120 projects, and src/reload.tests reloads the results form. src/together.tests has races, lost replies, strangers and a power cut, though each race is tried in only about a dozen orders. The reports in the tests are written by hand in BCL Convert's layout, and none came from a sequencer.
 
 ## Stet's page parts
 The page uses the look, data_table, uploads, icons, dialog, drafts, toasts and tooltips. It leaves out three that might seem to fit:

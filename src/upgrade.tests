@@ -6,6 +6,7 @@ import ./bills { grants_of, set_grant }
 import ./late_corrections { check_correcting_and_back }
 import ./main { play_on, rows, settings_on }
 import ./next_run { million }
+import ./people { accepts }
 import ./projects { resize_to }
 import ./results { amounts, queue_of }
 import ./runs
@@ -23,11 +24,28 @@ const before_grants = embed "old_data/"
 // and 30.1M. Run 2 holds 50M, and is on the machine.
 const before_settings = embed "old_data_2/"
 
+// This has the types in saved/0006.
+//
+// Ann's five projects had the grants "DFG 4471", "DFG 4471 ", " DFG  4471", "dfg 4471" and " ". A
+// run gave each its 10M for €1,500. Eve, an admin, then invited a@example.com as an admin, and Tom,
+// a technician, invited d@example.com as a researcher. Those two were mailed these codes.
+const before_owners = embed "old_data_3/"
+const code_of_a = "a6ff80f81c40ececfd27913a13907edn"
+const code_of_d = "7bd82105a430847630a0cd5a5406798n"
+
+// This has the types in saved/0006.
+//
+// Ann's P1 had the grant " ERC\t1", and its bill of €300 was moved to "DFG\u{a0}4471 ". Eve, an
+// admin, invited a@example.com as an admin, who was mailed this code. Eve was then disabled.
+const after_eve_left = embed "old_data_4/"
+const code_from_eve = "909261a4febcfa60808ca00e1d9d048n"
+
 fn play_on_old_data(folder: [(Str, [u8])], scene: fn()) {
   paths = folder.map(file => "data/{file.0}")
   play_on(List.filled_by(folder.size, i => (paths[i][..], folder[i].1)), () => {
     // Every scene draws the same idempotency keys, so those in the data have to expire first.
-    scenarios.wait(24h * 30)
+    // Its invitations last a week.
+    scenarios.wait(24h * 3)
     scene()
   })
 }
@@ -87,5 +105,21 @@ test "old data opens with nothing archived" with scenarios {
     admin = signed_in("admin")
     expect admin.send(Server.projects.archived_count()) == 0
     expect admin.send(Server.projects.list()).size == if has_grants { 2 } else { 3 }
+  })
+}
+
+test "old data opens with the same amounts, and its invitations work" with scenarios {
+  play_on_old_data(before_owners, () => {
+    expect amounts(signed_in("ann")) == List.filled_by(5, i => "P{i + 1} 300.00")
+    expect accepts(code_of_a) and accepts(code_of_d)
+    expect signed_in("a").send(Server.account.is_admin())
+  })
+}
+
+test "an old bill keeps its move" with scenarios {
+  play_on_old_data(after_eve_left, () => {
+    bill = signed_in("ann").send(Server.bills.list())[0]
+    expect bill.amount == 300
+      and bill.moves.map(it => "{it.by}: {it.reason}") == ["Admin: It had ended"]
   })
 }
