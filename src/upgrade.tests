@@ -3,10 +3,11 @@ import test_tabs
 import server/scenarios
 import ./account { signed_in }
 import ./bills { grants_of, set_grant }
+import ./invitations { invitees, link_for }
 import ./late_corrections { check_correcting_and_back }
 import ./main { play_on, rows, settings_on }
 import ./next_run { million }
-import ./people { accepts }
+import ./people { accepts, id_of }
 import ./projects { resize_to }
 import ./results { amounts, queue_of }
 import ./runs
@@ -121,5 +122,44 @@ test "an old bill keeps its move" with scenarios {
     bill = signed_in("ann").send(Server.bills.list())[0]
     expect bill.amount == 300
       and bill.moves.map(it => "{it.by}: {it.reason}") == ["Admin: It had ended"]
+  })
+}
+
+test "an old invitation ends when any technician or admin is disabled or demoted" with scenarios {
+  (name, is_disabling) = (each("eve", "tom"), each(false, true))
+  play_on_old_data(before_owners, () => {
+    admin = signed_in("admin")
+    if is_disabling {
+      admin.send(Server.people.set_disabled(id_of(admin, name), true))
+    } else {
+      admin.send(Server.people.set_role(id_of(admin, name), :researcher))
+    }
+
+    expect not accepts(code_of_a) and not accepts(code_of_d) and invitees(admin) == []
+  })
+}
+
+test "an old invitation outlasts other changes, and then belongs to whoever sets its role"
+    with scenarios {
+  play_on_old_data(before_owners, () => {
+    admin = signed_in("admin")
+    admin.send(Server.people.set_disabled(id_of(admin, "ann"), true))
+    admin.send(Server.people.set_role(id_of(admin, "tom"), :admin))
+    admin.send(Server.people.set_role(id_of(admin, "a"), :researcher))
+    expect invitees(admin) == ["a", "d"]
+    admin.send(Server.people.set_disabled(id_of(admin, "eve"), true))
+    expect accepts(code_of_a) and not accepts(code_of_d)
+  })
+}
+
+test "an old invitation ends if an admin was already disabled, and a new one doesn't"
+    with scenarios {
+  play_on_old_data(after_eve_left, () => {
+    admin = signed_in("admin")
+    expect not accepts(code_from_eve) and invitees(admin) == []
+    link = link_for("a", admin)
+    scenarios.kill()
+    scenarios.start([])
+    expect accepts(link)
   })
 }
