@@ -1,5 +1,10 @@
 # Notes
 
+## Open questions
+- **Should an invitation from an earlier release end if someone was demoted before the upgrade?**
+  Those releases saved neither who sent an invitation nor who had been demoted, so it can't be told
+  from one that has to go on working. It stays open for the rest of its week, unless it's deleted.
+
 ## Rules that always hold
 **Money**
 - No project pays for reads that it didn't request, or for reads that it didn't receive, whichever
@@ -27,6 +32,7 @@
 **People**
 - A visitor sees nothing until they sign in, and can't create an account. The lab is invitation
   only. Accounts that people made for themselves in an earlier release stay.
+- Nobody joins by an invitation whose owner has since been disabled or demoted.
 - A *researcher* requests reads for their own projects, and nobody else can change those requests.
   They see their own projects and bills, the queue, and each run's cost, yield and corrections. Of
   anyone else's project they see only its code, its reads in the queue and in runs, its top-ups, and
@@ -110,6 +116,12 @@
   A hold that it had still stands. Restoring one that has all its reads leaves the queue alone.
 - A correction that leaves an archived project with reads outstanding restores it, with the places
   that those reads would have had. It stays restored if the count is corrected again.
+- An invitation's *owner* is whoever last sent it or set its role. When they're disabled or demoted,
+  each of theirs that hasn't been accepted ends for good, as if it had been deleted. Accepted accounts
+  stay.
+- An invitation from an earlier release ends when any technician or admin is disabled or demoted, and
+  at the upgrade if one is disabled already. Someone who hasn't accepted doesn't count as either, since
+  they can't have sent it.
 - Disabling a researcher doesn't take their projects out of the queue. Put those on hold.
 - A bill shows its project's name as it is today. It keeps the grant, or the blank, that the project
   had when the run was first recorded. A bill from an earlier release keeps the one that it showed.

@@ -14,6 +14,7 @@ import server/private_rows
 import server/saved_state
 import ./access
 import ./grants
+import ./invitations
 import ./people
 import ./privacy  // so that its claims are proved
 import ./routes
@@ -38,6 +39,7 @@ fn main() {
     // After a deploy, a returning visitor then downloads only what has changed in the scripts.
     earlier_pages.remember(edit page, database.upload_folder().path)
     grants.make_out_old_bills()
+    invitations.end_all_from_the_disabled()
     people.add_first_admin()
 
     // Up to four cores serve requests. They share what's provided above, and each has its own

@@ -43,6 +43,10 @@ pub type State {
   // By user id. Show these to others, and not email addresses.
   pub names: store.Table<Text, UserName> = store.Table(),
 
+  // The id of each open invitation's owner, by the invitee's. One from an earlier release has no
+  // row.
+  pub invitations: store.Table<Text, Text> = store.Table(),
+
   // By project number. A row's owner is the project's researcher.
   pub projects: store.Table<Int, Private<Description>> = store.Table(),
   pub requests: store.Table<Int, Request> = store.Table(),     // by project number
@@ -81,6 +85,7 @@ pub State is saved_state.Stored {
     // A new table won't compile until it's listed here.
     State {
       names,
+      invitations: _,
       projects: _,
       requests: _,
       holds: _,
@@ -93,9 +98,14 @@ pub State is saved_state.Stored {
     is_technician = tx.role >= Role.technician.rank()
 
     // Each account is given its name as it's made, so this stops any way of joining uninvited.
+    // A name goes with its account, which the server may remove as it starts.
     tx.guard_rule(
       "only a technician can add someone to the lab, or set a name",
-      is_technician or names.all_changes(before.names, (_, _, _) => false),
+      is_technician
+        or names.all_changes(
+          before.names,
+          (id, _, name) => name is none and tx.members.get(id) is none,
+        ),
     )
 
     kept_own_projects = tx.keeps_rule(
