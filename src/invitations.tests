@@ -21,6 +21,7 @@ pub fn invitees(staff: TestClient) -> List<Text> {
 
 test "an admin who is disabled or demoted can't get back in by an invitation that they sent"
     with scenarios, test_tabs {
+  set_time_limit(2m)
   (removal, undoing) = each(
     ("Disable eve@example.com", "Enable eve@example.com"),
     ("Make eve@example.com technician", "Make eve@example.com admin"),

@@ -1,15 +1,25 @@
 // The tests behind `State.rules` and `State.invariants`, which name them. Each compares the saved
 // data before a change with the data after it.
+import server/members { Members }
 import server/private_rows
 import ./access
 import ./queue
 import ../share/billing { Terms }
 import ../share/reads { Reads }
 import ./request { Ask, Delivery, Placement, Request, Stamp }
+import ./roles { Role }
 import ./run { Change, Results, Run }
 import ./state { State }
 
 // ## Who may change what
+
+// Accounts aren't in State, so this can't tell which have changed, and tests every open invitation.
+pub fn invitations_are_backed(db: State, members: Members) -> Bool {
+  db.invitations.all().to_list().all(((id, owner_id)) => {
+    (some(invitee), some(owner)) = (members.get(id), members.get(owner_id)) else return false
+    not owner.disabled and owner.role >= max(invitee.role, Role.technician.rank())
+  })
+}
 
 pub fn only_own_projects(before: State, after: State, user_id: Str) -> Bool {
   after.projects.all_old_rows(before.projects, row => row.owner == user_id)

@@ -108,6 +108,11 @@ pub State is saved_state.Stored {
         ),
     )
 
+    tx.guard_rule(
+      "an open invitation's owner could still send it",
+      rules.invitations_are_backed(after, tx.members),
+    )
+
     kept_own_projects = tx.keeps_rule(
       "only its researcher can add, edit or remove a project",
       rules.only_own_projects(before, after, tx.user_id),

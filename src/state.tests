@@ -1,5 +1,6 @@
 // These tests break each rule in `State.rules` on purpose. The mutations never do, so nothing else
 // would notice if a rule were weakened or removed.
+import server/members
 import ../share/billing { Terms }
 import ./run { Change, Correction, Results }
 import ./request { Ask, Delivery, Placement, after_run, asking, changed_to, day }
@@ -107,6 +108,40 @@ test "only a technician can add someone to the lab, or set a name" {
   expect broken_rule("tess", db => db.names.put("ann", "Ann")) == ""
   expect broken_rule(each("ann", "bo", ""), db => db.names.put("ann", "Ann"))
     .contains("add someone to the lab")
+}
+
+fn add_member(edit tx: saved_state.Tx, name: Str, role: Role) -> Text {
+  member = members.add_account(edit tx, "{name}@example.com", members.no_password(), database)
+  members.set_role(edit tx, member.id, role.rank(), members.allowed_by_app(), database)
+  copy member.id
+}
+
+test "an open invitation's owner could still send it" {
+  (owner, invitee, is_disabled, is_allowed) = each(
+    (Role.admin, Role.admin, false, true),
+    (Role.technician, Role.researcher, false, true),
+    (Role.admin, Role.researcher, true, false),
+    (Role.technician, Role.admin, false, false),
+    (Role.researcher, Role.researcher, false, false),
+  )
+
+  var db = State {}, tx = saved_state.fake_tx("tess", today, Role.admin.rank())
+  (owner_id, id) = (add_member(edit tx, "eve", owner), add_member(edit tx, "a", invitee))
+  db.invitations.put(id, owner_id)
+  if is_disabled {
+    members.disable(edit tx, owner_id, members.allowed_by_app(), database)
+  }
+
+  saved_state.run_rules(db, db, edit tx)
+  expect tx.broken_rule.map(it => "{it.text()}".contains("could still send it"))
+    == if is_allowed { none } else { some(true) }
+}
+
+test "only a technician can remove the name of someone who has an account" {
+  var before = State {}, tx = saved_state.fake_tx("", today)
+  before.names.put(add_member(edit tx, "ann", :researcher), "Ann")
+  saved_state.run_rules(before, State {}, edit tx)
+  expect tx.broken_rule is some(error) and "{error.text()}".contains("add someone to the lab")
 }
 
 test "only its researcher can add, edit or remove a project" {

@@ -7,10 +7,12 @@ import ../share/billing { Figures }
 import ./account { joined, signed_in }
 import ./bills
 import ./grants { seen_bill }
+import ./invitations { invitees, link_for }
 import ./main { play }
 import ./next_run { Choices, million, place_run, seen_plan }
 import ./people { invited }
 import ./projects { Details, add_project, seen_request }
+import ./reset
 import ./results { drafted, first_figures, lab_with_a_run, record_run, recorded_lab, seen_basis }
 import ./runs
 
@@ -73,6 +75,30 @@ test "a project that's archived just as a correction leaves it short keeps its s
       statuses = tasks.map_index(2, i => racing[i].send().status())
       expect statuses[1] == 200 and drafted(ann, 100) == ["P1 5"]
       expect ann.send(Server.projects.one(bear)).summary.status is :shortfall
+    })
+  })
+}
+
+test "an admin who is removed just as they invite, or as a link is used, leaves no invitation open"
+    with scenarios {
+  is_disabling = each(false, true)
+  play(() => {
+    simulate(only: [], () => {
+      ((eve, eve_id), admin) = (invited("eve", :admin), signed_in("admin"))
+      link = link_for("a", eve, :admin)
+      racing = [
+        anonymous().new_call(Server.reset.set_password(link, "a-password")),
+        eve.new_call(Server.people.invite("b", "b@example.com", :admin)),
+        if is_disabling {
+          admin.new_call(Server.people.set_disabled(eve_id, true))
+        } else {
+          admin.new_call(Server.people.set_role(eve_id, :technician))
+        },
+      ]
+
+      statuses = tasks.map_index(3, i => racing[i].send().status())
+      expect statuses[2] == 200 and statuses.all(it => it < 500) and invitees(admin) == []
+      expect admin.send(Server.people.list()).any(it => it.name == "a") == (statuses[0] == 200)
     })
   })
 }
