@@ -358,7 +358,7 @@ fn report_of(counts: [u16?], undetermined: Int) -> Text {
   text
 }
 
-fn counts_shown(tab: BrowserTab) -> List<Text> {
+pub fn counts_shown(tab: BrowserTab) -> List<Text> {
   ["Reads for P1", "Reads for P2", "Reads for P3", "Unassigned and control reads"].map(
     label => tab.value(label)
   )

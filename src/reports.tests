@@ -1,0 +1,68 @@
+// Reports that are damaged, and what the results form does with them.
+import test_tabs { BrowserTab, css }
+import server/scenarios
+import ./main { play, rows, stats }
+import ./results { counts_shown, lab_with_a_run }
+
+const first_rows = """
+  Lane,SampleID,Index,# Reads,# Perfect Index Reads
+  1,P1,AAC,30000000,29000000
+  1,P2,ACC,20000000,19000000
+  """
+
+const third_count = "1,P3,AGG,50000000,49000000"
+const whole_report = "{first_rows}\n{third_count}\n1,Undetermined,,25000000,24000000\n"
+
+pub fn read_report(tab: BrowserTab, name: Str, text: Str) {
+  tab.add_file(name, "text/csv", text)
+  tab.drop_files(css(".report-drop"), [name])
+}
+
+fn form_with(report: Str) -> BrowserTab {
+  tab = lab_with_a_run().2.open_tab("/runs/1/results")
+  tab.type("Cost of the run (EUR)", "1000")
+  read_report(tab, "first.csv", report)
+  tab
+}
+
+fn check_has_the_whole_report(tab: BrowserTab) {
+  expect counts_shown(tab) == ["30,000,000", "20,000,000", "50,000,000", "25,000,000"]
+  expect rows(tab, "Counts").map(row => Text(row.cut_last('|').1 else ""))
+    == [" €240.00", " €160.00", " €400.00"]
+  expect stats(tab)[3] == "The lab pays €200.00"
+}
+
+fn check_is_refused(report: Str, why: Str) {
+  tab = form_with(whole_report)
+  read_report(tab, "damaged.csv", report)
+  check_has_the_whole_report(tab)
+  expect tab.texts(css("main .alert")) == [why]
+}
+
+test "a whole report is read, with a count in quotes or blank rows at its end"
+    with scenarios, test_tabs {
+  report = each(
+    Text(whole_report),
+    whole_report.replace("25000000", `"25,000,000"`),
+    "{whole_report},,,,\n\n",
+  )
+
+  play(() => check_has_the_whole_report(form_with(report)))
+}
+
+test "a report with a row that doesn't fit its header is refused, and the form stays as it was"
+    with scenarios, test_tabs {
+  (last_rows, why) = each(
+    (
+      "{third_count}\n1,Undetermined,,250",
+      "Row 5 of the report has too few cells: 4, where the header has 5.",
+    ),
+    ("1,P3,AGG,5000", "Row 4 of the report has too few cells: 4, where the header has 5."),
+    (
+      "{third_count}\n1,Undetermined,,25,000,000,24000000",
+      "Row 5 of the report has too many cells: 7, where the header has 5.",
+    ),
+  )
+
+  play(() => check_is_refused("{first_rows}\n{last_rows}", why))
+}
