@@ -34,3 +34,85 @@ test "a report that can't be read in full isn't read at all" {
     expect parse(text, ["P1", "P2"]) fails e and e.message.contains(why)
   }
 }
+
+// ## Reports of any layout, with any rows damaged
+
+type Layout = convert | two_columns | count_first
+type Separator = comma | semicolon | tab
+type Sample = p1 | p2 | undetermined
+type Lost = Int where 1 <= it <= 4
+type Gained = Int where 1 <= it <= 3
+
+type Line =
+  | whole(Sample, u16)
+  | blank(cells: u8)
+  | short(Sample, u16, Lost)
+  | long(Sample, u16, Gained, is_padding: Bool)
+
+fn Layout.cells(self, sample: Str, count: Str) -> List<Text> {
+  match self {
+    :convert => ["1", sample, "AAC", count, "7"]
+    :two_columns => [sample, count]
+    :count_first => [count, sample, "AAC"]
+  }
+}
+
+// A line's cells, and what's wrong with it.
+fn Line.written(self, layout: Layout) -> (List<Text>, Str?) {
+  match self {
+    :whole(sample, count) => (layout.cells(sample.name, "{count}"), none)
+    :blank(cells) => (List<Text>.filled(cells % 8, if cells < 8 { "" } else { " " }), none)
+    :short(sample, count, lost) => {
+      var cells = layout.cells(sample.name, "{count}")
+      cells.truncate(max(1, cells.size - lost))
+      (cells, "too few cells")
+    }
+    :long(sample, count, gained, is_padding) => {
+      extra = List<Text>.filled(gained, if is_padding { "" } else { "000" })
+      (layout.cells(sample.name, "{count}") + extra, "too many cells")
+    }
+  }
+}
+
+fn total_of(lines: [Line], wanted: Sample) -> Int {
+  lines.sum(line => if line is :whole(sample, count) and sample == wanted { Int(count) } else { 0 })
+}
+
+test "a report is read in full, or else its first faulty row is named" (
+  drawn: List<Line>,
+  layout: Layout,
+  separator: Separator,
+  has_line_on_top: Bool,
+  ends_in_crlf: Bool,
+) {
+  // With a whole row last, there's always a count for P1.
+  lines = drawn + [Line.whole(:p1, 5)]
+  written = lines.map(line => line.written(layout))
+  table = [layout.cells("SampleID", "# Reads")] + written.map(it => copy it.0)
+  ending = if ends_in_crlf { "\r\n" } else { "\n" }
+  body = table.map(cells => cells.join([",", ";", "\t"][Int(separator)])).join(ending)
+  text = "{if has_line_on_top { ending } else { "" }}{body}"
+
+  for index, (_, fault) in written {
+    if fault is some(what) {
+      expect parse(text, ["P1", "P2"]) fails e
+        and e.message.starts_with("Row {index + 2} of the report has {what}")
+      return
+    }
+  }
+
+  report = parse(text, ["P1", "P2"])
+  expect report.received.map(count => Int(count else 0))
+    == [total_of(lines, :p1), total_of(lines, :p2)]
+  expect report.unassigned == total_of(lines, :undetermined)
+}
+
+test "wherever a report is cut, no count is read in part" {
+  text = "Lane,SampleID,# Reads,# Perfect\n1,P1,300,290\n1,P2,200,190\n1,Undetermined,250,240\n"
+  for size in 0..=text.size {
+    report = parse(text.first_bytes(size), ["P1", "P2"]) catch _ { continue }
+    expect report.received[0] == 300
+    expect report.received[1] is none or report.received[1] == 200
+    expect report.unassigned == 0 or report.unassigned == 250
+  }
+}
