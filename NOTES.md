@@ -11,6 +11,7 @@
   count is corrected.
 - Everyone in a run pays the same price for a read. The lab pays the rest, so the bills and the
   lab's part add up to the run's cost, to the cent.
+- A report is read only if every row that isn't blank fits its header.
 - A run is never billed twice. A bill's amount or grant changes only by a technician's correction
   that says why, and lists what it changed.
 
@@ -132,6 +133,8 @@
   is. Lanes and libraries are added up, and every other sample counts as unassigned. Reading one
   replaces every count, and blanks that of a project which it leaves out. Several files at once are
   refused.
+- A report that's refused leaves the form as it was. The message names the first faulty row, counting
+  the header as row 1 and any blank rows after it, and says what's wrong.
 - What's entered in the results form is kept on that device until it's saved, canceled or
   discarded. It comes back only for the same placing of the same run, and only if nobody has saved
   that run's figures since.

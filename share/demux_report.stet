@@ -43,22 +43,39 @@ fn added(total: Reads, count: Reads) -> Reads {
 data Row { sample: Text, count: Reads }
 
 fn rows_of(text: Str) -> List<Row> {
-  table = csv.rows(text, csv.guess_separator(text)) catch _ {
-    fail Unreadable { message: "That isn't a CSV file." }
-  }
-
-  header = table.first() else []
+  table = numbered_rows(text) catch _ { fail Unreadable { message: "That isn't a CSV file." } }
+  (header_number, header) = table.first() else (1, [])
   (some(sample_at), some(count_at)) = (
     find_column(header, ["sampleid", "sample_id", "sample"]),
     find_column(header, ["# reads", "reads"]),
   ) else fail Unreadable { message: "The report needs columns called SampleID and # Reads." }
 
-  table[1..].filter(cells => not cells.all(cell => cell.is_blank())).map(cells => {
-    sample = (cells.get(sample_at) else "").trim()
-    count = reads.parse(cells.get(count_at) else "")
-      else fail Unreadable { message: "The report's count for {sample} isn't a number of reads." }
-    Row { sample, count }
-  })
+  table[1..]
+    .filter(((_, cells)) => not cells.all(cell => cell.is_blank()))
+    .map(((number, cells)) => {
+      if fault_in(cells, header) is some(fault) {
+        fail Unreadable { message: "Row {number - header_number + 1} of the report has {fault}." }
+      }
+
+      sample = cells[sample_at].trim()
+      count = reads.parse(cells[count_at])
+        else fail Unreadable { message: "The report's count for {sample} isn't a number of reads." }
+      Row { sample, count }
+    })
+}
+
+// Each row has the number that a spreadsheet would show, which counts empty lines too.
+fn numbered_rows(text: Str) -> List<(Int, List<Text>)> {
+  var reader = csv.reader(text, csv.guess_separator(text)), rows = List<(Int, List<Text>)>()
+  while reader.next() { rows.push((reader.row_number, reader.row)) }
+  rows
+}
+
+// A row that's cut short, or has commas in its count, would give just the count's first digits.
+fn fault_in(cells: [Text], header: [Text]) -> Text? {
+  if cells.size == header.size { return none }
+  amount = if cells.size < header.size { "few" } else { "many" }
+  "too {amount} cells: {cells.size}, where the header has {header.size}"
 }
 
 fn find_column(header: [Text], names: [Str]) -> Int? {

@@ -27,7 +27,8 @@ test "a report that can't be read in full isn't read at all" {
     ("Lane,Yield\n1,5", "needs columns"),
     ("Sample,Reads\n\"P1,5", "isn't a CSV"),
     ("Sample,Reads\nP1,5\nP2,1.500", "count for P2"),
-    ("Sample,Reads\nP1,5\nP2", "count for P2"),
+    ("Sample,Reads\nP1,5\nP2", "Row 3 of the report has too few cells"),
+    ("Sample,Reads\nP1,5\nP2,", "count for P2"),
     ("Sample,Reads\nP9,5", "No sample"),
     ("Sample,Reads\nP1,1000B\nP1,1", "too many"),
   ] {
