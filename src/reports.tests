@@ -66,3 +66,9 @@ test "a report with a row that doesn't fit its header is refused, and the form s
 
   play(() => check_is_refused("{first_rows}\n{last_rows}", why))
 }
+
+test "a report with a row that has no sample is refused, and the form stays as it was"
+    with scenarios, test_tabs {
+  sum = each(",,,125000000,121000000", ", ,,125000000,121000000")
+  play(() => check_is_refused("{whole_report}{sum}", "Row 6 of the report has no sample."))
+}
