@@ -41,6 +41,14 @@ test "a report that can't be read in full isn't read at all" {
 type Layout = convert | two_columns | count_first
 type Separator = comma | semicolon | tab
 type Sample = p1 | p2 | undetermined
+
+table Spaces | text: Str {
+  empty      | ""
+  one        | " "
+  no_break   | "\u{a0}"
+  several    | " \u{2003} "
+}
+
 type Lost = Int where 1 <= it <= 4
 type Gained = Int where 1 <= it <= 3
 
@@ -49,6 +57,7 @@ type Line =
   | blank(cells: u8)
   | short(Sample, u16, Lost)
   | long(Sample, u16, Gained, is_padding: Bool)
+  | nameless(Spaces, u16)
 
 fn Layout.cells(self, sample: Str, count: Str) -> List<Text> {
   match self {
@@ -72,6 +81,7 @@ fn Line.written(self, layout: Layout) -> (List<Text>, Str?) {
       extra = List<Text>.filled(gained, if is_padding { "" } else { "000" })
       (layout.cells(sample.name, "{count}") + extra, "too many cells")
     }
+    :nameless(spaces, count) => (layout.cells(spaces.text, "{count}"), "no sample")
   }
 }
 
