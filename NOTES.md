@@ -11,7 +11,7 @@
   count is corrected.
 - Everyone in a run pays the same price for a read. The lab pays the rest, so the bills and the
   lab's part add up to the run's cost, to the cent.
-- A report is read only if every row that isn't blank fits its header.
+- A report is read only if every row that isn't blank fits its header and names a sample.
 - A run is never billed twice. A bill's amount or grant changes only by a technician's correction
   that says why, and lists what it changed.
 

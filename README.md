@@ -76,6 +76,8 @@ Four things aren't proved, but the server refuses to save anything that breaks t
 ## What's only tested
 Everything else, including every screen, the preview of the bills, reading reports, the downloads and accounts. src/model.tests plays random work on the server and on a slow model, which drafts one read at a time, and compares the queue, the draft, each run's plans and top-ups, the bills, their grants, what's archived and the number of corrections after each step. src/access.tests tries each route as another user, and plays scenes that differ only in a secret. src/upgrade.tests opens four data folders that earlier releases wrote, src/large_lab.tests pages through the tables of a lab with 120 projects, and src/reload.tests reloads the results form. src/together.tests has races, lost replies, strangers and a power cut, though each race is tried in only about a dozen orders. The reports in the tests are written by hand in BCL Convert's layout, and none came from a sequencer.
 
+A report is refused if a row doesn't fit its header or has no sample. Other damage isn't detected: a cut at the end of a row or in its last cell, a repeated row, and a sum that has a name. So compare the yield with the sequencer's before you record it.
+
 ## Stet's page parts
 The page uses the look, data_table, uploads, icons, dialog, drafts, toasts and tooltips. It leaves out three that might seem to fit:
 - sortable, since nobody may reorder the queue.

@@ -53,7 +53,7 @@ fn rows_of(text: Str) -> List<Row> {
   table[1..]
     .filter(((_, cells)) => not cells.all(cell => cell.is_blank()))
     .map(((number, cells)) => {
-      if fault_in(cells, header) is some(fault) {
+      if fault_in(cells, header, sample_at) is some(fault) {
         fail Unreadable { message: "Row {number - header_number + 1} of the report has {fault}." }
       }
 
@@ -71,11 +71,16 @@ fn numbered_rows(text: Str) -> List<(Int, List<Text>)> {
   rows
 }
 
-// A row that's cut short, or has commas in its count, would give just the count's first digits.
-fn fault_in(cells: [Text], header: [Text]) -> Text? {
-  if cells.size == header.size { return none }
-  amount = if cells.size < header.size { "few" } else { "many" }
-  "too {amount} cells: {cells.size}, where the header has {header.size}"
+fn fault_in(cells: [Text], header: [Text], sample_at: Int) -> Text? {
+  // A row that's cut short, or has commas in its count, would give just the count's first digits.
+  if cells.size != header.size {
+    amount = if cells.size < header.size { "few" } else { "many" }
+    return "too {amount} cells: {cells.size}, where the header has {header.size}"
+  }
+
+  // A spreadsheet's sum has none, and would count every read twice.
+  if cells[sample_at].is_blank() { return "no sample" }
+  none
 }
 
 fn find_column(header: [Text], names: [Str]) -> Int? {
