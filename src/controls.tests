@@ -1,12 +1,13 @@
 // Entering the unassigned and control reads of a run that was placed with room for controls.
 import test_tabs { BrowserTab, css }
 import server/scenarios { TestClient }
+import ../share/billing { Figures }
 import ./account { joined, signed_in }
 import ./main { play, stats }
 import ./next_run { Choice, Choices, million, place_run }
 import ./projects { add_project }
 import ./reports { read_report }
-import ./results { amounts }
+import ./results { amounts, record_run, seen_basis }
 
 const unassigned = "Unassigned and control reads"
 const asking = "Enter the unassigned and control reads, such as 12,483,221 or 0."
@@ -70,5 +71,50 @@ test "a blank is still 0 in a run with no room for controls" with scenarios, tes
     admin = run_placed(controls)
     form_without_controls(admin).click("Record and bill")
     expect amounts(admin) == ["P1 1000.00"]
+  })
+}
+
+// A count that's none is a blank field, or a sample that the report doesn't have.
+type Step = type_count(u8?) | type_unassigned(u8?) | read(count: u8, phix: u8?) | reload
+
+fn text_of(count: u8?) -> Text { count.map(it => "{it}") else "" }
+
+test "whatever is typed, cleared or read, a run is saved with just the counts that were given" (
+  steps: [Step; 3],
+  controls: u8?,
+  is_correction: Bool,
+) with scenarios, test_tabs {
+  set_time_limit(5m)
+  play(() => {
+    admin = run_placed(if controls is some(room) { :reads(room) } else { :off })
+    if is_correction { record_run(admin, 1, 500, [1]) }
+    before = seen_basis(admin, 1).value.saved
+    tab = form_without_controls(admin)
+    var count: Int? = 90 * million, others: Int? = if is_correction { 0 } else { none }
+    for index, step in steps {
+      match step {
+        :type_count(typed) => {
+          tab.type("Reads for P1", text_of(typed))
+          count = typed.map(it => Int(it))
+        }
+        :type_unassigned(typed) => {
+          tab.type(unassigned, text_of(typed))
+          others = typed.map(it => Int(it))
+        }
+        :read(reported, phix) => {
+          last_row = if phix is some(reads) { "PhiX,{reads}" } else { "" }
+          read_report(tab, "{index}.csv", "Sample,Reads\nP1,{reported}\n{last_row}")
+          (count, others) = (Int(reported), phix.map(it => Int(it)))
+        }
+        :reload => tab.reload()
+      }
+    }
+
+    is_complete = count is not none and (others is not none or (controls else 0) == 0)
+    expect stats(tab).is_empty() != is_complete
+    if is_correction { tab.type("What was wrong?", "A typo") }
+    tab.click(if is_correction { "Save the correction" } else { "Record and bill" })
+    given = Figures { cost: 1_000, received: [count else 0], unassigned: others else 0 }
+    expect seen_basis(admin, 1).value.saved == if is_complete { some(given) } else { before }
   })
 }
