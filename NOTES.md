@@ -90,6 +90,10 @@
   dearer. The technician is warned of that, and can have the lab pay for the reads that never came.
 - Each bill is rounded down to the cent. Amounts are in euros.
 - Reads that belong to no project, such as controls, count toward the yield. The lab pays for them.
+- If a run was placed with room for at least one control read, "Unassigned and control reads" is like
+  a project's count. While it's blank there's no preview, and the run can't be recorded or corrected.
+  A typed 0 is accepted. A report with no unassigned sample blanks it, and says to type it. For other
+  runs a blank means 0.
 - A run can be taken back until its results are recorded. After that it can only be corrected.
 - Any figure of a run can be corrected at any time. Every bill in that run is worked out again, so
   one project's count changes the others' bills.

@@ -24,7 +24,13 @@ pub data SheetLine { index: Size, project: Label, planned: Int, top_up: Int }
 
 pub SheetLine is fields.Fields
 
-pub data Sheet { basis: Basis, times_saved: Int, capacity: Reads, lines: List<SheetLine> }
+pub data Sheet {
+  basis: Basis,
+  times_saved: Int,
+  capacity: Reads,
+  has_controls: Bool,
+  lines: List<SheetLine>,
+}
 
 export query sheet(user: User, db: State, number: Int) -> Sheet {
   access.check_may_record(user)
@@ -41,7 +47,13 @@ export query sheet(user: User, db: State, number: Int) -> Sheet {
   }
 
   times_saved = run.results.map(results => results.times_saved()) else 0
-  Sheet { basis: basis_of(db, number, run), times_saved, capacity: run.capacity, lines }
+  Sheet {
+    basis: basis_of(db, number, run),
+    times_saved,
+    capacity: run.capacity,
+    has_controls: (run.settings.controls else 0) > 0,
+    lines,
+  }
 }
 
 fn basis_of(db: State, number: Int, run: Run) -> Basis {

@@ -4,6 +4,7 @@ import uploads
 import ../../share/demux_report
 import ../../share/demux_report { Report }
 import ../../src/results { Sheet }
+import ./typed_results { leaves_out_controls }
 
 const max_bytes = 5_000_000
 
@@ -59,6 +60,10 @@ fn notes_on(report: Report, sheet: Sheet) -> List<Text> {
   var notes: List<Text> = ["The counts are filled in."]
   if not report.other_samples.is_empty() {
     notes.push("Counted as unassigned: {report.other_samples.join(", ")}.")
+  }
+
+  if leaves_out_controls(report, sheet) {
+    notes.push("The report has no unassigned sample, so type the unassigned and control reads.")
   }
 
   for line in sheet.lines {

@@ -87,7 +87,7 @@ view ResultsForm(sheet: Sheet, on.restart) {
         label="Unassigned and control reads"
         name="unassigned"
         value={edit @draft.unassigned}
-        placeholder="0"
+        placeholder={if not sheet.has_controls { "0" }}
         autocomplete="off"
       />
     </div>

@@ -33,10 +33,16 @@ pub fn Typed.new(sheet: Sheet) -> Typed {
   }
 }
 
+// Whether the run was placed with room for controls, and no sample in the report could be those.
+pub fn leaves_out_controls(report: Report, sheet: Sheet) -> Bool {
+  sheet.has_controls and report.other_samples.is_empty()
+}
+
 // A project that the report leaves out gets a blank. Its old count could be from another report, or
 // be among this one's unassigned reads.
 pub fn fill_from(edit draft: Draft<Typed>, report: Report, sheet: Sheet) {
-  draft.unassigned.set(report.unassigned.with_commas())
+  unassigned = if leaves_out_controls(report, sheet) { "" } else { report.unassigned.with_commas() }
+  draft.unassigned.set(unassigned)
   for line in sheet.lines {
     draft.received[line.index].set(report.received[line.index]?.with_commas() else "")
   }
@@ -48,8 +54,7 @@ pub fn Typed.figures(self, sheet: Sheet) -> Figures {
   cost = money.parse_cost(@cost)
     else fail calls.invalid("Enter the cost, such as 1850 or 1,850.50.", field: "cost")
   received = sheet.lines.map(line => count_for(line, @received[line.index]))
-  unassigned = reads.parse(if @unassigned.is_blank() { "0" } else { @unassigned })
-    else fail calls.invalid("Enter a count, such as 12,483,221 or 0.", field: "unassigned")
+  unassigned = unassigned_in(sheet, @unassigned)
   Figures { cost, received, unassigned, lab_pays_missing: @lab_pays_missing }
 }
 
@@ -59,6 +64,20 @@ fn count_for(line: SheetLine, text: Str) -> Reads {
     "Enter a count for {line.project.code}, such as 12,483,221 or 0.",
     field: "received[{line.index}]",
   )
+}
+
+// A blank is 0 only if the run has no controls, since the projects would otherwise pay for them.
+fn unassigned_in(sheet: Sheet, text: Str) -> Reads {
+  if text.is_blank() {
+    if not sheet.has_controls { return 0 }
+    fail calls.invalid(
+      "Enter the unassigned and control reads, such as 12,483,221 or 0.",
+      field: "unassigned",
+    )
+  }
+
+  reads.parse(text)
+    else fail calls.invalid("Enter a count, such as 12,483,221 or 0.", field: "unassigned")
 }
 
 pub fn Typed.why(self) -> Reason {
