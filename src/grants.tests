@@ -1,9 +1,11 @@
 import test_tabs { css }
-import server/scenarios { TestClient }
+import server/scenarios { TestClient, wait }
+import ./account { joined, signed_in }
 import ./bills { grants_of, lab_with_two_grants }
-import ./main { play, rows }
-import ./results { amounts }
-import ./projects
+import ./main { play, rows, stats }
+import ./next_run { million, place_run }
+import ./results { amounts, record_run }
+import ./projects { Details }
 
 // What the viewer's screen has for a bill.
 pub fn seen_bill(viewer: TestClient, project: Int, run: Int) -> Seen<MadeOut> {
@@ -66,5 +68,57 @@ test "a technician moves a bill, and just those who may see it are shown the mov
       expect not other.received_text().contains("ERC-1")
         and not other.received_text().contains("DFG")
     }
+  })
+}
+
+const pasted_grants = ["DFG 4471", "DFG 4471 ", " DFG  4471", "dfg 4471", " "]
+
+// A project with each of those grants has a bill of €300 from run 1.
+pub fn check_pasted_grants(admin: TestClient) {
+  grants: List<Text> = ["DFG 4471", "DFG 4471", "DFG 4471", "dfg 4471", ""]
+  tab = admin.open_tab("/bills")
+  tab.click("Filter by Grant")
+  expect tab.texts(css("label:has(input[type=checkbox])")).sorted() == ["DFG 4471 3", "dfg 4471 1"]
+  tab.click("DFG 4471")
+  expect rows(tab, "Bills").size == 3 and stats(tab)[2] == "Total €900.00"
+  tab.press("escape")
+  tab.click("Download")
+  expect tab.downloads()[0].text().lines()[1..].map(line => Text(line))
+    == List.filled_by(3, i => "1,2027-03-01,P{i + 1},Bones,ann,DFG 4471,10000000,10000000,300.00")
+
+  tab.click("Move P1's bill for run 1")
+  tab.type("New grant (blank for none)", "DFG 4471 ")
+  tab.type("Why?", "It was split")
+  tab.click("Move it")
+  expect tab.is_visible("It's already on that grant.")
+  expect admin.send(Server.bills.list()).map(it => (copy it.grant, it.moves.size))
+    == grants.map(grant => (copy grant, 0))
+  expect admin.send(Server.projects.list()).reversed().map(it => copy it.grant) == grants
+}
+
+fn lab_with_pasted_grants() -> TestClient {
+  (ann, admin) = (joined("ann"), signed_in("admin"))
+  for grant in pasted_grants {
+    _ = ann.send(Server.projects.add(10 * million, Details { name: "Bones", grant }))
+  }
+
+  record_run(admin, place_run(admin, 50 * million), 1_500, List.filled(5, 10 * million))
+  admin
+}
+
+test "grants that differ only in white space are one grant, with one total"
+    with scenarios, test_tabs {
+  set_time_limit(2m)
+  play(() => check_pasted_grants(lab_with_pasted_grants()))
+}
+
+test "a search for a pasted grant finds its bills" with scenarios, test_tabs {
+  play(() => {
+    tab = lab_with_pasted_grants().open_tab("/bills")
+    tab.type("Search", " DFG\u{a0}\t4471\u{a0}")
+    wait(1s)
+
+    // A search ignores capitals.
+    expect stats(tab)[2] == "Total €1,200.00"
   })
 }

@@ -3,6 +3,7 @@ import test_tabs
 import server/scenarios
 import ./account { signed_in }
 import ./bills { grants_of, set_grant }
+import ./grants { check_pasted_grants }
 import ./invitations { invitees, link_for }
 import ./late_corrections { check_correcting_and_back }
 import ./main { play_on, rows, settings_on }
@@ -117,11 +118,19 @@ test "old data opens with the same amounts, and its invitations work" with scena
   })
 }
 
+test "old grants that differ only in white space are one grant, and no move is listed"
+    with scenarios, test_tabs {
+  set_time_limit(2m)
+  play_on_old_data(before_owners, () => check_pasted_grants(signed_in("admin")))
+}
+
 test "an old bill keeps its move" with scenarios {
   play_on_old_data(after_eve_left, () => {
     bill = signed_in("ann").send(Server.bills.list())[0]
     expect bill.amount == 300
       and bill.moves.map(it => "{it.by}: {it.reason}") == ["Admin: It had ended"]
+    expect [copy bill.moves[0].from, copy bill.moves[0].to, copy bill.grant]
+      == ["ERC 1", "DFG 4471", "DFG 4471"]
   })
 }
 
