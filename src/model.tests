@@ -13,7 +13,7 @@ import ./holds { seen_hold }
 import ./main { play }
 import ./next_run { Choice, Choices, place_run }
 import ./pool { Settings }
-import ./projects { Details, add_project, resize_to }
+import ./projects { Details, resize_to }
 import ./queue { Entry, draft }
 import ./request { turn_on }
 import ./results { seen_basis }
@@ -78,7 +78,23 @@ fn any_deal(edit dice: random.Rng) -> Deal {
   }
 }
 
-fn any_grant(edit dice: random.Rng) -> Str { ["", "ERC-1", "DFG-2"][dice.below(3)] }
+// A grant, and one way of typing it.
+data Spelling { grant: Text, typed: Text }
+
+fn any_grant(edit dice: random.Rng) -> Spelling {
+  grant = ["", "ERC-1", "DFG 2 b", "dfg 2 b"][dice.below(4)]
+  var typed = any_space(edit dice, at_least: 0)
+  for c in grant.bytes {
+    typed.add(if c == ' ' { any_space(edit dice, at_least: 1) } else { "{Char(c)}" })
+  }
+
+  Spelling { grant, typed: typed + any_space(edit dice, at_least: 0) }
+}
+
+fn any_space(edit dice: random.Rng, at_least: Int) -> Text {
+  spaces = [" ", "\t", "\n", "\u{a0}", "\u{202f}", "\u{3000}"]
+  List.filled_by(at_least + dice.below(2), _ => Text(spaces[dice.below(spaces.size)])).join("")
+}
 
 fn Deal.with_counts(self, received: List<Reads>) -> Figures {
   Figures {
@@ -225,9 +241,9 @@ fn Lab.cents_for(self, run: Int, billed: Int) -> Int {
   if billed == 0 { 0 } else { deal.cents * billed / priced }
 }
 
-fn Lab.add(edit self, total: Int, step: Int) {
-  _ = add_project(@ann, "Bones", total)
-  @accounts.push(Account { history: [:asked(total, step)] })
+fn Lab.add(edit self, total: Int, step: Int, spelling: Spelling) {
+  _ = @ann.send(Server.projects.add(total, Details { name: "Bones", grant: spelling.typed }))
+  @accounts.push(Account { history: [:asked(total, step)], grant: spelling.grant })
 }
 
 fn Lab.resize(edit self, index: Int, total: Int, step: Int) {
@@ -322,21 +338,26 @@ fn Lab.correct_deal(edit self, run: Int, deal: Deal) {
   @corrected.push(run)
 }
 
-fn Lab.set_grant(edit self, index: Int, grant: Str) {
+fn Lab.set_grant(edit self, index: Int, spelling: Spelling) {
   was = Details { name: "Bones", grant: @accounts[index].grant }
-  _ = @ann.send(Server.projects.describe(index + 1, Edit.of(was, Details { ..was, grant })))
-  @accounts[index].grant = grant
+  change = Edit.of(was, Details { ..was, grant: spelling.typed })
+  expect @ann.send(Server.projects.describe(index + 1, change)).grant == spelling.grant
+  @accounts[index].grant = spelling.grant
 }
 
 // Moves one of the project's bills, if it has any.
-fn Lab.move_bill(edit self, index: Int, which: Int, grant: Str) {
+fn Lab.move_bill(edit self, index: Int, which: Int, spelling: Spelling) {
   billed_runs = replay(@accounts[index]).billed.keys()
   if billed_runs.is_empty() { return }
   at = which % billed_runs.size
-  if @accounts[index].billed_to[at] == grant { return }
   seen = seen_bill(@admin, index + 1, billed_runs[at])
-  @admin.send(Server.grants.move_bill(seen, grant, "It had ended"))
-  @accounts[index].billed_to[at] = grant
+  moving = Server.grants.move_bill(seen, spelling.typed, "It had ended")
+  if @accounts[index].billed_to[at] == spelling.grant {
+    expect @admin.send(moving) fails e and e.message.contains("already on that grant")
+  } else {
+    @admin.send(moving)
+    @accounts[index].billed_to[at] = spelling.grant
+  }
 }
 
 fn Lab.hold_or_release(edit self, index: Int) {
@@ -389,6 +410,7 @@ fn Lab.compare(self) {
   expect listed.map(it => archived.has(it)) == @accounts.map(it => it.is_archived)
   for index, project in listed {
     standing = replay(@accounts[index])
+    expect project.grant == @accounts[index].grant
     expect project.progress.delivered == standing.delivered
     expect project.progress.outstanding == standing.tickets.size
 
@@ -423,7 +445,7 @@ test "the queue, what's outstanding and the bills agree with a model" (seed: u16
       // The model has no clock, so the order mustn't depend on what the server's does.
       move_clock([0s, 0s, -20s, -2h, 3h][dice.below(5)])
       if step < 4 {
-        lab.add(1 + dice.below(12), step)
+        lab.add(1 + dice.below(12), step, any_grant(edit dice))
         continue
       }
 
