@@ -12,6 +12,8 @@
 - Everyone in a run pays the same price for a read. The lab pays the rest, so the bills and the
   lab's part add up to the run's cost, to the cent.
 - A report is read only if every row that isn't blank fits its header and names a sample.
+- Grants that differ only in white space at their ends, or in how much or what kind is between their
+  words, are one grant, with one total.
 - A run is never billed twice. A bill's amount or grant changes only by a technician's correction
   that says why, and lists what it changed.
 
@@ -130,6 +132,10 @@
 - Disabling a researcher doesn't take their projects out of the queue. Put those on hold.
 - A bill shows its project's name as it is today. It keeps the grant, or the blank, that the project
   had when the run was first recorded. A bill from an earlier release keeps the one that it showed.
+- White space at either end of a grant doesn't count, even toward its 60 characters, and any stretch
+  of it inside counts as one space. That includes tabs and non-breaking spaces. A grant of only white
+  space is none, and capitals matter. Grants from an earlier release are read that way too, with no
+  move listed for it. A move that such a release saved stays listed, even if it only removed a space.
 - A technician can move one bill at a time to another grant, or to none, with a reason. Its amount
   and its project's grant stay. Who moved it, when, why, from and to are shown to just those who may
   see that bill.

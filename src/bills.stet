@@ -47,7 +47,7 @@ spec fn is_right(db: State, bill: Bill) -> Bool {
 // Whether a bill shows the grant that's saved with it.
 spec fn has_its_grant(db: State, user: User, bill: Bill) -> Bool {
   stored = db.grants.row((bill.project, bill.run)) else return false
-  access.open(user, stored)?.grant == bill.grant
+  access.open(user, stored)?.grant.name == bill.grant
 }
 
 // The newest run comes first.
@@ -143,7 +143,7 @@ fn bill_for(db: State, user: User, part: Part) -> Bill? {
     project: project.number,
     code: code(project.number),
     name: project.description.name,
-    grant: made_out.grant,
+    grant: made_out.grant.name,
     researcher: account.name_of(db, project.owner_id),
     planned: part.receipt.planned,
     top_up: part.top_up,
@@ -155,8 +155,8 @@ fn bill_for(db: State, user: User, part: Part) -> Bill? {
       at: it.at,
       by: account.name_of(db, it.by),
       reason: it.reason,
-      from: it.from,
-      to: it.to,
+      from: it.from.name,
+      to: it.to.name,
     }),
   }
 }

@@ -3,12 +3,12 @@ import test_tabs { css }
 import server/scenarios { TestClient, wait }
 import ../share/billing { Figures }
 import ./account { joined }
+import ./grant { TypedGrant }
 import ./late_corrections { record_second_run, second_run_placed }
 import ./main { play, rows, stats }
 import ./next_run { million, place_run }
 import ./projects { Details }
 import ./results { record_run, recorded_lab, seen_basis }
-import ./state { Grant }
 
 // A day after run 1, run 2 gives Wolf 10M where 8M were outstanding, and Mammoth 15M of its 21M.
 // That's 25M reads for €500.
@@ -79,7 +79,7 @@ test "a downloaded bill leaves out free reads, and has the name of today but not
   })
 }
 
-pub fn set_grant(ann: TestClient, grant: Grant) {
+pub fn set_grant(ann: TestClient, grant: TypedGrant) {
   details = ann.send(Server.projects.one(1)).details
   _ = ann.send(Server.projects.describe(1, Edit.of(details, Details { ..details, grant })))
 }

@@ -4,8 +4,9 @@ import server/backend { Staff, Tx, User }
 import server/private_rows { Private }
 import server/rules { no_caller }
 import ./access
+import ./grant { Grant, TypedGrant }
 import ./run { Reason }
-import ./state { BillGrant, database, Grant, Move, State }
+import ./state { BillGrant, database, Move, State }
 
 // Makes out each of these bills, by project and run, to its project's grant of today. One that has
 // been made out already stays as it is.
@@ -53,7 +54,7 @@ export mutation move_bill(
   edit db: State,
   edit tx: Tx,
   seen: Seen<MadeOut>,
-  grant: Grant,
+  grant: TypedGrant,
   reason: Reason,
 ) {
   spec bill = (seen.value.project, seen.value.run)
@@ -63,7 +64,7 @@ export mutation move_bill(
   claim if succeeds {
     db.grants.row(bill) is some(row)
       and access.open(User.of_staff(staff), row) is some(saved)
-      and saved.grant == grant
+      and saved.grant == Grant(grant)
       and saved.moves.last()?.reason == reason
   }
 
@@ -71,13 +72,14 @@ export mutation move_bill(
   stored = db.grants.get((project, run)) else fail calls.not_found("There's no such bill.")
   was = access.open(User.of_staff(staff), stored) else panic("a technician sees every bill")
   seen.check_unchanged(
-    MadeOut { project, run, grant: was.grant },
+    MadeOut { project, run, grant: was.grant.name },
     "Someone else has just moved this bill.",
   )
-  if grant == was.grant {
+  to = Grant(grant)
+  if to == was.grant {
     fail calls.invalid("It's already on that grant.", field: "grant")
   }
 
-  moves = was.moves + [Move { at: tx.now, by: tx.user_id, reason, from: was.grant, to: grant }]
-  db.grants.put((project, run), Private(stored.owner, BillGrant { grant, moves }))
+  moves = was.moves + [Move { at: tx.now, by: tx.user_id, reason, from: was.grant, to }]
+  db.grants.put((project, run), Private(stored.owner, BillGrant { grant: to, moves }))
 }

@@ -5,7 +5,7 @@ import ./bills { grants_of, lab_with_two_grants }
 import ./main { play, rows, stats }
 import ./next_run { million, place_run }
 import ./results { amounts, record_run }
-import ./projects { Details }
+import ./projects { Details, add_project }
 
 // What the viewer's screen has for a bill.
 pub fn seen_bill(viewer: TestClient, project: Int, run: Int) -> Seen<MadeOut> {
@@ -120,5 +120,22 @@ test "a search for a pasted grant finds its bills" with scenarios, test_tabs {
 
     // A search ignores capitals.
     expect stats(tab)[2] == "Total €1,200.00"
+  })
+}
+
+test "the white space that doesn't count is no part of a grant's 60 characters"
+    with scenarios, test_tabs {
+  play(() => {
+    (ann, longest) = (joined("ann"), "DFG {"4".repeat(56)}")
+    tab = ann.open_tab("/projects/{add_project(ann, "Cave bear", 50)}")
+    tab.click("Edit details")
+    tab.type("Grant to bill (optional)", "{longest}1")
+    tab.click("Save")
+    expect tab.is_visible("Keep the grant to 60 characters.")
+    tab.type("Grant to bill (optional)", " {longest.replace(" ", "\u{a0} ")} ")
+    tab.click("Save")
+    expect ann.send(Server.projects.one(1)).details.grant == longest
+    tab.click("Edit details")
+    expect tab.value("Grant to bill (optional)") == longest
   })
 }

@@ -8,19 +8,22 @@ import ../share/reads
 import ../share/reads { SomeReads }
 import ./access
 import ./account
+import ./grant { Grant, TypedGrant }
 import ./progress { Progress, Status }
 import ./queue
 import ./request { Request, Stamp }
-import ./state { Description, Grant, Note, ProjectName, State }
+import ./state { Description, Note, ProjectName, State }
 
 // The part of a project that its researcher types.
-pub data Details { name: ProjectName, grant: Grant = "", note: Note = "" }
+pub data Details { name: ProjectName, grant: TypedGrant = "", note: Note = "" }
 
 fn Details.new(saved: Description) -> Details {
-  Details { name: saved.name, grant: saved.grant, note: saved.note }
+  Details { name: saved.name, grant: saved.grant.name, note: saved.note }
 }
 
-fn Details.to_save(self) -> Description { Description { name: @name, grant: @grant, note: @note } }
+fn Details.to_save(self) -> Description {
+  Description { name: @name, grant: Grant(@grant), note: @note }
+}
 
 pub data Summary {
   key number: Int,
@@ -41,7 +44,7 @@ fn summarize(db: State, project: access.Project) -> Summary {
     number: project.number,
     code: code(project.number),
     name: project.description.name,
-    grant: project.description.grant,
+    grant: project.description.grant.name,
     researcher: account.name_of(db, project.owner_id),
     status: progress.status(
       is_on_machine: request.placement is not none,
@@ -139,9 +142,9 @@ export mutation describe(
   change: Edit<Details>,
 ) -> Details {
   project = access.own_project(db, user, number)
-  details = change.over(Details(project.description))
-  db.projects.put(number, Private(user.id, details.to_save()))
-  details
+  description = change.over(Details(project.description)).to_save()
+  db.projects.put(number, Private(user.id, description))
+  Details(description)
 }
 
 export mutation resize(

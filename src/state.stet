@@ -8,6 +8,7 @@ import ../share/billing
 import ../share/billing { Split, Tally }
 import ../share/money { Money }
 import ../share/reads { SomeReads }
+import ./grant { Grant }
 import ./pool { Settings }
 import ./queue
 import ./request { Receipt, Request, Stamp }
@@ -22,11 +23,10 @@ pub type UserName = Text
 pub type ProjectName = Text
   where not it.is_blank() and it.char_count() <= 80, "Enter a name of up to 80 characters."
 
-pub type Grant = Text where it.char_count() <= 60, "Keep the grant to 60 characters."
 pub type Note = Text where it.char_count() <= 1_000, "Keep the notes to 1,000 characters."
 
 // What a researcher writes about a project. It's unpublished work, so it's saved as a private row.
-pub data Description { name: ProjectName, grant: Grant = "", note: Note = "" }
+pub data Description { name: ProjectName, grant: Grant = Grant(""), note: Note = "" }
 
 // Why a technician is keeping a project out of the drafts. It's private to the project's
 // researcher.

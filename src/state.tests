@@ -60,8 +60,8 @@ fn force_results(edit db: State, requested: Int = 50, planned: Int = 50) {
   _ = db.runs.update(1, run => { run.results = results })
 }
 
-fn force_grant(edit db: State, project: Int, grant: Grant, owner_id: Str = "ann") {
-  db.grants.put((project, 1), Private(owner_id, BillGrant { grant }))
+fn force_grant(edit db: State, project: Int, grant: Str, owner_id: Str = "ann") {
+  db.grants.put((project, 1), Private(owner_id, BillGrant { grant: Grant(grant) }))
 }
 
 fn recorded() -> State {
@@ -537,12 +537,12 @@ test "a bill keeps its grant" {
 }
 
 fn force_moves(edit db: State, moves: [Move], owner_id: Str = "ann") {
-  db.grants.put((1, 1), Private(owner_id, BillGrant { grant: "ERC-1", moves }))
+  db.grants.put((1, 1), Private(owner_id, BillGrant { grant: Grant("ERC-1"), moves }))
 }
 
 test "only a technician moves a bill, and the move says who, when, from where and to where" {
   rule = "keeps its grant"
-  right = Move { at: today, by: "tess", reason: "It had none", from: "", to: "ERC-1" }
+  right = Move { at: today, by: "tess", reason: "It had none", from: Grant(""), to: Grant("ERC-1") }
   expect broken_from(recorded(), "tess", db => force_moves(edit db, [right])) == ""
   expect broken_from(recorded(), "tess", db => force_moves(edit db, [right], "bo")).contains(rule)
   expect broken_from(recorded(), "ann", db => force_moves(edit db, [Move { ..right, by: "ann" }]))
@@ -550,8 +550,8 @@ test "only a technician moves a bill, and the move says who, when, from where an
   for wrong in [
     Move { ..right, by: "bo" },
     Move { ..right, at: day(3) },
-    Move { ..right, from: "DFG-2" },
-    Move { ..right, to: "DFG-2" },
+    Move { ..right, from: Grant("DFG-2") },
+    Move { ..right, to: Grant("DFG-2") },
   ] {
     expect broken_from(recorded(), "tess", db => force_moves(edit db, [wrong])).contains(rule)
   }
@@ -559,8 +559,9 @@ test "only a technician moves a bill, and the move says who, when, from where an
   // Nor can a move take the place of an earlier one.
   var moved = recorded()
   force_moves(edit moved, [right])
-  expect broken_from(moved, "tess", db => force_moves(edit db, [Move { ..right, from: "ERC-1" }]))
-    .contains(rule)
+  expect broken_from(moved, "tess", db => force_moves(edit db, [
+    Move { ..right, from: Grant("ERC-1") },
+  ])).contains(rule)
 }
 
 fn force_hold(edit db: State, number: Int, owner_id: Str = "ann") {
