@@ -9,11 +9,11 @@ pub type TypedGrant = Text where tidied(it).char_count() <= 60, "Keep the grant 
 // "" for no grant.
 pub type Grant { pub readonly name: Text }
 
-pub fn Grant.new(typed: Str) -> Grant { Grant { name: tidied(typed) } }
+pub fn Grant.new(typed: TypedGrant) -> Grant { Grant { name: tidied(typed) } }
 
 pub Grant is store.Row {
   version = 2
-  fn upgrade(take old: GrantV1) -> Grant { Grant(old) }
+  fn upgrade(take old: GrantV1) -> Grant { Grant { name: tidied(old) } }
 }
 
 // Earlier releases saved a grant as it was typed.

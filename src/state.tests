@@ -2,6 +2,7 @@
 // would notice if a rule were weakened or removed.
 import server/members
 import ../share/billing { Terms }
+import ./grant { TypedGrant }
 import ./run { Change, Correction, Results }
 import ./request { Ask, Delivery, Placement, after_run, asking, changed_to, day }
 
@@ -60,7 +61,7 @@ fn force_results(edit db: State, requested: Int = 50, planned: Int = 50) {
   _ = db.runs.update(1, run => { run.results = results })
 }
 
-fn force_grant(edit db: State, project: Int, grant: Str, owner_id: Str = "ann") {
+fn force_grant(edit db: State, project: Int, grant: TypedGrant, owner_id: Str = "ann") {
   db.grants.put((project, 1), Private(owner_id, BillGrant { grant: Grant(grant) }))
 }
 
