@@ -143,8 +143,9 @@
   is. Lanes and libraries are added up, and every other sample counts as unassigned. Reading one
   replaces every count, and blanks that of a project which it leaves out. Several files at once are
   refused.
-- A report that's refused leaves the form as it was. The message names the first faulty row, counting
-  the header as row 1 and any blank rows after it, and says what's wrong.
+- A report that's refused leaves the form as it was. If a row doesn't fit the header or has no sample,
+  the message says which is wrong, and names the first such row. The header is row 1, and blank rows
+  after it are counted.
 - What's entered in the results form is kept on that device until it's saved, canceled or
   discarded. It comes back only for the same placing of the same run, and only if nobody has saved
   that run's figures since.

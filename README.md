@@ -8,7 +8,7 @@ A web app for an ancient DNA lab that puts several projects in each sequencing r
 
     ADMIN_EMAIL=you@example.com ADMIN_PASSWORD=a-long-password stet run --watch
 
-That serves it at http://127.0.0.1:8081, and prints any mail that it would have sent. It also starts with no settings, but then nobody can sign in. Sign in as the admin, who can do all that a technician can, and invite the others under People. Admins give out roles, and can demote or disable each other. Nobody can join without an invitation, which is sent by mail.
+That serves it at http://127.0.0.1:8081, and prints any mail that it would have sent. It also starts with no settings, but then nobody can sign in. Sign in as the admin, who can do all that a technician can, and invite the others under People. Admins give out roles, and can demote or disable each other. Nobody can join without an invitation, which is sent by mail. Disabling or demoting someone ends their invitations that haven't been accepted.
 
     stet prove     # proves the claims
     stet test      # runs the tests, which need Node 22.15 or later, and Chromium
@@ -26,7 +26,7 @@ These rules are proved of the server. The end of this section says where the pro
 - Recording or correcting a run saves the cost and the counts that were sent, each count for its own project.
 - A recorded run changes only by a correction, which says who made it and when, and lists just the figures that it changed. Earlier corrections stay, and so do all plans and the other runs' costs and counts.
 - If a correction changes the reads that a later run bills for, that run lists it too, and names the project and the corrected run.
-- A bill keeps the grant that its project had when the run was recorded, unless a technician moves it. A move changes just that bill's grant, to the one that was sent, and records who, when, why, from and to. Earlier moves stay.
+- A bill keeps the grant that its project had when the run was recorded, unless a technician moves it. A move changes just that bill's grant, to the one that was sent once its white space is tidied, and records who, when, why, from and to. Earlier moves stay.
 - The list of bills has every one that its reader may see, once. No list or report has a bill that they may not see, though its amount can be worked out from the run's figures, which everyone sees.
 
 **Requests and the queue**
@@ -65,16 +65,16 @@ They start at what the server is sent, and end at what it sends back. So they do
 A rule about changes says nothing of what an earlier release saved, though a new release checks as it starts that those rows agree with each other. The proofs about recording and correcting rely on runs and requests agreeing, which those two calls check every time.
 
 These parts of the server's work are close to the rules above, but are only tested:
-- **Bills:** that a single project's list leaves none out; a bill's code, names and date; a run's totals as they're sent, and what it left each project short; saving a correction's reason; and sending the corrections and moves.
+- **Bills:** that a single project's list leaves none out; a bill's code, names and date; tidying a grant's white space; a run's totals as they're sent, and what it left each project short; saving a correction's reason; and sending the corrections and moves.
 - **The draft:** that it uses the capacity and settings that were asked for, or else the latest run's; that it stops at exactly the first read that doesn't fit; the queue's lines as they're sent, with their order and marks; the order of a run's projects; and top-ups anywhere but in the plan and the run's report.
-- **People:** who is given which role; that the reply to a change gives away no secret; and hiding that someone else's complete project is archived.
-- **Old data:** that it opens with the same queue, bills and grants, and with nothing archived.
+- **People:** who is given which role; whose an invitation is, and that it ends when they're disabled or demoted; that the reply to a change gives away no secret; and hiding that someone else's complete project is archived.
+- **Old data:** that it opens with the same queue, bills and grants, apart from their white space, and with nothing archived; and when its invitations end.
 
 ## What's checked on every change
-Four things aren't proved, but the server refuses to save anything that breaks them: only a technician adds someone to the lab or sets a name, nobody asks for more than 400 places in the queue, even by restoring a project, every request and hold belongs to a project, and runs and requests agree about who was in which run. The proved rules in src/state.stet are checked on every change as well. Those on holds, archived projects, capacity, the settings' limits and what's outstanding share no code with the draft.
+Five things aren't proved, but the server refuses to save anything that breaks them: only a technician adds someone to the lab or sets a name, an open invitation's owner isn't disabled and could still give its role (if this release saved an owner for it), nobody asks for more than 400 places in the queue, even by restoring a project, every request and hold belongs to a project, and runs and requests agree about who was in which run. The proved rules in src/state.stet are checked on every change as well. Those on holds, archived projects, capacity, the settings' limits and what's outstanding share no code with the draft.
 
 ## What's only tested
-Everything else, including every screen, the preview of the bills, reading reports, the downloads and accounts. src/model.tests plays random work on the server and on a slow model, which drafts one read at a time, and compares the queue, the draft, each run's plans and top-ups, the bills, their grants, what's archived and the number of corrections after each step. src/access.tests tries each route as another user, and plays scenes that differ only in a secret. src/upgrade.tests opens four data folders that earlier releases wrote, src/large_lab.tests pages through the tables of a lab with 120 projects, and src/reload.tests reloads the results form. src/together.tests has races, lost replies, strangers and a power cut, though each race is tried in only about a dozen orders. The reports in the tests are written by hand in BCL Convert's layout, and none came from a sequencer.
+Everything else, including every screen, the preview of the bills, asking for the control reads, reading reports, the downloads and accounts. src/model.tests plays random work on the server and on a slow model, which drafts one read at a time, and compares the queue, the draft, each run's plans and top-ups, the bills, their grants, what's archived and the number of corrections after each step. src/invitations.tests does the same for accounts and their links. src/access.tests tries each route as another user, and plays scenes that differ only in a secret. src/upgrade.tests opens four data folders that earlier releases wrote, src/large_lab.tests pages through the tables of a lab with 120 projects, and src/reload.tests reloads the results form. src/together.tests has races, lost replies, strangers and a power cut, though each race is tried in only about a dozen orders. The reports in the tests are written by hand in BCL Convert's layout, and none came from a sequencer.
 
 A report is refused if a row doesn't fit its header or has no sample. Other damage isn't detected: a cut at the end of a row or in its last cell, a repeated row, and a sum that has a name. So compare the yield with the sequencer's before you record it.
 
@@ -91,6 +91,6 @@ For a hosting service, run `stet release --verify --target x86_64-linux-gnu` and
 - HOST=0.0.0.0 serves other machines, and PORT is 8080 by default. HOSTS lists the names that people call it by, separated by commas, such as notes.example.com or a router's nas.lan or nas.fritz.box. The server refuses any other, apart from an address or a local name such as localhost.
 - STET_BEHIND_PROXY=https says that a proxy in front of it handles TLS. With no proxy, as on a local network, set it to `none`. Passwords and cookies then travel unencrypted.
 - DATA is the folder that it saves in, which has to be on a disk that lasts. After the first start, set DATA_THERE=1, so that it won't start empty if that disk is missing. Back it up with `out/backup --from FOLDER --to NEW_FOLDER`, and never with cp.
-- Back DATA up before you start this release on an earlier one's data. It's upgraded as it opens, and the earlier release can't read it afterward.
+- Back DATA up before you start this release on an earlier one's data. It's upgraded as it opens, and the earlier release can't read it afterward. Its open invitations end if any technician or admin is disabled. If someone was demoted in the week before, delete any under People that may be theirs.
 - ADMIN_EMAIL and ADMIN_PASSWORD add an admin. Use an address that's yours, since its mail can reset the password. If no admin can sign in, a new address adds another.
 - SMTP is the mail relay's HOST:PORT, and SMTP_LOGIN is user:password@HOST if it needs a login. MAIL_FROM is the sender's address, and SITE_URL is where a mail's links lead.
