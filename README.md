@@ -16,6 +16,13 @@ That serves it at http://127.0.0.1:8081, and prints any mail that it would have 
 
 The server is in src/, the page in site/, and what both use in share/. Start with src/request.stet, src/queue.stet, src/pool.stet and share/billing.stet, which have the brief's rules, and then src/state.stet.
 
+## Limits that a lab will meet
+- A mistyped request can't be reduced, withdrawn or archived once it's placed, even if the run is taken back. A technician can only put it on hold.
+- The queue can be gamed. Tiny requests get their top-ups for free, and splitting a project into several gets round the fair share. A correction can also turn a raise into a shortfall, which then goes ahead of older requests.
+- On a slow connection, the dialog for placing a run can still have the previous draft, so read its figures before you confirm.
+- Pressing Enter in the results form records the run, with no question, once every figure is in. In the preview of a run that gave no reads, the price per million means nothing.
+- Nobody can archive the projects of a researcher who has left. The bills that have no grant can't be picked out with the Grant filter. Every admin that ADMIN_EMAIL adds is called "Admin", so a correction doesn't say which of them made it.
+
 ## What's proved
 These rules are proved of the server. The end of this section says where the proofs stop.
 
