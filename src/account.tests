@@ -6,6 +6,7 @@ import server/scenarios {
 import ./main { play }
 import ./people { invited }
 import ./projects { add_project }
+import ./results { lab_with_a_run }
 
 // `Server.FILE.NAME(…)` makes the call that the page would. A client's `send` sends it and returns
 // the result, or fails as it would on the page. `post_call` returns the whole reply.
@@ -88,5 +89,28 @@ test "a stranger can't join, and someone who's invited can request reads"
     expect post_join("ann", none).contains("You need an invitation to join.")
     expect open_tab("/").texts(css("button, a")) == ["Sign in", "Forgot your password?"]
     expect add_project(invited("ann").0, "Cave bear", 50) == 1
+  })
+}
+
+test "a technician who is disabled while typing has their work back once they're enabled"
+    with scenarios, test_tabs {
+  set_time_limit(2m)
+  play(() => {
+    ((_, _, admin), (tom, tom_id)) = (lab_with_a_run(), invited("tom", :technician))
+    tab = tom.open_tab("/runs/1/results")
+    tab.type("Cost of the run (EUR)", "1000")
+    tab.type("Reads for P1", "30M")
+    admin.send(Server.people.set_disabled(tom_id, true))
+    expect becomes_true(1m, () => tab.is_visible("Your session has ended."))
+    expect not tab.is_visible("Cost of the run (EUR)") and not tab.is_visible("Reads for P1")
+    expect tab.texts(css("dialog :is(button, a)"))
+      == ["Sign in", "Forgot your password?", "Continue as a visitor", "Dismiss"]
+    sign_in_by_form(tab, "tom", "a-password")
+    expect tab.is_visible("That account has been disabled.")
+
+    admin.send(Server.people.set_disabled(tom_id, false))
+    sign_in_by_form(tab, "tom", "a-password")
+    expect tab.is_visible("Reads for P1") and not tab.is_visible("Your session has ended.")
+    expect tab.value("Cost of the run (EUR)") == "1000" and tab.value("Reads for P1") == "30M"
   })
 }

@@ -3,7 +3,7 @@ import test_tabs { BrowserTab, css }
 import server/scenarios { TestClient }
 import ../share/billing { Figures }
 import ./account { joined, signed_in }
-import ./main { play, stats }
+import ./main { play, rows, stats }
 import ./next_run { Choice, Choices, million, place_run }
 import ./projects { add_project }
 import ./reports { read_report }
@@ -62,6 +62,18 @@ test "a report with no unassigned sample blanks the control reads, and says to t
     expect tab.value(unassigned) == "10,000,000" and stats(tab)[3] == "The lab pays €100.00"
     expect tab.texts(css("main .alert"))
       == ["The counts are filled in. Counted as unassigned: PhiX."]
+  })
+}
+
+test "a report that gives the controls 0 reads fills that in" with scenarios, test_tabs {
+  play(() => {
+    tab = run_placed(:reads(10 * million)).open_tab("/runs/1/results")
+    tab.type("Cost of the run (EUR)", "1000")
+    read_report(tab, "stats.csv", "SampleID,# Reads\nP1,90000000\nPhiX,0")
+    expect tab.value(unassigned) == "0"
+    expect tab.texts(css("main .alert[role]"))
+      == ["The counts are filled in. Counted as unassigned: PhiX."]
+    expect rows(tab, "Counts") == ["P1 Cave bear ann | 90M |  | In full | €1,000.00"]
   })
 }
 

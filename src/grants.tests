@@ -71,6 +71,37 @@ test "a technician moves a bill, and just those who may see it are shown the mov
   })
 }
 
+test "a bill is moved to no grant and then to another, and both moves are listed"
+    with scenarios, test_tabs {
+  play(() => {
+    (ann, admin) = (joined("ann"), signed_in("admin"))
+    _ = ann.send(Server.projects.add(30 * million, Details { name: "Cave bear", grant: "ERC-1" }))
+    record_run(admin, place_run(admin, 30 * million), 300, [30 * million])
+    office = admin.open_tab("/bills")
+    office.click("Move P1's bill for run 1")
+    expect office.is_focused("New grant (blank for none)")
+    office.type("Why?", "ERC-1 had ended")
+    office.click("Move it")
+
+    office.click("Move P1's bill for run 1")
+    office.type("New grant (blank for none)", " ")
+    office.type("Why?", "DFG-2 has begun")
+    office.click("Move it")
+    expect office.is_visible("It's already on that grant.")
+    office.type("New grant (blank for none)", "DFG-2")
+    office.click("Move it")
+
+    tab = ann.open_tab("/projects/1")
+    expect tab.texts(css(".moves :is(strong, p)")) == [
+      "ERC-1 had ended",
+      "P1's bill for run 1: ERC-1 → no grant",
+      "DFG-2 has begun",
+      "P1's bill for run 1: no grant → DFG-2",
+    ]
+    expect amounts(ann) == ["P1 300.00"] and tab.is_visible("ann · Grant: ERC-1")
+  })
+}
+
 const pasted_grants = ["DFG 4471", "DFG 4471 ", " DFG  4471", "dfg 4471", " "]
 
 // A project with each of those grants has a bill of €300 from run 1.

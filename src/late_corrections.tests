@@ -108,6 +108,25 @@ test "a later run says who corrected which count, when and why" with scenarios, 
   })
 }
 
+test "one correction of two counts is listed once in each run, with a line for each later bill"
+    with scenarios, test_tabs {
+  play(() => {
+    (ann, admin) = (joined("ann"), signed_in("admin"))
+    _ = (add_project(ann, "Cave bear", 30 * million), add_project(ann, "Wolf", 30 * million))
+    record_run(admin, place_run(admin, 60 * million), 600, [20 * million, 20 * million])
+    record_run(admin, place_run(admin, 20 * million), 200, [10 * million, 10 * million])
+    figures = Figures { cost: 600, received: [25 * million, 35 * million] }
+    admin.send(Server.results.correct(seen_basis(admin, 1), figures, "A typo"))
+    expect amounts(admin) == ["P1 50.00", "P2 0.00", "P1 250.00", "P2 300.00"]
+    expect lab_parts(admin) == ["50.00 after 1", "150.00 after 1"]
+    expect admin.open_tab("/runs/2").texts(css(".corrections p")) == [
+      "P1's bill was worked out again, since its count in run 1 was corrected.",
+      "P2's bill was worked out again, since its count in run 1 was corrected.",
+    ]
+    expect queue_of(admin) == []
+  })
+}
+
 test "a plan leaves nobody short of reads that they hadn't requested by then"
     with scenarios, test_tabs {
   play(() => {

@@ -2,8 +2,9 @@ import calls { Edit, Seen }
 import test_tabs { css, open_tab }
 import server/scenarios { TestClient }
 import ./account { join_by_form, joined, signed_in }
-import ./main { play, rows, stats }
-import ./next_run
+import ./main { play, rows, stats, widths }
+import ./next_run { million, place_run }
+import ./results { queue_of, record_run }
 
 test "a researcher lists their own projects, and a technician everyone's" with scenarios {
   play(() => {
@@ -44,6 +45,42 @@ test "a researcher requests reads, after a mistake is explained" with scenarios,
     tab.click("Join the queue")
     expect tab.texts(css(".project h2")) == ["P1 Cave bear"]
     expect tab.texts(css(".project .legend li")) == ["Waiting 12.5M"]
+  })
+}
+
+test "a name or notes that are too long are refused, and the longest are accepted"
+    with scenarios, test_tabs {
+  play(() => {
+    ann = joined("ann")
+    tab = ann.open_tab("/")
+    tab.click("Request reads")
+    tab.type("Reads", "25M")
+    for (name_size, note_size, answer, projects) in [
+      (81, 1_000, "Enter a name of up to 80 characters.", 0),
+      (80, 1_001, "Keep the notes to 1,000 characters.", 0),
+      (80, 1_000, "P1 is in the queue.", 1),
+    ] {
+      tab.type("Project name", "n".repeat(name_size))
+      tab.type("Notes for the technician (optional)", "n".repeat(note_size))
+      tab.click("Join the queue")
+      expect tab.is_visible(answer) and ann.send(Server.projects.list()).size == projects
+    }
+
+    expect queue_of(ann) == ["P1 25M requested"]
+  })
+}
+
+test "a project's bar and legend have each kind of read, in order" with scenarios, test_tabs {
+  play(() => {
+    (ann, admin) = (joined("ann"), signed_in("admin"))
+    _ = add_project(ann, "Cave bear", 100 * million)
+    record_run(admin, place_run(admin, 60 * million), 100, [20 * million])
+    _ = place_run(admin, 10 * million)
+    tab = ann.open_tab("/projects/1")
+    expect tab.texts(css(".legend li"))
+      == ["Delivered 20M", "On the machine 10M", "Short 30M", "Waiting 40M"]
+    expect widths(tab, ".bar > span") == [20, 10, 30, 40]
+    expect tab.texts(css("section > header .badge")) == ["Sequencing"]
   })
 }
 

@@ -72,3 +72,39 @@ test "a report with a row that has no sample is refused, and the form stays as i
   sum = each(",,,125000000,121000000", ", ,,125000000,121000000")
   play(() => check_is_refused("{whole_report}{sum}", "Row 6 of the report has no sample."))
 }
+
+const mixed_names = """
+  Sample_ID,Reads
+  P1.a,10M
+  p1 b,20M
+  P2-x,20M
+  P3,50M
+  P1x,5M
+  P10,20M
+  """
+
+test "a sample is a project's only if its name has the whole code" with scenarios, test_tabs {
+  play(() => {
+    tab = form_with(mixed_names)
+    check_has_the_whole_report(tab)
+    expect tab.texts(css("main .alert"))
+      == ["The counts are filled in. Counted as unassigned: P1x, P10."]
+  })
+}
+
+test "a file that's too large, or has no project's sample, leaves the form as it was"
+    with scenarios, test_tabs {
+  set_time_limit(2m)
+  play(() => {
+    tab = form_with(mixed_names)
+    read_report(tab, "large.csv", "Sample,Reads\nP1,1M".pad_end(5_000_001))
+    expect tab.texts(css("main .alert"))
+      == ["That file is too large to be a demultiplexing report."]
+    check_has_the_whole_report(tab)
+
+    read_report(tab, "wolf.csv", "Sample,Reads\nWolf,12M")
+    expect tab.texts(css("main .alert"))
+      == ["No sample in that report starts with the code of a project here."]
+    check_has_the_whole_report(tab)
+  })
+}
