@@ -159,4 +159,3 @@ form.results > .columns { max-width: 40rem; --column-width: 14rem }
 .sign-in-again[open] { display: grid; gap: 1rem }
 .sign-in-again > .row { order: -1 }
 .sign-in-again::backdrop { background: var(--background) }
-fieldset[name=code] { display: contents }

@@ -1,7 +1,7 @@
 import calls { Edit, Seen }
 import test_tabs { css, open_tab }
 import server/scenarios { TestClient }
-import ./account { join_by_form, joined, signed_in }
+import ./account { joined, sign_in_by_form, signed_in }
 import ./main { play, rows, stats, widths }
 import ./next_run { million, place_run }
 import ./results { queue_of, record_run }
@@ -20,8 +20,8 @@ test "a researcher lists their own projects, and a technician everyone's" with s
 
 test "a newcomer has no projects, and a sign-out clears every tab" with scenarios, test_tabs {
   play(() => {
-    tab = open_tab("/")
-    join_by_form(tab, "ann")
+    (_, tab) = (joined("ann"), open_tab("/"))
+    sign_in_by_form(tab, "ann", "a-password")
     expect tab.has_text(css(".empty"), "No projects yet")
     open_tab("/").click("Sign out")
     expect tab.is_visible("Sign in") and not tab.is_visible("ann")
