@@ -4,13 +4,13 @@ import server/scenarios { TestClient, anonymous, checkpoint }
 import server/two_worlds
 import ../share/billing { Figures }
 import ./account
-import ./account { joined, mailed_code, signed_in }
 import ./bills
 import ./grants { MadeOut, seen_bill }
+import ./helpers/accounts { id_of, joined, mailed_code, signed_in }
 import ./holds { HoldNotice }
 import ./main { play }
 import ./next_run { place_run }
-import ./people { invited }
+import ./people
 import ./projects { Details, Wanted, add_project, seen_request }
 import ./reset
 import ./results { Basis, record_run }
@@ -33,7 +33,7 @@ test "each route keeps users apart" with scenarios {
 test "only staff can tell what a member's email address is" with scenarios {
   set_time_limit(5m)
   two_worlds.run(play, worlds => {
-    (admin, (bo, _)) = (signed_in("admin"), invited("bo"))
+    (admin, bo) = (signed_in("admin"), joined("bo"))
     _ = worlds.secretly_either(
       owner: admin,
       outsiders: [copy bo, anonymous()],
@@ -185,8 +185,8 @@ fn play_after_a_shared_run(scene: fn()) {
 fn set_up_users(name: Str) -> Customer {
   (user, signed_out, admin) = (signed_in(name), joined("old-{name}"), signed_in("admin"))
   expect signed_out.post("/_calls/sign_out", "").status() == 204
-  ((clerk, _), (leaver, leaver_id)) =
-    (invited("clerk-{name}", :technician), invited("left-{name}", :technician))
+  (clerk, leaver) = (joined("clerk-{name}", :technician), joined("left-{name}", :technician))
+  leaver_id = id_of(admin, "left-{name}")
   billed = user.send(Server.bills.list())[0].project
   renaming = Edit.of(Details { name: "Teeth" }, Details { name: "Teeth of {name}" })
   _ = user.send(Server.projects.describe(billed, renaming))

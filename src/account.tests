@@ -1,36 +1,10 @@
-// Scenes get their users from `joined` and `signed_in`, and from people.tests.
-import test_tabs { BrowserTab, css, open_tab }
-import server/scenarios {
-  Checkpoint, TestClient, anonymous, as_user, becomes_true, checkpoint, last_as_reply,
-}
+import test_tabs { css, open_tab }
+import server/scenarios { anonymous, becomes_true }
+import ./helpers/accounts { id_of, joined, sign_in_by_form }
 import ./main { play }
-import ./people { invited }
+import ./people
 import ./projects { add_project }
 import ./results { lab_with_a_run }
-
-// `Server.FILE.NAME(…)` makes the call that the page would. A client's `send` sends it and returns
-// the result, or fails as it would on the page. `post_call` returns the whole reply.
-pub fn joined(name: Str) -> TestClient { invited(name).0 }
-
-// Returns the code that ends the link in the newest mail to them.
-pub fn mailed_code(name: Str, since: Checkpoint) -> Text {
-  to_them: Text = "MAIL {name.lower_ascii()}@example.com"
-  expect becomes_true(20s, () => not since.outgoing_calls(to_them).is_empty())
-  line = copy last_as_reply(since.outgoing_calls(to_them)).body.lines()[0]
-  Text(line.cut('#').1 else panic("the mail starts with a link"))
-}
-
-// The settings in `play` add an admin, who is `signed_in("admin")`.
-pub fn signed_in(name: Str) -> TestClient {
-  signing_in = Server.account.sign_in("{name}@example.com", "a-password")
-  as_user(name).with_login(anonymous().post_call(signing_in))
-}
-
-pub fn sign_in_by_form(tab: BrowserTab, name: Str, password: Str) {
-  tab.type("Email", "{name}@example.com")
-  tab.type("Password", password)
-  tab.click("Sign in")
-}
 
 test "signing in takes the right password, which its owner can change" with scenarios, test_tabs {
   play(() => {
@@ -72,8 +46,9 @@ test "a technician who is disabled while typing has their work back once they're
     with scenarios, test_tabs {
   set_time_limit(2m)
   play(() => {
-    ((_, _, admin), (tom, tom_id)) = (lab_with_a_run(), invited("tom", :technician))
-    tab = tom.open_tab("/runs/1/results")
+    (_, _, admin) = lab_with_a_run()
+    tab = joined("tom", :technician).open_tab("/runs/1/results")
+    tom_id = id_of(admin, "tom")
     tab.type("Cost of the run (EUR)", "1000")
     tab.type("Reads for P1", "30M")
     admin.send(Server.people.set_disabled(tom_id, true))

@@ -4,9 +4,9 @@ import test_tabs { BrowserTab, css }
 import server/scenarios { TestClient, anonymous, kill, start, wait }
 import ../share/billing { Figures }
 import ../share/reads { Reads }
-import ./account { joined, signed_in }
 import ./bills
 import ./grants { seen_bill }
+import ./helpers/accounts { joined, signed_in }
 import ./holds { seen_hold }
 import ./main { play, rows }
 import ./next_run { million, place_run, seen_plan }

@@ -2,8 +2,8 @@ import calls { Edit }
 import test_tabs { css }
 import server/scenarios { TestClient, wait }
 import ../share/billing { Figures }
-import ./account { joined }
 import ./grant { TypedGrant }
+import ./helpers/accounts { joined }
 import ./late_corrections { record_second_run, second_run_placed }
 import ./main { play, rows, stats }
 import ./next_run { million, place_run }

@@ -1,24 +1,14 @@
 // A lab with realistic work in it. To look at the screens, call `busy_lab` in `stet eval`.
 import test_tabs { css }
-import server/scenarios { TestClient, anonymous, checkpoint, wait }
+import server/scenarios { TestClient, wait }
 import ../share/billing { Figures }
 import ../share/money { Cost }
 import ../share/reads { Reads }
-import ./account { mailed_code, signed_in }
+import ./helpers/accounts { joined }
 import ./main { play }
 import ./next_run { million, seen_plan }
-import ./people
 import ./projects { Details, resize_to }
-import ./reset
 import ./results { seen_basis }
-import ./roles { Role }
-
-fn hired(name: Str, login: Str, role: Role = :researcher) -> TestClient {
-  since = checkpoint()
-  signed_in("admin").send(Server.people.invite(name, "{login}@example.com", role))
-  anonymous().send(Server.reset.set_password(mailed_code(login, since), "a-password"))
-  signed_in(login)
-}
 
 fn ask(researcher: TestClient, name: Str, grant: Str, millions: Int, note: Str = "") {
   _ = researcher.send(Server.projects.add(millions * million, Details { name, grant, note }))
@@ -41,8 +31,10 @@ fn sequence(technician: TestClient, flow_cell: Str, cost: Cost, thousandths: [In
 
 // Returns Ines, who is a researcher, and Tomás, who is the technician.
 pub fn busy_lab() -> (TestClient, TestClient) {
-  (ines, kofi) = (hired("Ines Varga", "ines"), hired("Kofi Mensah", "kofi"))
-  (mei, tomas) = (hired("Mei-Ling Sørensen", "mei"), hired("Tomás Ribeiro", "tomas", :technician))
+  ines = joined("ines", full_name: "Ines Varga")
+  kofi = joined("kofi", full_name: "Kofi Mensah")
+  mei = joined("mei", full_name: "Mei-Ling Sørensen")
+  tomas = joined("tomas", :technician, full_name: "Tomás Ribeiro")
   ask(
     ines,
     "Vindija cave bear petrous",

@@ -2,7 +2,7 @@
 import test_tabs { BrowserTab, css }
 import server/scenarios { TestClient }
 import ../share/billing { Figures }
-import ./account { joined, signed_in }
+import ./helpers/accounts { joined, signed_in }
 import ./main { play, rows, stats }
 import ./next_run { Choice, Choices, million, place_run }
 import ./projects { add_project }

@@ -2,7 +2,7 @@
 import test_tabs { css }
 import server/scenarios { TestClient }
 import ../share/reads { short }
-import ./account { joined, signed_in }
+import ./helpers/accounts { joined, signed_in }
 import ./holds
 import ./main { play, rows }
 import ./next_run { Choices, million, place_run }

@@ -1,11 +1,11 @@
 import test_tabs { css }
 import server/scenarios { TestClient, wait }
-import ./account { joined, signed_in }
 import ./bills { grants_of, lab_with_two_grants }
+import ./helpers/accounts { joined, signed_in }
 import ./main { play, rows, stats }
 import ./next_run { million, place_run }
-import ./results { amounts, record_run }
 import ./projects { Details, add_project }
+import ./results { amounts, record_run }
 
 // What the viewer's screen has for a bill.
 pub fn seen_bill(viewer: TestClient, project: Int, run: Int) -> Seen<MadeOut> {

@@ -1,23 +1,12 @@
 import random
 import test_tabs { css }
-import server/scenarios { TestClient, anonymous, checkpoint, kill, start, wait }
-import ./account { mailed_code, signed_in }
+import server/scenarios { anonymous, checkpoint, kill, start, wait }
+import ./account
+import ./helpers/accounts { accepts, id_of, invite, invitees, joined, signed_in }
 import ./main { play }
-import ./people { accepts, id_of, invited }
+import ./people
 import ./reset
 import ./roles { Role }
-
-// Returns the code in the link that they're mailed.
-pub fn link_for(name: Str, sender: TestClient, role: Role = :researcher) -> Text {
-  since = checkpoint()
-  sender.send(Server.people.invite(name, "{name}@example.com", role))
-  mailed_code(name, since)
-}
-
-// Those whom People lists as invited.
-pub fn invitees(staff: TestClient) -> List<Text> {
-  staff.send(Server.people.list()).filter(it => it.is_invited).map(it => copy it.name).sorted()
-}
 
 test "an admin who is disabled or demoted can't get back in by an invitation that they sent"
     with scenarios, test_tabs {
@@ -28,10 +17,10 @@ test "an admin who is disabled or demoted can't get back in by an invitation tha
   )
 
   play(() => {
-    ((eve, _), (max, _)) = (invited("eve", :admin), invited("max", :admin))
-    first_link = link_for("a", eve, :admin)
-    expect accepts(link_for("b", eve))
-    link_of_c = link_for("c", max, :technician)
+    (eve, max) = (joined("eve", :admin), joined("max", :admin))
+    first_link = invite(eve, "a", :admin)
+    expect accepts(invite(eve, "b"))
+    link_of_c = invite(max, "c", :technician)
     kill()
     start([])
 
@@ -48,7 +37,7 @@ test "an admin who is disabled or demoted can't get back in by an invitation tha
 
     office.click(undoing)
     expect not accepts(first_link)
-    second_link = link_for("a", max)
+    second_link = invite(max, "a")
     expect not accepts(first_link) and accepts(second_link)
   })
 }
@@ -56,12 +45,13 @@ test "an admin who is disabled or demoted can't get back in by an invitation tha
 test "an invitation belongs to whoever last sent it or set its role" with scenarios {
   (change, left) = each(("disable eve", "f"), ("disable tom", "d e"), ("promote tom", "d e f"))
   play(() => {
-    ((tom, tom_id), (eve, eve_id)) = (invited("tom", :technician), invited("eve", :admin))
-    var links = Map.of(["d", "e", "f"], name => (name, link_for(name, tom)))
+    (tom, eve) = (joined("tom", :technician), joined("eve", :admin))
+    var links = Map.of(["d", "e", "f"], name => (name, invite(tom, name)))
     eve.send(Server.people.set_role(id_of(eve, "d"), :admin))
-    links["e"] = link_for("e", eve)
+    links["e"] = invite(eve, "e")
 
     admin = signed_in("admin")
+    (tom_id, eve_id) = (id_of(admin, "tom"), id_of(admin, "eve"))
     match change {
       "disable eve" => admin.send(Server.people.set_disabled(eve_id, true))
       "disable tom" => admin.send(Server.people.set_disabled(tom_id, true))
@@ -104,7 +94,7 @@ fn Roster.invite(edit self, actor: Str, name: Str, wanted: Role) {
   }
 
   role = if @seat(actor).role is :admin { wanted } else { Role.researcher }
-  link = link_for(name, signed_in(actor), role)
+  link = invite(signed_in(actor), name, role)
   @seats[name] = Seat { role, owner: Text(actor), link }
   @links.push(link)
 }
@@ -153,7 +143,7 @@ test "whatever staff do, a link works just while its owner hasn't been disabled 
     var roster = Roster { seats: Map() }, dice = random.new(Int(seed))
     roster.seats["admin"] = Seat { role: :admin }
     for (name, role) in [("eve", Role.admin), ("max", Role.admin), ("tom", Role.technician)] {
-      _ = invited(name, role)
+      _ = joined(name, role)
       roster.seats[name] = Seat { role }
     }
 

@@ -1,9 +1,9 @@
 // A lab with more projects than fit on a page of any table.
 import test_tabs { BrowserTab, css }
 import server/scenarios { TestClient }
-import ./account { joined, signed_in }
 import ./bills
-import ./main { play, rows }
+import ./helpers/accounts { joined, signed_in }
+import ./main { play }
 import ./next_run { million, place_run }
 import ./projects { add_project }
 import ./results { record_run }

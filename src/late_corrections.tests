@@ -2,7 +2,7 @@
 import test_tabs { css }
 import server/scenarios { TestClient }
 import ../share/billing { Figures }
-import ./account { joined, signed_in }
+import ./helpers/accounts { joined, signed_in }
 import ./main { play, rows, stats }
 import ./next_run { million, place_run }
 import ./projects { Details, add_project, resize_to }

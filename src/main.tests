@@ -1,8 +1,8 @@
 // Scenes run the real main on a simulated network, disk and clock.
 import test_tabs { BrowserTab, css }
 import server/scenarios
-import ./account { joined }     // so that stet eval has it
-import ./busy_lab { busy_lab }  // likewise
+import ./busy_lab { busy_lab }                   // so that stet eval has it
+import ./helpers/accounts { joined, signed_in }  // likewise
 
 // Starts the server and runs a scene. Put any settings that the server needs here, as in "LIMIT=5".
 pub fn play(scene: fn()) { play_on([], scene) }

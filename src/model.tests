@@ -6,9 +6,9 @@ import server/scenarios { TestClient, kill, move_clock, start, wait }
 import ../share/billing { Figures }
 import ../share/money { Money }
 import ../share/reads { Reads }
-import ./account { joined, signed_in }
 import ./bills
 import ./grants { seen_bill }
+import ./helpers/accounts { joined, signed_in }
 import ./holds { seen_hold }
 import ./main { play }
 import ./next_run { Choice, Choices, place_run }

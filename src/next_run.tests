@@ -2,7 +2,7 @@ import calls { Seen }
 import test_tabs { css }
 import server/scenarios { TestClient, move_clock, wait }
 import ../share/reads
-import ./account { joined, signed_in }
+import ./helpers/accounts { joined, signed_in }
 import ./main { play, rows, settings_on, stats, widths }
 import ./projects { add_project, resize_to, seen_request }
 import ./results { drafted, record_run }

@@ -1,30 +1,9 @@
 import test_tabs { open_tab }
-import server/scenarios { TestClient, anonymous, checkpoint }
-import ./account { mailed_code, signed_in }
+import server/scenarios { anonymous, checkpoint }
+import ./helpers/accounts { id_of, joined, mailed_code, signed_in }
 import ./main { play }
 import ./people
 import ./reset
-import ./roles { Role }
-
-// Returns someone whom the admin has invited, and their account's id.
-pub fn invited(name: Str, role: Role = :researcher) -> (TestClient, Text) {
-  (admin, since) = (signed_in("admin"), checkpoint())
-  admin.send(Server.people.invite(name, "{name}@example.com", role))
-  anonymous().send(Server.reset.set_password(mailed_code(name, since), "a-password"))
-  (signed_in(name), id_of(admin, name))
-}
-
-// Tries to choose a password by the link that has this code, and returns false if that's refused.
-pub fn accepts(code: Str) -> Bool {
-  reply = anonymous().post_call(Server.reset.set_password(code, "a-password"))
-  expect reply.status() == 200 or reply.contains("bad-link")
-  reply.status() == 200
-}
-
-pub fn id_of(staff: TestClient, name: Str) -> Text {
-  everyone = staff.send(Server.people.list())
-  copy (everyone.first_where(it => it.email == "{name}@example.com") else panic("not listed")).id
-}
 
 test "an admin invites someone as a technician, demotes them, and disables them"
     with scenarios, test_tabs {
@@ -48,7 +27,7 @@ test "an admin invites someone as a technician, demotes them, and disables them"
 
 test "a technician can't give a role, or change their equals or an admin" with scenarios {
   play(() => {
-    ((ann, _), _) = (invited("ann", :technician), invited("bo", :technician))
+    (ann, _) = (joined("ann", :technician), joined("bo", :technician))
     inviting = Server.people.invite("cy", "cy@example.com", :technician)
     expect ann.send(inviting) fails e and e.kind is :forbidden
     for person in ann.send(Server.people.list()) {
@@ -59,7 +38,8 @@ test "a technician can't give a role, or change their equals or an admin" with s
 
 test "an admin can disable another, even the first, but not themselves" with scenarios {
   play(() => {
-    ((ann, ann_id), first) = (invited("ann", :admin), signed_in("admin"))
+    (ann, first) = (joined("ann", :admin), signed_in("admin"))
+    ann_id = id_of(first, "ann")
     ann.send(Server.people.set_disabled(id_of(ann, "admin"), true))
     expect first.send(Server.people.list()) fails e and e.kind is :signed_out
     expect ann.send(Server.people.set_disabled(ann_id, true)) fails e and e.kind is :forbidden

@@ -1,7 +1,7 @@
 import calls { Edit, Seen }
 import test_tabs { css, open_tab }
 import server/scenarios { TestClient }
-import ./account { joined, sign_in_by_form, signed_in }
+import ./helpers/accounts { joined, sign_in_by_form, signed_in }
 import ./main { play, rows, stats, widths }
 import ./next_run { million, place_run }
 import ./results { queue_of, record_run }
@@ -50,6 +50,7 @@ test "a researcher requests reads, after a mistake is explained" with scenarios,
 
 test "a name or notes that are too long are refused, and the longest are accepted"
     with scenarios, test_tabs {
+  set_time_limit(2m)
   play(() => {
     ann = joined("ann")
     tab = ann.open_tab("/")

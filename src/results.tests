@@ -3,12 +3,11 @@ import test_tabs { BrowserTab, css }
 import server/scenarios { TestClient, wait }
 import ../share/money { Cost }
 import ../share/reads { short }
-import ./account { joined, signed_in }
+import ./bills
+import ./helpers/accounts { joined, signed_in }
 import ./main { play, rows, stats, widths }
 import ./next_run { million, place_run }
-import ./people { invited }
 import ./projects { add_project, resize_to }
-import ./bills
 
 pub fn seen_basis(technician: TestClient, run: Int) -> Seen<Basis> {
   Seen.of(technician.send(Server.results.sheet(run)).basis)
@@ -234,7 +233,7 @@ test "each correction is previewed as it's billed, and stays listed under its te
     resize_to(bo, 3, 200 * million)
 
     // Mammoth was planned 50M and owed 80M, so of 90M it pays for 80M, whatever it wants now.
-    office = invited("tess", :technician).0.open_tab("/runs/1/results")
+    office = joined("tess", :technician).open_tab("/runs/1/results")
     office.type("Reads for P3", "90M")
     office.type("Unassigned and control reads", "12M")
     expect rows(office, "Counts")[2].ends_with("10M free extra | €800.00")

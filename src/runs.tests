@@ -1,7 +1,7 @@
 import calls { Seen }
 import test_tabs { css }
 import server/scenarios { kill, start, wait }
-import ./account { joined, signed_in }
+import ./helpers/accounts { joined, signed_in }
 import ./main { play, rows, stats, widths }
 import ./next_run { million, place_run }
 import ./projects { add_project, resize_to, seen_request }

@@ -4,13 +4,12 @@ import tasks
 import test_tabs { css }
 import server/scenarios { anonymous, kill, power_loss, start, wait }
 import ../share/billing { Figures }
-import ./account { joined, signed_in }
 import ./bills
 import ./grants { seen_bill }
-import ./invitations { invitees, link_for }
+import ./helpers/accounts { id_of, invite, invitees, joined, signed_in }
 import ./main { play }
 import ./next_run { Choices, million, place_run, seen_plan }
-import ./people { invited }
+import ./people
 import ./projects { Details, add_project, seen_request }
 import ./reset
 import ./results { drafted, first_figures, lab_with_a_run, record_run, recorded_lab, seen_basis }
@@ -84,8 +83,9 @@ test "an admin who is removed just as they invite, or as a link is used, leaves 
   is_disabling = each(false, true)
   play(() => {
     simulate(only: [], () => {
-      ((eve, eve_id), admin) = (invited("eve", :admin), signed_in("admin"))
-      link = link_for("a", eve, :admin)
+      (eve, admin) = (joined("eve", :admin), signed_in("admin"))
+      eve_id = id_of(admin, "eve")
+      link = invite(eve, "a", :admin)
       racing = [
         anonymous().new_call(Server.reset.set_password(link, "a-password")),
         eve.new_call(Server.people.invite("b", "b@example.com", :admin)),
@@ -106,7 +106,7 @@ test "an admin who is removed just as they invite, or as a link is used, leaves 
 test "when two technicians place the draft at once, there's one run" with scenarios {
   play(() => {
     simulate(only: [], () => {
-      staff = [signed_in("admin"), invited("tess", :technician).0]
+      staff = [signed_in("admin"), joined("tess", :technician)]
       _ = add_project(joined("ann"), "Cave bear", 500)
       placing = Server.next_run.place(seen_plan(staff[0], 100), "")
       replies = tasks.map_index(2, i => staff[i].post_call(placing))
@@ -120,7 +120,7 @@ test "when two technicians place different settings at once, the run has just wh
     with scenarios {
   play(() => {
     simulate(only: [], () => {
-      staff = [signed_in("admin"), invited("tess", :technician).0]
+      staff = [signed_in("admin"), joined("tess", :technician)]
       _ = add_project(joined("ann"), "Cave bear", 5)
       seen = [10, 20].map(it => seen_plan(staff[0], 100, Choices { smallest_share: :reads(it) }))
       succeeded = tasks.map_index(
@@ -139,7 +139,7 @@ test "when a run is recorded twice and taken back at once, just one of those hap
     with scenarios {
   play(() => {
     simulate(only: [], () => {
-      (ann, admin, tess) = (joined("ann"), signed_in("admin"), invited("tess", :technician).0)
+      (ann, admin, tess) = (joined("ann"), signed_in("admin"), joined("tess", :technician))
       _ = add_project(ann, "Cave bear", 50)
       seen = seen_basis(admin, place_run(admin, 100))
       racing = [

@@ -4,7 +4,7 @@ import test_tabs { css }
 import server/scenarios { TestClient, kill, start }
 import ../share/billing { Figures }
 import ../share/reads { Reads, short }
-import ./account { joined, signed_in }
+import ./helpers/accounts { joined, signed_in }
 import ./main { play, rows, settings_on, stats, widths }
 import ./next_run { Choices, Plan, million, place_run, seen_plan }
 import ./pool { Settings }

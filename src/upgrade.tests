@@ -1,14 +1,14 @@
 // Opens data folders that earlier releases wrote.
 import test_tabs
 import server/scenarios
-import ./account { signed_in }
+import ./account
 import ./bills { grants_of, set_grant }
 import ./grants { check_pasted_grants }
-import ./invitations { invitees, link_for }
+import ./helpers/accounts { accepts, id_of, invite, invitees, signed_in }
 import ./late_corrections { check_correcting_and_back }
 import ./main { play_on, rows, settings_on }
 import ./next_run { million }
-import ./people { accepts, id_of }
+import ./people
 import ./projects { resize_to }
 import ./results { amounts, queue_of }
 import ./runs
@@ -166,7 +166,7 @@ test "an old invitation ends if an admin was already disabled, and a new one doe
   play_on_old_data(after_eve_left, () => {
     admin = signed_in("admin")
     expect not accepts(code_from_eve) and invitees(admin) == []
-    link = link_for("a", admin)
+    link = invite(admin, "a")
     scenarios.kill()
     scenarios.start([])
     expect accepts(link)
