@@ -5,15 +5,15 @@ import server/two_worlds
 import ../share/billing { Figures }
 import ./account
 import ./bills
-import ./grants { MadeOut, seen_bill }
+import ./grants { MadeOut }
 import ./helpers/accounts { id_of, joined, mailed_code, signed_in }
+import ./helpers/lab_calls { add_project, place_run, record_run, seen_bill, seen_request }
 import ./holds { HoldNotice }
 import ./main { play }
-import ./next_run { place_run }
 import ./people
-import ./projects { Details, Wanted, add_project, seen_request }
+import ./projects { Details, Wanted }
 import ./reset
-import ./results { Basis, record_run }
+import ./results { Basis }
 import ./runs { RunId }
 
 // This fails if a user can see or change what's another's, or use what's only for staff. It finds

@@ -1,9 +1,9 @@
 import test_tabs { css, open_tab }
 import server/scenarios { anonymous, becomes_true }
 import ./helpers/accounts { id_of, joined, sign_in_by_form }
+import ./helpers/lab_calls { add_project }
 import ./main { play }
 import ./people
-import ./projects { add_project }
 import ./results { lab_with_a_run }
 
 test "signing in takes the right password, which its owner can change" with scenarios, test_tabs {

@@ -3,15 +3,17 @@ import calls { Edit, Seen }
 import test_tabs { BrowserTab, css }
 import server/scenarios { TestClient, anonymous, kill, start, wait }
 import ../share/billing { Figures }
-import ../share/reads { Reads }
 import ./bills
-import ./grants { seen_bill }
+import ./grants
 import ./helpers/accounts { joined, signed_in }
-import ./holds { seen_hold }
+import ./helpers/lab_calls {
+  add_project, amounts, correct_run, drafted, million, place_run, queue_of, record_run, resize_to,
+  seen_basis, seen_bill, seen_hold, seen_plan, seen_request,
+}
+import ./holds
 import ./main { play, rows }
-import ./next_run { million, place_run, seen_plan }
-import ./projects { Details, add_project, resize_to, seen_request }
-import ./results { amounts, drafted, queue_of, record_run, seen_basis }
+import ./next_run
+import ./projects { Details }
 import ./runs
 
 fn archive(researcher: TestClient, number: Int) { researcher.send(Server.projects.archive(number)) }
@@ -109,11 +111,6 @@ test "archiving is no way to withdraw a request that has been placed" with scena
   })
 }
 
-fn correct_first_run(technician: TestClient, received: List<Reads>) {
-  figures = Figures { cost: 1_000, received }
-  technician.send(Server.results.correct(seen_basis(technician, 1), figures, "A typo"))
-}
-
 fn is_archived(viewer: TestClient, number: Int) -> Bool {
   viewer.send(Server.projects.one(number)).summary.status is :archived
 }
@@ -123,7 +120,7 @@ test "an archived project's run is corrected, and its bill is moved, like any ot
   play(() => {
     (ann, _, admin) = lab_with_one_complete()
     archive(ann, 1)
-    correct_first_run(admin, [25 * million, 25 * million])
+    correct_run(admin, 1, Figures { cost: 1_000, received: [25 * million, 25 * million] })
     expect amounts(admin) == ["P1 400.00", "P2 500.00"]
     expect admin.send(Server.runs.one(1)).summary.totals?.lab_pays.units == 10_000
     expect queue_of(ann) == ["P2 5M short from run 1", "P2 70M requested"]
@@ -140,12 +137,12 @@ test "a correction that leaves an archived project short restores it, with its f
     (ann, _, admin) = lab_with_one_complete()
     archive(ann, 1)
     record_run(admin, place_run(admin, 50 * million), 1_000, [40 * million])
-    correct_first_run(admin, [15 * million, 30 * million])
+    correct_run(admin, 1, Figures { cost: 1_000, received: [15 * million, 30 * million] })
     expect not is_archived(ann, 1)
     expect queue_of(ann)
       == ["P1 5M short from run 1", "P2 10M short from run 2", "P2 20M requested"]
 
-    correct_first_run(admin, [20 * million, 30 * million])
+    correct_run(admin, 1, Figures { cost: 1_000, received: [20 * million, 30 * million] })
     expect ann.send(Server.projects.one(1)).summary.status is :complete
   })
 }
@@ -157,7 +154,7 @@ test "a project can be archived while it has a plan that a correction made needl
     _ = add_project(ann, "Cave bear", 20 * million)
     record_run(admin, place_run(admin, 50 * million), 1_000, [15 * million])
     run = place_run(admin, 50 * million)
-    correct_first_run(admin, [20 * million])
+    correct_run(admin, 1, Figures { cost: 1_000, received: [20 * million] })
     archive(ann, 1)
     record_run(admin, run, 1_000, [million])
     expect is_archived(ann, 1) and queue_of(ann).is_empty()

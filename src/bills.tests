@@ -2,13 +2,12 @@ import calls { Edit }
 import test_tabs { css }
 import server/scenarios { TestClient, wait }
 import ../share/billing { Figures }
-import ./grant { TypedGrant }
 import ./helpers/accounts { joined }
+import ./helpers/lab_calls { correct_run, grants_of, million, place_run, record_run, set_grant }
 import ./late_corrections { record_second_run, second_run_placed }
 import ./main { play, rows, stats }
-import ./next_run { million, place_run }
 import ./projects { Details }
-import ./results { record_run, recorded_lab, seen_basis }
+import ./results { recorded_lab }
 
 // A day after run 1, run 2 gives Wolf 10M where 8M were outstanding, and Mammoth 15M of its 21M.
 // That's 25M reads for €500.
@@ -79,16 +78,6 @@ test "a downloaded bill leaves out free reads, and has the name of today but not
   })
 }
 
-pub fn set_grant(ann: TestClient, grant: TypedGrant) {
-  details = ann.send(Server.projects.one(1)).details
-  _ = ann.send(Server.projects.describe(1, Edit.of(details, Details { ..details, grant })))
-}
-
-// The grant on each of P1's bills, oldest first.
-pub fn grants_of(viewer: TestClient) -> List<Text> {
-  viewer.send(Server.bills.of_project(1)).map(bill => copy bill.grant)
-}
-
 // Ann changes P1's grant from ERC-1 to DFG-2 while run 2 is on the machine, and then blanks it.
 pub fn lab_with_two_grants() -> (TestClient, TestClient, TestClient) {
   (ann, bo, admin) = second_run_placed()
@@ -103,8 +92,7 @@ test "a bill keeps the grant that its project had when the run was first recorde
   play(() => {
     (ann, _, admin) = lab_with_two_grants()
     expect grants_of(ann) == ["ERC-1", "DFG-2"]
-    figures = Figures { cost: 500, received: [12 * million, 38 * million] }
-    admin.send(Server.results.correct(seen_basis(admin, 1), figures, "A discount"))
+    correct_run(admin, 1, Figures { cost: 500, received: [12 * million, 38 * million] })
 
     tab = ann.open_tab("/bills")
     expect rows(tab, "Bills") == [

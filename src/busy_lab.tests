@@ -1,14 +1,13 @@
 // A lab with realistic work in it. To look at the screens, call `busy_lab` in `stet eval`.
 import test_tabs { css }
 import server/scenarios { TestClient, wait }
-import ../share/billing { Figures }
 import ../share/money { Cost }
 import ../share/reads { Reads }
 import ./helpers/accounts { joined }
+import ./helpers/lab_calls { million, record_run, resize_to, seen_plan }
 import ./main { play }
-import ./next_run { million, seen_plan }
-import ./projects { Details, resize_to }
-import ./results { seen_basis }
+import ./next_run
+import ./projects { Details }
 
 fn ask(researcher: TestClient, name: Str, grant: Str, millions: Int, note: Str = "") {
   _ = researcher.send(Server.projects.add(millions * million, Details { name, grant, note }))
@@ -25,8 +24,7 @@ fn sequence(technician: TestClient, flow_cell: Str, cost: Cost, thousandths: [In
     received.push(share.reads / 1_000 * thousandths[i] + 137 * i)
   }
 
-  figures = Figures { cost, received, unassigned: 14_208_551 }
-  technician.send(Server.results.record(seen_basis(technician, run), figures))
+  record_run(technician, run, cost, received, unassigned: 14_208_551)
 }
 
 // Returns Ines, who is a researcher, and Tomás, who is the technician.

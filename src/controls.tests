@@ -3,11 +3,10 @@ import test_tabs { BrowserTab, css }
 import server/scenarios { TestClient }
 import ../share/billing { Figures }
 import ./helpers/accounts { joined, signed_in }
+import ./helpers/lab_calls { add_project, amounts, million, place_run, record_run, seen_basis }
 import ./main { play, rows, stats }
-import ./next_run { Choice, Choices, million, place_run }
-import ./projects { add_project }
+import ./next_run { Choice, Choices }
 import ./reports { read_report }
-import ./results { amounts, record_run, seen_basis }
 
 const unassigned = "Unassigned and control reads"
 const asking = "Enter the unassigned and control reads, such as 12,483,221 or 0."

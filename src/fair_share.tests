@@ -3,12 +3,10 @@ import test_tabs { css }
 import server/scenarios { TestClient }
 import ../share/reads { short }
 import ./helpers/accounts { joined, signed_in }
+import ./helpers/lab_calls { add_project, million, place_run, pool_of, queue_of, record_run }
 import ./holds
 import ./main { play, rows }
-import ./next_run { Choices, million, place_run }
-import ./projects { add_project }
-import ./results { queue_of, record_run }
-import ./top_ups { pool_of }
+import ./next_run { Choices }
 
 const fair_150m = Choices { fair_share: :reads(150 * million) }
 

@@ -1,18 +1,12 @@
 import test_tabs { css }
 import server/scenarios { TestClient, wait }
-import ./bills { grants_of, lab_with_two_grants }
+import ./bills { lab_with_two_grants }
 import ./helpers/accounts { joined, signed_in }
-import ./main { play, rows, stats }
-import ./next_run { million, place_run }
-import ./projects { Details, add_project }
-import ./results { amounts, record_run }
-
-// What the viewer's screen has for a bill.
-pub fn seen_bill(viewer: TestClient, project: Int, run: Int) -> Seen<MadeOut> {
-  bills = viewer.send(Server.bills.of_project(project))
-  bill = bills.first_where(it => it.run == run) else panic("there's no such bill")
-  Seen.of(MadeOut { project, run, grant: bill.grant })
+import ./helpers/lab_calls {
+  add_project, amounts, grants_of, million, place_run, record_run, seen_bill,
 }
+import ./main { play, rows, stats }
+import ./projects { Details }
 
 test "only a technician moves a bill, and only as their screen showed it" with scenarios {
   play(() => {

@@ -1,14 +1,13 @@
 import test_tabs { css }
-import server/scenarios { TestClient, wait }
+import server/scenarios { wait }
 import ./helpers/accounts { joined, signed_in }
-import ./main { play, rows }
-import ./next_run { million, place_run }
-import ./projects { add_project, seen_request }
-import ./results { drafted, record_run, recorded_lab }
-
-pub fn seen_hold(viewer: TestClient, number: Int) -> Seen<HoldNotice> {
-  Seen.of(viewer.send(Server.holds.of_project(number)) else panic("it isn't on hold"))
+import ./helpers/lab_calls {
+  add_project, drafted, million, place_run, record_run, seen_hold, seen_request,
 }
+import ./main { play, rows }
+import ./next_run
+import ./projects
+import ./results { recorded_lab }
 
 test "a technician holds a project, and only its researcher is told why" with scenarios, test_tabs {
   play(() => {

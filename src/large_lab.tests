@@ -3,10 +3,8 @@ import test_tabs { BrowserTab, css }
 import server/scenarios { TestClient }
 import ./bills
 import ./helpers/accounts { joined, signed_in }
+import ./helpers/lab_calls { add_project, million, place_run, record_run }
 import ./main { play }
-import ./next_run { million, place_run }
-import ./projects { add_project }
-import ./results { record_run }
 
 // Ann has 120 projects of 1M. Returns her and the admin.
 fn large_lab() -> (TestClient, TestClient) {

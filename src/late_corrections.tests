@@ -3,10 +3,11 @@ import test_tabs { css }
 import server/scenarios { TestClient }
 import ../share/billing { Figures }
 import ./helpers/accounts { joined, signed_in }
+import ./helpers/lab_calls {
+  add_project, amounts, correct_run, million, place_run, queue_of, record_run, resize_to,
+}
 import ./main { play, rows, stats }
-import ./next_run { million, place_run }
-import ./projects { Details, add_project, resize_to }
-import ./results { amounts, queue_of, record_run, seen_basis }
+import ./projects { Details }
 import ./runs
 
 // Ann's P1 asks for 20M on grant ERC-1, and Bo's P2 for 100M. Run 1 plans them 20M and 30M, and
@@ -25,11 +26,6 @@ pub fn record_second_run(technician: TestClient) {
   record_run(technician, 2, 1_000, [10 * million, 40 * million])
 }
 
-fn correct_p1(technician: TestClient, millions: Int) {
-  figures = Figures { cost: 1_000, received: [millions * million, 38 * million] }
-  technician.send(Server.results.correct(seen_basis(technician, 1), figures, "A typo"))
-}
-
 // What the lab pays for each recorded run, and how many corrections that lists, oldest first.
 fn lab_parts(viewer: TestClient) -> List<Text> {
   viewer.send(Server.runs.list()).reversed().filter_map(run => {
@@ -42,13 +38,13 @@ fn lab_parts(viewer: TestClient) -> List<Text> {
 pub fn check_correcting_and_back(technician: TestClient) {
   (first_bills, first_queue) = (amounts(technician), queue_of(technician))
   expect first_bills == ["P1 160.00", "P2 800.00", "P1 240.00", "P2 760.00"]
-  correct_p1(technician, 2)
+  correct_run(technician, 1, Figures { cost: 1_000, received: [2 * million, 38 * million] })
   expect amounts(technician) == ["P1 200.00", "P2 800.00", "P1 50.00", "P2 950.00"]
   expect lab_parts(technician) == ["0.00 after 1", "0.00 after 1"]
   expect queue_of(technician)
     == ["P1 8M short from run 1", "P2 2M short from run 2", "P2 20M requested"]
 
-  correct_p1(technician, 12)
+  correct_run(technician, 1, Figures { cost: 1_000, received: [12 * million, 38 * million] })
   expect (amounts(technician), queue_of(technician)) == (first_bills, first_queue)
   expect lab_parts(technician) == ["0.00 after 2", "40.00 after 2"]
 }
@@ -67,7 +63,7 @@ test "a later bill goes by the request when it was recorded, and not by a raise 
     (ann, _, admin) = second_run_placed()
     record_second_run(admin)
     resize_to(ann, 1, 40 * million)
-    correct_p1(admin, 22)
+    correct_run(admin, 1, Figures { cost: 1_000, received: [22 * million, 38 * million] })
     expect amounts(admin) == ["P1 0.00", "P2 800.00", "P1 333.33", "P2 633.33"]
     expect lab_parts(admin) == ["33.34 after 1", "200.00 after 1"]
     expect queue_of(ann) == ["P2 2M short from run 2", "P2 20M requested", "P1 8M requested"]
@@ -78,7 +74,7 @@ test "the run on the machine keeps its plan, even for more than is now outstandi
     with scenarios, test_tabs {
   play(() => {
     (ann, _, admin) = second_run_placed()
-    correct_p1(admin, 18)
+    correct_run(admin, 1, Figures { cost: 1_000, received: [18 * million, 38 * million] })
     expect amounts(admin) == ["P1 321.42", "P2 678.57"]
     expect ann.send(Server.runs.one(2)).shares.map(it => it.planned) == [8 * million, 42 * million]
     expect queue_of(ann) == ["P2 20M requested"]
@@ -115,8 +111,7 @@ test "one correction of two counts is listed once in each run, with a line for e
     _ = (add_project(ann, "Cave bear", 30 * million), add_project(ann, "Wolf", 30 * million))
     record_run(admin, place_run(admin, 60 * million), 600, [20 * million, 20 * million])
     record_run(admin, place_run(admin, 20 * million), 200, [10 * million, 10 * million])
-    figures = Figures { cost: 600, received: [25 * million, 35 * million] }
-    admin.send(Server.results.correct(seen_basis(admin, 1), figures, "A typo"))
+    correct_run(admin, 1, Figures { cost: 600, received: [25 * million, 35 * million] })
     expect amounts(admin) == ["P1 50.00", "P2 0.00", "P1 250.00", "P2 300.00"]
     expect lab_parts(admin) == ["50.00 after 1", "150.00 after 1"]
     expect admin.open_tab("/runs/2").texts(css(".corrections p")) == [
@@ -133,7 +128,7 @@ test "a plan leaves nobody short of reads that they hadn't requested by then"
     (ann, bo, admin) = second_run_placed()
     record_run(admin, 2, 1_000, [million, 40 * million])
     resize_to(ann, 1, 40 * million)
-    correct_p1(admin, 17)
+    correct_run(admin, 1, Figures { cost: 1_000, received: [17 * million, 38 * million] })
     expect queue_of(ann) == [
       "P1 2M short from run 1",
       "P2 2M short from run 2",
@@ -150,7 +145,7 @@ test "a project that turns out to need none of its plan is still sequenced, for 
     with scenarios, test_tabs {
   play(() => {
     (ann, _, admin) = second_run_placed()
-    correct_p1(admin, 20)
+    correct_run(admin, 1, Figures { cost: 1_000, received: [20 * million, 38 * million] })
     summary = ann.send(Server.projects.one(1)).summary
     expect summary.status is :sequencing and summary.progress.outstanding == 0
 

@@ -7,16 +7,17 @@ import ../share/billing { Figures }
 import ../share/money { Money }
 import ../share/reads { Reads }
 import ./bills
-import ./grants { seen_bill }
+import ./grants
 import ./helpers/accounts { joined, signed_in }
-import ./holds { seen_hold }
+import ./helpers/lab_calls { place_run, resize_to, seen_basis, seen_bill, seen_hold }
+import ./holds
 import ./main { play }
-import ./next_run { Choice, Choices, place_run }
+import ./next_run { Choice, Choices }
 import ./pool { Settings }
-import ./projects { Details, resize_to }
+import ./projects { Details }
 import ./queue { Entry, draft }
 import ./request { turn_on }
-import ./results { seen_basis }
+import ./results
 import ./runs
 
 // Tickets sort by their place in the queue: (0, run) for a shortfall, and (1, step) for a request.

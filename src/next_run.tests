@@ -1,13 +1,13 @@
-import calls { Seen }
+import calls
 import test_tabs { css }
-import server/scenarios { TestClient, move_clock, wait }
+import server/scenarios { move_clock, wait }
 import ../share/reads
 import ./helpers/accounts { joined, signed_in }
+import ./helpers/lab_calls {
+  add_project, drafted, million, place_run, record_run, resize_to, seen_plan, seen_request,
+}
 import ./main { play, rows, settings_on, stats, widths }
-import ./projects { add_project, resize_to, seen_request }
-import ./results { drafted, record_run }
-
-pub const million = 1_000_000
+import ./projects
 
 test "the draft fills the run in order, and a researcher can't see whose the others are"
     with scenarios, test_tabs {
@@ -45,23 +45,6 @@ test "a technician tries another size of run" with scenarios, test_tabs {
     expect rows(tab, "Queue") == ["P1 Cave bear ann | 1. Requested Mar 1, 2027 | 100M | 100M"]
     expect tab.texts(css(".legend li")) == ["Shortfalls 0", "Requests 100M", "Spare 900M"]
   })
-}
-
-pub fn seen_plan(
-  technician: TestClient,
-  capacity: SomeReads,
-  choices: Choices = Choices {},
-) -> Seen<Plan> {
-  Seen.of(technician.send(Server.next_run.draft(capacity, choices)).plan)
-}
-
-// Returns the run's number.
-pub fn place_run(
-  technician: TestClient,
-  capacity: SomeReads,
-  choices: Choices = Choices {},
-) -> Int {
-  technician.send(Server.next_run.place(seen_plan(technician, capacity, choices), ""))
 }
 
 test "a request is locked once it's placed, and those that didn't fit aren't"

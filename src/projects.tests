@@ -1,10 +1,12 @@
-import calls { Edit, Seen }
+import calls { Edit }
 import test_tabs { css, open_tab }
-import server/scenarios { TestClient }
+import server/scenarios
 import ./helpers/accounts { joined, sign_in_by_form, signed_in }
+import ./helpers/lab_calls {
+  add_project, million, place_run, queue_of, record_run, resize_to, seen_request,
+}
 import ./main { play, rows, stats, widths }
-import ./next_run { million, place_run }
-import ./results { queue_of, record_run }
+import ./next_run
 
 test "a researcher lists their own projects, and a technician everyone's" with scenarios {
   play(() => {
@@ -26,10 +28,6 @@ test "a newcomer has no projects, and a sign-out clears every tab" with scenario
     open_tab("/").click("Sign out")
     expect tab.is_visible("Sign in") and not tab.is_visible("ann")
   })
-}
-
-pub fn add_project(researcher: TestClient, name: ProjectName, reads: SomeReads) -> Int {
-  researcher.send(Server.projects.add(reads, Details { name }))
 }
 
 test "a researcher requests reads, after a mistake is explained" with scenarios, test_tabs {
@@ -95,15 +93,6 @@ test "a technician's table has every project" with scenarios, test_tabs {
       "P1 Cave bear | ann | Waiting |  | 50M | 0 | 50M",
     ]
   })
-}
-
-// What the researcher's screen has for this request.
-pub fn seen_request(researcher: TestClient, number: Int) -> Seen<Wanted> {
-  Seen.of(researcher.send(Server.projects.one(number)).wanted)
-}
-
-pub fn resize_to(researcher: TestClient, number: Int, total: SomeReads) {
-  researcher.send(Server.projects.resize(seen_request(researcher, number), total))
 }
 
 test "a researcher reduces a request, edits its details and withdraws it"

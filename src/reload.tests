@@ -3,10 +3,10 @@ import calls { Seen }
 import test_tabs { BrowserTab, css }
 import server/scenarios { TestClient, move_clock }
 import ../share/billing { Figures }
+import ./helpers/lab_calls { correct_run, million, place_run, record_run, seen_basis }
 import ./late_corrections { record_second_run, second_run_placed }
 import ./main { play, rows, stats }
-import ./next_run { million, place_run }
-import ./results { lab_with_a_run, seen_basis }
+import ./results { lab_with_a_run }
 import ./runs
 
 const lab_pays = "The lab pays for the missing reads"
@@ -53,19 +53,10 @@ test "a reload brings back the cost, a report's counts and the tick, for that pl
 
 const poor = Figures { cost: 900, received: [1_000, 2_000, 3_000] }
 
-fn save(technician: TestClient, figures: Figures) {
-  seen = seen_basis(technician, 1)
-  if seen.value.saved is none {
-    technician.send(Server.results.record(seen, figures))
-  } else {
-    technician.send(Server.results.correct(seen, figures, "A typo"))
-  }
-}
-
 // Begins to record or correct run 1, and returns the technician and their tab.
 fn form_with_work(is_correction: Bool) -> (TestClient, BrowserTab) {
   admin = lab_with_a_run().2
-  if is_correction { save(admin, poor) }
+  if is_correction { record_run(admin, 1, poor.cost, poor.received) }
   tab = admin.open_tab("/runs/1/results")
   tab.type("Cost of the run (EUR)", "1,000")
   for code in ["P1", "P2", "P3"] { tab.type("Reads for {code}", "5M") }
@@ -106,8 +97,13 @@ test "work is never brought back over what someone has saved since, even the sam
   is_correction = each(false, true)
   play(() => {
     (admin, tab) = form_with_work(is_correction)
-    save(admin, Figures { ..poor, cost: 800 })
-    save(admin, poor)
+    if is_correction {
+      correct_run(admin, 1, Figures { ..poor, cost: 800 })
+    } else {
+      record_run(admin, 1, 800, poor.received)
+    }
+
+    correct_run(admin, 1, poor)
     tab.reload()
     expect figures_shown(tab) == ["900.00", "1,000", "2,000", "3,000", "0"]
   })
@@ -145,7 +141,7 @@ test "a correction to an earlier run doesn't lose the work on a later one"
     record_second_run(admin)
     tab = admin.open_tab("/runs/2/results")
     tab.type("Cost of the run (EUR)", "900")
-    save(admin, Figures { cost: 1_000, received: [2 * million, 38 * million] })
+    correct_run(admin, 1, Figures { cost: 1_000, received: [2 * million, 38 * million] })
     tab.reload()
     expect tab.value("Cost of the run (EUR)") == "900"
   })

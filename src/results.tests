@@ -1,35 +1,13 @@
 import calls { Seen }
 import test_tabs { BrowserTab, css }
 import server/scenarios { TestClient, wait }
-import ../share/money { Cost }
 import ../share/reads { short }
-import ./bills
 import ./helpers/accounts { joined, signed_in }
+import ./helpers/lab_calls {
+  add_project, amounts, correct_run, drafted, million, place_run, record_run, resize_to, seen_basis,
+}
 import ./main { play, rows, stats, widths }
-import ./next_run { million, place_run }
-import ./projects { add_project, resize_to }
-
-pub fn seen_basis(technician: TestClient, run: Int) -> Seen<Basis> {
-  Seen.of(technician.send(Server.results.sheet(run)).basis)
-}
-
-pub fn record_run(technician: TestClient, run: Int, cost: Cost, received: List<Reads>) {
-  technician.send(Server.results.record(seen_basis(technician, run), Figures { cost, received }))
-}
-
-// The next draft, as a project's code and its reads for each entry that gets any.
-pub fn drafted(viewer: TestClient, capacity: Int) -> List<Text> {
-  lines = viewer.send(Server.next_run.draft(capacity)).lines
-  lines.filter(line => line.planned > 0).map(line => "{line.project.code} {line.planned}")
-}
-
-// The whole queue, as in "P1 8M short from run 1".
-pub fn queue_of(viewer: TestClient) -> List<Text> {
-  viewer.send(Server.next_run.draft(none)).lines.map(line => {
-    why = if line.place is :shortfall(run) { "short from run {run}" } else { "requested" }
-    "{line.project.code} {short(line.reads)} {why}"
-  })
-}
+import ./projects
 
 test "shortfalls go into the next run ahead of requests, and older ones first" with scenarios {
   play(() => {
@@ -150,14 +128,6 @@ test "a technician is warned of a poor yield, and has the lab pay for it"
     expect stats(tab)[1..]
       == ["Per million reads €10.00", "Projects pay €100.00", "The lab pays €900.00"]
   })
-}
-
-fn correct_run(technician: TestClient, run: Int, figures: Figures) {
-  technician.send(Server.results.correct(seen_basis(technician, run), figures, "A typo"))
-}
-
-pub fn amounts(viewer: TestClient) -> List<Text> {
-  viewer.send(Server.bills.list()).map(bill => "{bill.code} {bill.amount}")
 }
 
 test "a correction changes the bills and the shortfalls, and a surplus stays free" with scenarios {

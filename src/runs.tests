@@ -2,10 +2,10 @@ import calls { Seen }
 import test_tabs { css }
 import server/scenarios { kill, start, wait }
 import ./helpers/accounts { joined, signed_in }
+import ./helpers/lab_calls { add_project, million, place_run, record_run, resize_to, seen_request }
 import ./main { play, rows, stats, widths }
-import ./next_run { million, place_run }
-import ./projects { add_project, resize_to, seen_request }
-import ./results { lab_with_a_run, record_run, recorded_lab }
+import ./projects
+import ./results { lab_with_a_run, recorded_lab }
 
 test "a run shows each project's share of the pool, and can be taken back"
     with scenarios, test_tabs {

@@ -5,14 +5,18 @@ import test_tabs { css }
 import server/scenarios { anonymous, kill, power_loss, start, wait }
 import ../share/billing { Figures }
 import ./bills
-import ./grants { seen_bill }
+import ./grants
 import ./helpers/accounts { id_of, invite, invitees, joined, signed_in }
+import ./helpers/lab_calls {
+  add_project, drafted, million, place_run, record_run, seen_basis, seen_bill, seen_plan,
+  seen_request,
+}
 import ./main { play }
-import ./next_run { Choices, million, place_run, seen_plan }
+import ./next_run { Choices }
 import ./people
-import ./projects { Details, add_project, seen_request }
+import ./projects { Details }
 import ./reset
-import ./results { drafted, first_figures, lab_with_a_run, record_run, recorded_lab, seen_basis }
+import ./results { first_figures, lab_with_a_run, recorded_lab }
 import ./runs
 
 test "a request that's reduced just as it's placed is one or the other, and never both"

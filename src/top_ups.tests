@@ -3,36 +3,27 @@ import calls { Seen }
 import test_tabs { css }
 import server/scenarios { TestClient, kill, start }
 import ../share/billing { Figures }
-import ../share/reads { Reads, short }
 import ./helpers/accounts { joined, signed_in }
+import ./helpers/lab_calls {
+  add_project, amounts, correct_run, drafted, million, place_run, pool_of, queue_of, record_run,
+  resize_to, seen_plan,
+}
 import ./main { play, rows, settings_on, stats, widths }
-import ./next_run { Choices, Plan, million, place_run, seen_plan }
+import ./next_run { Choices, Plan }
 import ./pool { Settings }
-import ./projects { add_project, resize_to }
-import ./results { amounts, drafted, queue_of, record_run, seen_basis }
+import ./projects
 import ./runs
 
 const smallest_1m = Choices { smallest_share: :reads(million) }
-pub const mixable = Choices { ..smallest_1m, controls: :reads(2 * million) }
-
-// Each project in a draft, as in "P1 100k + 900k".
-pub fn pool_of(technician: TestClient, capacity: Int, choices: Choices) -> List<Text> {
-  seen_plan(technician, capacity, choices).value.shares.map(it => {
-    "P{it.project} {short(it.reads)}{if it.top_up > 0 { " + {short(it.top_up)}" } else { "" }}"
-  })
-}
+const mixable = Choices { ..smallest_1m, controls: :reads(2 * million) }
 
 // Ann's P1 requests 20M and Bo's P2 100M, and run 1 leaves P1 100k short. Returns Ann, Bo and the
 // admin.
-pub fn lab_with_a_small_shortfall() -> (TestClient, TestClient, TestClient) {
+fn lab_with_a_small_shortfall() -> (TestClient, TestClient, TestClient) {
   (ann, bo, admin) = (joined("ann"), joined("bo"), signed_in("admin"))
   _ = (add_project(ann, "Cave bear", 20 * million), add_project(bo, "Mammoth", 100 * million))
   record_run(admin, place_run(admin, 50 * million), 1_000, [19_900_000, 30_100_000])
   (ann, bo, admin)
-}
-
-fn with_controls(received: List<Reads>) -> Figures {
-  Figures { cost: 1_000, received, unassigned: 2 * million }
 }
 
 fn lab_pays(viewer: TestClient, run: Int) -> Text {
@@ -46,9 +37,7 @@ test "a small shortfall is topped up for free, and the next draft starts with th
     (_, bo, admin) = lab_with_a_small_shortfall()
     expect pool_of(admin, 50 * million, mixable) == ["P1 100k + 900k", "P2 47M"]
     run = place_run(admin, 50 * million, mixable)
-    admin.send(
-      Server.results.record(seen_basis(admin, run), with_controls([1_200_000, 46_800_000]))
-    )
+    record_run(admin, run, 1_000, [1_200_000, 46_800_000], unassigned: 2 * million)
     expect amounts(admin)[..2] == ["P1 2.00", "P2 936.00"] and lab_pays(admin, 2) == "62.00"
     expect queue_of(bo) == ["P2 200k short from run 2", "P2 22.9M requested"]
 
@@ -68,17 +57,19 @@ test "a top-up takes nothing out of the queue, and no correction makes it a shor
     run = place_run(admin, 50 * million, mixable)
     expect queue_of(ann) == ["P2 22.9M requested", "P1 10M requested"]
 
-    admin.send(Server.results.record(seen_basis(admin, run), with_controls([400_000, 47_600_000])))
+    record_run(admin, run, 1_000, [400_000, 47_600_000], unassigned: 2 * million)
     expect amounts(admin)[..2] == ["P1 8.00", "P2 952.00"] and lab_pays(admin, 2) == "40.00"
     expect queue_of(ann) == ["P2 22.3M requested", "P1 9.7M requested"]
 
-    admin.send(
-      Server.results.correct(seen_basis(admin, 2), with_controls([0, 47_600_000]), "A typo")
-    )
+    correct_run(admin, 2, Figures {
+      cost: 1_000,
+      received: [0, 47_600_000],
+      unassigned: 2 * million,
+    })
+
     expect queue_of(ann) == ["P1 100k short from run 1", "P2 22.3M requested", "P1 10M requested"]
 
-    in_full = Figures { cost: 1_000, received: [20 * million, 30_100_000] }
-    admin.send(Server.results.correct(seen_basis(admin, 1), in_full, "A typo"))
+    correct_run(admin, 1, Figures { cost: 1_000, received: [20 * million, 30_100_000] })
     expect queue_of(ann) == ["P1 100k short from run 2", "P2 22.3M requested", "P1 9.9M requested"]
     expect ann.send(Server.runs.one(2)).shares.map(share => share.top_up) == [900_000, 0]
   })
@@ -99,7 +90,7 @@ test "a project joins a run only if there's room for its smallest share" with sc
 }
 
 // P1 requests 300k, P2 9M, and then P1 is raised to 5M. Returns Ann, who has both.
-pub fn lab_with_a_raise() -> TestClient {
+fn lab_with_a_raise() -> TestClient {
   ann = joined("ann")
   _ = (add_project(ann, "Cave bear", 300_000), add_project(ann, "Wolf", 9 * million))
   resize_to(ann, 1, 5 * million)
@@ -224,7 +215,7 @@ test "a run's screen and its pool sheet have its settings, its top-ups and its c
       == ["P1 Another project | 100k | 900k | 2.0%", "P2 Mammoth Yours | 47M |  | 94.0%"]
 
     // P1 gets less than its plan and its top-up, but all of its plan.
-    admin.send(Server.results.record(seen_basis(admin, 2), with_controls([400_000, 46_800_000])))
+    record_run(admin, 2, 1_000, [400_000, 46_800_000], unassigned: 2 * million)
     tab.reload()
     expect settings_on(tab) == settings
     expect rows(tab, "Shares") == [
@@ -272,7 +263,7 @@ test "a project's screen has its top-up in the draft, on the machine and in its 
     expect tab.texts(css(".top-up"))
       == ["It also has a top-up of 900k on the machine, to reach that run's smallest share."]
 
-    admin.send(Server.results.record(seen_basis(admin, 2), with_controls([70_000, 47_930_000])))
+    record_run(admin, 2, 1_000, [70_000, 47_930_000], unassigned: 2 * million)
     tab.reload()
     expect tab.count(css(".top-up")) == 0
     expect tab.texts(css(".outlook")) == ["30k drafted for run 3, with a top-up of 970k"]

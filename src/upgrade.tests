@@ -2,15 +2,14 @@
 import test_tabs
 import server/scenarios
 import ./account
-import ./bills { grants_of, set_grant }
+import ./bills
 import ./grants { check_pasted_grants }
 import ./helpers/accounts { accepts, id_of, invite, invitees, signed_in }
+import ./helpers/lab_calls { amounts, grants_of, million, queue_of, resize_to, set_grant }
 import ./late_corrections { check_correcting_and_back }
 import ./main { play_on, rows, settings_on }
-import ./next_run { million }
 import ./people
-import ./projects { resize_to }
-import ./results { amounts, queue_of }
+import ./projects
 import ./runs
 
 // This has the types in saved/0002.
