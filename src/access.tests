@@ -8,6 +8,7 @@ import ./bills
 import ./grants { MadeOut }
 import ./helpers/accounts { id_of, joined, mailed_code, signed_in }
 import ./helpers/lab_calls { add_project, place_run, record_run, seen_bill, seen_request }
+import ./helpers/labs { Cast, empty_lab }
 import ./holds { HoldNotice }
 import ./main { play }
 import ./people
@@ -88,7 +89,7 @@ test "a researcher can't tell whose another project is" with scenarios {
 test "a researcher can't tell why another's project is on hold" with scenarios {
   set_time_limit(5m)
   two_worlds.run(play, worlds => {
-    (ann, bo, admin) = (joined("ann"), joined("bo"), signed_in("admin"))
+    Cast { ann, bo, admin } = empty_lab()
     (bear, _) = (add_project(ann, "Cave bear", 50), add_project(bo, "Mammoth", 80))
     _ = worlds.secretly_either(
       owner: ann,
@@ -103,7 +104,7 @@ test "a researcher can't tell why another's project is on hold" with scenarios {
 test "a researcher can't tell that another's bill was moved" with scenarios {
   set_time_limit(5m)
   two_worlds.run(play, worlds => {
-    (ann, bo, admin) = (joined("ann"), joined("bo"), signed_in("admin"))
+    Cast { ann, bo, admin } = empty_lab()
     (bear, _) = (add_project(ann, "Cave bear", 50), add_project(bo, "Mammoth", 80))
     record_run(admin, place_run(admin, 200), 100, [40, 60])
     moving = Server.grants.move_bill(seen_bill(admin, bear, 1), "ERC 101", "It had none")
@@ -119,7 +120,7 @@ test "a researcher can't tell that another's bill was moved" with scenarios {
 test "a researcher can't tell that another's complete project was archived" with scenarios {
   set_time_limit(5m)
   two_worlds.run(play, worlds => {
-    (ann, bo, admin) = (joined("ann"), joined("bo"), signed_in("admin"))
+    Cast { ann, bo, admin } = empty_lab()
     (bear, _) = (add_project(ann, "Cave bear", 50), add_project(bo, "Mammoth", 80))
     record_run(admin, place_run(admin, 200), 100, [50, 60])
     _ = worlds.secretly(

@@ -2,9 +2,9 @@ import test_tabs { css, open_tab }
 import server/scenarios { anonymous, becomes_true }
 import ./helpers/accounts { id_of, joined, sign_in_by_form }
 import ./helpers/lab_calls { add_project }
+import ./helpers/labs { lab_with_a_run }
 import ./main { play }
 import ./people
-import ./results { lab_with_a_run }
 
 test "signing in takes the right password, which its owner can change" with scenarios, test_tabs {
   play(() => {
@@ -46,7 +46,7 @@ test "a technician who is disabled while typing has their work back once they're
     with scenarios, test_tabs {
   set_time_limit(2m)
   play(() => {
-    (_, _, admin) = lab_with_a_run()
+    admin = lab_with_a_run().admin
     tab = joined("tom", :technician).open_tab("/runs/1/results")
     tom_id = id_of(admin, "tom")
     tab.type("Cost of the run (EUR)", "1000")

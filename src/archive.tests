@@ -10,6 +10,7 @@ import ./helpers/lab_calls {
   add_project, amounts, correct_run, drafted, million, place_run, queue_of, record_run, resize_to,
   seen_basis, seen_bill, seen_hold, seen_plan, seen_request,
 }
+import ./helpers/labs { Cast, empty_lab }
 import ./holds
 import ./main { play, rows }
 import ./next_run
@@ -20,24 +21,24 @@ fn archive(researcher: TestClient, number: Int) { researcher.send(Server.project
 
 fn restore(researcher: TestClient, number: Int) { researcher.send(Server.projects.restore(number)) }
 
-// Ann's P1 asks for 30M, and then Bo's P2 for 40M. Returns Ann, Bo and the admin.
-fn lab_with_two_waiting() -> (TestClient, TestClient, TestClient) {
-  (ann, bo, admin) = (joined("ann"), joined("bo"), signed_in("admin"))
+// Ann's P1 asks for 30M, and then Bo's P2 for 40M.
+fn lab_with_two_waiting() -> Cast {
+  Cast { ann, bo, admin } = empty_lab()
   _ = (add_project(ann, "Cave bear", 30 * million), add_project(bo, "Mammoth", 40 * million))
-  (ann, bo, admin)
+  Cast { ann, bo, admin }
 }
 
 // Ann's P1 asks for 20M, and Bo's P2 for 100M. Run 1 gives them 20M and 30M for €1,000.
-fn lab_with_one_complete() -> (TestClient, TestClient, TestClient) {
-  (ann, bo, admin) = (joined("ann"), joined("bo"), signed_in("admin"))
+fn lab_with_one_complete() -> Cast {
+  Cast { ann, bo, admin } = empty_lab()
   _ = (add_project(ann, "Cave bear", 20 * million), add_project(bo, "Mammoth", 100 * million))
   record_run(admin, place_run(admin, 50 * million), 1_000, [20 * million, 30 * million])
-  (ann, bo, admin)
+  Cast { ann, bo, admin }
 }
 
 test "a draft can't be placed once a project in it has been archived" with scenarios {
   play(() => {
-    (ann, _, admin) = lab_with_two_waiting()
+    Cast { ann, admin, .. } = lab_with_two_waiting()
     seen = seen_plan(admin, 50 * million)
     expect seen.value.shares.map(share => Int(share.reads)) == [30 * million, 20 * million]
     archive(ann, 1)
@@ -50,7 +51,7 @@ test "a draft can't be placed once a project in it has been archived" with scena
 
 test "nobody but its researcher can archive or restore a project" with scenarios {
   play(() => {
-    (ann, bo, admin) = lab_with_two_waiting()
+    Cast { ann, bo, admin } = lab_with_two_waiting()
     refused = bo.post_call(Server.projects.archive(1))
     missing = bo.post_call(Server.projects.archive(99))
     expect refused.status() == 404 and refused.body == missing.body
@@ -70,7 +71,7 @@ test "nobody but its researcher can archive or restore a project" with scenarios
 test "an archived project can be renamed, but its request can't be changed or withdrawn"
     with scenarios {
   play(() => {
-    ann = if each(false, true) { lab_with_one_complete().0 } else { lab_with_two_waiting().0 }
+    ann = if each(false, true) { lab_with_one_complete().ann } else { lab_with_two_waiting().ann }
     archive(ann, 1)
     renaming = Edit.of(Details { name: "Cave bear" }, Details { name: "Brown bear" })
     _ = ann.send(Server.projects.describe(1, renaming))
@@ -118,7 +119,7 @@ fn is_archived(viewer: TestClient, number: Int) -> Bool {
 test "an archived project's run is corrected, and its bill is moved, like any other's"
     with scenarios, test_tabs {
   play(() => {
-    (ann, _, admin) = lab_with_one_complete()
+    Cast { ann, admin, .. } = lab_with_one_complete()
     archive(ann, 1)
     correct_run(admin, 1, Figures { cost: 1_000, received: [25 * million, 25 * million] })
     expect amounts(admin) == ["P1 400.00", "P2 500.00"]
@@ -134,7 +135,7 @@ test "an archived project's run is corrected, and its bill is moved, like any ot
 test "a correction that leaves an archived project short restores it, with its first claim"
     with scenarios {
   play(() => {
-    (ann, _, admin) = lab_with_one_complete()
+    Cast { ann, admin, .. } = lab_with_one_complete()
     archive(ann, 1)
     record_run(admin, place_run(admin, 50 * million), 1_000, [40 * million])
     correct_run(admin, 1, Figures { cost: 1_000, received: [15 * million, 30 * million] })
@@ -164,7 +165,7 @@ test "a project can be archived while it has a plan that a correction made needl
 
 test "a restored request joins the back of the queue in one line" with scenarios {
   play(() => {
-    (ann, bo, _) = lab_with_two_waiting()
+    Cast { ann, bo, .. } = lab_with_two_waiting()
     resize_to(ann, 1, 35 * million)
     expect restore(ann, 1) fails e and e.message == "P1 isn't archived."
     archive(ann, 1)
@@ -184,7 +185,7 @@ test "a restored request joins the back of the queue in one line" with scenarios
 test "restoring a complete project leaves the queue alone, and it can be raised again"
     with scenarios {
   play(() => {
-    ann = lab_with_one_complete().0
+    ann = lab_with_one_complete().ann
     archive(ann, 1)
     restore(ann, 1)
     expect queue_of(ann) == ["P2 70M requested"]
@@ -212,7 +213,7 @@ test "an archived project isn't listed as on hold, but its hold still stands" wi
 test "archiving frees a place, and restoring a request that was waiting takes one" with scenarios {
   set_time_limit(2m)
   play(() => {
-    ann = lab_with_one_complete().0
+    ann = lab_with_one_complete().ann
     (wolf, lynx) = (add_project(ann, "Wolf", 1), add_project(ann, "Lynx", 1))
     for total in 2..=399 { resize_to(ann, wolf, total) }
     for number in [1, lynx] { archive(ann, number) }
@@ -228,7 +229,7 @@ test "archiving frees a place, and restoring a request that was waiting takes on
 test "an archived project moves behind a link, and keeps its bill, through a restart too"
     with scenarios, test_tabs {
   play(() => {
-    (ann, bo, admin) = lab_with_one_complete()
+    Cast { ann, bo, admin } = lab_with_one_complete()
     (report, bills) = (admin.send(Server.runs.one(1)), admin.send(Server.bills.list()))
     archive(ann, 1)
     if each(false, true) {
@@ -263,7 +264,7 @@ test "an archived project moves behind a link, and keeps its bill, through a res
 
 test "the link counts just the archived projects that its viewer may see" with scenarios {
   play(() => {
-    (ann, bo, admin) = lab_with_two_waiting()
+    Cast { ann, bo, admin } = lab_with_two_waiting()
     _ = add_project(ann, "Wolf", 5)
     archive(ann, add_project(ann, "Lynx", 5))
     archive(ann, 1)
@@ -277,7 +278,7 @@ test "the link counts just the archived projects that its viewer may see" with s
 
 test "a researcher archives a complete project, and restores it" with scenarios, test_tabs {
   play(() => {
-    (ann, _, admin) = lab_with_one_complete()
+    Cast { ann, admin, .. } = lab_with_one_complete()
     (tab, office) = (ann.open_tab("/projects/1"), admin.open_tab("/projects/1"))
     expect buttons(tab) == ["Archive", "Edit details", "Ask for more"] and buttons(office) == []
     tab.click("Archive")
@@ -295,7 +296,7 @@ test "a researcher archives a complete project, and restores it" with scenarios,
 
 test "a researcher is asked before archiving costs them a place" with scenarios, test_tabs {
   play(() => {
-    (ann, _, admin) = lab_with_two_waiting()
+    Cast { ann, admin, .. } = lab_with_two_waiting()
     admin.send(Server.holds.hold(1, "No library yet"))
     tab = ann.open_tab("/projects/1")
     tab.click("Archive")

@@ -1,26 +1,25 @@
 import calls { Edit }
 import test_tabs { css }
-import server/scenarios { TestClient, wait }
+import server/scenarios { wait }
 import ../share/billing { Figures }
 import ./helpers/accounts { joined }
-import ./helpers/lab_calls { correct_run, grants_of, million, place_run, record_run, set_grant }
-import ./late_corrections { record_second_run, second_run_placed }
+import ./helpers/lab_calls { correct_run, grants_of, million, place_run, record_run }
+import ./helpers/labs { Cast, lab_with_two_grants, recorded_lab }
 import ./main { play, rows, stats }
 import ./projects { Details }
-import ./results { recorded_lab }
 
 // A day after run 1, run 2 gives Wolf 10M where 8M were outstanding, and Mammoth 15M of its 21M.
 // That's 25M reads for €500.
-fn lab_with_two_runs() -> (TestClient, TestClient, TestClient) {
-  (ann, bo, admin) = recorded_lab()
+fn lab_with_two_runs() -> Cast {
+  Cast { ann, bo, admin } = recorded_lab()
   wait(24h)
   record_run(admin, place_run(admin, 30 * million), 500, [10 * million, 15 * million])
-  (ann, bo, admin)
+  Cast { ann, bo, admin }
 }
 
 test "a project's screen adds up its runs" with scenarios, test_tabs {
   play(() => {
-    (ann, bo, _) = lab_with_two_runs()
+    Cast { ann, bo, .. } = lab_with_two_runs()
     tab = ann.open_tab("/projects/2")
     expect stats(tab) == ["Requested 20M", "Delivered 22M", "Outstanding 0", "Billed €310.00"]
     expect tab.texts(css(".legend li")) == ["Delivered 20M", "Beyond the request 2M"]
@@ -36,7 +35,7 @@ test "a project's screen adds up its runs" with scenarios, test_tabs {
 
 test "a researcher sees only their own bills" with scenarios, test_tabs {
   play(() => {
-    tab = lab_with_two_runs().0.open_tab("/bills")
+    tab = lab_with_two_runs().ann.open_tab("/bills")
     expect stats(tab) == ["Received 58M", "Billed for 50M", "Total €685.00"]
     expect rows(tab, "Bills") == [
       "P2 Wolf |  | Run 2 | Mar 2, 2027 | 10M | 8M | €160.00",
@@ -50,7 +49,7 @@ test "a researcher sees only their own bills" with scenarios, test_tabs {
 test "a technician totals and downloads the bills that they've searched for"
     with scenarios, test_tabs {
   play(() => {
-    tab = lab_with_two_runs().2.open_tab("/bills")
+    tab = lab_with_two_runs().admin.open_tab("/bills")
     expect stats(tab) == ["Received 132M", "Billed for 124M", "Total €1,722.50"]
     tab.type("Search", "mammoth")
     wait(1s)
@@ -66,7 +65,7 @@ test "a technician totals and downloads the bills that they've searched for"
 test "a downloaded bill leaves out free reads, and has the name of today but not the grant"
     with scenarios, test_tabs {
   play(() => {
-    (ann, _, _) = recorded_lab()
+    ann = recorded_lab().ann
     naming = Edit.of(Details { name: "Cave bear" }, Details { name: "Bear", grant: "ERC 101" })
     _ = ann.send(Server.projects.describe(1, naming))
     tab = ann.open_tab("/bills")
@@ -78,19 +77,10 @@ test "a downloaded bill leaves out free reads, and has the name of today but not
   })
 }
 
-// Ann changes P1's grant from ERC-1 to DFG-2 while run 2 is on the machine, and then blanks it.
-pub fn lab_with_two_grants() -> (TestClient, TestClient, TestClient) {
-  (ann, bo, admin) = second_run_placed()
-  set_grant(ann, "DFG-2")
-  record_second_run(admin)
-  set_grant(ann, "")
-  (ann, bo, admin)
-}
-
 test "a bill keeps the grant that its project had when the run was first recorded"
     with scenarios, test_tabs {
   play(() => {
-    (ann, _, admin) = lab_with_two_grants()
+    Cast { ann, admin, .. } = lab_with_two_grants()
     expect grants_of(ann) == ["ERC-1", "DFG-2"]
     correct_run(admin, 1, Figures { cost: 500, received: [12 * million, 38 * million] })
 

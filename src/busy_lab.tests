@@ -94,7 +94,8 @@ test "on every screen, the keyboard can reach whatever has a tooltip" with scena
 test "in every table, nothing comes between the pointer and a tooltip" with scenarios, test_tabs {
   set_time_limit(2m)
   play(() => {
-    tab = busy_lab().1.open_tab("/")
+    (_, tomas) = busy_lab()
+    tab = tomas.open_tab("/")
     tab.resize(1200, 1200)
     for address in screens {
       tab.visit(address)
@@ -116,7 +117,8 @@ test "in every table, nothing comes between the pointer and a tooltip" with scen
 test "a card's link doesn't keep the pointer from a tooltip" with scenarios, test_tabs {
   set_time_limit(2m)
   play(() => {
-    tab = busy_lab().0.open_tab("/")
+    (ines, _) = busy_lab()
+    tab = ines.open_tab("/")
     count = css(".project:last-child strong [data-tip]")
     expect tab.bounding_box(count).width > 0.0  // so that it runs in Chromium
     tab.hover(count)

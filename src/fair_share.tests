@@ -23,7 +23,7 @@ fn lab_with_a_genome() -> (TestClient, TestClient) {
 test "a large project gets its fair share, and then whatever nobody else is waiting for"
     with scenarios {
   play(() => {
-    admin = lab_with_a_genome().1
+    (_, admin) = lab_with_a_genome()
     expect pool_of(admin, 400 * million, fair_150m) == ["P1 245M", "P2 5M", "P3 150M"]
     expect pool_of(admin, 150 * million, fair_150m) == ["P1 150M"]
     admin.send(Server.holds.hold(1, "No library"))
@@ -57,7 +57,7 @@ test "shortfalls count toward the fair share but never go behind, and nobody los
 test "the queue marks a line that the fair share has cut, and not one that fits all the same"
     with scenarios, test_tabs {
   play(() => {
-    admin = lab_with_a_genome().1
+    (_, admin) = lab_with_a_genome()
     tab = admin.open_tab("/next-run")
     tab.type("Fair share", "150M")
     expect rows(tab, "Queue") == [
@@ -79,7 +79,8 @@ test "the queue marks a line that the fair share has cut, and not one that fits 
 test "a researcher's draft has the latest fair share, and a line that just doesn't fit isn't marked"
     with scenarios, test_tabs {
   play(() => {
-    expect rows(lab_after_a_fair_run().0.open_tab("/next-run"), "Queue") == [
+    (ann, _) = lab_after_a_fair_run()
+    expect rows(ann.open_tab("/next-run"), "Queue") == [
       "P1 Genome Yours | 1. Shortfall from run 1 | 200M | 200M",
       "P3 Capture Yours | 2. Shortfall from run 1 | 50M | 50M",
       "P1 Genome Yours | 3. Requested Mar 1, 2027 Cut by the fair share | 1.75B | Doesn't fit",

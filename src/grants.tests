@@ -1,16 +1,17 @@
 import test_tabs { css }
 import server/scenarios { TestClient, wait }
-import ./bills { lab_with_two_grants }
+import ./bills
 import ./helpers/accounts { joined, signed_in }
 import ./helpers/lab_calls {
   add_project, amounts, grants_of, million, place_run, record_run, seen_bill,
 }
+import ./helpers/labs { Cast, lab_with_two_grants }
 import ./main { play, rows, stats }
 import ./projects { Details }
 
 test "only a technician moves a bill, and only as their screen showed it" with scenarios {
   play(() => {
-    (ann, bo, admin) = lab_with_two_grants()
+    Cast { ann, bo, admin } = lab_with_two_grants()
     for run in 1..=2 {
       for researcher in [copy ann, copy bo] {
         expect researcher.send(
@@ -37,7 +38,7 @@ test "only a technician moves a bill, and only as their screen showed it" with s
 test "a technician moves a bill, and just those who may see it are shown the move"
     with scenarios, test_tabs {
   play(() => {
-    (ann, bo, admin) = lab_with_two_grants()
+    Cast { ann, bo, admin } = lab_with_two_grants()
     office = admin.open_tab("/bills")
     office.click("Move P1's bill for run 1")
     office.type("New grant (blank for none)", "DFG-2")

@@ -4,14 +4,14 @@ import ./helpers/accounts { joined, signed_in }
 import ./helpers/lab_calls {
   add_project, drafted, million, place_run, record_run, seen_hold, seen_request,
 }
+import ./helpers/labs { Cast, recorded_lab }
 import ./main { play, rows }
 import ./next_run
 import ./projects
-import ./results { recorded_lab }
 
 test "a technician holds a project, and only its researcher is told why" with scenarios, test_tabs {
   play(() => {
-    (ann, bo, admin) = recorded_lab()
+    Cast { ann, bo, admin } = recorded_lab()
     office = admin.open_tab("/projects/2")
     office.click("Put on hold")
     office.type("Why?", "The library is used up")
@@ -33,7 +33,7 @@ test "a technician holds a project, and only its researcher is told why" with sc
 test "a held shortfall sits out a run, and then goes ahead of that run's shortfalls"
     with scenarios {
   play(() => {
-    (ann, _, admin) = recorded_lab()
+    Cast { ann, admin, .. } = recorded_lab()
     admin.send(Server.holds.hold(2, "The library is used up"))
     record_run(admin, place_run(admin, 100 * million), 100, [20 * million])
     admin.send(Server.holds.release(seen_hold(admin, 2)))
@@ -44,7 +44,7 @@ test "a held shortfall sits out a run, and then goes ahead of that run's shortfa
 test "only a technician holds or releases a project, and only as their screen showed it"
     with scenarios {
   play(() => {
-    (ann, _, admin) = recorded_lab()
+    Cast { ann, admin, .. } = recorded_lab()
     holding = Server.holds.hold(2, "The library is used up")
     expect ann.send(holding) fails e and e.kind is :forbidden
     expect admin.send(Server.holds.hold(1, "Why not")) fails e

@@ -37,7 +37,7 @@ test "a researcher's list and a technician's have all of 120 projects" with scen
 test "every row of a long table can be reached" with scenarios, test_tabs {
   set_time_limit(2m)
   play(() => {
-    admin = large_lab().1
+    (_, admin) = large_lab()
     tab = admin.open_tab("/next-run")
     expect codes_in(tab, "Queue") == all_codes()
 
@@ -59,7 +59,7 @@ test "a count that's missing from the table's second page is asked for by its pr
     with scenarios, test_tabs {
   set_time_limit(2m)
   play(() => {
-    admin = large_lab().1
+    (_, admin) = large_lab()
     tab = admin.open_tab("/runs/{place_run(admin, 120 * million)}/results")
     tab.type("Cost of the run (EUR)", "1,200")
     lines = all_codes().filter(code => code != "P101").map(code => "{code},1M")
@@ -82,7 +82,7 @@ test "whichever count is wrong, and whichever page is showing, the message names
     with scenarios, test_tabs {
   set_time_limit(3m)
   play(() => {
-    admin = large_lab().1
+    (_, admin) = large_lab()
     record_run(admin, place_run(admin, 120 * million), 1_200, List.filled(120, million))
     tab = admin.open_tab("/runs/1/results")
     tab.type("What was wrong?", "A typo")

@@ -6,25 +6,10 @@ import ./helpers/accounts { joined, signed_in }
 import ./helpers/lab_calls {
   add_project, amounts, correct_run, million, place_run, queue_of, record_run, resize_to,
 }
+import ./helpers/labs { Cast, record_second_run, second_run_placed }
 import ./main { play, rows, stats }
-import ./projects { Details }
+import ./projects
 import ./runs
-
-// Ann's P1 asks for 20M on grant ERC-1, and Bo's P2 for 100M. Run 1 plans them 20M and 30M, and
-// gives them 12M and 38M. Run 2 plans 8M and 42M, and is on the machine. Returns Ann, Bo and the
-// admin.
-pub fn second_run_placed() -> (TestClient, TestClient, TestClient) {
-  (ann, bo, admin) = (joined("ann"), joined("bo"), signed_in("admin"))
-  _ = ann.send(Server.projects.add(20 * million, Details { name: "Cave bear", grant: "ERC-1" }))
-  _ = add_project(bo, "Mammoth", 100 * million)
-  record_run(admin, place_run(admin, 50 * million), 1_000, [12 * million, 38 * million])
-  _ = place_run(admin, 50 * million)
-  (ann, bo, admin)
-}
-
-pub fn record_second_run(technician: TestClient) {
-  record_run(technician, 2, 1_000, [10 * million, 40 * million])
-}
 
 // What the lab pays for each recorded run, and how many corrections that lists, oldest first.
 fn lab_parts(viewer: TestClient) -> List<Text> {
@@ -51,7 +36,7 @@ pub fn check_correcting_and_back(technician: TestClient) {
 
 test "a count is corrected after the next run, and corrected back" with scenarios {
   play(() => {
-    admin = second_run_placed().2
+    admin = second_run_placed().admin
     record_second_run(admin)
     check_correcting_and_back(admin)
   })
@@ -60,7 +45,7 @@ test "a count is corrected after the next run, and corrected back" with scenario
 test "a later bill goes by the request when it was recorded, and not by a raise since"
     with scenarios {
   play(() => {
-    (ann, _, admin) = second_run_placed()
+    Cast { ann, admin, .. } = second_run_placed()
     record_second_run(admin)
     resize_to(ann, 1, 40 * million)
     correct_run(admin, 1, Figures { cost: 1_000, received: [22 * million, 38 * million] })
@@ -73,7 +58,7 @@ test "a later bill goes by the request when it was recorded, and not by a raise 
 test "the run on the machine keeps its plan, even for more than is now outstanding"
     with scenarios, test_tabs {
   play(() => {
-    (ann, _, admin) = second_run_placed()
+    Cast { ann, admin, .. } = second_run_placed()
     correct_run(admin, 1, Figures { cost: 1_000, received: [18 * million, 38 * million] })
     expect amounts(admin) == ["P1 321.42", "P2 678.57"]
     expect ann.send(Server.runs.one(2)).shares.map(it => it.planned) == [8 * million, 42 * million]
@@ -90,7 +75,7 @@ test "the run on the machine keeps its plan, even for more than is now outstandi
 
 test "a later run says who corrected which count, when and why" with scenarios, test_tabs {
   play(() => {
-    (_, bo, admin) = second_run_placed()
+    Cast { bo, admin, .. } = second_run_placed()
     record_second_run(admin)
     office = admin.open_tab("/runs/1/results")
     office.type("Reads for P1", "2M")
@@ -125,7 +110,7 @@ test "one correction of two counts is listed once in each run, with a line for e
 test "a plan leaves nobody short of reads that they hadn't requested by then"
     with scenarios, test_tabs {
   play(() => {
-    (ann, bo, admin) = second_run_placed()
+    Cast { ann, bo, admin } = second_run_placed()
     record_run(admin, 2, 1_000, [million, 40 * million])
     resize_to(ann, 1, 40 * million)
     correct_run(admin, 1, Figures { cost: 1_000, received: [17 * million, 38 * million] })
@@ -144,7 +129,7 @@ test "a plan leaves nobody short of reads that they hadn't requested by then"
 test "a project that turns out to need none of its plan is still sequenced, for free"
     with scenarios, test_tabs {
   play(() => {
-    (ann, _, admin) = second_run_placed()
+    Cast { ann, admin, .. } = second_run_placed()
     correct_run(admin, 1, Figures { cost: 1_000, received: [20 * million, 38 * million] })
     summary = ann.send(Server.projects.one(1)).summary
     expect summary.status is :sequencing and summary.progress.outstanding == 0

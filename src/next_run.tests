@@ -6,6 +6,7 @@ import ./helpers/accounts { joined, signed_in }
 import ./helpers/lab_calls {
   add_project, drafted, million, place_run, record_run, resize_to, seen_plan, seen_request,
 }
+import ./helpers/labs { Cast, empty_lab }
 import ./main { play, rows, settings_on, stats, widths }
 import ./projects
 
@@ -93,7 +94,7 @@ test "a run isn't placed by a researcher, for nobody, from an old draft, or besi
 test "the first screen says what the sequencer is doing, and which projects are next"
     with scenarios, test_tabs {
   play(() => {
-    (ann, bo, admin) = (joined("ann"), joined("bo"), signed_in("admin"))
+    Cast { ann, bo, admin } = empty_lab()
     expect ann.open_tab("/").count(css(".banner")) == 0
     bear = add_project(ann, "Cave bear", 100 * million)
     _ = add_project(bo, "Mammoth", 250 * million)

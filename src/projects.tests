@@ -5,6 +5,7 @@ import ./helpers/accounts { joined, sign_in_by_form, signed_in }
 import ./helpers/lab_calls {
   add_project, million, place_run, queue_of, record_run, resize_to, seen_request,
 }
+import ./helpers/labs { Cast, empty_lab }
 import ./main { play, rows, stats, widths }
 import ./next_run
 
@@ -121,7 +122,7 @@ test "a researcher reduces a request, edits its details and withdraws it"
 test "nobody but its researcher can change a project, not even a technician"
     with scenarios, test_tabs {
   play(() => {
-    (ann, bo, admin) = (joined("ann"), joined("bo"), signed_in("admin"))
+    Cast { ann, bo, admin } = empty_lab()
     bear = add_project(ann, "Cave bear", 50)
     seen = seen_request(ann, bear)
     renaming = Edit.of(Details { name: "Cave bear" }, Details { name: "Mine" })

@@ -4,9 +4,8 @@ import test_tabs { BrowserTab, css }
 import server/scenarios { TestClient, move_clock }
 import ../share/billing { Figures }
 import ./helpers/lab_calls { correct_run, million, place_run, record_run, seen_basis }
-import ./late_corrections { record_second_run, second_run_placed }
+import ./helpers/labs { lab_with_a_run, record_second_run, second_run_placed }
 import ./main { play, rows, stats }
-import ./results { lab_with_a_run }
 import ./runs
 
 const lab_pays = "The lab pays for the missing reads"
@@ -33,7 +32,7 @@ test "a reload brings back the cost, a report's counts and the tick, for that pl
     with scenarios, test_tabs {
   set_time_limit(2m)
   play(() => {
-    admin = lab_with_a_run().2
+    admin = lab_with_a_run().admin
     tab = admin.open_tab("/runs/1/results")
     tab.type("Cost of the run (EUR)", "1000")
     tab.add_file("stats.csv", "text/csv", "Sample,Reads\nP1,4M\nP2,0\nP3,6M")
@@ -55,7 +54,7 @@ const poor = Figures { cost: 900, received: [1_000, 2_000, 3_000] }
 
 // Begins to record or correct run 1, and returns the technician and their tab.
 fn form_with_work(is_correction: Bool) -> (TestClient, BrowserTab) {
-  admin = lab_with_a_run().2
+  admin = lab_with_a_run().admin
   if is_correction { record_run(admin, 1, poor.cost, poor.received) }
   tab = admin.open_tab("/runs/1/results")
   tab.type("Cost of the run (EUR)", "1,000")
@@ -68,7 +67,7 @@ test "whatever has been entered is back after each reload, even if it can't be s
   set_time_limit(2m)
   is_correction = each(false, true)
   play(() => {
-    tab = form_with_work(is_correction).1
+    (_, tab) = form_with_work(is_correction)
     tab.click(lab_pays)
     if is_correction { tab.type("What was wrong?", "A lane was missed") }
     for (label, text) in [
@@ -112,7 +111,7 @@ test "work is never brought back over what someone has saved since, even the sam
 test "work isn't brought back for another placing, even one with the same time"
     with scenarios, test_tabs {
   play(() => {
-    admin = lab_with_a_run().2
+    admin = lab_with_a_run().admin
 
     // The store's clock stands still through a short step back.
     move_clock(-50s)
@@ -127,7 +126,7 @@ test "work isn't brought back for another placing, even one with the same time"
 
 test "work that was canceled isn't brought back" with scenarios, test_tabs {
   play(() => {
-    tab = form_with_work(is_correction: false).1
+    (_, tab) = form_with_work(is_correction: false)
     tab.click("Cancel")
     tab.click("Record results")
     expect figures_shown(tab) == ["", "", "", "", ""]
@@ -137,7 +136,7 @@ test "work that was canceled isn't brought back" with scenarios, test_tabs {
 test "a correction to an earlier run doesn't lose the work on a later one"
     with scenarios, test_tabs {
   play(() => {
-    admin = second_run_placed().2
+    admin = second_run_placed().admin
     record_second_run(admin)
     tab = admin.open_tab("/runs/2/results")
     tab.type("Cost of the run (EUR)", "900")

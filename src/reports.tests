@@ -1,8 +1,9 @@
 // Reports that are damaged, and what the results form does with them.
 import test_tabs { BrowserTab, css }
 import server/scenarios
+import ./helpers/labs { lab_with_a_run }
 import ./main { play, rows, stats }
-import ./results { counts_shown, lab_with_a_run }
+import ./results { counts_shown }
 
 const first_rows = """
   Lane,SampleID,Index,# Reads,# Perfect Index Reads
@@ -19,7 +20,7 @@ pub fn read_report(tab: BrowserTab, name: Str, text: Str) {
 }
 
 fn form_with(report: Str) -> BrowserTab {
-  tab = lab_with_a_run().2.open_tab("/runs/1/results")
+  tab = lab_with_a_run().admin.open_tab("/runs/1/results")
   tab.type("Cost of the run (EUR)", "1000")
   read_report(tab, "first.csv", report)
   tab

@@ -1,17 +1,18 @@
 import calls { Seen }
 import test_tabs { BrowserTab, css }
-import server/scenarios { TestClient, wait }
+import server/scenarios { wait }
 import ../share/reads { short }
 import ./helpers/accounts { joined, signed_in }
 import ./helpers/lab_calls {
   add_project, amounts, correct_run, drafted, million, place_run, record_run, resize_to, seen_basis,
 }
+import ./helpers/labs { Cast, empty_lab, first_figures, lab_with_a_run, recorded_lab }
 import ./main { play, rows, stats, widths }
 import ./projects
 
 test "shortfalls go into the next run ahead of requests, and older ones first" with scenarios {
   play(() => {
-    (ann, bo, admin) = (joined("ann"), joined("bo"), signed_in("admin"))
+    Cast { ann, bo, admin } = empty_lab()
     bear = add_project(ann, "Cave bear", 40)
     _ = (add_project(bo, "Mammoth", 60), add_project(bo, "Wolf", 500))
     record_run(admin, place_run(admin, 100), 1_000, [45, 30])
@@ -56,33 +57,10 @@ test "results aren't saved against a raise that the technician hasn't seen" with
   })
 }
 
-// Run 1 holds 100M reads: 30M and 20M for Ann's two projects, and 50M of the 80M that Bo wants.
-// Returns Ann, Bo and the admin.
-pub fn lab_with_a_run() -> (TestClient, TestClient, TestClient) {
-  (ann, bo, admin) = (joined("ann"), joined("bo"), signed_in("admin"))
-  _ = (add_project(ann, "Cave bear", 30 * million), add_project(ann, "Wolf", 20 * million))
-  _ = add_project(bo, "Mammoth", 80 * million)
-  _ = place_run(admin, 100 * million)
-  (ann, bo, admin)
-}
-
-pub const first_figures = Figures {
-  cost: 1_500,
-  received: [36 * million, 12 * million, 59 * million],
-  unassigned: 13 * million,
-}
-
-// The same once that run has given 120M reads, at €12.50 a million.
-pub fn recorded_lab() -> (TestClient, TestClient, TestClient) {
-  (ann, bo, admin) = lab_with_a_run()
-  admin.send(Server.results.record(seen_basis(admin, 1), first_figures))
-  (ann, bo, admin)
-}
-
 test "a technician sees the bills as they type, and a blank count is caught"
     with scenarios, test_tabs {
   play(() => {
-    (ann, _, admin) = lab_with_a_run()
+    Cast { ann, admin, .. } = lab_with_a_run()
     tab = admin.open_tab("/runs/1")
     tab.click("Record results")
     tab.type("Cost of the run (EUR)", "1,500")
@@ -115,7 +93,7 @@ test "a technician sees the bills as they type, and a blank count is caught"
 test "a technician is warned of a poor yield, and has the lab pay for it"
     with scenarios, test_tabs {
   play(() => {
-    tab = lab_with_a_run().2.open_tab("/runs/1/results")
+    tab = lab_with_a_run().admin.open_tab("/runs/1/results")
     tab.type("Cost of the run (EUR)", "1000")
     for (code, count) in [("P1", "4M"), ("P2", "0"), ("P3", "6M")] {
       tab.type("Reads for {code}", count)
@@ -132,7 +110,7 @@ test "a technician is warned of a poor yield, and has the lab pay for it"
 
 test "a correction changes the bills and the shortfalls, and a surplus stays free" with scenarios {
   play(() => {
-    (ann, _, admin) = recorded_lab()
+    Cast { ann, admin, .. } = recorded_lab()
     resize_to(ann, 1, 100 * million)
     received: List<Reads> = [66 * million, 21 * million, 50 * million]
     correct_run(admin, 1, Figures { ..first_figures, received })
@@ -143,7 +121,7 @@ test "a correction changes the bills and the shortfalls, and a surplus stays fre
 
 test "a run's cost and a count are corrected together, after a later run" with scenarios {
   play(() => {
-    (_, _, admin) = recorded_lab()
+    admin = recorded_lab().admin
     record_run(admin, place_run(admin, 8 * million), 80, [8 * million])
     correct_run(admin, 1, Figures { ..first_figures, cost: 1_200 })
     expect amounts(admin) == ["P2 80.00", "P1 300.00", "P2 120.00", "P3 590.00"]
@@ -157,7 +135,7 @@ test "a run's cost and a count are corrected together, after a later run" with s
 test "a correction needs a technician, a recorded run, a change and the latest figures"
     with scenarios {
   play(() => {
-    (ann, _, admin) = lab_with_a_run()
+    Cast { ann, admin, .. } = lab_with_a_run()
     expect correct_run(admin, 1, first_figures) fails e and e.message.contains("no results")
     admin.send(Server.results.record(seen_basis(admin, 1), first_figures))
     expect correct_run(admin, 1, first_figures) fails e and e.message.contains("already saved")
@@ -172,7 +150,7 @@ test "a correction needs a technician, a recorded run, a change and the latest f
 test "a technician corrects a run, and its researchers see what changed and why"
     with scenarios, test_tabs {
   play(() => {
-    (ann, _, admin) = recorded_lab()
+    Cast { ann, admin, .. } = recorded_lab()
     _ = place_run(admin, 8 * million)
     office = admin.open_tab("/runs/1")
     office.click("Correct results")
@@ -199,7 +177,7 @@ test "a technician corrects a run, and its researchers see what changed and why"
 test "each correction is previewed as it's billed, and stays listed under its technician's name"
     with scenarios, test_tabs {
   play(() => {
-    (_, bo, admin) = recorded_lab()
+    Cast { bo, admin, .. } = recorded_lab()
     resize_to(bo, 3, 200 * million)
 
     // Mammoth was planned 50M and owed 80M, so of 90M it pays for 80M, whatever it wants now.
@@ -242,7 +220,7 @@ test "each correction is previewed as it's billed, and stays listed under its te
 test "a technician who is still typing can't undo what another has just saved"
     with scenarios, test_tabs {
   play(() => {
-    (_, _, admin) = lab_with_a_run()
+    admin = lab_with_a_run().admin
     tab = admin.open_tab("/runs/1/results")
     tab.type("Cost of the run (EUR)", "999")
     admin.send(Server.results.record(seen_basis(admin, 1), first_figures))
@@ -259,7 +237,7 @@ test "a technician who is still typing can't undo what another has just saved"
 test "a technician fills in the counts from a report, and is told what it didn't match"
     with scenarios, test_tabs {
   play(() => {
-    tab = lab_with_a_run().2.open_tab("/runs/1/results")
+    tab = lab_with_a_run().admin.open_tab("/runs/1/results")
     tab.add_file("notes.csv", "text/csv", "Lane,Yield\n1,5")
     tab.drop_files(css(".report-drop"), ["notes.csv"])
     expect tab.is_visible("The report needs columns called SampleID and # Reads.")
@@ -279,7 +257,7 @@ test "a technician fills in the counts from a report, and is told what it didn't
 test "a correction from a report replaces every count, and the lab still pays what it did"
     with scenarios, test_tabs {
   play(() => {
-    (_, _, admin) = lab_with_a_run()
+    admin = lab_with_a_run().admin
     received: List<Reads> = [20 * million, 10 * million, 50 * million]
     figures = Figures { cost: 1_000, received, lab_pays_missing: true }
     admin.send(Server.results.record(seen_basis(admin, 1), figures))
@@ -302,7 +280,7 @@ test "a correction from a report replaces every count, and the lab still pays wh
 test "a project isn't billed for a count from a report that the technician has since replaced"
     with scenarios, test_tabs {
   play(() => {
-    (_, _, admin) = lab_with_a_run()
+    admin = lab_with_a_run().admin
     tab = admin.open_tab("/runs/1/results")
     tab.type("Cost of the run (EUR)", "1000")
     tab.add_file("wrong.csv", "text/csv", "Sample,Reads\nP1,10M\nP2,20M\nP3,30M")
@@ -339,7 +317,7 @@ test "whatever the fields had, every count is then the latest report's" (
 ) with scenarios, test_tabs {
   set_time_limit(5m)
   play(() => {
-    (_, _, admin) = if is_correction { recorded_lab() } else { lab_with_a_run() }
+    Cast { admin, .. } = if is_correction { recorded_lab() } else { lab_with_a_run() }
     if is_correction { _ = place_run(admin, 8 * million) }  // That has P2 in it.
     tab = admin.open_tab("/runs/1/results")
     tab.type("Reads for P3", "7M")
@@ -359,7 +337,7 @@ test "whatever the fields had, every count is then the latest report's" (
 test "when each lane's report is dropped at once, the run isn't recorded from just the first"
     with scenarios, test_tabs {
   play(() => {
-    tab = lab_with_a_run().2.open_tab("/runs/1/results")
+    tab = lab_with_a_run().admin.open_tab("/runs/1/results")
     lanes: List<Str> = ["lane1.csv", "lane2.csv"]
     for name in lanes {
       tab.add_file(name, "text/csv", "Sample,Reads\nP1,15M\nP2,10M\nP3,25M")
@@ -375,7 +353,7 @@ test "whatever files are dropped, the counts have all their reads, or the techni
     with scenarios, test_tabs {
   set_time_limit(2m)
   play(() => {
-    tab = lab_with_a_run().2.open_tab("/runs/1/results")
+    tab = lab_with_a_run().admin.open_tab("/runs/1/results")
     tab.add_file("a.csv", "text/csv", report_of([1, 2, 4], 8))
     tab.add_file("b.csv", "text/csv", report_of([16, none, 32], 64))
     tab.add_file("notes.txt", "text/plain", "Lane 2 failed")

@@ -3,14 +3,14 @@ import test_tabs { css }
 import server/scenarios { kill, start, wait }
 import ./helpers/accounts { joined, signed_in }
 import ./helpers/lab_calls { add_project, million, place_run, record_run, resize_to, seen_request }
+import ./helpers/labs { Cast, empty_lab, lab_with_a_run, recorded_lab }
 import ./main { play, rows, stats, widths }
 import ./projects
-import ./results { lab_with_a_run, recorded_lab }
 
 test "a run shows each project's share of the pool, and can be taken back"
     with scenarios, test_tabs {
   play(() => {
-    (ann, bo, admin) = (joined("ann"), joined("bo"), signed_in("admin"))
+    Cast { ann, bo, admin } = empty_lab()
     bear = add_project(ann, "Cave bear", 30 * million)
     _ = add_project(bo, "Mammoth", 60 * million)
     visitor = bo.open_tab("/runs")
@@ -85,7 +85,7 @@ test "a run isn't taken back by a researcher, or in place of an earlier one with
 test "a recorded run shows who pays what, and a researcher only their own bills"
     with scenarios, test_tabs {
   play(() => {
-    (ann, _, admin) = recorded_lab()
+    Cast { ann, admin, .. } = recorded_lab()
     tab = ann.open_tab("/runs")
     expect rows(tab, "Runs")
       == ["Run 1 | Mar 1, 2027 | 3 | 100M | 120M | €1,500.00 | €12.50 | €237.50"]
@@ -112,7 +112,7 @@ test "a recorded run shows who pays what, and a researcher only their own bills"
 
 test "a run that gave nothing is all the lab's to pay for" with scenarios, test_tabs {
   play(() => {
-    (ann, _, admin) = lab_with_a_run()
+    Cast { ann, admin, .. } = lab_with_a_run()
     record_run(admin, 1, 900, [0, 0, 0])
     tab = ann.open_tab("/runs/1")
     expect stats(tab) == ["Yield 0", "Cost €900.00", "Projects pay €0.00", "The lab pays €900.00"]

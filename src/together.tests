@@ -11,12 +11,13 @@ import ./helpers/lab_calls {
   add_project, drafted, million, place_run, record_run, seen_basis, seen_bill, seen_plan,
   seen_request,
 }
+import ./helpers/labs { Cast, first_figures, lab_with_a_run, recorded_lab }
 import ./main { play }
 import ./next_run { Choices }
 import ./people
 import ./projects { Details }
 import ./reset
-import ./results { first_figures, lab_with_a_run, recorded_lab }
+import ./results
 import ./runs
 
 test "a request that's reduced just as it's placed is one or the other, and never both"
@@ -283,7 +284,7 @@ test "a run is billed once, whatever the network does" with scenarios, test_tabs
 
 test "someone who hasn't signed in can't read or change anything" with scenarios {
   play(() => {
-    (ann, _, admin) = lab_with_a_run()
+    Cast { ann, admin, .. } = lab_with_a_run()
     stranger = anonymous()
     replies = [
       stranger.post_call(Server.projects.list()),
@@ -316,7 +317,7 @@ test "a count that the page would never send is refused" with scenarios {
 test "bills and shortfalls outlast a power cut, and a shortfall doesn't lapse in a year"
     with scenarios {
   play(() => {
-    (_, _, admin) = recorded_lab()
+    admin = recorded_lab().admin
     bills_before = admin.send(Server.bills.list())
     if each(true, false) { kill() } else { power_loss() }
     start([])

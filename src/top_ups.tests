@@ -8,6 +8,7 @@ import ./helpers/lab_calls {
   add_project, amounts, correct_run, drafted, million, place_run, pool_of, queue_of, record_run,
   resize_to, seen_plan,
 }
+import ./helpers/labs { Cast, empty_lab }
 import ./main { play, rows, settings_on, stats, widths }
 import ./next_run { Choices, Plan }
 import ./pool { Settings }
@@ -17,13 +18,12 @@ import ./runs
 const smallest_1m = Choices { smallest_share: :reads(million) }
 const mixable = Choices { ..smallest_1m, controls: :reads(2 * million) }
 
-// Ann's P1 requests 20M and Bo's P2 100M, and run 1 leaves P1 100k short. Returns Ann, Bo and the
-// admin.
-fn lab_with_a_small_shortfall() -> (TestClient, TestClient, TestClient) {
-  (ann, bo, admin) = (joined("ann"), joined("bo"), signed_in("admin"))
+// Ann's P1 requests 20M and Bo's P2 100M, and run 1 leaves P1 100k short.
+fn lab_with_a_small_shortfall() -> Cast {
+  Cast { ann, bo, admin } = empty_lab()
   _ = (add_project(ann, "Cave bear", 20 * million), add_project(bo, "Mammoth", 100 * million))
   record_run(admin, place_run(admin, 50 * million), 1_000, [19_900_000, 30_100_000])
-  (ann, bo, admin)
+  Cast { ann, bo, admin }
 }
 
 fn lab_pays(viewer: TestClient, run: Int) -> Text {
@@ -34,7 +34,7 @@ fn lab_pays(viewer: TestClient, run: Int) -> Text {
 test "a small shortfall is topped up for free, and the next draft starts with the same settings"
     with scenarios {
   play(() => {
-    (_, bo, admin) = lab_with_a_small_shortfall()
+    Cast { bo, admin, .. } = lab_with_a_small_shortfall()
     expect pool_of(admin, 50 * million, mixable) == ["P1 100k + 900k", "P2 47M"]
     run = place_run(admin, 50 * million, mixable)
     record_run(admin, run, 1_000, [1_200_000, 46_800_000], unassigned: 2 * million)
@@ -51,7 +51,7 @@ test "a small shortfall is topped up for free, and the next draft starts with th
 test "a top-up takes nothing out of the queue, and no correction makes it a shortfall"
     with scenarios {
   play(() => {
-    (ann, _, admin) = lab_with_a_small_shortfall()
+    Cast { ann, admin, .. } = lab_with_a_small_shortfall()
     resize_to(ann, 1, 30 * million)
     expect pool_of(admin, 50 * million, mixable) == ["P1 100k + 900k", "P2 47M"]
     run = place_run(admin, 50 * million, mixable)
@@ -197,7 +197,7 @@ test "a project with two lines has one top-up" with scenarios, test_tabs {
 test "a run's screen and its pool sheet have its settings, its top-ups and its controls"
     with scenarios, test_tabs {
   play(() => {
-    (_, bo, admin) = lab_with_a_small_shortfall()
+    Cast { bo, admin, .. } = lab_with_a_small_shortfall()
     office = admin.open_tab("/runs/{place_run(admin, 50 * million, mixable)}")
     office.click("Pool sheet")
     expect office.downloads()[0].text().replace("\u{feff}", "").lines() == [
@@ -240,7 +240,7 @@ test "spare room isn't part of the pool, and controls of 0 have no row" with sce
 test "the results form has top-ups apart, and a project is short only of its plan"
     with scenarios, test_tabs {
   play(() => {
-    admin = lab_with_a_small_shortfall().2
+    admin = lab_with_a_small_shortfall().admin
     tab = admin.open_tab("/runs/{place_run(admin, 50 * million, mixable)}/results")
     tab.type("Reads for P2", "47M")
     for (count, outcome) in [("40k", "60k short"), ("100k", "In full"), ("1M", "900k free extra")] {
@@ -256,7 +256,7 @@ test "the results form has top-ups apart, and a project is short only of its pla
 test "a project's screen has its top-up in the draft, on the machine and in its runs so far"
     with scenarios, test_tabs {
   play(() => {
-    (ann, _, admin) = lab_with_a_small_shortfall()
+    Cast { ann, admin, .. } = lab_with_a_small_shortfall()
     _ = place_run(admin, 50 * million, mixable)
     tab = ann.open_tab("/projects/1")
     expect tab.texts(css(".legend li")) == ["Delivered 19.9M", "On the machine 100k"]

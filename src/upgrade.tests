@@ -101,11 +101,11 @@ test "an old run has no settings or top-ups, and no controls in its pool sheet"
 }
 
 test "old data opens with nothing archived" with scenarios {
-  has_grants = each(false, true)
-  play_on_old_data(if has_grants { before_settings[..] } else { before_grants[..] }, () => {
+  (folder, project_count) = each((before_grants[..], 3), (before_settings[..], 2))
+  play_on_old_data(folder, () => {
     admin = signed_in("admin")
     expect admin.send(Server.projects.archived_count()) == 0
-    expect admin.send(Server.projects.list()).size == if has_grants { 2 } else { 3 }
+    expect admin.send(Server.projects.list()).size == project_count
   })
 }
 
