@@ -11,8 +11,9 @@ import ./helpers/lab_calls {
   seen_basis, seen_bill, seen_hold, seen_plan, seen_request,
 }
 import ./helpers/labs { Cast, empty_lab }
+import ./helpers/screens { rows }
 import ./holds
-import ./main { play, rows }
+import ./main { play }
 import ./next_run
 import ./projects { Details }
 import ./runs

@@ -5,7 +5,8 @@ import ../share/billing { Figures }
 import ./helpers/accounts { joined }
 import ./helpers/lab_calls { correct_run, grants_of, million, place_run, record_run }
 import ./helpers/labs { Cast, lab_with_two_grants, recorded_lab }
-import ./main { play, rows, stats }
+import ./helpers/screens { rows, stats }
+import ./main { play }
 import ./projects { Details }
 
 // A day after run 1, run 2 gives Wolf 10M where 8M were outstanding, and Mammoth 15M of its 21M.

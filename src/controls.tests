@@ -4,9 +4,9 @@ import server/scenarios { TestClient }
 import ../share/billing { Figures }
 import ./helpers/accounts { joined, signed_in }
 import ./helpers/lab_calls { add_project, amounts, million, place_run, record_run, seen_basis }
-import ./main { play, rows, stats }
+import ./helpers/screens { read_report, rows, stats }
+import ./main { play }
 import ./next_run { Choice, Choices }
-import ./reports { read_report }
 
 const unassigned = "Unassigned and control reads"
 const asking = "Enter the unassigned and control reads, such as 12,483,221 or 0."
@@ -51,13 +51,13 @@ test "a report with no unassigned sample blanks the control reads, and says to t
   play(() => {
     tab = form_without_controls(run_placed(:reads(10 * million)))
     tab.type(unassigned, "5M")
-    read_report(tab, "one.csv", "SampleID,# Reads\nP1,90000000")
+    read_report(tab, "SampleID,# Reads\nP1,90000000")
     expect tab.value(unassigned) == "" and stats(tab) == []
     expect tab.texts(css("main .alert")) == [
       "The counts are filled in. The report has no unassigned sample, so type the unassigned and control reads.",
     ]
 
-    read_report(tab, "two.csv", "SampleID,# Reads\nP1,90000000\nPhiX,10000000")
+    read_report(tab, "SampleID,# Reads\nP1,90000000\nPhiX,10000000")
     expect tab.value(unassigned) == "10,000,000" and stats(tab)[3] == "The lab pays €100.00"
     expect tab.texts(css("main .alert"))
       == ["The counts are filled in. Counted as unassigned: PhiX."]
@@ -68,7 +68,7 @@ test "a report that gives the controls 0 reads fills that in" with scenarios, te
   play(() => {
     tab = run_placed(:reads(10 * million)).open_tab("/runs/1/results")
     tab.type("Cost of the run (EUR)", "1000")
-    read_report(tab, "stats.csv", "SampleID,# Reads\nP1,90000000\nPhiX,0")
+    read_report(tab, "SampleID,# Reads\nP1,90000000\nPhiX,0")
     expect tab.value(unassigned) == "0"
     expect tab.texts(css("main .alert[role]"))
       == ["The counts are filled in. Counted as unassigned: PhiX."]
@@ -102,7 +102,7 @@ test "whatever is typed, cleared or read, a run is saved with just the counts th
     before = seen_basis(admin, 1).value.saved
     tab = form_without_controls(admin)
     var count: Int? = 90 * million, others: Int? = if is_correction { 0 } else { none }
-    for index, step in steps {
+    for step in steps {
       match step {
         :type_count(typed) => {
           tab.type("Reads for P1", text_of(typed))
@@ -114,7 +114,7 @@ test "whatever is typed, cleared or read, a run is saved with just the counts th
         }
         :read(reported, phix) => {
           last_row = if phix is some(reads) { "PhiX,{reads}" } else { "" }
-          read_report(tab, "{index}.csv", "Sample,Reads\nP1,{reported}\n{last_row}")
+          read_report(tab, "Sample,Reads\nP1,{reported}\n{last_row}")
           (count, others) = (Int(reported), phix.map(it => Int(it)))
         }
         :reload => tab.reload()

@@ -4,8 +4,9 @@ import server/scenarios { TestClient }
 import ../share/reads { short }
 import ./helpers/accounts { joined, signed_in }
 import ./helpers/lab_calls { add_project, million, place_run, pool_of, queue_of, record_run }
+import ./helpers/screens { rows }
 import ./holds
-import ./main { play, rows }
+import ./main { play }
 import ./next_run { Choices }
 
 const fair_150m = Choices { fair_share: :reads(150 * million) }

@@ -6,7 +6,8 @@ import ./helpers/lab_calls {
   add_project, amounts, grants_of, million, place_run, record_run, seen_bill,
 }
 import ./helpers/labs { Cast, lab_with_two_grants }
-import ./main { play, rows, stats }
+import ./helpers/screens { rows, stats }
+import ./main { play }
 import ./projects { Details }
 
 test "only a technician moves a bill, and only as their screen showed it" with scenarios {

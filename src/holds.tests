@@ -5,7 +5,8 @@ import ./helpers/lab_calls {
   add_project, drafted, million, place_run, record_run, seen_hold, seen_request,
 }
 import ./helpers/labs { Cast, recorded_lab }
-import ./main { play, rows }
+import ./helpers/screens { rows }
+import ./main { play }
 import ./next_run
 import ./projects
 

@@ -4,6 +4,7 @@ import server/scenarios { TestClient }
 import ./bills
 import ./helpers/accounts { joined, signed_in }
 import ./helpers/lab_calls { add_project, million, place_run, record_run }
+import ./helpers/screens { read_report }
 import ./main { play }
 
 // Ann has 120 projects of 1M. Returns her and the admin.
@@ -63,8 +64,7 @@ test "a count that's missing from the table's second page is asked for by its pr
     tab = admin.open_tab("/runs/{place_run(admin, 120 * million)}/results")
     tab.type("Cost of the run (EUR)", "1,200")
     lines = all_codes().filter(code => code != "P101").map(code => "{code},1M")
-    tab.add_file("stats.csv", "text/csv", "Sample,Reads\n{lines.join("\n")}")
-    tab.drop_files(css(".report-drop"), ["stats.csv"])
+    read_report(tab, "Sample,Reads\n{lines.join("\n")}")
     tab.reload()
     tab.click("Record and bill")
     expect tab.texts(css(".field-error, .form-error"))

@@ -7,7 +7,8 @@ import ./helpers/lab_calls {
   add_project, amounts, correct_run, million, place_run, queue_of, record_run, resize_to,
 }
 import ./helpers/labs { Cast, record_second_run, second_run_placed }
-import ./main { play, rows, stats }
+import ./helpers/screens { rows, stats }
+import ./main { play }
 import ./projects
 import ./runs
 

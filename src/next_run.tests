@@ -7,7 +7,8 @@ import ./helpers/lab_calls {
   add_project, drafted, million, place_run, record_run, resize_to, seen_plan, seen_request,
 }
 import ./helpers/labs { Cast, empty_lab }
-import ./main { play, rows, settings_on, stats, widths }
+import ./helpers/screens { rows, settings_on, stats, widths }
+import ./main { play }
 import ./projects
 
 test "the draft fills the run in order, and a researcher can't see whose the others are"

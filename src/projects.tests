@@ -6,7 +6,8 @@ import ./helpers/lab_calls {
   add_project, million, place_run, queue_of, record_run, resize_to, seen_request,
 }
 import ./helpers/labs { Cast, empty_lab }
-import ./main { play, rows, stats, widths }
+import ./helpers/screens { rows, stats, widths }
+import ./main { play }
 import ./next_run
 
 test "a researcher lists their own projects, and a technician everyone's" with scenarios {

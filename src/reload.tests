@@ -1,27 +1,15 @@
 // What the results form brings back when it's reloaded, and what it mustn't.
 import calls { Seen }
-import test_tabs { BrowserTab, css }
+import test_tabs { BrowserTab }
 import server/scenarios { TestClient, move_clock }
 import ../share/billing { Figures }
 import ./helpers/lab_calls { correct_run, million, place_run, record_run, seen_basis }
 import ./helpers/labs { lab_with_a_run, record_second_run, second_run_placed }
-import ./main { play, rows, stats }
+import ./helpers/screens { bills_shown, figures_shown, read_report, stats }
+import ./main { play }
 import ./runs
 
 const lab_pays = "The lab pays for the missing reads"
-
-// The cost, the three counts and the unassigned reads.
-fn figures_shown(tab: BrowserTab) -> List<Text> {
-  labels = [
-    "Cost of the run (EUR)",
-    "Reads for P1",
-    "Reads for P2",
-    "Reads for P3",
-    "Unassigned and control reads",
-  ]
-
-  labels.map(label => tab.value(label))
-}
 
 fn place_again(technician: TestClient) {
   technician.send(Server.runs.take_back(Seen.of(seen_basis(technician, 1).value.run)))
@@ -35,14 +23,12 @@ test "a reload brings back the cost, a report's counts and the tick, for that pl
     admin = lab_with_a_run().admin
     tab = admin.open_tab("/runs/1/results")
     tab.type("Cost of the run (EUR)", "1000")
-    tab.add_file("stats.csv", "text/csv", "Sample,Reads\nP1,4M\nP2,0\nP3,6M")
-    tab.drop_files(css(".report-drop"), ["stats.csv"])
+    read_report(tab, "Sample,Reads\nP1,4M\nP2,0\nP3,6M")
     tab.click(lab_pays)
     tab.reload()
     expect figures_shown(tab) == ["1000", "4,000,000", "0", "6,000,000", "0"]
     expect tab.is_checked(lab_pays) and stats(tab)[3] == "The lab pays €900.00"
-    expect rows(tab, "Counts").map(row => Text(row.cut_last('|').1 else ""))
-      == [" €40.00", " €0.00", " €60.00"]
+    expect bills_shown(tab) == ["€40.00", "€0.00", "€60.00"]
 
     place_again(admin)
     tab.reload()

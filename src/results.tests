@@ -1,5 +1,5 @@
 import calls { Seen }
-import test_tabs { BrowserTab, css }
+import test_tabs { css }
 import server/scenarios { wait }
 import ../share/reads { short }
 import ./helpers/accounts { joined, signed_in }
@@ -7,7 +7,8 @@ import ./helpers/lab_calls {
   add_project, amounts, correct_run, drafted, million, place_run, record_run, resize_to, seen_basis,
 }
 import ./helpers/labs { Cast, empty_lab, first_figures, lab_with_a_run, recorded_lab }
-import ./main { play, rows, stats, widths }
+import ./helpers/screens { rows, stats }
+import ./main { play }
 import ./projects
 
 test "shortfalls go into the next run ahead of requests, and older ones first" with scenarios {
@@ -231,146 +232,5 @@ test "a technician who is still typing can't undo what another has just saved"
 
     tab.click("Start from theirs")
     expect tab.value("Cost of the run (EUR)") == "1500.00" and tab.is_visible("Save the correction")
-  })
-}
-
-test "a technician fills in the counts from a report, and is told what it didn't match"
-    with scenarios, test_tabs {
-  play(() => {
-    tab = lab_with_a_run().admin.open_tab("/runs/1/results")
-    tab.add_file("notes.csv", "text/csv", "Lane,Yield\n1,5")
-    tab.drop_files(css(".report-drop"), ["notes.csv"])
-    expect tab.is_visible("The report needs columns called SampleID and # Reads.")
-
-    stats_file = "SampleID,# Reads\nP1_a,30000000\nP3,59000000\nP1_b,6000000\nWolf,12000000"
-    tab.add_file("stats.csv", "text/csv", stats_file)
-    tab.drop_files(css(".report-drop"), ["stats.csv"])
-    expect tab.texts(css("main .alert")) == [
-      "The counts are filled in. Counted as unassigned: Wolf. The report has nothing for P2, so type its count. If a sample is misnamed, take its reads off the unassigned ones too.",
-    ]
-    expect ["P1", "P2", "P3"].map(code => tab.value("Reads for {code}"))
-      == ["36,000,000", "", "59,000,000"]
-    expect tab.value("Unassigned and control reads") == "12,000,000"
-  })
-}
-
-test "a correction from a report replaces every count, and the lab still pays what it did"
-    with scenarios, test_tabs {
-  play(() => {
-    admin = lab_with_a_run().admin
-    received: List<Reads> = [20 * million, 10 * million, 50 * million]
-    figures = Figures { cost: 1_000, received, lab_pays_missing: true }
-    admin.send(Server.results.record(seen_basis(admin, 1), figures))
-    _ = place_run(admin, 10 * million)
-
-    tab = admin.open_tab("/runs/1/results")
-    expect tab.is_checked("The lab pays for the missing reads")
-    tab.add_file("stats.csv", "text/csv", "Sample,Reads\nP1,5M\nP2,15M\nP3,40M")
-    tab.drop_files(css(".report-drop"), ["stats.csv"])
-    expect tab.has_text(css("main .alert"), "The counts are filled in.")
-    tab.type("What was wrong?", "It was demultiplexed again")
-    tab.click("Save the correction")
-    expect amounts(admin) == ["P1 50.00", "P2 150.00", "P3 400.00"]
-    expect tab.texts(css(".who-pays .legend li"))
-      == ["Billed to projects 60M", "Never produced 40M"]
-    expect widths(tab, ".who-pays .bar > span") == [60, 40]
-  })
-}
-
-test "a project isn't billed for a count from a report that the technician has since replaced"
-    with scenarios, test_tabs {
-  play(() => {
-    admin = lab_with_a_run().admin
-    tab = admin.open_tab("/runs/1/results")
-    tab.type("Cost of the run (EUR)", "1000")
-    tab.add_file("wrong.csv", "text/csv", "Sample,Reads\nP1,10M\nP2,20M\nP3,30M")
-    tab.add_file("right.csv", "text/csv", "Sample,Reads\nP1,30M\nP3,50M\nUndetermined,20M")
-    for name in ["wrong.csv", "right.csv"] { tab.drop_files(css(".report-drop"), [name]) }
-    tab.click("Record and bill")
-    expect amounts(admin) == []
-
-    tab.type("Reads for P2", "0")
-    tab.click("Record and bill")
-    expect amounts(admin) == ["P1 300.00", "P2 0.00", "P3 500.00"]
-  })
-}
-
-// A report with a row for each of these counts of P1, P2 and P3 that isn't none.
-fn report_of(counts: [u16?], undetermined: Int) -> Text {
-  var text = "Sample,Reads\nUndetermined,{undetermined}\n"
-  for index, count in counts {
-    if count is some(reads) { text.add("P{index + 1},{reads}\n") }
-  }
-
-  text
-}
-
-pub fn counts_shown(tab: BrowserTab) -> List<Text> {
-  ["Reads for P1", "Reads for P2", "Reads for P3", "Unassigned and control reads"].map(
-    label => tab.value(label)
-  )
-}
-
-test "whatever the fields had, every count is then the latest report's" (
-  reports: [([u16?; 3], u16); 2],
-  is_correction: Bool,
-) with scenarios, test_tabs {
-  set_time_limit(5m)
-  play(() => {
-    Cast { admin, .. } = if is_correction { recorded_lab() } else { lab_with_a_run() }
-    if is_correction { _ = place_run(admin, 8 * million) }  // That has P2 in it.
-    tab = admin.open_tab("/runs/1/results")
-    tab.type("Reads for P3", "7M")
-    for index, (counts, undetermined) in reports {
-      before = counts_shown(tab)
-      tab.add_file("{index}.csv", "text/csv", report_of(counts, undetermined))
-      tab.drop_files(css(".report-drop"), ["{index}.csv"])
-
-      var reported = counts.map(count => count.map(it => Int(it).with_commas()) else "")
-      reported.push(Int(undetermined).with_commas())
-      is_refused = counts.all(count => count is none)
-      expect counts_shown(tab) == if is_refused { before } else { reported }
-    }
-  })
-}
-
-test "when each lane's report is dropped at once, the run isn't recorded from just the first"
-    with scenarios, test_tabs {
-  play(() => {
-    tab = lab_with_a_run().admin.open_tab("/runs/1/results")
-    lanes: List<Str> = ["lane1.csv", "lane2.csv"]
-    for name in lanes {
-      tab.add_file(name, "text/csv", "Sample,Reads\nP1,15M\nP2,10M\nP3,25M")
-    }
-
-    tab.drop_files(css(".report-drop"), lanes)
-    expect counts_shown(tab) == ["", "", "", ""]
-    expect tab.texts(css("main .alert")) == ["Use one report, which has all of the run's lanes."]
-  })
-}
-
-test "whatever files are dropped, the counts have all their reads, or the technician is told why not"
-    with scenarios, test_tabs {
-  set_time_limit(2m)
-  play(() => {
-    tab = lab_with_a_run().admin.open_tab("/runs/1/results")
-    tab.add_file("a.csv", "text/csv", report_of([1, 2, 4], 8))
-    tab.add_file("b.csv", "text/csv", report_of([16, none, 32], 64))
-    tab.add_file("notes.txt", "text/plain", "Lane 2 failed")
-    reads_in: Map<Str, Int> = Map.of([("a.csv", 15), ("b.csv", 112), ("notes.txt", 0)], it => it)
-    for first in reads_in.keys() {
-      var drops: List<List<Str>> = [[first]]
-      for second in reads_in.keys() { drops.push([first, second]) }
-      for names in drops {
-        before = counts_shown(tab)
-        tab.drop_files(css(".report-drop"), names)
-        if tab.count(css(".alert.danger")) > 0 {
-          expect counts_shown(tab) == before and (names.size > 1 or first == "notes.txt")
-        } else {
-          expect counts_shown(tab).sum(text => text.to_int() else 0)
-            == names.sum(name => reads_in.get(name) else 0)
-        }
-      }
-    }
   })
 }

@@ -4,7 +4,8 @@ import server/scenarios { kill, start, wait }
 import ./helpers/accounts { joined, signed_in }
 import ./helpers/lab_calls { add_project, million, place_run, record_run, resize_to, seen_request }
 import ./helpers/labs { Cast, empty_lab, lab_with_a_run, recorded_lab }
-import ./main { play, rows, stats, widths }
+import ./helpers/screens { rows, stats, widths }
+import ./main { play }
 import ./projects
 
 test "a run shows each project's share of the pool, and can be taken back"

@@ -9,7 +9,8 @@ import ./helpers/lab_calls {
   resize_to, seen_plan,
 }
 import ./helpers/labs { Cast, empty_lab }
-import ./main { play, rows, settings_on, stats, widths }
+import ./helpers/screens { rows, settings_on, stats, widths }
+import ./main { play }
 import ./next_run { Choices, Plan }
 import ./pool { Settings }
 import ./projects

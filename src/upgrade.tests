@@ -6,8 +6,9 @@ import ./bills
 import ./grants { check_pasted_grants }
 import ./helpers/accounts { accepts, id_of, invite, invitees, signed_in }
 import ./helpers/lab_calls { amounts, grants_of, million, queue_of, resize_to, set_grant }
+import ./helpers/screens { rows, settings_on }
 import ./late_corrections { check_correcting_and_back }
-import ./main { play_on, rows, settings_on }
+import ./main { play_on }
 import ./people
 import ./projects
 import ./runs
