@@ -8,6 +8,7 @@ import ../share/billing { Figures }
 import ../share/reads { Reads }
 import ./access
 import ./access { Label }
+import ./bills
 import ./grants
 import ./rules
 import ./run { Change, Correction, Reason, Results, Run }
@@ -63,7 +64,7 @@ fn basis_of(db: State, number: Int, run: Run) -> Basis {
     return Basis { run: id, owed, saved: none }
   }
 
-  receipts = db.receipts_in(number, run)
+  receipts = bills.receipts_in(db, number, run)
   saved = Figures {
     cost: terms.cost,
     received: receipts.map(receipt => receipt.received),

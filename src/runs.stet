@@ -7,11 +7,13 @@ import ../share/money { Money }
 import ./access
 import ./access { Label }
 import ./account
+import ./bills
+import ./bills { PricedReceipt }
 import ./pool { Settings }
 import ./request { Request }
 import ./rules
 import ./run { Change, Run }
-import ./state { Part, State }
+import ./state { State }
 
 // What a recorded run came to. `missing` is the reads that the lab paid for and the run never gave.
 pub data Totals {
@@ -95,17 +97,17 @@ fn summarize(db: State, number: Int, run: Run) -> RunSummary {
 fn totals_of(db: State, number: Int, run: Run) -> Totals? {
   claim result?.cost.units == run.results?.terms.cost.units
   claim if result is some(totals) {
-    totals.total_reads == db.received_in(number, run) + totals.unassigned
+    totals.total_reads == bills.received_in(db, number, run) + totals.unassigned
       and totals.projects_pay.units + totals.lab_pays.units == totals.cost.units
       and totals.lab_pays >= 0
   }
 
-  (terms, split) = (try run.results?.terms, try db.bills_for(number, run))
+  (terms, split) = (try run.results?.terms, try bills.split_of(db, number, run))
   Totals {
     total_reads: split.total_reads,
     unassigned: terms.unassigned,
     missing: max(0, terms.guaranteed - split.total_reads),
-    billed_reads: db.receipts_in(number, run).sum(receipt => receipt.billed()),
+    billed_reads: bills.receipts_in(db, number, run).sum(receipt => receipt.billed()),
     cost: terms.cost,
     per_million: billing.price_per_million(terms.cost, split.priced_reads),
     projects_pay: split.charges.sum(),
@@ -118,7 +120,7 @@ spec fn is_billed_rightly(db: State, user: User, number: Int, run: Run, share: S
   project = share.project.number
   if run.results is none or not access.may_see(db, user, project) { return share.bill is none }
   (some(bill), some(receipt)) = (share.bill, db.receipt_of(project, number)) else return false
-  db.is_due(project, number, run, bill.amount)
+  bills.is_due(db, project, number, run, bill.amount)
     and share.received == Int(receipt.received)
     and bill.owed == receipt.owed
     and bill.reads == min(receipt.owed, receipt.received)
@@ -145,7 +147,7 @@ pub fn shares_of(db: State, user: User, number: Int, run: Run) -> List<Share> {
   if run.is_on_machine() {
     run.projects.map(project => planned_share(db, user, number, run, project))
   } else {
-    db.parts_of(number, run).map(part => recorded_share(db, user, part))
+    bills.priced_receipts(db, number, run).map(priced => recorded_share(db, user, priced))
   }
 }
 
@@ -154,16 +156,16 @@ fn planned_share(db: State, user: User, number: Int, run: Run, project: Int) -> 
   Share { project: access.label(db, user, project), planned, top_up: run.settings.top_up(planned) }
 }
 
-fn recorded_share(db: State, user: User, part: Part) -> Share {
-  receipt = part.receipt
-  charge = Charge { owed: receipt.owed, reads: receipt.billed(), amount: part.amount }
+fn recorded_share(db: State, user: User, priced: PricedReceipt) -> Share {
+  receipt = priced.receipt
+  charge = Charge { owed: receipt.owed, reads: receipt.billed(), amount: priced.amount }
   Share {
-    project: access.label(db, user, part.project),
+    project: access.label(db, user, priced.project),
     planned: receipt.planned,
-    top_up: part.top_up,
+    top_up: priced.top_up,
     received: receipt.received,
     short: max(0, min(receipt.planned, receipt.owed) - receipt.received),
-    bill: if access.may_see_bills(db, user, part.project) { charge } else { none },
+    bill: if access.may_see_bills(db, user, priced.project) { charge } else { none },
   }
 }
 

@@ -4,9 +4,6 @@ import server/members
 import server/private_rows { Private }
 import server/saved_state
 import server/store
-import ../share/billing
-import ../share/billing { Split, Tally }
-import ../share/money { Money }
 import ../share/reads { SomeReads }
 import ./grant { Grant }
 import ./pool { Settings }
@@ -273,99 +270,6 @@ pub fn State.take_turn(edit self, now: Moment) -> Stamp {
 
 pub spec fn State.receipt_of(self, project: Int, number: Int) -> Receipt? {
   (try @requests.row(project)).receipt_in(number)
-}
-
-// All the reads that a run gave its projects.
-pub spec fn State.received_in(self, number: Int, run: Run) -> Int {
-  run.projects.sum(project => @receipt_of(project, number)?.received else 0)
-}
-
-// Whether a project owes `amount` for a run, by its own delivery and that run's terms. It's written
-// from NOTES.md, and doesn't use share/billing.stet.
-pub spec fn State.is_due(self, project: Int, number: Int, run: Run, amount: Money) -> Bool {
-  (some(terms), some(receipt)) =
-    (run.results?.terms, @receipt_of(project, number)) else return false
-  priced_reads = max(1, max(@received_in(number, run) + terms.unassigned, terms.guaranteed))
-  amount.units == terms.cost.units * min(receipt.owed, receipt.received) / priced_reads
-}
-
-// What a recorded run gave each of its projects, in its order.
-pub fn State.receipts_in(self, number: Int, run: Run) -> List<Receipt> {
-  claim result.size == run.projects.size
-  claim every i, project in run.projects { @receipt_of(project, number) == result[i] }
-  claim result.sum(receipt => receipt.received) == @received_in(number, run)
-
-  run.projects.map(project => {
-    @request_of(project).receipt_in(number) else panic("runs and requests agree")
-  })
-}
-
-// Bills aren't saved. They're worked out from the figures that were recorded, so they can't
-// disagree with those. This is none while the run is on the machine.
-pub fn State.bills_for(self, number: Int, run: Run) -> Split? {
-  claim (result is none) == (run.results is none)
-  claim if result is some(split) and run.results is some(results) {
-    split.charges.size == run.projects.size
-      and (every i, project in run.projects { @is_due(project, number, run, split.charges[i]) })
-      and split.total_reads == @received_in(number, run) + results.terms.unassigned
-      and split.lab >= 0
-      and split.charges.sum(charge => charge.units) + split.lab.units == results.terms.cost.units
-  }
-
-  terms = try run.results?.terms
-  tallies = @receipts_in(number, run).map(it => Tally { owed: it.owed, received: it.received })
-  billing.split(terms, tallies)
-}
-
-// One project's part in a recorded run.
-pub data Part {
-  run: Int,
-  recorded_at: Moment,
-  project: Int,
-  receipt: Receipt,
-  top_up: Int,
-  amount: Money,
-}
-
-// In the run's order. There are none while it's on the machine.
-pub fn State.parts_of(self, number: Int, run: Run) -> List<Part> {
-  claim result.map(part => part.project) == if run.results is none { [] } else { run.projects }
-  claim every part in result {
-    part.run == number
-      and @receipt_of(part.project, number) == part.receipt
-      and @is_due(part.project, number, run, part.amount)
-      and part.top_up == run.settings.top_up(part.receipt.planned)
-  }
-
-  (some(results), some(split)) = (run.results, @bills_for(number, run)) else return []
-  paired(
-    number,
-    results.recorded_at,
-    run.settings,
-    run.projects,
-    @receipts_in(number, run),
-    split.charges,
-  )
-}
-
-fn paired(
-  run: Int,
-  recorded_at: Moment,
-  settings: Settings,
-  projects: [Int],
-  receipts: [Receipt],
-  amounts: [Money],
-) -> List<Part> {
-  require receipts.size == projects.size and amounts.size == projects.size
-
-  List.filled_by(projects.size, i => Part {
-    run,
-    recorded_at,
-    project: projects[i],
-    receipt: receipts[i],
-    top_up: settings.top_up(receipts[i].planned),
-    amount: amounts[i],
-  })
 }
 
 // Everything that's waiting for a run and isn't on hold.
