@@ -5,6 +5,7 @@ import server/backend { Staff, Tx, User }
 import ../share/reads { Reads, SomeReads }
 import ./access
 import ./access { Label }
+import ./drafting
 import ./pool { Settings }
 import ./queue
 import ./queue { Place, Slot }
@@ -83,9 +84,9 @@ export query draft(
       and every label in result.held { is_current(db, label.number) }
   }
 
-  size = capacity else db.usual_capacity()
-  settings = choices.over(db.usual_settings())
-  slots = queue.draft(db.waiting(), size, settings).slots
+  size = capacity else drafting.usual_capacity(db)
+  settings = choices.over(drafting.usual_settings(db))
+  slots = queue.draft(drafting.waiting(db), size, settings).slots
   plan = plan_for(db, size, settings)
   lines = lines_of(plan, slots, slots.map(slot => access.label(db, user, slot.entry.project)))
   NextRun {
@@ -93,7 +94,7 @@ export query draft(
     refusal: settings.refusal(size),
     lines,
     on_machine: db.on_machine(),
-    held: held_back(db.candidates()).map(number => access.label(db, user, number)),
+    held: held_back(drafting.candidates(db)).map(number => access.label(db, user, number)),
   }
 }
 
@@ -110,14 +111,14 @@ fn held_back(projects: [queue.Candidate]) -> List<Int> {
 }
 
 fn plan_for(db: State, capacity: SomeReads, settings: Settings) -> Plan {
-  spec drafted = db.shares(capacity, settings)
+  spec drafted = drafting.shares(db, capacity, settings)
   claim result.number == db.next_run_number() and result.capacity == capacity
   claim result.settings == settings
   claim result.shares.map(share => share.project) == drafted.keys()
   claim result.shares.map(share => Int(share.reads)) == drafted.values()
   claim every share in result.shares { share.top_up == settings.top_up(share.reads) }
 
-  shares = db.shares(capacity, settings)
+  shares = drafting.shares(db, capacity, settings)
     .map((project, reads) => Planned { project, reads, top_up: settings.top_up(reads) })
   Plan { number: db.next_run_number(), capacity, settings, shares }
 }
@@ -173,7 +174,7 @@ export mutation place(
   seen.check_unchanged(plan, "The queue has changed. Check the new draft, and place it again.")
   if plan.shares.is_empty() { fail calls.invalid("Nobody is waiting for reads.") }
 
-  spec drafted = db.shares(capacity, settings)
+  spec drafted = drafting.shares(db, capacity, settings)
   prove every share in plan.shares { drafted.get(share.project) == Int(share.reads) }
   prove every j in 0..plan.shares.size {
     every i in 0..j { plan.shares[i].project != plan.shares[j].project }

@@ -4,6 +4,7 @@ import server/private_rows { Private }
 import ../share/reads { SomeReads }
 import ./access
 import ./bills
+import ./drafting
 import ./holds
 import ./next_run
 import ./projects
@@ -39,7 +40,7 @@ fn swap_secret(edit db: State, user: User, other: Secret) -> Bool {
     identical(access.label(db, user, asked), access.label(old db, user, asked))
   }
 
-  claim identical(db.candidates(), (old db).candidates())
+  claim identical(drafting.candidates(db), drafting.candidates(old db))
   claim every bill: (Int, Int) {
     not access.may_see(db, user, bill.0)
       or identical(db.grants.row(bill), (old db).grants.row(bill))

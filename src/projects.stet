@@ -8,6 +8,7 @@ import ../share/reads
 import ../share/reads { SomeReads }
 import ./access
 import ./account
+import ./drafting
 import ./grant { Grant, TypedGrant }
 import ./progress { Progress, Status }
 import ./queue
@@ -216,7 +217,7 @@ export mutation restore(user: User, edit db: State, edit tx: Tx, number: Int) {
 
 // A new project, a raise or a restored request that was waiting takes one more place.
 fn check_has_room(db: State, owner_id: Str) {
-  places = db.places_of(owner_id)
+  places = drafting.places_of(db, owner_id)
   if places >= queue.max_places {
     fail calls.invalid(
       "You have {places} places in the queue, and can't take another until some are delivered or withdrawn."

@@ -3,6 +3,7 @@
 import server/members { Members }
 import server/private_rows
 import ./access
+import ./drafting
 import ./queue
 import ../share/billing { Terms }
 import ../share/reads { Reads }
@@ -120,7 +121,7 @@ pub fn places_are_limited(before: State, after: State, user_id: Str) -> Bool {
     (new_row?.reads else 0) <= (old_row?.reads else 0) and not rejoins(old_row, new_row)
   })
 
-  asks_no_more or after.places_of(user_id) <= queue.max_places
+  asks_no_more or drafting.places_of(after, user_id) <= queue.max_places
 }
 
 pub fn requests_are_sound(before: State, after: State) -> Bool {
@@ -220,7 +221,7 @@ pub fn follows_the_queue(before: State, after: State) -> Bool {
 }
 
 fn is_as_drafted(before: State, after: State, run: Run) -> Bool {
-  drafted = before.shares(run.capacity, run.settings)
+  drafted = drafting.shares(before, run.capacity, run.settings)
   run.projects == drafted.keys()
     and drafted.all(
       (project, planned) => after.requests.get(project)?.placement?.planned == planned

@@ -4,10 +4,7 @@ import server/members
 import server/private_rows { Private }
 import server/saved_state
 import server/store
-import ../share/reads { SomeReads }
 import ./grant { Grant }
-import ./pool { Settings }
-import ./queue
 import ./request { Receipt, Request, Stamp }
 import ./roles { Role }
 import ./rules
@@ -272,98 +269,6 @@ pub spec fn State.receipt_of(self, project: Int, number: Int) -> Receipt? {
   (try @requests.row(project)).receipt_in(number)
 }
 
-// Everything that's waiting for a run and isn't on hold.
-pub fn State.waiting(self) -> List<queue.Entry> {
-  claim every entry in result {
-    @requests.row(entry.project)?.is_archived == false and not @holds.has(entry.project)
-  }
-
-  claim every number, request in @requests.contents() {
-    @holds.has(number) or queue.has_all_of(result, number, request)
-  }
-
-  claim result.sum(entry => entry.reads) == @reads_waiting()
-
-  spec rows = @requests.entries()
-  prove every number, request in @requests.contents() {
-    any i in 0..rows.size { rows[i].0 == number and identical(rows[i].1, request) }
-  }
-
-  queue.entries_of_all(@candidates())
-}
-
-// How many entries a researcher has in the queue, counting those that are on hold.
-pub fn State.places_of(self, owner_id: Str) -> Int {
-  var places = 0
-  for row in @projects.all() {
-    if row.value().owner != owner_id { continue }
-    places += queue.entries_of(row.key(), @request_of(row.key())).size
-  }
-
-  places
-}
-
-pub fn State.candidates(self) -> List<queue.Candidate> {
-  rows = @requests.all().to_list()
-  rows.map(((number, request)) => queue.Candidate { number, request, is_held: @holds.has(number) })
-}
-
-spec fn State.reads_waiting(self) -> Int {
-  @requests.entries()
-    .sum(((number, request)) => if @holds.has(number) { 0 } else { request.queued() })
-}
-
-// What each project is planned for in such a run, in the order of the queue.
-pub fn State.shares(self, capacity: SomeReads, settings: Settings) -> Map<Int, Int> {
-  // Nobody gets more than is outstanding, and a project that's on hold or archived gets nothing.
-  claim every number, planned in result {
-    @requests.row(number) is some(request)
-      and not @holds.has(number)
-      and not request.is_archived
-      and 0 < planned <= request.queued()
-  }
-
-  // The run is never overfilled, and has no smallest share to spare while anyone else waits.
-  claim queue.fills(result, @reads_waiting(), capacity, settings)
-
-  // If any project gets a read from past some point in the draft's order, then every project that
-  // isn't on hold gets all that it has before that point.
-  claim every point: queue.Point {
-    every lucky, planned in result {
-      every number, _ in @requests.contents() {
-        if planned > @reads_before(lucky, point, settings) and not @holds.has(number) {
-          (result.get(number) else 0) >= @reads_before(number, point, settings)
-        }
-      }
-    }
-  }
-
-  // Whatever the settings, and holds apart, no read is planned while a shortfall ahead of it goes
-  // without.
-  claim every mark: queue.Entry {
-    every lucky, planned in result {
-      every number, _ in @requests.contents() {
-        is_passed = mark.place is :shortfall(_) and planned > @reads_ahead(lucky, mark)
-        if is_passed and not @holds.has(number) {
-          (result.get(number) else 0) >= @reads_ahead(number, mark)
-        }
-      }
-    }
-  }
-
-  queue.shares(@waiting(), capacity, settings)
-}
-
-spec fn State.reads_ahead(self, number: Int, mark: queue.Entry) -> Int {
-  request = @requests.row(number) else return 0
-  queue.reads_ahead(queue.entries_of(number, request), number, mark)
-}
-
-spec fn State.reads_before(self, number: Int, point: queue.Point, settings: Settings) -> Int {
-  request = @requests.row(number) else return 0
-  queue.reads_before(queue.entries_of(number, request), number, point, settings.fair_share)
-}
-
 pub fn State.next_run_number(self) -> Int { @runs.size() + 1 }
 
 // The number of the run whose results aren't in yet, which can only be the latest.
@@ -371,10 +276,3 @@ pub fn State.on_machine(self) -> Int? {
   latest = @runs.size()
   if (try @runs.get(latest)).is_on_machine() { latest } else { none }
 }
-
-// The next run is taken to be as large as the last. The first is an Illumina NextSeq's.
-pub fn State.usual_capacity(self) -> SomeReads {
-  @runs.get(@runs.size())?.capacity else 400_000_000
-}
-
-pub fn State.usual_settings(self) -> Settings { @runs.get(@runs.size())?.settings else Settings {} }

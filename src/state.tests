@@ -2,9 +2,11 @@
 // would notice if a rule were weakened or removed.
 import server/members
 import ../share/billing { Terms }
+import ./drafting
 import ./grant { TypedGrant }
 import ./run { Change, Correction, Results }
 import ./request { Ask, Delivery, Placement, after_run, asking, changed_to, day }
+import ./pool { Settings }
 
 // The time of every change that's tried here.
 const today = day(4)
@@ -261,7 +263,7 @@ test "nobody asks for more than their share of places in the queue" {
 test "a project that has all its reads takes no place in the queue" {
   var lab = with_places(3)
   lab.requests.put(1, after_run(asking(50), 1, 50, 50))
-  expect lab.places_of("ann") == 2 and lab.places_of("bo") == 0
+  expect drafting.places_of(lab, "ann") == 2 and drafting.places_of(lab, "bo") == 0
 }
 
 test "a project's code is never used again" {
