@@ -30,40 +30,24 @@ export mutation correct(
     fail calls.invalid("These are the figures that are already saved.")
   }
 
+  // A correction saves the counts, is listed in any later runs whose bills those change, and then
+  // saves this run's terms. The bills and the queue follow from that.
   spec projects = run.projects
-  correction = Correction { at: tx.now, by: tx.user_id, reason, changes }
   uncorrected = copy db
+  correction = Correction { at: tx.now, by: tx.user_id, reason, changes }
   correct_counts(edit db, number, run, saved.received, figures.received)
-  prove every project: Int {
-    only_count_differs(uncorrected, db, number, run.projects, project)
-  }
-
   rebilled = rebilled_projects(uncorrected, db, number, run.projects)
   list_in_later_runs(edit db, rebilled, number, correction)
   corrections = results.corrections + [copy correction]
   terms = figures.terms(run.capacity)
   db.runs.put(number, Run { ..run, results: Results { ..results, terms, corrections } })
 
-  // The rest shows `State.rules` that each bill which has changed is listed, and nothing else is.
+  // The rest never runs. It shows `State.rules` that just what has changed is listed.
   prove every project: Int { only_count_differs(old db, db, number, projects, project) }
-  prove every later: Int {
-    if rebilled.has(later) { rules.gains_a_correction(old db, db, later) }
-  }
-
-  prove every project: Int {
-    if (old db).requests.row(project) is some(was) and db.requests.row(project) is some(now) {
-      rules.is_explained(old db, db, was, now)
-    }
-  } by {
-    changed_bills_are_explained(old db, db, number, projects, project)
-  }
-
+  proof every_change_is_listed(old db, db, number, projects, rebilled, correction)
   prove rules.lists_the_counts(correction.changes, old db, db, number, projects)
   prove rules.lists_the_bills(correction.changes, old db, db, number, projects)
   prove is_listed_truly(old db, db, number, correction)
-  prove every later, listed in rebilled { is_listed_truly(old db, db, later, correction) } by {
-    later_run_is_true(old db, db, number, projects, later, listed, correction)
-  }
 }
 
 fn changes_between(was: Figures, now: Figures, projects: [Int]) -> List<Change> {
@@ -123,40 +107,16 @@ fn rebilled_projects(
   number: Int,
   projects: [Int],
 ) -> Map<Int, List<Int>> {
-  claim every later: Int {
-    every project: Int {
-      is_listed(result, later, project)
-        == (later != number
-          and projects.has(project)
-          and is_rebilled(before, after, project, later))
-    }
-  }
-
-  claim every _, listed in result { not listed.is_empty() }
+  claim is_all_rebilled(result, before, after, number, projects)
 
   var rebilled = Map<Int, List<Int>>()
   for index, project in projects {
-    invariant every _, listed in rebilled { not listed.is_empty() }
-    invariant every later: Int {
-      every other: Int {
-        is_listed(rebilled, later, other)
-          == (later != number
-            and projects[..index].has(other)
-            and is_rebilled(before, after, other, later))
-      }
-    }
+    invariant is_all_rebilled(rebilled, before, after, number, projects[..index])
 
     spec so_far = rebilled
     later_runs = after.request_of(project).rebilled_since(before.request_of(project))
     for at, later in later_runs {
-      invariant every _, listed in rebilled { not listed.is_empty() }
-      invariant every key: Int {
-        every other: Int {
-          is_listed(rebilled, key, other)
-            == (is_listed(so_far, key, other)
-              or (other == project and key != number and later_runs[..at].has(key)))
-        }
-      }
+      invariant gains_project(so_far, rebilled, project, later_runs[..at], number)
 
       if later != number { rebilled.get_or_insert(later, []).push(project) }
     }

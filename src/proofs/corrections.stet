@@ -29,6 +29,42 @@ spec fn is_listed(rebilled: Map<Int, List<Int>>, run: Int, project: Int) -> Bool
   rebilled.get(run) is some(projects) and projects.has(project)
 }
 
+// Whether `rebilled` has just those of these projects whose bills have changed, under each run but
+// `number`, and has no run without one.
+spec fn is_all_rebilled(
+  rebilled: Map<Int, List<Int>>,
+  before: State,
+  after: State,
+  number: Int,
+  projects: [Int],
+) -> Bool {
+  (every _, listed in rebilled { not listed.is_empty() }) and every later: Int {
+    every project: Int {
+      is_listed(rebilled, later, project)
+        == (later != number
+          and projects.has(project)
+          and is_rebilled(before, after, project, later))
+    }
+  }
+}
+
+// Whether a project has been listed under each of these runs but `number`, and nothing else has.
+spec fn gains_project(
+  was: Map<Int, List<Int>>,
+  now: Map<Int, List<Int>>,
+  project: Int,
+  later_runs: [Int],
+  number: Int,
+) -> Bool {
+  (every _, listed in now { not listed.is_empty() }) and every later: Int {
+    every other: Int {
+      is_listed(now, later, other)
+        == (is_listed(was, later, other)
+          or (other == project and later != number and later_runs.has(later)))
+    }
+  }
+}
+
 // Whether a later run has gained the same who, when and why, for these projects' bills.
 spec fn got_listing(
   before: State,
@@ -140,5 +176,46 @@ proof fn later_run_is_true(
   if after.runs.row(later) is some(run) and run.results?.corrections.last() is some(added) {
     prove every project in listed { added.changes.has(:rebilled(project, number)) }
     later_run_lists_its_bills(before, after, number, projects, later, run.projects, added.changes)
+  }
+}
+
+// What `State.rules` asks of a correction to run `number`, from what its steps have done.
+proof fn every_change_is_listed(
+  before: State,
+  after: State,
+  number: Int,
+  projects: [Int],
+  rebilled: Map<Int, List<Int>>,
+  correction: Correction,
+) {
+  require every project: Int { only_count_differs(before, after, number, projects, project) }
+  require is_all_rebilled(rebilled, before, after, number, projects)
+  require rules.gains_a_correction(before, after, number)
+  require every later, listed in rebilled {
+    got_listing(before, after, later, correction, listed, number)
+  }
+
+  claim every later: Int {
+    if rebilled.has(later) { rules.gains_a_correction(before, after, later) }
+  }
+
+  claim every project: Int {
+    if before.requests.row(project) is some(was) and after.requests.row(project) is some(now) {
+      rules.is_explained(before, after, was, now)
+    }
+  }
+
+  claim every later, _ in rebilled { is_listed_truly(before, after, later, correction) }
+
+  prove every project: Int {
+    if before.requests.row(project) is some(was) and after.requests.row(project) is some(now) {
+      rules.is_explained(before, after, was, now)
+    }
+  } by {
+    changed_bills_are_explained(before, after, number, projects, project)
+  }
+
+  prove every later, listed in rebilled { is_listed_truly(before, after, later, correction) } by {
+    later_run_is_true(before, after, number, projects, later, listed, correction)
   }
 }
