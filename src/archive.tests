@@ -231,7 +231,7 @@ test "an archived project moves behind a link, and keeps its bill, through a res
     with scenarios, test_tabs {
   play(() => {
     Cast { ann, bo, admin } = lab_with_one_complete()
-    (report, bills) = (admin.send(Server.runs.one(1)), admin.send(Server.bills.list()))
+    (run, bills) = (admin.send(Server.runs.one(1)), admin.send(Server.bills.list()))
     archive(ann, 1)
     if each(false, true) {
       kill()
@@ -252,7 +252,7 @@ test "an archived project moves behind a link, and keeps its bill, through a res
     other.visit("/projects/archived")
     expect other.is_visible("No projects are archived.")
 
-    expect admin.send(Server.runs.one(1)) == report and admin.send(Server.bills.list()) == bills
+    expect admin.send(Server.runs.one(1)) == run and admin.send(Server.bills.list()) == bills
     mine.visit("/bills")
     expect rows(mine, "Bills") == ["P1 Cave bear |  | Run 1 | Mar 1, 2027 | 20M | 20M | €400.00"]
     mine.click("Download")

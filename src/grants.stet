@@ -1,10 +1,10 @@
-// The grant that each bill is made out to.
+// Making out each new bill to its project's grant, and moving a bill to another.
 import calls { Seen }
 import server/backend { Staff, Tx, User }
 import server/private_rows { Private }
 import server/rules { no_caller }
 import ./access
-import ./grant { Grant, TypedGrant }
+import ./grant_name { Grant, TypedGrant }
 import ./run { Reason }
 import ./state { BillGrant, database, Move, State }
 

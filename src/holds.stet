@@ -1,4 +1,4 @@
-// Keeping a project out of the drafts, as when its library has run out. Its reads keep their dates,
+// Keeping a project out of the drafts, as when its library has run out. Its reads keep their turns,
 // so it has its old place again once it's released.
 import calls { Seen }
 import server/backend { Staff, Tx, User }

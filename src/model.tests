@@ -428,10 +428,10 @@ fn Lab.compare(self) {
     charged = bills.filter(bill => bill.run == run.number).sum(bill => bill.amount.units)
     expect run.totals.map(it => (it.projects_pay.units, it.lab_pays.units))
       == @deals.get(run.number - 1).map(deal => (charged, deal.cents - charged))
-    report = @ann.send(Server.runs.one(run.number))
-    expect report.corrections.size == @corrected.count(it => it == run.number)
-    expect report.settings == @recipes[run.number - 1].settings()
-    expect report.shares.map(it => (it.project.number, it.planned, it.top_up))
+    overview = @ann.send(Server.runs.one(run.number))
+    expect overview.corrections.size == @corrected.count(it => it == run.number)
+    expect overview.settings == @recipes[run.number - 1].settings()
+    expect overview.shares.map(it => (it.project.number, it.planned, it.top_up))
       == @pools[run.number - 1]
   }
 }

@@ -9,7 +9,7 @@ import ../share/reads { SomeReads }
 import ./access
 import ./account
 import ./drafting
-import ./grant { Grant, TypedGrant }
+import ./grant_name { Grant, TypedGrant }
 import ./progress { Progress, Status }
 import ./queue
 import ./request { Request, Stamp }

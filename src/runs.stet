@@ -66,15 +66,15 @@ pub fn RunId.new(number: Int, run: Run) -> RunId {
 }
 
 // A correction, with the name of the technician who made it.
-pub data Amendment { at: Moment, by: Text, reason: Text, changes: List<Change> }
+pub data CorrectionNotice { at: Moment, by: Text, reason: Text, changes: List<Change> }
 
-pub data RunReport {
+pub data RunOverview {
   id: RunId,
   summary: RunSummary,
   settings: Settings,
   placed_by: Text,
   shares: List<Share>,
-  corrections: List<Amendment>,
+  corrections: List<CorrectionNotice>,
 }
 
 pub fn find(db: State, number: Int) -> Run {
@@ -174,7 +174,7 @@ export query list(_: User, db: State) -> List<RunSummary> {
   db.runs.all().reversed().map(row => summarize(db, row.key(), row.value()))
 }
 
-export query one(user: User, db: State, number: Int) -> RunReport {
+export query one(user: User, db: State, number: Int) -> RunOverview {
   claim succeeds == db.runs.has(number)
   claim if succeeds and db.runs.row(number) is some(saved) {
     result.shares.map(share => share.project.number) == saved.projects
@@ -187,14 +187,14 @@ export query one(user: User, db: State, number: Int) -> RunReport {
   }
 
   run = find(db, number)
-  RunReport {
+  RunOverview {
     id: RunId(number, run),
     summary: summarize(db, number, run),
     settings: run.settings,
     placed_by: account.name_of(db, run.placed_by),
     shares: shares_of(db, user, number, run),
     corrections: (run.results?.corrections else []).map(it => {
-      Amendment {
+      CorrectionNotice {
         at: it.at,
         by: account.name_of(db, it.by),
         reason: it.reason,

@@ -4,7 +4,7 @@ import server/members
 import server/private_rows { Private }
 import server/saved_state
 import server/store
-import ./grant { Grant }
+import ./grant_name { Grant }
 import ./request { Receipt, Request, Stamp }
 import ./roles { Role }
 import ./rules
@@ -34,7 +34,7 @@ pub data Move { at: Moment, by: Text, reason: Reason, from: Grant, to: Grant }
 pub data BillGrant { grant: Grant, moves: List<Move> = [] }
 
 pub type State {
-  // By user id. Show these to others, and not email addresses.
+  // By user id. Researchers are shown these, and never an email address.
   pub names: store.Table<Text, UserName> = store.Table(),
 
   // The id of each open invitation's owner, by the invitee's. One from an earlier release has no
@@ -62,8 +62,7 @@ pub const store_options: saved_state.Options = saved_state.Options {
   members: members.Options {
     token_transport: :cookie,
     names: :confirmed_emails,
-    // So that an admin who leaves can be removed by another. Any admin can then demote or disable
-    // the rest, so say that in your README.
+    // Any admin can demote or disable the rest, so that one who leaves can be removed.
     top_role: Role.admin.rank(),
   },
 }
@@ -73,7 +72,7 @@ pub State is saved_state.Stored {
   keeps_jobs = true
   staff_role = Role.technician.rank()  // The lowest rank for an export that takes `Staff`.
 
-  // This runs after every change, whichever mutation, job or sign-up made it. If a rule is broken,
+  // This runs after every change, whichever mutation or job made it. If a rule is broken,
   // nothing is saved. state.tests breaks each one on purpose.
   fn rules(before: State, after: State, edit tx: saved_state.Tx) {
     // A new table won't compile until it's listed here.

@@ -3,7 +3,7 @@
 import server/members
 import ../share/billing { Terms }
 import ./drafting
-import ./grant { TypedGrant }
+import ./grant_name { TypedGrant }
 import ./run { Change, Correction, Results }
 import ./request { Ask, Delivery, Placement, after_run, asking, changed_to, day }
 import ./pool { Settings }

@@ -15,7 +15,7 @@ import ./run_screen
 import ./runs_screen
 import ./sign_in { Welcome }
 
-// The page's settings, which an ordinary app leaves as they are.
+// The page has Stet's default settings.
 const config = site.Config {}
 
 // This takes a screen's place if there's no such address, or if a query that the screen awaits is

@@ -3,9 +3,9 @@ import locale
 import ../../share/money { currency }
 import ../../share/project_code { code }
 import ../../src/run { Change }
-import ../../src/runs { Amendment }
+import ../../src/runs { CorrectionNotice }
 
-pub view Corrections(corrections: List<Amendment>) {
+pub view Corrections(corrections: List<CorrectionNotice>) {
   <section>
     <h2>"Corrections"</h2>
     <ul class="list corrections">

@@ -6,18 +6,18 @@ import router
 import extra/data_table { column }
 import widgets/dialog
 import ../../src/account
-import ../../src/runs { RunReport }
+import ../../src/runs { RunOverview }
 import ./figures { Count, ProjectLabel, ReadsStat, TopUp, percent, top_up_column }
 import ./layout { Shell }
 import ./list_table { ListTable }
 import ./pool_settings { SettingsList }
-import ./run_report { Recorded }
+import ./recorded_run { Recorded }
 import ./spreadsheets { download_pool, whole_pool }
 
 view RunScreen(number: Int) at "/runs/{number}" in Shell {
-  live report = await Server.runs.one(number)
+  live run = await Server.runs.one(number)
   live is_technician = await Server.account.is_technician()
-  live summary = @report.summary
+  live summary = @run.summary
 
   <title>"Run {number}"</title>
   <header>
@@ -25,13 +25,13 @@ view RunScreen(number: Int) at "/runs/{number}" in Shell {
       <h1>"Run {number}"</h1>
       <p>
         if not @summary.name.is_blank() { "{@summary.name} · " }
-        "Placed by {@report.placed_by} on {locale.moment_date(@summary.placed_at)}"
+        "Placed by {@run.placed_by} on {locale.moment_date(@summary.placed_at)}"
       </p>
     </hgroup>
     if @is_technician and @summary.totals is none {
       <div class="row">
-        <TakeBackButton report={@report}/>
-        <button class="ghost" on.click={download_pool(@report)}>
+        <TakeBackButton run={@run}/>
+        <button class="ghost" on.click={download_pool(@run)}>
           <Icon name={icons.download}/>"Pool sheet"
         </button>
         <a class="button primary" href="/runs/{number}/results">"Record results"</a>
@@ -41,15 +41,15 @@ view RunScreen(number: Int) at "/runs/{number}" in Shell {
     }
   </header>
   if @summary.totals is some(totals) {
-    <Recorded report={@report} totals={totals}/>
+    <Recorded run={@run} totals={totals}/>
   } else {
-    <OnMachine report={@report}/>
+    <OnMachine run={@run}/>
   }
 }
 
-view OnMachine(report: RunReport) {
-  live top_ups = report.shares.sum(share => share.top_up)
-  live whole = whole_pool(report)
+view OnMachine(run: RunOverview) {
+  live top_ups = run.shares.sum(share => share.top_up)
+  live whole = whole_pool(run)
   live columns = [
     column("project.number", "Project", cell_class: "wrap"),
     column("planned", "Planned"),
@@ -61,12 +61,12 @@ view OnMachine(report: RunReport) {
     "This run is on the machine. Nobody is billed until its results are recorded."
   </p>
   <dl class="stats">
-    <ReadsStat label="Capacity" count={report.summary.capacity}/>
-    <ReadsStat label="Planned" count={report.summary.planned}/>
+    <ReadsStat label="Capacity" count={run.summary.capacity}/>
+    <ReadsStat label="Planned" count={run.summary.planned}/>
     if @top_ups > 0 { <ReadsStat label="Top-ups" count={@top_ups}/> }
   </dl>
-  <SettingsList settings={report.settings}/>
-  <ListTable rows={report.shares} id_of={it => it.project.code} columns={@columns} label="Shares">
+  <SettingsList settings={run.settings}/>
+  <ListTable rows={run.shares} id_of={it => it.project.code} columns={@columns} label="Shares">
     view cell(share, field) {
       match field {
         "project.number" => <ProjectLabel label={share.project}/>
@@ -78,14 +78,14 @@ view OnMachine(report: RunReport) {
   </ListTable>
 }
 
-view TakeBackButton(report: RunReport) {
-  live decision = calls.deciding_on(report.id)
+view TakeBackButton(run: RunOverview) {
+  live decision = calls.deciding_on(run.id)
 
   <button
     class="ghost"
     on.click={
       if await dialog.confirm(
-        "Take back run {report.id.number}?",
+        "Take back run {run.id.number}?",
         detail: "Do this only if it was never sequenced. Every project gets its place in the queue back, and its request stays locked.",
         accept: "Take it back",
         is_destructive: true,

@@ -4,7 +4,7 @@ import csv
 import locale
 import ../../share/money { currency }
 import ../../src/bills { Bill }
-import ../../src/runs { RunReport }
+import ../../src/runs { RunOverview }
 import ./figures { percent }
 
 pub fn download_bills(bills: [Bill]) {
@@ -32,12 +32,12 @@ pub fn download_bills(bills: [Bill]) {
 }
 
 // All that's mixed for a run, which leaves out only its spare room.
-pub fn whole_pool(run: RunReport) -> Int {
+pub fn whole_pool(run: RunOverview) -> Int {
   run.shares.sum(share => share.planned + share.top_up) + (run.settings.controls else 0)
 }
 
 // What the technician takes to the bench, to mix the libraries in the right proportions.
-pub fn download_pool(run: RunReport) {
+pub fn download_pool(run: RunOverview) {
   var sheet = csv.Writer.for_people(',', [:words, :words, :words])
   sheet.write_row([
     "Code",

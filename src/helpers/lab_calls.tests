@@ -6,7 +6,7 @@ import ../../share/billing { Figures }
 import ../../share/money { Cost }
 import ../../share/reads { Reads, SomeReads, short }
 import ../bills
-import ../grant { TypedGrant }
+import ../grant_name { TypedGrant }
 import ../grants { MadeOut }
 import ../holds { HoldNotice }
 import ../next_run { Choices, Plan }

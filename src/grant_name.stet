@@ -1,4 +1,4 @@
-// The grant that a project or a bill is made out to.
+// A grant's name, with its white space tidied so that two spellings of it are equal.
 import server/store
 import ../share/white_space { tidied }
 

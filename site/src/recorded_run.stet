@@ -2,7 +2,7 @@
 import locale
 import extra/data_table { column }
 import ../../share/money { currency }
-import ../../src/runs { RunReport, Share, Totals }
+import ../../src/runs { RunOverview, Share, Totals }
 import ./corrections { Corrections }
 import ./figures {
   Amount, AmountStat, Count, Outcome, ProjectLabel, ReadsStat, TopUp, percent, top_up_column,
@@ -10,20 +10,20 @@ import ./figures {
 import ./list_table { ListTable }
 import ./pool_settings { SettingsList }
 
-pub view Recorded(report: RunReport, totals: Totals) {
+pub view Recorded(run: RunOverview, totals: Totals) {
   <dl class="stats">
     <ReadsStat label="Yield" count={totals.total_reads}/>
     <AmountStat label="Cost" amount={totals.cost}/>
     <AmountStat label="Projects pay" amount={totals.projects_pay}/>
     <AmountStat label="The lab pays" amount={totals.lab_pays}/>
   </dl>
-  <SettingsList settings={report.settings}/>
+  <SettingsList settings={run.settings}/>
   <WhoPays totals={totals}/>
   <section>
     <h2>"What each project got"</h2>
-    <SharesTable shares={report.shares}/>
+    <SharesTable shares={run.shares}/>
   </section>
-  if not report.corrections.is_empty() { <Corrections corrections={report.corrections}/> }
+  if not run.corrections.is_empty() { <Corrections corrections={run.corrections}/> }
 }
 
 data Part { key label: Text, tone: Literal, count: Int }
