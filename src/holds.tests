@@ -15,6 +15,7 @@ test "a technician holds a project, and only its researcher is told why" with sc
     Cast { ann, bo, admin } = recorded_lab()
     office = admin.open_tab("/projects/2")
     office.click("Put on hold")
+    expect office.is_focused("Why?")
     office.type("Why?", "The library is used up")
     office.click("Hold it")
 

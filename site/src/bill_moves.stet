@@ -5,7 +5,8 @@ import widgets/dialog
 import ../../share/money { currency }
 import ../../src/bills { Bill }
 import ../../src/grants { MadeOut }
-import ./layout { Field }
+import ./history { History, HistoryEntry }
+import ./layout { Field, WhyField }
 
 fn title(bill: Bill) -> Text { "{bill.code}'s bill for run {bill.run}" }
 
@@ -18,22 +19,15 @@ pub view Moves(bills: List<Bill>) {
   live moved = bills.filter(bill => not bill.moves.is_empty())
 
   if not @moved.is_empty() {
-    <section>
-      <h2>"Moves between grants"</h2>
-      <ul class="list corrections moves">
-        for bill in @moved key title(bill) {
-          for i, move in bill.moves key i {
-            <li>
-              <div>
-                <strong>{move.reason}</strong>
-                <p>"{title(bill)}: {or_none(move.from)} → {or_none(move.to)}"</p>
-                <small>"{move.by}, {locale.moment_date(move.at)}"</small>
-              </div>
-            </li>
-          }
+    <History title="Moves between grants" are_moves>
+      for bill in @moved key title(bill) {
+        for i, move in bill.moves key i {
+          <HistoryEntry reason={move.reason} by={move.by} at={move.at}>
+            <p>"{title(bill)}: {or_none(move.from)} → {or_none(move.to)}"</p>
+          </HistoryEntry>
         }
-      </ul>
-    </section>
+      }
+    </History>
   }
 }
 
@@ -58,13 +52,7 @@ pub view MoveDialog(bill: Bill, on.close) {
         "It's for {locale.money(bill.amount, currency)}, and is made out to {or_none(bill.grant)}. Its amount and the project's other bills stay as they are."
       </p>
       <Field label="New grant (blank for none)" name="grant" autocomplete="off" autofocus/>
-      <div>
-        <label>
-          "Why?"
-          <textarea name="reason" aria-label="Why?" required></textarea>
-          <small>"Only its researcher and the technicians can read this."</small>
-        </label>
-      </div>
+      <WhyField name="reason"/>
       <footer>
         <button type="button" on.click={on.close()}>"Cancel"</button>
         <button class="primary">"Move it"</button>

@@ -4,22 +4,16 @@ import ../../share/money { currency }
 import ../../share/project_code { code }
 import ../../src/run { Change }
 import ../../src/runs { CorrectionNotice }
+import ./history { History, HistoryEntry }
 
 pub view Corrections(corrections: List<CorrectionNotice>) {
-  <section>
-    <h2>"Corrections"</h2>
-    <ul class="list corrections">
-      for i, correction in corrections key i {
-        <li>
-          <div>
-            <strong>{correction.reason}</strong>
-            for j, change in correction.changes key j { <p>{describe(change)}</p> }
-            <small>"{correction.by}, {locale.moment_date(correction.at)}"</small>
-          </div>
-        </li>
-      }
-    </ul>
-  </section>
+  <History title="Corrections">
+    for i, correction in corrections key i {
+      <HistoryEntry reason={correction.reason} by={correction.by} at={correction.at}>
+        for j, change in correction.changes key j { <p>{describe(change)}</p> }
+      </HistoryEntry>
+    }
+  </History>
 }
 
 fn describe(change: Change) -> Text {

@@ -70,3 +70,14 @@ pub view Shell(children: view()) in Layout {
 // An input and its label. If what's typed is refused, Stet puts the reason after the label, inside
 // the div.
 pub view Field(label: Str, ...input) {<div><label>{label} <input .../></label></div>}
+
+// Asks a technician for a reason that's private to a project, as a hold's and a move's are.
+pub view WhyField(...textarea) {
+  <div>
+    <label>
+      "Why?"
+      <textarea aria-label="Why?" required ...></textarea>
+      <small>"Only its researcher and the technicians can read this."</small>
+    </label>
+  </div>
+}

@@ -1,7 +1,7 @@
 // A project's status, and the bar that shows where its reads are.
 import ../../share/reads
 import ../../src/progress { Progress, Status }
-import ./figures { Count, percent }
+import ./segments { Legend, Segment, SegmentBar }
 
 pub table status_label(status: Status) -> Str {
   :sequencing => "Sequencing"
@@ -24,47 +24,27 @@ pub view StatusBadge(status: Status) {
   </span>
 }
 
-data Part { key label: Text, tone: Literal, count: Int }
-
 // These add up to the request.
-fn parts(progress: Progress) -> List<Part> {
-  all = [
-    Part {
-      label: "Delivered",
-      tone: "delivered",
-      count: progress.requested - progress.outstanding,
-    },
-    Part { label: "On the machine", tone: "planned", count: progress.on_machine },
-    Part { label: "Short", tone: "short", count: progress.short },
-    Part { label: "Waiting", tone: "waiting", count: progress.waiting },
-    Part { label: "Set aside", tone: "waiting", count: progress.set_aside },
+fn segments_of(progress: Progress) -> List<Segment> {
+  delivered = progress.requested - progress.outstanding
+  [
+    Segment { label: "Delivered", tone: "delivered", count: delivered },
+    Segment { label: "On the machine", tone: "planned", count: progress.on_machine },
+    Segment { label: "Short", tone: "short", count: progress.short },
+    Segment { label: "Waiting", tone: "waiting", count: progress.waiting },
+    Segment { label: "Set aside", tone: "waiting", count: progress.set_aside },
   ]
-
-  all.filter(part => part.count > 0)
 }
 
 pub view ProgressBar(progress: Progress) {
   live label = "{reads.short(progress.delivered)} of {reads.short(progress.requested)} delivered"
 
-  <div class="bar" role="img" aria-label={@label}>
-    for part in parts(progress) {
-      <span
-        class="tone-{part.tone}"
-        style.width="{percent(part.count, progress.requested)}%"
-      ></span>
-    }
-  </div>
+  <SegmentBar label={@label} segments={segments_of(progress)} whole={progress.requested}/>
 }
 
 pub view ProgressLegend(progress: Progress) {
   live extra = progress.delivered - progress.requested
+  live beyond = Segment { label: "Beyond the request", tone: "lab", count: @extra }
 
-  <ul class="legend">
-    for part in parts(progress) {
-      <li><i class="tone-{part.tone}"></i>"{part.label} "<Count of={part.count}/></li>
-    }
-    if @extra > 0 {
-      <li><i class="tone-lab"></i>"Beyond the request "<Count of={@extra}/></li>
-    }
-  </ul>
+  <Legend segments={segments_of(progress) + [@beyond]}/>
 }

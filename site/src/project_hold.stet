@@ -4,6 +4,7 @@ import locale
 import widgets/dialog
 import ../../share/project_code { code }
 import ../../src/holds { HoldNotice }
+import ./layout { WhyField }
 
 pub view HoldAlert(notice: HoldNotice, may_release: Bool, is_archived: Bool) {
   live decision = calls.deciding_on(notice)
@@ -41,13 +42,7 @@ view HoldDialog(number: Int, on.close) {
     >
       <h2>"Put {code(number)} on hold?"</h2>
       <p>"It will be left out of new runs, even if it has a shortfall, until it's released."</p>
-      <div>
-        <label>
-          "Why?"
-          <textarea name="reason" aria-label="Why?" required autofocus></textarea>
-          <small>"Only its researcher and the technicians can read this."</small>
-        </label>
-      </div>
+      <WhyField name="reason" autofocus/>
       <footer>
         <button type="button" on.click={on.close()}>"Cancel"</button>
         <button class="primary">"Hold it"</button>

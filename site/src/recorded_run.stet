@@ -9,6 +9,7 @@ import ./figures {
 }
 import ./list_table { ListTable }
 import ./pool_settings { SettingsList }
+import ./segments { Legend, Segment, SegmentBar }
 
 pub view Recorded(run: RunOverview, totals: Totals) {
   <dl class="stats">
@@ -26,23 +27,20 @@ pub view Recorded(run: RunOverview, totals: Totals) {
   if not run.corrections.is_empty() { <Corrections corrections={run.corrections}/> }
 }
 
-data Part { key label: Text, tone: Literal, count: Int }
-
-// The reads that the cost is divided by. The lab pays for all but the first part.
-fn priced_parts(totals: Totals) -> List<Part> {
+// The reads that the cost is divided by. The lab pays for all but the first segment.
+fn priced_segments(totals: Totals) -> List<Segment> {
   surplus = totals.total_reads - totals.unassigned - totals.billed_reads
-  all = [
-    Part { label: "Billed to projects", tone: "delivered", count: totals.billed_reads },
-    Part { label: "Beyond requests", tone: "lab", count: surplus },
-    Part { label: "Unassigned", tone: "unassigned", count: totals.unassigned },
-    Part { label: "Never produced", tone: "waiting", count: totals.missing },
+  [
+    Segment { label: "Billed to projects", tone: "delivered", count: totals.billed_reads },
+    Segment { label: "Beyond requests", tone: "lab", count: surplus },
+    Segment { label: "Unassigned", tone: "unassigned", count: totals.unassigned },
+    Segment { label: "Never produced", tone: "waiting", count: totals.missing },
   ]
-
-  all.filter(part => part.count > 0)
 }
 
 view WhoPays(totals: Totals) {
   live priced = totals.total_reads + totals.missing
+  live segments = priced_segments(totals)
 
   <section class="who-pays large">
     <h2>"Who pays"</h2>
@@ -52,16 +50,8 @@ view WhoPays(totals: Totals) {
       <p class="muted">
         "The cost is spread over {@priced.with_commas()} reads, at {locale.money(totals.per_million, currency)} a million. Each project pays for those that it requested and received, and the lab pays for the rest."
       </p>
-      <div class="bar" role="img" aria-label="How the run's cost is split">
-        for part in priced_parts(totals) {
-          <span class="tone-{part.tone}" style.width="{percent(part.count, @priced)}%"></span>
-        }
-      </div>
-      <ul class="legend">
-        for part in priced_parts(totals) {
-          <li><i class="tone-{part.tone}"></i>"{part.label} "<Count of={part.count}/></li>
-        }
-      </ul>
+      <SegmentBar label="How the run's cost is split" segments={@segments} whole={@priced}/>
+      <Legend segments={@segments}/>
     }
   </section>
 }
