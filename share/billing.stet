@@ -11,6 +11,12 @@ pub fn Tally.billed(self) -> Reads {
   if @received > @owed { @owed } else { @received }
 }
 
+// How short a run left a project. `owed` is less than `planned` only if an earlier count has been
+// corrected since the run was placed.
+pub fn short_of_plan(planned: Int, owed: Int, received: Int) -> Int {
+  max(0, min(planned, owed) - received)
+}
+
 // `unassigned` reads belong to no project. If the run gave fewer than `guaranteed` in all, the lab
 // pays for the difference as well.
 pub data Terms { cost: Cost, unassigned: Reads = 0, guaranteed: Reads = 0 }

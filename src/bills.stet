@@ -6,7 +6,7 @@ part proofs/bills
 import fields
 import server/backend { User }
 import ../share/billing
-import ../share/billing { Split, Tally }
+import ../share/billing { Split }
 import ../share/money { Money }
 import ../share/project_code { code }
 import ./access
@@ -55,8 +55,7 @@ pub fn split_of(db: State, number: Int, run: Run) -> Split? {
   }
 
   terms = try run.results?.terms
-  tallies = receipts_in(db, number, run).map(it => Tally { owed: it.owed, received: it.received })
-  billing.split(terms, tallies)
+  billing.split(terms, receipts_in(db, number, run).map(receipt => receipt.tally()))
 }
 
 // A bill's figures, without the names and the grant that not everyone may see.

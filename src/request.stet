@@ -1,6 +1,7 @@
 // One project's account of reads: what it asked for, where those reads are, and what it was given.
 // It has only numbers, since the queue that everyone sees is made from it.
 import server/store
+import ../share/billing { Tally }
 import ../share/reads { Reads, SomeReads }
 import ./request_v1 { RequestV1 }
 
@@ -23,10 +24,12 @@ pub data Delivery { run: Int, planned: SomeReads, requested: Reads, received: Re
 // it follows from the earlier counts.
 pub data Receipt { planned: SomeReads, owed: Reads, received: Reads }
 
+pub fn Receipt.tally(self) -> Tally { Tally { owed: @owed, received: @received } }
+
 pub fn Receipt.billed(self) -> Reads {
   claim result <= @received and result <= @owed and (result == @received or result == @owed)
 
-  min(@received, @owed)
+  @tally().billed()
 }
 
 pub data Request {

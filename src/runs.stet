@@ -164,7 +164,7 @@ fn recorded_share(db: State, user: User, priced: PricedReceipt) -> Share {
     planned: receipt.planned,
     top_up: priced.top_up,
     received: receipt.received,
-    short: max(0, min(receipt.planned, receipt.owed) - receipt.received),
+    short: billing.short_of_plan(receipt.planned, receipt.owed, receipt.received),
     bill: if access.may_see_bills(db, user, priced.project) { charge } else { none },
   }
 }

@@ -1,6 +1,7 @@
 // Small things that several screens draw.
 import locale
 import extra/data_table { Column, column }
+import ../../share/billing { short_of_plan }
 import ../../share/money { Money, currency }
 import ../../share/reads
 import ../../src/access { Label }
@@ -41,13 +42,12 @@ pub view AmountStat(label: Str, amount: Money) {
   <div><dt>{label}</dt><dd><Amount of={amount}/></dd></div>
 }
 
-// How a project came out of a run. `owed` is all that it was waiting for, which is less than
-// `planned` only if an earlier count has been corrected since the run was placed.
+// How a project came out of a run. `owed` is all that it was waiting for.
 pub view Outcome(planned: Int, owed: Int, received: Int) {
-  live due = min(planned, owed)
+  live short = short_of_plan(planned, owed, received)
 
-  if received < @due {
-    <span class="badge warning"><Count of={@due - received}/>" short"</span>
+  if @short > 0 {
+    <span class="badge warning"><Count of={@short}/>" short"</span>
   } else if received > owed {
     <span class="badge extra"><Count of={received - owed}/>" free extra"</span>
   } else {

@@ -1,6 +1,7 @@
 // What a recorded run gave each project, and who pays for it.
 import locale
 import extra/data_table { column }
+import ../../share/billing { short_of_plan }
 import ../../share/money { currency }
 import ../../src/runs { RunOverview, Share, Totals }
 import ./corrections { Corrections }
@@ -96,14 +97,13 @@ view SharesTable(shares: List<Share>) {
 
 // A bar of what was received, with a mark at what was planned. It only repeats the row's figures.
 view AgainstPlan(planned: Int, owed: Int, received: Int, scale: Int) {
+  live short = short_of_plan(planned, owed, received)
+
   <div class="against-plan" aria-hidden="true">
     <div class="bar">
       <span class="tone-delivered" style.width="{percent(min(received, owed), scale)}%"></span>
       <span class="tone-lab" style.width="{percent(max(0, received - owed), scale)}%"></span>
-      <span
-        class="tone-short"
-        style.width="{percent(max(0, min(planned, owed) - received), scale)}%"
-      ></span>
+      <span class="tone-short" style.width="{percent(@short, scale)}%"></span>
     </div>
     <b style.left="{percent(planned, scale)}%"></b>
   </div>

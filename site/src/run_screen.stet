@@ -7,12 +7,13 @@ import extra/data_table { column }
 import widgets/dialog
 import ../../src/account
 import ../../src/runs { RunOverview }
-import ./figures { Count, ProjectLabel, ReadsStat, TopUp, percent, top_up_column }
+import ./figures { Count, ProjectLabel, ReadsStat, TopUp, top_up_column }
 import ./layout { Shell }
 import ./list_table { ListTable }
 import ./pool_settings { SettingsList }
+import ./pool_shares { percent_of_pool, whole_pool }
 import ./recorded_run { Recorded }
-import ./spreadsheets { download_pool, whole_pool }
+import ./spreadsheets { download_pool }
 
 view RunScreen(number: Int) at "/runs/{number}" in Shell {
   live run = await Server.runs.one(number)
@@ -72,7 +73,7 @@ view OnMachine(run: RunOverview) {
         "project.number" => <ProjectLabel label={share.project}/>
         "planned" => <Count of={share.planned}/>
         "top_up" => <TopUp of={share.top_up}/>
-        else => "{percent(share.planned + share.top_up, @whole).to_fixed(1)}%"
+        else => "{percent_of_pool(share, @whole).to_fixed(1)}%"
       }
     }
   </ListTable>

@@ -6,6 +6,7 @@ import ../../share/money { currency }
 import ../../src/bills { Bill }
 import ../../src/runs { RunOverview }
 import ./figures { percent }
+import ./pool_shares { percent_of_pool, whole_pool }
 
 pub fn download_bills(bills: [Bill]) {
   var sheet = csv.Writer.for_people(',', [:general, :general, :words, :words, :words, :words])
@@ -31,11 +32,6 @@ pub fn download_bills(bills: [Bill]) {
   download("bills.csv", sheet.take_text())
 }
 
-// All that's mixed for a run, which leaves out only its spare room.
-pub fn whole_pool(run: RunOverview) -> Int {
-  run.shares.sum(share => share.planned + share.top_up) + (run.settings.controls else 0)
-}
-
 // What the technician takes to the bench, to mix the libraries in the right proportions.
 pub fn download_pool(run: RunOverview) {
   var sheet = csv.Writer.for_people(',', [:words, :words, :words])
@@ -55,7 +51,7 @@ pub fn download_pool(run: RunOverview) {
       share.project.researcher else "",
       "{share.planned}",
       "{share.top_up}",
-      percent(share.planned + share.top_up, whole).to_fixed(3),
+      percent_of_pool(share, whole).to_fixed(3),
     ])
   }
 
