@@ -217,7 +217,7 @@ fn bills_of(db: State, user: User, receipts: [PricedReceipt]) -> List<Bill> {
 }
 
 // This is none if the user may not see that project.
-fn bill_for(db: State, user: User, priced: PricedReceipt) -> Bill? {
+pub fn bill_for(db: State, user: User, priced: PricedReceipt) -> Bill? {
   project = try access.find_project(db, user, priced.project)
   stored =
     db.grants.get((priced.project, priced.run)) else panic("every bill is made out to a grant")

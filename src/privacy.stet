@@ -46,6 +46,10 @@ fn swap_secret(edit db: State, user: User, other: Secret) -> Bool {
       or identical(db.grants.row(bill), (old db).grants.row(bill))
   }
 
+  claim every priced: bills.PricedReceipt {
+    identical(bills.bill_for(db, user, priced), bills.bill_for(old db, user, priced))
+  }
+
   number = other.number
   stored = db.projects.get(number) else return false
   if user.role >= 1 or stored.owner == user.id or other.owner_id == user.id { return false }
