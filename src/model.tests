@@ -1,5 +1,5 @@
 // Plays random work on the server and on a slow model, and compares them after each step. The model
-// is written from NOTES.md and shares no code with the server. It gives every read its own ticket.
+// is written from the rules and shares no code with the server. It gives every read its own ticket.
 import calls { Edit, Seen }
 import random
 import server/scenarios { TestClient, kill, move_clock, start, wait }
